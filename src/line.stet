@@ -1,0 +1,120 @@
+// The layout of a sewing line: its operations, the order that they come in, and who can do each.
+import json { Json }
+import time { TimeOfDay }
+
+// A position in `Line.operations`. Tickets and the screen count from 1 instead.
+pub type Step = Size
+
+pub type Name = Text where not it.is_blank(), "can't be blank"
+pub type Badge = Int where it >= 1
+pub type BundleSize = Int where 1 <= it <= 1000
+pub type StandardSeconds = Int where 1 <= it <= 3600
+
+// An operator's usual pace at an operation, as a percentage of the standard pace.
+pub type Rating = Int where 1 <= it <= 1000
+
+// `seconds` is the standard time for one shirt. An operation with several inputs is a joining step,
+// and one with none takes bundles from the cutting room.
+pub data Operation { name: Text, seconds: StandardSeconds, inputs: List<Step> }
+
+// `station` is where they begin the shift. `ratings` has the operations that they're trained for.
+pub data Operator { badge: Badge, name: Text, station: Step?, ratings: Map<Step, Rating> }
+
+pub data Line { layout: Layout, operations: List<Operation>, operators: List<Operator> }
+  where operations.size > 0 and every step in 0..operations.size {
+    every input in operations[step].inputs { input < step }
+  }
+
+// The line as line.json describes it, where operations go by their names.
+pub data Layout is Json {
+  name: Name,
+  hours: List<Period>,
+  bundle_size: BundleSize,
+  changeover_minutes: ChangeoverMinutes = 5,
+  operations: List<OperationLayout>,
+  operators: List<OperatorLayout>,
+}
+
+pub type ChangeoverMinutes = Int where 0 <= it <= 1440
+pub data Period { from: TimeOfDay, to: TimeOfDay }
+pub data OperationLayout { name: Name, seconds: StandardSeconds, after: List<Text> = [] }
+pub data OperatorLayout { badge: Badge, name: Name, station: Text?, trained: Map<Text, Rating> }
+
+pub data BadLayout { reason: Text }
+
+pub fn Line.from_json(bytes: [u8]) -> Line {
+  layout = json.decode_strict<Layout>(bytes) catch e { fail BadLayout { reason: "{e}" } }
+  Line.new(layout)
+}
+
+pub fn Line.new(take layout: Layout) -> Line {
+  operations = read_operations(layout.operations)
+  var operators = List<Operator>()
+  for operator in layout.operators {
+    if operators.any(other => other.badge == operator.badge) {
+      fail BadLayout { reason: "two operators have badge {operator.badge}" }
+    }
+
+    operators.push(read_operator(operator, operations))
+  }
+
+  Line { layout, operations, operators }
+}
+
+// Each operation but the last has to feed exactly one later one, so that all of a bundle's parts
+// end up in the same shirts.
+fn read_operations(layouts: [OperationLayout]) -> List<Operation> {
+  var operations = List<Operation>(), unused = List<Step>()
+  for step, layout in layouts {
+    if find_step(operations, layout.name) is not none {
+      fail BadLayout { reason: "two operations are named {layout.name}" }
+    }
+
+    var inputs = List<Step>()
+    for name in layout.after {
+      input = find_step(operations, name)
+        else fail BadLayout { reason: "{layout.name} comes after {name}, which isn't above it" }
+      at = unused.find(input) else fail BadLayout { reason: "the parts from {name} are used twice" }
+      inputs.push(unused.remove(at))
+    }
+
+    operations.push(Operation { name: layout.name, seconds: layout.seconds, inputs })
+    unused.push(step)
+  }
+
+  match unused {
+    [] => fail BadLayout { reason: "there are no operations" }
+    [_] => operations
+    [stray, ..] => fail BadLayout { reason: "nothing comes after {operations[stray].name}" }
+  }
+}
+
+fn read_operator(layout: OperatorLayout, operations: [Operation]) -> Operator {
+  var ratings = Map<Step, Rating>(), station: Step? = none
+  for name, rating in layout.trained {
+    step = find_step(operations, name) else fail BadLayout {
+      reason: "{layout.name} is trained for {name}, which isn't an operation",
+    }
+
+    ratings[step] = rating
+    if layout.station is some(first) and first == name { station = step }
+  }
+
+  if layout.station is some(name) and station is none {
+    fail BadLayout { reason: "{layout.name} isn't trained for their station, {name}" }
+  }
+
+  Operator { badge: layout.badge, name: layout.name, station, ratings }
+}
+
+fn find_step(operations: [Operation], name: Str) -> Step? {
+  operations.find_where(operation => operation.name == name)
+}
+
+// The operation that a shirt is finished by.
+pub fn Line.last_step(self) -> Step { @operations.size - 1 }
+
+// Returns the operation that takes this one's parts, or none for the last.
+pub fn Line.next_step(self, step: Step) -> Step? {
+  @operations.find_where(operation => operation.inputs.has(step))
+}

@@ -1,0 +1,35 @@
+// A small line for tests. Sleeves and bodies are sewn apart, joined and then inspected, and every
+// operation's standard is a minute a shirt, so ten minutes a bundle.
+import ./line { Line }
+
+pub const sleeves = 0
+pub const bodies = 1
+pub const join = 2
+pub const inspect = 3
+
+// Positions in the list of operators. A badge is one more.
+pub const ana = 0
+pub const ben = 1
+pub const cy = 2
+pub const di = 3
+pub const eve = 4
+
+pub const small_layout = """
+  \{"name": "Test line", "bundle_size": 10,
+   "hours": [\{"from": "08:00", "to": "12:00"}, \{"from": "12:30", "to": "16:30"}],
+   "operations": [
+    \{"name": "Sleeves", "seconds": 60},
+    \{"name": "Bodies", "seconds": 60},
+    \{"name": "Join", "seconds": 60, "after": ["Sleeves", "Bodies"]},
+    \{"name": "Inspect", "seconds": 60, "after": ["Join"]}],
+   "operators": [
+    \{"badge": 1, "name": "Ana", "station": "Sleeves", "trained": \{"Sleeves": 100}},
+    \{"badge": 2, "name": "Ben", "station": "Bodies", "trained": \{"Bodies": 100}},
+    \{"badge": 3, "name": "Cy", "station": "Join", "trained": \{"Join": 100, "Bodies": 100}},
+    \{"badge": 4, "name": "Di", "station": "Inspect", "trained": \{"Inspect": 100}},
+    \{"badge": 5, "name": "Eve", "station": "Sleeves", "trained": \{"Sleeves": 100, "Bodies": 50}}]}
+  """
+
+pub fn small_line() -> Line {
+  Line.from_json(small_layout) catch e { panic("{e.reason}") }
+}
