@@ -1,6 +1,7 @@
 // A small line for tests. Sleeves and bodies are sewn apart, joined and then inspected, and every
 // operation's standard is a minute a shirt, so ten minutes a bundle.
 import ./line { Line }
+import ./shift { Shift }
 
 pub const sleeves = 0
 pub const bodies = 1
@@ -32,4 +33,18 @@ pub const small_layout = """
 
 pub fn small_line() -> Line {
   Line.from_json(small_layout) catch e { panic("{e.reason}") }
+}
+
+// The small line at the start of a shift, with bundles 1 to `count` of ten shirts each.
+pub fn shift_with(count: Int) -> Shift {
+  var started = Shift.new(small_line())
+  for number in 1..=count { started.cut(number, 10, at: 0) }
+  started
+}
+
+// Takes a bundle through every operation at once.
+pub fn sew(edit current: Shift, number: Int, at: Int) {
+  for (operator, step) in [(ana, sleeves), (ben, bodies), (cy, join), (di, inspect)] {
+    current.scan(operator, number, step, at)
+  }
 }

@@ -1,0 +1,46 @@
+// A tied bundle of shirts. Its parts go through the line separately, under the same number.
+import ./line { BundleSize, Line, Step }
+
+// Working time, which starts with the shift and stands still during a break.
+pub type Seconds = Int where it >= 0
+
+pub type BundleNumber = Int where it >= 1
+
+// `done_at` has the time of each scan.
+pub data Bundle { size: BundleSize, cut_at: Seconds, done_at: Map<Step, Seconds> = Map() }
+
+// Returns when the last of the parts that `step` needs arrived, or none while any is missing.
+pub fn Bundle.ready_at(self, line: Line, step: Step) -> Seconds? {
+  require step < line.operations.size
+
+  claim (result is not none) == every input in line.operations[step].inputs { @done_at.has(input) }
+  claim if result is some(ready) {
+    ready >= @cut_at and every input in line.operations[step].inputs {
+      @done_at.get(input) is some(arrived) and ready >= arrived
+    }
+  }
+
+  var ready = @cut_at
+  for input in line.operations[step].inputs { ready = max(ready, try @done_at.get(input)) }
+  ready
+}
+
+// True if this bundle is in the pile at `step`. That includes one that an operator is sewing.
+pub fn Bundle.is_work_for(self, line: Line, step: Step) -> Bool {
+  require step < line.operations.size
+
+  claim result
+    == (not @done_at.has(step)
+      and every input in line.operations[step].inputs { @done_at.has(input) })
+
+  not @done_at.has(step) and @ready_at(line, step) is not none
+}
+
+// The inputs of `step` that haven't finished this bundle.
+pub fn Bundle.missing_inputs(self, line: Line, step: Step) -> List<Step> {
+  line.operations[step].inputs.filter(input => not @done_at.has(input))
+}
+
+pub fn Bundle.finished_shirts(self, line: Line) -> Size {
+  if @done_at.has(line.last_step()) { @size } else { 0 }
+}
