@@ -1,9 +1,14 @@
 // What's known about one shift, and the only ways to change it.
 import ./bundle { Bundle, BundleNumber, Seconds }
 import ./line { BundleSize, Line, Step }
+import ./worker { Pace, Timing, Worker }
 
-// Bundles are kept in the order that they were cut.
-pub type Shift { pub readonly line: Line, pub readonly bundles: Map<BundleNumber, Bundle> }
+// Bundles are kept in the order that they were cut. `workers` matches the line's operators.
+pub type Shift {
+  pub readonly line: Line,
+  pub readonly bundles: Map<BundleNumber, Bundle>,
+  pub readonly workers: List<Worker>,
+} where workers.size == line.operators.size
   // No bundle gets past an operation until all of its own parts have arrived there.
   claim every _, bundle in @bundles { skips_nothing(bundle, @line) }
 
@@ -21,13 +26,18 @@ pub type Refusal =
   | already_scanned(BundleNumber, Step)
   | not_ready(BundleNumber, missing: List<Step>)
   | not_trained(operator: Size, Step)
+  | already_there(operator: Size)
 
-pub fn Shift.new(take line: Line) -> Shift { Shift { line, bundles: Map() } }
+pub fn Shift.new(take line: Line) -> Shift {
+  workers = line.operators.map(operator => Worker.new(operator.station))
+  Shift { line, bundles: Map(), workers }
+}
 
 // Takes in a bundle from the cutting room.
 pub fn Shift.cut(edit self, number: BundleNumber, size: BundleSize, at: Seconds) {
   claim fails == (old @bundles).has(number)
   claim if fails { identical(self, old self) }
+  claim @workers == old @workers
 
   if @bundles.has(number) { fail Refusal.bundle_exists(number) }
   @bundles[number] = Bundle { size, cut_at: at }
@@ -46,14 +56,77 @@ pub fn Shift.scan(edit self, operator: Size, number: BundleNumber, step: Step, a
     @bundles.get(number) is some(after) and after.done_at.get(step) == some(at)
   }
 
-  edit bundle = @bundles.get(number) else fail Refusal.no_bundle(number)
-  if bundle.done_at.has(step) { fail Refusal.already_scanned(number, step) }
-  if bundle.ready_at(@line, step) is none {
-    fail Refusal.not_ready(number, bundle.missing_inputs(@line, step))
+  // Only this operator is timed, and only while this bundle was there for them to sew.
+  claim every other in 0..@workers.size {
+    other == operator or @workers[other] == (old @workers)[other]
   }
 
+  claim if succeeds and @workers[operator].station == some(step) {
+    @workers[operator].timings.last() is some(timing)
+      and (old @bundles).get(number) is some(before)
+      and had_work_throughout(timing, before, @line.operations[step].inputs, at)
+  }
+
+  edit bundle = @bundles.get(number) else fail Refusal.no_bundle(number)
+  if bundle.done_at.has(step) { fail Refusal.already_scanned(number, step) }
+  ready = bundle.ready_at(@line, step)
+    else fail Refusal.not_ready(number, bundle.missing_inputs(@line, step))
   if not @line.operators[operator].ratings.has(step) { fail Refusal.not_trained(operator, step) }
+
   bundle.done_at[step] = at
+  @workers[operator].finish(step, bundle.size, ready, at)
+}
+
+// The time that's counted as work begins after the bundle was cut and all of its parts had arrived.
+spec fn had_work_throughout(timing: Timing, bundle: Bundle, inputs: [Step], at: Int) -> Bool {
+  start = at - timing.worked
+  timing.worked == 0
+    or (start >= bundle.cut_at and every input in inputs {
+      bundle.done_at.get(input) is some(arrived) and start >= arrived
+    })
+}
+
+// Moves an operator to a station, or off the line if `to` is none.
+pub fn Shift.move(edit self, operator: Size, to: Step?, at: Seconds) {
+  require operator < @workers.size
+
+  claim if succeeds { @workers[operator].station == to }
+  claim if succeeds and to is some(step) { @line.operators[operator].ratings.has(step) }
+  claim if fails { identical(self, old self) }
+  claim identical(@bundles, old @bundles)
+  claim every each in 0..@workers.size { @workers[each].timings == (old @workers)[each].timings }
+
+  if @workers[operator].station == to { fail Refusal.already_there(operator) }
+  if to is some(step) and not @line.operators[operator].ratings.has(step) {
+    fail Refusal.not_trained(operator, step)
+  }
+
+  @workers[operator].move_to(to, at + 60 * @line.layout.changeover_minutes)
+}
+
+// The operators who are at `step` now.
+pub fn Shift.crew(self, step: Step) -> List<Size> {
+  var crew = List<Size>()
+  for operator, worker in @workers {
+    if worker.station == some(step) { crew.push(operator) }
+  }
+
+  crew
+}
+
+// An operator's pace at a step that they're trained for. It's their rating until they've been
+// timed.
+pub fn Shift.pace(self, operator: Size, step: Step) -> Pace {
+  if @workers[operator].measured_pace(step) is some(measured) { return measured }
+  rating = @line.operators[operator].ratings.get(step) else panic("the operator isn't trained")
+  Pace { shirts: rating, seconds: 100 * @line.operations[step].seconds }
+}
+
+// The shirts an hour that a station sews while all of its operators have work.
+pub fn Shift.station_pace(self, step: Step) -> F64 {
+  var total = 0.0
+  for operator in @crew(step) { total += @pace(operator, step).per_hour() }
+  total
 }
 
 // The numbers of the bundles that `step` can work on.

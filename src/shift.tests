@@ -1,4 +1,4 @@
-import ./samples { ana, ben, bodies, cy, di, inspect, join, sew, shift_with, sleeves }
+import ./samples { ana, ben, bodies, cy, di, eve, inspect, join, sew, shift_with, sleeves }
 
 test "a cut bundle is work for the first step of each part" {
   today = shift_with(2)
@@ -36,4 +36,43 @@ test "a scan needs a known bundle and a trained operator" {
   var today = shift_with(1)
   expect today.scan(ana, 2, sleeves, at: 1) fails :no_bundle(2)
   expect today.scan(ana, 1, bodies, at: 1) fails :not_trained(0, 1)
+}
+
+test "a joining step's clock starts when the later part arrives" {
+  var today = shift_with(1)
+  today.scan(ana, 1, sleeves, at: 600)
+  today.scan(ben, 1, bodies, at: 3000)
+  today.scan(cy, 1, join, at: 3300)
+  expect today.station_pace(join) == 120.0
+}
+
+test "a first step's clock starts when the bundle is cut" {
+  var today = shift_with(0)
+  today.cut(1, 10, at: 3000)
+  today.scan(ben, 1, bodies, at: 3300)
+  expect today.station_pace(bodies) == 120.0
+}
+
+test "an operator doesn't lose pace while a neighbor has the only bundle" {
+  var today = shift_with(1)
+  today.cut(2, 10, at: 500)
+  today.scan(ana, 1, sleeves, at: 600)
+  today.scan(eve, 2, sleeves, at: 1100)
+  expect today.station_pace(sleeves) == 120.0
+}
+
+test "a moved operator goes by their rating, and is timed from the end of the changeover" {
+  var today = shift_with(1)
+  today.move(eve, bodies, at: 1000)
+  expect today.crew(bodies) == [ben, eve] and today.station_pace(bodies) == 90.0
+  today.scan(eve, 1, bodies, at: 1900)
+  expect today.station_pace(bodies) == 120.0
+}
+
+test "an operator only moves to another station that they're trained for" {
+  var today = shift_with(1)
+  expect today.move(ana, join, at: 0) fails :not_trained(0, 2)
+  expect today.move(ana, sleeves, at: 0) fails :already_there(0)
+  today.move(ana, none, at: 0)
+  expect today.crew(sleeves) == [eve]
 }
