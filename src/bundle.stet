@@ -1,13 +1,23 @@
 // A tied bundle of shirts. Its parts go through the line separately, under the same number.
-import ./line { BundleSize, Line, Step }
+import ./line { BundleSize, Line, Step, max_bundle_size }
 
 // Working time, which starts with the shift and stands still during a break.
 pub type Seconds = Int where it >= 0
 
 pub type BundleNumber = Int where it >= 1
 
+// A shirt in repair has the operation that has to put it right.
+pub type Shirt = sound | in_repair(Step)
+
 // `done_at` has the time of each scan.
-pub data Bundle { size: BundleSize, cut_at: Seconds, done_at: Map<Step, Seconds> = Map() }
+pub data Bundle { shirts: List<Shirt>, cut_at: Seconds, done_at: Map<Step, Seconds> = Map() }
+  where 1 <= shirts.size <= max_bundle_size
+
+pub fn Bundle.new(size: BundleSize, cut_at: Seconds) -> Bundle {
+  Bundle { shirts: List.filled(size, Shirt.sound), cut_at }
+}
+
+pub fn Bundle.size(self) -> BundleSize { @shirts.size }
 
 // Returns when the last of the parts that `step` needs arrived, or none while any is missing.
 pub fn Bundle.ready_at(self, line: Line, step: Step) -> Seconds? {
@@ -41,6 +51,14 @@ pub fn Bundle.missing_inputs(self, line: Line, step: Step) -> List<Step> {
   line.operations[step].inputs.filter(input => not @done_at.has(input))
 }
 
+pub fn Bundle.is_done(self, line: Line) -> Bool { @done_at.has(line.last_step()) }
+
+pub fn Bundle.sound_shirts(self) -> Size { @shirts.count(shirt => shirt is :sound) }
+
+// Output is worked out from the state of each shirt and never tallied, so that no series of repairs
+// can count one twice.
 pub fn Bundle.finished_shirts(self, line: Line) -> Size {
-  if @done_at.has(line.last_step()) { @size } else { 0 }
+  claim result <= @shirts.size
+
+  if @is_done(line) { @sound_shirts() } else { 0 }
 }

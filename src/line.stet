@@ -2,12 +2,14 @@
 import json { Json }
 import time { TimeOfDay }
 
+pub const max_bundle_size = 1000
+
 // A position in `Line.operations`. Tickets and the screen count from 1 instead.
 pub type Step = Size
 
 pub type Name = Text where not it.is_blank(), "can't be blank"
 pub type Badge = Int where it >= 1
-pub type BundleSize = Int where 1 <= it <= 1000
+pub type BundleSize = Int where 1 <= it <= max_bundle_size
 pub type StandardSeconds = Int where 1 <= it <= 3600
 
 // An operator's usual pace at an operation, as a percentage of the standard pace.

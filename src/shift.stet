@@ -27,6 +27,13 @@ pub type Refusal =
   | not_ready(BundleNumber, missing: List<Step>)
   | not_trained(operator: Size, Step)
   | already_there(operator: Size)
+  | no_shirt(BundleNumber, shirt: Int)
+  | not_inspected(BundleNumber)
+  | already_in_repair(BundleNumber, shirt: Int)
+  | not_in_repair(BundleNumber, shirt: Int)
+
+// The shirts in a bundle are numbered from 1.
+pub data Repair { bundle: BundleNumber, shirt: Int, step: Step }
 
 pub fn Shift.new(take line: Line) -> Shift {
   workers = line.operators.map(operator => Worker.new(operator.station))
@@ -38,9 +45,10 @@ pub fn Shift.cut(edit self, number: BundleNumber, size: BundleSize, at: Seconds)
   claim fails == (old @bundles).has(number)
   claim if fails { identical(self, old self) }
   claim @workers == old @workers
+  claim output(@bundles, @line) == output(old @bundles, @line)
 
   if @bundles.has(number) { fail Refusal.bundle_exists(number) }
-  @bundles[number] = Bundle { size, cut_at: at }
+  @bundles[number] = Bundle.new(size, at)
 }
 
 // Records that an operator has finished a bundle at `step`.
@@ -54,6 +62,17 @@ pub fn Shift.scan(edit self, operator: Size, number: BundleNumber, step: Step, a
   claim if fails { identical(self, old self) }
   claim if succeeds {
     @bundles.get(number) is some(after) and after.done_at.get(step) == some(at)
+  }
+
+  // Only the last operation adds to the output, and it leaves out any shirt that's in repair.
+  claim if succeeds and (old @bundles).get(number) is some(before) {
+    output(@bundles, @line)
+      == output(old @bundles, @line)
+        + if step == @line.operations.size - 1 {
+          before.shirts.count(shirt => shirt is :sound)
+        } else {
+          0
+        }
   }
 
   // Only this operator is timed, and only while this bundle was there for them to sew.
@@ -74,7 +93,7 @@ pub fn Shift.scan(edit self, operator: Size, number: BundleNumber, step: Step, a
   if not @line.operators[operator].ratings.has(step) { fail Refusal.not_trained(operator, step) }
 
   bundle.done_at[step] = at
-  @workers[operator].finish(step, bundle.size, ready, at)
+  @workers[operator].finish(step, bundle.size(), ready, at)
 }
 
 // The time that's counted as work begins after the bundle was cut and all of its parts had arrived.
@@ -145,7 +164,62 @@ pub fn Shift.pile(self, step: Step) -> List<BundleNumber> {
   pile
 }
 
+// Sends a shirt back to `step`. That's done at the last operation, before or after its scan.
+pub fn Shift.send_back(edit self, number: BundleNumber, shirt: Int, step: Step) {
+  require step < @line.operations.size
+
+  claim if fails { identical(self, old self) }
+  claim @workers == old @workers
+  claim if succeeds {
+    (old @bundles).get(number) is some(before)
+      and output(@bundles, @line) == output(old @bundles, @line) - one_if_done(before, @line)
+  }
+
+  edit bundle = @bundles.get(number) else fail Refusal.no_bundle(number)
+  if not 1 <= shirt <= bundle.shirts.size { fail Refusal.no_shirt(number, shirt) }
+  if bundle.ready_at(@line, @line.last_step()) is none { fail Refusal.not_inspected(number) }
+  if bundle.shirts[shirt - 1] is :in_repair(_) { fail Refusal.already_in_repair(number, shirt) }
+  bundle.shirts[shirt - 1] = :in_repair(step)
+}
+
+// Records that a repaired shirt has passed inspection.
+pub fn Shift.pass_repair(edit self, number: BundleNumber, shirt: Int) {
+  claim succeeds
+    == ((old @bundles).get(number) is some(before)
+      and 1 <= shirt <= before.shirts.size
+      and before.shirts[shirt - 1] is :in_repair(_))
+  claim if fails { identical(self, old self) }
+  claim @workers == old @workers
+  claim if succeeds {
+    (old @bundles).get(number) is some(before)
+      and output(@bundles, @line) == output(old @bundles, @line) + one_if_done(before, @line)
+  }
+
+  edit bundle = @bundles.get(number) else fail Refusal.no_bundle(number)
+  if not 1 <= shirt <= bundle.shirts.size { fail Refusal.no_shirt(number, shirt) }
+  if bundle.shirts[shirt - 1] is not :in_repair(_) { fail Refusal.not_in_repair(number, shirt) }
+  bundle.shirts[shirt - 1] = :sound
+}
+
+pub fn Shift.repairs(self) -> List<Repair> {
+  var repairs = List<Repair>()
+  for number, bundle in @bundles {
+    for index, shirt in bundle.shirts {
+      if shirt is :in_repair(step) {
+        repairs.push(Repair { bundle: number, shirt: index + 1, step })
+      }
+    }
+  }
+
+  repairs
+}
+
 pub fn Shift.finished_shirts(self) -> Size {
+  claim result == output(@bundles, @line)
+
+  // However many repairs there have been, no more shirts are finished than were cut.
+  claim result <= @bundles.values().sum(bundle => bundle.shirts.size)
+
   var total = 0
   for _, bundle in @bundles { total += bundle.finished_shirts(@line) }
   total
@@ -153,6 +227,21 @@ pub fn Shift.finished_shirts(self) -> Size {
 
 pub fn Shift.cut_shirts(self) -> Size {
   var total = 0
-  for _, bundle in @bundles { total += bundle.size }
+  for _, bundle in @bundles { total += bundle.size() }
   total
+}
+
+// Each shirt whose bundle is through the last operation counts once, unless it's away for repair.
+spec fn output(bundles: Map<BundleNumber, Bundle>, line: Line) -> Int {
+  bundles.values().sum(bundle => {
+    if bundle.done_at.has(line.operations.size - 1) {
+      bundle.shirts.count(shirt => shirt is :sound)
+    } else {
+      0
+    }
+  })
+}
+
+spec fn one_if_done(bundle: Bundle, line: Line) -> Int {
+  if bundle.done_at.has(line.operations.size - 1) { 1 } else { 0 }
 }

@@ -76,3 +76,42 @@ test "an operator only moves to another station that they're trained for" {
   today.move(ana, none, at: 0)
   expect today.crew(sleeves) == [eve]
 }
+
+test "a finished shirt that's sent back counts once, however often it goes round" {
+  var today = shift_with(1)
+  sew(edit today, 1, at: 600)
+  for _ in 0..3 {
+    today.send_back(1, 7, join)
+    expect today.send_back(1, 7, bodies) fails :already_in_repair(1, 7)
+    expect today.finished_shirts() == 9
+    expect today.repairs() == [Repair { bundle: 1, shirt: 7, step: join }]
+
+    today.pass_repair(1, 7)
+    expect today.pass_repair(1, 7) fails :not_in_repair(1, 7)
+    expect today.finished_shirts() == 10 and today.repairs() == []
+  }
+}
+
+test "a shirt that's sent back during inspection counts once, whichever comes back first" {
+  var today = shift_with(1)
+  for (operator, step) in [(ana, sleeves), (ben, bodies), (cy, join)] {
+    today.scan(operator, 1, step, at: 600)
+  }
+
+  today.send_back(1, 1, join)
+  today.send_back(1, 10, join)
+  today.pass_repair(1, 1)
+  expect today.finished_shirts() == 0
+  today.scan(di, 1, inspect, at: 1200)
+  expect today.finished_shirts() == 9
+  today.pass_repair(1, 10)
+  expect today.finished_shirts() == 10
+}
+
+test "only a real shirt that has reached inspection can be sent back" {
+  var today = shift_with(2)
+  sew(edit today, 1, at: 600)
+  expect today.send_back(1, each(0, 11), join) fails :no_shirt(1, _)
+  expect today.send_back(2, 1, join) fails :not_inspected(2)
+  expect today.send_back(3, 1, join) fails :no_bundle(3)
+}
