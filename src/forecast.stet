@@ -1,0 +1,83 @@
+// The likely output by the end of the shift. It plays the rest of the shift forward a bundle at a
+// time, with everyone at their present station and pace.
+import ./bundle { Bundle, Seconds }
+import ./line { Step }
+import ./shift { Shift }
+import ./worker { Pace }
+
+data Sewer { pace: Pace, free_since: Seconds }
+
+// Counts whole bundles, and no shirt that's in repair now.
+pub fn likely_output(shift: Shift, now: Seconds, end: Seconds) -> Size {
+  claim result <= shift.bundles.values().sum(bundle => bundle.shirts.size)
+
+  var bundles = shift.bundles.values()
+
+  // An operation's inputs all come before it, so their times are known by its turn.
+  for step in 0..shift.line.operations.size { play_station(shift, step, now, end, edit bundles) }
+  bundles.sum(bundle => bundle.finished_shirts(shift.line))
+}
+
+// Adds the scans that `step` is expected to make by `end`. Bundles are taken in the order that they
+// become ready, each by whoever is free first.
+fn play_station(shift: Shift, step: Step, now: Seconds, end: Seconds, edit bundles: List<Bundle>) {
+  claim bundles.sum(bundle => bundle.shirts.size) == (old bundles).sum(bundle => bundle.shirts.size)
+
+  var sewers = shift.crew(step).map(operator => Sewer {
+    pace: shift.pace(operator, step),
+    free_since: shift.workers[operator].free_since,
+  })
+
+  var queue = List<(Seconds, Size)>()
+  for index, bundle in bundles {
+    if not bundle.done_at.has(step) and bundle.ready_at(shift.line, step) is some(ready) {
+      queue.push((ready, index))
+    }
+  }
+
+  queue.sort()
+  for (ready, index) in queue {
+    first_free = sewers.find_min_by(sewer => sewer.free_since) else return
+    edit sewer = sewers[first_free]
+    edit bundle = bundles[index]
+
+    // The start may be in the past, for a bundle in hand. The scan is still to come.
+    start = max(sewer.free_since, ready)
+    if start >= end { return }
+    sewer.free_since = max(start + sewer.pace.time_for(bundle.size()), now + 1)
+    if sewer.free_since <= end { bundle.done_at[step] = sewer.free_since }
+  }
+}
+
+// Returns the step that lets the fewest shirts through by `end`, or none if nothing's left to sew.
+// That isn't always the slowest, since what it has already passed on counts too.
+pub fn tightest_step(shift: Shift, now: Seconds, end: Seconds) -> Step? {
+  claim if result is some(step) { step < shift.line.operations.size }
+
+  var tightest: (F64, Step)? = none
+  for step in 0..shift.line.operations.size {
+    if shift.bundles.all((_, bundle) => bundle.done_at.has(step)) { continue }
+    shirts = most_through(shift, step, end - now)
+    if tightest is none or (tightest is some((fewest, _)) and shirts < fewest) {
+      tightest = (shirts, step)
+    }
+  }
+
+  tightest.map(((_, step)) => step)
+}
+
+// The most shirts that `step` could pass on in time to be finished, if it never ran out of work.
+fn most_through(shift: Shift, step: Step, time_left: Int) -> F64 {
+  var passed = 0
+  for _, bundle in shift.bundles {
+    if bundle.done_at.has(step) { passed += bundle.size() }
+  }
+
+  var useful_time = time_left, later = step
+  while shift.line.next_step(later) is some(next) {
+    useful_time -= shift.line.layout.bundle_size * shift.line.operations[next].seconds
+    later = next
+  }
+
+  F64(passed) + shift.station_pace(step) * F64(max(useful_time, 0)) / 3600.0
+}
