@@ -1,0 +1,80 @@
+// Which operator to move, and what a move would gain.
+import ./bundle { Seconds }
+import ./forecast
+import ./line { Step }
+import ./shift { Shift }
+
+// `to` is none for a move off the line.
+pub data Move { operator: Size, to: Step? }
+
+// A move, and the likely output with and without it.
+pub data Projection { move: Move, before: Size, after: Size }
+
+pub fn Projection.gain(self) -> Int { @after - @before }
+
+// The moves that would change who is at `step`: each trained operator who could join it, and then
+// each who could leave it.
+pub fn moves_for(shift: Shift, step: Step) -> List<Move> {
+  joining = candidates(shift, step).map(operator => Move { operator, to: step })
+  joining + shift.crew(step).map(operator => Move { operator, to: none })
+}
+
+fn candidates(shift: Shift, step: Step) -> List<Size> {
+  claim every operator in result {
+    operator < shift.workers.size and shift.line.operators[operator].ratings.has(step)
+  }
+
+  var trained = List<Size>()
+  for operator, worker in shift.workers {
+    if worker.station != some(step) and shift.line.operators[operator].ratings.has(step) {
+      trained.push(operator)
+    }
+  }
+
+  trained
+}
+
+// Tries the move on a copy of the shift, so it's the same move that accepting would make.
+pub fn output_after(shift: Shift, move: Move, now: Seconds, end: Seconds) -> Size {
+  var moved = copy shift
+  moved.move(move.operator, move.to, now) catch _ { panic("the move isn't possible") }
+  forecast.likely_output(moved, now, end)
+}
+
+// True if the move would leave nobody at a station that still has bundles to sew.
+pub fn empties_station(shift: Shift, move: Move) -> Bool {
+  from = shift.workers[move.operator].station else return false
+  shift.crew(from).size == 1 and shift.bundles.any((_, bundle) => not bundle.done_at.has(from))
+}
+
+// Returns the move to the tightest step that gains the most, if any gains at all.
+//
+// It never empties a station. Late in a shift that can look like a gain, but only because it runs
+// down the piles that the next shift starts from.
+pub fn suggest(shift: Shift, now: Seconds, end: Seconds) -> Projection? {
+  claim if result is some(best) { is_worth_suggesting(best, shift, now, end) }
+
+  step = try forecast.tightest_step(shift, now, end)
+  before = forecast.likely_output(shift, now, end)
+  var best: Projection? = none
+  for operator in candidates(shift, step) {
+    invariant if best is some(found) { is_worth_suggesting(found, shift, now, end) }
+
+    move = Move { operator, to: step }
+    if empties_station(shift, move) { continue }
+    after = output_after(shift, move, now, end)
+    if after > (best?.after else before) { best = Projection { move, before, after } }
+  }
+
+  best
+}
+
+spec fn is_worth_suggesting(best: Projection, shift: Shift, now: Seconds, end: Seconds) -> Bool {
+  best.move.to is some(step)
+    and best.move.to == forecast.tightest_step(shift, now, end)
+    and best.move.operator < shift.workers.size
+    and shift.line.operators[best.move.operator].ratings.has(step)
+    and best.before == forecast.likely_output(shift, now, end)
+    and best.after == output_after(shift, best.move, now, end)
+    and best.after > best.before
+}

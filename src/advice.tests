@@ -1,0 +1,49 @@
+import ./samples { ana, ben, bodies, cy, eve, join, shift_with }
+
+const end = 8 * 3600
+
+// Ben takes 20 minutes over a bundle, where everyone else takes 10.
+fn with_slow_bodies() -> Shift {
+  var today = shift_with(100)
+  today.scan(ben, 1, bodies, at: 1200)
+  today
+}
+
+test "a spare trained operator is suggested for the tightest step, with the gain" {
+  var today = with_slow_bodies()
+  best = suggest(today, 1200, end) else panic("there's no suggestion")
+  expect best == Projection { move: Move { operator: eve, to: bodies }, before: 230, after: 440 }
+
+  today.move(eve, bodies, at: 1200)
+  expect forecast.likely_output(today, 1200, end) == best.after
+}
+
+test "an operator who's off the line can be suggested" {
+  var today = with_slow_bodies()
+  today.move(eve, none, at: 1200)
+  expect suggest(today, 1200, end)?.move == Move { operator: eve, to: bodies }
+}
+
+test "no station is left without an operator" {
+  var today = with_slow_bodies()
+  today.move(ana, none, at: 1200)
+  expect empties_station(today, Move { operator: eve, to: bodies })
+  expect suggest(today, 1200, end) is none
+}
+
+test "nothing is suggested if it wouldn't gain a shirt" {
+  expect suggest(shift_with(100), 0, end) is none
+  expect suggest(shift_with(0), 0, end) is none
+  expect suggest(with_slow_bodies(), end - 600, end) is none
+}
+
+test "a move that would lose output is projected to" {
+  expect output_after(with_slow_bodies(), Move { operator: cy, to: bodies }, 1200, end) == 0
+}
+
+test "only trained operators are offered for a station" {
+  today = shift_with(1)
+  expect moves_for(today, bodies).map(move => (move.operator, move.to is none))
+    == [(cy, false), (eve, false), (ben, true)]
+  expect moves_for(today, join) == [Move { operator: cy, to: none }]
+}
