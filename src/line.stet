@@ -1,6 +1,6 @@
 // The layout of a sewing line: its operations, the order that they come in, and who can do each.
 import json { Json }
-import time { TimeOfDay }
+import ./hours { Period }
 
 pub const max_bundle_size = 1000
 
@@ -38,7 +38,6 @@ pub data Layout is Json {
 }
 
 pub type ChangeoverMinutes = Int where 0 <= it <= 1440
-pub data Period { from: TimeOfDay, to: TimeOfDay }
 pub data OperationLayout { name: Name, seconds: StandardSeconds, after: List<Text> = [] }
 pub data OperatorLayout { badge: Badge, name: Name, station: Text?, trained: Map<Text, Rating> }
 
@@ -50,6 +49,10 @@ pub fn Line.from_json(bytes: [u8]) -> Line {
 }
 
 pub fn Line.new(take layout: Layout) -> Line {
+  if not hours.fit_in_a_day(layout.hours) {
+    fail BadLayout { reason: "the hours have to follow one another, within one day" }
+  }
+
   operations = read_operations(layout.operations)
   var operators = List<Operator>()
   for operator in layout.operators {

@@ -42,3 +42,7 @@ test "a number out of range or an unknown field is named" {
   expect refusal(`"seconds": 60`, `"seconds": 0`).contains("operations[0].seconds")
   expect refusal(`"after"`, `"afterr"`).contains("afterr")
 }
+
+test "hours that overlap are refused" {
+  expect refusal("12:30", "11:30") == "the hours have to follow one another, within one day"
+}

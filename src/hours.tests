@@ -1,0 +1,47 @@
+fn period(from: Str, to: Str) -> Period {
+  Period {
+    from: TimeOfDay.parse(from) else panic("bad time"),
+    to: TimeOfDay.parse(to) else panic("bad time"),
+  }
+}
+
+fn at(text: Str) -> Moment { time.parse("2027-{text}:00Z") else panic("bad time") }
+
+fn day_shift(now: Str) -> Hours {
+  Hours.upcoming([period("08:00", "12:00"), period("12:30", "16:30")], Zone.new_utc(), at(now))
+}
+
+test "working time stands still before the shift, during a break and afterward" {
+  today = day_shift("01-06T07:00")
+  times = ["07:00", "08:00", "12:00", "12:29", "13:00", "16:30", "23:00"].map(t => at("01-06T{t}"))
+  expect times.map(now => today.worked_by(now) / 60) == [0, 0, 240, 240, 270, 480, 480]
+  expect times.map(now => today.phase(now))
+    == [:not_started, :working, :on_break, :on_break, :working, :over, :over]
+  expect today.length() == 8 * 3600
+}
+
+test "the upcoming shift is today's until it ends" {
+  expect day_shift("01-06T16:29").start() == at("01-06T08:00")
+  expect day_shift("01-06T16:30").start() == at("01-07T08:00")
+}
+
+test "a night shift runs past midnight" {
+  periods = [period("22:00", "01:00"), period("01:30", "06:00")]
+  night = Hours.upcoming(periods, Zone.new_utc(), at(each("01-06T12:00", "01-07T03:00")))
+  expect night.start() == at("01-06T22:00") and night.end() == at("01-07T06:00")
+}
+
+test "hours go by the local clock, even on the night that it changes" {
+  berlin = zone.parse_posix("CET-1CEST,M3.5.0,M10.5.0/3") else panic("bad zone")
+  periods = [period("22:00", "02:30"), period("03:00", "06:00")]
+  night = Hours.upcoming(periods, berlin, at("03-27T12:00"))
+  expect night.start() == at("03-27T21:00") and night.end() == at("03-28T04:00")
+  expect night.length() == 7 * 3600
+}
+
+test "periods have to be in order, and not empty" {
+  expect not fit_in_a_day([])
+  expect not fit_in_a_day([period("08:00", "08:00")])
+  expect not fit_in_a_day([period("08:00", "12:00"), period("11:00", "16:00")])
+  expect fit_in_a_day([period("08:00", "12:00"), period("12:00", "16:00")])
+}
