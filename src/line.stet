@@ -123,3 +123,9 @@ pub fn Line.last_step(self) -> Step { @operations.size - 1 }
 pub fn Line.next_step(self, step: Step) -> Step? {
   @operations.find_where(operation => operation.inputs.has(step))
 }
+
+pub fn Line.name_of(self, step: Step) -> Str { @operations[step].name }
+
+pub fn Line.names_of(self, steps: [Step]) -> Text {
+  steps.map(step => @operations[step].name).join(" and ")
+}

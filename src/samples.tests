@@ -1,5 +1,9 @@
 // A small line for tests. Sleeves and bodies are sewn apart, joined and then inspected, and every
 // operation's standard is a minute a shirt, so ten minutes a bundle.
+import time
+import zone { Zone }
+import ./hours { Hours }
+import ./journal { Journal }
 import ./line { Line }
 import ./shift { Shift }
 
@@ -47,4 +51,14 @@ pub fn sew(edit current: Shift, number: Int, at: Int) {
   for (operator, step) in [(ana, sleeves), (ben, bodies), (cy, join), (di, inspect)] {
     current.scan(operator, number, step, at)
   }
+}
+
+// So many minutes after the small line's shift starts, at 08:00.
+pub fn minute(minutes: Int) -> Moment {
+  (time.parse("2027-01-06T08:00:00Z") else panic("bad time")) + 1m * minutes
+}
+
+pub fn empty_journal() -> Journal {
+  small = small_line()
+  Journal.new(small, Hours.upcoming(small.layout.hours, Zone.new_utc(), minute(0)))
 }

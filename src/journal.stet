@@ -1,0 +1,152 @@
+// Everything that has been entered during a shift. This is what's saved, and the Shift is rebuilt
+// from it by the same rules that accepted each entry.
+import json { Json }
+import ./bundle { BundleNumber, Seconds }
+import ./hours { Hours }
+import ./line { Badge, BundleSize, Layout, Line, Step }
+import ./shift { Refusal, Shift }
+
+// A slip of a finger shouldn't be able to cut millions of bundles.
+pub const max_bundles_at_once = 1000
+
+// Events use the numbers that are printed on tickets, so operations count from 1.
+pub data Cut { first: BundleNumber, last: BundleNumber, size: BundleSize }
+  where first <= last and last - first < max_bundles_at_once
+
+pub data Ticket { badge: Badge, bundle: BundleNumber, operation: Int }
+pub data Fault { bundle: BundleNumber, shirt: Int, operation: Int }
+pub data Passed { bundle: BundleNumber, shirt: Int }
+pub data Transfer { badge: Badge, operation: Int? }
+
+pub type Event = cut(Cut) | scan(Ticket) | send_back(Fault) | pass(Passed) | move(Transfer)
+pub Event is Json { tag = :member("type") }
+
+pub data Entry { at: Moment, event: Event }
+
+pub type Journal {
+  pub readonly hours: Hours,
+  pub readonly entries: List<Entry>,
+  pub readonly shift: Shift,
+}
+
+pub data Refused { reason: Text }
+
+pub fn Journal.new(take line: Line, take hours: Hours) -> Journal {
+  Journal { hours, entries: [], shift: Shift.new(line) }
+}
+
+pub fn Journal.add(edit self, event: Event, at: Moment) {
+  claim if succeeds { @entries == old @entries + [Entry { at, event }] }
+  claim if fails { identical(self, old self) }
+
+  // Several bundles are cut by one event, and either all of them are or none.
+  var changed = copy @shift
+  apply_or_explain(edit changed, event, @hours.worked_by(at))
+  @shift = changed
+  @entries.push(Entry { at, event })
+}
+
+fn apply_or_explain(edit current: Shift, event: Event, at: Seconds) {
+  apply(edit current, event, at) catch Refusal(refusal) {
+    fail Refused { reason: explain(refusal, current.line) }
+  }
+}
+
+fn apply(edit current: Shift, event: Event, at: Seconds) {
+  match event {
+    :cut(cut) => for number in cut.first..=cut.last { current.cut(number, cut.size, at) }
+    :scan(ticket) => {
+      operator = find_operator(current.line, ticket.badge)
+      current.scan(operator, ticket.bundle, find_step(current.line, ticket.operation), at)
+    }
+    :send_back(fault) =>
+      current.send_back(fault.bundle, fault.shirt, find_step(current.line, fault.operation))
+    :pass(passed) => current.pass_repair(passed.bundle, passed.shirt)
+    :move(transfer) => {
+      to = if transfer.operation is some(number) {
+        some(find_step(current.line, number))
+      } else {
+        none
+      }
+
+      current.move(find_operator(current.line, transfer.badge), to, at)
+    }
+  }
+}
+
+fn find_operator(line: Line, badge: Badge) -> Size {
+  line.operators.find_where(operator => operator.badge == badge)
+    else fail Refused { reason: "Nobody has badge {badge}." }
+}
+
+fn find_step(line: Line, operation: Int) -> Step {
+  if not 1 <= operation <= line.operations.size {
+    fail Refused { reason: "There's no operation {operation}." }
+  }
+
+  operation - 1
+}
+
+fn explain(refusal: Refusal, line: Line) -> Text {
+  match refusal {
+    :bundle_exists(number) => "Bundle {number} is already on the line."
+    :no_bundle(number) => "There's no bundle {number}."
+    :already_scanned(number, step) => "Bundle {number} was already scanned at {line.name_of(step)}."
+    :not_ready(number, missing) =>
+      "Bundle {number} hasn't been scanned at {line.names_of(missing)}."
+    :not_trained(who, step) => "{line.operators[who].name} isn't trained for {line.name_of(step)}."
+    :already_there(who) => "{line.operators[who].name} is already there."
+    :no_shirt(number, shirt) => "Bundle {number} has no shirt {shirt}."
+    :not_inspected(number) => "Bundle {number} hasn't reached {line.name_of(line.last_step())}."
+    :already_in_repair(number, shirt) => "Shirt {shirt} of bundle {number} is already in repair."
+    :not_in_repair(number, shirt) => "Shirt {shirt} of bundle {number} isn't in repair."
+  }
+}
+
+// Says what an event that was accepted did.
+pub fn Journal.describe(self, event: Event) -> Text {
+  match event {
+    :cut(cut) if cut.first == cut.last =>
+      "Bundle {cut.first} added, of {cut.size.with_noun("shirt", "shirts")}"
+    :cut(cut) =>
+      "Bundles {cut.first} to {cut.last} added, of {cut.size.with_noun("shirt", "shirts")} each"
+    :scan(ticket) => "{@operator_name(ticket.badge)} finished bundle {ticket.bundle} at {@operation_name(ticket.operation)}"
+    :send_back(fault) =>
+      "Shirt {fault.shirt} of bundle {fault.bundle} sent back to {@operation_name(fault.operation)}"
+    :pass(passed) => "Shirt {passed.shirt} of bundle {passed.bundle} passed after repair"
+    :move(Transfer { badge, operation: some(number) }) =>
+      "{@operator_name(badge)} moved to {@operation_name(number)}"
+    :move(transfer) => "{@operator_name(transfer.badge)} left the line"
+  }
+}
+
+fn Journal.operator_name(self, badge: Badge) -> Text {
+  operator =
+    @shift.line.operators.first_where(each => each.badge == badge) else panic("no such badge")
+  operator.name
+}
+
+fn Journal.operation_name(self, operation: Int) -> Str { @shift.line.name_of(operation - 1) }
+
+// A shift keeps its own copy of the layout, so editing line.json doesn't change what was scanned.
+data Saved { layout: Layout, hours: Hours, entries: List<Entry> }
+Saved is Json { is_saved = true }
+
+pub fn Journal.to_json(self) -> Text {
+  json.encode(Saved { layout: @shift.line.layout, hours: @hours, entries: @entries })
+}
+
+pub fn Journal.from_json(bytes: [u8]) -> Journal {
+  saved = json.decode_strict<Saved>(bytes) catch e { fail Refused { reason: "{e}" } }
+  saved_line = Line.new(saved.layout) catch e { fail Refused { reason: e.reason } }
+  replay(Shift.new(saved_line), saved.hours, saved.entries)
+}
+
+fn replay(take shift: Shift, take hours: Hours, take entries: List<Entry>) -> Journal {
+  var current = shift
+  for entry in entries {
+    apply_or_explain(edit current, entry.event, hours.worked_by(entry.at))
+  }
+
+  Journal { hours, entries, shift: current }
+}

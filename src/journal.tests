@@ -1,0 +1,119 @@
+import ./samples { bodies, empty_journal, inspect, join, minute, sleeves }
+
+fn with_bundles(count: Int) -> Journal {
+  var today = empty_journal()
+  today.add(:cut(Cut { first: 1, last: count, size: 10 }), minute(0))
+  today
+}
+
+fn scan(badge: Int, bundle: Int, operation: Int) -> Event {
+  :scan(Ticket { badge, bundle, operation })
+}
+
+fn reason(event: Event) -> Text {
+  var today = with_bundles(2)
+  today.add(event, minute(10)) catch e { return e.reason }
+  today.describe(event)
+}
+
+test "an event is described, or refused with a reason" {
+  expect reason(scan(2, 1, 2)) == "Ben finished bundle 1 at Bodies"
+  expect reason(scan(9, 1, 2)) == "Nobody has badge 9."
+  expect reason(scan(2, 1, 5)) == "There's no operation 5."
+  expect reason(scan(2, 1, 0)) == "There's no operation 0."
+  expect reason(scan(2, 1, 1)) == "Ben isn't trained for Sleeves."
+  expect reason(scan(3, 1, 3)) == "Bundle 1 hasn't been scanned at Sleeves and Bodies."
+  expect reason(:move(Transfer { badge: 5, operation: 2 })) == "Eve moved to Bodies"
+  expect reason(:move(Transfer { badge: 5, operation: none })) == "Eve left the line"
+}
+
+test "if one bundle of several is refused, none is cut" {
+  var today = empty_journal()
+  today.add(:cut(Cut { first: 5, last: 5, size: 10 }), minute(0))
+  expect today.add(:cut(Cut { first: 1, last: 9, size: 10 }), minute(1)) fails Refused { .. }
+  expect today.shift.bundles.keys() == [5] and today.entries.size == 1
+}
+
+test "lunch doesn't lower a pace" {
+  var today = empty_journal()
+  today.add(:cut(Cut { first: 1, last: 1, size: 10 }), minute(235))
+  today.add(scan(2, 1, 2), minute(275))
+  expect today.shift.station_pace(bodies) == 60.0
+}
+
+test "a file whose entries break the rules is refused" {
+  var today = with_bundles(1)
+  today.add(scan(1, 1, 1), minute(10))
+  expect Journal.from_json(today.to_json().replace(`"bundle":1`, `"bundle":2`)) fails Refused {
+    reason: "There's no bundle 2.",
+  }
+
+  expect Journal.from_json("shopping list") fails Refused { .. }
+}
+
+type Two = Int where 1 <= it <= 2
+type Four = Int where 1 <= it <= 4
+
+// Few bundles and shirts, so that the same ones come up again. `sew` scans at the first so many
+// steps.
+type Action =
+  | cut(Two)
+  | scan(Four, Two)
+  | sew(Four, Two)
+  | send_back(Two, Two)
+  | pass(Two, Two)
+  | move(Four, Four?)
+
+fn events_for(action: Action) -> List<Event> {
+  match action {
+    :cut(number) => [:cut(Cut { first: number, last: number, size: 3 })]
+    :scan(operation, number) => [scan(operation, number, operation)]
+    :sew(steps, number) => List.filled_by(steps, step => scan(step + 1, number, step + 1))
+    :send_back(bundle, shirt) => [:send_back(Fault { bundle, shirt, operation: 3 })]
+    :pass(bundle, shirt) => [:pass(Passed { bundle, shirt })]
+    :move(badge, operation) => [:move(Transfer { badge, operation })]
+  }
+}
+
+// The times are in any order, as if the computer's clock were being changed.
+fn after_actions(actions: [(Action, u8)]) -> Journal {
+  var today = empty_journal()
+  today.add(:cut(Cut { first: 1, last: 1, size: 3 }), minute(0))
+  for (action, at) in actions {
+    for event in events_for(action) {
+      today.add(event, minute(3 * Int(at) - 60)) catch Refused(_) {}
+    }
+  }
+
+  today
+}
+
+test "a saved shift reads back the same" (actions: List<(Action, u8)>) {
+  today = after_actions(actions)
+  expect Journal.from_json(today.to_json()) == today
+}
+
+test "piles and output match a plain reading of the tickets" (actions: List<(Action, u8)>) {
+  today = after_actions(actions)
+  var tickets = Set<(Int, Int)>(), away = Set<(Int, Int)>()
+  for entry in today.entries {
+    match entry.event {
+      :scan(ticket) => { expect tickets.add((ticket.bundle, ticket.operation - 1)) }
+      :send_back(fault) => _ = away.add((fault.bundle, fault.shirt))
+      :pass(passed) => _ = away.swap_remove((passed.bundle, passed.shirt))
+      :cut(_) | :move(_) => {}
+    }
+  }
+
+  joinable = [1, 2].filter(number => {
+    tickets.has((number, sleeves))
+      and tickets.has((number, bodies))
+      and not tickets.has((number, join))
+  })
+
+  expect today.shift.pile(join) == joinable
+
+  shirts = [(1, 1), (1, 2), (1, 3), (2, 1), (2, 2), (2, 3)]
+  expect today.shift.finished_shirts()
+    == shirts.count(shirt => tickets.has((shirt.0, inspect)) and not away.has(shirt))
+}
