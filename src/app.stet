@@ -3,9 +3,10 @@
 import zone { Zone }
 import ./advice { Projection }
 import ./forecast
-import ./journal { Journal }
+import ./journal { Event, Journal, Refused }
 import ./line { Step }
 import ./station { Station }
+import ./typing { Purpose }
 
 // What the board has worked out, as of `now`. The view runs several times for each key, so this is
 // only worked out again when the time or the journal changes.
@@ -17,7 +18,18 @@ pub data Outlook {
   suggestion: Projection?,
 }
 
-pub data App { journal: Journal, local: Zone, outlook: Outlook, selected: Step = 0 }
+pub type Saving = saved | due | failed(reason: Text)
+
+pub data App {
+  journal: Journal,
+  local: Zone,
+  outlook: Outlook,
+  saving: Saving = :saved,
+  selected: Step = 0,
+  typed: Text = "",
+  // Why something was refused. It outlasts the scans that follow, so that someone can read it.
+  warning: Text = "",
+}
 
 pub fn App.new(take current: Journal, take local: Zone, now: Moment) -> App {
   outlook = look_ahead(current, now)
@@ -25,6 +37,32 @@ pub fn App.new(take current: Journal, take local: Zone, now: Moment) -> App {
 }
 
 pub fn App.refresh(edit self, now: Moment) { @outlook = look_ahead(@journal, now) }
+
+pub fn App.enter(edit self, event: Event, now: Moment) {
+  @journal.add(event, now)
+  @saving = :due
+  @refresh(now)
+}
+
+// The line is cleared even if it's refused, or the next scan would be typed onto the end of it.
+pub fn App.submit(edit self, purpose: Purpose, now: Moment) {
+  typed = replace(edit @typed, "")
+  @enter(typing.read(typed, purpose), now) catch Refused(refused) {
+    @warning = if typed.is_empty() { refused.reason } else { "{typed}: {refused.reason}" }
+  }
+}
+
+// Takes a character of a ticket, and returns false for any other. A scanner may end a ticket with
+// both CR and LF, so Enter does nothing on an empty line.
+pub fn App.type_char(edit self, char: Char, now: Moment) -> Bool {
+  match char {
+    '0'..='9' | '-' => @typed.push_char(char)
+    '\r' | '\n' => if not @typed.is_empty() { @submit(:scan, now) }
+    else => return false
+  }
+
+  true
+}
 
 fn look_ahead(current: Journal, now: Moment) -> Outlook {
   shift = current.shift

@@ -21,6 +21,8 @@ Options is cli.Cli { folder as "FOLDER" }
 // How long the program has to finish after a signal such as SIGTERM.
 const time_to_stop = 5s
 
+const retry_interval = 2s
+
 // Takes over the terminal, runs the view until it ends, and then puts the terminal back.
 fn run_on_screen<S: Copy + Owned>(
   edit state: S,
@@ -40,11 +42,31 @@ fn run_on_screen<S: Copy + Owned>(
 fn run_line(path: Path) -> ui.Ending {
   local = zone.local(system.time_zone()) catch e { fail Unusable { reason: "{e}" } }
   _lock = folder.lock(path)
-  (_, current) = folder.open_shift(path, local, Clock.now())
+  (number, current) = folder.open_shift(path, local, Clock.now())
   var state = App.new(current, local, Clock.now())
-  run_on_screen(edit state, (edit draft, edit provider) => with ui.View = edit provider {
+  ending = run_on_screen(edit state, (edit draft, edit provider) => with ui.View = edit provider {
     view.show(edit draft, Clock.now())
+
+    // This comes before the frame is painted, so an entry is never shown before it's been saved.
+    is_time_to_retry = ui.every("retry", retry_interval)
+    if draft.saving is :due or (draft.saving is :failed(_) and is_time_to_retry) {
+      save(path, number, edit draft)
+    }
   })
+
+  if state.saving is not :saved { save(path, number, edit state) }
+  if state.saving is :failed(reason) {
+    Console.print(state.journal.to_json())
+    fail Unusable { reason: "can't save the shift, so it's printed above: {reason}" }
+  }
+
+  ending
+}
+
+// The line won't wait for a full disk, so scanning goes on after a failure.
+fn save(path: Path, number: Int, edit state: App) {
+  state.saving = :saved
+  folder.save_shift(path, number, state.journal) catch e { state.saving = :failed("{e}") }
 }
 
 fn main() -> u8 {

@@ -1,6 +1,9 @@
 // These tests run the real main on a simulated machine, where waiting takes no time.
 import extra/tui
-import server/scenarios { HostProcess, becomes_true, run_command, start_command, write_file }
+import server/scenarios {
+  HostProcess, becomes_true, power_loss, read_file, run_command, set_disk_fault, start_command,
+  write_file,
+}
 import ./samples { small_layout }
 
 fn with_line(scene: fn()) {
@@ -50,5 +53,47 @@ test "it says why it can't start" with scenarios {
     write_file("a/line.json", small_layout.replace(`"badge": 2`, `"badge": 1`))
     expect run_command("a").stderr == "sewing-line: line.json: two operators have badge 1\n"
     expect run_command("missing").exit_code == 1
+  })
+}
+
+test "a scan that was shown survives a kill, a signal or a power cut" with scenarios {
+  stop = each("kill", "term", "power")
+  with_line(() => {
+    board = open_board()
+    press(board, "1-5b2-1-2\r", "Ben finished bundle 1")
+    match stop {
+      "kill" => board.signal(:kill)
+      "term" => board.signal(:term)
+      else => power_loss()
+    }
+
+    _ = board.wait_for_exit(10s)
+    again = open_board()
+    press(again, "2-1-2\r", "Bundle 1 was already scanned")
+    again.type_text("q")
+    expect again.wait_for_exit(5s) == 0
+  })
+}
+
+test "on a full disk, the board says so and saves when it can" with scenarios {
+  with_line(() => {
+    board = open_board()
+    set_disk_fault(:full)
+    press(board, "1-5b", "NOT SAVED")
+    set_disk_fault(:ok)
+    expect becomes_true(5s, () => not screen(board).contains("NOT SAVED"))
+    expect read_file("a/shift-0001.json") is some(saved) and saved.contains(`"last":5`)
+    board.type_text("q")
+    expect board.wait_for_exit(5s) == 0
+  })
+}
+
+test "a shift that can't be saved is printed at the end" with scenarios {
+  with_line(() => {
+    board = open_board()
+    set_disk_fault(:full)
+    press(board, "1-5b", "NOT SAVED")
+    board.type_text("q")
+    expect board.wait_for_exit(5s) == 1 and board.terminal_output().contains(`"last":5`)
   })
 }

@@ -1,16 +1,75 @@
 // How the screen is put together, and what each key does.
 import extra/term_ui as ui
+import extra/tui { Run }
 import ./app { App }
-import ./board
+import ./board { bad, bold, dim, show_runs }
+
+const warning_time = 20s
 
 // This runs again after every key or timer, so change the state only inside a handler, such as
 // `if ui.is_pressed(…)` or `if ui.every(…)`.
 pub fn show(edit state: App, now: Moment) {
+  scanner_keys(edit state, now)
   board.header(state)
   ui.separator()
   state.selected = board.stations(state)
-  ui.key_help()
+  ui.separator()
+  entry_line(state)
+  status_line(edit state)
 
   if ui.every("clock", 1s) { state.refresh(now) }
+  supervisor_keys(edit state, now)
+}
+
+// Tickets are taken before anything else sees a key, since operators scan whatever is on the
+// screen.
+fn scanner_keys(edit state: App, now: Moment) {
+  ui.intercept_keys(event => match event {
+    :key(:char(char), :plain) => state.type_char(char, now)
+    :key(:enter, _) | :key(:char('j'), :ctrl) => state.type_char('\n', now)
+    :key(:backspace, _) => {
+      _ = state.typed.pop()
+      true
+    }
+    :paste(text) => {
+      for char in text.chars { _ = state.type_char(char, now) }
+      true
+    }
+    else => false
+  })
+}
+
+fn supervisor_keys(edit state: App, now: Moment) {
+  if ui.is_pressed(:char('b'), help: "bundles") {
+    state.submit(:cut(state.journal.shift.line.layout.bundle_size), now)
+  }
+
+  if ui.is_pressed(:char('r'), help: "repair") { state.submit(:send_back(state.selected), now) }
+  if ui.is_pressed(:char('f'), help: "fixed") { state.submit(:pass, now) }
+  if ui.is_pressed(:escape) { (state.typed, state.warning) = ("", "") }
   if ui.is_pressed(:char('q'), help: "quit") { ui.quit() }
+}
+
+// What's being typed, and the latest entry.
+fn entry_line(state: App) {
+  latest = if state.journal.entries.last() is some(entry) {
+    "{board.clock(state, entry.at)} {state.journal.describe(entry.event)}"
+  } else {
+    ""
+  }
+
+  show_runs([
+    Run { text: " Scan › " },
+    Run { text: "{state.typed}_".pad_end(15), style: bold },
+    Run { text: " {latest}", style: dim },
+  ])
+}
+
+fn status_line(edit state: App) {
+  if state.saving is :failed(reason) { ui.label(" NOT SAVED, still trying: {reason}", style: bad) }
+  if state.warning.is_empty() { return ui.row(padding: (1, 0), () => ui.key_help()) }
+  ui.text(" {state.warning}", style: bad)
+
+  // The timer is named after the warning, so a new warning gets its full time.
+  if ui.after(state.warning, warning_time) { state.warning.clear() }
 }

@@ -67,3 +67,41 @@ test "a screen of any size can be drawn" (columns: u8, rows: u8) {
   var state = with_slow_bodies(), session = ui.Session.new((Int(columns), Int(rows)))
   _ = render(edit session, edit state, minute(50))
 }
+
+test "a scanned ticket moves the bundle on" {
+  screen = screen_after("2-3-2\r\n")
+  expect screen.contains("Ben finished bundle 3 at Bodies") and screen.contains("Join Cy 10 ■□□□□□")
+}
+
+test "a refused ticket stays in view, and doesn't spoil the next" {
+  screen = screen_after("3-9-3\r2-3-2\r")
+  expect screen.contains("3-9-3: Bundle 9 hasn't been scanned at Sleeves and Bodies.")
+  expect screen.contains("Ben finished bundle 3 at Bodies")
+}
+
+test "a warning goes away after a while, or at Esc" {
+  expect not screen_after("3-9-3\r\x1b").contains("3-9-3")
+
+  var state = with_slow_bodies(), session = ui.Session.new((80, 24))
+  session.send_keys("b")
+  expect render(edit session, edit state, minute(50)).contains("Type FIRST-LAST")
+  session.advance(warning_time)
+  expect not render(edit session, edit state, minute(50)).contains("Type FIRST-LAST")
+}
+
+test "a ticket can be corrected, ended by LF or pasted" {
+  keys = each("2-4\x7f3-2\r", "99\x1b2-3-2\r", "2-3-2\n", "\x1b[200~1-9-1\n2-3-2\n\x1b[201~")
+  expect screen_after(keys).contains("Ben finished bundle 3 at Bodies")
+}
+
+test "b adds bundles" {
+  expect screen_after("101-102b103-103-7b").contains("Cut 1027")
+}
+
+test "r sends a shirt back to the selected station, and f passes it" {
+  var state = with_slow_bodies()
+  screen = press(edit state, "\x1b[B1-7r")
+  expect screen.contains("Shirt 7 of bundle 1 sent back to Bodies")
+  expect screen.contains("Finished 9 Likely by 16:30 229 In repair 1")
+  expect press(edit state, "1-7f1-7f").contains("Finished 10 Likely by 16:30 230 In repair 0")
+}

@@ -34,6 +34,8 @@ fn main() {
   terminal = Exec.stream(child, :input) else panic("it has no terminal")
   var screen = tui.Pane.new(80, 24, 0)
   wait_for(terminal, edit screen, "Attach collar")
+  terminal.add("101-160b4-101-3\r".bytes)
+  wait_for(terminal, edit screen, "Dev finished bundle 101 at Sew plackets")
   terminal.add("q".bytes)
 
   // Read to the end, since it can't end while the terminal's buffer is full.
