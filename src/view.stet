@@ -3,6 +3,7 @@ import extra/term_ui as ui
 import extra/tui { Run }
 import ./app { App }
 import ./board { bad, bold, dim, show_runs }
+import ./details
 
 const warning_time = 20s
 
@@ -13,6 +14,8 @@ pub fn show(edit state: App, now: Moment) {
   board.header(state)
   ui.separator()
   state.selected = board.stations(state)
+  ui.separator()
+  details.show(state)
   ui.separator()
   entry_line(state)
   status_line(edit state)

@@ -105,3 +105,19 @@ test "r sends a shirt back to the selected station, and f passes it" {
   expect screen.contains("Finished 9 Likely by 16:30 229 In repair 1")
   expect press(edit state, "1-7f1-7f").contains("Finished 10 Likely by 16:30 230 In repair 0")
 }
+
+test "a joining step's details say which parts it's waiting for" {
+  screen = screen_after("\x1b[B\x1b[B")
+  expect screen.contains("Crew Cy #3 60/h\nReady nothing, waiting for Bodies\n")
+  expect screen.contains("Apart bundles 3 to 8 not through Bodies")
+}
+
+test "a station's details list its pile and its repairs" {
+  expect screen_after("1-7r").contains("Ready bundles 9 to 100\nRepair 1-7\n")
+}
+
+test "a new shift goes by ratings, and waits for the cutting room" {
+  var state = App.new(empty_journal(), Zone.new_utc(), minute(50))
+  expect press(edit state, "")
+    .contains("Eve #5 60/h rated\nReady nothing, waiting for the cutting room")
+}
