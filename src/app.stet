@@ -1,9 +1,9 @@
 // The state of the board, and what the supervisor can do to it. There are no ports here, so the
 // caller says what time it is.
 import zone { Zone }
-import ./advice { Projection }
+import ./advice { Move, Projection }
 import ./forecast
-import ./journal { Event, Journal, Refused }
+import ./journal { Event, Journal, Refused, Transfer }
 import ./line { Step }
 import ./station { Station }
 import ./typing { Purpose }
@@ -18,6 +18,10 @@ pub data Outlook {
   suggestion: Projection?,
 }
 
+// The moves that are on offer for one station. While it's open their gains are kept up to date, but
+// their order stays put, so the one that's accepted is the one that was chosen.
+pub data MoveMenu { step: Step, options: List<Projection>, chosen: Size }
+
 pub type Saving = saved | due | failed(reason: Text)
 
 pub data App {
@@ -29,6 +33,7 @@ pub data App {
   typed: Text = "",
   // Why something was refused. It outlasts the scans that follow, so that someone can read it.
   warning: Text = "",
+  move_menu: MoveMenu? = none,
 }
 
 pub fn App.new(take current: Journal, take local: Zone, now: Moment) -> App {
@@ -36,7 +41,12 @@ pub fn App.new(take current: Journal, take local: Zone, now: Moment) -> App {
   App { journal: current, local, outlook }
 }
 
-pub fn App.refresh(edit self, now: Moment) { @outlook = look_ahead(@journal, now) }
+pub fn App.refresh(edit self, now: Moment) {
+  @outlook = look_ahead(@journal, now)
+  if edit @move_menu is some(menu) {
+    for edit option in menu.options { option = project(@journal, @outlook, option.move) }
+  }
+}
 
 pub fn App.enter(edit self, event: Event, now: Moment) {
   @journal.add(event, now)
@@ -62,6 +72,42 @@ pub fn App.type_char(edit self, char: Char, now: Moment) -> Bool {
   }
 
   true
+}
+
+// Offers the moves for a station, best first. If one of them is the suggestion, that's chosen.
+pub fn App.open_moves(edit self, step: Step) {
+  options = advice.moves_for(@journal.shift, step)
+    .map(move => project(@journal, @outlook, move))
+    .sorted_by(option => -option.gain())
+  if options.is_empty() {
+    @warning = "Nobody is trained for {@journal.shift.line.name_of(step)}."
+    return
+  }
+
+  chosen = options.find_where(option => @outlook.suggestion == some(option)) else 0
+  @selected = step
+  @move_menu = MoveMenu { step, options, chosen }
+}
+
+pub fn App.accept_move(edit self, now: Moment) {
+  menu = @move_menu.take() else return
+  move = menu.options[menu.chosen].move
+  badge = @journal.shift.line.operators[move.operator].badge
+  @enter(
+    :move(Transfer { badge, operation: move.to.map(step => step + 1) }),
+    now,
+  ) catch Refused(refused) {
+    @warning = refused.reason
+  }
+}
+
+fn project(current: Journal, outlook: Outlook, move: Move) -> Projection {
+  (worked, end) = (current.hours.worked_by(outlook.now), current.hours.length())
+  Projection {
+    move,
+    before: outlook.likely,
+    after: advice.output_after(current.shift, move, worked, end),
+  }
 }
 
 fn look_ahead(current: Journal, now: Moment) -> Outlook {

@@ -4,6 +4,7 @@ import extra/tui { Run }
 import ./app { App }
 import ./board { bad, bold, dim, show_runs }
 import ./details
+import ./moves
 
 const warning_time = 20s
 
@@ -17,11 +18,13 @@ pub fn show(edit state: App, now: Moment) {
   ui.separator()
   details.show(state)
   ui.separator()
+  moves.advice_lines(state)
   entry_line(state)
   status_line(edit state)
 
   if ui.every("clock", 1s) { state.refresh(now) }
   supervisor_keys(edit state, now)
+  moves.dialog(edit state, now)
 }
 
 // Tickets are taken before anything else sees a key, since operators scan whatever is on the
@@ -43,6 +46,11 @@ fn scanner_keys(edit state: App, now: Moment) {
 }
 
 fn supervisor_keys(edit state: App, now: Moment) {
+  if state.outlook.suggestion?.move.to is some(step) and ui.is_pressed(:char('m'), help: "move") {
+    state.open_moves(step)
+  }
+
+  if ui.is_pressed(:char('c'), help: "crew") { state.open_moves(state.selected) }
   if ui.is_pressed(:char('b'), help: "bundles") {
     state.submit(:cut(state.journal.shift.line.layout.bundle_size), now)
   }

@@ -121,3 +121,49 @@ test "a new shift goes by ratings, and waits for the cutting room" {
   expect press(edit state, "")
     .contains("Eve #5 60/h rated\nReady nothing, waiting for the cutting room")
 }
+
+test "the suggested move shows its gain, and happens only at y" {
+  var state = with_slow_bodies()
+  expect press(edit state, "").contains("Move Eve from Sleeves: +190 shirts")
+  expect press(edit state, "m\r").contains("Likely by 16:30: 230 now, 420 with this move")
+  expect press(edit state, "\x1b").contains("Likely by 16:30 230")
+
+  screen = press(edit state, "my")
+  expect screen.contains("Eve moved to Bodies") and screen.contains("Likely by 16:30 420")
+}
+
+test "operators go on scanning while the supervisor thinks over a move" {
+  var state = with_slow_bodies()
+  screen = press(edit state, "m2-3-2\r")
+  expect screen.contains("Ben finished bundle 3 at Bodies")
+  expect screen.contains("Likely by 16:30: {state.outlook.likely} now")
+    and state.outlook.likely > 230
+  expect press(edit state, "2-4y-2\r").contains("Ben finished bundle 4 at Bodies")
+  expect state.journal.shift.crew(1) == [1, 4]
+}
+
+test "c offers other moves, and shows what they would lose" {
+  var state = with_slow_bodies()
+  screen = press(edit state, "\x1b[Bc\x1b[B")
+  expect screen.contains("Cy from Join 60/h rated -210")
+  expect screen.contains("This leaves nobody at Join.")
+  expect press(edit state, "\x1b[By").contains("Ben left the line")
+}
+
+test "with no suggestion, the board says why" {
+  var state = App.new(empty_journal(), Zone.new_utc(), minute(50))
+  expect press(edit state, "my").contains("No bundles to sew")
+  expect press(edit state, "1-3b").contains("Every bundle should be finished")
+  expect press(edit state, "4-100b").contains("No trained operator can be spared for a gain")
+}
+
+test "no keys or clicks break the board" (choices: List<u8>) {
+  var state = with_slow_bodies(), session = ui.Session.new((80, 24))
+  _ = render(edit session, edit state, minute(50))
+  for choice in choices {
+    events = session.active_events()
+    session.send_event(events[choice % events.size])
+    _ = render(edit session, edit state, minute(50))
+    expect state.outlook == App.new(state.journal, state.local, minute(50)).outlook
+  }
+}
