@@ -1,6 +1,6 @@
-// sewing-line FOLDER
+// sewing-line [FOLDER]
 //
-// Shows the balance board for the line in FOLDER until the user quits.
+// Shows the balance board for the line in FOLDER, or the demo, until the user quits.
 import cli
 import io
 import screen_io { ScreenIo }
@@ -9,12 +9,13 @@ import terminal
 import zone
 import extra/term_ui as ui
 import ./app { App }
+import ./demo { Demo }
 import ./folder { Unusable }
 import ./view
 
 // Shows the balance board for a sewing line. FOLDER has its line.json, and its shifts are saved
-// there.
-data Options { folder: cli.File }
+// there. With no FOLDER, it shows a demo.
+data Options { folder: cli.File? }
 
 Options is cli.Cli { folder as "FOLDER" }
 
@@ -37,6 +38,13 @@ fn run_on_screen<S: Copy + Owned>(
   // If a signal stopped the program, it exits by that signal once main has returned.
   if received is some(signal) { Signals.exit_with_signal(signal) }
   ending
+}
+
+fn run_demo() -> ui.Ending {
+  var running = Demo.new(Random.below(1_000_000))
+  run_on_screen(edit running, (edit draft, edit provider) => with ui.View = edit provider {
+    draft.show()
+  })
 }
 
 fn run_line(path: Path) -> ui.Ending {
@@ -71,7 +79,11 @@ fn save(path: Path, number: Int, edit state: App) {
 
 fn main() -> u8 {
   options = cli.read<Options>("sewing-line") catch e { return cli.report(e) }
-  ending = run_line(options.folder.path()) catch e {
+  ending = (if options.folder is some(given) {
+    run_line(given.path())
+  } else {
+    run_demo()
+  }) catch e {
     return io.report(1, "sewing-line: {system.unquoted_line(e.reason)}")
   }
 

@@ -97,3 +97,13 @@ test "a shift that can't be saved is printed at the end" with scenarios {
     expect board.wait_for_exit(5s) == 1 and board.terminal_output().contains(`"last":5`)
   })
 }
+
+test "with no folder, the demo runs a minute a second" with scenarios {
+  with_line(() => {
+    board = start_command("", has_terminal: true)
+    press(board, "", "10:02 · 5h 58m of work left")
+    press(board, "my", "moved to Attach collar")
+    board.type_text("q")
+    expect board.wait_for_exit(5s) == 0
+  })
+}

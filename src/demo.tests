@@ -1,0 +1,40 @@
+// The pretend factory knows the truth, so these tests check the board's conclusions against it.
+import ./station
+
+const collar = 4
+const set_sleeves = 5
+
+fn finished_at_end(take running: Demo) -> Int {
+  var rest = running
+  rest.run_for(24h)
+  rest.state.journal.shift.finished_shirts()
+}
+
+test "the board blames the slow operator, and not the stations that they starve" {
+  outlook = Demo.new(each(0..10)).state.outlook
+  expect outlook.tightest == collar and outlook.stations[collar].status == :slow
+  expect outlook.stations.count(each => station.is_slow(each.efficiency)) == 1
+  expect outlook.stations[set_sleeves].idle_percent is some(idle) and idle > 40
+}
+
+test "the forecast is within a tenth of what the factory goes on to make, with or without the move" {
+  var running = Demo.new(each(0..10))
+  best = running.state.outlook.suggestion else panic("there's no suggestion")
+  expect best.gain() > 100
+  expect (finished_at_end(running) - best.before).abs() * 10 <= best.before
+
+  running.state.open_moves(collar)
+  running.state.accept_move(running.floor.now)
+  expect (finished_at_end(running) - best.after).abs() * 10 <= best.after
+}
+
+test "p pauses the factory, and s skips ahead" {
+  var running = Demo.new(0), session = ui.Session.new((80, 24))
+  for (keys, clock) in [("", "10:00"), ("p", "10:00"), ("s", "10:30")] {
+    session.send_keys(keys)
+    _ = session.render((edit provider) => with ui.View = edit provider { running.show() })
+    if running.is_paused { session.advance(10s) }
+    frame = session.render((edit provider) => with ui.View = edit provider { running.show() })
+    expect frame.text().contains("{clock} · ")
+  }
+}
