@@ -6,8 +6,9 @@ pub type Seconds = Int where it >= 0
 
 pub type BundleNumber = Int where it >= 1
 
-// A shirt in repair has the operation that has to put it right.
-pub type Shirt = sound | in_repair(Step)
+// A shirt in repair has the operation that has to put it right. One that's `counted_earlier` was
+// finished in an earlier shift, and is only here because another shirt in its bundle wasn't.
+pub type Shirt = sound | in_repair(Step) | counted_earlier
 
 // `done_at` has the time of each scan.
 pub data Bundle { shirts: List<Shirt>, cut_at: Seconds, done_at: Map<Step, Seconds> = Map() }
@@ -61,4 +62,24 @@ pub fn Bundle.finished_shirts(self, line: Line) -> Size {
   claim result <= @shirts.size
 
   if @is_done(line) { @sound_shirts() } else { 0 }
+}
+
+// The shirts that count toward this shift, whether or not they're finished yet.
+pub fn Bundle.open_shirts(self) -> Size { @shirts.count(shirt => shirt is not :counted_earlier) }
+
+// Returns the bundle as the next shift finds it, or none if all of its shirts are finished.
+pub fn Bundle.handed_over(self, line: Line) -> Bundle? {
+  // The next shift gets just the shirts that this one didn't finish, and starts with none finished.
+  claim (result?.open_shirts() else 0) == @open_shirts() - @finished_shirts(line)
+  claim if result is some(next) { next.finished_shirts(line) == 0 }
+
+  is_done = @is_done(line)
+  if is_done and not @shirts.any(shirt => shirt is :in_repair(_)) { return none }
+  var next = Bundle { ..self, cut_at: 0 }
+  for _, edit at in next.done_at { at = 0 }
+  if is_done {
+    next.shirts = @shirts.map(shirt => if shirt is :sound { Shirt.counted_earlier } else { shirt })
+  }
+
+  next
 }

@@ -34,6 +34,14 @@ pub fn open_shift(folder: Path, local: Zone, now: Moment) -> (Int, Journal) {
   (1, Journal.new(first, Hours.upcoming(first.layout.hours, local, now)))
 }
 
+// Begins the shift after `ended`, by line.json as it is now.
+pub fn next_shift(folder: Path, ended: Journal, local: Zone, now: Moment) -> Journal {
+  edited = read_line(folder)
+  ended.next(edited, Hours.upcoming(edited.layout.hours, local, now)) catch journal.Refused(e) {
+    fail Unusable { reason: e.reason }
+  }
+}
+
 pub fn save_shift(folder: Path, number: Int, current: Journal) {
   io.save("{folder}/{file_name(number)}", current.to_json())
 }

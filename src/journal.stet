@@ -1,7 +1,7 @@
 // Everything that has been entered during a shift. This is what's saved, and the Shift is rebuilt
 // from it by the same rules that accepted each entry.
 import json { Json }
-import ./bundle { BundleNumber, Seconds }
+import ./bundle { Bundle, BundleNumber, Seconds }
 import ./hours { Hours }
 import ./line { Badge, BundleSize, Layout, Line, Step }
 import ./shift { Refusal, Shift }
@@ -23,8 +23,10 @@ pub Event is Json { tag = :member("type") }
 
 pub data Entry { at: Moment, event: Event }
 
+// `carried` has the bundles that the shift began with.
 pub type Journal {
   pub readonly hours: Hours,
+  carried: Map<BundleNumber, Bundle>,
   pub readonly entries: List<Entry>,
   pub readonly shift: Shift,
 }
@@ -32,7 +34,17 @@ pub type Journal {
 pub data Refused { reason: Text }
 
 pub fn Journal.new(take line: Line, take hours: Hours) -> Journal {
-  Journal { hours, entries: [], shift: Shift.new(line) }
+  Journal { hours, carried: Map(), entries: [], shift: Shift.new(line) }
+}
+
+// Begins the following shift, with whatever this one left on the line.
+pub fn Journal.next(self, take line: Line, take hours: Hours) -> Journal {
+  carried = @shift.leftovers()
+  if not carried.is_empty() and not line.has_same_flow(@shift.line) {
+    fail Refused { reason: "The operations can't change while bundles are on the line." }
+  }
+
+  replay(line, hours, carried, [])
 }
 
 pub fn Journal.add(edit self, event: Event, at: Moment) {
@@ -100,6 +112,8 @@ fn explain(refusal: Refusal, line: Line) -> Text {
     :not_inspected(number) => "Bundle {number} hasn't reached {line.name_of(line.last_step())}."
     :already_in_repair(number, shirt) => "Shirt {shirt} of bundle {number} is already in repair."
     :not_in_repair(number, shirt) => "Shirt {shirt} of bundle {number} isn't in repair."
+    :counted_earlier(number, shirt) => "Shirt {shirt} of bundle {number} left in an earlier shift."
+    :out_of_order(number) => "Bundle {number} has skipped an operation."
   }
 }
 
@@ -129,24 +143,46 @@ fn Journal.operator_name(self, badge: Badge) -> Text {
 fn Journal.operation_name(self, operation: Int) -> Str { @shift.line.name_of(operation - 1) }
 
 // A shift keeps its own copy of the layout, so editing line.json doesn't change what was scanned.
-data Saved { layout: Layout, hours: Hours, entries: List<Entry> }
+data Saved {
+  layout: Layout,
+  hours: Hours,
+  carried: Map<BundleNumber, Bundle> = Map(),
+  entries: List<Entry>,
+}
+
 Saved is Json { is_saved = true }
 
 pub fn Journal.to_json(self) -> Text {
-  json.encode(Saved { layout: @shift.line.layout, hours: @hours, entries: @entries })
+  json.encode(Saved {
+    layout: @shift.line.layout,
+    hours: @hours,
+    carried: @carried,
+    entries: @entries,
+  })
 }
 
 pub fn Journal.from_json(bytes: [u8]) -> Journal {
   saved = json.decode_strict<Saved>(bytes) catch e { fail Refused { reason: "{e}" } }
   saved_line = Line.new(saved.layout) catch e { fail Refused { reason: e.reason } }
-  replay(Shift.new(saved_line), saved.hours, saved.entries)
+  replay(saved_line, saved.hours, saved.carried, saved.entries)
 }
 
-fn replay(take shift: Shift, take hours: Hours, take entries: List<Entry>) -> Journal {
-  var current = shift
+fn replay(
+  take line: Line,
+  take hours: Hours,
+  take carried: Map<BundleNumber, Bundle>,
+  take entries: List<Entry>,
+) -> Journal {
+  var current = Shift.new(line)
+  for number, bundle in carried {
+    current.carry_in(number, bundle) catch refusal {
+      fail Refused { reason: explain(refusal, current.line) }
+    }
+  }
+
   for entry in entries {
     apply_or_explain(edit current, entry.event, hours.worked_by(entry.at))
   }
 
-  Journal { hours, entries, shift: current }
+  Journal { hours, carried, entries, shift: current }
 }

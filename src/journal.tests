@@ -1,3 +1,4 @@
+import zone
 import ./samples { bodies, empty_journal, inspect, join, minute, sleeves }
 
 fn with_bundles(count: Int) -> Journal {
@@ -116,4 +117,47 @@ test "piles and output match a plain reading of the tickets" (actions: List<(Act
   shirts = [(1, 1), (1, 2), (1, 3), (2, 1), (2, 2), (2, 3)]
   expect today.shift.finished_shirts()
     == shirts.count(shirt => tickets.has((shirt.0, inspect)) and not away.has(shirt))
+}
+
+fn next_day(today: Journal) -> Journal {
+  small = today.shift.line
+  today.next(small, Hours.upcoming(small.layout.hours, zone.Zone.new_utc(), today.hours.end()))
+}
+
+test "over two shifts, every shirt is finished exactly once" (actions: List<(Action, u8)>) {
+  today = after_actions(actions)
+  var tomorrow = next_day(today)
+  expect tomorrow.shift.finished_shirts() == 0
+  for number in tomorrow.shift.bundles.keys() {
+    for event in events_for(:sew(4, Two(number)))
+        + List.filled_by(3, index => Event.pass(Passed { bundle: number, shirt: index + 1 })) {
+      tomorrow.add(event, minute(1500)) catch Refused(_) {}
+    }
+  }
+
+  expect today.shift.finished_shirts() + tomorrow.shift.finished_shirts()
+    == 3 * today.shift.bundles.size
+  expect Journal.from_json(tomorrow.to_json()) == tomorrow
+  expect next_day(tomorrow).shift.bundles.is_empty()
+}
+
+test "a shirt from yesterday's output can't be sent back and counted again today" {
+  var tomorrow = next_day(after_actions([(:sew(4, 1), 30), (:send_back(1, 2), 31)]))
+  expect tomorrow.add(
+    :send_back(Fault { bundle: 1, shirt: 1, operation: 3 }),
+    minute(1500),
+  ) fails Refused { reason: "Shirt 1 of bundle 1 left in an earlier shift." }
+}
+
+test "a bundle that waited overnight is timed from the start of the new shift" {
+  var tomorrow = next_day(after_actions([(:sew(2, 1), 100)]))
+  tomorrow.add(scan(3, 1, 3), minute(24 * 60 + 3))
+  expect tomorrow.shift.station_pace(join) == 60.0
+}
+
+test "a file whose carried bundle has skipped an operation is refused" {
+  saved = next_day(after_actions([(:sew(3, 1), 100)])).to_json()
+  expect Journal.from_json(saved.replace("[1,0],", "")) fails Refused {
+    reason: "Bundle 1 has skipped an operation.",
+  }
 }

@@ -129,3 +129,9 @@ pub fn Line.name_of(self, step: Step) -> Str { @operations[step].name }
 pub fn Line.names_of(self, steps: [Step]) -> Text {
   steps.map(step => @operations[step].name).join(" and ")
 }
+
+// True if a half-sewn bundle means the same on both lines. Standard times may differ.
+pub fn Line.has_same_flow(self, other: Line) -> Bool {
+  @operations.map(each => (each.name, each.inputs))
+    == other.operations.map(each => (each.name, each.inputs))
+}

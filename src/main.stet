@@ -47,34 +47,52 @@ fn run_demo() -> ui.Ending {
   })
 }
 
+// A board, and the number of the shift's file.
+data OpenShift { number: Int, board: App }
+
 fn run_line(path: Path) -> ui.Ending {
   local = zone.local(system.time_zone()) catch e { fail Unusable { reason: "{e}" } }
   _lock = folder.lock(path)
   (number, current) = folder.open_shift(path, local, Clock.now())
-  var state = App.new(current, local, Clock.now())
-  ending = run_on_screen(edit state, (edit draft, edit provider) => with ui.View = edit provider {
-    view.show(edit draft, Clock.now())
-
-    // This comes before the frame is painted, so an entry is never shown before it's been saved.
-    is_time_to_retry = ui.every("retry", retry_interval)
-    if draft.saving is :due or (draft.saving is :failed(_) and is_time_to_retry) {
-      save(path, number, edit draft)
-    }
+  var open = OpenShift { number, board: App.new(current, local, Clock.now()) }
+  ending = run_on_screen(edit open, (edit draft, edit provider) => with ui.View = edit provider {
+    draft.show(path, Clock.now())
   })
 
-  if state.saving is not :saved { save(path, number, edit state) }
-  if state.saving is :failed(reason) {
-    Console.print(state.journal.to_json())
+  if open.board.saving is not :saved { open.save(path) }
+  if open.board.saving is :failed(reason) {
+    Console.print(open.board.journal.to_json())
     fail Unusable { reason: "can't save the shift, so it's printed above: {reason}" }
   }
 
   ending
 }
 
+fn OpenShift.show(edit self, path: Path, now: Moment) {
+  view.show(edit @board, now)
+
+  // This comes before the frame is painted, so an entry is never shown before it's been saved.
+  is_time_to_retry = ui.every("retry", retry_interval)
+  if @board.saving is :due or (@board.saving is :failed(_) and is_time_to_retry) { @save(path) }
+
+  if @board.journal.hours.phase(now) is :over and ui.is_pressed(:char('n'), help: "next shift") {
+    @start_next(path, now) catch e { @board.warning = e.reason }
+  }
+}
+
 // The line won't wait for a full disk, so scanning goes on after a failure.
-fn save(path: Path, number: Int, edit state: App) {
-  state.saving = :saved
-  folder.save_shift(path, number, state.journal) catch e { state.saving = :failed("{e}") }
+fn OpenShift.save(edit self, path: Path) {
+  @board.saving = :saved
+  folder.save_shift(path, @number, @board.journal) catch e { @board.saving = :failed("{e}") }
+}
+
+fn OpenShift.start_next(edit self, path: Path, now: Moment) {
+  if @board.saving is not :saved {
+    fail Unusable { reason: "This shift has to be saved first." }
+  }
+
+  next = folder.next_shift(path, @board.journal, @board.local, now)
+  self = OpenShift { number: @number + 1, board: App.new(next, @board.local, now) }
 }
 
 fn main() -> u8 {

@@ -1,8 +1,8 @@
 // These tests run the real main on a simulated machine, where waiting takes no time.
 import extra/tui
 import server/scenarios {
-  HostProcess, becomes_true, power_loss, read_file, run_command, set_disk_fault, start_command,
-  write_file,
+  HostProcess, becomes_true, move_clock, power_loss, read_file, run_command, set_disk_fault,
+  start_command, write_file,
 }
 import ./samples { small_layout }
 
@@ -103,6 +103,27 @@ test "with no folder, the demo runs a minute a second" with scenarios {
     board = start_command("", has_terminal: true)
     press(board, "", "10:02 · 5h 58m of work left")
     press(board, "my", "moved to Attach collar")
+    board.type_text("q")
+    expect board.wait_for_exit(5s) == 0
+  })
+}
+
+test "n starts the next shift once this one is over, with the bundles that were left"
+    with scenarios {
+  with_line(() => {
+    board = open_board()
+    press(board, "1-5b1-1-1\r2-1-2\r3-1-3\r4-1-4\r2-2-2\rn", "Finished 10 ")
+    move_clock(48h)
+    press(board, "", "The shift is over")
+
+    write_file("a/line.json", small_layout.replace("Join", "Set"))
+    press(board, "n", "The operations can't change")
+    write_file("a/line.json", small_layout.replace("Test line", "Edited line"))
+    press(board, "n", "Edited line")
+    press(board, "1-2-1\r3-2-3\r", "Cy finished bundle 2")
+    expect screen(board).contains("Finished 0 ") and screen(board).contains("Cut 40")
+    expect read_file("a/shift-0001.json") is some(first) and first.contains("Test line")
+    expect read_file("a/shift-0002.json") is not none
     board.type_text("q")
     expect board.wait_for_exit(5s) == 0
   })

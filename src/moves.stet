@@ -18,7 +18,10 @@ const most_options_shown = 6
 pub fn advice_lines(state: App) {
   shift = state.journal.shift
   if state.journal.hours.phase(state.outlook.now) is :over {
-    return two_lines([Run { text: " The shift is over.", style: bold }], [])
+    return two_lines(
+      [Run { text: " The shift is over.", style: bold }],
+      plain("Press n to start the next one."),
+    )
   }
 
   step = state.outlook.tightest else return two_lines(

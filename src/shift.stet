@@ -31,6 +31,8 @@ pub type Refusal =
   | not_inspected(BundleNumber)
   | already_in_repair(BundleNumber, shirt: Int)
   | not_in_repair(BundleNumber, shirt: Int)
+  | counted_earlier(BundleNumber, shirt: Int)
+  | out_of_order(BundleNumber)
 
 // The shirts in a bundle are numbered from 1.
 pub data Repair { bundle: BundleNumber, shirt: Int, step: Step }
@@ -49,6 +51,28 @@ pub fn Shift.cut(edit self, number: BundleNumber, size: BundleSize, at: Seconds)
 
   if @bundles.has(number) { fail Refusal.bundle_exists(number) }
   @bundles[number] = Bundle.new(size, at)
+}
+
+// Takes in a bundle that the last shift left unfinished. It comes from a file, so it's checked.
+pub fn Shift.carry_in(edit self, number: BundleNumber, take bundle: Bundle) {
+  if @bundles.has(number) { fail Refusal.bundle_exists(number) }
+  for step in 0..@line.operations.size {
+    if bundle.done_at.has(step) and bundle.ready_at(@line, step) is none {
+      fail Refusal.out_of_order(number)
+    }
+  }
+
+  @bundles[number] = bundle
+}
+
+// The bundles that the next shift has to carry on with.
+pub fn Shift.leftovers(self) -> Map<BundleNumber, Bundle> {
+  var left = Map<BundleNumber, Bundle>()
+  for number, bundle in @bundles {
+    if bundle.handed_over(@line) is some(next) { left[number] = next }
+  }
+
+  left
 }
 
 // Records that an operator has finished a bundle at `step`.
@@ -178,8 +202,11 @@ pub fn Shift.send_back(edit self, number: BundleNumber, shirt: Int, step: Step) 
   edit bundle = @bundles.get(number) else fail Refusal.no_bundle(number)
   if not 1 <= shirt <= bundle.shirts.size { fail Refusal.no_shirt(number, shirt) }
   if bundle.ready_at(@line, @line.last_step()) is none { fail Refusal.not_inspected(number) }
-  if bundle.shirts[shirt - 1] is :in_repair(_) { fail Refusal.already_in_repair(number, shirt) }
-  bundle.shirts[shirt - 1] = :in_repair(step)
+  match bundle.shirts[shirt - 1] {
+    :sound => bundle.shirts[shirt - 1] = :in_repair(step)
+    :in_repair(_) => fail Refusal.already_in_repair(number, shirt)
+    :counted_earlier => fail Refusal.counted_earlier(number, shirt)
+  }
 }
 
 // Records that a repaired shirt has passed inspection.
@@ -227,7 +254,7 @@ pub fn Shift.finished_shirts(self) -> Size {
 
 pub fn Shift.cut_shirts(self) -> Size {
   var total = 0
-  for _, bundle in @bundles { total += bundle.size() }
+  for _, bundle in @bundles { total += bundle.open_shirts() }
   total
 }
 
