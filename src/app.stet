@@ -22,6 +22,12 @@ pub data Outlook {
 // their order stays put, so the one that's accepted is the one that was chosen.
 pub data MoveMenu { step: Step, options: List<Projection>, chosen: Size }
 
+// The first `count` entries, newest first. Scans that arrive later aren't listed, so that they
+// can't push another entry under the selection.
+pub data UndoMenu { count: Size, chosen: Size = 0 }
+
+pub fn UndoMenu.index_of(self, row: Size) -> Size { @count - 1 - row }
+
 pub type Saving = saved | due | failed(reason: Text)
 
 pub data App {
@@ -34,6 +40,7 @@ pub data App {
   // Why something was refused. It outlasts the scans that follow, so that someone can read it.
   warning: Text = "",
   move_menu: MoveMenu? = none,
+  undo_menu: UndoMenu? = none,
 }
 
 pub fn App.new(take current: Journal, take local: Zone, now: Moment) -> App {
@@ -99,6 +106,21 @@ pub fn App.accept_move(edit self, now: Moment) {
   ) catch Refused(refused) {
     @warning = refused.reason
   }
+}
+
+pub fn App.open_undo(edit self) {
+  if not @journal.entries.is_empty() { @undo_menu = UndoMenu { count: @journal.entries.size } }
+}
+
+pub fn App.accept_undo(edit self, now: Moment) {
+  menu = @undo_menu.take() else return
+  @journal.remove(menu.index_of(menu.chosen)) catch Refused(refused) {
+    @warning = refused.reason
+    return
+  }
+
+  @saving = :due
+  @refresh(now)
 }
 
 fn project(current: Journal, outlook: Outlook, move: Move) -> Projection {

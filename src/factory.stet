@@ -40,8 +40,11 @@ pub fn Factory.run_for(edit self, time: Duration, edit today: Journal) {
 }
 
 fn Factory.finish_jobs(edit self, worked: Seconds, edit today: Journal) {
-  // An operator who has been moved puts their bundle back on the pile.
-  @jobs.retain((operator, job) => today.shift.workers[operator].station == some(job.step))
+  // An operator puts their bundle down if they've been moved, or it has left their pile by hand.
+  @jobs.retain((operator, job) => {
+    today.shift.workers[operator].station == some(job.step)
+      and today.shift.pile(job.step).has(job.bundle)
+  })
 
   for operator, job in copy @jobs {
     if job.due > worked { continue }

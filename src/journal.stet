@@ -58,6 +58,26 @@ pub fn Journal.add(edit self, event: Event, at: Moment) {
   @entries.push(Entry { at, event })
 }
 
+// Takes out an entry that was a mistake, unless a later one depends on it.
+pub fn Journal.remove(edit self, index: Size) {
+  require index < @entries.size
+
+  claim if succeeds {
+    @entries == (old @entries)[..index] + (old @entries)[index + 1..]
+  }
+
+  claim if fails { identical(self, old self) }
+
+  self = replay(
+    copy @shift.line,
+    copy @hours,
+    copy @carried,
+    @entries[..index] + @entries[index + 1..],
+  ) catch Refused(_) {
+    fail Refused { reason: "A later entry depends on that one, so undo it first." }
+  }
+}
+
 fn apply_or_explain(edit current: Shift, event: Event, at: Seconds) {
   apply(edit current, event, at) catch Refusal(refusal) {
     fail Refused { reason: explain(refusal, current.line) }

@@ -128,3 +128,14 @@ test "n starts the next shift once this one is over, with the bundles that were 
     expect board.wait_for_exit(5s) == 0
   })
 }
+
+test "an undo is saved" with scenarios {
+  with_line(() => {
+    board = open_board()
+    press(board, "1-5b6-9b", "Cut 90")
+    press(board, "uy", "Cut 50")
+    expect read_file("a/shift-0001.json") is some(saved) and not saved.contains(`"last":9`)
+    board.type_text("q")
+    expect board.wait_for_exit(5s) == 0
+  })
+}

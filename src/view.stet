@@ -1,12 +1,14 @@
 // How the screen is put together, and what each key does.
 import extra/term_ui as ui
 import extra/tui { Run }
-import ./app { App }
+import ./app { App, UndoMenu }
 import ./board { bad, bold, dim, show_runs }
 import ./details
+import ./journal { Entry }
 import ./moves
 
 const warning_time = 20s
+const most_entries_shown = 10
 
 // This runs again after every key or timer, so change the state only inside a handler, such as
 // `if ui.is_pressed(…)` or `if ui.every(…)`.
@@ -25,6 +27,7 @@ pub fn show(edit state: App, now: Moment) {
   if ui.every("clock", 1s) { state.refresh(now) }
   supervisor_keys(edit state, now)
   moves.dialog(edit state, now)
+  undo_dialog(edit state, now)
 }
 
 // Tickets are taken before anything else sees a key, since operators scan whatever is on the
@@ -57,23 +60,39 @@ fn supervisor_keys(edit state: App, now: Moment) {
 
   if ui.is_pressed(:char('r'), help: "repair") { state.submit(:send_back(state.selected), now) }
   if ui.is_pressed(:char('f'), help: "fixed") { state.submit(:pass, now) }
+  if ui.is_pressed(:char('u'), help: "undo") { state.open_undo() }
   if ui.is_pressed(:escape) { (state.typed, state.warning) = ("", "") }
   if ui.is_pressed(:char('q'), help: "quit") { ui.quit() }
 }
 
 // What's being typed, and the latest entry.
 fn entry_line(state: App) {
-  latest = if state.journal.entries.last() is some(entry) {
-    "{board.clock(state, entry.at)} {state.journal.describe(entry.event)}"
-  } else {
-    ""
-  }
-
+  latest = state.journal.entries.last().map(entry => entry_text(state, entry)) else ""
   show_runs([
     Run { text: " Scan › " },
     Run { text: "{state.typed}_".pad_end(15), style: bold },
     Run { text: " {latest}", style: dim },
   ])
+}
+
+fn entry_text(state: App, entry: Entry) -> Text {
+  "{board.clock(state, entry.at)} {state.journal.describe(entry.event)}"
+}
+
+fn undo_dialog(edit state: App, now: Moment) {
+  menu = state.undo_menu else return
+  ui.dialog("undo", "Undo an entry", width: :fixed(62), () => {
+    rows = min(menu.count, most_entries_shown)
+    chosen = ui.list("entries", menu.count, menu.chosen, height: :fixed(rows), row => {
+      ui.label(entry_text(state, state.journal.entries[menu.index_of(row)]))
+    })
+
+    state.undo_menu = UndoMenu { ..menu, chosen }
+
+    if ui.is_pressed(:char('y'), help: "undo it") { state.accept_undo(now) }
+    if ui.is_pressed(:escape, help: "cancel") { state.undo_menu = none }
+    ui.key_help()
+  })
 }
 
 fn status_line(edit state: App) {

@@ -167,3 +167,16 @@ test "no keys or clicks break the board" (choices: List<u8>) {
     expect state.outlook == App.new(state.journal, state.local, minute(50)).outlook
   }
 }
+
+test "u takes out a mistake, and not a scan that arrives meanwhile" {
+  var mistaken = with_slow_bodies(), careful = with_slow_bodies()
+  _ = press(edit mistaken, "2-30-2\ru1-9-1\ry")
+  _ = press(edit careful, "1-9-1\r")
+  expect mistaken.journal == careful.journal and mistaken.outlook == careful.outlook
+}
+
+test "an entry that later ones depend on can't be undone" {
+  var state = with_slow_bodies()
+  expect press(edit state, "u\x1b[Fy").contains("A later entry depends on that one")
+  expect state.journal == with_slow_bodies().journal
+}
