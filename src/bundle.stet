@@ -59,6 +59,13 @@ pub fn Bundle.sound_shirts(self) -> Size { @shirts.count(shirt => shirt is :soun
 // Output is worked out from the state of each shirt and never tallied, so that no series of repairs
 // can count one twice.
 pub fn Bundle.finished_shirts(self, line: Line) -> Size {
+  claim result
+    == if @done_at.has(line.operations.size - 1) {
+      @shirts.count(shirt => shirt is :sound)
+    } else {
+      0
+    }
+
   claim result <= @shirts.size
 
   if @is_done(line) { @sound_shirts() } else { 0 }

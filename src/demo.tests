@@ -38,3 +38,19 @@ test "p pauses the factory, and s skips ahead" {
     expect frame.text().contains("{clock} · ")
   }
 }
+
+test "taking every suggestion all day moves few people, and delivers what the first one promised" {
+  var running = Demo.new(each(0..10)), moves = 0
+  first = running.state.outlook.suggestion else panic("there's no suggestion")
+  while running.floor.now < running.state.journal.hours.end() {
+    if running.state.outlook.suggestion?.move.to is some(step) {
+      running.state.open_moves(step)
+      running.state.accept_move(running.floor.now)
+      moves += 1
+    }
+
+    running.run_for(2m)
+  }
+
+  expect moves <= 3 and running.state.journal.shift.finished_shirts() * 100 >= first.after * 95
+}

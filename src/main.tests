@@ -2,7 +2,7 @@
 import extra/tui
 import server/scenarios {
   HostProcess, becomes_true, move_clock, power_loss, read_file, run_command, set_disk_fault,
-  start_command, write_file,
+  start_command, wait, write_file,
 }
 import ./samples { small_layout }
 
@@ -137,5 +137,24 @@ test "an undo is saved" with scenarios {
     expect read_file("a/shift-0001.json") is some(saved) and not saved.contains(`"last":9`)
     board.type_text("q")
     expect board.wait_for_exit(5s) == 0
+  })
+}
+
+test "whatever fails, the shift can be opened again with every entry that was shown as saved"
+    with scenarios {
+  with_line(() => {
+    board = open_board()
+    press(board, "1-5b", "Cut 50")
+    simulate(() => {
+      board.type_text("6-9b")
+      wait(1s)
+    })
+
+    was_saved = screen(board).contains("Cut 90") and not screen(board).contains("NOT SAVED")
+    power_loss()
+    again = open_board()
+    expect screen(again).contains("Cut 90") or (not was_saved and screen(again).contains("Cut 50"))
+    again.type_text("q")
+    expect again.wait_for_exit(5s) == 0
   })
 }

@@ -133,8 +133,10 @@ spec fn had_work_throughout(timing: Timing, bundle: Bundle, inputs: [Step], at: 
 pub fn Shift.move(edit self, operator: Size, to: Step?, at: Seconds) {
   require operator < @workers.size
 
+  claim succeeds
+    == ((old @workers)[operator].station != to
+      and if to is some(step) { @line.operators[operator].ratings.has(step) })
   claim if succeeds { @workers[operator].station == to }
-  claim if succeeds and to is some(step) { @line.operators[operator].ratings.has(step) }
   claim if fails { identical(self, old self) }
   claim identical(@bundles, old @bundles)
   claim every each in 0..@workers.size { @workers[each].timings == (old @workers)[each].timings }
@@ -191,6 +193,14 @@ pub fn Shift.pile(self, step: Step) -> List<BundleNumber> {
 // Sends a shirt back to `step`. That's done at the last operation, before or after its scan.
 pub fn Shift.send_back(edit self, number: BundleNumber, shirt: Int, step: Step) {
   require step < @line.operations.size
+
+  claim succeeds
+    == ((old @bundles).get(number) is some(before)
+      and 1 <= shirt <= before.shirts.size
+      and before.shirts[shirt - 1] is :sound
+      and every input in @line.operations[@line.operations.size - 1].inputs {
+        before.done_at.has(input)
+      })
 
   claim if fails { identical(self, old self) }
   claim @workers == old @workers
