@@ -40,8 +40,8 @@ table status_label(status: Status) -> (Str, Style) {
 pub fn header(state: App) {
   shift = state.journal.shift
   ui.row(style: Style { reverse: true }, () => {
-    ui.label(" {shift.line.layout.name}", style: Style { reverse: true, bold: true }, width: :fill)
-    ui.label("{clock(state, state.outlook.now)} · {phase(state)} ", style: Style { reverse: true })
+    ui.label(" {shift.line.layout.name}", style: bold, width: :fill)
+    ui.label("{clock(state, state.outlook.now)} · {phase(state)} ")
   })
 
   show_runs([
