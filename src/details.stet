@@ -49,7 +49,7 @@ fn crew(shift: Shift, step: Step, report: Station) -> List<Run> {
 
 // An operator's pace, marked if it's only their rating.
 pub fn pace(shift: Shift, operator: Size, step: Step) -> Text {
-  is_timed = shift.workers[operator].measured_pace(step) is not none
+  is_timed = shift.timed_pace(operator, step) is not none
   "{shift.pace(operator, step).per_hour().to_fixed(0)}/h{if is_timed { "" } else { " rated" }}"
 }
 

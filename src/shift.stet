@@ -3,6 +3,8 @@ import ./bundle { Bundle, BundleNumber, Seconds }
 import ./line { BundleSize, Line, Step }
 import ./worker { Pace, Timing, Worker }
 
+const most_times_rating = 3.0
+
 // Bundles are kept in the order that they were cut. `workers` matches the line's operators.
 pub type Shift {
   pub readonly line: Line,
@@ -162,7 +164,18 @@ pub fn Shift.crew(self, step: Step) -> List<Size> {
 // An operator's pace at a step that they're trained for. It's their rating until they've been
 // timed.
 pub fn Shift.pace(self, operator: Size, step: Step) -> Pace {
-  if @workers[operator].measured_pace(step) is some(measured) { return measured }
+  @timed_pace(operator, step) else @rated_pace(operator, step)
+}
+
+// A ticket that's entered late lets the next one be scanned seconds after it. So a pace that's far
+// above the rating isn't believed until more bundles have evened it out.
+pub fn Shift.timed_pace(self, operator: Size, step: Step) -> Pace? {
+  measured = try @workers[operator].measured_pace(step)
+  limit = most_times_rating * @rated_pace(operator, step).per_hour()
+  if measured.per_hour() <= limit { measured } else { none }
+}
+
+fn Shift.rated_pace(self, operator: Size, step: Step) -> Pace {
   rating = @line.operators[operator].ratings.get(step) else panic("the operator isn't trained")
   Pace { shirts: rating, seconds: 100 * @line.operations[step].seconds }
 }

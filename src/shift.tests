@@ -115,3 +115,11 @@ test "only a real shirt that has reached inspection can be sent back" {
   expect today.send_back(2, 1, join) fails :not_inspected(2)
   expect today.send_back(3, 1, join) fails :no_bundle(3)
 }
+
+test "a ticket scanned seconds after its bundle arrived doesn't set the pace by itself" {
+  var today = shift_with(2)
+  today.scan(ben, 1, bodies, at: 2)
+  expect today.station_pace(bodies) == 60.0
+  today.scan(ben, 2, bodies, at: 1800)
+  expect today.station_pace(bodies) == 40.0
+}
