@@ -15,6 +15,9 @@ pub const tight = Style { color: :magenta, bold: true }
 // A pile is drawn with a cell for each bundle, up to this many.
 const pile_cells = 8
 
+// A narrower screen leaves out some columns.
+const full_width = 76
+
 table Column | title: Str  | width: ui.Length | align: ui.Align {
   number     | "#"         | :fit             | :right
   flow       | ""          | :fit             | :left
@@ -73,16 +76,14 @@ fn phase(state: App) -> Text {
 }
 
 // Returns the station that's selected.
-pub fn stations(state: App) -> Step {
+pub fn stations(state: App, width: Size) -> Step {
   flow = diagram.rows(state.journal.shift.line.operations)
-  columns = Column.all.map(each => ui.TableColumn {
-    title: each.title,
-    width: each.width,
-    align: each.align,
-  })
+  shown = Column.all.filter(each => width >= full_width or each is not :crew | :pile | :idle)
+  columns =
+    shown.map(each => ui.TableColumn { title: each.title, width: each.width, align: each.align })
 
   ui.table_list("stations", columns, flow.size, state.selected, (step, position) => {
-    column = Column.all[position]
+    column = shown[position]
     ui.styled_text(cell(state, step, column, flow[step]), wraps: false, align: column.align)
   })
 }

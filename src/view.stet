@@ -10,15 +10,23 @@ import ./moves
 const warning_time = 20s
 const most_entries_shown = 10
 
+// With less room than this, the stations get all of it.
+const rows_for_details = 13
+
 // This runs again after every key or timer, so change the state only inside a handler, such as
 // `if ui.is_pressed(…)` or `if ui.every(…)`.
 pub fn show(edit state: App, now: Moment) {
   scanner_keys(edit state, now)
   board.header(state)
   ui.separator()
-  state.selected = board.stations(state)
-  ui.separator()
-  details.show(state)
+  ui.with_size((columns, rows) => {
+    state.selected = board.stations(state, columns)
+    if rows >= rows_for_details {
+      ui.separator()
+      details.show(state)
+    }
+  })
+
   ui.separator()
   moves.advice_lines(state)
   entry_line(state)

@@ -180,3 +180,9 @@ test "an entry that later ones depend on can't be undone" {
   expect press(edit state, "u\x1b[Fy").contains("A later entry depends on that one")
   expect state.journal == with_slow_bodies().journal
 }
+
+test "a small screen still shows every station's status" {
+  var state = with_slow_bodies(), session = ui.Session.new((56, 14))
+  screen = render(edit session, edit state, minute(50))
+  expect ["Bodies ◆", "SLOW", "Inspect", "OUT OF WORK"].all(text => screen.contains(text))
+}
