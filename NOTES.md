@@ -1,7 +1,7 @@
 # Notes
 
 ## Open questions
-- **How do scans arrive?** The spec doesn't say. The board takes them from a scanner that acts as a keyboard, which types `BADGE-BUNDLE-OPERATION` and Enter.
+- **How do scans arrive?** The spec doesn't say. The board takes them from a scanner that acts as a keyboard, which types `BADGE-BUNDLE-OPERATION` and Enter. It shares the keyboard with the supervisor, so a scan that lands in the middle of their typing is run together with it, and has to be scanned again or undone.
 - **When did an operator start a bundle?** Only the finish is scanned. The board takes the later of their previous scan and the moment when the bundle became ready.
 - **Should the likely output include bundles that the cutting room hasn't sent yet?** It doesn't, so enter the day's bundles at the start of the shift.
 
@@ -13,3 +13,19 @@
 5. A station that has run out of work is never called slow.
 6. The board only suggests moving a trained operator, to the tightest step, and for a gain that it shows before the move is accepted.
 7. A scan that the board has accepted is still there after a restart, unless the board said that it wasn't saved.
+
+## Other rules
+- A pace covers the operator's last six bundles at that operation. Their rating stands in until they've been timed, and while the timed pace is more than three times the rating.
+- A bundle that's scanned away from the operator's own station moves on, but isn't timed.
+- Repairs aren't timed. Time spent on one while a bundle waits counts toward that bundle.
+- A station is slow below 85% of the standard pace. It's stalled once a bundle has waited twice as long as it should take, by the operator's pace or the standard, whichever is slower.
+- Working time stands still before the shift, during breaks and after the end. Scans are still taken then, and count toward the shift that's on the screen.
+- The forecast counts whole bundles, leaves out shirts that are in repair, and expects a stalled station to carry on at once.
+- The tightest step is the one that can let the fewest shirts through by shift end, counting what it has already passed on. A tie goes to the earlier step.
+- A moved operator sews nothing for `changeover_minutes`, which is 5 if it's left out. The board never suggests leaving a station empty while it has bundles to come, but the supervisor may.
+- A shirt can be sent back once its bundle has reached the last operation, before or after that scan. One that was finished in an earlier shift can't be.
+- An entry can't be undone while a later one depends on it.
+- A bundle has at most 1,000 shirts, and one entry adds at most 1,000 bundles, to catch a slip in typing. A standard time is at most an hour, a rating 1,000% and a changeover a day.
+- A shift keeps the line.json that it had at its first entry. The next shift reads it again, puts operators back at their listed stations and ratings, and takes over unfinished bundles and repairs. The operations' names and order can't change while there are any.
+- If a save fails, the board says NOT SAVED, goes on taking scans and keeps trying. If it still can't save when it quits, it prints the shift and exits with 1.
+- Only one board can use a folder at a time.
