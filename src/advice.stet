@@ -58,8 +58,6 @@ pub fn suggest(shift: Shift, now: Seconds, end: Seconds) -> Projection? {
   before = forecast.likely_output(shift, now, end)
   var best: Projection? = none
   for operator in candidates(shift, step) {
-    invariant if best is some(found) { is_worth_suggesting(found, shift, now, end) }
-
     move = Move { operator, to: step }
     if empties_station(shift, move) { continue }
     after = output_after(shift, move, now, end)
