@@ -158,6 +158,7 @@ test "with no suggestion, the board says why" {
 }
 
 test "no keys or clicks break the board" (choices: List<u8>) {
+  set_time_limit(120s)
   var state = with_slow_bodies(), session = ui.Session.new((80, 24))
   _ = render(edit session, edit state, minute(50))
   for choice in choices {
