@@ -31,6 +31,12 @@ pub fn Bundle.ready_at(self, line: Line, step: Step) -> Seconds? {
     }
   }
 
+  // It's no later than it has to be, either.
+  claim if result is some(ready) {
+    ready == @cut_at
+      or any input in line.operations[step].inputs { @done_at.get(input) == some(ready) }
+  }
+
   var ready = @cut_at
   for input in line.operations[step].inputs { ready = max(ready, try @done_at.get(input)) }
   ready
@@ -80,6 +86,21 @@ pub fn Bundle.handed_over(self, line: Line) -> Bundle? {
   claim (result?.open_shirts() else 0) == @open_shirts() - @finished_shirts(line)
   claim if result is some(next) { next.finished_shirts(line) == 0 }
 
+  // It only leaves the line once it's through the last operation, with no shirt in repair.
+  claim (result is none)
+    == (@done_at.has(line.operations.size - 1)
+      and every shirt in @shirts { shirt is not :in_repair(_) })
+  claim if result is some(next) { carries_on(next, self, line) }
+
+  // Whatever could be sewn at the end of this shift can be sewn from the start of the next.
+  claim if result is some(next) {
+    every step in 0..line.operations.size {
+      if @is_work_for(line, step) {
+        next.is_work_for(line, step) and next.ready_at(line, step) == 0
+      }
+    }
+  }
+
   is_done = @is_done(line)
   if is_done and not @shirts.any(shirt => shirt is :in_repair(_)) { return none }
   var next = Bundle { ..self, cut_at: 0 }
@@ -89,4 +110,21 @@ pub fn Bundle.handed_over(self, line: Line) -> Bundle? {
   }
 
   next
+}
+
+// `next` has the same scans, all from before its shift began, and the same shirts under the same
+// numbers. Those that were finished are marked, so that they can't count again.
+pub spec fn carries_on(next: Bundle, before: Bundle, line: Line) -> Bool {
+  next.cut_at == 0
+    and every step: Step {
+      next.done_at.get(step) == if before.done_at.has(step) { some(0) } else { none }
+    }
+    and next.shirts.size == before.shirts.size
+    and every index, shirt in before.shirts {
+      if shirt is :sound and before.done_at.has(line.operations.size - 1) {
+        next.shirts[index] is :counted_earlier
+      } else {
+        next.shirts[index] == shirt
+      }
+    }
 }

@@ -1,4 +1,5 @@
 import zone
+import ./forecast
 import ./samples { bodies, empty_journal, inspect, join, minute, sleeves }
 
 fn with_bundles(count: Int) -> Journal {
@@ -160,4 +161,30 @@ test "a file whose carried bundle has skipped an operation is refused" {
   expect Journal.from_json(saved.replace("[1,0],", "")) fails Refused {
     reason: "Bundle 1 has skipped an operation.",
   }
+}
+
+test "a bundle that was cut in the afternoon is ready first thing next morning" {
+  var today = empty_journal()
+  today.add(:cut(Cut { first: 1, last: 1, size: 10 }), minute(420))
+  var tomorrow = next_day(today)
+  expect forecast.likely_output(tomorrow.shift, 0, end: 1800) == 10
+  tomorrow.add(scan(2, 1, 2), minute(24 * 60 + 20))
+  expect tomorrow.shift.station_pace(bodies) == 30.0
+}
+
+test "a repair is handed over under the same shirt's number, at the same station" {
+  steps = each(3, 4)
+  tomorrow = next_day(after_actions([(:sew(steps, 1), 30), (:send_back(1, 2), 31)]))
+  expect tomorrow.shift.repairs().map(each => (each.bundle, each.shirt, each.step))
+    == [(1, 2, join)]
+  expect tomorrow.shift.cut_shirts() == if steps == 4 { 1 } else { 3 }
+}
+
+test "bundles are handed over in the order that they were cut" {
+  var today = empty_journal()
+  for number in [7, 3, 5] {
+    today.add(:cut(Cut { first: number, last: number, size: 10 }), minute(0))
+  }
+
+  expect next_day(today).shift.pile(sleeves) == [7, 3, 5]
 }

@@ -57,6 +57,12 @@ pub fn Shift.cut(edit self, number: BundleNumber, size: BundleSize, at: Seconds)
 
 // Takes in a bundle that the last shift left unfinished. It comes from a file, so it's checked.
 pub fn Shift.carry_in(edit self, number: BundleNumber, take bundle: Bundle) {
+  claim succeeds == (not (old @bundles).has(number) and skips_nothing(old bundle, @line))
+  claim if fails { identical(self, old self) }
+  claim if succeeds { identical(@bundles.get(number), some(old bundle)) }
+  claim keeps_others(@bundles, old @bundles, number)
+  claim @workers == old @workers
+
   if @bundles.has(number) { fail Refusal.bundle_exists(number) }
   for step in 0..@line.operations.size {
     if bundle.done_at.has(step) and bundle.ready_at(@line, step) is none {
@@ -69,6 +75,18 @@ pub fn Shift.carry_in(edit self, number: BundleNumber, take bundle: Bundle) {
 
 // The bundles that the next shift has to carry on with.
 pub fn Shift.leftovers(self) -> Map<BundleNumber, Bundle> {
+  claim every number: BundleNumber {
+    if @bundles.get(number) is some(bundle) {
+      identical(result.get(number), bundle.handed_over(@line))
+    } else {
+      not result.has(number)
+    }
+  }
+
+  // Each shirt is either finished by this shift or left for the next, and never both.
+  claim to_count(result) == to_count(@bundles) - output(@bundles, @line)
+  claim output(result, @line) == 0
+
   var left = Map<BundleNumber, Bundle>()
   for number, bundle in @bundles {
     if bundle.handed_over(@line) is some(next) { left[number] = next }
@@ -276,6 +294,8 @@ pub fn Shift.finished_shirts(self) -> Size {
 }
 
 pub fn Shift.cut_shirts(self) -> Size {
+  claim result == to_count(@bundles)
+
   var total = 0
   for _, bundle in @bundles { total += bundle.open_shirts() }
   total
@@ -294,4 +314,19 @@ spec fn output(bundles: Map<BundleNumber, Bundle>, line: Line) -> Int {
 
 spec fn one_if_done(bundle: Bundle, line: Line) -> Int {
   if bundle.done_at.has(line.operations.size - 1) { 1 } else { 0 }
+}
+
+// The shirts that no earlier shift has counted.
+spec fn to_count(bundles: Map<BundleNumber, Bundle>) -> Int {
+  bundles.values().sum(bundle => bundle.shirts.count(shirt => shirt is not :counted_earlier))
+}
+
+spec fn keeps_others(
+  after: Map<BundleNumber, Bundle>,
+  before: Map<BundleNumber, Bundle>,
+  number: Int,
+) -> Bool {
+  every other: BundleNumber {
+    other == number or identical(after.get(other), before.get(other))
+  }
 }
