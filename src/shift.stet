@@ -1,5 +1,5 @@
 // What's known about one shift, and the only ways to change it.
-import ./bundle { Bundle, BundleNumber, Seconds }
+import ./bundle { Bundle, BundleNumber, Seconds, Shirt }
 import ./line { BundleSize, Line, Step }
 import ./worker { Pace, Timing, Worker }
 
@@ -13,6 +13,7 @@ pub type Shift {
 } where workers.size == line.operators.size
   // No bundle gets past an operation until all of its own parts have arrived there.
   claim every _, bundle in @bundles { skips_nothing(bundle, @line) }
+  claim every method { identical(@line, old @line) }
 
 spec fn skips_nothing(bundle: Bundle, line: Line) -> Bool {
   every step in 0..line.operations.size {
@@ -50,6 +51,14 @@ pub fn Shift.cut(edit self, number: BundleNumber, size: BundleSize, at: Seconds)
   claim if fails { identical(self, old self) }
   claim @workers == old @workers
   claim output(@bundles, @line) == output(old @bundles, @line)
+  claim keeps_others(@bundles, old @bundles, number)
+  claim if succeeds {
+    @bundles.get(number) is some(bundle)
+      and bundle.cut_at == at
+      and bundle.done_at.is_empty()
+      and bundle.shirts.size == size
+      and every shirt in bundle.shirts { shirt is :sound }
+  }
 
   if @bundles.has(number) { fail Refusal.bundle_exists(number) }
   @bundles[number] = Bundle.new(size, at)
@@ -108,6 +117,17 @@ pub fn Shift.scan(edit self, operator: Size, number: BundleNumber, step: Step, a
     @bundles.get(number) is some(after) and after.done_at.get(step) == some(at)
   }
 
+  // It moves on just that part of just that bundle.
+  claim keeps_others(@bundles, old @bundles, number)
+  claim if (old @bundles).get(number) is some(before) {
+    @bundles.get(number) is some(after)
+      and after.shirts == before.shirts
+      and after.cut_at == before.cut_at
+      and every other: Step {
+        other == step or after.done_at.get(other) == before.done_at.get(other)
+      }
+  }
+
   // Only the last operation adds to the output, and it leaves out any shirt that's in repair.
   claim if succeeds and (old @bundles).get(number) is some(before) {
     output(@bundles, @line)
@@ -156,7 +176,15 @@ pub fn Shift.move(edit self, operator: Size, to: Step?, at: Seconds) {
   claim succeeds
     == ((old @workers)[operator].station != to
       and if to is some(step) { @line.operators[operator].ratings.has(step) })
-  claim if succeeds { @workers[operator].station == to }
+  claim if succeeds {
+    @workers[operator].station == to
+      and @workers[operator].free_since == at + 60 * @line.layout.changeover_minutes
+  }
+
+  claim every other in 0..@workers.size {
+    other == operator or @workers[other] == (old @workers)[other]
+  }
+
   claim if fails { identical(self, old self) }
   claim identical(@bundles, old @bundles)
   claim every each in 0..@workers.size { @workers[each].timings == (old @workers)[each].timings }
@@ -171,6 +199,8 @@ pub fn Shift.move(edit self, operator: Size, to: Step?, at: Seconds) {
 
 // The operators who are at `step` now.
 pub fn Shift.crew(self, step: Step) -> List<Size> {
+  claim result == range_list(0, @workers.size).filter(each => @workers[each].station == some(step))
+
   var crew = List<Size>()
   for operator, worker in @workers {
     if worker.station == some(step) { crew.push(operator) }
@@ -240,6 +270,10 @@ pub fn Shift.send_back(edit self, number: BundleNumber, shirt: Int, step: Step) 
       and output(@bundles, @line) == output(old @bundles, @line) - one_if_done(before, @line)
   }
 
+  claim if succeeds {
+    sets_shirt(@bundles, old @bundles, number, shirt, :in_repair(step))
+  }
+
   edit bundle = @bundles.get(number) else fail Refusal.no_bundle(number)
   if not 1 <= shirt <= bundle.shirts.size { fail Refusal.no_shirt(number, shirt) }
   if bundle.ready_at(@line, @line.last_step()) is none { fail Refusal.not_inspected(number) }
@@ -262,6 +296,8 @@ pub fn Shift.pass_repair(edit self, number: BundleNumber, shirt: Int) {
     (old @bundles).get(number) is some(before)
       and output(@bundles, @line) == output(old @bundles, @line) + one_if_done(before, @line)
   }
+
+  claim if succeeds { sets_shirt(@bundles, old @bundles, number, shirt, :sound) }
 
   edit bundle = @bundles.get(number) else fail Refusal.no_bundle(number)
   if not 1 <= shirt <= bundle.shirts.size { fail Refusal.no_shirt(number, shirt) }
@@ -329,4 +365,21 @@ spec fn keeps_others(
   every other: BundleNumber {
     other == number or identical(after.get(other), before.get(other))
   }
+}
+
+// That one shirt is now in `state`, and nothing else has changed.
+spec fn sets_shirt(
+  after: Map<BundleNumber, Bundle>,
+  before: Map<BundleNumber, Bundle>,
+  number: BundleNumber,
+  shirt: Int,
+  state: Shirt,
+) -> Bool {
+  keeps_others(after, before, number)
+    and before.get(number) is some(was)
+    and after.get(number) is some(now)
+    and 1 <= shirt <= was.shirts.size
+    and now.shirts == was.shirts.with_item_at(shirt - 1, state)
+    and now.cut_at == was.cut_at
+    and identical(now.done_at, was.done_at)
 }
