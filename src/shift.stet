@@ -3,7 +3,7 @@ import ./bundle { Bundle, BundleNumber, Seconds, Shirt }
 import ./line { BundleSize, Line, Step }
 import ./worker { Pace, Timing, Worker }
 
-const most_times_rating = 3.0
+const most_times_rating = 3
 
 // Bundles are kept in the order that they were cut. `workers` matches the line's operators.
 pub type Shift {
@@ -150,6 +150,19 @@ pub fn Shift.scan(edit self, operator: Size, number: BundleNumber, step: Step, a
       and had_work_throughout(timing, before, @line.operations[step].inputs, at)
   }
 
+  // All of the time since they were free and it was ready counts, and earlier timings are kept.
+  claim if succeeds and (old @workers)[operator].station == some(step) {
+    (old @bundles).get(number) is some(before)
+      and before.ready_at(@line, step) is some(ready)
+      and @workers[operator].timings.last() is some(timing)
+      and @workers[operator].timings == (old @workers)[operator].timings + [timing]
+      and timing.step == step
+      and timing.shirts == before.shirts.size
+      and timing.worked == max(at - max((old @workers)[operator].free_since, ready), 0)
+  } else {
+    @workers[operator].timings == (old @workers)[operator].timings
+  }
+
   edit bundle = @bundles.get(number) else fail Refusal.no_bundle(number)
   if bundle.done_at.has(step) { fail Refusal.already_scanned(number, step) }
   ready = bundle.ready_at(@line, step)
@@ -212,15 +225,47 @@ pub fn Shift.crew(self, step: Step) -> List<Size> {
 // An operator's pace at a step that they're trained for. It's their rating until they've been
 // timed.
 pub fn Shift.pace(self, operator: Size, step: Step) -> Pace {
+  require operator < @workers.size and step < @line.operations.size
+
+  spec sewing = worker.recent_sewing(@workers[operator].timings, step)
+  spec standard = @line.operations[step].seconds
+  claim @line.operators[operator].ratings.get(step) is some(rating)
+    and if sewing.shirts > 0 and 100 * standard * sewing.shirts <= 3 * rating * sewing.seconds {
+      result.shirts == sewing.shirts and result.seconds == sewing.seconds
+    } else {
+      result.shirts == rating and result.seconds == 100 * standard
+    }
+
   @timed_pace(operator, step) else @rated_pace(operator, step)
+}
+
+// However long an operator went without work, the board gives them the same pace.
+pub proof fn waits_leave_pace_alone(supplied: Shift, starved: Shift, operator: Size, step: Step) {
+  require identical(supplied.line, starved.line)
+  require operator < supplied.workers.size and step < supplied.line.operations.size
+
+  spec (a, b) = (supplied.workers[operator].timings, starved.workers[operator].timings)
+
+  require worker.same_but_for_waits(a, b)
+
+  claim if supplied.pace(operator, step) returns usual
+      and starved.pace(operator, step) returns pace {
+    pace == usual
+  }
+
+  worker.waits_are_not_sewing(a, b, step)
 }
 
 // A ticket that's entered late lets the next one be scanned seconds after it. So a pace that's far
 // above the rating isn't believed until more bundles have evened it out.
 pub fn Shift.timed_pace(self, operator: Size, step: Step) -> Pace? {
   measured = try @workers[operator].measured_pace(step)
-  limit = most_times_rating * @rated_pace(operator, step).per_hour()
-  if measured.per_hour() <= limit { measured } else { none }
+  rated = @rated_pace(operator, step)
+  if measured.shirts * rated.seconds <= most_times_rating * rated.shirts * measured.seconds {
+    measured
+  } else {
+    none
+  }
 }
 
 fn Shift.rated_pace(self, operator: Size, step: Step) -> Pace {

@@ -1,4 +1,6 @@
-import ./samples { ana, ben, bodies, cy, di, eve, inspect, join, sew, shift_with, sleeves }
+import ./samples {
+  ana, ben, bodies, cy, di, eve, inspect, join, sew, shift_with, sleeves, small_layout,
+}
 
 test "a cut bundle is work for the first step of each part" {
   today = shift_with(2)
@@ -122,4 +124,31 @@ test "a ticket scanned seconds after its bundle arrived doesn't set the pace by 
   expect today.station_pace(bodies) == 60.0
   today.scan(ben, 2, bodies, at: 1800)
   expect today.station_pace(bodies) == 40.0
+}
+
+// Compared as floats, a standard of 84 seconds put exactly three times the rating over the limit.
+test "a pace of exactly three times the rating is believed, and a quicker one isn't" {
+  (seconds, is_believed) = each((280, true), (279, false))
+  var today = Shift.new(Line.from_json(small_layout.replace(`"seconds": 60`, `"seconds": 84`)))
+  today.cut(1, 10, at: 0)
+  today.scan(ben, 1, bodies, at: seconds)
+  expect (today.timed_pace(ben, bodies) is not none) == is_believed
+}
+
+test "waits for either part leave the pace that a joining station shows as it would have been" (
+  bundles: List<(u16, u16, u8)>,
+) {
+  var supplied = shift_with(bundles.size), starved = shift_with(bundles.size)
+  for index, (sleeves_late, bodies_late, tens) in bundles {
+    (number, sewing) = (index + 1, 10 * Int(tens))
+    supplied.scan(ana, number, sleeves, at: 0)
+    supplied.scan(ben, number, bodies, at: 0)
+    supplied.scan(cy, number, join, at: supplied.workers[cy].free_since + sewing)
+
+    free = starved.workers[cy].free_since
+    starved.scan(ana, number, sleeves, at: free + sleeves_late)
+    starved.scan(ben, number, bodies, at: free + bodies_late)
+    starved.scan(cy, number, join, at: free + max(sleeves_late, bodies_late) + sewing)
+    expect starved.station_pace(join) == supplied.station_pace(join)
+  }
 }

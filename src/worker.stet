@@ -34,7 +34,10 @@ pub fn Worker.finish(edit self, step: Step, shirts: BundleSize, ready: Seconds, 
   claim if @station == some(step) {
     @timings.size == old @timings.size + 1
       and @timings[..@timings.size - 1] == old @timings
+      and @timings[@timings.size - 1].step == step
+      and @timings[@timings.size - 1].shirts == shirts
       and @timings[@timings.size - 1].worked == max(at - max(old @free_since, ready), 0)
+      and @timings[@timings.size - 1].waited == max(ready - old @free_since, 0)
   } else {
     @timings == old @timings
   }
@@ -60,10 +63,50 @@ pub fn Worker.timings_at(self, step: Step) -> List<Timing> {
 
 // Their recent pace at `step` while supplied, or none if they haven't been timed there.
 pub fn Worker.measured_pace(self, step: Step) -> Pace? {
+  spec sewing = recent_sewing(@timings, step)
+  claim (result is none) == (sewing.shirts == 0 or sewing.seconds == 0)
+  claim if result is some(pace) {
+    pace.shirts == sewing.shirts and pace.seconds == sewing.seconds
+  }
+
   timings = @timings_at(step)
   recent = timings.last_items(recent_bundles)
   Pace {
     shirts: try Positive.of(recent.sum(timing => Int(timing.shirts))),
     seconds: try Positive.of(recent.sum(timing => timing.worked)),
+  }
+}
+
+pub spec data Sewing { shirts: Int, seconds: Int }
+
+// The shirts in the last six bundles at `step`, and the time that was spent sewing them.
+pub spec fn recent_sewing(timings: [Timing], step: Step) -> Sewing {
+  here = timings.filter(timing => timing.step == step)
+  last_six = here[max(here.size - 6, 0)..]
+  Sewing { shirts: last_six.sum(each => each.shirts), seconds: last_six.sum(each => each.worked) }
+}
+
+// The same bundles took the same time to sew. The waits between them may be anything.
+pub spec fn same_but_for_waits(a: [Timing], b: [Timing]) -> Bool {
+  a.size == b.size and every at in 0..a.size {
+    a[at].step == b[at].step and a[at].shirts == b[at].shirts and a[at].worked == b[at].worked
+  }
+}
+
+pub proof fn waits_are_not_sewing(a: [Timing], b: [Timing], step: Step) {
+  require same_but_for_waits(a, b)
+
+  claim recent_sewing(a, step) == recent_sewing(b, step)
+
+  filter_keeps_likeness(a, b, step)
+}
+
+proof fn filter_keeps_likeness(a: [Timing], b: [Timing], step: Step) {
+  require same_but_for_waits(a, b)
+
+  claim same_but_for_waits(a.filter(each => each.step == step), b.filter(each => each.step == step))
+
+  if a.size > 0 {
+    filter_keeps_likeness(a[..a.size - 1], b[..b.size - 1], step)
   }
 }
