@@ -71,7 +71,32 @@ pub fn Hours.end(self) -> Moment { @spans[@spans.size - 1].to }
 
 // The working time from the start of the shift until `now`.
 pub fn Hours.worked_by(self, now: Moment) -> Seconds {
+  claim result == @spans.sum(span => worked_in(span, now))
+
   @spans.sum(span => max(min(now, span.to) - span.from, 0s).seconds())
+}
+
+spec fn worked_in(span: Span, now: Moment) -> Int {
+  if now <= span.from {
+    0
+  } else if now < span.to {
+    (now - span.from).seconds()
+  } else {
+    (span.to - span.from).seconds()
+  }
+}
+
+// No working time passes before the shift, during a break or afterward.
+pub proof fn breaks_take_no_time(hours: Hours, from: Moment, to: Moment) {
+  require from <= to, every span in hours.spans { span.to <= from or to <= span.from }
+
+  claim hours.worked_by(to) == hours.worked_by(from)
+}
+
+pub proof fn working_time_never_runs_backward(hours: Hours, from: Moment, to: Moment) {
+  require from <= to
+
+  claim hours.worked_by(from) <= hours.worked_by(to)
 }
 
 pub fn Hours.length(self) -> Seconds { @worked_by(@end()) }

@@ -45,3 +45,37 @@ test "periods have to be in order, and not empty" {
   expect not fit_in_a_day([period("08:00", "12:00"), period("11:00", "16:00")])
   expect fit_in_a_day([period("08:00", "12:00"), period("12:00", "16:00")])
 }
+
+type Gap = Int where 0 <= it <= 150
+type Length = Int where 1 <= it <= 200
+type Stretches = List<(Length, Gap)> where 1 <= it.size <= 4
+
+// Minutes of work and of rest in turn, from any time of day, on a day when the clocks go forward,
+// go back or stay.
+test "working time is the minutes that the board calls working" (start: u16, stretches: Stretches) {
+  var periods = List<Period>(), clock = Int(start)
+  for (length, gap) in stretches {
+    periods.push(Period { from: time_of_day(clock), to: time_of_day(clock + length) })
+    clock += length + gap
+  }
+
+  berlin = zone.parse_posix("CET-1CEST,M3.5.0,M10.5.0/3") else panic("bad zone")
+  for now in ["03-27T23:00", "10-30T23:00", "01-06T12:00"] {
+    today = Hours.upcoming(periods, berlin, at(now))
+    var worked = 0, moment = today.start() - 2m
+    while moment < today.end() + 2m {
+      expect today.worked_by(moment) == worked
+      if today.phase(moment) is :working { worked += 60 }
+      moment += 1m
+    }
+
+    expect today.length() == worked and today.end() > at(now)
+    if now == "01-06T12:00" {
+      expect worked == 60 * stretches.sum(((length, _)) => Int(length))
+    }
+  }
+}
+
+fn time_of_day(minutes: Int) -> TimeOfDay {
+  TimeOfDay.from_ms_since_midnight(minutes % 1440 * 60_000)
+}
