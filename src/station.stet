@@ -39,6 +39,29 @@ pub fn report(shift: Shift, step: Step, now: Seconds) -> Station {
       == (shift.bundles.get(number) is some(bundle) and bundle.is_work_for(shift.line, step))
   }
 
+  claim result.crew == shift.crew(step) and result.pile == shift.pile(step)
+  claim (result.status is :no_operator) == (result.crew.size == 0)
+  claim result.pile_shirts == result.pile.sum(number => shirts_in(shift, number))
+
+  // Short of a stall, it's slow just when the percentage on the screen is under 85.
+  claim (result.efficiency is none) == (result.crew.size == 0)
+  claim if result.efficiency is some(percent) and result.pile.size > 0 {
+    result.status is :stalled or (result.status is :slow) == (percent < 85)
+  }
+
+  // That percentage and the pace come from the crew's paces, so not from the time or the supply.
+  claim identical(result.per_hour, shift.station_pace(step))
+  claim if result.efficiency is some(percent) {
+    percent == percent_of_standard(shift, step, result.per_hour / F64(result.crew.size))
+  }
+
+  // It's only stalled if someone has had a bundle to sew for over twice its standard time.
+  claim if result.status is :stalled {
+    any operator in result.crew {
+      any number in result.pile { has_sat_with(shift, operator, number, step, now) }
+    }
+  }
+
   crew = shift.crew(step)
   pile = shift.pile(step)
   waiting = pile.map(number => waiting_bundle(shift, number, step)).sorted_by(each => each.ready)
@@ -58,6 +81,25 @@ pub fn report(shift: Shift, step: Step, now: Seconds) -> Station {
     efficiency,
     idle_percent: idle_percent(shift, step, waiting.first()?.ready else now, now),
   }
+}
+
+spec fn shirts_in(shift: Shift, number: BundleNumber) -> Int {
+  if shift.bundles.get(number) is some(bundle) { bundle.shirts.size } else { 0 }
+}
+
+spec fn has_sat_with(
+  shift: Shift,
+  operator: Size,
+  number: BundleNumber,
+  step: Step,
+  now: Int,
+) -> Bool {
+  operator < shift.workers.size
+    and step < shift.line.operations.size
+    and shift.bundles.get(number) is some(bundle)
+    and bundle.ready_at(shift.line, step) is some(ready)
+    and now - max(shift.workers[operator].free_since, ready)
+      > 2 * bundle.shirts.size * shift.line.operations[step].seconds
 }
 
 fn status(has_crew: Bool, has_work: Bool, is_overdue: Bool, efficiency: Int?) -> Status {

@@ -1,3 +1,4 @@
+import ./days { any_day }
 import ./samples { ana, ben, bodies, cy, eve, join, shift_with, sleeves }
 
 test "two stations with the same output are told apart: one is slow, and one is out of work" {
@@ -67,4 +68,62 @@ test "a station with nobody at it has no pace" {
   for operator in [ana, eve] { today.move(operator, none, at: 0) }
   empty = report(today, sleeves, 600)
   expect empty.status == :no_operator and empty.efficiency is none and empty.idle_percent is none
+}
+
+test "a slow operator gets twice their own time before a stall, and a quick one twice the standard" {
+  (first_took, allowed) = each((900, 1800), (300, 1200))
+  var today = shift_with(2)
+  today.scan(ben, 1, bodies, at: first_took)
+  expect report(today, bodies, first_took + allowed).status != :stalled
+  expect report(today, bodies, first_took + allowed + 1).status == :stalled
+}
+
+test "a station stops being idle when its first bundle arrives" {
+  var today = shift_with(2)
+  for (number, at) in [(2, 300), (1, 900)] {
+    today.scan(ana, number, sleeves, at)
+    today.scan(ben, number, bodies, at)
+  }
+
+  expect report(today, join, 1000).idle_percent == 30
+}
+
+// The crew's mean pace as a percentage of the standard.
+fn plain_efficiency(shift: Shift, step: Step) -> F64 {
+  var total = 0.0
+  for operator in shift.crew(step) {
+    pace = shift.pace(operator, step)
+    total += F64(100 * pace.shirts * shift.line.operations[step].seconds) / F64(pace.seconds)
+  }
+
+  total / F64(shift.crew(step).size)
+}
+
+// How many of the pile's bundles this operator could have sewn twice over by now, even if theirs is
+// the largest.
+fn plain_overdue(shift: Shift, operator: Size, step: Step, now: Int) -> Size {
+  pile = shift.bundles.values().filter(bundle => bundle.is_work_for(shift.line, step))
+  largest = pile.map(bundle => bundle.shirts.size).max() else 0
+  pace = shift.pace(operator, step)
+  own_time = (largest * pace.seconds).ceil_div(pace.shirts)
+  pile.count(bundle => {
+    ready = bundle.ready_at(shift.line, step) else panic("it's in the pile")
+    had_it = min(now - ready, now - shift.workers[operator].free_since)
+    had_it > 2 * own_time and had_it > 2 * largest * shift.line.operations[step].seconds
+  })
+}
+
+test "on any day, a station's percentage and stall match a plain reading" (seed: u32) {
+  day = any_day(seed)
+  shift = day.journal.shift
+  for step in 0..shift.line.operations.size {
+    shown = report(shift, step, day.now)
+    if shown.idle_percent is some(idle) { expect 0 <= idle <= 100 }
+    percent = shown.efficiency else continue
+    expect (F64(percent) - plain_efficiency(shift, step)).abs() <= 0.500001
+
+    overdue = shown.crew.map(operator => plain_overdue(shift, operator, step, day.now))
+    expect (shown.status is :stalled)
+      == (overdue.all(count => count > 0) or overdue.any(count => count >= shown.crew.size))
+  }
 }
