@@ -1,7 +1,7 @@
 // The likely output by the end of the shift. It plays the rest of the shift forward a bundle at a
 // time, with everyone at their present station and pace.
 import ./bundle { Bundle, Seconds }
-import ./line { Step }
+import ./line { Line, Step }
 import ./shift { Shift }
 import ./worker { Pace }
 
@@ -11,32 +11,48 @@ data Sewer { pace: Pace, free_since: Seconds }
 pub fn likely_output(shift: Shift, now: Seconds, end: Seconds) -> Size {
   claim result <= shift.bundles.values().sum(bundle => bundle.shirts.size)
 
+  // It's at least what's finished, and is just that once time is up. It leaves out any shirt that's
+  // in repair, or that an earlier shift counted.
+  claim result >= shift.finished_shirts()
+  claim if now >= end { result == shift.finished_shirts() }
+  claim result
+    <= shift.bundles.values().sum(bundle => bundle.shirts.count(shirt => shirt is :sound))
+
   var bundles = shift.bundles.values()
 
   // An operation's inputs all come before it, so their times are known by its turn.
-  for step in 0..shift.line.operations.size { play_station(shift, step, now, end, edit bundles) }
+  for step in 0..shift.line.operations.size {
+    invariant only_adds_scans(bundles, shift.bundles.values())
+    invariant if now >= end { identical(bundles, shift.bundles.values()) }
+
+    play_station(shift, step, now, end, edit bundles)
+  }
+
   bundles.sum(bundle => bundle.finished_shirts(shift.line))
 }
 
 // Adds the scans that `step` is expected to make by `end`. Bundles are taken in the order that they
 // become ready, each by whoever is free first.
 fn play_station(shift: Shift, step: Step, now: Seconds, end: Seconds, edit bundles: List<Bundle>) {
+  require step < shift.line.operations.size
+
   claim bundles.sum(bundle => bundle.shirts.size) == (old bundles).sum(bundle => bundle.shirts.size)
+  claim only_adds_scans(bundles, old bundles)
+  claim if now >= end or shift.crew(step).is_empty() { identical(bundles, old bundles) }
+
+  // It only expects a scan after the bundle's own parts have arrived, and within the time left.
+  claim every index, before in old bundles {
+    if not before.done_at.has(step) and bundles[index].done_at.get(step) is some(at) {
+      before.ready_at(shift.line, step) is some(ready) and ready < at and now < at <= end
+    }
+  }
 
   var sewers = shift.crew(step).map(operator => Sewer {
     pace: shift.pace(operator, step),
     free_since: shift.workers[operator].free_since,
   })
 
-  var queue = List<(Seconds, Size)>()
-  for index, bundle in bundles {
-    if not bundle.done_at.has(step) and bundle.ready_at(shift.line, step) is some(ready) {
-      queue.push((ready, index))
-    }
-  }
-
-  queue.sort()
-  for (ready, index) in queue {
+  for (ready, index) in queue_at(shift.line, step, bundles) {
     first_free = sewers.find_min_by(sewer => sewer.free_since) else return
     edit sewer = sewers[first_free]
     edit bundle = bundles[index]
@@ -47,6 +63,45 @@ fn play_station(shift: Shift, step: Step, now: Seconds, end: Seconds, edit bundl
     sewer.free_since = max(start + sewer.pace.time_for(bundle.size()), now + 1)
     if sewer.free_since <= end { bundle.done_at[step] = sewer.free_since }
   }
+}
+
+spec fn only_adds_scans(after: [Bundle], before: [Bundle]) -> Bool {
+  after.size == before.size and every index in 0..before.size {
+    after[index].shirts == before[index].shirts and every step: Step {
+      if before[index].done_at.has(step) { after[index].done_at.has(step) }
+    }
+  }
+}
+
+// The bundles that `step` has yet to sew, each as the time that it's ready and its position.
+fn queue_at(line: Line, step: Step, bundles: [Bundle]) -> List<(Seconds, Size)> {
+  require step < line.operations.size
+
+  claim every (ready, index) in result {
+    index < bundles.size
+      and bundles[index].is_work_for(line, step)
+      and bundles[index].ready_at(line, step) == ready
+  }
+
+  claim result.size == bundles.count(bundle => bundle.is_work_for(line, step))
+
+  // The one that's ready first comes first, or in a tie, the one that was cut first.
+  claim every at in 1..result.size { result[at - 1] < result[at] }
+
+  var queue = List<(Seconds, Size)>()
+  for index, bundle in bundles {
+    invariant every entry in queue { entry.1 < index }
+    invariant every i in 0..queue.size {
+      every j in 0..i { queue[j].1 != queue[i].1 }
+    }
+
+    if not bundle.done_at.has(step) and bundle.ready_at(line, step) is some(ready) {
+      queue.push((ready, index))
+    }
+  }
+
+  queue.sort()
+  queue
 }
 
 // Returns the step that lets the fewest shirts through by `end`, or none if nothing's left to sew.

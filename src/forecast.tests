@@ -1,3 +1,5 @@
+import ./days { any_day }
+import ./line
 import ./samples { ana, ben, bodies, cy, eve, join, sew, shift_with, sleeves }
 
 const hour = 3600
@@ -64,4 +66,69 @@ test "there's no tightest step once everything is sewn" {
   var today = shift_with(1)
   sew(edit today, 1, at: 600)
   expect tightest_step(today, 600, end: 8 * hour) is none
+}
+
+test "a bundle that's ready doesn't wait behind an earlier one that isn't" {
+  var today = shift_with(2)
+  today.scan(ana, 2, sleeves, at: 600)
+  today.scan(ben, 2, bodies, at: 600)
+  expect likely_output(today, 600, end: 1800) == 10
+  expect likely_output(today, 600, end: 2400) == 20
+}
+
+// A plain version, which runs the whole floor at once by the clock and has no queues. Whoever has
+// been free longest picks up the bundle that has waited longest.
+fn plain_output(shift: Shift, now: Int, end: Int) -> Int {
+  var bundles = shift.bundles.values()
+  var free_at = shift.workers.map(worker => worker.free_since)
+  var clock: Int? = 0
+  while clock is some(time) and time < end {
+    for step, operation in shift.line.operations {
+      loop {
+        index = bundles.find_min_by(bundle => waiting_since(bundle, step, operation)) else break
+        operator = shift.crew(step).min_by(each => free_at[each]) else break
+        if max(waiting_since(bundles[index], step, operation), free_at[operator]) > time { break }
+
+        pace = shift.pace(operator, step)
+        sewing = (bundles[index].shirts.size * pace.seconds).ceil_div(pace.shirts)
+        free_at[operator] = max(time + sewing, now + 1)
+        bundles[index].done_at[step] = free_at[operator]
+      }
+    }
+
+    // Nothing changes until the next time that someone is free or a part arrives.
+    times = free_at + bundles.flat_map(bundle => bundle.done_at.values() + [bundle.cut_at])
+    clock = times.filter(each => each > time).min()
+  }
+
+  bundles
+    .filter(bundle => bundle.done_at.get(shift.line.operations.size - 1) is some(at) and at <= end)
+    .sum(bundle => bundle.shirts.count(shirt => shirt is :sound))
+}
+
+const not_coming = 1_000_000_000
+
+fn waiting_since(bundle: Bundle, step: Step, operation: line.Operation) -> Int {
+  if bundle.done_at.has(step) { return not_coming }
+  arrivals = operation.inputs.map(input => bundle.done_at.get(input) else not_coming)
+  max(bundle.cut_at, arrivals.max() else 0)
+}
+
+test "on any day, the forecast matches a plain run of the floor" (seed: u32) {
+  day = any_day(seed)
+  shift = day.journal.shift
+  expect likely_output(shift, day.now, day.end) == plain_output(shift, day.now, day.end)
+}
+
+test "on any day, more time never lowers the forecast, and no shirt passes an empty station" (
+  seed: u32,
+) {
+  day = any_day(seed)
+  shift = day.journal.shift
+  likely = likely_output(shift, day.now, day.end)
+  expect likely <= likely_output(shift, day.now, day.end + 300)
+  for step in 0..shift.line.operations.size {
+    passed = shift.bundles.values().filter(bundle => bundle.done_at.has(step))
+    if shift.crew(step).is_empty() { expect likely <= passed.sum(bundle => bundle.shirts.size) }
+  }
 }
