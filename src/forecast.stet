@@ -107,10 +107,41 @@ fn queue_at(line: Line, step: Step, bundles: [Bundle]) -> List<(Seconds, Size)> 
 // Returns the step that lets the fewest shirts through by `end`, or none if nothing's left to sew.
 // That isn't always the slowest, since what it has already passed on counts too.
 pub fn tightest_step(shift: Shift, now: Seconds, end: Seconds) -> Step? {
-  claim if result is some(step) { step < shift.line.operations.size }
+  claim if result is some(step) {
+    step < shift.line.operations.size and has_sewing_left(shift, step)
+  }
+
+  claim if result is none {
+    every step in 0..shift.line.operations.size { not has_sewing_left(shift, step) }
+  }
+
+  // No step with sewing left lets fewer through, and a tie goes to the earlier one.
+  claim if result is some(step) {
+    every other in 0..shift.line.operations.size {
+      if has_sewing_left(shift, other) {
+        not (most_through(shift, other, end - now) < most_through(shift, step, end - now))
+          and not (other < step
+            and most_through(shift, other, end - now) == most_through(shift, step, end - now))
+      }
+    }
+  }
 
   var tightest: (F64, Step)? = none
   for step in 0..shift.line.operations.size {
+    invariant if tightest is some((fewest, best)) {
+      best < step
+        and has_sewing_left(shift, best)
+        and identical(fewest, most_through(shift, best, end - now))
+    }
+
+    invariant every other in 0..step {
+      if has_sewing_left(shift, other) {
+        tightest is some((fewest, best))
+          and not (most_through(shift, other, end - now) < fewest)
+          and not (other < best and most_through(shift, other, end - now) == fewest)
+      }
+    }
+
     if shift.bundles.all((_, bundle) => bundle.done_at.has(step)) { continue }
     shirts = most_through(shift, step, end - now)
     if tightest is none or (tightest is some((fewest, _)) and shirts < fewest) {
@@ -119,6 +150,10 @@ pub fn tightest_step(shift: Shift, now: Seconds, end: Seconds) -> Step? {
   }
 
   tightest.map(((_, step)) => step)
+}
+
+pub spec fn has_sewing_left(shift: Shift, step: Step) -> Bool {
+  any _, bundle in shift.bundles { not bundle.done_at.has(step) }
 }
 
 // The most shirts that `step` could pass on in time to be finished, if it never ran out of work.
@@ -134,5 +169,8 @@ fn most_through(shift: Shift, step: Step, time_left: Int) -> F64 {
     later = next
   }
 
-  F64(passed) + shift.station_pace(step) * F64(max(useful_time, 0)) / 3600.0
+  shirts = F64(passed) + shift.station_pace(step) * F64(max(useful_time, 0)) / 3600.0
+
+  // To a millionth of a shirt, so that the floats' rounding doesn't decide a tie.
+  (shirts * 1e6).round() / 1e6
 }

@@ -1,6 +1,6 @@
 import ./days { any_day }
 import ./line
-import ./samples { ana, ben, bodies, cy, eve, join, sew, shift_with, sleeves }
+import ./samples { ana, ben, bodies, cy, eve, inspect, join, sew, shift_with, sleeves, small_line }
 
 const hour = 3600
 
@@ -130,5 +130,73 @@ test "on any day, more time never lowers the forecast, and no shirt passes an em
   for step in 0..shift.line.operations.size {
     passed = shift.bundles.values().filter(bundle => bundle.done_at.has(step))
     if shift.crew(step).is_empty() { expect likely <= passed.sum(bundle => bundle.shirts.size) }
+  }
+}
+
+test "a step's last useful bundle has to leave time for the steps that follow" {
+  today = shift_with(100)
+  expect [sleeves, bodies, join, inspect].map(step => most_through(today, step, hour))
+    == [80.0, 40.0, 50.0, 60.0]
+  expect most_through(today, bodies, each(1200, 600, 0)) == 0.0
+}
+
+// With 25 minutes left, the sleeves have 5 useful ones, for 10 shirts. The joining step has 15.
+test "near the end, the quickest step can be the tightest, since it has to stop sooner" {
+  var today = shift_with(100)
+  today.scan(ben, 1, bodies, at: 600)
+  expect tightest_step(today, 600, end: 600 + 1500) == sleeves
+}
+
+// As floats, three paces at 84 seconds add up to a shade less than one at 28.
+test "a tie goes to the earlier step, however its crew's paces round" {
+  var layout = small_line().layout
+  (layout.operations[sleeves].seconds, layout.operations[bodies].seconds) = (28, 84)
+  (layout.operations[join].seconds, layout.operations[inspect].seconds) = (10, 10)
+  layout.operators[eve] = line.OperatorLayout { ..layout.operators[ben], badge: 5 }
+  layout.operators.push(line.OperatorLayout { ..layout.operators[ben], badge: 6 })
+  var today = Shift.new(Line.new(layout))
+  today.cut(1, 10, at: 0)
+  for minutes in 1..=480 { expect tightest_step(today, 0, end: 60 * minutes) == sleeves }
+}
+
+// What `step` has passed on, and what its crew could add while a usual bundle could still get
+// through the rest of the line.
+fn plain_most_through(shift: Shift, step: Step, time_left: Int) -> F64 {
+  var downstream: List<Step> = [step], sewing_time = time_left
+  for later, operation in shift.line.operations {
+    if operation.inputs.any(input => downstream.has(input)) {
+      downstream.push(later)
+      sewing_time -= shift.line.layout.bundle_size * operation.seconds
+    }
+  }
+
+  passed = shift.bundles.values().filter(bundle => bundle.done_at.has(step))
+  var shirts = F64(passed.sum(bundle => bundle.shirts.size))
+  for operator in shift.crew(step) {
+    pace = shift.pace(operator, step)
+    if sewing_time > 0 { shirts += F64(sewing_time * pace.shirts) / F64(pace.seconds) }
+  }
+
+  shirts
+}
+
+test "on any day, the tightest step is the first of those that let the fewest through" (seed: u32) {
+  day = any_day(seed)
+  shift = day.journal.shift
+  var limits = List<(Step, F64)>()
+  for step in 0..shift.line.operations.size {
+    shirts = plain_most_through(shift, step, day.end - day.now)
+    expect (most_through(shift, step, day.end - day.now) - shirts).abs() < 1e-6
+    if shift.bundles.any((_, bundle) => not bundle.done_at.has(step)) {
+      limits.push((step, shirts))
+    }
+  }
+
+  tightest = tightest_step(shift, day.now, day.end)
+  expect (tightest is none) == limits.is_empty()
+  chosen = tightest else return
+  fewest = plain_most_through(shift, chosen, day.end - day.now)
+  for (step, shirts) in limits {
+    expect if step < chosen { shirts > fewest + 1e-9 } else { shirts > fewest - 1e-6 }
   }
 }
