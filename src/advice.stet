@@ -24,6 +24,10 @@ fn candidates(shift: Shift, step: Step) -> List<Size> {
     operator < shift.workers.size and shift.line.operators[operator].ratings.has(step)
   }
 
+  claim every operator in 0..shift.workers.size {
+    result.has(operator) == could_join(shift, operator, step)
+  }
+
   var trained = List<Size>()
   for operator, worker in shift.workers {
     if worker.station != some(step) and shift.line.operators[operator].ratings.has(step) {
@@ -43,7 +47,17 @@ pub fn output_after(shift: Shift, move: Move, now: Seconds, end: Seconds) -> Siz
 
 // True if the move would leave nobody at a station that still has bundles to sew.
 pub fn empties_station(shift: Shift, move: Move) -> Bool {
+  require move.operator < shift.workers.size
+
+  claim result == is_needed(shift, move.operator)
+
   from = shift.workers[move.operator].station else return false
+  prove shift.crew(from).has(move.operator)
+  prove if shift.crew(from).size > 1 { shift.crew(from)[0] < shift.crew(from)[1] }
+  prove every other, worker in shift.workers {
+    if worker.station == some(from) { shift.crew(from).has(other) }
+  }
+
   shift.crew(from).size == 1 and shift.bundles.any((_, bundle) => not bundle.done_at.has(from))
 }
 
@@ -53,11 +67,30 @@ pub fn empties_station(shift: Shift, move: Move) -> Bool {
 // down the piles that the next shift starts from.
 pub fn suggest(shift: Shift, now: Seconds, end: Seconds) -> Projection? {
   claim if result is some(best) { is_worth_suggesting(best, shift, now, end) }
+  claim if result is some(best) { not is_needed(shift, best.move.operator) }
+
+  // Nobody who can be spared would gain more, so with no suggestion, nobody would gain at all.
+  claim if forecast.tightest_step(shift, now, end) is some(step) {
+    every operator in 0..shift.workers.size {
+      if could_join(shift, operator, step) and not is_needed(shift, operator) {
+        output_after(shift, Move { operator, to: step }, now, end)
+          <= (result?.after else forecast.likely_output(shift, now, end))
+      }
+    }
+  }
 
   step = try forecast.tightest_step(shift, now, end)
   before = forecast.likely_output(shift, now, end)
   var best: Projection? = none
-  for operator in candidates(shift, step) {
+  trained = candidates(shift, step)
+  for at, operator in trained {
+    invariant if best is some(found) { found.after > before }
+    invariant every tried in trained[..at] {
+      is_needed(shift, tried)
+        or output_after(shift, Move { operator: tried, to: step }, now, end)
+          <= (best?.after else before)
+    }
+
     move = Move { operator, to: step }
     if empties_station(shift, move) { continue }
     after = output_after(shift, move, now, end)
@@ -75,4 +108,18 @@ spec fn is_worth_suggesting(best: Projection, shift: Shift, now: Seconds, end: S
     and best.before == forecast.likely_output(shift, now, end)
     and best.after == output_after(shift, best.move, now, end)
     and best.after > best.before
+}
+
+spec fn could_join(shift: Shift, operator: Size, step: Step) -> Bool {
+  operator < shift.workers.size
+    and shift.workers[operator].station != some(step)
+    and shift.line.operators[operator].ratings.has(step)
+}
+
+// They're the only one at a station that has bundles still to sew.
+spec fn is_needed(shift: Shift, operator: Size) -> Bool {
+  operator < shift.workers.size
+    and shift.workers[operator].station is some(step)
+    and forecast.has_sewing_left(shift, step)
+    and every other, worker in shift.workers { other == operator or worker.station != some(step) }
 }

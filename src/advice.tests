@@ -1,4 +1,6 @@
-import ./samples { ana, ben, bodies, cy, eve, join, shift_with }
+import ./days { any_day }
+import ./line { Line }
+import ./samples { ana, ben, bodies, cy, eve, join, shift_with, sleeves, small_layout }
 
 const end = 8 * 3600
 
@@ -46,4 +48,38 @@ test "only trained operators are offered for a station" {
   expect moves_for(today, bodies).map(move => (move.operator, move.to is none))
     == [(cy, false), (eve, false), (ben, true)]
   expect moves_for(today, join) == [Move { operator: cy, to: none }]
+}
+
+test "of two operators who would both help, the one who helps more is suggested" {
+  (rating, better) = each((25, eve), (100, ana))
+  layout = small_layout.replace(`{"Sleeves": 100}`, `{"Sleeves": 100, "Bodies": RATING}`)
+  var today = Shift.new(Line.from_json(layout.replace("RATING", "{rating}")))
+  for number in 1..=100 { today.cut(number, 10, at: 0) }
+  today.scan(ben, 1, bodies, at: 1800)
+  expect output_after(today, Move { operator: each(ana, eve), to: bodies }, 1800, end)
+    > forecast.likely_output(today, 1800, end)
+  expect suggest(today, 1800, end)?.move == Move { operator: better, to: bodies }
+}
+
+test "on any day, a suggestion makes the forecast that it promised, and abandons no work" (
+  seed: u32,
+) {
+  day = any_day(seed)
+  before = day.journal.shift
+  best = suggest(before, day.now, day.end) else return
+  var after = copy before
+  after.move(best.move.operator, best.move.to, day.now)
+  expect forecast.likely_output(after, day.now, day.end)
+    == forecast.likely_output(before, day.now, day.end) + best.gain()
+  for step in 0..before.line.operations.size {
+    has_work = before.bundles.any((_, bundle) => not bundle.done_at.has(step))
+    if has_work and not before.crew(step).is_empty() { expect not after.crew(step).is_empty() }
+  }
+}
+
+test "the last operator at a station that has sewn everything can be suggested" {
+  var today = with_slow_bodies()
+  today.move(ana, none, at: 1200)
+  for number in 1..=100 { today.scan(eve, number, sleeves, at: 1200) }
+  expect suggest(today, 1200, end)?.move == Move { operator: eve, to: bodies }
 }

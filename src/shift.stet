@@ -213,6 +213,11 @@ pub fn Shift.move(edit self, operator: Size, to: Step?, at: Seconds) {
 // The operators who are at `step` now.
 pub fn Shift.crew(self, step: Step) -> List<Size> {
   claim result == range_list(0, @workers.size).filter(each => @workers[each].station == some(step))
+  claim every operator, worker in @workers {
+    result.has(operator) == (worker.station == some(step))
+  }
+
+  claim every at in 1..result.size { result[at - 1] < result[at] }
 
   var crew = List<Size>()
   for operator, worker in @workers {
