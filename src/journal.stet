@@ -30,6 +30,13 @@ pub type Journal {
   pub readonly entries: List<Entry>,
   pub readonly shift: Shift,
 }
+  // The shift is always just what the entries give, so nothing that's known lives only in memory.
+  claim identical(replayed(@shift.line, @hours, @carried, @entries), some(@shift))
+  claim every method {
+    identical(@shift.line, old @shift.line)
+      and @hours == old @hours
+      and identical(@carried, old @carried)
+  }
 
 pub data Refused { reason: Text }
 
@@ -39,6 +46,17 @@ pub fn Journal.new(take line: Line, take hours: Hours) -> Journal {
 
 // Begins the following shift, with whatever this one left on the line.
 pub fn Journal.next(self, take line: Line, take hours: Hours) -> Journal {
+  claim if succeeds {
+    identical(result.shift.bundles.entry_list(), @shift.leftovers().entry_list())
+      and result.entries.is_empty()
+  }
+
+  // It has just the shirts that this shift didn't finish, and none of them is finished yet.
+  claim if succeeds {
+    result.shift.cut_shirts() == @shift.cut_shirts() - @shift.finished_shirts()
+      and result.shift.finished_shirts() == 0
+  }
+
   carried = @shift.leftovers()
   if not carried.is_empty() and not line.has_same_flow(@shift.line) {
     fail Refused { reason: "The operations can't change while bundles are on the line." }
@@ -51,10 +69,15 @@ pub fn Journal.add(edit self, event: Event, at: Moment) {
   claim if succeeds { @entries == old @entries + [Entry { at, event }] }
   claim if fails { identical(self, old self) }
 
+  // A ticket is scanned for its own bundle and operation, at the working time that it came in.
+  claim if succeeds and event is :scan(ticket) {
+    @shift.bundles.get(ticket.bundle) is some(bundle)
+      and ticket.operation >= 1
+      and bundle.done_at.get(ticket.operation - 1) == some(@hours.worked_by(at))
+  }
+
   // Several bundles are cut by one event, and either all of them are or none.
-  var changed = copy @shift
-  apply_or_explain(edit changed, event, @hours.worked_by(at))
-  @shift = changed
+  @shift = with_entry(copy @shift, @hours, Entry { at, event })
   @entries.push(Entry { at, event })
 }
 
@@ -67,6 +90,9 @@ pub fn Journal.remove(edit self, index: Size) {
   }
 
   claim if fails { identical(self, old self) }
+  claim if fails {
+    replayed(@shift.line, @hours, @carried, @entries[..index] + @entries[index + 1..]) is none
+  }
 
   self = replay(
     copy @shift.line,
@@ -78,13 +104,19 @@ pub fn Journal.remove(edit self, index: Size) {
   }
 }
 
-fn apply_or_explain(edit current: Shift, event: Event, at: Seconds) {
-  apply(edit current, event, at) catch Refusal(refusal) {
+fn with_entry(take current: Shift, hours: Hours, entry: Entry) -> Shift {
+  claim if succeeds { identical(result.line, (old current).line) }
+
+  apply(edit current, entry.event, hours.worked_by(entry.at)) catch Refusal(refusal) {
     fail Refused { reason: explain(refusal, current.line) }
   }
+
+  current
 }
 
 fn apply(edit current: Shift, event: Event, at: Seconds) {
+  claim identical(current.line, old current.line)
+
   match event {
     :cut(cut) => for number in cut.first..=cut.last { current.cut(number, cut.size, at) }
     :scan(ticket) => {
@@ -193,16 +225,92 @@ fn replay(
   take carried: Map<BundleNumber, Bundle>,
   take entries: List<Entry>,
 ) -> Journal {
+  claim if succeeds {
+    identical(result.shift.line, old line)
+      and result.hours == old hours
+      and identical(result.carried, old carried)
+      and result.entries == old entries
+  }
+
+  claim if fails {
+    replayed(old line, old hours, old carried, old entries) is none
+  }
+
+  var current = opening(line, carried)
+  for done, entry in entries {
+    invariant identical(current.line, old line)
+    invariant identical(replayed(old line, hours, carried, entries[..done]), some(current))
+
+    proof refusal_is_final(old line, hours, carried, entries, done + 1)
+    current = with_entry(current, hours, entry)
+  }
+
+  Journal { hours, carried, entries, shift: current }
+}
+
+// The shift before its first entry.
+fn opening(take line: Line, carried: Map<BundleNumber, Bundle>) -> Shift {
+  claim if succeeds {
+    identical(result.line, old line)
+      and identical(result.bundles.entry_list(), carried.entry_list())
+  }
+
+  claim if carried.is_empty() { succeeds and identical(result, Shift.new(old line)) }
+
   var current = Shift.new(line)
   for number, bundle in carried {
+    invariant identical(current.bundles.entry_list() + _rest.entry_list(), carried.entry_list())
+
     current.carry_in(number, bundle) catch refusal {
       fail Refused { reason: explain(refusal, current.line) }
     }
   }
 
-  for entry in entries {
-    apply_or_explain(edit current, entry.event, hours.worked_by(entry.at))
+  current
+}
+
+// What a line's shift is after these entries, or none if one of them is refused.
+spec fn replayed(
+  line: Line,
+  hours: Hours,
+  carried: Map<BundleNumber, Bundle>,
+  entries: [Entry],
+) -> Shift? {
+  last = entries.last() else return try_opening(line, carried)
+  try_entry(try replayed(line, hours, carried, entries[..entries.size - 1]), hours, last)
+}
+
+fn try_opening(line: Line, carried: Map<BundleNumber, Bundle>) -> Shift? {
+  opening(line, carried) catch _ { return none }
+}
+
+fn try_entry(current: Shift, hours: Hours, entry: Entry) -> Shift? {
+  with_entry(current, hours, entry) catch _ { return none }
+}
+
+// Replaying what's saved of a journal is never refused, and gives the very same journal.
+pub proof fn restart_changes_nothing(saved: Journal) {
+  spec line = saved.shift.line
+  claim if replay(line, saved.hours, saved.carried, saved.entries) fails _ { false }
+  claim if replay(line, saved.hours, saved.carried, saved.entries) returns again {
+    identical(again, saved)
+  }
+}
+
+proof fn refusal_is_final(
+  line: Line,
+  hours: Hours,
+  carried: Map<BundleNumber, Bundle>,
+  entries: [Entry],
+  count: Int,
+) {
+  require 0 <= count <= entries.size
+
+  claim if replayed(line, hours, carried, entries[..count]) is none {
+    replayed(line, hours, carried, entries) is none
   }
 
-  Journal { hours, carried, entries, shift: current }
+  if count < entries.size {
+    refusal_is_final(line, hours, carried, entries[..entries.size - 1], count)
+  }
 }

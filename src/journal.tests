@@ -1,4 +1,5 @@
 import zone
+import ./days { any_day }
 import ./forecast
 import ./samples { bodies, empty_journal, inspect, join, minute, sleeves }
 
@@ -187,4 +188,12 @@ test "bundles are handed over in the order that they were cut" {
   }
 
   expect next_day(today).shift.pile(sleeves) == [7, 3, 5]
+}
+
+test "any day's shift reads back the same, and so does the one after it" (seed: u32) {
+  today = any_day(seed).journal
+  for saved in [today, next_day(today)] {
+    again = Journal.from_json(saved.to_json())
+    expect again == saved and again.shift.bundles.keys() == saved.shift.bundles.keys()
+  }
 }
