@@ -43,12 +43,20 @@ pub data App {
   undo_menu: UndoMenu? = none,
 }
 
+// Any change to the journal since `before` is waiting to be saved, and nothing is called saved that
+// wasn't then.
+pub spec fn App.will_save_changes(self, before: App) -> Bool {
+  @saving is :due or (identical(@journal, before.journal) and @saving == before.saving)
+}
+
 pub fn App.new(take current: Journal, take local: Zone, now: Moment) -> App {
   outlook = look_ahead(current, now)
   App { journal: current, local, outlook }
 }
 
 pub fn App.refresh(edit self, now: Moment) {
+  claim identical(@journal, old @journal) and @saving == old @saving
+
   @outlook = look_ahead(@journal, now)
   if edit @move_menu is some(menu) {
     for edit option in menu.options { option = project(@journal, @outlook, option.move) }
@@ -56,6 +64,8 @@ pub fn App.refresh(edit self, now: Moment) {
 }
 
 pub fn App.enter(edit self, event: Event, now: Moment) {
+  claim @will_save_changes(old self)
+
   @journal.add(event, now)
   @saving = :due
   @refresh(now)
@@ -63,6 +73,8 @@ pub fn App.enter(edit self, event: Event, now: Moment) {
 
 // The line is cleared even if it's refused, or the next scan would be typed onto the end of it.
 pub fn App.submit(edit self, purpose: Purpose, now: Moment) {
+  claim @will_save_changes(old self)
+
   typed = replace(edit @typed, "")
   @enter(typing.read(typed, purpose), now) catch Refused(refused) {
     @warning = if typed.is_empty() { refused.reason } else { "{typed}: {refused.reason}" }
@@ -72,6 +84,8 @@ pub fn App.submit(edit self, purpose: Purpose, now: Moment) {
 // Takes a character of a ticket, and returns false for any other. A scanner may end a ticket with
 // both CR and LF, so Enter does nothing on an empty line.
 pub fn App.type_char(edit self, char: Char, now: Moment) -> Bool {
+  claim @will_save_changes(old self)
+
   match char {
     '0'..='9' | '-' => @typed.push_char(char)
     '\r' | '\n' => if not @typed.is_empty() { @submit(:scan, now) }
@@ -83,6 +97,8 @@ pub fn App.type_char(edit self, char: Char, now: Moment) -> Bool {
 
 // Offers the moves for a station, best first. If one of them is the suggestion, that's chosen.
 pub fn App.open_moves(edit self, step: Step) {
+  claim identical(@journal, old @journal) and @saving == old @saving
+
   options = advice.moves_for(@journal.shift, step)
     .map(move => project(@journal, @outlook, move))
     .sorted_by(option => -option.gain())
@@ -97,6 +113,8 @@ pub fn App.open_moves(edit self, step: Step) {
 }
 
 pub fn App.accept_move(edit self, now: Moment) {
+  claim @will_save_changes(old self)
+
   menu = @move_menu.take() else return
   move = menu.options[menu.chosen].move
   badge = @journal.shift.line.operators[move.operator].badge
@@ -113,6 +131,8 @@ pub fn App.open_undo(edit self) {
 }
 
 pub fn App.accept_undo(edit self, now: Moment) {
+  claim @will_save_changes(old self)
+
   menu = @undo_menu.take() else return
   @journal.remove(menu.index_of(menu.chosen)) catch Refused(refused) {
     @warning = refused.reason

@@ -43,6 +43,8 @@ pub fn next_shift(folder: Path, ended: Journal, local: Zone, now: Moment) -> Jou
 }
 
 pub fn save_shift(folder: Path, number: Int, current: Journal) {
+  claim if succeeds { io.save returned _ }
+
   io.save("{folder}/{file_name(number)}", current.to_json())
 }
 

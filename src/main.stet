@@ -69,6 +69,13 @@ fn run_line(path: Path) -> ui.Ending {
 }
 
 fn OpenShift.show(edit self, path: Path, now: Moment) {
+  // No frame is painted with a change that the board hasn't tried to save.
+  claim @board.saving is not :due
+  claim if @board.saving is :saved and @number == old @number {
+    folder.save_shift returned _
+      or (old @board.saving is :saved and identical(@board.journal, old @board.journal))
+  }
+
   view.show(edit @board, now)
 
   // This comes before the frame is painted, so an entry is never shown before it's been saved.
@@ -82,11 +89,24 @@ fn OpenShift.show(edit self, path: Path, now: Moment) {
 
 // The line won't wait for a full disk, so scanning goes on after a failure.
 fn OpenShift.save(edit self, path: Path) {
+  // It's only called saved once this very journal is in this shift's file.
+  claim @board.saving is not :due
+    and @number == old @number
+    and identical(@board.journal, old @board.journal)
+  claim (@board.saving is :saved) == folder.save_shift returned _
+  claim before folder.save_shift(_, number, saved) {
+    number == old @number and identical(saved, old @board.journal)
+  }
+
   @board.saving = :saved
   folder.save_shift(path, @number, @board.journal) catch e { @board.saving = :failed("{e}") }
 }
 
 fn OpenShift.start_next(edit self, path: Path, now: Moment) {
+  // A shift is never left behind unsaved, and the next one doesn't take over its file.
+  claim if succeeds { old @board.saving is :saved and @number == old @number + 1 }
+  claim if fails { identical(self, old self) }
+
   if @board.saving is not :saved {
     fail Unusable { reason: "This shift has to be saved first." }
   }

@@ -158,3 +158,38 @@ test "whatever fails, the shift can be opened again with every entry that was sh
     expect again.wait_for_exit(5s) == 0
   })
 }
+
+test "a restart in the second shift finds its scans, and doesn't count yesterday's shirts again"
+    with scenarios {
+  with_line(() => {
+    board = open_board()
+    press(board, "1-2b1-1-1\r2-1-2\r3-1-3\r4-1-4\r1-7r", "Finished 9 ")
+    move_clock(48h)
+    press(board, "", "The shift is over")
+    press(board, "n", "Cut 11")
+    press(board, "1-7f2-2-2\r", "Ben finished bundle 2")
+    power_loss()
+
+    again = open_board()
+    expect screen(again).contains("Finished 1 ") and screen(again).contains("Cut 11")
+    press(again, "2-2-2\r", "Bundle 2 was already scanned")
+    press(again, "1-6r", "left in an earlier shift")
+    again.type_text("q")
+    expect again.wait_for_exit(5s) == 0
+  })
+}
+
+test "the next shift waits until this one is saved" with scenarios {
+  with_line(() => {
+    board = open_board()
+    set_disk_fault(:full)
+    press(board, "1-5b", "NOT SAVED")
+    move_clock(48h)
+    press(board, "", "The shift is over")
+    press(board, "n", "This shift has to be saved first.")
+    set_disk_fault(:ok)
+    board.type_text("q")
+    expect board.wait_for_exit(5s) == 0
+    expect read_file("a/shift-0001.json") is some(saved) and saved.contains(`"last":5`)
+  })
+}

@@ -66,6 +66,8 @@ fn remedy(state: App) -> List<Run> {
 
 // Only y accepts, since a scanner sends Enter.
 pub fn dialog(edit state: App, now: Moment) {
+  claim state.will_save_changes(old state)
+
   menu = state.move_menu else return
   shift = state.journal.shift
   ui.dialog("move", "Crew for {shift.line.name_of(menu.step)}", width: :fixed(62), () => {

@@ -16,6 +16,8 @@ const rows_for_details = 13
 // This runs again after every key or timer, so change the state only inside a handler, such as
 // `if ui.is_pressed(…)` or `if ui.every(…)`.
 pub fn show(edit state: App, now: Moment) {
+  claim state.will_save_changes(old state)
+
   scanner_keys(edit state, now)
   board.header(state)
   ui.separator()
@@ -41,6 +43,8 @@ pub fn show(edit state: App, now: Moment) {
 // Tickets are taken before anything else sees a key, since operators scan whatever is on the
 // screen.
 fn scanner_keys(edit state: App, now: Moment) {
+  claim state.will_save_changes(old state)
+
   ui.intercept_keys(event => match event {
     :key(:char(char), :plain) => state.type_char(char, now)
     :key(:enter, _) | :key(:char('j'), :ctrl) => state.type_char('\n', now)
@@ -57,6 +61,8 @@ fn scanner_keys(edit state: App, now: Moment) {
 }
 
 fn supervisor_keys(edit state: App, now: Moment) {
+  claim state.will_save_changes(old state)
+
   if state.outlook.suggestion?.move.to is some(step) and ui.is_pressed(:char('m'), help: "move") {
     state.open_moves(step)
   }
@@ -88,6 +94,8 @@ fn entry_text(state: App, entry: Entry) -> Text {
 }
 
 fn undo_dialog(edit state: App, now: Moment) {
+  claim state.will_save_changes(old state)
+
   menu = state.undo_menu else return
   ui.dialog("undo", "Undo an entry", width: :fixed(62), () => {
     rows = min(menu.count, most_entries_shown)
