@@ -39,6 +39,12 @@ test "hours go by the local clock, even on the night that it changes" {
   expect night.length() == 7 * 3600
 }
 
+test "a time that the clocks repeat is taken the first time" {
+  berlin = zone.parse_posix("CET-1CEST,M3.5.0,M10.5.0/3") else panic("bad zone")
+  night = Hours.upcoming([period("22:00", "02:30")], berlin, at("10-30T12:00"))
+  expect night.end() == at("10-31T00:30")
+}
+
 test "periods have to be in order, and not empty" {
   expect not fit_in_a_day([])
   expect not fit_in_a_day([period("08:00", "08:00")])

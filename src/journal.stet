@@ -139,6 +139,11 @@ fn apply(edit current: Shift, event: Event, at: Seconds) {
 }
 
 fn find_operator(line: Line, badge: Badge) -> Size {
+  claim succeeds == any operator in line.operators { operator.badge == badge }
+  claim if succeeds {
+    result < line.operators.size and line.operators[result].badge == badge
+  }
+
   line.operators.find_where(operator => operator.badge == badge)
     else fail Refused { reason: "Nobody has badge {badge}." }
 }

@@ -1,7 +1,7 @@
 import zone
 import ./days { any_day }
 import ./forecast
-import ./samples { bodies, empty_journal, inspect, join, minute, sleeves }
+import ./samples { bodies, empty_journal, inspect, join, minute, sleeves, small_layout }
 
 fn with_bundles(count: Int) -> Journal {
   var today = empty_journal()
@@ -195,5 +195,27 @@ test "any day's shift reads back the same, and so does the one after it" (seed: 
   for saved in [today, next_day(today)] {
     again = Journal.from_json(saved.to_json())
     expect again == saved and again.shift.bundles.keys() == saved.shift.bundles.keys()
+  }
+}
+
+test "standard times may change under bundles, but not the operations' names or order" {
+  (text, replacement, keeps_flow) = each(
+    (`"seconds": 60`, `"seconds": 45`, true),
+    ("Join", "Set", false),
+    (`"Bodies", "seconds": 60},`, `"Bodies", "seconds": 60, "after": ["Sleeves"]},`, false),
+  )
+
+  var layout = small_layout.replace(text, replacement)
+  if replacement.contains("after") {
+    layout = layout.replace(`["Sleeves", "Bodies"]`, `["Bodies"]`)
+  }
+
+  edited = Line.from_json(layout)
+  busy = with_bundles(1)
+  expect empty_journal().next(edited, busy.hours).shift.line == edited
+  if keeps_flow {
+    expect busy.next(edited, busy.hours).shift.line == edited
+  } else {
+    expect busy.next(edited, busy.hours) fails Refused { .. }
   }
 }

@@ -193,3 +193,16 @@ test "the next shift waits until this one is saved" with scenarios {
     expect read_file("a/shift-0001.json") is some(saved) and saved.contains(`"last":5`)
   })
 }
+
+test "n does nothing during a break" with scenarios {
+  with_line(() => {
+    board = open_board()
+    press(board, "1-5b1-1-1\r2-1-2\r3-1-3\r4-1-4\r", "Finished 10 ")
+    move_clock(3h + 10m)
+    press(board, "", "on a break")
+    press(board, "n2-2-2\r", "Ben finished bundle 2")
+    expect screen(board).contains("Finished 10 ") and read_file("a/shift-0002.json") is none
+    board.type_text("q")
+    expect board.wait_for_exit(5s) == 0
+  })
+}

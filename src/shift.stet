@@ -41,6 +41,13 @@ pub type Refusal =
 pub data Repair { bundle: BundleNumber, shirt: Int, step: Step }
 
 pub fn Shift.new(take line: Line) -> Shift {
+  claim identical(result.line, old line) and result.bundles.is_empty()
+  claim every operator, worker in result.workers {
+    worker.station == result.line.operators[operator].station
+      and worker.free_since == 0
+      and worker.timings.is_empty()
+  }
+
   workers = line.operators.map(operator => Worker.new(operator.station))
   Shift { line, bundles: Map(), workers }
 }
@@ -148,6 +155,11 @@ pub fn Shift.scan(edit self, operator: Size, number: BundleNumber, step: Step, a
     @workers[operator].timings.last() is some(timing)
       and (old @bundles).get(number) is some(before)
       and had_work_throughout(timing, before, @line.operations[step].inputs, at)
+  }
+
+  claim if succeeds {
+    @workers[operator].station == (old @workers)[operator].station
+      and @workers[operator].free_since == max((old @workers)[operator].free_since, at)
   }
 
   // All of the time since they were free and it was ready counts, and earlier timings are kept.

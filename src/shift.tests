@@ -152,3 +152,13 @@ test "waits for either part leave the pace that a joining station shows as it wo
     expect starved.station_pace(join) == supplied.station_pace(join)
   }
 }
+
+test "each repair is listed at the station that it was sent to" {
+  var today = shift_with(2)
+  for number in [1, 2] { sew(edit today, number, at: 600) }
+  step = each(sleeves, bodies, join, inspect)
+  today.send_back(2, 10, step)
+  today.send_back(1, 1, bodies)
+  expect today.repairs()
+    == [Repair { bundle: 1, shirt: 1, step: bodies }, Repair { bundle: 2, shirt: 10, step }]
+}

@@ -127,3 +127,9 @@ test "on any day, a station's percentage and stall match a plain reading" (seed:
       == (overdue.all(count => count > 0) or overdue.any(count => count >= shown.crew.size))
   }
 }
+
+test "a changeover that's under way doesn't count as idle or busy time" {
+  var today = shift_with(0)
+  today.move(eve, bodies, at: 600)
+  expect report(today, bodies, 600).idle_percent == 100
+}

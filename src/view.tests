@@ -114,6 +114,14 @@ test "a joining step's details say which parts it's waiting for" {
 
 test "a station's details list its pile and its repairs" {
   expect screen_after("1-7r").contains("Ready bundles 9 to 100\nRepair 1-7\n")
+  expect not screen_after("1-7r\x1b[B").contains("Repair 1-7")
+}
+
+test "a pace that's too quick to believe is marked as only the rating" {
+  var today = empty_journal()
+  today.add(:cut(Cut { first: 1, last: 1, size: 10 }), minute(49))
+  var state = App.new(today, Zone.new_utc(), minute(50))
+  expect press(edit state, "1-1-1\r").contains("Ana #1 60/h rated")
 }
 
 test "a new shift goes by ratings, and waits for the cutting room" {

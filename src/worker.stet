@@ -12,7 +12,12 @@ pub data Pace { shirts: Positive, seconds: Positive }
 
 pub fn Pace.per_hour(self) -> F64 { 3600.0 * F64(@shirts) / F64(@seconds) }
 
-pub fn Pace.time_for(self, shirts: BundleSize) -> Seconds { (shirts * @seconds).ceil_div(@shirts) }
+pub fn Pace.time_for(self, shirts: BundleSize) -> Seconds {
+  // It's rounded up, so that a forecast doesn't gain a fraction of a second with each bundle.
+  claim (result - 1) * @shirts < shirts * @seconds <= result * @shirts
+
+  (shirts * @seconds).ceil_div(@shirts)
+}
 
 // One bundle: the time spent sewing it, and the time spent without work before that.
 pub data Timing { step: Step, shirts: BundleSize, worked: Seconds, waited: Seconds }
