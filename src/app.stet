@@ -57,6 +57,13 @@ pub fn App.new(take current: Journal, take local: Zone, now: Moment) -> App {
 pub fn App.refresh(edit self, now: Moment) {
   claim identical(@journal, old @journal) and @saving == old @saving
 
+  // The board's figures are those of the shift as it is now, in working time.
+  spec worked = (old @journal).hours.worked_by(now)
+  spec end = (old @journal).hours.length()
+  claim @outlook.likely == forecast.likely_output(@journal.shift, worked, end)
+  claim @outlook.tightest == forecast.tightest_step(@journal.shift, worked, end)
+  claim @outlook.suggestion == advice.suggest(@journal.shift, worked, end)
+
   @outlook = look_ahead(@journal, now)
   if edit @move_menu is some(menu) {
     for edit option in menu.options { option = project(@journal, @outlook, option.move) }
