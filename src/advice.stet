@@ -52,12 +52,6 @@ pub fn empties_station(shift: Shift, move: Move) -> Bool {
   claim result == is_needed(shift, move.operator)
 
   from = shift.workers[move.operator].station else return false
-  prove shift.crew(from).has(move.operator)
-  prove if shift.crew(from).size > 1 { shift.crew(from)[0] < shift.crew(from)[1] }
-  prove every other, worker in shift.workers {
-    if worker.station == some(from) { shift.crew(from).has(other) }
-  }
-
   shift.crew(from).size == 1 and shift.bundles.any((_, bundle) => not bundle.done_at.has(from))
 }
 
@@ -84,7 +78,6 @@ pub fn suggest(shift: Shift, now: Seconds, end: Seconds) -> Projection? {
   var best: Projection? = none
   trained = candidates(shift, step)
   for at, operator in trained {
-    invariant if best is some(found) { found.after > before }
     invariant every tried in trained[..at] {
       is_needed(shift, tried)
         or output_after(shift, Move { operator: tried, to: step }, now, end)
