@@ -2,7 +2,7 @@
 
 ## Open questions
 - **How do scans arrive?** The spec doesn't say. The board takes them from a scanner that acts as a keyboard, which types `BADGE-BUNDLE-OPERATION` and Enter. It shares the keyboard with the supervisor, so a scan that lands in the middle of their typing is run together with it, and has to be scanned again or undone.
-- **When did an operator start a bundle?** Only the finish is scanned. The board takes the later of their previous scan and the moment when the bundle became ready.
+- **When did an operator start a bundle?** Only the finish is scanned. The board takes the later of their previous scan and the moment when the bundle became ready. So if a bundle changes hands at a station, as when the one who began it is moved, whoever scans it is timed from when it was ready, even if they had nothing to sew meanwhile. Only a scan at the start could tell that apart from slow sewing.
 - **Should the likely output include bundles that the cutting room hasn't sent yet?** It doesn't, so enter the day's bundles at the start of the shift.
 
 ## Rules that must always hold
@@ -18,10 +18,11 @@
 - A pace covers the operator's last six bundles at that operation. Their rating stands in until they've been timed, and while the timed pace is more than three times the rating.
 - A bundle that's scanned away from the operator's own station moves on, but isn't timed.
 - Repairs aren't timed. Time spent on one while a bundle waits counts toward that bundle.
-- A station is slow below 85% of the standard pace. It's stalled once a bundle has waited twice as long as it should take, by the operator's pace or the standard, whichever is slower.
+- A station is slow below 85% of the standard pace, to the nearest percent. It's stalled once a bundle has waited twice as long as the largest in the pile should take, by the operator's pace or the standard, whichever is slower. In a crew, that has to be so for everyone, or for one of them while there was a bundle each.
 - Working time stands still before the shift, during breaks and after the end. Scans are still taken then, and count toward the shift that's on the screen.
-- The forecast counts whole bundles, leaves out shirts that are in repair, and expects a stalled station to carry on at once.
-- The tightest step is the one that can let the fewest shirts through by shift end, counting what it has already passed on. A tie goes to the earlier step.
+- A time in `hours` that the clocks repeat is taken the first time, and one that they skip is taken when they change.
+- The forecast takes bundles in the order that they become ready. It counts whole bundles, leaves out shirts that are in repair, and expects a stalled station to carry on at once.
+- The tightest step is the one that can let the fewest shirts through by shift end, counting what it has already passed on, and leaving a usual bundle's standard time for each step that follows. A tie goes to the earlier step.
 - A moved operator sews nothing for `changeover_minutes`, which is 5 if it's left out. The board never suggests leaving a station empty while it has bundles to come, but the supervisor may.
 - A shirt can be sent back once its bundle has reached the last operation, before or after that scan. One that was finished in an earlier shift can't be.
 - An entry can't be undone while a later one depends on it.

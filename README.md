@@ -63,13 +63,25 @@ In [line.json](example/line.json):
 - An operator is `trained` for some operations, each with their usual pace as a percentage of the standard. Leave out `station` for someone who starts off the line.
 
 ## What's proved
-- A bundle is in a station's pile exactly when all of its own parts have arrived and it hasn't been scanned there. A scan is accepted exactly when the bundle is in that pile and the operator is trained for it. A refused entry leaves the shift as it was.
-- The time that a scan counts against an operator never begins before the bundle was cut and all of its parts had arrived. Other operators' scans, cuts, moves and repairs don't change their timings. Averaging those into a pace, and leaving out breaks, are only tested.
-- The finished count is the shirts whose bundle is through the last operation, less those in repair or counted in an earlier shift. Sending a finished shirt back takes off one, passing it adds one, and it can't be passed unless it's in repair. A bundle is handed over with just as many shirts still to count as weren't finished. Collecting those bundles into the next shift is only tested.
-- A station whose pile is empty is never given the status slow or stalled. If anyone is at it, it's out of work.
-- A suggested move takes a trained operator to the step that the forecast calls tightest. Its gain is above zero, and is the difference between the forecasts with and without it.
+These hold for any line and any entries. They're about calls that finish, so they don't rule out a crash.
+
+- **Piles.** A bundle is in a station's pile exactly when all of its own parts have arrived and it hasn't been scanned there. A scan is accepted exactly when the bundle is in that pile and the operator is trained for it, and it moves on only that part of that bundle. A refused entry leaves the shift as it was.
+- **Pace.** A scan at an operator's own station counts the time since they were free and the bundle was ready, and nothing else changes their timings. Their pace is the shirts in their last six bundles over that time, or their rating if that's missing or over three times as quick. The waits in between make no difference to it. No working time passes outside the shift's periods. Placing those periods on the clock, and adding up a crew's paces, are only tested.
+- **Slow or out of work.** A station whose pile is empty is never given the status slow or stalled. If anyone is at it, it's out of work. With a crew and a pile, it's either stalled, or slow exactly when its Std is under 85%. It's only stalled if someone there has had a bundle to sew for over twice its standard time. That every stall is noticed, and the arithmetic of Std, are only tested.
+- **Repairs.** The finished count is the shirts whose bundle is through the last operation, less those in repair or counted in an earlier shift. Sending a finished shirt back takes off one, passing it adds one, and it can't be passed unless it's in repair.
+- **The next shift** starts with none finished, and with just the shirts that this one didn't finish still to count. Its bundles keep their scans, shirt numbers and repairs, and any that was ready is ready from the start.
+- **The likely output** is at least what's finished, and is exactly that once the shift is over. It's at most the shirts cut, less those in repair or counted earlier. The forecast only expects a scan after that bundle's own parts have arrived. Where the figure falls between those limits is only tested.
+- **The tightest step** is the one that the forecast says can let the fewest shirts through, of those with sewing left. A tie goes to the earlier. How many each can let through is only tested.
+- **A suggested move** takes a trained operator to that step, and never leaves nobody at a station with sewing left. Its gain is above zero, and is the difference between the forecasts with and without it. No other such move gains more, and there's a suggestion whenever one of them gains. That accepting it makes the move that was shown, with that gain, is only tested.
+- **Restarts.** The shift is always just what its entries give, even after an undo. Replaying them is never refused, and gives the very same shift. The board tries to save each change before it paints the next frame, and only takes it as saved once the save has succeeded. The next shift can't start while this one is unsaved. Writing the JSON, reading it back and finding the latest file are only tested.
 
 ## What's only tested
-- That the forecast and the tightest step are right, and that a helpful move is found. They're checked against cases worked by hand, and against the demo's pretend factory, where the forecast has to be within a tenth of what's then made. They haven't been checked against a real line.
-- Reading line.json and tickets, the screen, the keys and undo.
-- Saving, through kills, power cuts and a full disk. A saved shift is checked against the rules each time that it's opened.
+Besides what's named above:
+- The forecast, what each step can let through, Std and stalls are compared with plain versions on made-up lines and days, and with cases worked by hand. On the demo's pretend factory, the forecast has to be within a tenth of what's then made. None of them has been checked against a real line.
+- The Idle column, and the lists of unmatched parts and repairs.
+- Reading line.json and tickets, the screen and the keys.
+- Saving, through kills, power cuts and a full disk.
+
+## What's checked as it runs
+- line.json is checked each time that it's read.
+- A saved shift's entries go through the same rules again each time that it's opened, and its carried bundles can't have skipped an operation. Its hours, and the rest of what was carried, are taken as they were saved.
