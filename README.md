@@ -66,14 +66,14 @@ In [line.json](example/line.json):
 These hold for any line and any entries. They're about calls that finish, so they don't rule out a crash.
 
 - **Piles.** A bundle is in a station's pile exactly when all of its own parts have arrived and it hasn't been scanned there. A scan is accepted exactly when the bundle is in that pile and the operator is trained for it, and it moves on only that part of that bundle. A refused entry leaves the shift as it was.
-- **Pace.** A scan at an operator's own station counts the time since they were free and the bundle was ready, and nothing else changes their timings. Their pace is the shirts in their last six bundles over that time, or their rating if that's missing or over three times as quick. The waits in between make no difference to it. No working time passes outside the shift's periods. Placing those periods on the clock, and adding up a crew's paces, are only tested.
+- **Pace.** A scan at an operator's own station counts the time since they were free and the bundle was ready, and no other entry changes their timings. Their pace is the shirts in their last six bundles over that time, or their rating if that's missing or over three times as quick. The waits in between make no difference to it. No working time passes outside the shift's periods. Placing those periods on the clock, and adding up a crew's paces, are only tested.
 - **Slow or out of work.** A station whose pile is empty is never given the status slow or stalled. If anyone is at it, it's out of work. With a crew and a pile, it's either stalled, or slow exactly when its Std is under 85%. It's only stalled if someone there has had a bundle to sew for over twice its standard time. That every stall is noticed, and the arithmetic of Std, are only tested.
 - **Repairs.** The finished count is the shirts whose bundle is through the last operation, less those in repair or counted in an earlier shift. Sending a finished shirt back takes off one, passing it adds one, and it can't be passed unless it's in repair.
 - **The next shift** starts with none finished, and with just the shirts that this one didn't finish still to count. Its bundles keep their scans, shirt numbers and repairs, and any that was ready is ready from the start.
-- **The likely output** is at least what's finished, and is exactly that once the shift is over. It's at most the shirts cut, less those in repair or counted earlier. The forecast only expects a scan after that bundle's own parts have arrived. Where the figure falls between those limits is only tested.
+- **The likely output** is at least what's finished, and is exactly that once no working time is left. It's at most the shirts cut, less those in repair or counted earlier. The forecast only expects a scan after that bundle's own parts have arrived. Where the figure falls between those limits is only tested.
 - **The tightest step** is the one that the forecast says can let the fewest shirts through, of those with sewing left. A tie goes to the earlier. How many each can let through is only tested.
 - **A suggested move** takes a trained operator to that step, and never leaves nobody at a station with sewing left. Its gain is above zero, and is the difference between the forecasts with and without it. No other such move gains more, and there's a suggestion whenever one of them gains. That accepting it makes the move that was shown, with that gain, is only tested.
-- **Restarts.** The shift is always just what its entries give, even after an undo. Replaying them is never refused, and gives the very same shift. The board tries to save each change before it paints the next frame, and only takes it as saved once the save has succeeded. The next shift can't start while this one is unsaved. Writing the JSON, reading it back and finding the latest file are only tested.
+- **Restarts.** The shift is always just what its entries give, even after an undo. Replaying them is never refused, and gives the very same shift. By the end of each frame, a change has either been saved or been marked as not saved. The next shift can't start while this one is unsaved. Writing the JSON, reading it back and finding the latest file are only tested.
 
 ## What's only tested
 Besides what's named above:

@@ -60,6 +60,10 @@ pub fn App.refresh(edit self, now: Moment) {
   // The board's figures are those of the shift as it is now, in working time.
   spec worked = (old @journal).hours.worked_by(now)
   spec end = (old @journal).hours.length()
+  claim every step, shown in @outlook.stations {
+    identical(shown, station.report(@journal.shift, step, worked))
+  }
+
   claim @outlook.likely == forecast.likely_output(@journal.shift, worked, end)
   claim @outlook.tightest == forecast.tightest_step(@journal.shift, worked, end)
   claim @outlook.suggestion == advice.suggest(@journal.shift, worked, end)

@@ -47,6 +47,12 @@ fn play_station(shift: Shift, step: Step, now: Seconds, end: Seconds, edit bundl
     }
   }
 
+  claim every index, before in old bundles {
+    every other: Step {
+      other == step or bundles[index].done_at.get(other) == before.done_at.get(other)
+    }
+  }
+
   var sewers = shift.crew(step).map(operator => Sewer {
     pace: shift.pace(operator, step),
     free_since: shift.workers[operator].free_since,
