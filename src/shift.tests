@@ -162,3 +162,10 @@ test "each repair is listed at the station that it was sent to" {
   expect today.repairs()
     == [Repair { bundle: 1, shirt: 1, step: bodies }, Repair { bundle: 2, shirt: 10, step }]
 }
+
+test "an operator who takes over a bundle isn't charged for the time that they sat idle" {
+  var today = shift_with(1)
+  today.move(ana, none, at: 540)  // She had the only bundle, and leaves it for Eve.
+  today.scan(eve, 1, sleeves, at: 1140)
+  expect today.pace(eve, sleeves).per_hour() == 60.0
+}

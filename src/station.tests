@@ -133,3 +133,10 @@ test "a changeover that's under way doesn't count as idle or busy time" {
   today.move(eve, bodies, at: 600)
   expect report(today, bodies, 600).idle_percent == 100
 }
+
+test "an operator who has only just taken over a bundle isn't stalled" {
+  var today = shift_with(1)
+  today.move(ana, none, at: 1100)
+  expect report(today, sleeves, 2300).status == :working
+  expect report(today, sleeves, 2301).status == :stalled
+}
