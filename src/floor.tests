@@ -1,0 +1,88 @@
+// A made-up floor that knows what each operator is really doing. Work comes in a trickle, so people
+// often sit idle, but everyone sews a bundle in exactly 12 minutes. Whatever else happens, the
+// board must never find another pace.
+import random { Rng }
+import ./line { Step }
+import ./samples { shift_with }
+import ./shift { Shift }
+import ./station
+
+const sewing_time = 720
+const true_pace = 50.0
+const changeover = 300
+
+data Job { bundle: Int, step: Step, due: Int }
+
+// `ready_at` is when each operator is next at their own machine.
+data Floor { shift: Shift, jobs: Map<Size, Job> = Map(), ready_at: List<Int>, scans: Int = 0 }
+
+fn Floor.new() -> Floor {
+  empty = shift_with(0)
+  Floor { shift: empty, ready_at: List.filled(empty.workers.size, 0) }
+}
+
+fn Floor.finish_jobs(edit self, now: Int) {
+  for operator, job in copy @jobs {
+    if job.due > now { continue }
+    _ = @jobs.swap_remove(operator)
+    @shift.scan(operator, job.bundle, job.step, now)
+    @scans += 1
+  }
+}
+
+fn Floor.start_job(edit self, operator: Size, step: Step, now: Int) {
+  if @jobs.has(operator) or @ready_at[operator] > now { return }
+  bundle = @shift.pile(step).first_where(number => {
+    not @jobs.any((_, job) => job.bundle == number and job.step == step)
+  }) else return
+
+  @jobs[operator] = Job { bundle, step, due: now + sewing_time }
+}
+
+// Someone is moved. They put their bundle down, and whoever takes it starts it afresh.
+fn Floor.disturb(edit self, edit rng: Rng, now: Int) {
+  operator = rng.below(@shift.workers.size)
+  step = rng.choice(@shift.line.operators[operator].ratings.keys()) else panic("they're trained")
+  to: Step? = if @shift.workers[operator].station == some(step) { none } else { step }
+  @shift.move(operator, to, now)
+  _ = @jobs.swap_remove(operator)
+  @ready_at[operator] = now + changeover
+}
+
+fn Floor.check_board(self, now: Int) {
+  for operator, each in @shift.line.operators {
+    for step, _ in each.ratings {
+      if @shift.timed_pace(operator, step) is some(pace) { expect pace.per_hour() == true_pace }
+    }
+  }
+
+  for step in 0..@shift.line.operations.size {
+    expect station.report(@shift, step, now).status != :stalled
+  }
+}
+
+// Runs four hours, a minute at a time. `unrest` is the chance of a disturbance in each.
+fn run_floor(seed: Int, unrest: F64) -> Floor {
+  var floor = Floor.new(), rng = random.new(seed)
+  for now in 0..4 * 3600 by 60 {
+    if rng.chance(0.08) { floor.shift.cut(now + 1, 10, now) }
+    floor.finish_jobs(now)
+    if rng.chance(unrest) { floor.disturb(edit rng, now) }
+    for operator, worker in copy floor.shift.workers {
+      if worker.station is some(step) { floor.start_job(operator, step, now) }
+    }
+
+    floor.check_board(now)
+  }
+
+  floor
+}
+
+test "however people are moved, the board finds their true pace, and no stall" (seed: u32) {
+  _ = run_floor(seed, unrest: 0.1)
+}
+
+test "if everyone stays put, every bundle is timed" (seed: u32) {
+  floor = run_floor(seed, unrest: 0.0)
+  expect floor.shift.workers.sum(worker => worker.timings.size) == floor.scans
+}
