@@ -2,7 +2,7 @@
 
 ## Open questions
 - **How do scans arrive?** The spec doesn't say. The board takes them from a scanner that acts as a keyboard, which types `BADGE-BUNDLE-OPERATION` and Enter. It shares the keyboard with the supervisor, so a scan that lands in the middle of their typing is run together with it, and has to be scanned again or undone.
-- **When did an operator start a bundle?** Only the finish is scanned. The board takes the later of their previous scan and the moment when the bundle became ready. So if a bundle changes hands at a station, as when the one who began it is moved, whoever scans it is timed from when it was ready, even if they had nothing to sew meanwhile. Only a scan at the start could tell that apart from slow sewing.
+- **When did an operator start a bundle?** Only the finish is scanned. The board takes the later of their previous scan and the moment when the bundle became ready. So a pace is still lowered if an operator who had nothing to sew takes over a neighbor's bundle and nobody is moved on the board, or if a ticket is entered late, as after an undo, and they sat idle meanwhile. The scans are then the same as for slow sewing. The alternative is a second scan, at the start of each bundle.
 - **Should the likely output include bundles that the cutting room hasn't sent yet?** It doesn't, so enter the day's bundles at the start of the shift.
 
 ## Rules that must always hold
@@ -17,6 +17,7 @@
 ## Other rules
 - A pace covers the operator's last six bundles at that operation. Their rating stands in until they've been timed, and while the timed pace is more than three times the rating.
 - A bundle that's scanned away from the operator's own station moves on, but isn't timed.
+- When someone is moved away from a station, those who stay may take over their bundle. So a bundle that they could have begun before the move isn't timed, and the wait for a stall starts again.
 - Repairs aren't timed. Time spent on one while a bundle waits counts toward that bundle.
 - A station is slow below 85% of the standard pace, to the nearest percent. It's stalled once a bundle has waited twice as long as the largest in the pile should take, by the operator's pace or the standard, whichever is slower. In a crew, that has to be so for everyone, or for one of them while there was a bundle each.
 - Working time stands still before the shift, during breaks and after the end. Scans are still taken then, and count toward the shift that's on the screen.

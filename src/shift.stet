@@ -151,22 +151,26 @@ pub fn Shift.scan(edit self, operator: Size, number: BundleNumber, step: Step, a
     other == operator or @workers[other] == (old @workers)[other]
   }
 
-  claim if succeeds and @workers[operator].station == some(step) {
+  claim if @workers[operator].timings != (old @workers)[operator].timings {
     @workers[operator].timings.last() is some(timing)
       and (old @bundles).get(number) is some(before)
       and had_work_throughout(timing, before, @line.operations[step].inputs, at)
+      and (timing.worked == 0 or at - timing.worked >= (old @workers)[operator].unsure_until)
   }
 
   claim if succeeds {
     @workers[operator].station == (old @workers)[operator].station
       and @workers[operator].free_since == max((old @workers)[operator].free_since, at)
+      and @workers[operator].unsure_until == (old @workers)[operator].unsure_until
   }
 
   // All of the time since they were free and it was ready counts, and earlier timings are kept.
-  claim if succeeds and (old @workers)[operator].station == some(step) {
-    (old @bundles).get(number) is some(before)
+  claim if succeeds
+      and (old @workers)[operator].station == some(step)
+      and (old @bundles).get(number) is some(before)
       and before.ready_at(@line, step) is some(ready)
-      and @workers[operator].timings.last() is some(timing)
+      and max((old @workers)[operator].free_since, ready) >= (old @workers)[operator].unsure_until {
+    @workers[operator].timings.last() is some(timing)
       and @workers[operator].timings == (old @workers)[operator].timings + [timing]
       and timing.step == step
       and timing.shirts == before.shirts.size
@@ -206,8 +210,18 @@ pub fn Shift.move(edit self, operator: Size, to: Step?, at: Seconds) {
       and @workers[operator].free_since == at + 60 * @line.layout.changeover_minutes
   }
 
-  claim every other in 0..@workers.size {
-    other == operator or @workers[other] == (old @workers)[other]
+  // Nobody else is moved, and only those at the station that's left lose a timing by it.
+  claim every other, before in old @workers {
+    if succeeds and other != operator {
+      @workers[other].station == before.station
+        and @workers[other].free_since == before.free_since
+        and @workers[other].unsure_until
+          == if before.station is not none and before.station == (old @workers)[operator].station {
+            max(before.unsure_until, at)
+          } else {
+            before.unsure_until
+          }
+    }
   }
 
   claim if fails { identical(self, old self) }
@@ -217,6 +231,12 @@ pub fn Shift.move(edit self, operator: Size, to: Step?, at: Seconds) {
   if @workers[operator].station == to { fail Refusal.already_there(operator) }
   if to is some(step) and not @line.operators[operator].ratings.has(step) {
     fail Refusal.not_trained(operator, step)
+  }
+
+  // They may leave a bundle behind, for someone who had nothing to sew until now.
+  from = copy @workers[operator].station
+  for edit worker in @workers {
+    if from is not none and worker.station == from { worker.lose_track(at) }
   }
 
   @workers[operator].move_to(to, at + 60 * @line.layout.changeover_minutes)

@@ -94,12 +94,31 @@ spec fn has_sat_with(
   step: Step,
   now: Int,
 ) -> Bool {
-  operator < shift.workers.size
-    and step < shift.line.operations.size
+  step < shift.line.operations.size
     and shift.bundles.get(number) is some(bundle)
     and bundle.ready_at(shift.line, step) is some(ready)
-    and now - max(shift.workers[operator].free_since, ready)
-      > 2 * bundle.shirts.size * shift.line.operations[step].seconds
+    and is_past_twice_standard(
+      shift,
+      operator,
+      step,
+      Waiting { ready, shirts: bundle.shirts.size },
+      now,
+    )
+}
+
+spec fn is_past_twice_standard(
+  shift: Shift,
+  operator: Size,
+  step: Step,
+  waiting: Waiting,
+  now: Int,
+) -> Bool {
+  operator < shift.workers.size
+    and step < shift.line.operations.size
+    and now - max(
+      max(shift.workers[operator].free_since, shift.workers[operator].unsure_until),
+      waiting.ready,
+    ) > 2 * waiting.shirts * shift.line.operations[step].seconds
 }
 
 fn status(has_crew: Bool, has_work: Bool, is_overdue: Bool, efficiency: Int?) -> Status {
@@ -127,6 +146,14 @@ fn waiting_bundle(shift: Shift, number: BundleNumber, step: Step) -> Waiting {
 // Scans don't say who has which bundle. So one operator is only overdue from when there was a
 // bundle for everyone, and the whole crew from when there was any. `waiting` is oldest first.
 fn is_stalled(shift: Shift, step: Step, waiting: [Waiting], now: Seconds) -> Bool {
+  require step < shift.line.operations.size
+
+  claim if result {
+    any operator in shift.crew(step) {
+      any each in waiting { is_past_twice_standard(shift, operator, step, each, now) }
+    }
+  }
+
   crew = shift.crew(step)
   largest = waiting.map(each => each.shirts).max() else return false
   if crew.is_empty() { return false }
@@ -147,7 +174,8 @@ fn is_overdue(
   // Tickets that were scanned in a batch make a pace look very quick, so allow the standard time.
   expected =
     max(shift.pace(operator, step).time_for(shirts), shirts * shift.line.operations[step].seconds)
-  now - max(shift.workers[operator].free_since, ready) > overdue_factor * expected
+  worker = shift.workers[operator]
+  now - max(max(worker.free_since, worker.unsure_until), ready) > overdue_factor * expected
 }
 
 fn unmatched(shift: Shift, step: Step) -> List<Unmatched> {

@@ -108,7 +108,8 @@ fn plain_overdue(shift: Shift, operator: Size, step: Step, now: Int) -> Size {
   own_time = (largest * pace.seconds).ceil_div(pace.shirts)
   pile.count(bundle => {
     ready = bundle.ready_at(shift.line, step) else panic("it's in the pile")
-    had_it = min(now - ready, now - shift.workers[operator].free_since)
+    worker = shift.workers[operator]
+    had_it = min(now - ready, min(now - worker.free_since, now - worker.unsure_until))
     had_it > 2 * own_time and had_it > 2 * largest * shift.line.operations[step].seconds
   })
 }

@@ -22,10 +22,12 @@ pub fn Pace.time_for(self, shirts: BundleSize) -> Seconds {
 // One bundle: the time spent sewing it, and the time spent without work before that.
 pub data Timing { step: Step, shirts: BundleSize, worked: Seconds, waited: Seconds }
 
-// `free_since` is the earliest that they could have started on their next bundle.
+// `free_since` is the earliest that they could have started on their next bundle. Before
+// `unsure_until`, the scans don't show whether they were sewing it.
 pub type Worker {
   pub readonly station: Step?,
   pub readonly free_since: Seconds = 0,
+  pub readonly unsure_until: Seconds = 0,
   pub readonly timings: List<Timing> = [],
 }
 
@@ -33,10 +35,11 @@ pub fn Worker.new(station: Step?) -> Worker { Worker { station } }
 
 // Records a bundle that became ready at `ready` and was finished at `at`.
 //
-// One from another station isn't timed, since there's no telling when they went over to it.
+// It isn't timed if there's no telling when they began it, as with one from another station.
 pub fn Worker.finish(edit self, step: Step, shirts: BundleSize, ready: Seconds, at: Seconds) {
   claim @station == old @station and @free_since == max(old @free_since, at)
-  claim if @station == some(step) {
+  claim @unsure_until == old @unsure_until
+  claim if @station == some(step) and max(old @free_since, ready) >= old @unsure_until {
     @timings.size == old @timings.size + 1
       and @timings[..@timings.size - 1] == old @timings
       and @timings[@timings.size - 1].step == step
@@ -47,8 +50,8 @@ pub fn Worker.finish(edit self, step: Step, shirts: BundleSize, ready: Seconds, 
     @timings == old @timings
   }
 
-  if @station == some(step) {
-    start = max(@free_since, ready)
+  start = max(@free_since, ready)
+  if @station == some(step) and start >= @unsure_until {
     @timings.push(Timing { step, shirts, worked: max(at - start, 0), waited: start - @free_since })
   }
 
@@ -61,6 +64,9 @@ pub fn Worker.move_to(edit self, station: Step?, arrival: Seconds) {
 
   (@station, @free_since) = (station, arrival)
 }
+
+// Records that they may not have been sewing before `until`, even with a bundle in their pile.
+pub fn Worker.lose_track(edit self, until: Seconds) { @unsure_until = max(@unsure_until, until) }
 
 pub fn Worker.timings_at(self, step: Step) -> List<Timing> {
   @timings.filter(timing => timing.step == step)
