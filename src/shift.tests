@@ -169,3 +169,11 @@ test "an operator who takes over a bundle isn't charged for the time that they s
   today.scan(eve, 1, sleeves, at: 1140)
   expect today.pace(eve, sleeves).per_hour() == 60.0
 }
+
+test "an operator who finishes their bundle before moving isn't charged for the changeover" {
+  var today = shift_with(2)
+  today.move(eve, bodies, at: 100)
+  today.scan(eve, 1, sleeves, at: 600)
+  today.scan(eve, 1, bodies, at: 600 + 300 + 1200)
+  expect today.pace(eve, bodies).per_hour() == 30.0
+}
