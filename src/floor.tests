@@ -27,6 +27,7 @@ fn Floor.finish_jobs(edit self, now: Int) {
     _ = @jobs.swap_remove(operator)
     @shift.scan(operator, job.bundle, job.step, now)
     @scans += 1
+    if @shift.workers[operator].station != some(job.step) { @ready_at[operator] = now + changeover }
   }
 }
 
@@ -39,13 +40,18 @@ fn Floor.start_job(edit self, operator: Size, step: Step, now: Int) {
   @jobs[operator] = Job { bundle, step, due: now + sewing_time }
 }
 
-// Someone is moved. They put their bundle down, and whoever takes it starts it afresh.
+// Someone helps with a bundle at another station, or is moved. If they're moved, they either finish
+// their bundle first or put it down, and whoever takes it starts it afresh.
 fn Floor.disturb(edit self, edit rng: Rng, now: Int) {
   operator = rng.below(@shift.workers.size)
+  home = copy @shift.workers[operator].station
+  if @jobs.get(operator) is some(job) and home != some(job.step) { return }
+
   step = rng.choice(@shift.line.operators[operator].ratings.keys()) else panic("they're trained")
-  to: Step? = if @shift.workers[operator].station == some(step) { none } else { step }
-  @shift.move(operator, to, now)
-  _ = @jobs.swap_remove(operator)
+  if rng.chance(0.3) { return @start_job(operator, step, now) }
+
+  @shift.move(operator, if home == some(step) { none } else { step }, now)
+  if rng.chance(0.5) { _ = @jobs.swap_remove(operator) }
   @ready_at[operator] = now + changeover
 }
 
@@ -78,7 +84,7 @@ fn run_floor(seed: Int, unrest: F64) -> Floor {
   floor
 }
 
-test "however people are moved, the board finds their true pace, and no stall" (seed: u32) {
+test "however people move about, the board finds their true pace, and no stall" (seed: u32) {
   _ = run_floor(seed, unrest: 0.1)
 }
 
