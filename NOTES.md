@@ -16,7 +16,7 @@
 
 ## Other rules
 - A pace covers the operator's last six bundles at that operation. Their rating stands in until they've been timed, and while the timed pace is more than three times the rating.
-- A bundle that's scanned away from the operator's own station moves on, but isn't timed.
+- A bundle that's scanned away from the operator's own station moves on, but isn't timed. Nor is their next one, if they could have begun it within a changeover of that scan, and the wait for a stall starts after that changeover.
 - When someone is moved away from a station, those who stay may take over their bundle. So a bundle that they could have begun before the move isn't timed, and the wait for a stall starts again.
 - Repairs aren't timed. Time spent on one while a bundle waits counts toward that bundle.
 - A station is slow below 85% of the standard pace, to the nearest percent. It's stalled once a bundle has waited twice as long as the largest in the pile should take, by the operator's pace or the standard, whichever is slower. In a crew, that has to be so for everyone, or for one of them while there was a bundle each.

@@ -119,6 +119,8 @@ fn find_step(operations: [Operation], name: Str) -> Step? {
 // The operation that a shirt is finished by.
 pub fn Line.last_step(self) -> Step { @operations.size - 1 }
 
+pub fn Line.changeover_seconds(self) -> Size { 60 * @layout.changeover_minutes }
+
 // Returns the operation that takes this one's parts, or none for the last.
 pub fn Line.next_step(self, step: Step) -> Step? {
   @operations.find_where(operation => operation.inputs.has(step))

@@ -161,7 +161,12 @@ pub fn Shift.scan(edit self, operator: Size, number: BundleNumber, step: Step, a
   claim if succeeds {
     @workers[operator].station == (old @workers)[operator].station
       and @workers[operator].free_since == max((old @workers)[operator].free_since, at)
-      and @workers[operator].unsure_until == (old @workers)[operator].unsure_until
+      and @workers[operator].unsure_until
+        == if @workers[operator].station == some(step) {
+          (old @workers)[operator].unsure_until
+        } else {
+          max((old @workers)[operator].unsure_until, at + 60 * @line.layout.changeover_minutes)
+        }
   }
 
   // All of the time since they were free and it was ready counts, and earlier timings are kept.
@@ -186,7 +191,11 @@ pub fn Shift.scan(edit self, operator: Size, number: BundleNumber, step: Step, a
   if not @line.operators[operator].ratings.has(step) { fail Refusal.not_trained(operator, step) }
 
   bundle.done_at[step] = at
-  @workers[operator].finish(step, bundle.size(), ready, at)
+  edit worker = @workers[operator]
+  worker.finish(step, bundle.size(), ready, at)
+
+  // They have yet to change over to their own station, and may or may not take the usual time.
+  if worker.station != some(step) { worker.lose_track(at + @line.changeover_seconds()) }
 }
 
 // The time that's counted as work begins after the bundle was cut and all of its parts had arrived.
@@ -239,7 +248,7 @@ pub fn Shift.move(edit self, operator: Size, to: Step?, at: Seconds) {
     if from is not none and worker.station == from { worker.lose_track(at) }
   }
 
-  @workers[operator].move_to(to, at + 60 * @line.layout.changeover_minutes)
+  @workers[operator].move_to(to, at + @line.changeover_seconds())
 }
 
 // The operators who are at `step` now.
