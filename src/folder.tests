@@ -1,6 +1,6 @@
 import system { FakeDisk }
-import ./journal { Cut }
-import ./samples { empty_journal, minute, small_layout }
+import ./journal { Cut, Ticket }
+import ./samples { cy, empty_journal, join, minute, small_layout }
 
 fn disk_with_line() -> FakeDisk {
   var disk = FakeDisk.new()
@@ -47,4 +47,17 @@ test "the next shift has line.json's hours as they are now, on the day that it's
   three_days = 3 * 24 * 60
   next = next_shift("a", empty_journal(), Zone.new_utc(), minute(three_days))
   expect next.hours.start() == minute(three_days - 60)
+}
+
+// Nobody presses n until 09:00 the next day, so the first hour's scans go into yesterday's shift.
+test "a shift that's begun late doesn't charge anyone for the time before it" {
+  var ended = empty_journal()
+  ended.add(:cut(Cut { first: 1, last: 1, size: 10 }), minute(0))
+  for part in [1, 2] {
+    ended.add(:scan(Ticket { badge: part, bundle: 1, operation: part }), minute(24 * 60 + 60))
+  }
+
+  var next = next_shift("a", ended, Zone.new_utc(), minute(24 * 60 + 60))
+  next.add(:scan(Ticket { badge: 3, bundle: 1, operation: 3 }), minute(24 * 60 + 70))
+  expect next.shift.pace(cy, join).per_hour() == 60.0
 }
