@@ -36,6 +36,9 @@ pub fn open_shift(folder: Path, local: Zone, now: Moment) -> (Int, Journal) {
 
 // Begins the shift after `ended`, by line.json as it is now.
 pub fn next_shift(folder: Path, ended: Journal, local: Zone, now: Moment) -> Journal {
+  // It knows nothing of what went on before it was begun, so none of that time can count.
+  claim if succeeds { result.hours.worked_by(now) == 0 }
+
   edited = read_line(folder)
   ended.next(edited, Hours.upcoming(edited.layout.hours, local, now)) catch journal.Refused(e) {
     fail Unusable { reason: e.reason }

@@ -61,3 +61,16 @@ test "a shift that's begun late doesn't charge anyone for the time before it" {
   next.add(:scan(Ticket { badge: 3, bundle: 1, operation: 3 }), minute(24 * 60 + 70))
   expect next.shift.pace(cy, join).per_hour() == 60.0
 }
+
+test "whenever the next shift is begun, its working time is just what's left of the listed hours" (
+  seconds: u32,
+) {
+  now = minute(0) + 1s * (seconds % (72 * 3600))
+  listed = Hours.upcoming(empty_journal().shift.line.layout.hours, Zone.new_utc(), now)
+  next = next_shift("a", empty_journal(), Zone.new_utc(), now)
+  expect next.hours.end() == listed.end()
+  for minutes in 0..24 * 60 by 10 {
+    later = now + 1m * minutes
+    expect next.hours.worked_by(later) == listed.worked_by(later) - listed.worked_by(now)
+  }
+}
