@@ -29,5 +29,6 @@
 - An entry can't be undone while a later one depends on it.
 - A bundle has at most 1,000 shirts, and one entry adds at most 1,000 bundles, to catch a slip in typing. A standard time is at most an hour, a rating 1,000% and a changeover a day.
 - A shift keeps the line.json that it had at its first entry. The next shift reads it again, puts operators back at their listed stations and ratings, and takes over unfinished bundles and repairs. The operations' names and order can't change while there are any.
+- If the next shift is begun after its listed start, its working time starts then.
 - If a save fails, the board says NOT SAVED, goes on taking scans and keeps trying. If it still can't save when it quits, it prints the shift and exits with 1.
 - Only one board can use a folder at a time.

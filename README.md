@@ -69,7 +69,7 @@ These hold for any line and any entries. They're about calls that finish, so the
 - **Pace.** A scan at an operator's own station counts the time since they were free and the bundle was ready, and no other entry changes their timings. It isn't timed if someone was moved away from the station partway through, or if the operator may still have been changing over from a scan elsewhere. Their pace is the shirts in their last six bundles over that time, or their rating if that's missing or over three times as quick. The waits in between make no difference to it. No working time passes outside the shift's periods. Placing those periods on the clock, and adding up a crew's paces, are only tested.
 - **Slow or out of work.** A station whose pile is empty is never given the status slow or stalled. If anyone is at it, it's out of work. With a crew and a pile, it's either stalled, or slow exactly when its Std is under 85%. It's only stalled if someone there has had a bundle to sew for over twice its standard time. That every stall is noticed, and the arithmetic of Std, are only tested.
 - **Repairs.** The finished count is the shirts whose bundle is through the last operation, less those in repair or counted in an earlier shift. Sending a finished shirt back takes off one, passing it adds one, and it can't be passed unless it's in repair.
-- **The next shift** starts with none finished, and with just the shirts that this one didn't finish still to count. Its bundles keep their scans, shirt numbers and repairs, and any that was ready is ready from the start.
+- **The next shift** starts with none finished, and with just the shirts that this one didn't finish still to count. Its bundles keep their scans, shirt numbers and repairs, and any that was ready is ready from the start. It has no working time from before it was begun.
 - **The likely output** is at least what's finished, and is exactly that once no working time is left. It's at most the shirts cut, less those in repair or counted earlier. The forecast only expects a scan after that bundle's own parts have arrived. Where the figure falls between those limits is only tested.
 - **The tightest step** is the one that the forecast says can let the fewest shirts through, of those with sewing left. A tie goes to the earlier. How many each can let through is only tested.
 - **A suggested move** takes a trained operator to that step, and never leaves nobody at a station with sewing left. Its gain is above zero, and is the difference between the forecasts with and without it. No other such move gains more, and there's a suggestion whenever one of them gains. That accepting it makes the move that was shown, with that gain, is only tested.

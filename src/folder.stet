@@ -40,9 +40,8 @@ pub fn next_shift(folder: Path, ended: Journal, local: Zone, now: Moment) -> Jou
   claim if succeeds { result.hours.worked_by(now) == 0 }
 
   edited = read_line(folder)
-  ended.next(edited, Hours.upcoming(edited.layout.hours, local, now)) catch journal.Refused(e) {
-    fail Unusable { reason: e.reason }
-  }
+  left = Hours.upcoming(edited.layout.hours, local, now).left_at(now)
+  ended.next(edited, left) catch journal.Refused(e) { fail Unusable { reason: e.reason } }
 }
 
 pub fn save_shift(folder: Path, number: Int, current: Journal) {

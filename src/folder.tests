@@ -45,7 +45,7 @@ test "one board uses a folder at a time" {
 test "the next shift has line.json's hours as they are now, on the day that it's begun" {
   Fs.files["a/line.json"] = copy small_layout.replace("08:00", "07:00").bytes
   three_days = 3 * 24 * 60
-  next = next_shift("a", empty_journal(), Zone.new_utc(), minute(three_days))
+  next = next_shift("a", empty_journal(), Zone.new_utc(), minute(three_days - 90))
   expect next.hours.start() == minute(three_days - 60)
 }
 

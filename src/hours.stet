@@ -65,6 +65,16 @@ fn moment(local: Zone, midnight: LocalTime, offset: Duration) -> Moment {
   }
 }
 
+// Returns the hours that are still to come at `now`.
+pub fn Hours.left_at(self, now: Moment) -> Hours {
+  require now < @end()
+
+  claim result.worked_by(now) == 0
+
+  left = @spans.filter(span => span.to > now)
+  Hours { spans: left.map(span => Span { from: max(span.from, now), to: span.to }) }
+}
+
 pub fn Hours.start(self) -> Moment { @spans[0].from }
 
 pub fn Hours.end(self) -> Moment { @spans[@spans.size - 1].to }

@@ -49,6 +49,7 @@ pub fn Journal.next(self, take line: Line, take hours: Hours) -> Journal {
   claim if succeeds {
     identical(result.shift.bundles.entry_list(), @shift.leftovers().entry_list())
       and result.entries.is_empty()
+      and result.hours == old hours
   }
 
   // It has just the shirts that this shift didn't finish, and none of them is finished yet.
