@@ -206,3 +206,20 @@ test "n does nothing during a break" with scenarios {
     expect board.wait_for_exit(5s) == 0
   })
 }
+
+test "the shift that n began is the one that's found after a restart" with scenarios {
+  with_line(() => {
+    board = open_board()
+    press(board, "1-5b1-1-1\r2-1-2\r3-1-3\r4-1-4\r", "Finished 10 ")
+    move_clock(48h)
+    press(board, "", "The shift is over")
+    press(board, "n", "Cut 40")
+    power_loss()
+
+    again = open_board()
+    press(again, "1-2-1\r2-2-2\r3-2-3\r4-2-4\r", "Di finished bundle 2")
+    expect screen(again).contains("Finished 10 ") and screen(again).contains("Cut 40")
+    again.type_text("q")
+    expect again.wait_for_exit(5s) == 0
+  })
+}
