@@ -71,9 +71,11 @@ fn run_line(path: Path) -> ui.Ending {
 fn OpenShift.show(edit self, path: Path, now: Moment) {
   // No frame is painted with a change that the board hasn't tried to save.
   claim @board.saving is not :due
-  claim if @board.saving is :saved and @number == old @number {
+  claim if @board.saving is :saved {
     folder.save_shift returned _
-      or (old @board.saving is :saved and identical(@board.journal, old @board.journal))
+      or (old @board.saving is :saved
+        and @number == old @number
+        and identical(@board.journal, old @board.journal))
   }
 
   view.show(edit @board, now)
