@@ -12,7 +12,7 @@
 4. A ticket that's scanned twice, or too early, changes nothing.
 5. A station that has run out of work is never called slow.
 6. The board only suggests moving a trained operator, to the tightest step, and for a gain that it shows before the move is accepted.
-7. A scan that the board has accepted is still there after a restart, unless the board said that it wasn't saved.
+7. A scan that the board has accepted, or a shift that `n` has begun, is still there after a restart, unless the board said that it wasn't saved.
 
 ## Other rules
 - A pace covers the operator's last six bundles at that operation. Their rating stands in until they've been timed, and while the timed pace is more than three times the rating.
@@ -28,7 +28,7 @@
 - A shirt can be sent back once its bundle has reached the last operation, before or after that scan. One that was finished in an earlier shift can't be.
 - An entry can't be undone while a later one depends on it.
 - A bundle has at most 1,000 shirts, and one entry adds at most 1,000 bundles, to catch a slip in typing. A standard time is at most an hour, a rating 1,000% and a changeover a day.
-- A shift keeps the line.json that it had at its first entry. The next shift reads it again, puts operators back at their listed stations and ratings, and takes over unfinished bundles and repairs. The operations' names and order can't change while there are any.
+- A shift keeps the line.json that it was begun with. One that has no entries yet is begun afresh at a restart. The next shift reads line.json again, puts operators back at their listed stations and ratings, and takes over unfinished bundles and repairs. The operations' names and order can't change while there are any.
 - If the next shift is begun after its listed start, its working time starts then.
 - If a save fails, the board says NOT SAVED, goes on taking scans and keeps trying. If it still can't save when it quits, it prints the shift and exits with 1.
 - Only one board can use a folder at a time.

@@ -73,7 +73,7 @@ These hold for any line and any entries. They're about calls that finish, so the
 - **The likely output** is at least what's finished, and is exactly that once no working time is left. It's at most the shirts cut, less those in repair or counted earlier. The forecast only expects a scan after that bundle's own parts have arrived. Where the figure falls between those limits is only tested.
 - **The tightest step** is the one that the forecast says can let the fewest shirts through, of those with sewing left. A tie goes to the earlier. How many each can let through is only tested.
 - **A suggested move** takes a trained operator to that step, and never leaves nobody at a station with sewing left. Its gain is above zero, and is the difference between the forecasts with and without it. No other such move gains more, and there's a suggestion whenever one of them gains. That accepting it makes the move that was shown, with that gain, is only tested.
-- **Restarts.** The shift is always just what its entries give, even after an undo. Replaying them is never refused, and gives the very same shift. By the end of each frame, a change has either been saved or been marked as not saved. The next shift can't start while this one is unsaved. Writing the JSON, reading it back and finding the latest file are only tested.
+- **Restarts.** The shift is always just what its entries give, even after an undo. Replaying them is never refused, and gives the very same shift. By the end of each frame, a change, or the start of the next shift, has either been saved or been marked as not saved. The next shift can't start while this one is unsaved. Writing the JSON, reading it back and finding the latest file are only tested.
 
 ## What's only tested
 Besides what's named above:

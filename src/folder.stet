@@ -27,6 +27,8 @@ pub fn open_shift(folder: Path, local: Zone, now: Moment) -> (Int, Journal) {
       fail Unusable { reason: "{file_name(number)} is damaged: {e.reason}" }
     }
 
+    // Until its first entry, a shift can still follow line.json, and move to a later day.
+    if saved.entries.is_empty() { return (number, next_shift(folder, saved, local, now)) }
     return (number, saved)
   }
 

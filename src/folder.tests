@@ -74,3 +74,15 @@ test "whenever the next shift is begun, its working time is just what's left of 
     expect next.hours.worked_by(later) == listed.worked_by(later) - listed.worked_by(now)
   }
 }
+
+test "a shift with no entries is begun afresh at a restart, with the bundles that it carries" {
+  var friday = empty_journal()
+  friday.add(:cut(Cut { first: 1, last: 2, size: 10 }), minute(1))
+  save_shift("a", 2, next_shift("a", friday, Zone.new_utc(), minute(520)))
+  Fs.files["a/line.json"] = copy small_layout.replace("Test line", "Edited line").bytes
+
+  three_days = 3 * 24 * 60
+  (number, monday) = open_shift("a", Zone.new_utc(), minute(three_days - 10))
+  expect number == 2 and monday.hours.start() == minute(three_days)
+  expect monday.shift.line.layout.name == "Edited line" and monday.shift.cut_shirts() == 20
+}

@@ -79,14 +79,13 @@ fn OpenShift.show(edit self, path: Path, now: Moment) {
   }
 
   view.show(edit @board, now)
+  if @board.journal.hours.phase(now) is :over and ui.is_pressed(:char('n'), help: "next shift") {
+    @start_next(path, now) catch e { @board.warning = e.reason }
+  }
 
   // This comes before the frame is painted, so an entry is never shown before it's been saved.
   is_time_to_retry = ui.every("retry", retry_interval)
   if @board.saving is :due or (@board.saving is :failed(_) and is_time_to_retry) { @save(path) }
-
-  if @board.journal.hours.phase(now) is :over and ui.is_pressed(:char('n'), help: "next shift") {
-    @start_next(path, now) catch e { @board.warning = e.reason }
-  }
 }
 
 // The line won't wait for a full disk, so scanning goes on after a failure.
@@ -115,6 +114,7 @@ fn OpenShift.start_next(edit self, path: Path, now: Moment) {
 
   next = folder.next_shift(path, @board.journal, @board.local, now)
   self = OpenShift { number: @number + 1, board: App.new(next, @board.local, now) }
+  @board.saving = :due
 }
 
 fn main() -> u8 {
