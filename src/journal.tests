@@ -219,3 +219,21 @@ test "standard times may change under bundles, but not the operations' names or 
     expect busy.next(edited, busy.hours) fails Refused { .. }
   }
 }
+
+test "a file whose carried bundle couldn't have been left by a shift is refused" {
+  saved = next_day(after_actions([(:sew(4, 1), 30), (:send_back(1, 2), 31)])).to_json()
+  (text, replacement) = each(
+    (`"counted_earlier"`, `"sound"`),
+    (`"cut_at":0`, `"cut_at":9223372036854775807`),
+    (`"in_repair":2`, `"in_repair":99`),
+  )
+
+  expect saved.contains(text)
+  expect Journal.from_json(saved.replace(text, replacement)) fails Refused { .. }
+}
+
+test "a file whose hours overlap is refused" {
+  expect Journal.from_json(empty_journal().to_json().replace("T12:30", "T08:30")) fails Refused {
+    ..,
+  }
+}
