@@ -1,6 +1,9 @@
 import zone
+import ./app { App }
+import ./bundle { Shirt }
 import ./days { any_day }
 import ./forecast
+import ./hours { Span }
 import ./samples { bodies, empty_journal, inspect, join, minute, sleeves, small_layout }
 
 fn with_bundles(count: Int) -> Journal {
@@ -236,4 +239,47 @@ test "a file whose hours overlap is refused" {
   expect Journal.from_json(empty_journal().to_json().replace("T12:30", "T08:30")) fails Refused {
     ..,
   }
+}
+
+type Damage = shirt(Shirt) | cut_at(Seconds) | scan(Four, Seconds) | unscan(Four) | span(u8, u8)
+
+fn damaged(today: Journal, damage: Damage, at: Size) -> Text {
+  var carried = copy today.carried, hours = copy today.hours
+  edit bundle = carried.get(1) else panic("it's carried")
+  match damage {
+    :shirt(state) => bundle.shirts[at % 3] = state
+    :cut_at(time) => bundle.cut_at = time
+    :scan(operation, time) => bundle.done_at[operation - 1 + at % 2] = time
+    :unscan(operation) => _ = bundle.done_at.swap_remove(operation - 1)
+    :span(start, length) => {
+      from = hours.start() + 3m * Int(start)
+      hours.spans[at % 2] = Span { from, to: from + 3m * Int(length) }
+    }
+  }
+
+  json.encode(Saved { layout: today.shift.line.layout, hours, carried, entries: [] })
+}
+
+test "a damaged file is either refused, or gives a shift that could have been handed over" (
+  steps: Four,
+  damage: Damage,
+  at: u8,
+) {
+  tomorrow = next_day(after_actions([(:sew(steps, 1), 30), (:send_back(1, 2), 31)]))
+  opened = Journal.from_json(damaged(tomorrow, damage, at)) catch Refused(_) { return }
+  (shift, hours) = (opened.shift, opened.hours)
+
+  expect shift.finished_shirts() == 0
+  expect shift.repairs().all(repair => repair.step <= inspect)
+  for _, bundle in shift.bundles {
+    expect bundle.is_done(shift.line) or bundle.open_shirts() == 3
+    expect bundle.cut_at == 0 and bundle.done_at.all((step, time) => step <= inspect and time == 0)
+  }
+
+  for span in hours.spans {
+    expect hours.worked_by(span.to) - hours.worked_by(span.from) == (span.to - span.from).seconds()
+    expect hours.start() <= span.from and span.to <= hours.end()
+  }
+
+  _ = App.new(opened, zone.Zone.new_utc(), hours.end())
 }
