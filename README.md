@@ -85,4 +85,4 @@ Besides what's named above:
 
 ## What's checked as it runs
 - line.json is checked each time that it's read.
-- A saved shift's entries go through the same rules again each time that it's opened, and its carried bundles can't have skipped an operation. Its hours, and the rest of what was carried, are taken as they were saved.
+- A saved shift's entries go through the same rules again each time that it's opened. Its hours have to be in order, and its carried bundles have to be as a shift could have left them. An edit that keeps to those rules isn't noticed.

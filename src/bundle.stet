@@ -112,6 +112,17 @@ pub fn Bundle.handed_over(self, line: Line) -> Bundle? {
   next
 }
 
+// True if this is in the state that `handed_over` leaves a bundle in.
+pub fn Bundle.could_be_carried(self, line: Line) -> Bool {
+  @handed_over(line) == some(self)
+    and @done_at.all((step, _) => step <= line.last_step())
+    and @shirts.all(shirt => match shirt {
+      :sound => true
+      :in_repair(step) => step <= line.last_step()
+      :counted_earlier => @is_done(line)
+    })
+}
+
 // `next` has the same scans, all from before its shift began, and the same shirts under the same
 // numbers. Those that were finished are marked, so that they can't count again.
 pub spec fn carries_on(next: Bundle, before: Bundle, line: Line) -> Bool {

@@ -75,6 +75,10 @@ pub fn Hours.left_at(self, now: Moment) -> Hours {
   Hours { spans: left.map(span => Span { from: max(span.from, now), to: span.to }) }
 }
 
+pub fn Hours.are_in_order(self) -> Bool {
+  @spans.flat_map(span => [span.from, span.to]).is_sorted()
+}
+
 pub fn Hours.start(self) -> Moment { @spans[0].from }
 
 pub fn Hours.end(self) -> Moment { @spans[@spans.size - 1].to }

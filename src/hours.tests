@@ -75,7 +75,7 @@ test "working time is the minutes that the board calls working" (start: u16, str
       moment += 1m
     }
 
-    expect today.length() == worked and today.end() > at(now)
+    expect today.length() == worked and today.end() > at(now) and today.are_in_order()
     if now == "01-06T12:00" {
       expect worked == 60 * stretches.sum(((length, _)) => Int(length))
     }

@@ -222,7 +222,16 @@ pub fn Journal.to_json(self) -> Text {
 pub fn Journal.from_json(bytes: [u8]) -> Journal {
   saved = json.decode_strict<Saved>(bytes) catch e { fail Refused { reason: "{e}" } }
   saved_line = Line.new(saved.layout) catch e { fail Refused { reason: e.reason } }
-  replay(saved_line, saved.hours, saved.carried, saved.entries)
+  if not saved.hours.are_in_order() { fail Refused { reason: "Its hours are out of order." } }
+
+  opened = replay(saved_line, saved.hours, saved.carried, saved.entries)
+  for number, bundle in opened.carried {
+    if not bundle.could_be_carried(opened.shift.line) {
+      fail Refused { reason: "Bundle {number} isn't as a shift could have left it." }
+    }
+  }
+
+  opened
 }
 
 fn replay(
