@@ -54,3 +54,20 @@ test "taking every suggestion all day moves few people, and delivers what the fi
 
   expect moves <= 3 and running.state.journal.shift.finished_shirts() * 100 >= first.after * 95
 }
+
+fn press(edit running: Demo, keys: Str) -> Text {
+  var session = ui.Session.new((80, 24))
+  session.send_keys(keys)
+  session.render((edit provider) => with ui.View = edit provider { running.show() }).text()
+}
+
+test "n starts the demo's next shift, and the factory carries on with what was left" {
+  var running = Demo.new(0)
+  running.run_for(24h)
+  ended = copy running.state.journal.shift
+  expect press(edit running, "").contains("Press n")
+  expect press(edit running, "n").contains("08:00 · 8h 00m of work left")
+
+  running.run_for(24h)
+  expect ended.finished_shirts() + running.state.journal.shift.finished_shirts() == 600
+}
