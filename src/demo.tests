@@ -71,3 +71,12 @@ test "n starts the demo's next shift, and the factory carries on with what was l
   running.run_for(24h)
   expect ended.finished_shirts() + running.state.journal.shift.finished_shirts() == 600
 }
+
+test "all day, any key that the demo says to press is one that it takes" {
+  var running = Demo.new(0)
+  for _ in 0..15 {
+    screen = press(edit running, "s")
+    key = screen.cut_text("Press ").1?.words().first() else continue
+    expect screen.trim_end().lines().last() is some(help) and help.contains(" {key} ")
+  }
+}
