@@ -40,8 +40,18 @@ pub fn Demo.run_for(edit self, time: Duration) {
   @state.refresh(@floor.now)
 }
 
+// Skips the night, to the start of the next shift.
+fn Demo.start_next(edit self) {
+  same_line = @state.journal.shift.line
+  hours = Hours.upcoming(same_line.layout.hours, @state.local, @floor.now)
+  next = @state.journal.next(same_line, hours) catch _ { panic("the line hasn't changed") }
+  @floor.start_shift(hours.start())
+  @state = App.new(next, @state.local, @floor.now)
+}
+
 pub fn Demo.show(edit self) {
   view.show(edit @state, @floor.now)
+  if view.asks_for_next_shift(@state, @floor.now) { @start_next() }
   if ui.every("factory", frame_time) and not @is_paused { @run_for(time_per_frame) }
   if ui.is_pressed(:char('s'), help: "skip") { @run_for(skip_time) }
   if ui.is_pressed(:char('p'), help: if @is_paused { "play" } else { "pause" }) {

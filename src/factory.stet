@@ -28,6 +28,13 @@ pub type Factory {
 
 pub fn Factory.new(now: Moment, seed: Int) -> Factory { Factory { now, rng: random.new(seed) } }
 
+// Working time starts again, so bundles are picked up afresh, and repairs come back first thing.
+pub fn Factory.start_shift(edit self, start: Moment) {
+  @now = start
+  @jobs.clear()
+  for edit each in @mending { each.due = 0 }
+}
+
 // Lets time pass, up to the end of the shift, and enters what happens.
 pub fn Factory.run_for(edit self, time: Duration, edit today: Journal) {
   until = min(@now + time, today.hours.end())

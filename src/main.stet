@@ -79,7 +79,7 @@ fn OpenShift.show(edit self, path: Path, now: Moment) {
   }
 
   view.show(edit @board, now)
-  if @board.journal.hours.phase(now) is :over and ui.is_pressed(:char('n'), help: "next shift") {
+  if view.asks_for_next_shift(@board, now) {
     @start_next(path, now) catch e { @board.warning = e.reason }
   }
 

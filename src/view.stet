@@ -40,6 +40,11 @@ pub fn show(edit state: App, now: Moment) {
   undo_dialog(edit state, now)
 }
 
+// True when n is pressed once the shift is over. Whoever calls `show` has to act on it.
+pub fn asks_for_next_shift(state: App, now: Moment) -> Bool {
+  state.journal.hours.phase(now) is :over and ui.is_pressed(:char('n'), help: "next")
+}
+
 // Tickets are taken before anything else sees a key, since operators scan whatever is on the
 // screen.
 fn scanner_keys(edit state: App, now: Moment) {
