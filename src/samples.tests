@@ -58,7 +58,13 @@ pub fn minute(minutes: Int) -> Moment {
   (time.parse("2027-01-06T08:00:00Z") else panic("bad time")) + 1m * minutes
 }
 
-pub fn empty_journal() -> Journal {
-  small = small_line()
-  Journal.new(small, Hours.upcoming(small.layout.hours, Zone.new_utc(), minute(0)))
+// A time on the same day, such as "12:30".
+pub fn clock(time_of_day: Str) -> Moment {
+  time.parse("2027-01-06T{time_of_day}:00Z") else panic("bad time")
 }
+
+pub fn fresh_journal(line: Line) -> Journal {
+  Journal.new(line, Hours.upcoming(line.layout.hours, Zone.new_utc(), minute(0)))
+}
+
+pub fn empty_journal() -> Journal { fresh_journal(small_line()) }

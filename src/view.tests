@@ -1,7 +1,8 @@
 // A Session runs the view with no terminal.
 import zone { Zone }
-import ./journal { Cut, Ticket }
-import ./samples { empty_journal, minute }
+import ./journal { Cut, Journal, Ticket }
+import ./line { Line }
+import ./samples { clock, empty_journal, fresh_journal, minute }
 
 // At 08:50, with 100 bundles cut. Ben takes 20 minutes over a bundle, and everyone else 10.
 fn with_slow_bodies() -> App {
@@ -32,14 +33,11 @@ fn render(edit session: ui.Session, edit state: App, now: Moment) -> Text {
   session.render((edit provider) => with ui.View = edit provider { show(edit state, now) }).text()
 }
 
-// Types the keys at 08:50, and returns the screen with single spaces between its words.
-fn press(edit state: App, keys: Str) -> Text {
+// Types the keys, by default at 08:50, and returns the screen with single spaces between its words.
+fn press(edit state: App, keys: Str, now: Moment = minute(50)) -> Text {
   var session = ui.Session.new((80, 24))
   session.send_keys(keys, uses_alt: false)
-  render(edit session, edit state, minute(50))
-    .lines()
-    .map(row => row.words().list().join(" "))
-    .join("\n")
+  render(edit session, edit state, now).lines().map(row => row.words().list().join(" ")).join("\n")
 }
 
 fn screen_after(keys: Str) -> Text {
@@ -194,4 +192,66 @@ test "a small screen still shows every station's status" {
   var state = with_slow_bodies(), session = ui.Session.new((56, 14))
   screen = render(edit session, edit state, minute(50))
   expect ["Bodies ◆", "SLOW", "Inspect", "OUT OF WORK"].all(text => screen.contains(text))
+}
+
+const example: [u8] = embed "../example/line.json"
+
+// A fresh shift on the example line, whose break is from 12:00 to 12:30.
+fn example_board() -> App {
+  App.new(fresh_journal(Line.from_json(example)), Zone.new_utc(), minute(0))
+}
+
+// What the board shows for Hem sleeves: its pace to the nearest shirt an hour, Std and status.
+fn hem_sleeves(state: App) -> Text {
+  shown = state.outlook.stations[0]
+  "{shown.per_hour.to_fixed(0)}/h {shown.efficiency else panic("nobody is there")}% {shown.status}"
+}
+
+fn piles(state: App) -> List<Size> { state.outlook.stations.map(each => each.pile_shirts) }
+
+test "a slow operator who sews through lunch is still slow, even after a restart" {
+  var state = example_board()
+  _ = press(edit state, "1-60b", clock("11:05"))
+  for bundle in 1..=10 {
+    _ = press(edit state, "1-{bundle}-1\r", clock("11:05") + 10m * bundle)
+    expect hem_sleeves(state) == "60/h 77% slow"
+  }
+
+  expect piles(state)[..2] == [500, 100]
+  reopened = App.new(Journal.from_json(state.journal.to_json()), state.local, clock("12:45"))
+  expect reopened.outlook == state.outlook
+}
+
+test "someone who scans nothing during lunch is timed across it" {
+  var state = example_board()
+  _ = press(edit state, "1-60b", clock("11:45"))
+  _ = press(edit state, "1-1-1\r", clock("11:55"))
+  _ = press(edit state, "1-2-1\r", clock("12:40"))
+  expect hem_sleeves(state) == "48/h 61% slow"
+}
+
+test "a bundle that's scanned at lunch isn't timed, but one that arrives afterward is" {
+  var state = example_board()
+  _ = press(edit state, "1b", clock("11:40"))
+  expect press(edit state, "1-1-1\r", clock("12:02")).contains("Amina #1 78/h rated")
+  expect piles(state)[1] == 10
+
+  _ = press(edit state, "2b", clock("12:40"))
+  expect press(edit state, "1-2-1\r", clock("12:50")).contains("Amina #1 60/h\n")
+}
+
+test "a bundle that's scanned after the end is finished, and isn't timed" {
+  var state = example_board()
+  _ = press(edit state, "1b1-1-1\r2-1-2\r4-1-3\r5-1-4\r6-1-5\r7-1-6\r9-1-7\r", clock("16:10"))
+  _ = press(edit state, "10-1-8\r", clock("16:20"))
+  screen = press(edit state, "11-1-9\r\x1b[F", clock("16:35"))
+  expect screen.contains("Finished 10 ") and screen.contains("Kiran #11 100/h rated")
+}
+
+test "after a scan before the shift, timing begins with the next bundle but one" {
+  var state = example_board()
+  _ = press(edit state, "1-60b", clock("07:45"))
+  _ = press(edit state, "1-1-1\r", clock("07:55"))
+  expect press(edit state, "1-2-1\r", clock("08:05")).contains("Amina #1 78/h rated")
+  expect press(edit state, "1-3-1\r", clock("08:15")).contains("Amina #1 60/h\n")
 }
