@@ -2,8 +2,9 @@
 // often sit idle, but everyone sews a bundle in exactly 12 minutes. Whatever else happens, the
 // board must never find another pace.
 import random { Rng }
+import ./journal { Cut, Ticket }
 import ./line { Step }
-import ./samples { shift_with }
+import ./samples { ben, bodies, empty_journal, minute, shift_with }
 import ./shift { Shift }
 import ./station
 
@@ -91,4 +92,35 @@ test "however people move about, the board finds their true pace, and no stall" 
 test "if everyone stays put, every bundle is timed" (seed: u32) {
   floor = run_floor(seed, unrest: 0.0)
   expect floor.shift.workers.sum(worker => worker.timings.size) == floor.scans
+}
+
+// Ben's day by the wall clock, from an hour before the shift until an hour after it. Outside
+// working hours he sews on and off, but never without a scan in that time to show for it.
+test "if someone sews outside working hours, the board still finds their true pace" (seed: u32) {
+  var today = empty_journal(), rng = random.new(seed), to_sew = sewing_time, has_scanned = false
+  for minutes in -60..570 {
+    now = minute(minutes)
+    if rng.chance(0.08) {
+      today.add(:cut(Cut { first: 100 + minutes, last: 100 + minutes, size: 10 }), now)
+    }
+
+    if to_sew == 0 and today.shift.pile(bodies).first() is some(bundle) {
+      today.add(:scan(Ticket { badge: ben + 1, bundle, operation: bodies + 1 }), now)
+      (to_sew, has_scanned) = (sewing_time, true)
+      if today.shift.timed_pace(ben, bodies) is some(pace) { expect pace.per_hour() == true_pace }
+    }
+
+    is_working_time = today.hours.phase(now) is :working
+    if is_working_time { has_scanned = false }
+    sews = is_working_time
+      or if has_scanned {
+        rng.chance(0.5)
+      } else {
+        today.hours.phase(now + 1s * to_sew) is not :working
+      }
+
+    if sews and not today.shift.pile(bodies).is_empty() { to_sew -= 60 }
+  }
+
+  expect today.shift.timed_pace(ben, bodies) is not none
 }

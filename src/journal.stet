@@ -77,6 +77,13 @@ pub fn Journal.add(edit self, event: Event, at: Moment) {
       and bundle.done_at.get(ticket.operation - 1) == some(@hours.worked_by(at))
   }
 
+  // Nobody is timed by an entry that's made outside the shift's periods.
+  claim if every span in @hours.spans { at < span.from or span.to <= at } {
+    every operator, worker in @shift.workers {
+      worker.timings == (old @shift).workers[operator].timings
+    }
+  }
+
   // Several bundles are cut by one event, and either all of them are or none.
   @shift = with_entry(copy @shift, @hours, Entry { at, event })
   @entries.push(Entry { at, event })
