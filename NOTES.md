@@ -4,7 +4,6 @@
 - **How do scans arrive?** The spec doesn't say. The board takes them from a scanner that acts as a keyboard, which types `BADGE-BUNDLE-OPERATION` and Enter. It shares the keyboard with the supervisor, so a scan that lands in the middle of their typing is run together with it, and has to be scanned again or undone. That isn't always refused: a stray `1` makes badge 1's scan badge 11's, if they're trained too. Nor is a pasted ticket with a letter in it, since only its digits and dashes are read. The alternative is a scanner that sends a prefix, and tickets with a check digit.
 - **When did an operator start a bundle?** Only the finish is scanned. The board takes the later of their previous scan and the moment when the bundle became ready. So a pace is still lowered if an operator who had nothing to sew takes over a neighbor's bundle and nobody is moved on the board, or if a ticket is entered late, as after an undo, and they sat idle meanwhile. The scans are then the same as for slow sewing. The alternative is a second scan, at the start of each bundle.
 - **Should the likely output include bundles that the cutting room hasn't sent yet?** It doesn't, and a bundle is taken to be on the line as soon as it's entered. So bundles that are entered as they arrive give a low forecast, and ones that are entered early make a first step that's waiting for them look slow or stalled. The alternative is to enter the day's plan and each delivery separately.
-- **Do operators sew outside the listed hours?** The board assumes not. Shirts that are sewn through a break count toward a pace but their time doesn't, so a slow operator can look quick for six bundles. The alternative is not to time scans made then, which would lower the pace of anyone who saves up tickets until the break.
 - **Are the ratings kept up to date?** A pace of over three times the rating is taken for late scanning, however long it lasts. So a trainee rated 30% who now sews at 96% is still shown at 30%, and slow. The alternative is to believe any pace after six bundles.
 
 ## Rules that must always hold
@@ -15,10 +14,12 @@
 5. A station that has run out of work is never called slow.
 6. The board only suggests moving a trained operator, to the tightest step, and for a gain that it shows before the move is accepted.
 7. A scan that the board has accepted, or a shift that `n` has begun, is still there after a restart, unless the board said that it wasn't saved.
+8. A bundle that's scanned outside working hours counts like any other, and changes nobody's pace.
 
 ## Other rules
 - A pace covers the operator's last six bundles at that operation. Their rating stands in until they've been timed, and while the timed pace is more than three times the rating.
 - A bundle that's scanned away from the operator's own station moves on, but isn't timed. Nor is their next one, if they could have begun it within a changeover of that scan, and the wait for a stall starts after that changeover.
+- A bundle that's scanned outside working hours isn't timed. Nor is that operator's next one in the same shift, if it was ready by the second in which work began or resumed. A scan at the very start of a period is inside it, and one at its very end is outside. Someone who scans nothing in a break is timed across it.
 - When someone is moved away from a station, those who stay may take over their bundle. So a bundle that they could have begun before the move isn't timed, and the wait for a stall starts again.
 - Repairs aren't timed. Time spent on one while a bundle waits counts toward that bundle.
 - A station is slow below 85% of the standard pace, to the nearest percent. It's stalled once a bundle has waited twice as long as the largest in the pile should take, by the operator's pace or the standard, whichever is slower. In a crew, that has to be so for everyone, or for one of them while there was a bundle each.

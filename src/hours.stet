@@ -115,8 +115,13 @@ pub proof fn working_time_never_runs_backward(hours: Hours, from: Moment, to: Mo
 
 pub fn Hours.length(self) -> Seconds { @worked_by(@end()) }
 
+// True before the shift, during a break and from its end on.
+pub fn Hours.is_outside(self, now: Moment) -> Bool {
+  not @spans.any(span => span.from <= now < span.to)
+}
+
 pub fn Hours.phase(self, now: Moment) -> Phase {
   if now < @start() { return :not_started }
   if now >= @end() { return :over }
-  if @spans.any(span => span.from <= now < span.to) { :working } else { :on_break }
+  if @is_outside(now) { :on_break } else { :working }
 }

@@ -115,21 +115,23 @@ pub fn Journal.remove(edit self, index: Size) {
 fn with_entry(take current: Shift, hours: Hours, entry: Entry) -> Shift {
   claim if succeeds { identical(result.line, (old current).line) }
 
-  apply(edit current, entry.event, hours.worked_by(entry.at)) catch Refusal(refusal) {
+  (at, is_off_hours) = (hours.worked_by(entry.at), hours.is_outside(entry.at))
+  apply(edit current, entry.event, at, is_off_hours) catch Refusal(refusal) {
     fail Refused { reason: explain(refusal, current.line) }
   }
 
   current
 }
 
-fn apply(edit current: Shift, event: Event, at: Seconds) {
+fn apply(edit current: Shift, event: Event, at: Seconds, is_off_hours: Bool) {
   claim identical(current.line, old current.line)
 
   match event {
     :cut(cut) => for number in cut.first..=cut.last { current.cut(number, cut.size, at) }
     :scan(ticket) => {
       operator = find_operator(current.line, ticket.badge)
-      current.scan(operator, ticket.bundle, find_step(current.line, ticket.operation), at)
+      step = find_step(current.line, ticket.operation)
+      current.scan(operator, ticket.bundle, step, at, is_off_hours)
     }
     :send_back(fault) =>
       current.send_back(fault.bundle, fault.shirt, find_step(current.line, fault.operation))

@@ -4,7 +4,9 @@ import ./bundle { Shirt }
 import ./days { any_day }
 import ./forecast
 import ./hours { Span }
-import ./samples { bodies, empty_journal, inspect, join, minute, sleeves, small_layout }
+import ./samples {
+  ana, ben, bodies, empty_journal, eve, inspect, join, minute, sleeves, small_layout,
+}
 
 fn with_bundles(count: Int) -> Journal {
   var today = empty_journal()
@@ -45,6 +47,38 @@ test "lunch doesn't lower a pace" {
   today.add(:cut(Cut { first: 1, last: 1, size: 10 }), minute(235))
   today.add(scan(2, 1, 2), minute(275))
   expect today.shift.station_pace(bodies) == 60.0
+}
+
+test "lunch takes in its first instant, and not its last" {
+  (at, is_timed) = each(
+    (minute(240) - 1us, true),
+    (minute(240), false),
+    (minute(270) - 1us, false),
+    (minute(270), true),
+  )
+
+  var today = with_bundles(1)
+  today.add(scan(2, 1, 2), at)
+  expect (today.shift.timed_pace(ben, bodies) is not none) == is_timed
+}
+
+test "after a scan at lunch, the next bundle is only timed if it arrived after work resumed" {
+  (arrival, is_timed) = each((230, false), (260, false), (270, false), (271, true))
+  var today = with_bundles(1)
+  today.add(scan(2, 1, 2), minute(245))
+  today.add(:cut(Cut { first: 2, last: 2, size: 10 }), minute(arrival))
+  today.add(scan(2, 2, 2), minute(285))
+  expect (today.shift.timed_pace(ben, bodies) is not none) == is_timed
+}
+
+test "a scan at lunch costs just one more timing, and none of anyone else's" {
+  var today = with_bundles(4)
+  for (badge, bundle, minutes) in [(1, 1, 245), (1, 2, 270), (5, 3, 275), (1, 4, 280)] {
+    today.add(scan(badge, bundle, 1), minute(minutes))
+  }
+
+  expect today.shift.workers[ana].timings.map(timing => timing.worked / 60) == [10]
+  expect today.shift.workers[eve].timings.map(timing => timing.worked / 60) == [245]
 }
 
 test "a file whose entries break the rules is refused" {

@@ -45,6 +45,7 @@ pub fn Shift.new(take line: Line) -> Shift {
   claim every operator, worker in result.workers {
     worker.station == result.line.operators[operator].station
       and worker.free_since == 0
+      and worker.off_hours_at is none
       and worker.timings.is_empty()
   }
 
@@ -111,8 +112,16 @@ pub fn Shift.leftovers(self) -> Map<BundleNumber, Bundle> {
   left
 }
 
-// Records that an operator has finished a bundle at `step`.
-pub fn Shift.scan(edit self, operator: Size, number: BundleNumber, step: Step, at: Seconds) {
+// Records that an operator has finished a bundle at `step`. Working time stands still outside
+// working hours, so `at` alone can't say whether it was then.
+pub fn Shift.scan(
+  edit self,
+  operator: Size,
+  number: BundleNumber,
+  step: Step,
+  at: Seconds,
+  is_off_hours: Bool = false,
+) {
   require operator < @line.operators.size and step < @line.operations.size
 
   claim succeeds
@@ -161,6 +170,7 @@ pub fn Shift.scan(edit self, operator: Size, number: BundleNumber, step: Step, a
   claim if succeeds {
     @workers[operator].station == (old @workers)[operator].station
       and @workers[operator].free_since == max((old @workers)[operator].free_since, at)
+      and @workers[operator].off_hours_at == (if is_off_hours { some(at) } else { none })
       and @workers[operator].unsure_until
         == if @workers[operator].station == some(step) {
           (old @workers)[operator].unsure_until
@@ -171,10 +181,9 @@ pub fn Shift.scan(edit self, operator: Size, number: BundleNumber, step: Step, a
 
   // All of the time since they were free and it was ready counts, and earlier timings are kept.
   claim if succeeds
-      and (old @workers)[operator].station == some(step)
       and (old @bundles).get(number) is some(before)
       and before.ready_at(@line, step) is some(ready)
-      and max((old @workers)[operator].free_since, ready) >= (old @workers)[operator].unsure_until {
+      and (old @workers)[operator].is_timed(step, ready, is_off_hours) {
     @workers[operator].timings.last() is some(timing)
       and @workers[operator].timings == (old @workers)[operator].timings + [timing]
       and timing.step == step
@@ -192,7 +201,7 @@ pub fn Shift.scan(edit self, operator: Size, number: BundleNumber, step: Step, a
 
   bundle.done_at[step] = at
   edit worker = @workers[operator]
-  worker.finish(step, bundle.size(), ready, at)
+  worker.finish(step, bundle.size(), ready, at, is_off_hours)
 
   // They have yet to change over to their own station, and may or may not take the usual time.
   if worker.station != some(step) { worker.lose_track(at + @line.changeover_seconds()) }
@@ -235,7 +244,10 @@ pub fn Shift.move(edit self, operator: Size, to: Step?, at: Seconds) {
 
   claim if fails { identical(self, old self) }
   claim identical(@bundles, old @bundles)
-  claim every each in 0..@workers.size { @workers[each].timings == (old @workers)[each].timings }
+  claim every each in 0..@workers.size {
+    @workers[each].timings == (old @workers)[each].timings
+      and @workers[each].off_hours_at == (old @workers)[each].off_hours_at
+  }
 
   if @workers[operator].station == to { fail Refusal.already_there(operator) }
   if to is some(step) and not @line.operators[operator].ratings.has(step) {

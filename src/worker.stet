@@ -23,11 +23,13 @@ pub fn Pace.time_for(self, shirts: BundleSize) -> Seconds {
 pub data Timing { step: Step, shirts: BundleSize, worked: Seconds, waited: Seconds }
 
 // `free_since` is the earliest that they could have started on their next bundle. Before
-// `unsure_until`, the scans don't show whether they were sewing it.
+// `unsure_until`, the scans don't show whether they were sewing it. If their latest scan was
+// outside working hours, `off_hours_at` has its working time, which is also when work resumes.
 pub type Worker {
   pub readonly station: Step?,
   pub readonly free_since: Seconds = 0,
   pub readonly unsure_until: Seconds = 0,
+  pub readonly off_hours_at: Seconds? = none,
   pub readonly timings: List<Timing> = [],
 }
 
@@ -36,10 +38,19 @@ pub fn Worker.new(station: Step?) -> Worker { Worker { station } }
 // Records a bundle that became ready at `ready` and was finished at `at`.
 //
 // It isn't timed if there's no telling when they began it, as with one from another station.
-pub fn Worker.finish(edit self, step: Step, shirts: BundleSize, ready: Seconds, at: Seconds) {
+// Nor is it if the scans show that some of it may have been sewn while working time stood still.
+pub fn Worker.finish(
+  edit self,
+  step: Step,
+  shirts: BundleSize,
+  ready: Seconds,
+  at: Seconds,
+  is_off_hours: Bool = false,
+) {
   claim @station == old @station and @free_since == max(old @free_since, at)
   claim @unsure_until == old @unsure_until
-  claim if @station == some(step) and max(old @free_since, ready) >= old @unsure_until {
+  claim @off_hours_at == if is_off_hours { some(at) } else { none }
+  claim if (old self).is_timed(step, ready, is_off_hours) {
     @timings.size == old @timings.size + 1
       and @timings[..@timings.size - 1] == old @timings
       and @timings[@timings.size - 1].step == step
@@ -51,11 +62,21 @@ pub fn Worker.finish(edit self, step: Step, shirts: BundleSize, ready: Seconds, 
   }
 
   start = max(@free_since, ready)
-  if @station == some(step) and start >= @unsure_until {
+  had_head_start = @off_hours_at is some(resumed) and ready <= resumed
+  if @station == some(step) and start >= @unsure_until and not is_off_hours and not had_head_start {
     @timings.push(Timing { step, shirts, worked: max(at - start, 0), waited: start - @free_since })
   }
 
   @free_since = max(@free_since, at)
+  @off_hours_at = if is_off_hours { at } else { none }
+}
+
+// Whether their next scan is timed, if it's of a bundle that became ready at `ready`.
+pub spec fn Worker.is_timed(self, step: Step, ready: Int, is_off_hours: Bool) -> Bool {
+  @station == some(step)
+    and max(@free_since, ready) >= @unsure_until
+    and not is_off_hours
+    and if @off_hours_at is some(resumed) { ready > resumed }
 }
 
 // Sends them to a station, or off the line. Their clock starts again at `arrival`.
