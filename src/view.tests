@@ -197,8 +197,9 @@ test "a small screen still shows every station's status" {
 const example: [u8] = embed "../example/line.json"
 
 // A fresh shift on the example line, whose break is from 12:00 to 12:30.
-fn example_board() -> App {
-  App.new(fresh_journal(Line.from_json(example)), Zone.new_utc(), minute(0))
+fn example_board(amina_rating: Int = 100) -> App {
+  layout = example.replace(`"Hem sleeves": 100`, "\"Hem sleeves\": {amina_rating}")
+  App.new(fresh_journal(Line.from_json(layout)), Zone.new_utc(), minute(0))
 }
 
 // What the board shows for Hem sleeves: its pace to the nearest shirt an hour, Std and status.
@@ -254,4 +255,26 @@ test "after a scan before the shift, timing begins with the next bundle but one"
   _ = press(edit state, "1-1-1\r", clock("07:55"))
   expect press(edit state, "1-2-1\r", clock("08:05")).contains("Amina #1 78/h rated")
   expect press(edit state, "1-3-1\r", clock("08:15")).contains("Amina #1 60/h\n")
+}
+
+test "a trainee who has learned the job is shown at their timed pace" {
+  var state = example_board(amina_rating: 30)
+  _ = press(edit state, "1-60b", clock("08:00"))
+  for bundle in 1..=12 {
+    _ = press(edit state, "1-{bundle}-1\r", clock("08:00") + 8m * bundle)
+    expect hem_sleeves(state) == "75/h 96% working"
+  }
+}
+
+test "a pace gives way to the rating only above both three times that and 150% of the standard" {
+  (rating, took, shown) = each(
+    (30, 307s, "117/h"),
+    (30, 306s, "23/h rated"),
+    (100, 154s, "234/h"),
+    (100, 153s, "78/h rated"),
+  )
+
+  var state = example_board(rating)
+  _ = press(edit state, "1-60b", clock("08:00"))
+  expect press(edit state, "1-1-1\r", clock("08:00") + took).contains("Amina #1 {shown}\n")
 }
