@@ -317,6 +317,14 @@ pub proof fn waits_leave_pace_alone(supplied: Shift, starved: Shift, operator: S
 // A ticket that's entered late lets the next one be scanned seconds after it. So a pace that's far
 // above the rating isn't believed until more bundles have evened it out.
 pub fn Shift.timed_pace(self, operator: Size, step: Step) -> Pace? {
+  require operator < @workers.size and step < @line.operations.size
+
+  // No rating, however low, hides a pace of up to 150% of the standard.
+  spec sewing = worker.recent_sewing(@workers[operator].timings, step)
+  claim if 0 < 100 * @line.operations[step].seconds * sewing.shirts <= 150 * sewing.seconds {
+    result is some(pace) and pace.shirts == sewing.shirts and pace.seconds == sewing.seconds
+  }
+
   measured = try @workers[operator].measured_pace(step)
   rated = @rated_pace(operator, step)
   if measured.shirts * rated.seconds <= most_times_rating * rated.shirts * measured.seconds {

@@ -1,5 +1,6 @@
 import ./days { any_day }
-import ./samples { ana, ben, bodies, cy, eve, join, shift_with, sleeves }
+import ./line { Line, Rating }
+import ./samples { ana, ben, bodies, cy, eve, join, shift_with, sleeves, small_layout }
 
 test "two stations with the same output are told apart: one is slow, and one is out of work" {
   var today = shift_with(10)
@@ -39,6 +40,24 @@ test "slow begins below 85% of the standard" {
   slower.scan(ben, 1, bodies, at: 715)
   expect report(today, bodies, 720).status == :working
   expect report(slower, bodies, 720).status == :slow
+}
+
+// From 150% of the standard down to 50%.
+type BundleTime = Int where 400 <= it <= 1200
+
+test "whatever their rating, someone who sews at an ordinary pace is judged by that pace" (
+  rating: Rating,
+  took: BundleTime,
+) {
+  layout = small_layout.replace(`"Bodies": 100`, "\"Bodies\": {rating}")
+  var today = Shift.new(Line.from_json(layout))
+  for number in 1..=9 { today.cut(number, 10, at: 0) }
+  for number in 1..=8 {
+    today.scan(ben, number, bodies, at: took * number)
+    shown = report(today, bodies, took * number)
+    expect shown.per_hour == 36_000.0 / F64(took)
+    expect shown.status == if took > 710 { Status.slow } else { Status.working }
+  }
 }
 
 test "a station stalls when its work has waited twice as long as it should take" {
