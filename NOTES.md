@@ -4,7 +4,6 @@
 - **How do scans arrive?** The spec doesn't say. The board takes them from a scanner that acts as a keyboard, which types `BADGE-BUNDLE-OPERATION` and Enter. It shares the keyboard with the supervisor, so a scan that lands in the middle of their typing is run together with it, and has to be scanned again or undone. That isn't always refused: a stray `1` makes badge 1's scan badge 11's, if they're trained too. Nor is a pasted ticket with a letter in it, since only its digits and dashes are read. The alternative is a scanner that sends a prefix, and tickets with a check digit.
 - **When did an operator start a bundle?** Only the finish is scanned. The board takes the later of their previous scan and the moment when the bundle became ready. So a pace is still lowered if an operator who had nothing to sew takes over a neighbor's bundle and nobody is moved on the board, or if a ticket is entered late, as after an undo, and they sat idle meanwhile. The scans are then the same as for slow sewing. The alternative is a second scan, at the start of each bundle.
 - **Should the likely output include bundles that the cutting room hasn't sent yet?** It doesn't, and a bundle is taken to be on the line as soon as it's entered. So bundles that are entered as they arrive give a low forecast, and ones that are entered early make a first step that's waiting for them look slow or stalled. The alternative is to enter the day's plan and each delivery separately.
-- **Are the ratings kept up to date?** A pace of over three times the rating is taken for late scanning, however long it lasts. So a trainee rated 30% who now sews at 96% is still shown at 30%, and slow. The alternative is to believe any pace after six bundles.
 
 ## Rules that must always hold
 1. A joining step has work only when matching parts from the same bundle are ready.
@@ -17,7 +16,7 @@
 8. A bundle that's scanned outside working hours counts like any other, and changes nobody's pace.
 
 ## Other rules
-- A pace covers the operator's last six bundles at that operation. Their rating stands in until they've been timed, and while the timed pace is more than three times the rating.
+- A pace covers the operator's last six bundles at that operation. Their rating stands in until they've been timed, and while the timed pace is both over three times the rating and over 150% of the standard, before any rounding.
 - A bundle that's scanned away from the operator's own station moves on, but isn't timed. Nor is their next one, if they could have begun it within a changeover of that scan, and the wait for a stall starts after that changeover.
 - A bundle that's scanned outside working hours isn't timed. Nor is that operator's next one in the same shift, if it was ready by the second in which work began or resumed. A scan at the very start of a period is inside it, and one at its very end is outside. Someone who scans nothing in a break is timed across it.
 - When someone is moved away from a station, those who stay may take over their bundle. So a bundle that they could have begun before the move isn't timed, and the wait for a stall starts again.

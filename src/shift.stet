@@ -1,9 +1,11 @@
 // What's known about one shift, and the only ways to change it.
 import ./bundle { Bundle, BundleNumber, Seconds, Shirt }
-import ./line { BundleSize, Line, Step }
+import ./line { BundleSize, Line, Rating, Step }
 import ./worker { Pace, Timing, Worker }
 
+// A timed pace is believed if it's within either of these.
 const most_times_rating = 3
+const most_percent_of_standard = 150
 
 // Bundles are kept in the order that they were cut. `workers` matches the line's operators.
 pub type Shift {
@@ -288,7 +290,7 @@ pub fn Shift.pace(self, operator: Size, step: Step) -> Pace {
   spec sewing = worker.recent_sewing(@workers[operator].timings, step)
   spec standard = @line.operations[step].seconds
   claim @line.operators[operator].ratings.get(step) is some(rating)
-    and if sewing.shirts > 0 and 100 * standard * sewing.shirts <= 3 * rating * sewing.seconds {
+    and if 0 < 100 * standard * sewing.shirts <= max(3 * rating, 150) * sewing.seconds {
       result.shirts == sewing.shirts and result.seconds == sewing.seconds
     } else {
       result.shirts == rating and result.seconds == 100 * standard
@@ -315,7 +317,7 @@ pub proof fn waits_leave_pace_alone(supplied: Shift, starved: Shift, operator: S
 }
 
 // A ticket that's entered late lets the next one be scanned seconds after it. So a pace that's far
-// above the rating isn't believed until more bundles have evened it out.
+// above both the rating and the standard isn't believed until more bundles have evened it out.
 pub fn Shift.timed_pace(self, operator: Size, step: Step) -> Pace? {
   require operator < @workers.size and step < @line.operations.size
 
@@ -326,17 +328,17 @@ pub fn Shift.timed_pace(self, operator: Size, step: Step) -> Pace? {
   }
 
   measured = try @workers[operator].measured_pace(step)
-  rated = @rated_pace(operator, step)
-  if measured.shirts * rated.seconds <= most_times_rating * rated.shirts * measured.seconds {
-    measured
-  } else {
-    none
-  }
+  most_percent = max(most_times_rating * @rating(operator, step), most_percent_of_standard)
+  standard_time = measured.shirts * @line.operations[step].seconds
+  if 100 * standard_time <= most_percent * measured.seconds { measured } else { none }
 }
 
 fn Shift.rated_pace(self, operator: Size, step: Step) -> Pace {
-  rating = @line.operators[operator].ratings.get(step) else panic("the operator isn't trained")
-  Pace { shirts: rating, seconds: 100 * @line.operations[step].seconds }
+  Pace { shirts: @rating(operator, step), seconds: 100 * @line.operations[step].seconds }
+}
+
+fn Shift.rating(self, operator: Size, step: Step) -> Rating {
+  @line.operators[operator].ratings.get(step) else panic("the operator isn't trained")
 }
 
 // The shirts an hour that a station sews while all of its operators have work.

@@ -135,6 +135,15 @@ test "a pace of exactly three times the rating is believed, and a quicker one is
   expect (today.timed_pace(ben, bodies) is not none) == is_believed
 }
 
+test "with a low rating, exactly 150% of the standard is believed, and a quicker pace isn't" {
+  (seconds, is_believed) = each((400, true), (399, false))
+  layout = small_layout.replace(`"Bodies": 100`, "\"Bodies\": {each(1, 49, 50)}")
+  var today = Shift.new(Line.from_json(layout))
+  today.cut(1, 10, at: 0)
+  today.scan(ben, 1, bodies, at: seconds)
+  expect (today.timed_pace(ben, bodies) is not none) == is_believed
+}
+
 test "waits for either part leave the pace that a joining station shows as it would have been" (
   bundles: List<(u16, u16, u8)>,
 ) {
