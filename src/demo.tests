@@ -80,3 +80,9 @@ test "all day, any key that the demo says to press is one that it takes" {
     expect screen.trim_end().lines().last() is some(help) and help.contains(" {key} ")
   }
 }
+
+test "the demo refuses an entry with a stray letter, and still takes its own keys during one" {
+  var running = Demo.new(0)
+  expect press(edit running, "161-1O70b").contains("161-1O70: ")
+  expect press(edit running, "161-1p70b").contains("Cut 700") and running.is_paused
+}

@@ -223,3 +223,13 @@ test "the shift that n began is the one that's found after a restart" with scena
     expect again.wait_for_exit(5s) == 0
   })
 }
+
+test "a ticket with a letter in it is refused, and isn't saved" with scenarios {
+  with_line(() => {
+    board = open_board()
+    press(board, "1-120b1-1O1-1\r", "1-1O1-1: ")
+    expect read_file("a/shift-0001.json") is some(saved) and not saved.contains(`"scan"`)
+    board.type_text("q")
+    expect board.wait_for_exit(5s) == 0
+  })
+}

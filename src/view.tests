@@ -278,3 +278,67 @@ test "a pace gives way to the rating only above both three times that and 150% o
   _ = press(edit state, "1-60b", clock("08:00"))
   expect press(edit state, "1-1-1\r", clock("08:00") + took).contains("Amina #1 {shown}\n")
 }
+
+fn pasted(text: Str) -> Text { "\x1b[200~{text}\x1b[201~" }
+
+fn with_120_bundles() -> App {
+  var state = example_board()
+  _ = press(edit state, "1-120b")
+  state
+}
+
+test "an entry with a stray character in it is refused whole, and doesn't spoil the next" {
+  (keys, entry) = each(
+    ("1-1O1-1\r", "1-1O1-1"),
+    ("{pasted("1-1O1-1")}\r", "1-1O1-1"),
+    ("1-1 1-1\r", "1-1 1-1"),
+    ("{pasted("1-1b1-1")}\r", "1-1b1-1"),
+    ("121-1O30b", "121-1O30"),
+    ("1-+11-1\r", "1-+11-1"),
+    ("1-11-1x\r", "1-11-1x"),
+    ("1-1\t1-1\r", "1-1 1-1"),
+    (pasted("1-1\t1-1\n"), "1-1 1-1"),
+  )
+
+  var state = with_120_bundles()
+  screen = press(edit state, keys)
+  expect screen.contains("\n{entry}: ") and screen.contains("Scan › _")
+  expect screen.contains("Cut 1200") and piles(state)[0] == 1200
+  expect press(edit state, "1-101-1\r").contains("Amina finished bundle 101 at Hem sleeves")
+}
+
+test "a stray character shows on the entry line, until Backspace or Esc removes it" {
+  var state = with_120_bundles()
+  expect press(edit state, "1-1O").contains("Scan › 1-1O_")
+  expect press(edit state, "\x7f01-1\r").contains("Amina finished bundle 101 at")
+  expect press(edit state, "1-é\x1b1-7-1\r").contains("Amina finished bundle 7 at")
+}
+
+test "a stray character before an entry does no harm, and nor do blanks after it" {
+  keys = each("x1-5-1 \r", " 1-5-1\t\r", pasted("b 1-5-1 \u{a0}\t\r\n"))
+  var state = with_120_bundles()
+  expect press(edit state, keys).contains("Amina finished bundle 5 at") and state.warning == ""
+  expect press(edit state, "121-130  b").contains("Cut 1300")
+}
+
+test "a bad line among pasted tickets is refused, and the others are taken" {
+  var state = with_120_bundles()
+  expect press(edit state, "x1-5-1 \r1-1O\x7f01-1\r").contains("Amina finished bundle 101 at")
+  expect press(edit state, pasted("1-1-1\n1-2O-1\n1-3-1\n")).contains("\n1-2O-1: ")
+  expect state.outlook.stations[1].pile == [1, 3, 5, 101] and piles(state)[0] == 1160
+}
+
+// There's no suggestion for m, no dialog for y, and the shift isn't over for n. b doesn't work in a
+// dialog, and s is only the demo's.
+test "a letter that isn't a key just then is a stray one" {
+  (opening, letter) = each(("", 'm'), ("", 'y'), ("", 'n'), ("", 's'), ("c", 'b'), ("u", 'c'))
+  var state = with_120_bundles()
+  _ = press(edit state, "{opening}1-1{letter}1-1\r")
+  expect state.warning.starts_with("1-1{letter}1-1: ") and piles(state)[0] == 1200
+}
+
+test "with nothing to undo, u is a stray letter" {
+  var state = example_board()
+  screen = press(edit state, "1-1u0b")
+  expect screen.contains("\n1-1u0: ") and screen.contains("Cut 0")
+}
