@@ -97,6 +97,11 @@ pub fn App.submit(edit self, purpose: Purpose, now: Moment) {
 pub fn App.type_char(edit self, char: Char, now: Moment) -> Bool {
   claim @will_save_changes(old self)
 
+  // Once an entry has been begun, every character adds to it, until one sends it.
+  claim if not (old @typed).is_empty() and char is not '\r' | '\n' {
+    @typed.size > (old @typed).size and @typed.starts_with(old @typed)
+  }
+
   match char {
     '0'..='9' | '-' => @typed.push_char(char)
     '\r' | '\n' => if not @typed.is_empty() { @submit(:scan, now) }

@@ -16,6 +16,11 @@ pub table hint(purpose: Purpose) -> Str {
 }
 
 pub fn read(typed: Str, purpose: Purpose) -> Event {
+  // Nothing is read that has more than digits and dashes in it, apart from blanks at its end.
+  claim if succeeds {
+    every byte in typed.trim_end().bytes { byte is '0'..='9' | '-' }
+  }
+
   var numbers = List<Int>()
   for part in typed.split('-') {
     if part.to_int() is some(number) and number >= 1 {

@@ -342,3 +342,34 @@ test "with nothing to undo, u is a stray letter" {
   screen = press(edit state, "1-1u0b")
   expect screen.contains("\n1-1u0: ") and screen.contains("Cut 0")
 }
+
+// Puts `char` into a ticket after its first `at` characters, once `opening` has been pressed.
+fn check_never_dropped(char: Char, at: Size, opening: Str, is_pasted: Bool) {
+  if char is '0'..='9' | '-' | '\r' | '\n' { return }
+  var state = with_slow_bodies(), session = ui.Session.new((80, 24))
+  session.send_keys(opening)
+  _ = render(edit session, edit state, minute(50))
+
+  // Typed, these are keys: the board's, Backspace, Esc, and the terminal's Ctrl-C, Ctrl-L and
+  // Ctrl-Z.
+  is_key = session.active_events().has(:key(:char(char), :plain))
+    or char is '\x7f' | '\x1b' | '\x03' | '\x0c' | '\x1a'
+  if is_key and not is_pasted { return }
+
+  (ticket, before) = ("2-31-2", copy state.journal)
+  keys = "{ticket[..at]}{char}{ticket[at..]}\r"
+  _ = press(edit state, if is_pasted { pasted(keys) } else { keys })
+  expect state.journal == before and state.typed == ""
+  expect state.warning.starts_with(ticket[..at]) and state.warning.contains("{ticket[at..]}: ")
+}
+
+test "no ASCII character is dropped from a ticket, typed or pasted, in a dialog or not" {
+  (opening, is_pasted) = (each("", "m", "u"), each(false, true))
+  for code in 0..128 {
+    check_never_dropped(Char(u8(code)), 1 + code % 5, opening, is_pasted)
+  }
+}
+
+test "no character at all is dropped from a ticket" (char: Char, at: u8, is_pasted: Bool) {
+  check_never_dropped(char, 1 + at % 5, "", is_pasted)
+}
