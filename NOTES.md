@@ -1,7 +1,7 @@
 # Notes
 
 ## Open questions
-- **How do scans arrive?** The spec doesn't say. The board takes them from a scanner that acts as a keyboard, which types `BADGE-BUNDLE-OPERATION` and Enter. It shares the keyboard with the supervisor, so a scan that lands in the middle of their typing is run together with it, and has to be scanned again or undone. That isn't always refused: a stray `1` makes badge 1's scan badge 11's, if they're trained too. Nor is a pasted ticket with a letter in it, since only its digits and dashes are read. The alternative is a scanner that sends a prefix, and tickets with a check digit.
+- **How do scans arrive?** The spec doesn't say. The board takes them from a scanner that acts as a keyboard, which types `BADGE-BUNDLE-OPERATION` and Enter. It shares the keyboard with the supervisor, so a scan that lands in the middle of their typing is run together with it, and has to be scanned again or undone. That isn't always refused: a stray `1` makes badge 1's scan badge 11's, if they're trained too. The alternative is a scanner that sends a prefix, and tickets with a check digit.
 - **When did an operator start a bundle?** Only the finish is scanned. The board takes the later of their previous scan and the moment when the bundle became ready. So a pace is still lowered if an operator who had nothing to sew takes over a neighbor's bundle and nobody is moved on the board, or if a ticket is entered late, as after an undo, and they sat idle meanwhile. The scans are then the same as for slow sewing. The alternative is a second scan, at the start of each bundle.
 - **Should the likely output include bundles that the cutting room hasn't sent yet?** It doesn't, and a bundle is taken to be on the line as soon as it's entered. So bundles that are entered as they arrive give a low forecast, and ones that are entered early make a first step that's waiting for them look slow or stalled. The alternative is to enter the day's plan and each delivery separately.
 
@@ -14,6 +14,7 @@
 6. The board only suggests moving a trained operator, to the tightest step, and for a gain that it shows before the move is accepted.
 7. A scan that the board has accepted, or a shift that `n` has begun, is still there after a restart, unless the board said that it wasn't saved.
 8. A bundle that's scanned outside working hours counts like any other, and changes nobody's pace.
+9. The board never acts on an entry by dropping a character from the middle of it.
 
 ## Other rules
 - A pace covers the operator's last six bundles at that operation. Their rating stands in until they've been timed, and while the timed pace is both over three times the rating and over 150% of the standard, before any rounding.
@@ -29,6 +30,8 @@
 - The tightest step is the one that can let the fewest shirts through by shift end, counting what it has already passed on, and leaving a usual bundle's standard time for each step that follows. A tie goes to the earlier step.
 - A moved operator sews nothing for `changeover_minutes`, which is 5 if it's left out. The board never suggests leaving a station empty while it has bundles to come, but the supervisor may.
 - A shirt can be sent back once its bundle has reached the last operation, before or after that scan. One that was finished in an earlier shift can't be.
+- A letter is only a key while it does something. So m with no suggestion, n before the shift is over, u with nothing to undo, y outside a dialog, and any letter but y inside one go on the entry line like other stray characters.
+- A tab, or any other character that can't be printed, goes on the entry line as a space. Typed, Ctrl-C, Ctrl-L and Ctrl-Z still quit, redraw and suspend.
 - An entry can't be undone while a later one depends on it.
 - A bundle has at most 1,000 shirts, and one entry adds at most 1,000 bundles, to catch a slip in typing. A standard time is at most an hour, a rating 1,000% and a changeover a day.
 - A shift keeps the line.json that it was begun with. One that has no entries yet is begun afresh at a restart. The next shift reads line.json again, puts operators back at their listed stations and ratings, and takes over unfinished bundles and repairs. The operations' names and order can't change while there are any.

@@ -57,6 +57,8 @@ Type `101-160` and `b` to add bundles that have come from the cutting room. Then
 | | Esc | close a dialog, or clear the line and any warning |
 | | q | quit |
 
+An entry has only digits and dashes. Once one has been begun, any other character that isn't a key shows on the entry line, where Backspace or Esc removes it. If it's still there when the entry is sent, the whole entry is refused with a warning. In pasted text no letter is a key. Spaces at the end do no harm, and a stray character on an empty line is ignored.
+
 In [line.json](example/line.json):
 - `hours` lists the working periods in local time. The gaps are breaks, and a shift may run past midnight.
 - An operation has its standard `seconds` for one shirt, and comes `after` others that are listed above it. One that comes after several is a joining step. The last one finishes the shirt.
@@ -64,6 +66,7 @@ In [line.json](example/line.json):
 
 ## Limits
 - Sewing in a break with no scan in it can't be seen. Those shirts count toward a pace and their time doesn't, so the operator looks quicker than they are. The same goes for sewing before the shift.
+- A letter that works as a key does so even in the middle of a typed ticket, and the ticket goes on around it. A typed byte that isn't UTF-8 never reaches the board, so set the scanner to send ASCII or UTF-8.
 
 ## What's proved
 These hold for any line and any entries. They're about calls that finish, so they don't rule out a crash.
@@ -76,6 +79,7 @@ These hold for any line and any entries. They're about calls that finish, so the
 - **The likely output** is at least what's finished, and is exactly that once no working time is left. It's at most the shirts cut, less those in repair or counted earlier. The forecast only expects a scan after that bundle's own parts have arrived. Where the figure falls between those limits is only tested.
 - **The tightest step** is the one that the forecast says can let the fewest shirts through, of those with sewing left. A tie goes to the earlier. How many each can let through is only tested.
 - **A suggested move** takes a trained operator to that step, and never leaves nobody at a station with sewing left. Its gain is above zero, and is the difference between the forecasts with and without it. No other such move gains more, and there's a suggestion whenever one of them gains. That accepting it makes the move that was shown, with that gain, is only tested.
+- **Entries.** Once an entry has been begun, each character that's passed to the entry line adds to it, until Enter. An entry is refused if it has anything but digits and dashes, apart from blanks at its end. That every character that isn't a key gets to the line, and that a good entry is read rightly, are only tested.
 - **Restarts.** The shift is always just what its entries give, even after an undo. Replaying them is never refused, and gives the very same shift. By the end of each frame, a change, or the start of the next shift, has either been saved or been marked as not saved. The next shift can't start while this one is unsaved. Writing the JSON, reading it back and finding the latest file are only tested.
 
 ## What's only tested

@@ -1,5 +1,6 @@
 // The state of the board, and what the supervisor can do to it. There are no ports here, so the
 // caller says what time it is.
+import unicode
 import zone { Zone }
 import ./advice { Move, Projection }
 import ./forecast
@@ -92,9 +93,9 @@ pub fn App.submit(edit self, purpose: Purpose, now: Moment) {
   }
 }
 
-// Takes a character of a ticket, and returns false for any other. A scanner may end a ticket with
-// both CR and LF, so Enter does nothing on an empty line.
-pub fn App.type_char(edit self, char: Char, now: Moment) -> Bool {
+// Only a digit or a dash begins an entry, so that a stray letter doesn't spoil the next scan. A
+// scanner may end a ticket with both CR and LF, so Enter does nothing on an empty line either.
+pub fn App.type_char(edit self, char: Char, now: Moment) {
   claim @will_save_changes(old self)
 
   // Once an entry has been begun, every character adds to it, until one sends it.
@@ -104,11 +105,10 @@ pub fn App.type_char(edit self, char: Char, now: Moment) -> Bool {
 
   match char {
     '0'..='9' | '-' => @typed.push_char(char)
-    '\r' | '\n' => if not @typed.is_empty() { @submit(:scan, now) }
-    else => return false
+    _ if @typed.is_empty() => {}
+    '\r' | '\n' => @submit(:scan, now)
+    else => @typed.push_char(if unicode.is_printable(char) { char } else { ' ' })
   }
-
-  true
 }
 
 // Offers the moves for a station, best first. If one of them is the suggestion, that's chosen.

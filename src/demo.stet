@@ -5,6 +5,7 @@ import ./app { App }
 import ./factory { Factory }
 import ./hours { Hours }
 import ./journal { Cut, Journal }
+import ./keys
 import ./line { Layout, Line }
 import ./view
 
@@ -57,4 +58,6 @@ pub fn Demo.show(edit self) {
   if ui.is_pressed(:char('p'), help: if @is_paused { "play" } else { "pause" }) {
     @is_paused = not @is_paused
   }
+
+  keys.take_strays(edit @state, @floor.now)
 }

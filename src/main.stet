@@ -11,6 +11,7 @@ import extra/term_ui as ui
 import ./app { App }
 import ./demo { Demo }
 import ./folder { Unusable }
+import ./keys
 import ./view
 
 // Shows the balance board for a sewing line. FOLDER has its line.json, and its shifts are saved
@@ -82,6 +83,8 @@ fn OpenShift.show(edit self, path: Path, now: Moment) {
   if view.asks_for_next_shift(@board, now) {
     @start_next(path, now) catch e { @board.warning = e.reason }
   }
+
+  keys.take_strays(edit @board, now)
 
   // This comes before the frame is painted, so an entry is never shown before it's been saved.
   is_time_to_retry = ui.every("retry", retry_interval)

@@ -5,6 +5,7 @@ import ./advice { Move, Projection }
 import ./app { App }
 import ./board { bad, bold, dim, show_runs, tight }
 import ./details
+import ./keys
 import ./shift { Shift }
 
 const option_columns = [
@@ -93,6 +94,7 @@ pub fn dialog(edit state: App, now: Moment) {
     consequences(state, menu.options[chosen])
     if ui.is_pressed(:char('y'), help: "accept") { state.accept_move(now) }
     if ui.is_pressed(:escape, help: "cancel") { state.move_menu = none }
+    keys.take_strays(edit state, now)
     ui.key_help()
   })
 }

@@ -21,8 +21,13 @@ pub fn read(typed: Str, purpose: Purpose) -> Event {
     every byte in typed.trim_end().bytes { byte is '0'..='9' | '-' }
   }
 
+  entry = typed.trim_end()
+  if not entry.bytes.all(byte => byte is '0'..='9' | '-') {
+    fail Refused { reason: "An entry can only have digits and dashes." }
+  }
+
   var numbers = List<Int>()
-  for part in typed.split('-') {
+  for part in entry.split('-') {
     if part.to_int() is some(number) and number >= 1 {
       numbers.push(number)
     } else {

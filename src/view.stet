@@ -5,6 +5,7 @@ import ./app { App, UndoMenu }
 import ./board { bad, bold, dim, show_runs }
 import ./details
 import ./journal { Entry }
+import ./keys
 import ./moves
 
 const warning_time = 20s
@@ -14,11 +15,12 @@ const most_entries_shown = 10
 const rows_for_details = 13
 
 // This runs again after every key or timer, so change the state only inside a handler, such as
-// `if ui.is_pressed(…)` or `if ui.every(…)`.
+// `if ui.is_pressed(…)` or `if ui.every(…)`. The caller adds any keys of its own, and then calls
+// `keys.take_strays`.
 pub fn show(edit state: App, now: Moment) {
   claim state.will_save_changes(old state)
 
-  scanner_keys(edit state, now)
+  keys.take_tickets(edit state, now)
   board.header(state)
   ui.separator()
   ui.with_size((columns, rows) => {
@@ -45,26 +47,6 @@ pub fn asks_for_next_shift(state: App, now: Moment) -> Bool {
   state.journal.hours.phase(now) is :over and ui.is_pressed(:char('n'), help: "next")
 }
 
-// Tickets are taken before anything else sees a key, since operators scan whatever is on the
-// screen.
-fn scanner_keys(edit state: App, now: Moment) {
-  claim state.will_save_changes(old state)
-
-  ui.intercept_keys(event => match event {
-    :key(:char(char), :plain) => state.type_char(char, now)
-    :key(:enter, _) | :key(:char('j'), :ctrl) => state.type_char('\n', now)
-    :key(:backspace, _) => {
-      _ = state.typed.pop()
-      true
-    }
-    :paste(text) => {
-      for char in text.chars { _ = state.type_char(char, now) }
-      true
-    }
-    else => false
-  })
-}
-
 fn supervisor_keys(edit state: App, now: Moment) {
   claim state.will_save_changes(old state)
 
@@ -79,7 +61,11 @@ fn supervisor_keys(edit state: App, now: Moment) {
 
   if ui.is_pressed(:char('r'), help: "repair") { state.submit(:send_back(state.selected), now) }
   if ui.is_pressed(:char('f'), help: "fixed") { state.submit(:pass, now) }
-  if ui.is_pressed(:char('u'), help: "undo") { state.open_undo() }
+  if ui.is_pressed(:char('u'), help: "undo") {
+    // With nothing to undo it's a stray letter, like any other key that's out of use.
+    if state.journal.entries.is_empty() { state.type_char('u', now) } else { state.open_undo() }
+  }
+
   if ui.is_pressed(:escape) { (state.typed, state.warning) = ("", "") }
   if ui.is_pressed(:char('q'), help: "quit") { ui.quit() }
 }
@@ -112,6 +98,7 @@ fn undo_dialog(edit state: App, now: Moment) {
 
     if ui.is_pressed(:char('y'), help: "undo it") { state.accept_undo(now) }
     if ui.is_pressed(:escape, help: "cancel") { state.undo_menu = none }
+    keys.take_strays(edit state, now)
     ui.key_help()
   })
 }

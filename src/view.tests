@@ -30,7 +30,12 @@ fn with_slow_bodies() -> App {
 }
 
 fn render(edit session: ui.Session, edit state: App, now: Moment) -> Text {
-  session.render((edit provider) => with ui.View = edit provider { show(edit state, now) }).text()
+  frame = session.render((edit provider) => with ui.View = edit provider {
+    show(edit state, now)
+    keys.take_strays(edit state, now)
+  })
+
+  frame.text()
 }
 
 // Types the keys, by default at 08:50, and returns the screen with single spaces between its words.
