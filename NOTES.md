@@ -1,9 +1,7 @@
 # Notes
 
 ## Open questions
-- **How do scans arrive?** The spec doesn't say. The board takes them from a scanner that acts as a keyboard, which types `BADGE-BUNDLE-OPERATION` and Enter. It shares the keyboard with the supervisor, so a scan that lands in the middle of their typing is run together with it, and has to be scanned again or undone. That isn't always refused: a stray `1` makes badge 1's scan badge 11's, if they're trained too. The alternative is a scanner that sends a prefix, and tickets with a check digit.
-- **When did an operator start a bundle?** Only the finish is scanned. The board takes the later of their previous scan and the moment when the bundle became ready. So a pace is still lowered if an operator who had nothing to sew takes over a neighbor's bundle and nobody is moved on the board, or if a ticket is entered late, as after an undo, and they sat idle meanwhile. The scans are then the same as for slow sewing. The alternative is a second scan, at the start of each bundle.
-- **Should the likely output include bundles that the cutting room hasn't sent yet?** It doesn't, and a bundle is taken to be on the line as soon as it's entered. So bundles that are entered as they arrive give a low forecast, and ones that are entered early make a first step that's waiting for them look slow or stalled. The alternative is to enter the day's plan and each delivery separately.
+- **Does a scan after the end of one shift keep that operator's first bundle of the next from being timed?** It doesn't, since each shift times people from its own entries alone. That matters if someone sews and scans in the morning before `n` is pressed: the scan goes into yesterday's shift, and their next bundle can look quick. The alternative is to save, with each new shift, whose last scan was after the end.
 
 ## Rules that must always hold
 1. A joining step has work only when matching parts from the same bundle are ready.

@@ -65,6 +65,9 @@ In [line.json](example/line.json):
 - An operator is `trained` for some operations, each with their usual pace as a percentage of the standard. Leave out `station` for someone who starts off the line.
 
 ## Limits
+- The scanner shares the keyboard, so a digit that's left on the line runs into the next ticket. That isn't always refused: a stray `1` makes badge 1's scan badge 11's, if they're trained too.
+- Only a bundle's finish is scanned, so a handover with no move on the board, or a ticket that's entered late, can lower a pace.
+- A bundle is on the line from the moment that it's added with b. The likely output leaves out those that haven't been added, and ones that are added before they arrive can make a first step look slow or stalled.
 - Sewing in a break with no scan in it can't be seen. Those shirts count toward a pace and their time doesn't, so the operator looks quicker than they are. The same goes for sewing before the shift.
 - A letter that works as a key does so even in the middle of a typed ticket, and the ticket goes on around it. A typed byte that isn't UTF-8 never reaches the board, so set the scanner to send ASCII or UTF-8.
 
@@ -72,7 +75,7 @@ In [line.json](example/line.json):
 These hold for any line and any entries. They're about calls that finish, so they don't rule out a crash.
 
 - **Piles.** A bundle is in a station's pile exactly when all of its own parts have arrived and it hasn't been scanned there. A scan is accepted exactly when the bundle is in that pile and the operator is trained for it, and it moves on only that part of that bundle. A refused entry leaves the shift as it was.
-- **Pace.** A scan at an operator's own station counts the time since they were free and the bundle was ready, and no other entry changes their timings. It isn't timed if someone was moved away from the station partway through, or if the operator may still have been changing over from a scan elsewhere. Nor is a scan outside working hours, which changes nobody's timings, or that operator's next one, if its bundle was ready when work began or resumed. Their pace is the shirts in their last six bundles over that time, or their rating if that's missing, or is both over three times the rating and over 150% of the standard. The waits in between make no difference to it, but only those that the entries show: NOTES.md has the ones that they can't. No working time passes outside the shift's periods. Placing those periods on the clock, and adding up a crew's paces, are only tested.
+- **Pace.** A scan at an operator's own station counts the time since they were free and the bundle was ready, and no other entry changes their timings. It isn't timed if someone was moved away from the station partway through, or if the operator may still have been changing over from a scan elsewhere. Nor is a scan outside working hours, which changes nobody's timings, or that operator's next one, if its bundle was ready when work began or resumed. Their pace is the shirts in their last six bundles over that time, or their rating if that's missing, or is both over three times the rating and over 150% of the standard. The waits in between make no difference to it, but only those that the entries show: the limits above have the ones that they can't. No working time passes outside the shift's periods. Placing those periods on the clock, and adding up a crew's paces, are only tested.
 - **Slow or out of work.** A station whose pile is empty is never given the status slow or stalled. If anyone is at it, it's out of work. With a crew and a pile, it's either stalled, or slow exactly when its Std is under 85%. It's only stalled if a bundle has been in its pile for over twice its standard time, and someone there has been free to sew for that long. That every stall is noticed, and the arithmetic of Std, are only tested.
 - **Repairs.** The finished count is the shirts whose bundle is through the last operation, less those in repair or counted in an earlier shift. Sending a finished shirt back takes off one, passing it adds one, and it can't be passed unless it's in repair.
 - **The next shift** starts with none finished, and with just the shirts that this one didn't finish still to count. Its bundles keep their scans, shirt numbers and repairs, and any that was ready is ready from the start. It has no working time from before it was begun.
