@@ -378,3 +378,18 @@ test "no ASCII character is dropped from a ticket, typed or pasted, in a dialog 
 test "no character at all is dropped from a ticket" (char: Char, at: u8, is_pasted: Bool) {
   check_never_dropped(char, 1 + at % 5, "", is_pasted)
 }
+
+test "a control character outside ASCII, or a byte that isn't UTF-8, isn't dropped from a ticket" {
+  check_never_dropped('\u{80}', 3, "", is_pasted: false)
+
+  var state = with_slow_bodies(), session = ui.Session.new((80, 24))
+  session.send_keys("2-3")
+  session.send_event(:unknown([0xd8]))
+  session.send_keys("1-2\r")
+  expect render(edit session, edit state, minute(50)).contains("2-3 1-2: ")
+}
+
+test "an arrow, or an escape sequence that the board doesn't know, isn't part of a ticket" {
+  sequence = each("\x1b[B", "\x1b[C", "\x1b[99;99X", "\x1b[I")
+  expect screen_after("2-3{sequence}1-2\r").contains("Ben finished bundle 31 at Bodies")
+}
