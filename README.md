@@ -69,7 +69,7 @@ In [line.json](example/line.json):
 - Only a bundle's finish is scanned, so a handover with no move on the board, or a ticket that's entered late, can lower a pace.
 - A bundle is on the line from the moment that it's added with b. The likely output leaves out those that haven't been added, and ones that are added before they arrive can make a first step look slow or stalled.
 - Sewing in a break with no scan in it can't be seen. Those shirts count toward a pace and their time doesn't, so the operator looks quicker than they are. The same goes for sewing before the shift.
-- A letter that works as a key does so even in the middle of a typed ticket, and the ticket goes on around it. A typed byte that isn't UTF-8 never reaches the board, so set the scanner to send ASCII or UTF-8.
+- A letter that works as a key does so even in the middle of a typed ticket, and the ticket goes on around it.
 
 ## What's proved
 These hold for any line and any entries. They're about calls that finish, so they don't rule out a crash.

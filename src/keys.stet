@@ -28,8 +28,11 @@ pub fn take_strays(edit state: App, now: Moment) {
   ui.on_event(event => {
     match event {
       :key(:char(char), :plain) => state.type_char(char, now)
-      :key(:char('c' | 'l' | 'z'), :ctrl) => return false    // These quit, redraw and suspend.
-      :key(:char(_) | :tab, _) => state.type_char(' ', now)  // It can't be printed.
+      :key(:char('c' | 'l' | 'z'), :ctrl) => return false  // These quit, redraw and suspend.
+
+      // These can't be printed. An escape sequence is a key or the terminal's reply, and not text.
+      :key(:char(_) | :tab, _) => state.type_char(' ', now)
+      :unknown(bytes) if not bytes.starts_with("\x1b") => state.type_char(' ', now)
       else => return false
     }
 
