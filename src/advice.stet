@@ -45,7 +45,7 @@ pub fn output_after(shift: Shift, move: Move, now: Seconds, end: Seconds) -> Siz
   forecast.likely_output(moved, now, end)
 }
 
-// True if the move would leave nobody at a station that still has bundles to sew.
+// True if the move would leave nobody at a station that a bundle has yet to pass, even a held one.
 pub fn empties_station(shift: Shift, move: Move) -> Bool {
   require move.operator < shift.workers.size
 
@@ -109,10 +109,10 @@ spec fn could_join(shift: Shift, operator: Size, step: Step) -> Bool {
     and shift.line.operators[operator].ratings.has(step)
 }
 
-// They're the only one at a station that has bundles still to sew.
+// They're the only one at a station that a bundle has yet to pass.
 spec fn is_needed(shift: Shift, operator: Size) -> Bool {
   operator < shift.workers.size
     and shift.workers[operator].station is some(step)
-    and forecast.has_sewing_left(shift, step)
+    and (any _, bundle in shift.bundles { not bundle.done_at.has(step) })
     and every other, worker in shift.workers { other == operator or worker.station != some(step) }
 }

@@ -83,3 +83,11 @@ test "the last operator at a station that has sewn everything can be suggested" 
   for number in 1..=100 { today.scan(eve, number, sleeves, at: 1200) }
   expect suggest(today, 1200, end)?.move == Move { operator: eve, to: bodies }
 }
+
+test "the last operator at a station that a held bundle has yet to pass isn't suggested" {
+  var today = with_slow_bodies()
+  today.move(ana, none, at: 1200)
+  for number in 1..=99 { today.scan(eve, number, sleeves, at: 1200) }
+  today.hold(100, at: 1200)
+  expect suggest(today, 1200, end) is none
+}

@@ -10,9 +10,15 @@ pub type BundleNumber = Int where it >= 1
 // finished in an earlier shift, and is only here because another shirt in its bundle wasn't.
 pub type Shirt = sound | in_repair(Step) | counted_earlier
 
-// `done_at` has the time of each scan.
-pub data Bundle { shirts: List<Shirt>, cut_at: Seconds, done_at: Map<Step, Seconds> = Map() }
-  where 1 <= shirts.size <= max_bundle_size
+// `cut_at` is when it came onto the line, or back from a hold. `done_at` has the time of each scan.
+// `returned_to` has the steps whose piles a release has put it back in, during this shift.
+pub data Bundle {
+  shirts: List<Shirt>,
+  cut_at: Seconds,
+  done_at: Map<Step, Seconds> = Map(),
+  is_held: Bool = false,
+  returned_to: List<Step> = [],
+} where 1 <= shirts.size <= max_bundle_size
 
 pub fn Bundle.new(size: BundleSize, cut_at: Seconds) -> Bundle {
   Bundle { shirts: List.filled(size, Shirt.sound), cut_at }
@@ -47,10 +53,11 @@ pub fn Bundle.is_work_for(self, line: Line, step: Step) -> Bool {
   require step < line.operations.size
 
   claim result
-    == (not @done_at.has(step)
+    == (not @is_held
+      and not @done_at.has(step)
       and every input in line.operations[step].inputs { @done_at.has(input) })
 
-  not @done_at.has(step) and @ready_at(line, step) is not none
+  not @is_held and not @done_at.has(step) and @ready_at(line, step) is not none
 }
 
 // The inputs of `step` that haven't finished this bundle.
@@ -103,7 +110,7 @@ pub fn Bundle.handed_over(self, line: Line) -> Bundle? {
 
   is_done = @is_done(line)
   if is_done and not @shirts.any(shirt => shirt is :in_repair(_)) { return none }
-  var next = Bundle { ..self, cut_at: 0 }
+  var next = Bundle { ..self, cut_at: 0, returned_to: [] }
   for _, edit at in next.done_at { at = 0 }
   if is_done {
     next.shirts = @shirts.map(shirt => if shirt is :sound { Shirt.counted_earlier } else { shirt })
@@ -124,9 +131,12 @@ pub fn Bundle.could_be_carried(self, line: Line) -> Bool {
 }
 
 // `next` has the same scans, all from before its shift began, and the same shirts under the same
-// numbers. Those that were finished are marked, so that they can't count again.
+// numbers. Those that were finished are marked, so that they can't count again. A hold goes on,
+// and a release is forgotten.
 pub spec fn carries_on(next: Bundle, before: Bundle, line: Line) -> Bool {
   next.cut_at == 0
+    and next.is_held == before.is_held
+    and next.returned_to.is_empty()
     and every step: Step {
       next.done_at.get(step) == if before.done_at.has(step) { some(0) } else { none }
     }

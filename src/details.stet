@@ -56,7 +56,7 @@ pub fn pace(shift: Shift, operator: Size, step: Step) -> Text {
 fn ready(shift: Shift, step: Step, report: Station) -> Text {
   if not report.pile.is_empty() { return bundle_list(report.pile) }
   awaited = shift.line.operations[step].inputs.filter(input => {
-    shift.bundles.any((_, bundle) => not bundle.done_at.has(input))
+    shift.bundles.any((_, bundle) => not bundle.is_held and not bundle.done_at.has(input))
   })
 
   // If some parts are here already, it's their other halves that are holding things up.

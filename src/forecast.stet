@@ -101,7 +101,9 @@ fn queue_at(line: Line, step: Step, bundles: [Bundle]) -> List<(Seconds, Size)> 
       every j in 0..i { queue[j].1 != queue[i].1 }
     }
 
-    if not bundle.done_at.has(step) and bundle.ready_at(line, step) is some(ready) {
+    if not bundle.is_held
+        and not bundle.done_at.has(step)
+        and bundle.ready_at(line, step) is some(ready) {
       queue.push((ready, index))
     }
   }
@@ -148,7 +150,7 @@ pub fn tightest_step(shift: Shift, now: Seconds, end: Seconds) -> Step? {
       }
     }
 
-    if shift.bundles.all((_, bundle) => bundle.done_at.has(step)) { continue }
+    if shift.bundles.all((_, bundle) => bundle.is_held or bundle.done_at.has(step)) { continue }
     shirts = most_through(shift, step, end - now)
     if tightest is none or (tightest is some((fewest, _)) and shirts < fewest) {
       tightest = (shirts, step)
@@ -158,15 +160,15 @@ pub fn tightest_step(shift: Shift, now: Seconds, end: Seconds) -> Step? {
   tightest.map(((_, step)) => step)
 }
 
-pub spec fn has_sewing_left(shift: Shift, step: Step) -> Bool {
-  any _, bundle in shift.bundles { not bundle.done_at.has(step) }
+spec fn has_sewing_left(shift: Shift, step: Step) -> Bool {
+  any _, bundle in shift.bundles { not bundle.is_held and not bundle.done_at.has(step) }
 }
 
 // The most shirts that `step` could pass on in time to be finished, if it never ran out of work.
 fn most_through(shift: Shift, step: Step, time_left: Int) -> F64 {
   var passed = 0
   for _, bundle in shift.bundles {
-    if bundle.done_at.has(step) { passed += bundle.size() }
+    if not bundle.is_held and bundle.done_at.has(step) { passed += bundle.size() }
   }
 
   var useful_time = time_left, later = step

@@ -200,3 +200,14 @@ test "on any day, the tightest step is the first of those that let the fewest th
     expect if step < chosen { shirts > fewest + 1e-9 } else { shirts > fewest - 1e-6 }
   }
 }
+
+test "the forecast and the tightest step ignore a held bundle, even where it has been sewn" {
+  var today = shift_with(3)
+  today.scan(ben, 1, bodies, at: 600)
+  today.hold(1, at: 600)
+  expect likely_output(today, 600, end: 8 * hour) == 20
+  expect most_through(today, bodies, hour) == 40.0
+
+  for number in [2, 3] { today.hold(number, at: 600) }
+  expect tightest_step(today, 600, end: 8 * hour) is none
+}

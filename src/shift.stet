@@ -15,6 +15,8 @@ pub type Shift {
 } where workers.size == line.operators.size
   // No bundle gets past an operation until all of its own parts have arrived there.
   claim every _, bundle in @bundles { skips_nothing(bundle, @line) }
+  // A bundle that's on hold is never a finished one.
+  claim every _, bundle in @bundles { not is_held_and_done(bundle, @line) }
   claim every method { identical(@line, old @line) }
 
 spec fn skips_nothing(bundle: Bundle, line: Line) -> Bool {
@@ -23,6 +25,10 @@ spec fn skips_nothing(bundle: Bundle, line: Line) -> Bool {
       every input in line.operations[step].inputs { bundle.done_at.has(input) }
     }
   }
+}
+
+spec fn is_held_and_done(bundle: Bundle, line: Line) -> Bool {
+  bundle.is_held and bundle.done_at.has(line.operations.size - 1)
 }
 
 pub type Refusal =
@@ -38,6 +44,9 @@ pub type Refusal =
   | not_in_repair(BundleNumber, shirt: Int)
   | counted_earlier(BundleNumber, shirt: Int)
   | out_of_order(BundleNumber)
+  | on_hold(BundleNumber)
+  | not_on_hold(BundleNumber)
+  | already_done(BundleNumber)
 
 // The shirts in a bundle are numbered from 1.
 pub data Repair { bundle: BundleNumber, shirt: Int, step: Step }
@@ -66,6 +75,8 @@ pub fn Shift.cut(edit self, number: BundleNumber, size: BundleSize, at: Seconds)
     @bundles.get(number) is some(bundle)
       and bundle.cut_at == at
       and bundle.done_at.is_empty()
+      and not bundle.is_held
+      and bundle.returned_to.is_empty()
       and bundle.shirts.size == size
       and every shirt in bundle.shirts { shirt is :sound }
   }
@@ -76,13 +87,17 @@ pub fn Shift.cut(edit self, number: BundleNumber, size: BundleSize, at: Seconds)
 
 // Takes in a bundle that the last shift left unfinished. It comes from a file, so it's checked.
 pub fn Shift.carry_in(edit self, number: BundleNumber, take bundle: Bundle) {
-  claim succeeds == (not (old @bundles).has(number) and skips_nothing(old bundle, @line))
+  claim succeeds
+    == (not (old @bundles).has(number)
+      and skips_nothing(old bundle, @line)
+      and not is_held_and_done(old bundle, @line))
   claim if fails { identical(self, old self) }
   claim if succeeds { identical(@bundles.get(number), some(old bundle)) }
   claim keeps_others(@bundles, old @bundles, number)
   claim @workers == old @workers
 
   if @bundles.has(number) { fail Refusal.bundle_exists(number) }
+  if bundle.is_held and bundle.is_done(@line) { fail Refusal.already_done(number) }
   for step in 0..@line.operations.size {
     if bundle.done_at.has(step) and bundle.ready_at(@line, step) is none {
       fail Refusal.out_of_order(number)
@@ -141,6 +156,8 @@ pub fn Shift.scan(
     @bundles.get(number) is some(after)
       and after.shirts == before.shirts
       and after.cut_at == before.cut_at
+      and after.is_held == before.is_held
+      and after.returned_to == before.returned_to
       and every other: Step {
         other == step or after.done_at.get(other) == before.done_at.get(other)
       }
@@ -185,7 +202,8 @@ pub fn Shift.scan(
   claim if succeeds
       and (old @bundles).get(number) is some(before)
       and before.ready_at(@line, step) is some(ready)
-      and (old @workers)[operator].is_timed(step, ready, is_off_hours) {
+      and (old @workers)[operator].is_timed(step, ready, is_off_hours)
+      and not before.returned_to.has(step) {
     @workers[operator].timings.last() is some(timing)
       and @workers[operator].timings == (old @workers)[operator].timings + [timing]
       and timing.step == step
@@ -196,6 +214,7 @@ pub fn Shift.scan(
   }
 
   edit bundle = @bundles.get(number) else fail Refusal.no_bundle(number)
+  if bundle.is_held { fail Refusal.on_hold(number) }
   if bundle.done_at.has(step) { fail Refusal.already_scanned(number, step) }
   ready = bundle.ready_at(@line, step)
     else fail Refusal.not_ready(number, bundle.missing_inputs(@line, step))
@@ -203,7 +222,7 @@ pub fn Shift.scan(
 
   bundle.done_at[step] = at
   edit worker = @workers[operator]
-  worker.finish(step, bundle.size(), ready, at, is_off_hours)
+  worker.finish(step, bundle.size(), ready, at, is_off_hours, bundle.returned_to.has(step))
 
   // They have yet to change over to their own station, and may or may not take the usual time.
   if worker.station != some(step) { worker.lose_track(at + @line.changeover_seconds()) }
@@ -216,6 +235,82 @@ spec fn had_work_throughout(timing: Timing, bundle: Bundle, inputs: [Step], at: 
     or (start >= bundle.cut_at and every input in inputs {
       bundle.done_at.get(input) is some(arrived) and start >= arrived
     })
+}
+
+// Sets a bundle aside, with all of its parts.
+pub fn Shift.hold(edit self, number: BundleNumber, at: Seconds) {
+  claim succeeds
+    == ((old @bundles).get(number) is some(before)
+      and not before.is_held
+      and not before.done_at.has(@line.operations.size - 1))
+  claim if fails { identical(self, old self) }
+  claim keeps_others(@bundles, old @bundles, number)
+  claim if succeeds and (old @bundles).get(number) is some(before) {
+    identical(@bundles.get(number), some(Bundle { ..before, is_held: true }))
+  }
+
+  claim output(@bundles, @line) == output(old @bundles, @line)
+  claim to_count(@bundles) == to_count(old @bundles)
+
+  // No pace changes, and only those whose pile it leaves can lose a timing by it.
+  claim if succeeds and (old @bundles).get(number) is some(bundle) {
+    every operator, before in old @workers {
+      @workers[operator].timings == before.timings
+        and @workers[operator].station == before.station
+        and @workers[operator].free_since == before.free_since
+        and @workers[operator].unsure_until
+          == if has_in_pile(before, bundle, @line) {
+            max(before.unsure_until, at)
+          } else {
+            before.unsure_until
+          }
+    }
+  }
+
+  edit bundle = @bundles.get(number) else fail Refusal.no_bundle(number)
+  if bundle.is_held { fail Refusal.on_hold(number) }
+  if bundle.is_done(@line) { fail Refusal.already_done(number) }
+
+  // Any of them may have been partway through it.
+  for edit worker in @workers {
+    if worker.station is some(step) and bundle.is_work_for(@line, step) { worker.lose_track(at) }
+  }
+
+  bundle.is_held = true
+}
+
+spec fn has_in_pile(worker: Worker, bundle: Bundle, line: Line) -> Bool {
+  worker.station is some(step) and step < line.operations.size and bundle.is_work_for(line, step)
+}
+
+// Puts a held bundle back, wherever its parts had got to.
+pub fn Shift.release(edit self, number: BundleNumber, at: Seconds) {
+  claim succeeds == ((old @bundles).get(number) is some(before) and before.is_held)
+  claim if fails { identical(self, old self) }
+  claim @workers == old @workers
+  claim keeps_others(@bundles, old @bundles, number)
+  claim output(@bundles, @line) == output(old @bundles, @line)
+  claim if succeeds and (old @bundles).get(number) is some(before) {
+    @bundles.get(number) is some(after)
+      and not after.is_held
+      and after.shirts == before.shirts
+      and identical(after.done_at, before.done_at)
+      and after.cut_at == at
+      and every step in 0..@line.operations.size {
+        after.returned_to.has(step) == after.is_work_for(@line, step)
+      }
+  }
+
+  edit bundle = @bundles.get(number) else fail Refusal.not_on_hold(number)
+  if not bundle.is_held { fail Refusal.not_on_hold(number) }
+  (bundle.is_held, bundle.cut_at) = (false, at)
+
+  var piles = List<Step>()
+  for step in 0..@line.operations.size {
+    if bundle.is_work_for(@line, step) { piles.push(step) }
+  }
+
+  bundle.returned_to = piles
 }
 
 // Moves an operator to a station, or off the line if `to` is none.
@@ -371,6 +466,7 @@ pub fn Shift.send_back(edit self, number: BundleNumber, shirt: Int, step: Step) 
   claim succeeds
     == ((old @bundles).get(number) is some(before)
       and 1 <= shirt <= before.shirts.size
+      and not before.is_held
       and before.shirts[shirt - 1] is :sound
       and every input in @line.operations[@line.operations.size - 1].inputs {
         before.done_at.has(input)
@@ -388,6 +484,7 @@ pub fn Shift.send_back(edit self, number: BundleNumber, shirt: Int, step: Step) 
   }
 
   edit bundle = @bundles.get(number) else fail Refusal.no_bundle(number)
+  if bundle.is_held { fail Refusal.on_hold(number) }
   if not 1 <= shirt <= bundle.shirts.size { fail Refusal.no_shirt(number, shirt) }
   if bundle.ready_at(@line, @line.last_step()) is none { fail Refusal.not_inspected(number) }
   match bundle.shirts[shirt - 1] {
@@ -493,6 +590,5 @@ spec fn sets_shirt(
     and after.get(number) is some(now)
     and 1 <= shirt <= was.shirts.size
     and now.shirts == was.shirts.with_item_at(shirt - 1, state)
-    and now.cut_at == was.cut_at
-    and identical(now.done_at, was.done_at)
+    and identical(now, Bundle { ..was, shirts: now.shirts })
 }

@@ -186,3 +186,55 @@ test "an operator who finishes their bundle before moving isn't charged for the 
   today.scan(eve, 1, bodies, at: 600 + 300 + 1200)
   expect today.pace(eve, bodies).per_hour() == 30.0
 }
+
+test "a held bundle is in no pile and can't be scanned, and comes back where its parts had got to" {
+  var today = shift_with(3)
+  today.scan(ana, 2, sleeves, at: 600)
+  today.hold(2, at: 700)
+  expect today.pile(bodies) == [1, 3] and today.cut_shirts() == 30
+  expect today.scan(ben, 2, bodies, at: 800) fails :on_hold(2)
+  expect today.cut(2, 10, at: 800) fails :bundle_exists(2)
+
+  today.release(2, at: 900)
+  expect today.pile(sleeves) == [1, 3] and today.pile(bodies) == [1, 2, 3]
+}
+
+test "only an unfinished bundle on the line can be held, and only a held one released" {
+  var today = shift_with(3)
+  sew(edit today, 1, at: 600)
+  today.hold(2, at: 600)
+  expect today.hold(1, at: 700) fails :already_done(1)
+  expect today.hold(2, at: 700) fails :on_hold(2)
+  expect today.hold(4, at: 700) fails :no_bundle(4)
+  expect today.release(each(1, 3, 4), at: 700) fails :not_on_hold(_)
+}
+
+test "a hold costs a timing only where it takes from the pile, and only of a bundle begun before it" {
+  (held_at, is_timed) = each((0, true), (1, false))
+  var today = shift_with(2)
+  today.scan(ana, 1, sleeves, at: 0)
+  today.hold(1, at: held_at)
+  today.scan(eve, 2, sleeves, at: 900)
+  today.scan(ben, 2, bodies, at: 900)
+  expect today.timed_pace(eve, sleeves) is not none
+  expect (today.timed_pace(ben, bodies) is not none) == is_timed
+}
+
+test "a released bundle isn't timed in the piles that it returns to, but is further on" {
+  var today = shift_with(1)
+  today.scan(ana, 1, sleeves, at: 600)
+  today.hold(1, at: 600)
+  today.release(1, at: 5000)
+  today.scan(ben, 1, bodies, at: each(5000, 5600))
+  today.scan(cy, 1, join, at: today.workers[ben].free_since + 900)
+  expect today.workers[ben].timings == [] and today.station_pace(join) == 40.0
+}
+
+test "a release only stops a bundle from being timed in that shift" {
+  var today = shift_with(1), tomorrow = shift_with(0)
+  today.hold(1, at: 0)
+  today.release(1, at: 600)
+  for number, bundle in today.leftovers() { tomorrow.carry_in(number, bundle) }
+  tomorrow.scan(ben, 1, bodies, at: 900)
+  expect tomorrow.station_pace(bodies) == 40.0
+}

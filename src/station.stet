@@ -181,6 +181,7 @@ fn is_overdue(
 fn unmatched(shift: Shift, step: Step) -> List<Unmatched> {
   var found = List<Unmatched>()
   for number, bundle in shift.bundles {
+    if bundle.is_held { continue }
     missing = bundle.missing_inputs(shift.line, step)
     if 0 < missing.size < shift.line.operations[step].inputs.size {
       found.push(Unmatched { number, missing })

@@ -160,3 +160,23 @@ test "an operator who has only just taken over a bundle isn't stalled" {
   expect report(today, sleeves, 2300).status == :working
   expect report(today, sleeves, 2301).status == :stalled
 }
+
+test "a held bundle isn't listed as apart" {
+  var today = shift_with(1)
+  today.scan(ana, 1, sleeves, at: 600)
+  today.hold(1, at: 600)
+  expect report(today, join, 9000).unmatched == []
+  expect report(today, bodies, 9000).status == :out_of_work
+}
+
+test "the wait for a stall starts again at a hold, and at a release" {
+  var today = shift_with(2)
+  today.hold(1, at: 1100)
+  expect report(today, bodies, 2300).status == :working
+  expect report(today, bodies, 2301).status == :stalled
+
+  today.scan(ben, 2, bodies, at: 2400)
+  today.release(1, at: 9000)
+  expect report(today, bodies, 10_200).status == :working
+  expect report(today, bodies, 10_201).status == :stalled
+}

@@ -38,7 +38,8 @@ pub fn Worker.new(station: Step?) -> Worker { Worker { station } }
 // Records a bundle that became ready at `ready` and was finished at `at`.
 //
 // It isn't timed if there's no telling when they began it, as with one from another station.
-// Nor is it if the scans show that some of it may have been sewn while working time stood still.
+// Nor is it if the scans show that some of it may have been sewn while working time stood still, or
+// before a hold, as with one that `is_returned`.
 pub fn Worker.finish(
   edit self,
   step: Step,
@@ -46,11 +47,12 @@ pub fn Worker.finish(
   ready: Seconds,
   at: Seconds,
   is_off_hours: Bool = false,
+  is_returned: Bool = false,
 ) {
   claim @station == old @station and @free_since == max(old @free_since, at)
   claim @unsure_until == old @unsure_until
   claim @off_hours_at == if is_off_hours { some(at) } else { none }
-  claim if (old self).is_timed(step, ready, is_off_hours) {
+  claim if (old self).is_timed(step, ready, is_off_hours) and not is_returned {
     @timings.size == old @timings.size + 1
       and @timings[..@timings.size - 1] == old @timings
       and @timings[@timings.size - 1].step == step
@@ -62,7 +64,7 @@ pub fn Worker.finish(
   }
 
   start = max(@free_since, ready)
-  had_head_start = @off_hours_at is some(resumed) and ready <= resumed
+  had_head_start = is_returned or (@off_hours_at is some(resumed) and ready <= resumed)
   if @station == some(step) and start >= @unsure_until and not is_off_hours and not had_head_start {
     @timings.push(Timing { step, shirts, worked: max(at - start, 0), waited: start - @free_since })
   }
