@@ -1,10 +1,11 @@
 // Made-up lines of any shape, partway through an untidy shift. Bundles come in mixed sizes and are
-// sewn in any order, people move and help each other out, and shirts go back for repair.
+// sewn in any order, people move and help each other out, shirts go back for repair, and
+// bundles are held.
 import random { Rng }
 import zone { Zone }
-import ./bundle { Seconds }
+import ./bundle { BundleNumber, Seconds }
 import ./hours { Hours }
-import ./journal { Cut, Event, Fault, Journal, Passed, Refused, Ticket, Transfer }
+import ./journal { Cut, Event, Fault, Journal, Passed, Range, Refused, Ticket, Transfer }
 import ./line { Layout, Line, OperationLayout, OperatorLayout, Rating }
 import ./samples { minute, small_line }
 
@@ -67,7 +68,7 @@ fn any_event(today: Journal, edit rng: Rng) -> Event {
   elsewhere = rng.below(shift.line.operations.size)
   step = if rng.chance(0.9) { shift.workers[operator].station else elsewhere } else { elsewhere }
   number = 1 + rng.below(40)
-  match rng.below(20) {
+  match rng.below(23) {
     0..=3 => :cut(Cut { first: number, last: number + rng.below(3), size: 1 + rng.below(12) })
     4 => :move(Transfer { badge, operation: if rng.chance(0.8) { elsewhere + 1 } else { none } })
     5 | 6 => {
@@ -76,9 +77,16 @@ fn any_event(today: Journal, edit rng: Rng) -> Event {
     }
     7 if rng.choice(shift.repairs()) is some(repair) =>
       :pass(Passed { bundle: repair.bundle, shirt: repair.shirt })
+    8 | 9 => :hold(one_of(shift.bundles.keys(), edit rng))
+    10 => :release(one_of(shift.bundles.filter((_, bundle) => bundle.is_held).keys(), edit rng))
     else => {
       bundle = rng.choice(shift.pile(step)) else number
       :scan(Ticket { badge, bundle, operation: step + 1 })
     }
   }
+}
+
+fn one_of(numbers: [BundleNumber], edit rng: Rng) -> Range {
+  number = rng.choice(numbers) else 1
+  Range { first: number, last: number }
 }

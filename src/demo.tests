@@ -77,7 +77,7 @@ test "all day, any key that the demo says to press is one that it takes" {
   for _ in 0..15 {
     screen = press(edit running, "s")
     key = screen.cut_text("Press ").1?.words().first() else continue
-    expect screen.trim_end().lines().last() is some(help) and help.contains(" {key} ")
+    expect screen.trim_end().lines().last_items(2).any(help => help.words().has(key))
   }
 }
 

@@ -79,7 +79,7 @@ test "a bundle that's ready doesn't wait behind an earlier one that isn't" {
 // A plain version, which runs the whole floor at once by the clock and has no queues. Whoever has
 // been free longest picks up the bundle that has waited longest.
 fn plain_output(shift: Shift, now: Int, end: Int) -> Int {
-  var bundles = shift.bundles.values()
+  var bundles = shift.bundles.values().filter(bundle => not bundle.is_held)
   var free_at = shift.workers.map(worker => worker.free_since)
   var clock: Int? = 0
   while clock is some(time) and time < end {
@@ -170,7 +170,7 @@ fn plain_most_through(shift: Shift, step: Step, time_left: Int) -> F64 {
     }
   }
 
-  passed = shift.bundles.values().filter(bundle => bundle.done_at.has(step))
+  passed = shift.bundles.values().filter(bundle => bundle.done_at.has(step) and not bundle.is_held)
   var shirts = F64(passed.sum(bundle => bundle.shirts.size))
   for operator in shift.crew(step) {
     pace = shift.pace(operator, step)
@@ -187,7 +187,7 @@ test "on any day, the tightest step is the first of those that let the fewest th
   for step in 0..shift.line.operations.size {
     shirts = plain_most_through(shift, step, day.end - day.now)
     expect (most_through(shift, step, day.end - day.now) - shirts).abs() < 1e-6
-    if shift.bundles.any((_, bundle) => not bundle.done_at.has(step)) {
+    if shift.bundles.any((_, bundle) => not bundle.done_at.has(step) and not bundle.is_held) {
       limits.push((step, shirts))
     }
   }

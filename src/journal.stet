@@ -13,12 +13,23 @@ pub const max_bundles_at_once = 1000
 pub data Cut { first: BundleNumber, last: BundleNumber, size: BundleSize }
   where first <= last and last - first < max_bundles_at_once
 
+pub data Range { first: BundleNumber, last: BundleNumber }
+  where first <= last and last - first < max_bundles_at_once
+
 pub data Ticket { badge: Badge, bundle: BundleNumber, operation: Int }
 pub data Fault { bundle: BundleNumber, shirt: Int, operation: Int }
 pub data Passed { bundle: BundleNumber, shirt: Int }
 pub data Transfer { badge: Badge, operation: Int? }
 
-pub type Event = cut(Cut) | scan(Ticket) | send_back(Fault) | pass(Passed) | move(Transfer)
+pub type Event =
+  | cut(Cut)
+  | scan(Ticket)
+  | send_back(Fault)
+  | pass(Passed)
+  | move(Transfer)
+  | hold(Range)
+  | release(Range)
+
 pub Event is Json { tag = :member("type") }
 
 pub data Entry { at: Moment, event: Event }
@@ -84,7 +95,7 @@ pub fn Journal.add(edit self, event: Event, at: Moment) {
     }
   }
 
-  // Several bundles are cut by one event, and either all of them are or none.
+  // One event may cover several bundles, and either all of them are changed or none.
   @shift = with_entry(copy @shift, @hours, Entry { at, event })
   @entries.push(Entry { at, event })
 }
@@ -145,6 +156,8 @@ fn apply(edit current: Shift, event: Event, at: Seconds, is_off_hours: Bool) {
 
       current.move(find_operator(current.line, transfer.badge), to, at)
     }
+    :hold(range) => for number in range.first..=range.last { current.hold(number, at) }
+    :release(range) => for number in range.first..=range.last { current.release(number, at) }
   }
 }
 
@@ -201,7 +214,13 @@ pub fn Journal.describe(self, event: Event) -> Text {
     :move(Transfer { badge, operation: some(number) }) =>
       "{@operator_name(badge)} moved to {@operation_name(number)}"
     :move(transfer) => "{@operator_name(transfer.badge)} left the line"
+    :hold(range) => "{bundles(range.first, range.last)} put on hold"
+    :release(range) => "{bundles(range.first, range.last)} released"
   }
+}
+
+fn bundles(first: BundleNumber, last: BundleNumber) -> Text {
+  if first == last { "Bundle {first}" } else { "Bundles {first} to {last}" }
 }
 
 fn Journal.operator_name(self, badge: Badge) -> Text {

@@ -141,7 +141,7 @@ test "piles and output match a plain reading of the tickets" (actions: List<(Act
       :scan(ticket) => { expect tickets.add((ticket.bundle, ticket.operation - 1)) }
       :send_back(fault) => _ = away.add((fault.bundle, fault.shirt))
       :pass(passed) => _ = away.swap_remove((passed.bundle, passed.shirt))
-      :cut(_) | :move(_) => {}
+      :cut(_) | :move(_) | :hold(_) | :release(_) => {}
     }
   }
 
@@ -263,6 +263,8 @@ test "a file whose carried bundle couldn't have been left by a shift is refused"
     (`"counted_earlier"`, `"sound"`),
     (`"cut_at":0`, `"cut_at":9223372036854775807`),
     (`"in_repair":2`, `"in_repair":99`),
+    (`"is_held":false`, `"is_held":true`),
+    (`"returned_to":[]`, `"returned_to":[0]`),
   )
 
   expect saved.contains(text)
@@ -316,4 +318,30 @@ test "a damaged file is either refused, or gives a shift that could have been ha
   }
 
   _ = App.new(opened, zone.Zone.new_utc(), hours.end())
+}
+
+test "if one bundle of several can't be held or released, none is" {
+  var today = with_bundles(3)
+  today.add(:hold(Range { first: 2, last: 2 }), minute(1))
+  before = copy today
+  expect today.add(:hold(Range { first: 1, last: 3 }), minute(2)) fails Refused {
+    reason: "Bundle 2 is on hold.",
+  }
+
+  expect today.add(:release(Range { first: 2, last: 3 }), minute(2)) fails Refused {
+    reason: "Bundle 3 isn't on hold.",
+  }
+
+  expect today == before
+}
+
+test "a bundle stays held in the next shift, and isn't timed there when it's released" {
+  var today = with_bundles(2)
+  today.add(:hold(Range { first: 1, last: 1 }), minute(1))
+  var tomorrow = next_day(today)
+  expect tomorrow.shift.pile(bodies) == [2] and tomorrow.shift.cut_shirts() == 20
+
+  tomorrow.add(:release(Range { first: 1, last: 1 }), minute(24 * 60))
+  tomorrow.add(scan(2, 1, 2), minute(24 * 60 + 20))
+  expect tomorrow.shift.timed_pace(ben, bodies) is none
 }

@@ -12,7 +12,7 @@ const warning_time = 20s
 const most_entries_shown = 10
 
 // With less room than this, the stations get all of it.
-const rows_for_details = 13
+const rows_for_details = 12
 
 // This runs again after every key or timer, so change the state only inside a handler, such as
 // `if ui.is_pressed(…)` or `if ui.every(…)`. The caller adds any keys of its own, and then calls
@@ -25,10 +25,7 @@ pub fn show(edit state: App, now: Moment) {
   ui.separator()
   ui.with_size((columns, rows) => {
     state.selected = board.stations(state, columns)
-    if rows >= rows_for_details {
-      ui.separator()
-      details.show(state)
-    }
+    if rows >= rows_for_details { details.show(state) }
   })
 
   ui.separator()
@@ -50,17 +47,19 @@ pub fn asks_for_next_shift(state: App, now: Moment) -> Bool {
 fn supervisor_keys(edit state: App, now: Moment) {
   claim state.will_save_changes(old state)
 
+  if ui.is_pressed(:char('b'), help: "bundles") {
+    state.submit(:cut(state.journal.shift.line.layout.bundle_size), now)
+  }
+
+  if ui.is_pressed(:char('h'), help: "hold") { state.submit(:hold, now) }
+  if ui.is_pressed(:char('g'), help: "release") { state.submit(:release, now) }
+  if ui.is_pressed(:char('r'), help: "repair") { state.submit(:send_back(state.selected), now) }
+  if ui.is_pressed(:char('f'), help: "fixed") { state.submit(:pass, now) }
   if state.outlook.suggestion?.move.to is some(step) and ui.is_pressed(:char('m'), help: "move") {
     state.open_moves(step)
   }
 
   if ui.is_pressed(:char('c'), help: "crew") { state.open_moves(state.selected) }
-  if ui.is_pressed(:char('b'), help: "bundles") {
-    state.submit(:cut(state.journal.shift.line.layout.bundle_size), now)
-  }
-
-  if ui.is_pressed(:char('r'), help: "repair") { state.submit(:send_back(state.selected), now) }
-  if ui.is_pressed(:char('f'), help: "fixed") { state.submit(:pass, now) }
   if ui.is_pressed(:char('u'), help: "undo") {
     // With nothing to undo it's a stray letter, like any other key that's out of use.
     if state.journal.entries.is_empty() { state.type_char('u', now) } else { state.open_undo() }

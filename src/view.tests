@@ -393,3 +393,58 @@ test "an arrow, or an escape sequence that the board doesn't know, isn't part of
   sequence = each("\x1b[B", "\x1b[C", "\x1b[99;99X", "\x1b[I")
   expect screen_after("2-3{sequence}1-2\r").contains("Ben finished bundle 31 at Bodies")
 }
+
+// Lets the clock reach a time such as "09:00", and then types the keys.
+fn press_at(edit state: App, time_of_day: Str, keys: Str = "") -> Text {
+  state.refresh(clock(time_of_day))
+  press(edit state, keys, clock(time_of_day))
+}
+
+// Returns why the entry was refused, and checks that it changed nothing.
+fn refusal(edit state: App, keys: Str) -> Text {
+  before = copy state.journal
+  _ = press(edit state, "\x1b{keys}", state.outlook.now)
+  expect state.journal == before
+  replace(edit state.warning, "")
+}
+
+test "a hold leaves a station out of work, and doesn't lower its pace" {
+  var state = example_board()
+  _ = press_at(edit state, "08:00", "1-3b")
+  _ = press_at(edit state, "08:08", "1-1-1\r")
+  expect press_at(edit state, "08:14", "2h").contains("Bundle 2 put on hold")
+  _ = press_at(edit state, "08:22", "1-3-1\r")
+  screen = press_at(edit state, "09:00")
+  expect screen.contains("Likely by 16:30 20 In repair 0 Cut 30\n")
+  expect hem_sleeves(state) == "75/h 96% out_of_work" and piles(state)[2] == 20
+  expect refusal(edit state, "1-2-1\r") == "1-2-1: Bundle 2 is on hold."
+
+  expect press_at(edit state, "09:00", "2g").contains("Bundle 2 released")
+  expect state.outlook.likely == 30 and hem_sleeves(state) == "75/h 96% working"
+  _ = press_at(edit state, "09:03", "1-2-1\r4b")
+  expect hem_sleeves(state) == "75/h 96% working"
+  expect press_at(edit state, "09:15", "1-4-1\r").contains("Amina #1 60/h\n")
+}
+
+// Bundle 1 is scanned everywhere but Inspect, has its shirt 3 sent back, and is held.
+fn held_at_inspection() -> App {
+  var state = example_board()
+  _ = press_at(edit state, "08:00", "1b1-1-1\r2-1-2\r4-1-3\r5-1-4\r6-1-5\r7-1-6\r9-1-7\r10-1-8\r")
+  expect press_at(edit state, "08:00", "1-3r1h").contains("In repair 1 Cut 10\n")
+  state
+}
+
+test "a held bundle's repair can pass, but it's only finished once it's released" {
+  var state = held_at_inspection()
+  expect refusal(edit state, "1-4r") == "1-4: Bundle 1 is on hold."
+  expect refusal(edit state, "11-1-9\r") == "11-1-9: Bundle 1 is on hold."
+  expect press_at(edit state, "08:00", "1-3f").contains("Finished 0 Likely by 16:30 0 In repair 0")
+  expect press_at(edit state, "08:00", "1g11-1-9\r").contains("Finished 10 ")
+  expect refusal(edit state, "1h") == "1: Bundle 1 is already through Inspect."
+}
+
+test "a station doesn't say that it's waiting for a step that only a held bundle is at" {
+  var state = example_board()
+  expect press(edit state, "1b\x1b[B").contains("waiting for Hem sleeves")
+  expect press(edit state, "1h").contains("waiting for the cutting room")
+}
