@@ -45,14 +45,17 @@ pub fn output_after(shift: Shift, move: Move, now: Seconds, end: Seconds) -> Siz
   forecast.likely_output(moved, now, end)
 }
 
-// True if the move would leave nobody at a station that a bundle has yet to pass, even a held one.
+// True if the move would leave nobody at a station that a bundle has yet to pass, even one that's
+// expected or held.
 pub fn empties_station(shift: Shift, move: Move) -> Bool {
   require move.operator < shift.workers.size
 
   claim result == is_needed(shift, move.operator)
 
   from = shift.workers[move.operator].station else return false
-  shift.crew(from).size == 1 and shift.bundles.any((_, bundle) => not bundle.done_at.has(from))
+  shift.crew(from).size == 1
+    and (not shift.expected.is_empty()
+      or shift.bundles.any((_, bundle) => not bundle.done_at.has(from)))
 }
 
 // Returns the move to the tightest step that gains the most, if any gains at all.
@@ -113,6 +116,7 @@ spec fn could_join(shift: Shift, operator: Size, step: Step) -> Bool {
 spec fn is_needed(shift: Shift, operator: Size) -> Bool {
   operator < shift.workers.size
     and shift.workers[operator].station is some(step)
-    and (any _, bundle in shift.bundles { not bundle.done_at.has(step) })
+    and (not shift.expected.is_empty()
+      or any _, bundle in shift.bundles { not bundle.done_at.has(step) })
     and every other, worker in shift.workers { other == operator or worker.station != some(step) }
 }

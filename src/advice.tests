@@ -1,6 +1,6 @@
 import ./days { any_day }
 import ./line { Line }
-import ./samples { ana, ben, bodies, cy, eve, join, shift_with, sleeves, small_layout }
+import ./samples { ana, ben, bodies, cy, due_after, eve, join, shift_with, sleeves, small_layout }
 
 const end = 8 * 3600
 
@@ -89,5 +89,13 @@ test "the last operator at a station that a held bundle has yet to pass isn't su
   today.move(ana, none, at: 1200)
   for number in 1..=99 { today.scan(eve, number, sleeves, at: 1200) }
   today.hold(100, at: 1200)
+  expect suggest(today, 1200, end) is none
+}
+
+test "nor is the last operator at a station that an expected bundle has yet to pass" {
+  var today = with_slow_bodies()
+  today.move(ana, none, at: 1200)
+  for number in 1..=100 { today.scan(eve, number, sleeves, at: 1200) }
+  today.expect_bundle(101, due_after(200))
   expect suggest(today, 1200, end) is none
 }

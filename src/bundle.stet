@@ -20,6 +20,12 @@ pub data Bundle {
   returned_to: List<Step> = [],
 } where 1 <= shirts.size <= max_bundle_size
 
+// A bundle that has yet to come from the cutting room. `due` is by the clock, and `due_at` is the
+// same in working time, which can't tell one time in a break from another.
+pub data Expected { size: BundleSize, due: Moment, due_at: Seconds }
+
+pub fn Expected.is_late(self, now: Moment) -> Bool { now >= @due }
+
 pub fn Bundle.new(size: BundleSize, cut_at: Seconds) -> Bundle {
   Bundle { shirts: List.filled(size, Shirt.sound), cut_at }
 }

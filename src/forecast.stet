@@ -7,28 +7,44 @@ import ./worker { Pace }
 
 data Sewer { pace: Pace, free_since: Seconds }
 
-// Counts whole bundles, and no shirt that's in repair now.
+// Counts whole bundles, expected ones too, and no shirt that's in repair or on hold now.
 pub fn likely_output(shift: Shift, now: Seconds, end: Seconds) -> Size {
-  claim result <= shift.bundles.values().sum(bundle => bundle.shirts.size)
+  claim result <= shift.bundles.values().sum(bundle => bundle.shirts.size) + shift.expected_shirts()
 
   // It's at least what's finished, and is just that once time is up. It leaves out any shirt that's
-  // in repair, or that an earlier shift counted.
+  // in repair or on hold, or that an earlier shift counted.
   claim result >= shift.finished_shirts()
   claim if now >= end { result == shift.finished_shirts() }
   claim result
-    <= shift.bundles.values().sum(bundle => bundle.shirts.count(shirt => shirt is :sound))
+    <= shift.bundles.values().sum(bundle => free_shirts(bundle)) + shift.expected_shirts()
 
   var bundles = shift.bundles.values()
+  bundles.append(arrivals(shift, now))
+  spec start = bundles
 
   // An operation's inputs all come before it, so their times are known by its turn.
   for step in 0..shift.line.operations.size {
-    invariant only_adds_scans(bundles, shift.bundles.values())
-    invariant if now >= end { identical(bundles, shift.bundles.values()) }
+    invariant only_adds_scans(bundles, start)
+    invariant if now >= end { identical(bundles, start) }
 
     play_station(shift, step, now, end, edit bundles)
   }
 
   bundles.sum(bundle => bundle.finished_shirts(shift.line))
+}
+
+spec fn free_shirts(bundle: Bundle) -> Int {
+  if bundle.is_held { 0 } else { bundle.shirts.count(shirt => shirt is :sound) }
+}
+
+// The expected bundles as they'll be when they come, lowest number first. A late one may come now.
+fn arrivals(shift: Shift, now: Seconds) -> List<Bundle> {
+  claim result.sum(bundle => bundle.shirts.size) == shift.expected_shirts()
+  claim every bundle in result { bundle.done_at.is_empty() and bundle.cut_at >= now }
+
+  shift.expected.entry_list()
+    .sorted_by(entry => entry.key)
+    .map(entry => Bundle.new(entry.value.size, max(entry.value.due_at, now)))
 }
 
 // Adds the scans that `step` is expected to make by `end`. Bundles are taken in the order that they
@@ -73,9 +89,11 @@ fn play_station(shift: Shift, step: Step, now: Seconds, end: Seconds, edit bundl
 
 spec fn only_adds_scans(after: [Bundle], before: [Bundle]) -> Bool {
   after.size == before.size and every index in 0..before.size {
-    after[index].shirts == before[index].shirts and every step: Step {
-      if before[index].done_at.has(step) { after[index].done_at.has(step) }
-    }
+    after[index].shirts == before[index].shirts
+      and (not before[index].is_held or identical(after[index], before[index]))
+      and every step: Step {
+        if before[index].done_at.has(step) { after[index].done_at.has(step) }
+      }
   }
 }
 
@@ -91,7 +109,7 @@ fn queue_at(line: Line, step: Step, bundles: [Bundle]) -> List<(Seconds, Size)> 
 
   claim result.size == bundles.count(bundle => bundle.is_work_for(line, step))
 
-  // The one that's ready first comes first, or in a tie, the one that was cut first.
+  // The one that's ready first comes first, or in a tie, the one that's listed first.
   claim every at in 1..result.size { result[at - 1] < result[at] }
 
   var queue = List<(Seconds, Size)>()
@@ -150,7 +168,8 @@ pub fn tightest_step(shift: Shift, now: Seconds, end: Seconds) -> Step? {
       }
     }
 
-    if shift.bundles.all((_, bundle) => bundle.is_held or bundle.done_at.has(step)) { continue }
+    has_sewn_all = shift.bundles.all((_, bundle) => bundle.is_held or bundle.done_at.has(step))
+    if has_sewn_all and shift.expected.is_empty() { continue }
     shirts = most_through(shift, step, end - now)
     if tightest is none or (tightest is some((fewest, _)) and shirts < fewest) {
       tightest = (shirts, step)
@@ -161,7 +180,8 @@ pub fn tightest_step(shift: Shift, now: Seconds, end: Seconds) -> Step? {
 }
 
 spec fn has_sewing_left(shift: Shift, step: Step) -> Bool {
-  any _, bundle in shift.bundles { not bundle.is_held and not bundle.done_at.has(step) }
+  not shift.expected.is_empty()
+    or any _, bundle in shift.bundles { not bundle.is_held and not bundle.done_at.has(step) }
 }
 
 // The most shirts that `step` could pass on in time to be finished, if it never ran out of work.

@@ -1,6 +1,8 @@
 import ./days { any_day }
 import ./line
-import ./samples { ana, ben, bodies, cy, eve, inspect, join, sew, shift_with, sleeves, small_line }
+import ./samples {
+  ana, ben, bodies, cy, due_after, eve, inspect, join, sew, shift_with, sleeves, small_line,
+}
 
 const hour = 3600
 
@@ -210,4 +212,23 @@ test "the forecast and the tightest step ignore a held bundle, even where it has
 
   for number in [2, 3] { today.hold(number, at: 600) }
   expect tightest_step(today, 600, end: 8 * hour) is none
+}
+
+test "an expected bundle is taken to be ready when it's due, or now if it's late" {
+  (now, finished_at) = each((0, hour + 1800), (2 * hour, 2 * hour + 1800))
+  var today = shift_with(0)
+  today.expect_bundle(1, due_after(60))
+  expect likely_output(today, now, end: finished_at - 1) == 0
+  expect likely_output(today, now, end: finished_at) == 10
+  expect tightest_step(today, now, end: 8 * hour) == bodies
+}
+
+// There's only time for the bundle that goes first, and its size says which that was.
+test "a tie goes to a bundle on the line, and then to the lowest number" {
+  var today = shift_with(0)
+  today.expect_bundle(2, due_after(0, size: 9))
+  today.expect_bundle(1, due_after(0, size: 8))
+  expect likely_output(today, 0, end: 1800) == 8
+  today.cut(3, 10, at: 0)
+  expect likely_output(today, 0, end: 1800) == 10
 }

@@ -194,6 +194,7 @@ fn explain(refusal: Refusal, line: Line) -> Text {
     :not_in_repair(number, shirt) => "Shirt {shirt} of bundle {number} isn't in repair."
     :counted_earlier(number, shirt) => "Shirt {shirt} of bundle {number} left in an earlier shift."
     :out_of_order(number) => "Bundle {number} has skipped an operation."
+    :not_arrived(number) => "Bundle {number} is expected, but hasn't been added with b."
     :on_hold(number) => "Bundle {number} is on hold."
     :not_on_hold(number) => "Bundle {number} isn't on hold."
     :already_done(number) => "Bundle {number} is already through {line.name_of(line.last_step())}."

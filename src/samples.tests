@@ -2,6 +2,7 @@
 // operation's standard is a minute a shirt, so ten minutes a bundle.
 import time
 import zone { Zone }
+import ./bundle { Expected }
 import ./hours { Hours }
 import ./journal { Journal }
 import ./line { Line }
@@ -56,6 +57,11 @@ pub fn sew(edit current: Shift, number: Int, at: Int) {
 // So many minutes after the small line's shift starts, at 08:00.
 pub fn minute(minutes: Int) -> Moment {
   (time.parse("2027-01-06T08:00:00Z") else panic("bad time")) + 1m * minutes
+}
+
+// A bundle that's due so many minutes into the morning.
+pub fn due_after(minutes: Int, size: Int = 10) -> Expected {
+  Expected { size, due: minute(minutes), due_at: 60 * minutes }
 }
 
 // A time on the same day, such as "12:30".

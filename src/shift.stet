@@ -1,5 +1,5 @@
 // What's known about one shift, and the only ways to change it.
-import ./bundle { Bundle, BundleNumber, Seconds, Shirt }
+import ./bundle { Bundle, BundleNumber, Expected, Seconds, Shirt }
 import ./line { BundleSize, Line, Rating, Step }
 import ./worker { Pace, Timing, Worker }
 
@@ -7,15 +7,18 @@ import ./worker { Pace, Timing, Worker }
 const most_times_rating = 3
 const most_percent_of_standard = 150
 
-// Bundles are kept in the order that they were cut. `workers` matches the line's operators.
+// `bundles` has those on the line, held or not, in the order that they were cut. `workers` matches
+// the line's operators.
 pub type Shift {
   pub readonly line: Line,
   pub readonly bundles: Map<BundleNumber, Bundle>,
+  pub readonly expected: Map<BundleNumber, Expected>,
   pub readonly workers: List<Worker>,
 } where workers.size == line.operators.size
   // No bundle gets past an operation until all of its own parts have arrived there.
   claim every _, bundle in @bundles { skips_nothing(bundle, @line) }
-  // A bundle that's on hold is never a finished one.
+  // An expected bundle is never on the line, and a held one is never finished.
+  claim every number, _ in @expected { not @bundles.has(number) }
   claim every _, bundle in @bundles { not is_held_and_done(bundle, @line) }
   claim every method { identical(@line, old @line) }
 
@@ -44,6 +47,7 @@ pub type Refusal =
   | not_in_repair(BundleNumber, shirt: Int)
   | counted_earlier(BundleNumber, shirt: Int)
   | out_of_order(BundleNumber)
+  | not_arrived(BundleNumber)
   | on_hold(BundleNumber)
   | not_on_hold(BundleNumber)
   | already_done(BundleNumber)
@@ -52,7 +56,9 @@ pub type Refusal =
 pub data Repair { bundle: BundleNumber, shirt: Int, step: Step }
 
 pub fn Shift.new(take line: Line) -> Shift {
-  claim identical(result.line, old line) and result.bundles.is_empty()
+  claim identical(result.line, old line)
+    and result.bundles.is_empty()
+    and result.expected.is_empty()
   claim every operator, worker in result.workers {
     worker.station == result.line.operators[operator].station
       and worker.free_since == 0
@@ -61,16 +67,34 @@ pub fn Shift.new(take line: Line) -> Shift {
   }
 
   workers = line.operators.map(operator => Worker.new(operator.station))
-  Shift { line, bundles: Map(), workers }
+  Shift { line, bundles: Map(), expected: Map(), workers }
 }
 
-// Takes in a bundle from the cutting room.
+// Records when a bundle is due from the cutting room, in place of anything that was said before.
+pub fn Shift.expect_bundle(edit self, number: BundleNumber, coming: Expected) {
+  claim fails == (old @bundles).has(number)
+  claim if fails { identical(self, old self) }
+  claim identical(@bundles, old @bundles) and @workers == old @workers
+  claim if succeeds { @expected.get(number) == some(coming) }
+  claim every other: BundleNumber {
+    other == number or @expected.get(other) == (old @expected).get(other)
+  }
+
+  if @bundles.has(number) { fail Refusal.bundle_exists(number) }
+  @expected[number] = coming
+}
+
+// Takes in a bundle from the cutting room, whether or not it was expected.
 pub fn Shift.cut(edit self, number: BundleNumber, size: BundleSize, at: Seconds) {
   claim fails == (old @bundles).has(number)
   claim if fails { identical(self, old self) }
   claim @workers == old @workers
   claim output(@bundles, @line) == output(old @bundles, @line)
   claim keeps_others(@bundles, old @bundles, number)
+  claim every other: BundleNumber {
+    @expected.get(other) == if other == number { none } else { (old @expected).get(other) }
+  }
+
   claim if succeeds {
     @bundles.get(number) is some(bundle)
       and bundle.cut_at == at
@@ -82,6 +106,7 @@ pub fn Shift.cut(edit self, number: BundleNumber, size: BundleSize, at: Seconds)
   }
 
   if @bundles.has(number) { fail Refusal.bundle_exists(number) }
+  _ = @expected.swap_remove(number)
   @bundles[number] = Bundle.new(size, at)
 }
 
@@ -89,14 +114,15 @@ pub fn Shift.cut(edit self, number: BundleNumber, size: BundleSize, at: Seconds)
 pub fn Shift.carry_in(edit self, number: BundleNumber, take bundle: Bundle) {
   claim succeeds
     == (not (old @bundles).has(number)
+      and not @expected.has(number)
       and skips_nothing(old bundle, @line)
       and not is_held_and_done(old bundle, @line))
   claim if fails { identical(self, old self) }
   claim if succeeds { identical(@bundles.get(number), some(old bundle)) }
   claim keeps_others(@bundles, old @bundles, number)
-  claim @workers == old @workers
+  claim @workers == old @workers and identical(@expected, old @expected)
 
-  if @bundles.has(number) { fail Refusal.bundle_exists(number) }
+  if @bundles.has(number) or @expected.has(number) { fail Refusal.bundle_exists(number) }
   if bundle.is_held and bundle.is_done(@line) { fail Refusal.already_done(number) }
   for step in 0..@line.operations.size {
     if bundle.done_at.has(step) and bundle.ready_at(@line, step) is none {
@@ -127,6 +153,11 @@ pub fn Shift.leftovers(self) -> Map<BundleNumber, Bundle> {
   }
 
   left
+}
+
+// Why a bundle that isn't on the line can't be worked on.
+fn Shift.absence(self, number: BundleNumber) -> Refusal {
+  if @expected.has(number) { :not_arrived(number) } else { :no_bundle(number) }
 }
 
 // Records that an operator has finished a bundle at `step`. Working time stands still outside
@@ -213,7 +244,7 @@ pub fn Shift.scan(
     @workers[operator].timings == (old @workers)[operator].timings
   }
 
-  edit bundle = @bundles.get(number) else fail Refusal.no_bundle(number)
+  edit bundle = @bundles.get(number) else fail @absence(number)
   if bundle.is_held { fail Refusal.on_hold(number) }
   if bundle.done_at.has(step) { fail Refusal.already_scanned(number, step) }
   ready = bundle.ready_at(@line, step)
@@ -267,7 +298,7 @@ pub fn Shift.hold(edit self, number: BundleNumber, at: Seconds) {
     }
   }
 
-  edit bundle = @bundles.get(number) else fail Refusal.no_bundle(number)
+  edit bundle = @bundles.get(number) else fail @absence(number)
   if bundle.is_held { fail Refusal.on_hold(number) }
   if bundle.is_done(@line) { fail Refusal.already_done(number) }
 
@@ -451,6 +482,11 @@ pub fn Shift.pile(self, step: Step) -> List<BundleNumber> {
     result.has(number) == (@bundles.get(number) is some(bundle) and bundle.is_work_for(@line, step))
   }
 
+  // Nobody is ever given a bundle that's expected or held.
+  claim every number in result {
+    not @expected.has(number) and @bundles.get(number) is some(bundle) and not bundle.is_held
+  }
+
   var pile = List<BundleNumber>()
   for number, bundle in @bundles {
     if bundle.is_work_for(@line, step) { pile.push(number) }
@@ -483,7 +519,7 @@ pub fn Shift.send_back(edit self, number: BundleNumber, shirt: Int, step: Step) 
     sets_shirt(@bundles, old @bundles, number, shirt, :in_repair(step))
   }
 
-  edit bundle = @bundles.get(number) else fail Refusal.no_bundle(number)
+  edit bundle = @bundles.get(number) else fail @absence(number)
   if bundle.is_held { fail Refusal.on_hold(number) }
   if not 1 <= shirt <= bundle.shirts.size { fail Refusal.no_shirt(number, shirt) }
   if bundle.ready_at(@line, @line.last_step()) is none { fail Refusal.not_inspected(number) }
@@ -509,7 +545,7 @@ pub fn Shift.pass_repair(edit self, number: BundleNumber, shirt: Int) {
 
   claim if succeeds { sets_shirt(@bundles, old @bundles, number, shirt, :sound) }
 
-  edit bundle = @bundles.get(number) else fail Refusal.no_bundle(number)
+  edit bundle = @bundles.get(number) else fail @absence(number)
   if not 1 <= shirt <= bundle.shirts.size { fail Refusal.no_shirt(number, shirt) }
   if bundle.shirts[shirt - 1] is not :in_repair(_) { fail Refusal.not_in_repair(number, shirt) }
   bundle.shirts[shirt - 1] = :sound
@@ -544,6 +580,14 @@ pub fn Shift.cut_shirts(self) -> Size {
 
   var total = 0
   for _, bundle in @bundles { total += bundle.open_shirts() }
+  total
+}
+
+pub fn Shift.expected_shirts(self) -> Size {
+  claim result == @expected.values().sum(coming => coming.size)
+
+  var total = 0
+  for _, coming in @expected { total += coming.size }
   total
 }
 

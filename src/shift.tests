@@ -1,5 +1,5 @@
 import ./samples {
-  ana, ben, bodies, cy, di, eve, inspect, join, sew, shift_with, sleeves, small_layout,
+  ana, ben, bodies, cy, di, due_after, eve, inspect, join, sew, shift_with, sleeves, small_layout,
 }
 
 test "a cut bundle is work for the first step of each part" {
@@ -237,4 +237,18 @@ test "a release only stops a bundle from being timed in that shift" {
   for number, bundle in today.leftovers() { tomorrow.carry_in(number, bundle) }
   tomorrow.scan(ben, 1, bodies, at: 900)
   expect tomorrow.station_pace(bodies) == 40.0
+}
+
+test "an expected bundle is no work until it's cut, and its wait isn't timed" {
+  var today = shift_with(1)
+  expect today.expect_bundle(1, due_after(0)) fails :bundle_exists(1)
+  today.expect_bundle(2, due_after(0))
+  today.scan(ben, 1, bodies, at: 600)
+  expect today.pile(bodies) == [] and today.cut_shirts() == 10 and today.expected_shirts() == 10
+  expect today.scan(ben, 2, bodies, at: 700) fails :not_arrived(2)
+  expect today.hold(2, at: 700) fails :not_arrived(2)
+
+  today.cut(2, 10, at: 5000)
+  today.scan(ben, 2, bodies, at: 5600)
+  expect today.station_pace(bodies) == 60.0 and today.expected_shirts() == 0
 }
