@@ -35,7 +35,7 @@
 - A moved operator sews nothing for `changeover_minutes`, which is 5 if it's left out. The board never suggests leaving a station empty while it has bundles to come, even expected or held ones, but the supervisor may.
 - A shirt can be sent back once its bundle has reached the last operation, before or after that scan. One that was finished in an earlier shift can't be.
 - A due time is from the shift's start to its end inclusive, and may be past or in a break. A bundle is late from then until b adds it. Expecting one again changes its time, and its size if that's given. One that's on the line, held or not, can't be expected.
-- b adds an expected bundle at its expected size, unless it gives one. The bundle keeps that size even if the e is then undone.
+- b adds an expected bundle at its expected size, unless it gives one. An entry's sizes are settled when it's made, so undoing an earlier e doesn't change them.
 - Only a bundle that's on the line, and isn't held or through the last operation, can be held. It stays in Cut. It can't be scanned or have a shirt sent back, but one in repair can pass.
 - Only an expected or held bundle can be taken off. Its shirts leave every total, no pace changes, and a recut under its number starts with no scans.
 - The board doesn't say that every bundle should be finished while one is held, or an expected one won't be.

@@ -72,7 +72,8 @@ test "on any day, a suggestion makes the forecast that it promised, and abandons
   expect forecast.likely_output(after, day.now, day.end)
     == forecast.likely_output(before, day.now, day.end) + best.gain()
   for step in 0..before.line.operations.size {
-    has_work = before.bundles.any((_, bundle) => not bundle.done_at.has(step))
+    has_work =
+      before.expected.size > 0 or before.bundles.any((_, bundle) => not bundle.done_at.has(step))
     if has_work and not before.crew(step).is_empty() { expect not after.crew(step).is_empty() }
   }
 }

@@ -88,7 +88,7 @@ pub fn App.submit(edit self, purpose: Purpose, now: Moment) {
   claim @will_save_changes(old self)
 
   typed = replace(edit @typed, "")
-  @enter(typing.read(typed, purpose), now) catch Refused(refused) {
+  @enter(typing.read(typed, purpose, @journal, @local), now) catch Refused(refused) {
     @warning = if typed.is_empty() { refused.reason } else { "{typed}: {refused.reason}" }
   }
 }

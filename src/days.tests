@@ -1,11 +1,11 @@
 // Made-up lines of any shape, partway through an untidy shift. Bundles come in mixed sizes and are
 // sewn in any order, people move and help each other out, shirts go back for repair, and
-// bundles are held.
+// bundles are expected or held.
 import random { Rng }
 import zone { Zone }
 import ./bundle { BundleNumber, Seconds }
 import ./hours { Hours }
-import ./journal { Cut, Event, Fault, Journal, Passed, Range, Refused, Ticket, Transfer }
+import ./journal { Cut, Delivery, Event, Fault, Journal, Passed, Range, Refused, Ticket, Transfer }
 import ./line { Layout, Line, OperationLayout, OperatorLayout, Rating }
 import ./samples { minute, small_line }
 
@@ -19,7 +19,7 @@ pub fn any_day(seed: Int) -> Day {
   var clock = minute(rng.below(260) - 10)
   for _ in 0..rng.below(90) {
     clock += 1us * rng.below(200_000_000)
-    today.add(any_event(today, edit rng), clock) catch Refused(_) {}
+    today.add(any_event(today, clock, edit rng), clock) catch Refused(_) {}
   }
 
   now = today.hours.worked_by(clock + 1s * rng.below(600))
@@ -61,14 +61,14 @@ fn any_line(edit rng: Rng) -> Line {
 }
 
 // Some of these break a rule, and are refused.
-fn any_event(today: Journal, edit rng: Rng) -> Event {
+fn any_event(today: Journal, now: Moment, edit rng: Rng) -> Event {
   shift = today.shift
   operator = rng.below(shift.workers.size)
   badge = shift.line.operators[operator].badge
   elsewhere = rng.below(shift.line.operations.size)
   step = if rng.chance(0.9) { shift.workers[operator].station else elsewhere } else { elsewhere }
   number = 1 + rng.below(40)
-  match rng.below(23) {
+  match rng.below(24) {
     0..=3 => :cut(Cut { first: number, last: number + rng.below(3), size: 1 + rng.below(12) })
     4 => :move(Transfer { badge, operation: if rng.chance(0.8) { elsewhere + 1 } else { none } })
     5 | 6 => {
@@ -79,6 +79,10 @@ fn any_event(today: Journal, edit rng: Rng) -> Event {
       :pass(Passed { bundle: repair.bundle, shirt: repair.shirt })
     8 | 9 => :hold(one_of(shift.bundles.keys(), edit rng))
     10 => :release(one_of(shift.bundles.filter((_, bundle) => bundle.is_held).keys(), edit rng))
+    11 => :expected(Delivery {
+      bundles: Cut { first: number, last: number + rng.below(3), size: 1 + rng.below(12) },
+      due: now + 30m * (rng.below(8) - 1),
+    })
     else => {
       bundle = rng.choice(shift.pile(step)) else number
       :scan(Ticket { badge, bundle, operation: step + 1 })

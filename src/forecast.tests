@@ -1,4 +1,5 @@
 import ./days { any_day }
+import ./journal { Journal }
 import ./line
 import ./samples {
   ana, ben, bodies, cy, due_after, eve, inspect, join, sew, shift_with, sleeves, small_line,
@@ -79,9 +80,16 @@ test "a bundle that's ready doesn't wait behind an earlier one that isn't" {
 }
 
 // A plain version, which runs the whole floor at once by the clock and has no queues. Whoever has
-// been free longest picks up the bundle that has waited longest.
-fn plain_output(shift: Shift, now: Int, end: Int) -> Int {
+// been free longest picks up the bundle that has waited longest, or in a tie, the first listed.
+fn plain_output(today: Journal, now: Int, end: Int) -> Int {
+  shift = today.shift
   var bundles = shift.bundles.values().filter(bundle => not bundle.is_held)
+  for number in 1..=(shift.expected.keys().max() else 0) {
+    coming = shift.expected.get(number) else continue
+    due = today.hours.worked_by(coming.due)
+    bundles.push(Bundle.new(coming.size, if due < now { now } else { due }))
+  }
+
   var free_at = shift.workers.map(worker => worker.free_since)
   var clock: Int? = 0
   while clock is some(time) and time < end {
@@ -119,7 +127,7 @@ fn waiting_since(bundle: Bundle, step: Step, operation: line.Operation) -> Int {
 test "on any day, the forecast matches a plain run of the floor" (seed: u32) {
   day = any_day(seed)
   shift = day.journal.shift
-  expect likely_output(shift, day.now, day.end) == plain_output(shift, day.now, day.end)
+  expect likely_output(shift, day.now, day.end) == plain_output(day.journal, day.now, day.end)
 }
 
 test "on any day, more time never lowers the forecast, and no shirt passes an empty station" (
@@ -189,7 +197,8 @@ test "on any day, the tightest step is the first of those that let the fewest th
   for step in 0..shift.line.operations.size {
     shirts = plain_most_through(shift, step, day.end - day.now)
     expect (most_through(shift, step, day.end - day.now) - shirts).abs() < 1e-6
-    if shift.bundles.any((_, bundle) => not bundle.done_at.has(step) and not bundle.is_held) {
+    if shift.expected.size > 0
+        or shift.bundles.any((_, bundle) => not bundle.done_at.has(step) and not bundle.is_held) {
       limits.push((step, shirts))
     }
   }

@@ -43,7 +43,7 @@ fn first_after(earliest: Duration, time_of_day: TimeOfDay) -> Duration {
 pub fn Hours.upcoming(periods: [Period], local: Zone, now: Moment) -> Hours {
   require fit_in_a_day(periods)
 
-  today = LocalTime { date: local.to_local(now).date, time: TimeOfDay.from_ms_since_midnight(0) }
+  today = midnight_before(local, now)
   var days = -1
   loop {
     spans = since_midnight(periods).map(((from, to)) => Span {
@@ -55,6 +55,10 @@ pub fn Hours.upcoming(periods: [Period], local: Zone, now: Moment) -> Hours {
     if hours.end() > now { return hours }
     days += 1
   }
+}
+
+fn midnight_before(local: Zone, now: Moment) -> LocalTime {
+  LocalTime { date: local.to_local(now).date, time: TimeOfDay.from_ms_since_midnight(0) }
 }
 
 // A time that the clocks repeat is taken the first time, and one that they skip when they change.
@@ -82,6 +86,18 @@ pub fn Hours.are_in_order(self) -> Bool {
 pub fn Hours.start(self) -> Moment { @spans[0].from }
 
 pub fn Hours.end(self) -> Moment { @spans[@spans.size - 1].to }
+
+// Returns when the local clock reads `time_of_day`, if that's from the shift's start to its end.
+// One that was begun late starts partway through a minute, and that minute stands for its start.
+pub fn Hours.moment_at(self, local: Zone, time_of_day: TimeOfDay) -> Moment? {
+  first_day = midnight_before(local, @start())
+  for days in 0..=1 {
+    at = moment(local, first_day, day * days + Duration.from_ms(time_of_day.ms_since_midnight()))
+    if @start() - 1m < at <= @end() { return max(at, @start()) }
+  }
+
+  none
+}
 
 // The working time from the start of the shift until `now`.
 pub fn Hours.worked_by(self, now: Moment) -> Seconds {

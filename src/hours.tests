@@ -85,3 +85,25 @@ test "working time is the minutes that the board calls working" (start: u16, str
 fn time_of_day(minutes: Int) -> TimeOfDay {
   TimeOfDay.from_ms_since_midnight(minutes % 1440 * 60_000)
 }
+
+test "a time of day is found on either side of midnight, and across a change of the clocks" {
+  berlin = zone.parse_posix("CET-1CEST,M3.5.0,M10.5.0/3") else panic("bad zone")
+  night = Hours.upcoming([period("22:00", "06:00")], berlin, at("03-27T12:00"))
+  for (minutes, utc) in [
+    (22 * 60, "27T21:00"),
+    (0, "27T23:00"),
+    (150, "28T01:00"),
+    (360, "28T04:00"),
+  ] {
+    expect night.moment_at(berlin, time_of_day(minutes)) == at("03-{utc}")
+  }
+
+  expect night.moment_at(berlin, time_of_day(each(22 * 60 - 1, 361))) is none
+}
+
+test "the minute in which a shift was begun stands for its start" {
+  begun = at("01-06T08:05") + 20s
+  late = day_shift("01-06T08:05").left_at(begun)
+  expect [484, 485, 486].map(minutes => late.moment_at(Zone.new_utc(), time_of_day(minutes)))
+    == [none, some(begun), some(at("01-06T08:06"))]
+}

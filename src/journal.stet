@@ -1,7 +1,8 @@
 // Everything that has been entered during a shift. This is what's saved, and the Shift is rebuilt
 // from it by the same rules that accepted each entry.
 import json { Json }
-import ./bundle { Bundle, BundleNumber, Seconds }
+import zone { Zone }
+import ./bundle { Bundle, BundleNumber, Expected }
 import ./hours { Hours }
 import ./line { Badge, BundleSize, Layout, Line, Step }
 import ./shift { Refusal, Shift }
@@ -10,8 +11,18 @@ import ./shift { Refusal, Shift }
 pub const max_bundles_at_once = 1000
 
 // Events use the numbers that are printed on tickets, so operations count from 1.
-pub data Cut { first: BundleNumber, last: BundleNumber, size: BundleSize }
-  where first <= last and last - first < max_bundles_at_once
+//
+// `other_sizes` has any bundles that aren't of `size`, since they were expected at another.
+pub data Cut {
+  first: BundleNumber,
+  last: BundleNumber,
+  size: BundleSize,
+  other_sizes: Map<BundleNumber, BundleSize> = Map(),
+} where first <= last and last - first < max_bundles_at_once
+
+pub fn Cut.size_of(self, number: BundleNumber) -> BundleSize { @other_sizes.get(number) else @size }
+
+pub data Delivery { bundles: Cut, due: Moment }
 
 pub data Range { first: BundleNumber, last: BundleNumber }
   where first <= last and last - first < max_bundles_at_once
@@ -27,6 +38,7 @@ pub type Event =
   | send_back(Fault)
   | pass(Passed)
   | move(Transfer)
+  | expected(Delivery)
   | hold(Range)
   | release(Range)
 
@@ -34,10 +46,12 @@ pub Event is Json { tag = :member("type") }
 
 pub data Entry { at: Moment, event: Event }
 
-// `carried` has the bundles that the shift began with.
+// What a shift begins with: the bundles on the line, and the sizes of those that are expected.
+data Carried { bundles: Map<BundleNumber, Bundle>, expected: Map<BundleNumber, BundleSize> }
+
 pub type Journal {
   pub readonly hours: Hours,
-  carried: Map<BundleNumber, Bundle>,
+  carried: Carried,
   pub readonly entries: List<Entry>,
   pub readonly shift: Shift,
 }
@@ -52,10 +66,11 @@ pub type Journal {
 pub data Refused { reason: Text }
 
 pub fn Journal.new(take line: Line, take hours: Hours) -> Journal {
-  Journal { hours, carried: Map(), entries: [], shift: Shift.new(line) }
+  carried = Carried { bundles: Map(), expected: Map() }
+  Journal { hours, carried, entries: [], shift: Shift.new(line) }
 }
 
-// Begins the following shift, with whatever this one left on the line.
+// Begins the following shift, with whatever this one left on the line or still expected.
 pub fn Journal.next(self, take line: Line, take hours: Hours) -> Journal {
   claim if succeeds {
     identical(result.shift.bundles.entry_list(), @shift.leftovers().entry_list())
@@ -69,8 +84,20 @@ pub fn Journal.next(self, take line: Line, take hours: Hours) -> Journal {
       and result.shift.finished_shirts() == 0
   }
 
-  carried = @shift.leftovers()
-  if not carried.is_empty() and not line.has_same_flow(@shift.line) {
+  // It expects the same bundles, at its start.
+  claim if succeeds {
+    every number: BundleNumber {
+      if @shift.expected.get(number) is some(before) {
+        result.shift.expected.get(number) == some(due_at_start(before.size, result.hours))
+      } else {
+        not result.shift.expected.has(number)
+      }
+    }
+  }
+
+  var carried = Carried { bundles: @shift.leftovers(), expected: Map() }
+  for number, coming in @shift.expected { carried.expected[number] = coming.size }
+  if not carried.bundles.is_empty() and not line.has_same_flow(@shift.line) {
     fail Refused { reason: "The operations can't change while bundles are on the line." }
   }
 
@@ -126,19 +153,19 @@ pub fn Journal.remove(edit self, index: Size) {
 fn with_entry(take current: Shift, hours: Hours, entry: Entry) -> Shift {
   claim if succeeds { identical(result.line, (old current).line) }
 
-  (at, is_off_hours) = (hours.worked_by(entry.at), hours.is_outside(entry.at))
-  apply(edit current, entry.event, at, is_off_hours) catch Refusal(refusal) {
+  apply(edit current, hours, entry) catch Refusal(refusal) {
     fail Refused { reason: explain(refusal, current.line) }
   }
 
   current
 }
 
-fn apply(edit current: Shift, event: Event, at: Seconds, is_off_hours: Bool) {
+fn apply(edit current: Shift, hours: Hours, entry: Entry) {
   claim identical(current.line, old current.line)
 
-  match event {
-    :cut(cut) => for number in cut.first..=cut.last { current.cut(number, cut.size, at) }
+  (at, is_off_hours) = (hours.worked_by(entry.at), hours.is_outside(entry.at))
+  match entry.event {
+    :cut(cut) => for number in cut.first..=cut.last { current.cut(number, cut.size_of(number), at) }
     :scan(ticket) => {
       operator = find_operator(current.line, ticket.badge)
       step = find_step(current.line, ticket.operation)
@@ -155,6 +182,16 @@ fn apply(edit current: Shift, event: Event, at: Seconds, is_off_hours: Bool) {
       }
 
       current.move(find_operator(current.line, transfer.badge), to, at)
+    }
+    :expected(Delivery { bundles, due }) => {
+      if not hours.start() <= due <= hours.end() {
+        fail Refused { reason: "Bundles have to be due within the shift." }
+      }
+
+      due_at = hours.worked_by(due)
+      for number in bundles.first..=bundles.last {
+        current.expect_bundle(number, Expected { size: bundles.size_of(number), due, due_at })
+      }
     }
     :hold(range) => for number in range.first..=range.last { current.hold(number, at) }
     :release(range) => for number in range.first..=range.last { current.release(number, at) }
@@ -202,12 +239,9 @@ fn explain(refusal: Refusal, line: Line) -> Text {
 }
 
 // Says what an event that was accepted did.
-pub fn Journal.describe(self, event: Event) -> Text {
+pub fn Journal.describe(self, event: Event, local: Zone) -> Text {
   match event {
-    :cut(cut) if cut.first == cut.last =>
-      "Bundle {cut.first} added, of {cut.size.with_noun("shirt", "shirts")}"
-    :cut(cut) =>
-      "Bundles {cut.first} to {cut.last} added, of {cut.size.with_noun("shirt", "shirts")} each"
+    :cut(cut) => "{numbers(cut.first, cut.last)} added, {sizes(cut)}"
     :scan(ticket) => "{@operator_name(ticket.badge)} finished bundle {ticket.bundle} at {@operation_name(ticket.operation)}"
     :send_back(fault) =>
       "Shirt {fault.shirt} of bundle {fault.bundle} sent back to {@operation_name(fault.operation)}"
@@ -215,13 +249,20 @@ pub fn Journal.describe(self, event: Event) -> Text {
     :move(Transfer { badge, operation: some(number) }) =>
       "{@operator_name(badge)} moved to {@operation_name(number)}"
     :move(transfer) => "{@operator_name(transfer.badge)} left the line"
-    :hold(range) => "{bundles(range.first, range.last)} put on hold"
-    :release(range) => "{bundles(range.first, range.last)} released"
+    :expected(Delivery { bundles, due }) =>
+      "{numbers(bundles.first, bundles.last)} due at {local.format("%H:%M", due)}, {sizes(bundles)}"
+    :hold(range) => "{numbers(range.first, range.last)} put on hold"
+    :release(range) => "{numbers(range.first, range.last)} released"
   }
 }
 
-fn bundles(first: BundleNumber, last: BundleNumber) -> Text {
+fn numbers(first: BundleNumber, last: BundleNumber) -> Text {
   if first == last { "Bundle {first}" } else { "Bundles {first} to {last}" }
+}
+
+fn sizes(cut: Cut) -> Text {
+  if not cut.other_sizes.is_empty() { return "of mixed sizes" }
+  "of {cut.size.with_noun("shirt", "shirts")}{if cut.first == cut.last { "" } else { " each" }}"
 }
 
 fn Journal.operator_name(self, badge: Badge) -> Text {
@@ -237,6 +278,7 @@ data Saved {
   layout: Layout,
   hours: Hours,
   carried: Map<BundleNumber, Bundle> = Map(),
+  expected: Map<BundleNumber, BundleSize> = Map(),
   entries: List<Entry>,
 }
 
@@ -246,7 +288,8 @@ pub fn Journal.to_json(self) -> Text {
   json.encode(Saved {
     layout: @shift.line.layout,
     hours: @hours,
-    carried: @carried,
+    carried: @carried.bundles,
+    expected: @carried.expected,
     entries: @entries,
   })
 }
@@ -256,8 +299,9 @@ pub fn Journal.from_json(bytes: [u8]) -> Journal {
   saved_line = Line.new(saved.layout) catch e { fail Refused { reason: e.reason } }
   if not saved.hours.are_in_order() { fail Refused { reason: "Its hours are out of order." } }
 
-  opened = replay(saved_line, saved.hours, saved.carried, saved.entries)
-  for number, bundle in opened.carried {
+  carried = Carried { bundles: saved.carried, expected: saved.expected }
+  opened = replay(saved_line, saved.hours, carried, saved.entries)
+  for number, bundle in opened.carried.bundles {
     if not bundle.could_be_carried(opened.shift.line) {
       fail Refused { reason: "Bundle {number} isn't as a shift could have left it." }
     }
@@ -269,7 +313,7 @@ pub fn Journal.from_json(bytes: [u8]) -> Journal {
 fn replay(
   take line: Line,
   take hours: Hours,
-  take carried: Map<BundleNumber, Bundle>,
+  take carried: Carried,
   take entries: List<Entry>,
 ) -> Journal {
   claim if succeeds {
@@ -283,7 +327,7 @@ fn replay(
     replayed(old line, old hours, old carried, old entries) is none
   }
 
-  var current = opening(line, carried)
+  var current = opening(line, hours, carried)
   for done, entry in entries {
     invariant identical(current.line, old line)
     invariant identical(replayed(old line, hours, carried, entries[..done]), some(current))
@@ -296,19 +340,40 @@ fn replay(
 }
 
 // The shift before its first entry.
-fn opening(take line: Line, carried: Map<BundleNumber, Bundle>) -> Shift {
+fn opening(take line: Line, hours: Hours, carried: Carried) -> Shift {
   claim if succeeds {
     identical(result.line, old line)
-      and identical(result.bundles.entry_list(), carried.entry_list())
+      and identical(result.bundles.entry_list(), carried.bundles.entry_list())
   }
 
-  claim if carried.is_empty() { succeeds and identical(result, Shift.new(old line)) }
+  claim if succeeds {
+    every number: BundleNumber {
+      if carried.expected.get(number) is some(size) {
+        result.expected.get(number) == some(due_at_start(size, hours))
+      } else {
+        not result.expected.has(number)
+      }
+    }
+  }
+
+  claim if carried.bundles.is_empty() and carried.expected.is_empty() {
+    succeeds and identical(result, Shift.new(old line))
+  }
 
   var current = Shift.new(line)
-  for number, bundle in carried {
-    invariant identical(current.bundles.entry_list() + _rest.entry_list(), carried.entry_list())
+  for number, bundle in carried.bundles {
+    invariant identical(
+      current.bundles.entry_list() + _rest.entry_list(),
+      carried.bundles.entry_list(),
+    )
 
     current.carry_in(number, bundle) catch refusal {
+      fail Refused { reason: explain(refusal, current.line) }
+    }
+  }
+
+  for number, size in carried.expected {
+    current.expect_bundle(number, due_at_start(size, hours)) catch refusal {
       fail Refused { reason: explain(refusal, current.line) }
     }
   }
@@ -316,19 +381,18 @@ fn opening(take line: Line, carried: Map<BundleNumber, Bundle>) -> Shift {
   current
 }
 
+fn due_at_start(size: BundleSize, hours: Hours) -> Expected {
+  Expected { size, due: hours.start(), due_at: 0 }
+}
+
 // What a line's shift is after these entries, or none if one of them is refused.
-spec fn replayed(
-  line: Line,
-  hours: Hours,
-  carried: Map<BundleNumber, Bundle>,
-  entries: [Entry],
-) -> Shift? {
-  last = entries.last() else return try_opening(line, carried)
+spec fn replayed(line: Line, hours: Hours, carried: Carried, entries: [Entry]) -> Shift? {
+  last = entries.last() else return try_opening(line, hours, carried)
   try_entry(try replayed(line, hours, carried, entries[..entries.size - 1]), hours, last)
 }
 
-fn try_opening(line: Line, carried: Map<BundleNumber, Bundle>) -> Shift? {
-  opening(line, carried) catch _ { return none }
+fn try_opening(line: Line, hours: Hours, carried: Carried) -> Shift? {
+  opening(line, hours, carried) catch _ { return none }
 }
 
 fn try_entry(current: Shift, hours: Hours, entry: Entry) -> Shift? {
@@ -347,7 +411,7 @@ pub proof fn restart_changes_nothing(saved: Journal) {
 proof fn refusal_is_final(
   line: Line,
   hours: Hours,
-  carried: Map<BundleNumber, Bundle>,
+  carried: Carried,
   entries: [Entry],
   count: Int,
 ) {

@@ -1,6 +1,6 @@
 import zone
 import ./app { App }
-import ./bundle { Shirt }
+import ./bundle { Seconds, Shirt }
 import ./days { any_day }
 import ./forecast
 import ./hours { Span }
@@ -21,7 +21,7 @@ fn scan(badge: Int, bundle: Int, operation: Int) -> Event {
 fn reason(event: Event) -> Text {
   var today = with_bundles(2)
   today.add(event, minute(10)) catch e { return e.reason }
-  today.describe(event)
+  today.describe(event, Zone.new_utc())
 }
 
 test "an event is described, or refused with a reason" {
@@ -141,7 +141,7 @@ test "piles and output match a plain reading of the tickets" (actions: List<(Act
       :scan(ticket) => { expect tickets.add((ticket.bundle, ticket.operation - 1)) }
       :send_back(fault) => _ = away.add((fault.bundle, fault.shirt))
       :pass(passed) => _ = away.swap_remove((passed.bundle, passed.shirt))
-      :cut(_) | :move(_) | :hold(_) | :release(_) => {}
+      :cut(_) | :move(_) | :expected(_) | :hold(_) | :release(_) => {}
     }
   }
 
@@ -280,7 +280,7 @@ test "a file whose hours overlap is refused" {
 type Damage = shirt(Shirt) | cut_at(Seconds) | scan(Four, Seconds) | unscan(Four) | span(u8, u8)
 
 fn damaged(today: Journal, damage: Damage, at: Size) -> Text {
-  var carried = copy today.carried, hours = copy today.hours
+  var carried = copy today.carried.bundles, hours = copy today.hours
   edit bundle = carried.get(1) else panic("it's carried")
   match damage {
     :shirt(state) => bundle.shirts[at % 3] = state
@@ -344,4 +344,39 @@ test "a bundle stays held in the next shift, and isn't timed there when it's rel
   tomorrow.add(:release(Range { first: 1, last: 1 }), minute(24 * 60))
   tomorrow.add(scan(2, 1, 2), minute(24 * 60 + 20))
   expect tomorrow.shift.timed_pace(ben, bodies) is none
+}
+
+fn expected(first: Int, last: Int, due: Moment) -> Event {
+  :expected(Delivery { bundles: Cut { first, last, size: 12 }, due })
+}
+
+test "bundles are only expected within the shift, and if none of them is on the line" {
+  expect reason(expected(3, 4, minute(60))) == "Bundles 3 to 4 due at 09:00, of 12 shirts each"
+  expect reason(expected(2, 4, minute(60))) == "Bundle 2 is already on the line."
+  expect reason(expected(3, 4, minute(each(-1, 511)))) == "Bundles have to be due within the shift."
+}
+
+test "expected bundles are due at the next shift's start, even if its operations have changed" {
+  var today = empty_journal()
+  today.add(expected(1, 1, minute(400)), minute(0))
+  edited = Line.from_json(small_layout.replace("Join", "Set"))
+  tomorrow = today.next(edited, next_day(today).hours)
+  expect tomorrow.shift.expected.get(1) == Expected { size: 12, due: minute(24 * 60), due_at: 0 }
+}
+
+test "a file that carries a bundle both on the line and as expected is refused" {
+  saved = next_day(with_bundles(1)).to_json().replace(`"expected":[]`, `"expected":[[1,10]]`)
+  expect Journal.from_json(saved) fails Refused { reason: "Bundle 1 is already on the line." }
+}
+
+test "a shift that was saved before there were holds or expected bundles still opens" {
+  var today = next_day(after_actions([(:sew(2, 1), 100)]))
+  today.add(:cut(Cut { first: 2, last: 3, size: 7 }), minute(24 * 60))
+  var saved = today.to_json()
+  for added in [`,"is_held":false`, `,"returned_to":[]`, `,"expected":[]`, `,"other_sizes":[]`] {
+    expect saved.contains(added)
+    saved = saved.replace(added, "")
+  }
+
+  expect Journal.from_json(saved) == today
 }

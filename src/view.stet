@@ -47,10 +47,8 @@ pub fn asks_for_next_shift(state: App, now: Moment) -> Bool {
 fn supervisor_keys(edit state: App, now: Moment) {
   claim state.will_save_changes(old state)
 
-  if ui.is_pressed(:char('b'), help: "bundles") {
-    state.submit(:cut(state.journal.shift.line.layout.bundle_size), now)
-  }
-
+  if ui.is_pressed(:char('b'), help: "bundles") { state.submit(:cut, now) }
+  if ui.is_pressed(:char('e'), help: "expect") { state.submit(:expected, now) }
   if ui.is_pressed(:char('h'), help: "hold") { state.submit(:hold, now) }
   if ui.is_pressed(:char('g'), help: "release") { state.submit(:release, now) }
   if ui.is_pressed(:char('r'), help: "repair") { state.submit(:send_back(state.selected), now) }
@@ -80,7 +78,7 @@ fn entry_line(state: App) {
 }
 
 fn entry_text(state: App, entry: Entry) -> Text {
-  "{board.clock(state, entry.at)} {state.journal.describe(entry.event)}"
+  "{board.clock(state, entry.at)} {state.journal.describe(entry.event, state.local)}"
 }
 
 fn undo_dialog(edit state: App, now: Moment) {

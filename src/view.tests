@@ -448,3 +448,23 @@ test "a station doesn't say that it's waiting for a step that only a held bundle
   expect press(edit state, "1b\x1b[B").contains("waiting for Hem sleeves")
   expect press(edit state, "1h").contains("waiting for the cutting room")
 }
+
+test "an expected bundle keeps its size unless e or b gives one, even if its e is undone" {
+  var state = example_board()
+  expect press(edit state, "6-8-12-1000e8-9-1100e").contains("8 to 9 due at 11:00, of mixed sizes")
+  expect press(edit state, "6b").contains("Bundle 6 added, of 12 shirts\n")
+  expect press(edit state, "7-7-9-1100e7-9b").contains("Cut 43\n")
+  expect press(edit state, "u\x1b[Fy").contains("Cut 43\n") and state.journal.entries.size == 4
+}
+
+test "the board suggests a move for bundles that are only expected" {
+  layout = example.replace(`"Attach collar": 100`, `"Attach collar": 60`)
+  var state = App.new(fresh_journal(Line.from_json(layout)), Zone.new_utc(), minute(0))
+  _ = press_at(edit state, "08:00", "1-10b")
+  expect state.outlook.likely == 100 and state.outlook.suggestion is none
+
+  screen = press_at(edit state, "08:00", "11-70-0900e")
+  expect state.outlook.likely == 320 and screen.contains("Tightest step: Attach collar")
+  expect screen.contains("Move Carmen from Attach cuffs: +200 shirts")
+  expect press_at(edit state, "08:00", "my").contains("Likely by 16:30 520 ")
+}
