@@ -1,6 +1,6 @@
 // Made-up lines of any shape, partway through an untidy shift. Bundles come in mixed sizes and are
 // sewn in any order, people move and help each other out, shirts go back for repair, and
-// bundles are expected or held.
+// bundles are expected, held or taken off.
 import random { Rng }
 import zone { Zone }
 import ./bundle { BundleNumber, Seconds }
@@ -68,7 +68,8 @@ fn any_event(today: Journal, now: Moment, edit rng: Rng) -> Event {
   elsewhere = rng.below(shift.line.operations.size)
   step = if rng.chance(0.9) { shift.workers[operator].station else elsewhere } else { elsewhere }
   number = 1 + rng.below(40)
-  match rng.below(24) {
+  held = shift.bundles.filter((_, bundle) => bundle.is_held).keys()
+  match rng.below(25) {
     0..=3 => :cut(Cut { first: number, last: number + rng.below(3), size: 1 + rng.below(12) })
     4 => :move(Transfer { badge, operation: if rng.chance(0.8) { elsewhere + 1 } else { none } })
     5 | 6 => {
@@ -78,11 +79,12 @@ fn any_event(today: Journal, now: Moment, edit rng: Rng) -> Event {
     7 if rng.choice(shift.repairs()) is some(repair) =>
       :pass(Passed { bundle: repair.bundle, shirt: repair.shirt })
     8 | 9 => :hold(one_of(shift.bundles.keys(), edit rng))
-    10 => :release(one_of(shift.bundles.filter((_, bundle) => bundle.is_held).keys(), edit rng))
+    10 => :release(one_of(held, edit rng))
     11 => :expected(Delivery {
       bundles: Cut { first: number, last: number + rng.below(3), size: 1 + rng.below(12) },
       due: now + 30m * (rng.below(8) - 1),
     })
+    12 => :take_off(one_of(held + shift.expected.keys(), edit rng))
     else => {
       bundle = rng.choice(shift.pile(step)) else number
       :scan(Ticket { badge, bundle, operation: step + 1 })

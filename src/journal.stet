@@ -41,6 +41,7 @@ pub type Event =
   | expected(Delivery)
   | hold(Range)
   | release(Range)
+  | take_off(Range)
 
 pub Event is Json { tag = :member("type") }
 
@@ -195,6 +196,7 @@ fn apply(edit current: Shift, hours: Hours, entry: Entry) {
     }
     :hold(range) => for number in range.first..=range.last { current.hold(number, at) }
     :release(range) => for number in range.first..=range.last { current.release(number, at) }
+    :take_off(range) => for number in range.first..=range.last { current.take_off(number) }
   }
 }
 
@@ -232,6 +234,7 @@ fn explain(refusal: Refusal, line: Line) -> Text {
     :counted_earlier(number, shirt) => "Shirt {shirt} of bundle {number} left in an earlier shift."
     :out_of_order(number) => "Bundle {number} has skipped an operation."
     :not_arrived(number) => "Bundle {number} is expected, but hasn't been added with b."
+    :not_expected_or_held(number) => "Bundle {number} isn't expected or on hold."
     :on_hold(number) => "Bundle {number} is on hold."
     :not_on_hold(number) => "Bundle {number} isn't on hold."
     :already_done(number) => "Bundle {number} is already through {line.name_of(line.last_step())}."
@@ -253,6 +256,7 @@ pub fn Journal.describe(self, event: Event, local: Zone) -> Text {
       "{numbers(bundles.first, bundles.last)} due at {local.format("%H:%M", due)}, {sizes(bundles)}"
     :hold(range) => "{numbers(range.first, range.last)} put on hold"
     :release(range) => "{numbers(range.first, range.last)} released"
+    :take_off(range) => "{numbers(range.first, range.last)} taken off"
   }
 }
 

@@ -103,6 +103,10 @@ type Action =
   | send_back(Two, Two)
   | pass(Two, Two)
   | move(Four, Four?)
+  | expected(Two)
+  | hold(Two)
+  | release(Two)
+  | take_off(Two)
 
 fn events_for(action: Action) -> List<Event> {
   match action {
@@ -112,6 +116,10 @@ fn events_for(action: Action) -> List<Event> {
     :send_back(bundle, shirt) => [:send_back(Fault { bundle, shirt, operation: 3 })]
     :pass(bundle, shirt) => [:pass(Passed { bundle, shirt })]
     :move(badge, operation) => [:move(Transfer { badge, operation })]
+    :expected(number) => [expected(number, number, minute(60))]
+    :hold(number) => [:hold(Range { first: number, last: number })]
+    :release(number) => [:release(Range { first: number, last: number })]
+    :take_off(number) => [:take_off(Range { first: number, last: number })]
   }
 }
 
@@ -135,13 +143,22 @@ test "a saved shift reads back the same" (actions: List<(Action, u8)>) {
 
 test "piles and output match a plain reading of the tickets" (actions: List<(Action, u8)>) {
   today = after_actions(actions)
-  var tickets = Set<(Int, Int)>(), away = Set<(Int, Int)>()
+  var tickets = Set<(Int, Int)>(), away = Set<(Int, Int)>(), held = Set<Int>()
   for entry in today.entries {
     match entry.event {
       :scan(ticket) => { expect tickets.add((ticket.bundle, ticket.operation - 1)) }
       :send_back(fault) => _ = away.add((fault.bundle, fault.shirt))
       :pass(passed) => _ = away.swap_remove((passed.bundle, passed.shirt))
-      :cut(_) | :move(_) | :expected(_) | :hold(_) | :release(_) => {}
+      :hold(range) => {
+        expect held.add(range.first) and not tickets.has((range.first, inspect))
+      }
+      :release(range) => _ = held.swap_remove(range.first)
+      :take_off(range) => {
+        _ = held.swap_remove(range.first)
+        tickets.retain(ticket => ticket.0 != range.first)
+        away.retain(shirt => shirt.0 != range.first)
+      }
+      :cut(_) | :move(_) | :expected(_) => {}
     }
   }
 
@@ -149,13 +166,21 @@ test "piles and output match a plain reading of the tickets" (actions: List<(Act
     tickets.has((number, sleeves))
       and tickets.has((number, bodies))
       and not tickets.has((number, join))
+      and not held.has(number)
   })
 
-  expect today.shift.pile(join) == joinable
+  // A recut goes behind the bundles that are already there.
+  expect today.shift.pile(join) == joinable.sorted_by(number => latest_cut(today, number))
+  expect today.shift.repairs().size == away.size
 
   shirts = [(1, 1), (1, 2), (1, 3), (2, 1), (2, 2), (2, 3)]
   expect today.shift.finished_shirts()
     == shirts.count(shirt => tickets.has((shirt.0, inspect)) and not away.has(shirt))
+}
+
+fn latest_cut(today: Journal, number: Int) -> Int {
+  today.entries.find_last_where(entry => entry.event is :cut(cut) and cut.first == number)
+    else panic("it has been cut")
 }
 
 fn next_day(today: Journal) -> Journal {
@@ -168,7 +193,8 @@ test "over two shifts, every shirt is finished exactly once" (actions: List<(Act
   var tomorrow = next_day(today)
   expect tomorrow.shift.finished_shirts() == 0
   for number in tomorrow.shift.bundles.keys() {
-    for event in events_for(:sew(4, Two(number)))
+    for event in events_for(:release(Two(number)))
+        + events_for(:sew(4, Two(number)))
         + List.filled_by(3, index => Event.pass(Passed { bundle: number, shirt: index + 1 })) {
       tomorrow.add(event, minute(1500)) catch Refused(_) {}
     }

@@ -51,6 +51,7 @@ pub type Refusal =
   | on_hold(BundleNumber)
   | not_on_hold(BundleNumber)
   | already_done(BundleNumber)
+  | not_expected_or_held(BundleNumber)
 
 // The shirts in a bundle are numbered from 1.
 pub data Repair { bundle: BundleNumber, shirt: Int, step: Step }
@@ -342,6 +343,32 @@ pub fn Shift.release(edit self, number: BundleNumber, at: Seconds) {
   }
 
   bundle.returned_to = piles
+}
+
+// Forgets a bundle that's expected or held, so that its number can be used again.
+pub fn Shift.take_off(edit self, number: BundleNumber) {
+  claim succeeds
+    == ((old @expected).has(number)
+      or ((old @bundles).get(number) is some(before) and before.is_held))
+  claim if fails { identical(self, old self) }
+  claim if succeeds { not @bundles.has(number) and not @expected.has(number) }
+  claim @workers == old @workers
+  claim keeps_others(@bundles, old @bundles, number)
+  claim every other: BundleNumber {
+    other == number or @expected.get(other) == (old @expected).get(other)
+  }
+
+  // None of its shirts was finished, in this shift or an earlier one, so a recut can't count twice.
+  claim output(@bundles, @line) == output(old @bundles, @line)
+  claim if succeeds and (old @bundles).get(number) is some(before) { not before.is_done(@line) }
+
+  if @expected.has(number) {
+    _ = @expected.swap_remove(number)
+  } else if @bundles.get(number) is some(bundle) and bundle.is_held {
+    @bundles.retain((other, _) => other != number)  // The others have to stay in order.
+  } else {
+    fail Refusal.not_expected_or_held(number)
+  }
 }
 
 // Moves an operator to a station, or off the line if `to` is none.

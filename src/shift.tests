@@ -252,3 +252,13 @@ test "an expected bundle is no work until it's cut, and its wait isn't timed" {
   today.scan(ben, 2, bodies, at: 5600)
   expect today.station_pace(bodies) == 60.0 and today.expected_shirts() == 0
 }
+
+test "only an expected or held bundle can be taken off, and the others keep their order" {
+  var today = shift_with(4)
+  today.expect_bundle(5, due_after(0))
+  today.hold(1, at: 0)
+  expect today.take_off(each(2, 6)) fails :not_expected_or_held(_)
+
+  for number in [1, 5] { today.take_off(number) }
+  expect today.pile(bodies) == [2, 3, 4] and today.cut_shirts() == 30 and today.expected.is_empty()
+}

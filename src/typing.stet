@@ -12,7 +12,7 @@ import ./line { BundleSize, Step, max_bundle_size }
 import ./shift { Shift }
 
 // What the numbers are for. A shirt is sent back to the station that's selected.
-pub type Purpose = scan | cut | send_back(Step) | pass | expected | hold | release
+pub type Purpose = scan | cut | send_back(Step) | pass | expected | hold | release | take_off
 
 pub table hint(purpose: Purpose) -> Str {
   :scan         => "A ticket is BADGE-BUNDLE-OPERATION, such as 4-101-3."
@@ -22,6 +22,7 @@ pub table hint(purpose: Purpose) -> Str {
   :expected     => "Type FIRST-LAST-HHMM or FIRST-LAST-SHIRTS-HHMM, such as 101-160-0930, and then e."
   :hold         => "Type FIRST or FIRST-LAST, such as 101-103, and then h."
   :release      => "Type FIRST or FIRST-LAST, such as 101-103, and then g."
+  :take_off     => "Type FIRST or FIRST-LAST, such as 101-103, and then t."
 }
 
 pub fn read(typed: Str, purpose: Purpose, today: Journal, local: Zone) -> Event {
@@ -58,6 +59,7 @@ pub fn read(typed: Str, purpose: Purpose, today: Journal, local: Zone) -> Event 
       })
     (:hold, [_] | [_, _]) => :hold(range(numbers))
     (:release, [_] | [_, _]) => :release(range(numbers))
+    (:take_off, [_] | [_, _]) => :take_off(range(numbers))
     else => fail Refused { reason: hint(purpose) }
   }
 }

@@ -22,7 +22,10 @@ test "anything else is refused" {
     :scan,
   ) fails Refused { .. }
   expect read_fresh(each("9-7", "1-1001", "1-2-1001", "1-2-0"), :cut) fails Refused { .. }
-  expect read_fresh(each("", "9-7", "1-1001", "1-2-3"), each(:hold, :release)) fails Refused { .. }
+  expect read_fresh(
+    each("", "9-7", "1-1001", "1-2-3"),
+    each(:hold, :release, :take_off),
+  ) fails Refused { .. }
 }
 
 test "no numbers cause a panic" (numbers: List<Int>, purpose: Purpose) {

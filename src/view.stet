@@ -51,6 +51,7 @@ fn supervisor_keys(edit state: App, now: Moment) {
   if ui.is_pressed(:char('e'), help: "expect") { state.submit(:expected, now) }
   if ui.is_pressed(:char('h'), help: "hold") { state.submit(:hold, now) }
   if ui.is_pressed(:char('g'), help: "release") { state.submit(:release, now) }
+  if ui.is_pressed(:char('t'), help: "take off") { state.submit(:take_off, now) }
   if ui.is_pressed(:char('r'), help: "repair") { state.submit(:send_back(state.selected), now) }
   if ui.is_pressed(:char('f'), help: "fixed") { state.submit(:pass, now) }
   if state.outlook.suggestion?.move.to is some(step) and ui.is_pressed(:char('m'), help: "move") {

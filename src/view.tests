@@ -441,6 +441,30 @@ test "a held bundle's repair can pass, but it's only finished once it's released
   expect press_at(edit state, "08:00", "1-3f").contains("Finished 0 Likely by 16:30 0 In repair 0")
   expect press_at(edit state, "08:00", "1g11-1-9\r").contains("Finished 10 ")
   expect refusal(edit state, "1h") == "1: Bundle 1 is already through Inspect."
+  expect refusal(edit state, "1t") == "1: Bundle 1 isn't expected or on hold."
+}
+
+test "a bundle that's taken off takes its repairs with it" {
+  var state = held_at_inspection()
+  screen = press_at(edit state, "08:00", "1t")
+  expect screen.contains("Bundle 1 taken off") and screen.contains("In repair 0 Cut 0\n")
+}
+
+test "a recut starts with no scans, and the pace from the first one stays" {
+  var state = example_board()
+  _ = press_at(edit state, "08:00", "1b")
+  _ = press_at(edit state, "08:08", "1-1-1\r")
+  screen = press_at(edit state, "08:16", "2-1-2\r{"\x1b[B".repeat(5)}")
+  expect screen.contains("Apart bundle 1 not through Attach collar") and piles(state)[2] == 10
+  expect not press_at(edit state, "08:20", "1h").contains("Apart") and piles(state)[2] == 0
+  expect press_at(edit state, "08:20", "1t").contains("Cut 0\n")
+  expect press_at(edit state, "08:20", "1b").contains("Cut 10\n")
+  expect hem_sleeves(state) == "75/h 96% working"
+
+  _ = press_at(edit state, "08:20", "4-1-3\r5-1-4\r6-1-5\r")
+  expect state.warning == "" and piles(state)[5] == 0 and piles(state)[0] == 10
+  expect state.journal.entries[4].event is :take_off(_)
+  expect refusal(edit state, "u{"\x1b[B".repeat(4)}y").starts_with("A later entry depends")
 }
 
 test "a station doesn't say that it's waiting for a step that only a held bundle is at" {
