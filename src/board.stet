@@ -10,6 +10,7 @@ pub const bold = Style { bold: true }
 pub const dim = Style { dim: true }
 pub const good = Style { color: :green }
 pub const bad = Style { color: :red, bold: true }
+pub const late = Style { color: :red, bold: true, reverse: true }
 pub const tight = Style { color: :magenta, bold: true }
 
 // A pile is drawn with a cell for each bundle, up to this many.
@@ -57,6 +58,30 @@ pub fn header(state: App) {
     Run { text: "    Cut " },
     Run { text: "{shift.cut_shirts()}", style: bold },
   ])
+
+  // These take the separator's row, since 80 by 24 has none to spare.
+  waiting = total_if_any("Expected", shift.expected_shirts(), Style {})
+    + total_if_any("Late", shift.late_shirts(state.outlook.now), late)
+    + total_if_any("On hold", shift.held_shirts(), Style {})
+  heading(waiting)
+}
+
+fn total_if_any(title: Str, shirts: Size, style: Style) -> List<Run> {
+  if shirts == 0 { return [] }
+  [
+    Run { text: " " },
+    Run { text: "{title} ", style },
+    Run { text: "{shirts}", style: Style { ..style, bold: true } },
+    Run { text: "   " },
+  ]
+}
+
+// A separator that begins with some text.
+pub fn heading(take runs: List<Run>) {
+  ui.row(() => {
+    show_runs(runs)
+    ui.column(width: :fill, () => ui.separator())
+  })
 }
 
 // Shows one row of text in several styles.

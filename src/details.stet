@@ -15,14 +15,10 @@ pub fn show(state: App) {
 
   // NOT SAVED takes its row from here, and not from the stations.
   ui.column(height: :fixed(if state.saving is :failed(_) { 4 } else { 5 }), () => {
-    ui.row(() => {
-      show_runs([
-        Run { text: " {operation.name}", style: bold },
-        Run { text: "  standard {operation.seconds}s a shirt ", style: dim },
-      ])
-      ui.column(width: :fill, () => ui.separator())
-    })
-
+    board.heading([
+      Run { text: " {operation.name}", style: bold },
+      Run { text: "  standard {operation.seconds}s a shirt ", style: dim },
+    ])
     row("Crew", crew(shift, step, report))
     row("Ready", [Run { text: ready(shift, step, report) }])
     if not report.unmatched.is_empty() { row("Apart", [Run { text: unmatched(shift, report) }]) }

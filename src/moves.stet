@@ -58,10 +58,14 @@ fn remedy(state: App) -> List<Run> {
     ]
   }
 
-  if state.outlook.likely == shift.bundles.values().sum(bundle => bundle.sound_shirts()) {
-    plain("Every bundle should be finished this shift. Add more with b.")
-  } else {
+  on_the_move = shift.bundles.values().filter(bundle => not bundle.is_held)
+  most = on_the_move.sum(bundle => bundle.sound_shirts()) + shift.expected_shirts()
+  if state.outlook.likely < most {
     plain("No trained operator can be spared for a gain.")
+  } else if shift.held_shirts() > 0 {
+    plain("Only what's on hold should be left. Release it with g.")
+  } else {
+    plain("Every bundle should be finished this shift. Add more with b.")
   }
 }
 

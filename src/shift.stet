@@ -618,6 +618,29 @@ pub fn Shift.expected_shirts(self) -> Size {
   total
 }
 
+pub fn Shift.late_shirts(self, now: Moment) -> Size {
+  claim result == @expected.values().sum(coming => if coming.due <= now { coming.size } else { 0 })
+
+  var total = 0
+  for _, coming in @expected {
+    if coming.is_late(now) { total += coming.size }
+  }
+
+  total
+}
+
+pub fn Shift.held_shirts(self) -> Size {
+  claim result
+    == @bundles.values().sum(bundle => if bundle.is_held { bundle.shirts.size } else { 0 })
+
+  var total = 0
+  for _, bundle in @bundles {
+    if bundle.is_held { total += bundle.size() }
+  }
+
+  total
+}
+
 // Each shirt whose bundle is through the last operation counts once, unless it's away for repair.
 spec fn output(bundles: Map<BundleNumber, Bundle>, line: Line) -> Int {
   bundles.values().sum(bundle => {

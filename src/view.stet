@@ -22,7 +22,6 @@ pub fn show(edit state: App, now: Moment) {
 
   keys.take_tickets(edit state, now)
   board.header(state)
-  ui.separator()
   ui.with_size((columns, rows) => {
     state.selected = board.stations(state, columns)
     if rows >= rows_for_details { details.show(state) }

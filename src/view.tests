@@ -415,7 +415,7 @@ test "a hold leaves a station out of work, and doesn't lower its pace" {
   expect press_at(edit state, "08:14", "2h").contains("Bundle 2 put on hold")
   _ = press_at(edit state, "08:22", "1-3-1\r")
   screen = press_at(edit state, "09:00")
-  expect screen.contains("Likely by 16:30 20 In repair 0 Cut 30\n")
+  expect screen.contains("Likely by 16:30 20 In repair 0 Cut 30\nOn hold 10 ─")
   expect hem_sleeves(state) == "75/h 96% out_of_work" and piles(state)[2] == 20
   expect refusal(edit state, "1-2-1\r") == "1-2-1: Bundle 2 is on hold."
 
@@ -491,4 +491,89 @@ test "the board suggests a move for bundles that are only expected" {
   expect state.outlook.likely == 320 and screen.contains("Tightest step: Attach collar")
   expect screen.contains("Move Carmen from Attach cuffs: +200 shirts")
   expect press_at(edit state, "08:00", "my").contains("Likely by 16:30 520 ")
+}
+
+// The likely output, Cut, and whichever of Expected, Late and On hold are shown.
+fn totals(screen: Str) -> Text {
+  rows = screen.lines()
+  likely = rows[1].words().get(5) else panic("the totals are cut short")
+  cut = rows[1].cut_text("Cut ").1 else panic("the totals are cut short")
+  "Likely {likely} Cut {cut} {rows[2].replace("─", "")}".trim()
+}
+
+test "the likely output takes in expected bundles, by their due time, until they're taken off" {
+  var state = example_board()
+  for (keys, shown) in [
+    ("1-15b", "Likely 150 Cut 150"),
+    ("16-60-0900e", "Likely 530 Cut 150 Expected 450"),
+    ("16-60-1215e", "Likely 380 Cut 150 Expected 450"),
+    ("16-60t", "Likely 150 Cut 150"),
+    ("uy", "Likely 380 Cut 150 Expected 450"),
+  ] {
+    expect totals(press_at(edit state, "08:00", keys)) == shown and piles(state)[0] == 150
+  }
+
+  // Working time has stood still since 12:00, but being late goes by the clock.
+  expect not press_at(edit state, "12:14").contains("Late")
+  expect press_at(edit state, "12:15").contains("Expected 450 Late 450 ")
+}
+
+test "someone who waits for late bundles is out of work, and not slow" {
+  var state = example_board()
+  _ = press_at(edit state, "08:00", "1-2b3-60-0830e")
+  _ = press_at(edit state, "08:08", "1-1-1\r")
+  _ = press_at(edit state, "08:16", "1-2-1\r")
+  expect not press_at(edit state, "08:29").contains("Late")
+  expect totals(press_at(edit state, "08:50")) == "Likely 480 Cut 20 Expected 580 Late 580"
+  expect hem_sleeves(state) == "75/h 96% out_of_work"
+  expect refusal(edit state, "1-3-1\r").starts_with("1-3-1: Bundle 3 is expected")
+
+  expect totals(press_at(edit state, "09:00", "3-60b")).ends_with(" Cut 600")
+  _ = press_at(edit state, "09:08", "1-3-1\r")
+  expect hem_sleeves(state) == "75/h 96% working"
+}
+
+test "a range is accepted or refused whole, with the reason" {
+  var state = example_board()
+  expect totals(press_at(edit state, "08:00", "1-5b6-8-12-1000e5h"))
+    == "Likely 76 Cut 50 Expected 36 On hold 10"
+  for (keys, reason) in [
+    ("5-9-1000e", "Bundle 5 is already on the line."),
+    ("9-9-930e", "Type FIRST-LAST-HHMM"),
+    ("9-9-0960e", "0960 isn't a time of day."),
+    ("9-9-0759e", "from 0800 to 1630."),
+    ("9-9-1631e", "from 0800 to 1630."),
+    ("4-5h", "Bundle 5 is on hold."),
+    ("6h", "Bundle 6 is expected"),
+    ("4-5g", "Bundle 4 isn't on hold."),
+    ("4-6t", "Bundle 4 isn't expected or on hold."),
+    ("5-6b", "Bundle 5 is already on the line."),
+  ] {
+    expect refusal(edit state, keys).contains(reason)
+  }
+
+  expect totals(press_at(edit state, "08:00", "8-9b")).ends_with("Cut 72 Expected 24 On hold 10")
+  expect totals(press_at(edit state, "08:00", "7-7-9b")).ends_with("Cut 81 Expected 12 On hold 10")
+  expect totals(press_at(edit state, "08:00", "5-6t")).ends_with("Cut 71")
+}
+
+test "Late stands out from the other totals" {
+  var state = example_board(), session = ui.Session.new((80, 24))
+  _ = press_at(edit state, "08:00", "1b1h2-2-0800e")
+  frame =
+    session.render((edit provider) => with ui.View = edit provider { show(edit state, minute(0)) })
+
+  expect frame.runs()[2].filter(run => run.style == board.late).map(run => run.text) == ["Late 10"]
+}
+
+test "the board only says that every bundle should be finished if none is held or comes too late" {
+  (keys, advice) = each(
+    ("4-5-1500e", "Every bundle should be finished"),
+    ("4-5-1600e", "No trained operator can be spared"),
+    ("3h", "Only what's on hold should be left"),
+    ("1-3h", "No bundles to sew"),
+  )
+
+  var state = example_board()
+  expect press_at(edit state, "08:00", "1-3b{keys}").contains(advice)
 }
