@@ -42,6 +42,7 @@ pub data App {
   warning: Text = "",
   move_menu: MoveMenu? = none,
   undo_menu: UndoMenu? = none,
+  is_waiting_list_open: Bool = false,
 }
 
 // Any change to the journal since `before` is waiting to be saved, and nothing is called saved that

@@ -77,7 +77,7 @@ test "all day, any key that the demo says to press is one that it takes" {
   for _ in 0..15 {
     screen = press(edit running, "s")
     key = screen.cut_text("Press ").1?.words().first() else continue
-    expect screen.trim_end().lines().last_items(2).any(help => help.words().has(key))
+    expect screen.trim_end().lines().last() is some(help) and help.contains(" {key} ")
   }
 }
 
@@ -85,4 +85,31 @@ test "the demo refuses an entry with a stray letter, and still takes its own key
   var running = Demo.new(0)
   expect press(edit running, "161-1O70b").contains("161-1O70: ")
   expect press(edit running, "161-1p70b").contains("Cut 700") and running.is_paused
+}
+
+test "the factory only sews a bundle once it has come, and never one that's held or taken off" {
+  var running = Demo.new(0)
+  _ = press(edit running, "111-160h121-160t201-202-1100e203-203-1100e")
+  running.run_for(2h)
+  expect running.state.journal.shift.finished_shirts() == 100
+
+  _ = press(edit running, "111-115g201-202b")
+  expect finished_at_end(running) == 170
+}
+
+test "at 80 by 24, every total, station and key shows, even when the shift isn't saved" {
+  var running = Demo.new(0)
+  running.state.saving = each(:saved, :failed("the disk is full"))
+  (time, extra_key) = each((0s, "m move"), (24h, "n next"))
+  _ = press(edit running, "160h201-1200-1000-0900e")
+  running.run_for(time)
+
+  screen = press(edit running, "")
+  expect screen.contains("Cut 600\n Expected 1000000    Late 1000000    On hold 10 ")
+  for step, operation in running.state.journal.shift.line.operations {
+    expect screen.lines()[4 + step].contains(operation.name)
+  }
+
+  keys = "b bundles,e expect,h hold,g release,t take off,r repair,f fixed,w list,c crew,u undo"
+  for key in "{keys},q quit,s skip,p pause,{extra_key}".split(',') { expect screen.contains(key) }
 }

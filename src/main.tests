@@ -233,3 +233,40 @@ test "a ticket with a letter in it is refused, and isn't saved" with scenarios {
     expect board.wait_for_exit(5s) == 0
   })
 }
+
+test "held and expected bundles go on into the next shift, and are there after a restart"
+    with scenarios {
+  with_line(() => {
+    write_file("a/line.json", example.replace("Shirt line A", "Test line"))
+    board = open_board()
+    press(board, "1-3b2h4-6-12-1500e", "Expected 36")
+    move_clock(10h)
+    press(board, "", "The shift is over")
+    press(board, "n", "shift starts")
+    check_before_start(board)
+    power_loss()
+
+    again = open_board()
+    check_before_start(again)
+    move_clock(14h)
+    press(again, "", "Late 36")
+    press(again, "4-6b2g", "Bundle 2 released")
+    expect screen(again).contains("Cut 66\n──") and hem_sleeves_pile(again) == "66"
+    again.type_text("q")
+    expect again.wait_for_exit(5s) == 0
+  })
+}
+
+const example: [u8] = embed "../example/line.json"
+
+fn check_before_start(board: HostProcess) {
+  expect screen(board).contains("Cut 30\n Expected 36    On hold 10 ")
+  expect hem_sleeves_pile(board) == "20"
+  press(board, "w", "Due at 08:00       bundles 4 to 6")
+  board.type_text("\x1b")
+  expect becomes_true(5s, () => not screen(board).contains("Due at"))
+}
+
+fn hem_sleeves_pile(board: HostProcess) -> Text {
+  screen(board).cut_text("Amina").1?.words().first() else panic("Amina isn't shown")
+}

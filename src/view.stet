@@ -7,12 +7,13 @@ import ./details
 import ./journal { Entry }
 import ./keys
 import ./moves
+import ./waiting
 
 const warning_time = 20s
 const most_entries_shown = 10
 
 // With less room than this, the stations get all of it.
-const rows_for_details = 12
+const rows_for_details = 13
 
 // This runs again after every key or timer, so change the state only inside a handler, such as
 // `if ui.is_pressed(…)` or `if ui.every(…)`. The caller adds any keys of its own, and then calls
@@ -25,9 +26,9 @@ pub fn show(edit state: App, now: Moment) {
   ui.with_size((columns, rows) => {
     state.selected = board.stations(state, columns)
     if rows >= rows_for_details { details.show(state) }
+    if rows >= rows_for_details or rows > 1 + state.outlook.stations.size { ui.separator() }
   })
 
-  ui.separator()
   moves.advice_lines(state)
   entry_line(state)
   status_line(edit state)
@@ -36,6 +37,7 @@ pub fn show(edit state: App, now: Moment) {
   supervisor_keys(edit state, now)
   moves.dialog(edit state, now)
   undo_dialog(edit state, now)
+  waiting.dialog(edit state, now)
 }
 
 // True when n is pressed once the shift is over. Whoever calls `show` has to act on it.
@@ -53,6 +55,8 @@ fn supervisor_keys(edit state: App, now: Moment) {
   if ui.is_pressed(:char('t'), help: "take off") { state.submit(:take_off, now) }
   if ui.is_pressed(:char('r'), help: "repair") { state.submit(:send_back(state.selected), now) }
   if ui.is_pressed(:char('f'), help: "fixed") { state.submit(:pass, now) }
+  if ui.is_pressed(:char('w'), help: "list") { state.is_waiting_list_open = true }
+
   if state.outlook.suggestion?.move.to is some(step) and ui.is_pressed(:char('m'), help: "move") {
     state.open_moves(step)
   }

@@ -369,7 +369,7 @@ fn check_never_dropped(char: Char, at: Size, opening: Str, is_pasted: Bool) {
 }
 
 test "no ASCII character is dropped from a ticket, typed or pasted, in a dialog or not" {
-  (opening, is_pasted) = (each("", "m", "u"), each(false, true))
+  (opening, is_pasted) = (each("", "m", "u", "w"), each(false, true))
   for code in 0..128 {
     check_never_dropped(Char(u8(code)), 1 + code % 5, opening, is_pasted)
   }
@@ -576,4 +576,44 @@ test "the board only says that every bundle should be finished if none is held o
 
   var state = example_board()
   expect press_at(edit state, "08:00", "1-3b{keys}").contains(advice)
+}
+
+// The rows that w shows.
+fn waiting_list(screen: Str) -> List<Text> {
+  rows = screen.lines().filter(row => row.contains("Due at ") or row.contains("On hold bundle"))
+  rows.map(row => {
+    from = row.find_bytes("Due at ") else row.find_bytes("On hold ") else panic("it's a row")
+    "{row[from..].cut_text(" shirt").0} shirts"
+  })
+}
+
+test "w lists expected bundles by due time, marking the late ones, and then held ones" {
+  var state = example_board()
+  expect press_at(edit state, "08:00", "w").contains("No bundles are expected or on hold.")
+  expect waiting_list(press_at(edit state, "08:00", "\x1b1-15b16-60-0900ew"))
+    == ["Due at 09:00 bundles 16 to 60 450 shirts"]
+
+  _ = press_at(edit state, "08:00", "\x1b7h3-4h61-62-5-0830e20-20-1215e")
+  expect waiting_list(press_at(edit state, "08:30", "w")) == [
+    "Due at 08:30 LATE bundles 61 to 62 10 shirts",
+    "Due at 09:00 bundles 16 to 19 40 shirts",
+    "Due at 09:00 bundles 21 to 60 400 shirts",
+    "Due at 12:15 bundle 20 10 shirts",
+    "On hold bundles 3 to 4 20 shirts",
+    "On hold bundle 7 10 shirts",
+  ]
+}
+
+test "the list scrolls, takes scans while it's open, and closes at Esc" {
+  var state = example_board()
+  for number in 1..=30 {
+    _ = press_at(edit state, "08:00", "{2 * number}-{2 * number}-0900e")
+  }
+
+  var screen = press_at(edit state, "08:00", "1bw")
+  expect screen.contains("bundle 2 10 shirts") and not screen.contains("bundle 60 10 shirts")
+
+  screen = press_at(edit state, "08:08", "\x1b[F1-1-1\r")
+  expect screen.contains("bundle 60 10 shirts") and screen.contains("Amina finished bundle 1")
+  expect waiting_list(press_at(edit state, "08:08", "\x1b")) == []
 }
