@@ -14,8 +14,15 @@ const changeover = 300
 
 data Job { bundle: Int, step: Step, due: Int }
 
-// `ready_at` is when each operator is next at their own machine.
-data Floor { shift: Shift, jobs: Map<Size, Job> = Map(), ready_at: List<Int>, scans: Int = 0 }
+// `ready_at` is when each operator is next at their own machine. `half_sewn` has the time that's
+// still needed, by bundle and step, where a hold cut a job short.
+data Floor {
+  shift: Shift,
+  jobs: Map<Size, Job> = Map(),
+  ready_at: List<Int>,
+  scans: Int = 0,
+  half_sewn: Map<(Int, Step), Int> = Map(),
+}
 
 fn Floor.new() -> Floor {
   empty = shift_with(0)
@@ -38,7 +45,32 @@ fn Floor.start_job(edit self, operator: Size, step: Step, now: Int) {
     not @jobs.any((_, job) => job.bundle == number and job.step == step)
   }) else return
 
-  @jobs[operator] = Job { bundle, step, due: now + sewing_time }
+  @jobs[operator] = Job {
+    bundle,
+    step,
+    due: now + (@half_sewn.get((bundle, step)) else sewing_time),
+  }
+}
+
+// A bundle is held, and whoever has it puts it down. Or a held one is released, or recut. The board
+// can't know who is helping at another station, so their bundle is left alone.
+fn Floor.find_fault(edit self, edit rng: Rng, now: Int) {
+  number =
+    rng.choice(@shift.bundles.filter((_, each) => not each.is_done(@shift.line)).keys()) else return
+  if @shift.bundles[number].is_held {
+    if rng.chance(0.7) { return @shift.release(number, now) }
+    @shift.take_off(number)
+    @shift.cut(number, 10, now)
+    return @half_sewn.retain((key, _) => key.0 != number)
+  }
+
+  sewing = @jobs.filter((_, job) => job.bundle == number)
+  if sewing.any((operator, job) => @shift.workers[operator].station != some(job.step)) { return }
+  @shift.hold(number, now)
+  for operator, job in sewing {
+    @half_sewn[(number, job.step)] = job.due - now
+    _ = @jobs.swap_remove(operator)
+  }
 }
 
 // Someone helps with a bundle at another station, or is moved. If they're moved, they either finish
@@ -68,13 +100,15 @@ fn Floor.check_board(self, now: Int) {
   }
 }
 
-// Runs four hours, a minute at a time. `unrest` is the chance of a disturbance in each.
-fn run_floor(seed: Int, unrest: F64) -> Floor {
+// Runs four hours, a minute at a time. `unrest` is the chance of a disturbance in each, and
+// `faults` that of a hold or its end.
+fn run_floor(seed: Int, unrest: F64, faults: F64 = 0.0) -> Floor {
   var floor = Floor.new(), rng = random.new(seed)
   for now in 0..4 * 3600 by 60 {
     if rng.chance(0.08) { floor.shift.cut(now + 1, 10, now) }
     floor.finish_jobs(now)
     if rng.chance(unrest) { floor.disturb(edit rng, now) }
+    if rng.chance(faults) { floor.find_fault(edit rng, now) }
     for operator, worker in copy floor.shift.workers {
       if worker.station is some(step) { floor.start_job(operator, step, now) }
     }
@@ -87,6 +121,10 @@ fn run_floor(seed: Int, unrest: F64) -> Floor {
 
 test "however people move about, the board finds their true pace, and no stall" (seed: u32) {
   _ = run_floor(seed, unrest: 0.1)
+}
+
+test "however bundles are held, released and recut, it finds the true pace too" (seed: u32) {
+  _ = run_floor(seed, unrest: each(0.0, 0.1), faults: each(0.05, 0.3))
 }
 
 test "if everyone stays put, every bundle is timed" (seed: u32) {
