@@ -58,8 +58,11 @@ fn remedy(state: App) -> List<Run> {
     ]
   }
 
-  on_the_move = shift.bundles.values().filter(bundle => not bundle.is_held)
-  most = on_the_move.sum(bundle => bundle.sound_shirts()) + shift.expected_shirts()
+  var most = shift.expected_shirts()
+  for _, bundle in shift.bundles {
+    if not bundle.is_held { most += bundle.sound_shirts() }
+  }
+
   if state.outlook.likely < most {
     plain("No trained operator can be spared for a gain.")
   } else if shift.held_shirts() > 0 {

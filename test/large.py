@@ -1,5 +1,5 @@
 #!/usr/bin/env python3
-"""Runs the built board on a very large line, halfway through its shift, and times a scan."""
+"""Runs the built board on a very large line, halfway through its shift, and times its entries."""
 import datetime, fcntl, json, os, pty, select, struct, subprocess, termios, time
 
 OPERATIONS, BUNDLES, SEWN = 60, 1000, 400
@@ -43,7 +43,8 @@ with open("line/shift-0001.json", "w") as file:
 
 ours, theirs = pty.openpty()
 fcntl.ioctl(theirs, termios.TIOCSWINSZ, struct.pack("HHHH", 24, 80, 0, 0))
-board = subprocess.Popen([os.environ["PROGRAM"], "line"], stdin=theirs, stdout=theirs, start_new_session=True)
+in_utc = {**os.environ, "TZ": "UTC"}
+board = subprocess.Popen([os.environ["PROGRAM"], "line"], stdin=theirs, stdout=theirs, env=in_utc, start_new_session=True)
 os.close(theirs)
 
 
@@ -61,10 +62,20 @@ try:
     type_and_wait("", "Large line")
     type_and_wait(f"1-{SEWN + 1}-1\r", f"P1 finished bundle {SEWN + 1}")
     type_and_wait("c", "Crew for Step 1")
-    type_and_wait("yq", "\x1b[?1049l")
+    type_and_wait("y", "moved to Step 1")
+    due = (start + datetime.timedelta(hours=5)).strftime("%H%M")
+    type_and_wait(f"1001-2000-1000-{due}e", "Expected")
+    type_and_wait("1001-2000b", "added")
+    type_and_wait("1001-2000h", "put on hold")
+    type_and_wait("1001-2000g", "released")
+    type_and_wait("401-1400h", "put on hold")
+    type_and_wait("w", "bundles 401 to 1400")
+    type_and_wait("\x1b", "take off")
+    type_and_wait("401-1400t", "taken off")
+    type_and_wait("q", "\x1b[?1049l")
     assert board.wait(10) == 0
 finally:
     board.kill()
 
 with open("line/shift-0001.json") as file:
-    assert len(json.load(file)["entries"]) == len(entries) + 2
+    assert len(json.load(file)["entries"]) == len(entries) + 8
