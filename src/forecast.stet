@@ -19,8 +19,19 @@ pub fn likely_output(shift: Shift, now: Seconds, end: Seconds) -> Size {
     <= shift.bundles.values().sum(bundle => free_shirts(bundle)) + shift.expected_shirts()
 
   var bundles = shift.bundles.values()
-  bundles.append(arrivals(shift, now))
+  spec on_line = bundles
+  coming = arrivals(shift, now)
+  spec expected = coming
+  bundles.append(coming)
   spec start = bundles
+  prove start == on_line + expected
+  prove on_line.sum(bundle => finished_in(bundle, shift.line)) == shift.finished_shirts()
+  prove expected.sum(bundle => finished_in(bundle, shift.line)) == 0
+  prove start.sum(bundle => finished_in(bundle, shift.line)) == shift.finished_shirts()
+  prove expected.sum(bundle => free_shirts(bundle)) <= expected.sum(bundle => bundle.shirts.size)
+  prove start.sum(bundle => free_shirts(bundle))
+    <= on_line.sum(bundle => free_shirts(bundle)) + shift.expected_shirts()
+  prove every bundle in start { not (bundle.is_held and bundle.is_done(shift.line)) }
 
   // An operation's inputs all come before it, so their times are known by its turn.
   for step in 0..shift.line.operations.size {
@@ -30,7 +41,19 @@ pub fn likely_output(shift: Shift, now: Seconds, end: Seconds) -> Size {
     play_station(shift, step, now, end, edit bundles)
   }
 
+  prove bundles.sum(bundle => finished_in(bundle, shift.line))
+    >= start.sum(bundle => finished_in(bundle, shift.line))
+  prove bundles.sum(bundle => finished_in(bundle, shift.line))
+    <= start.sum(bundle => free_shirts(bundle))
   bundles.sum(bundle => bundle.finished_shirts(shift.line))
+}
+
+spec fn finished_in(bundle: Bundle, line: Line) -> Int {
+  if bundle.done_at.has(line.operations.size - 1) {
+    bundle.shirts.count(shirt => shirt is :sound)
+  } else {
+    0
+  }
 }
 
 spec fn free_shirts(bundle: Bundle) -> Int {

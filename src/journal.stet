@@ -68,7 +68,7 @@ pub data Refused { reason: Text }
 
 pub fn Journal.new(take line: Line, take hours: Hours) -> Journal {
   carried = Carried { bundles: Map(), expected: Map() }
-  Journal { hours, carried, entries: [], shift: Shift.new(line) }
+  replay(line, hours, carried, []) catch _ { panic("an empty shift has nothing to refuse") }
 }
 
 // Begins the following shift, with whatever this one left on the line or still expected.
@@ -102,6 +102,10 @@ pub fn Journal.next(self, take line: Line, take hours: Hours) -> Journal {
     fail Refused { reason: "The operations can't change while bundles are on the line." }
   }
 
+  prove every number: BundleNumber {
+    carried.expected.get(number) == @shift.expected.get(number)?.size
+  }
+
   replay(line, hours, carried, [])
 }
 
@@ -121,6 +125,18 @@ pub fn Journal.add(edit self, event: Event, at: Moment) {
     every operator, worker in @shift.workers {
       worker.timings == (old @shift).workers[operator].timings
     }
+  }
+
+  // Nor is anyone timed by anything but a scan, such as a hold or a late bundle's arrival.
+  claim if event is not :scan(_) {
+    every operator, worker in @shift.workers {
+      worker.timings == (old @shift).workers[operator].timings
+    }
+  }
+
+  // Only b brings in an expected bundle, however late it is.
+  claim if event is not :cut(_) {
+    every number, _ in (old @shift).expected { not @shift.bundles.has(number) }
   }
 
   // One event may cover several bundles, and either all of them are changed or none.
@@ -324,7 +340,7 @@ fn replay(
     identical(result.shift.line, old line)
       and result.hours == old hours
       and identical(result.carried, old carried)
-      and result.entries == old entries
+      and identical(result.entries, old entries)
   }
 
   claim if fails {

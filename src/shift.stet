@@ -358,7 +358,7 @@ pub fn Shift.take_off(edit self, number: BundleNumber) {
     other == number or @expected.get(other) == (old @expected).get(other)
   }
 
-  // None of its shirts was finished, in this shift or an earlier one, so a recut can't count twice.
+  // It was never through the last operation, so a recut doesn't finish its shirts a second time.
   claim output(@bundles, @line) == output(old @bundles, @line)
   claim if succeeds and (old @bundles).get(number) is some(before) { not before.is_done(@line) }
 
