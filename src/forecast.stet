@@ -18,19 +18,15 @@ pub fn likely_output(shift: Shift, now: Seconds, end: Seconds) -> Size {
   claim result
     <= shift.bundles.values().sum(bundle => free_shirts(bundle)) + shift.expected_shirts()
 
-  var bundles = shift.bundles.values()
-  spec on_line = bundles
   coming = arrivals(shift, now)
-  spec expected = coming
-  bundles.append(coming)
+  var bundles = shift.bundles.values()
+  bundles.extend(coming)
+
+  // The expected bundles add nothing to what's finished, and at most their own shirts to the rest.
   spec start = bundles
-  prove start == on_line + expected
-  prove on_line.sum(bundle => finished_in(bundle, shift.line)) == shift.finished_shirts()
-  prove expected.sum(bundle => finished_in(bundle, shift.line)) == 0
+  prove coming.sum(bundle => finished_in(bundle, shift.line)) == 0
   prove start.sum(bundle => finished_in(bundle, shift.line)) == shift.finished_shirts()
-  prove expected.sum(bundle => free_shirts(bundle)) <= expected.sum(bundle => bundle.shirts.size)
-  prove start.sum(bundle => free_shirts(bundle))
-    <= on_line.sum(bundle => free_shirts(bundle)) + shift.expected_shirts()
+  prove coming.sum(bundle => free_shirts(bundle)) <= coming.sum(bundle => bundle.shirts.size)
   prove every bundle in start { not (bundle.is_held and bundle.is_done(shift.line)) }
 
   // An operation's inputs all come before it, so their times are known by its turn.
@@ -183,6 +179,7 @@ pub fn tightest_step(shift: Shift, now: Seconds, end: Seconds) -> Step? {
         and identical(fewest, most_through(shift, best, end - now))
     }
 
+    // It's the tightest of the steps so far.
     invariant every other in 0..step {
       if has_sewing_left(shift, other) {
         tightest is some((fewest, best))

@@ -179,6 +179,11 @@ fn with_entry(take current: Shift, hours: Hours, entry: Entry) -> Shift {
 
 fn apply(edit current: Shift, hours: Hours, entry: Entry) {
   claim identical(current.line, old current.line)
+  claim if entry.event is not :scan(_) or hours.is_outside(entry.at) {
+    every operator, worker in current.workers {
+      worker.timings == (old current).workers[operator].timings
+    }
+  }
 
   (at, is_off_hours) = (hours.worked_by(entry.at), hours.is_outside(entry.at))
   match entry.event {
