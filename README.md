@@ -16,8 +16,7 @@ A full-screen terminal board for a shirt line. From the tickets that operators s
  7 ●   Close sides       Ines           10 ■         80/h 100%  59% working
  8 ●   Sew buttons       Jamal           0           79/h  96%  62% OUT OF WORK
  9 ●   Inspect           Kiran          10 ■         96/h  96%  73% working
-────────────────────────────────────────────────────────────────────────────────
- Set sleeves  standard 84s a shirt
+ Set sleeves  standard 84s a shirt ─────────────────────────────────────────────
  Crew    Grace #7 46/h   Hoa #8 44/h
  Ready   bundle 108
  Apart   bundles 109 to 114 not through Attach collar
@@ -26,10 +25,13 @@ A full-screen terminal board for a shirt line. From the tickets that operators s
  ◆ Tightest step: Attach collar, 49 shirts an hour while supplied
    Move Carmen from Attach cuffs: +150 shirts. Press m to review.
  Scan › _               10:00 Dev finished bundle 116 at Sew plackets
- m move  c crew  b bundles  r repair  f fixed  u undo  q quit  s skip  p play
+ b bundles  e expect  h hold  g release  t take off  r repair  f fixed  w list
+ m move  c crew  u undo  q quit  s skip  p play
 ```
 
 **Pile** is the shirts that a station can work on, counting the bundles in hand. ■ is a bundle that's ready, and □ one whose matching parts haven't arrived. **Pace** is shirts an hour while supplied, and **Std** compares that with the standard time. **Idle** is the share of time spent without work.
+
+While there are any, a second row of totals gives the shirts that are **Expected** from cutting, those of them that are **Late**, and those **On hold**. None of them is work for any station. The likely output counts on the expected ones, and leaves out those on hold, which are still in Cut.
 
 ## Running it
 
@@ -41,15 +43,20 @@ For a real line, give it a folder that has a line.json. Each shift is saved ther
     mkdir line-a && cp example/line.json line-a/
     tmp/main line-a
 
-Type `101-160` and `b` to add bundles that have come from the cutting room. Then `4-101-3` and Enter says that badge 4 has finished bundle 101 at operation 3. A scanner that acts as a keyboard can type that at any time, even while a dialog is open.
+Type `101-160` and `b` to add bundles that have come from the cutting room, or `101-160-0930` and `e` if they're due at 09:30, and add them when they come. Then `4-101-3` and Enter says that badge 4 has finished bundle 101 at operation 3. A scanner that acts as a keyboard can type that at any time, even while a dialog is open.
 
 | Type | Then press | To |
 |-|-|-|
 | `BADGE-BUNDLE-OPERATION` | Enter | scan a ticket |
-| `FIRST`, `FIRST-LAST` or `FIRST-LAST-SHIRTS` | b | add cut bundles |
+| `FIRST`, `FIRST-LAST` or `FIRST-LAST-SHIRTS` | b | add cut bundles, at any size that they were expected at unless you give one |
+| `FIRST-LAST-HHMM` or `FIRST-LAST-SHIRTS-HHMM` | e | expect bundles at that local time, or change when they're due |
+| `FIRST` or `FIRST-LAST` | h | put bundles on hold |
+| `FIRST` or `FIRST-LAST` | g | release held bundles |
+| `FIRST` or `FIRST-LAST` | t | take off expected or held bundles, whose numbers a recut can use again |
 | `BUNDLE-SHIRT` | r | send a shirt back to the selected station for repair |
 | `BUNDLE-SHIRT` | f | pass a repaired shirt |
 | | ↑ ↓ | select a station |
+| | w | list the expected and held bundles |
 | | m | see the suggested move and its gain, which y accepts |
 | | c | see every move to or from the selected station |
 | | u | undo an entry |
@@ -66,29 +73,31 @@ In [line.json](example/line.json):
 
 ## Limits
 - The scanner shares the keyboard, so a digit that's left on the line runs into the next ticket. That isn't always refused: a stray `1` makes badge 1's scan badge 11's, if they're trained too.
-- Only a bundle's finish is scanned, so a handover with no move on the board, or a ticket that's entered late, can lower a pace.
-- A bundle is on the line from the moment that it's added with b. The likely output leaves out those that haven't been added, and ones that are added before they arrive can make a first step look slow or stalled.
+- Only a bundle's finish is scanned, so a handover with no move on the board, or a ticket that's entered late, can lower a pace. So can a hold on a bundle that someone is sewing away from their own station.
+- A bundle is on the line from the moment that it's added with b. Ones that are added before they arrive can make a first step look slow or stalled, so expect them with e instead. The likely output takes a late bundle to be about to come, however late it is.
 - Sewing in a break with no scan in it can't be seen. Those shirts count toward a pace and their time doesn't, so the operator looks quicker than they are. The same goes for sewing before the shift.
+- Each shift times people from its own entries alone. So a scan after the end of one shift doesn't keep that operator's first bundle of the next from being timed, and it can look quick.
 - A letter that works as a key does so even in the middle of a typed ticket, and the ticket goes on around it.
 
 ## What's proved
 These hold for any line and any entries. They're about calls that finish, so they don't rule out a crash.
 
-- **Piles.** A bundle is in a station's pile exactly when all of its own parts have arrived and it hasn't been scanned there. A scan is accepted exactly when the bundle is in that pile and the operator is trained for it, and it moves on only that part of that bundle. A refused entry leaves the shift as it was.
-- **Pace.** A scan at an operator's own station counts the time since they were free and the bundle was ready, and no other entry changes their timings. It isn't timed if someone was moved away from the station partway through, or if the operator may still have been changing over from a scan elsewhere. Nor is a scan outside working hours, which changes nobody's timings, or that operator's next one, if its bundle was ready when work began or resumed. Their pace is the shirts in their last six bundles over that time, or their rating if that's missing, or is both over three times the rating and over 150% of the standard. The waits in between make no difference to it, but only those that the entries show: the limits above have the ones that they can't. No working time passes outside the shift's periods. Placing those periods on the clock, and adding up a crew's paces, are only tested.
+- **Piles.** A bundle is in a station's pile exactly when all of its own parts have arrived, it hasn't been scanned there and it isn't on hold. A scan is accepted exactly when the bundle is in that pile and the operator is trained for it, and it moves on only that part of that bundle. A refused entry leaves the shift as it was.
+- **Expected, held and taken off.** Such a bundle is in no pile, can't be scanned and adds nothing to the finished count. Only b brings in an expected bundle, and without a size it reads the expected one. A bundle can be held exactly when it's on the line, not held and not through the last operation, released exactly when it's held, and taken off exactly when it's expected or held. A release keeps its scans. One that's taken off was never through the last operation, and a recut starts with no scans. Reading a due time, the Apart lists and what w shows are only tested.
+- **Pace.** A scan at an operator's own station counts the time since they were free and the bundle was ready, and no other entry changes their timings. It isn't timed if someone was moved away from the station partway through, or if the operator may still have been changing over from a scan elsewhere. The same goes if they could have begun it before a hold took from their pile, and for a released bundle in the piles that it returns to. Nor is a scan outside working hours, which changes nobody's timings, or that operator's next one, if its bundle was ready when work began or resumed. Their pace is the shirts in their last six bundles over that time, or their rating if that's missing, or is both over three times the rating and over 150% of the standard. The waits in between make no difference to it, but only those that the entries show: the limits above have the ones that they can't. No working time passes outside the shift's periods. Placing those periods on the clock, and adding up a crew's paces, are only tested.
 - **Slow or out of work.** A station whose pile is empty is never given the status slow or stalled. If anyone is at it, it's out of work. With a crew and a pile, it's either stalled, or slow exactly when its Std is under 85%. It's only stalled if a bundle has been in its pile for over twice its standard time, and someone there has been free to sew for that long. That every stall is noticed, and the arithmetic of Std, are only tested.
 - **Repairs.** The finished count is the shirts whose bundle is through the last operation, less those in repair or counted in an earlier shift. Sending a finished shirt back takes off one, passing it adds one, and it can't be passed unless it's in repair.
-- **The next shift** starts with none finished, and with just the shirts that this one didn't finish still to count. Its bundles keep their scans, shirt numbers and repairs, and any that was ready is ready from the start. It has no working time from before it was begun.
-- **The likely output** is at least what's finished, and is exactly that once no working time is left. It's at most the shirts cut, less those in repair or counted earlier. The forecast only expects a scan after that bundle's own parts have arrived. Where the figure falls between those limits is only tested.
-- **The tightest step** is the one that the forecast says can let the fewest shirts through, of those with sewing left. A tie goes to the earlier. How many each can let through is only tested.
-- **A suggested move** takes a trained operator to that step, and never leaves nobody at a station with sewing left. Its gain is above zero, and is the difference between the forecasts with and without it. No other such move gains more, and there's a suggestion whenever one of them gains. That accepting it makes the move that was shown, with that gain, is only tested.
+- **The next shift** starts with none finished, and with just the shirts that this one didn't finish still to count. Its bundles keep their scans, shirt numbers, repairs and holds, and any that was ready is ready from the start. The same bundles are expected, at the same sizes, and are due at its start. It has no working time from before it was begun.
+- **The likely output** is at least what's finished, and is exactly that once no working time is left. It's at most the shirts cut or expected, less those in repair, on hold or counted earlier. The forecast only expects a scan after that bundle's own parts have arrived. Where the figure falls between those limits is only tested, and so is when it takes an expected bundle to come.
+- **The tightest step** is the one that the forecast says can let the fewest shirts through, of those with sewing left. An expected bundle is sewing left for every step, and a held one for none. A tie goes to the earlier. How many each can let through is only tested.
+- **A suggested move** takes a trained operator to that step, and never leaves nobody at a station that a bundle has yet to pass, even an expected or held one. Its gain is above zero, and is the difference between the forecasts with and without it. No other such move gains more, and there's a suggestion whenever one of them gains. That accepting it makes the move that was shown, with that gain, is only tested.
 - **Entries.** Once an entry has been begun, each character that's passed to the entry line adds to it, until Enter. An entry is refused if it has anything but digits and dashes, apart from blanks at its end. That every character that isn't a key gets to the line, and that a good entry is read rightly, are only tested.
 - **Restarts.** The shift is always just what its entries give, even after an undo. Replaying them is never refused, and gives the very same shift. By the end of each frame, a change, or the start of the next shift, has either been saved or been marked as not saved. The next shift can't start while this one is unsaved. Writing the JSON, reading it back and finding the latest file are only tested.
 
 ## What's only tested
 Besides what's named above:
 - The forecast, what each step can let through, Std and stalls are compared with plain versions on made-up lines and days, and with cases worked by hand. On the demo's pretend factory, the forecast has to be within a tenth of what's then made. None of them has been checked against a real line.
-- On a made-up floor where work trickles in and people move about, the board has to find each operator's true pace, and no stall. It has to find the true pace of someone who sews and scans outside working hours, too.
+- On a made-up floor where work trickles in and people move about, and bundles are held, released and recut, the board has to find each operator's true pace, and no stall. It has to find the true pace of someone who sews and scans outside working hours, too.
 - The Idle column, and the lists of unmatched parts and repairs.
 - Reading line.json and tickets, the screen and the keys, and that each entry is passed to the right rule above, with the right operator, shirt and station.
 - Beginning a shift afresh at a restart, if it has no entries yet.
