@@ -83,7 +83,7 @@ In [line.json](example/line.json):
 These hold for any line and any entries. They're about calls that finish, so they don't rule out a crash.
 
 - **Piles.** A bundle is in a station's pile exactly when all of its own parts have arrived, it hasn't been scanned there and it isn't on hold. A scan is accepted exactly when the bundle is in that pile and the operator is trained for it, and it moves on only that part of that bundle. A refused entry leaves the shift as it was.
-- **Expected, held and taken off.** Such a bundle is in no pile, can't be scanned and adds nothing to the finished count. Only b brings in an expected bundle, and without a size it reads the expected one. A bundle can be held exactly when it's on the line, not held and not through the last operation, released exactly when it's held, and taken off exactly when it's expected or held. A release keeps its scans. One that's taken off was never through the last operation, and a recut starts with no scans. Reading a due time, the Apart lists and what w shows are only tested.
+- **Expected, held and taken off.** Such a bundle is in no pile, can't be scanned and adds nothing to the finished count. Only b brings in an expected bundle. A bundle can be held exactly when it's on the line, not held and not through the last operation, released exactly when it's held, and taken off exactly when it's expected or held. A release keeps its scans. One that's taken off was never through the last operation, and a recut starts with no scans. The size that it comes in at, reading a due time, the Apart lists and what w shows are only tested.
 - **Pace.** A scan at an operator's own station counts the time since they were free and the bundle was ready, and no other entry changes their timings. It isn't timed if someone was moved away from the station partway through, or if the operator may still have been changing over from a scan elsewhere. The same goes if they could have begun it before a hold took from their pile, and for a released bundle in the piles that it returns to. Nor is a scan outside working hours, which changes nobody's timings, or that operator's next one, if its bundle was ready when work began or resumed. Their pace is the shirts in their last six bundles over that time, or their rating if that's missing, or is both over three times the rating and over 150% of the standard. The waits in between make no difference to it, but only those that the entries show: the limits above have the ones that they can't. No working time passes outside the shift's periods. Placing those periods on the clock, and adding up a crew's paces, are only tested.
 - **Slow or out of work.** A station whose pile is empty is never given the status slow or stalled. If anyone is at it, it's out of work. With a crew and a pile, it's either stalled, or slow exactly when its Std is under 85%. It's only stalled if a bundle has been in its pile for over twice its standard time, and someone there has been free to sew for that long. That every stall is noticed, and the arithmetic of Std, are only tested.
 - **Repairs.** The finished count is the shirts whose bundle is through the last operation, less those in repair or counted in an earlier shift. Sending a finished shirt back takes off one, passing it adds one, and it can't be passed unless it's in repair.

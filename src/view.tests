@@ -617,3 +617,11 @@ test "the list scrolls, takes scans while it's open, and closes at Esc" {
   expect screen.contains("bundle 60 10 shirts") and screen.contains("Amina finished bundle 1")
   expect waiting_list(press_at(edit state, "08:08", "\x1b")) == []
 }
+
+test "the highest bundle number can be expected, added, held, listed and taken off" {
+  top = Int.max_value()
+  var state = example_board()
+  screen = press_at(edit state, "08:00", "{top - 1}-{top}-0900e{top}b{top}h{top}g{top}hw")
+  expect waiting_list(screen).size == 2
+  expect totals(press_at(edit state, "08:00", "\x1b{top - 1}-{top}t")) == "Likely 0 Cut 0"
+}
