@@ -12,12 +12,14 @@ pub type Shirt = sound | in_repair(Step) | counted_earlier
 
 // `cut_at` is when it came onto the line, or back from a hold. `done_at` has the time of each scan.
 // `returned_to` has the steps whose piles a release has put it back in, during this shift.
+// `sent_back_at` has when it was last sent back whole to each step, also during this shift.
 pub data Bundle {
   shirts: List<Shirt>,
   cut_at: Seconds,
   done_at: Map<Step, Seconds> = Map(),
   is_held: Bool = false,
   returned_to: List<Step> = [],
+  sent_back_at: Map<Step, Seconds> = Map(),
 } where 1 <= shirts.size <= max_bundle_size
 
 // A bundle that has yet to come from the cutting room. `due` is by the clock, and `due_at` is the
@@ -32,7 +34,8 @@ pub fn Bundle.new(size: BundleSize, cut_at: Seconds) -> Bundle {
 
 pub fn Bundle.size(self) -> BundleSize { @shirts.size }
 
-// Returns when the last of the parts that `step` needs arrived, or none while any is missing.
+// Returns when the last of the parts that `step` needs arrived, or none while any is missing. One
+// that was sent back there arrived again then.
 pub fn Bundle.ready_at(self, line: Line, step: Step) -> Seconds? {
   require step < line.operations.size
 
@@ -43,13 +46,17 @@ pub fn Bundle.ready_at(self, line: Line, step: Step) -> Seconds? {
     }
   }
 
+  claim if result is some(ready) and @sent_back_at.get(step) is some(sent) { ready >= sent }
+
   // It's no later than it has to be, either.
   claim if result is some(ready) {
     ready == @cut_at
+      or @sent_back_at.get(step) == some(ready)
       or any input in line.operations[step].inputs { @done_at.get(input) == some(ready) }
   }
 
   var ready = @cut_at
+  if @sent_back_at.get(step) is some(sent) { ready = max(ready, sent) }
   for input in line.operations[step].inputs { ready = max(ready, try @done_at.get(input)) }
   ready
 }
@@ -116,7 +123,7 @@ pub fn Bundle.handed_over(self, line: Line) -> Bundle? {
 
   is_done = @is_done(line)
   if is_done and not @shirts.any(shirt => shirt is :in_repair(_)) { return none }
-  var next = Bundle { ..self, cut_at: 0, returned_to: [] }
+  var next = Bundle { ..self, cut_at: 0, returned_to: [], sent_back_at: Map() }
   for _, edit at in next.done_at { at = 0 }
   if is_done {
     next.shirts = @shirts.map(shirt => if shirt is :sound { Shirt.counted_earlier } else { shirt })
@@ -138,11 +145,12 @@ pub fn Bundle.could_be_carried(self, line: Line) -> Bool {
 
 // `next` has the same scans, all from before its shift began, and the same shirts under the same
 // numbers. Those that were finished are marked, so that they can't count again. A hold goes on,
-// and a release is forgotten.
+// and a release, or the time that it was sent back, is forgotten.
 pub spec fn carries_on(next: Bundle, before: Bundle, line: Line) -> Bool {
   next.cut_at == 0
     and next.is_held == before.is_held
     and next.returned_to.is_empty()
+    and next.sent_back_at.is_empty()
     and every step: Step {
       next.done_at.get(step) == if before.done_at.has(step) { some(0) } else { none }
     }

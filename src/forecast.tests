@@ -241,3 +241,17 @@ test "a tie goes to a bundle on the line, and then to the lowest number" {
   today.cut(3, 10, at: 0)
   expect likely_output(today, 0, end: 1800) == 10
 }
+
+test "a bundle that's sent back is still to be sewn from that step on, beginning when it was sent" {
+  var today = shift_with(1)
+  for (operator, step, at) in [(ana, sleeves, 600), (ben, bodies, 600), (cy, join, 1200)] {
+    today.scan(operator, 1, step, at)
+  }
+
+  expect tightest_step(today, hour, end: 8 * hour) == inspect
+  today.send_bundle_back(1, bodies, at: hour)
+  expect likely_output(today, hour, end: hour + 1799) == 0
+  expect likely_output(today, hour, end: hour + 1800) == 10
+  expect tightest_step(today, hour, end: 8 * hour) == bodies
+  expect [sleeves, bodies, join].map(step => most_through(today, step, 0)) == [10.0, 0.0, 0.0]
+}

@@ -244,6 +244,7 @@ fn explain(refusal: Refusal, line: Line) -> Text {
     :bundle_exists(number) => "Bundle {number} is already on the line."
     :no_bundle(number) => "There's no bundle {number}."
     :already_scanned(number, step) => "Bundle {number} was already scanned at {line.name_of(step)}."
+    :not_scanned(number, step) => "Bundle {number} has no scan at {line.name_of(step)}."
     :not_ready(number, missing) =>
       "Bundle {number} hasn't been scanned at {line.names_of(missing)}."
     :not_trained(who, step) => "{line.operators[who].name} isn't trained for {line.name_of(step)}."

@@ -291,6 +291,7 @@ test "a file whose carried bundle couldn't have been left by a shift is refused"
     (`"in_repair":2`, `"in_repair":99`),
     (`"is_held":false`, `"is_held":true`),
     (`"returned_to":[]`, `"returned_to":[0]`),
+    (`"sent_back_at":[]`, `"sent_back_at":[[0,60]]`),
   )
 
   expect saved.contains(text)
@@ -395,11 +396,17 @@ test "a file that carries a bundle both on the line and as expected is refused" 
   expect Journal.from_json(saved) fails Refused { reason: "Bundle 1 is already on the line." }
 }
 
-test "a shift that was saved before there were holds or expected bundles still opens" {
+test "a shift that was saved before bundles could be held, expected or sent back still opens" {
   var today = next_day(after_actions([(:sew(2, 1), 100)]))
   today.add(:cut(Cut { first: 2, last: 3, size: 7 }), minute(24 * 60))
   var saved = today.to_json()
-  for added in [`,"is_held":false`, `,"returned_to":[]`, `,"expected":[]`, `,"other_sizes":[]`] {
+  for added in [
+    `,"is_held":false`,
+    `,"returned_to":[]`,
+    `,"sent_back_at":[]`,
+    `,"expected":[]`,
+    `,"other_sizes":[]`,
+  ] {
     expect saved.contains(added)
     saved = saved.replace(added, "")
   }

@@ -126,6 +126,23 @@ pub fn Line.next_step(self, step: Step) -> Step? {
   @operations.find_where(operation => operation.inputs.has(step))
 }
 
+// `step`, and every operation that comes after it, directly or not.
+pub fn Line.steps_from(self, step: Step) -> List<Step> {
+  claim every other in 0..@operations.size {
+    result.has(other)
+      == (other == step or any input in @operations[other].inputs { result.has(input) })
+  }
+
+  claim every other in result { step <= other < @operations.size }
+
+  var steps = List<Step>()
+  for other, operation in @operations {
+    if other == step or operation.inputs.any(input => steps.has(input)) { steps.push(other) }
+  }
+
+  steps
+}
+
 pub fn Line.name_of(self, step: Step) -> Str { @operations[step].name }
 
 pub fn Line.names_of(self, steps: [Step]) -> Text {

@@ -15,6 +15,13 @@ test "names become steps" {
   expect small.operators[eve].station == sleeves and small.operators[eve].ratings.get(bodies) == 50
 }
 
+test "the steps from one on leave out those of the other parts" {
+  shirt_line = Line.from_json(example)
+  expect shirt_line.steps_from(0) == [0, 1, 5, 6, 7, 8]
+  expect shirt_line.steps_from(3) == [3, 4, 5, 6, 7, 8]
+  expect shirt_line.steps_from(8) == [8]
+}
+
 test "the example is a valid line" { expect Line.from_json(example).operations.size == 9 }
 
 test "an operator may begin the shift off the line" {

@@ -38,6 +38,7 @@ pub type Refusal =
   | bundle_exists(BundleNumber)
   | no_bundle(BundleNumber)
   | already_scanned(BundleNumber, Step)
+  | not_scanned(BundleNumber, Step)
   | not_ready(BundleNumber, missing: List<Step>)
   | not_trained(operator: Size, Step)
   | already_there(operator: Size)
@@ -102,6 +103,7 @@ pub fn Shift.cut(edit self, number: BundleNumber, size: BundleSize, at: Seconds)
       and bundle.done_at.is_empty()
       and not bundle.is_held
       and bundle.returned_to.is_empty()
+      and bundle.sent_back_at.is_empty()
       and bundle.shirts.size == size
       and every shirt in bundle.shirts { shirt is :sound }
   }
@@ -190,6 +192,7 @@ pub fn Shift.scan(
       and after.cut_at == before.cut_at
       and after.is_held == before.is_held
       and after.returned_to == before.returned_to
+      and identical(after.sent_back_at, before.sent_back_at)
       and every other: Step {
         other == step or after.done_at.get(other) == before.done_at.get(other)
       }
@@ -214,7 +217,7 @@ pub fn Shift.scan(
   claim if @workers[operator].timings != (old @workers)[operator].timings {
     @workers[operator].timings.last() is some(timing)
       and (old @bundles).get(number) is some(before)
-      and had_work_throughout(timing, before, @line.operations[step].inputs, at)
+      and had_work_throughout(timing, before, step, @line.operations[step].inputs, at)
       and (timing.worked == 0 or at - timing.worked >= (old @workers)[operator].unsure_until)
   }
 
@@ -260,13 +263,22 @@ pub fn Shift.scan(
   if worker.station != some(step) { worker.lose_track(at + @line.changeover_seconds()) }
 }
 
-// The time that's counted as work begins after the bundle was cut and all of its parts had arrived.
-spec fn had_work_throughout(timing: Timing, bundle: Bundle, inputs: [Step], at: Int) -> Bool {
+// The time that's counted as work begins after the bundle was cut, or sent back to `step`, and all
+// of its parts had arrived.
+spec fn had_work_throughout(
+  timing: Timing,
+  bundle: Bundle,
+  step: Step,
+  inputs: [Step],
+  at: Int,
+) -> Bool {
   start = at - timing.worked
   timing.worked == 0
-    or (start >= bundle.cut_at and every input in inputs {
-      bundle.done_at.get(input) is some(arrived) and start >= arrived
-    })
+    or (start >= bundle.cut_at
+      and start >= (bundle.sent_back_at.get(step) else 0)
+      and every input in inputs {
+        bundle.done_at.get(input) is some(arrived) and start >= arrived
+      })
 }
 
 // Sets a bundle aside, with all of its parts.
@@ -555,6 +567,37 @@ pub fn Shift.send_back(edit self, number: BundleNumber, shirt: Int, step: Step) 
     :in_repair(_) => fail Refusal.already_in_repair(number, shirt)
     :counted_earlier => fail Refusal.counted_earlier(number, shirt)
   }
+}
+
+// Sends a whole bundle back to `step`, to be sewn again from there on.
+pub fn Shift.send_bundle_back(edit self, number: BundleNumber, step: Step, at: Seconds) {
+  require step < @line.operations.size
+
+  claim succeeds
+    == ((old @bundles).get(number) is some(before)
+      and not before.is_held
+      and before.done_at.has(step)
+      and not before.done_at.has(@line.operations.size - 1))
+  claim if fails { identical(self, old self) }
+
+  edit bundle = @bundles.get(number) else fail @absence(number)
+  if bundle.is_held { fail Refusal.on_hold(number) }
+  if not bundle.done_at.has(step) { fail Refusal.not_scanned(number, step) }
+  if bundle.is_done(@line) { fail Refusal.already_done(number) }
+
+  // Anyone whose pile it leaves may have been partway through it.
+  again = @line.steps_from(step)
+  for edit worker in @workers {
+    if worker.station is some(station)
+        and again.has(station)
+        and bundle.is_work_for(@line, station) {
+      worker.lose_track(at)
+    }
+  }
+
+  bundle.done_at.retain((other, _) => not again.has(other))
+  bundle.returned_to.retain(other => not again.has(other))
+  bundle.sent_back_at[step] = at
 }
 
 // Records that a repaired shirt has passed inspection.

@@ -262,3 +262,93 @@ test "only an expected or held bundle can be taken off, and the others keep thei
   for number in [1, 5] { today.take_off(number) }
   expect today.pile(bodies) == [2, 3, 4] and today.cut_shirts() == 30 and today.expected.is_empty()
 }
+
+// The only bundle has been scanned everywhere but at inspection.
+fn at_inspection() -> Shift {
+  var today = shift_with(1)
+  for (operator, step) in [(ana, sleeves), (ben, bodies), (cy, join)] {
+    today.scan(operator, 1, step, at: 600)
+  }
+
+  today
+}
+
+test "a bundle that's sent back has to be sewn again from there, as often as it's sent" {
+  var today = at_inspection()
+  for at in [700, 800] {
+    today.send_bundle_back(1, bodies, at)
+    expect today.bundles[1].done_at == Map.of_pairs([(sleeves, 600)]) and today.pile(bodies) == [1]
+    expect today.scan(di, 1, inspect, at) fails :not_ready(1, [2])
+    expect today.scan(cy, 1, join, at) fails :not_ready(1, [1])
+    today.scan(ben, 1, bodies, at)
+    today.scan(cy, 1, join, at)
+  }
+
+  today.scan(di, 1, inspect, at: 900)
+  expect today.finished_shirts() == 10
+}
+
+test "only an unfinished bundle on the line can be sent back, and only to where it has a scan" {
+  var today = shift_with(3)
+  sew(edit today, 1, at: 600)
+  for number in [2, 3] { today.scan(ben, number, bodies, at: 600) }
+  today.hold(2, at: 600)
+  today.expect_bundle(4, due_after(0))
+  expect today.send_bundle_back(1, each(bodies, inspect), at: 700) fails :already_done(1)
+  expect today.send_bundle_back(2, bodies, at: 700) fails :on_hold(2)
+  expect today.send_bundle_back(3, each(sleeves, join), at: 700) fails :not_scanned(3, _)
+  expect today.send_bundle_back(4, bodies, at: 700) fails :not_arrived(4)
+  expect today.send_bundle_back(5, bodies, at: 700) fails :no_bundle(5)
+}
+
+test "a bundle is timed from when it was sent back, and its other parts from when they were ready" {
+  var today = shift_with(1)
+  today.scan(ben, 1, bodies, at: 600)
+  today.send_bundle_back(1, bodies, at: 5000)
+  today.scan(ana, 1, sleeves, at: 5100)
+  today.scan(ben, 1, bodies, at: 5700)
+  expect today.workers[ben].timings.map(each => (each.waited, each.worked))
+    == [(0, 600), (4400, 700)]
+  expect today.workers[ana].timings.map(each => each.worked) == [5100]
+}
+
+test "sending a bundle back costs a timing only at a station whose pile it leaves" {
+  (step, is_timed) = each((bodies, false), (join, true))
+  var today = shift_with(2)
+  for number in [1, 2] {
+    today.scan(ana, number, sleeves, at: 0)
+    today.scan(ben, number, bodies, at: 0)
+  }
+
+  if step == join { today.scan(cy, 1, join, at: 0) }
+  today.send_bundle_back(1, step, at: 300)
+  today.scan(cy, 2, join, at: 900)
+  expect (today.timed_pace(cy, join) is not none) == is_timed
+}
+
+test "a released bundle that's sent back is timed where it's sewn again, but not elsewhere" {
+  var today = shift_with(1)
+  today.hold(1, at: 0)
+  today.release(1, at: 0)
+  today.scan(ben, 1, bodies, at: 100)
+  today.send_bundle_back(1, bodies, at: 100)
+  today.scan(ben, 1, bodies, at: 1000)
+  today.scan(ana, 1, sleeves, at: 1000)
+  expect today.station_pace(bodies) == 40.0 and today.workers[ana].timings == []
+
+  today.hold(1, at: 1000)
+  today.release(1, at: 1000)
+  today.send_bundle_back(1, bodies, at: 1000)
+  today.scan(ben, 1, bodies, at: 1900)
+  today.scan(cy, 1, join, at: 2800)
+  expect today.station_pace(join) == 40.0
+}
+
+test "a bundle that was sent back is ready from the start of the next shift" {
+  var today = at_inspection(), tomorrow = shift_with(0)
+  today.send_bundle_back(1, bodies, at: 20_000)
+  for number, bundle in today.leftovers() { tomorrow.carry_in(number, bundle) }
+  expect tomorrow.pile(inspect) == [] and tomorrow.pile(sleeves) == []
+  tomorrow.scan(ben, 1, bodies, at: 900)
+  expect tomorrow.station_pace(bodies) == 40.0
+}

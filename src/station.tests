@@ -180,3 +180,16 @@ test "the wait for a stall starts again at a hold, and at a release" {
   expect report(today, bodies, 10_200).status == :working
   expect report(today, bodies, 10_201).status == :stalled
 }
+
+test "the wait for a stall starts when a bundle is sent back, there and in the pile that it leaves" {
+  var today = shift_with(2)
+  for number in [1, 2] {
+    today.scan(ana, number, sleeves, at: 600 * number)
+    today.scan(ben, number, bodies, at: 600 * number)
+  }
+
+  today.send_bundle_back(1, bodies, at: 9000)
+  step = each(bodies, join)
+  expect report(today, step, 10_200).status == :working
+  expect report(today, step, 10_201).status == :stalled
+}
