@@ -4,7 +4,7 @@
 import random { Rng }
 import ./journal { Cut, Ticket }
 import ./line { Step }
-import ./samples { ben, bodies, empty_journal, minute, shift_with }
+import ./samples { ben, bodies, empty_journal, inspect, join, minute, shift_with }
 import ./shift { Shift }
 import ./station
 
@@ -73,6 +73,20 @@ fn Floor.find_fault(edit self, edit rng: Rng, now: Int) {
   }
 }
 
+// A bundle is sent back to one of the steps that it has passed. Whoever has that part of it puts it
+// down, and it's sewn afresh from there on. As with a hold, a helper's bundle is left alone.
+fn Floor.send_back(edit self, edit rng: Rng, now: Int) {
+  on_line = @shift.bundles.filter((_, each) => not each.is_held and not each.is_done(@shift.line))
+  number = rng.choice(on_line.keys()) else return
+  step = rng.choice(@shift.bundles[number].done_at.keys()) else return
+  again = [step, join, inspect]
+  sewing = @jobs.filter((_, job) => job.bundle == number and again.has(job.step))
+  if sewing.any((operator, job) => @shift.workers[operator].station != some(job.step)) { return }
+  @shift.send_bundle_back(number, step, now)
+  for operator, _ in sewing { _ = @jobs.swap_remove(operator) }
+  @half_sewn.retain((key, _) => key.0 != number or not again.has(key.1))
+}
+
 // Someone helps with a bundle at another station, or is moved. If they're moved, they either finish
 // their bundle first or put it down, and whoever takes it starts it afresh.
 fn Floor.disturb(edit self, edit rng: Rng, now: Int) {
@@ -100,15 +114,16 @@ fn Floor.check_board(self, now: Int) {
   }
 }
 
-// Runs four hours, a minute at a time. `unrest` is the chance of a disturbance in each, and
-// `faults` that of a hold or its end.
-fn run_floor(seed: Int, unrest: F64, faults: F64 = 0.0) -> Floor {
+// Runs four hours, a minute at a time. `unrest` is the chance of a disturbance in each, `faults`
+// that of a hold or its end, and `rework` that of a bundle being sent back.
+fn run_floor(seed: Int, unrest: F64, faults: F64 = 0.0, rework: F64 = 0.0) -> Floor {
   var floor = Floor.new(), rng = random.new(seed)
   for now in 0..4 * 3600 by 60 {
     if rng.chance(0.08) { floor.shift.cut(now + 1, 10, now) }
     floor.finish_jobs(now)
     if rng.chance(unrest) { floor.disturb(edit rng, now) }
     if rng.chance(faults) { floor.find_fault(edit rng, now) }
+    if rng.chance(rework) { floor.send_back(edit rng, now) }
     for operator, worker in copy floor.shift.workers {
       if worker.station is some(step) { floor.start_job(operator, step, now) }
     }
@@ -125,6 +140,11 @@ test "however people move about, the board finds their true pace, and no stall" 
 
 test "however bundles are held, released and recut, it finds the true pace too" (seed: u32) {
   _ = run_floor(seed, unrest: each(0.0, 0.1), faults: each(0.05, 0.3))
+}
+
+test "however bundles are sent back, it finds the true pace too" (seed: u32) {
+  (unrest, faults) = each((0.0, 0.0), (0.1, 0.1))
+  _ = run_floor(seed, unrest, faults, rework: each(0.03, 0.2))
 }
 
 test "if everyone stays put, every bundle is timed" (seed: u32) {
