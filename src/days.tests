@@ -1,11 +1,13 @@
 // Made-up lines of any shape, partway through an untidy shift. Bundles come in mixed sizes and are
 // sewn in any order, people move and help each other out, shirts go back for repair, and
-// bundles are expected, held or taken off.
+// bundles are expected, held, taken off or sent back.
 import random { Rng }
 import zone { Zone }
 import ./bundle { BundleNumber, Seconds }
 import ./hours { Hours }
-import ./journal { Cut, Delivery, Event, Fault, Journal, Passed, Range, Refused, Ticket, Transfer }
+import ./journal {
+  Cut, Delivery, Event, Fault, Journal, Passed, Range, Refused, Rework, Ticket, Transfer,
+}
 import ./line { Layout, Line, OperationLayout, OperatorLayout, Rating }
 import ./samples { minute, small_line }
 
@@ -69,7 +71,7 @@ fn any_event(today: Journal, now: Moment, edit rng: Rng) -> Event {
   step = if rng.chance(0.9) { shift.workers[operator].station else elsewhere } else { elsewhere }
   number = 1 + rng.below(40)
   held = shift.bundles.filter((_, bundle) => bundle.is_held).keys()
-  match rng.below(25) {
+  match rng.below(26) {
     0..=3 => :cut(Cut { first: number, last: number + rng.below(3), size: 1 + rng.below(12) })
     4 => :move(Transfer { badge, operation: if rng.chance(0.8) { elsewhere + 1 } else { none } })
     5 | 6 => {
@@ -85,6 +87,11 @@ fn any_event(today: Journal, now: Moment, edit rng: Rng) -> Event {
       due: now + 30m * (rng.below(8) - 1),
     })
     12 => :take_off(one_of(held + shift.expected.keys(), edit rng))
+    13 => {
+      bundle =
+        rng.choice(shift.bundles.filter((_, each) => each.done_at.has(step)).keys()) else number
+      :send_bundle_back(Rework { bundle, operation: step + 1 })
+    }
     else => {
       bundle = rng.choice(shift.pile(step)) else number
       :scan(Ticket { badge, bundle, operation: step + 1 })

@@ -107,7 +107,9 @@ fn plain_output(today: Journal, now: Int, end: Int) -> Int {
     }
 
     // Nothing changes until the next time that someone is free or a part arrives.
-    times = free_at + bundles.flat_map(bundle => bundle.done_at.values() + [bundle.cut_at])
+    times = free_at + bundles.flat_map(
+      bundle => bundle.done_at.values() + bundle.sent_back_at.values() + [bundle.cut_at]
+    )
     clock = times.filter(each => each > time).min()
   }
 
@@ -121,7 +123,7 @@ const not_coming = 1_000_000_000
 fn waiting_since(bundle: Bundle, step: Step, operation: line.Operation) -> Int {
   if bundle.done_at.has(step) { return not_coming }
   arrivals = operation.inputs.map(input => bundle.done_at.get(input) else not_coming)
-  max(bundle.cut_at, arrivals.max() else 0)
+  max(max(bundle.cut_at, bundle.sent_back_at.get(step) else 0), arrivals.max() else 0)
 }
 
 test "on any day, the forecast matches a plain run of the floor" (seed: u32) {

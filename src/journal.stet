@@ -29,6 +29,7 @@ pub data Range { first: BundleNumber, last: BundleNumber }
 
 pub data Ticket { badge: Badge, bundle: BundleNumber, operation: Int }
 pub data Fault { bundle: BundleNumber, shirt: Int, operation: Int }
+pub data Rework { bundle: BundleNumber, operation: Int }
 pub data Passed { bundle: BundleNumber, shirt: Int }
 pub data Transfer { badge: Badge, operation: Int? }
 
@@ -42,6 +43,7 @@ pub type Event =
   | hold(Range)
   | release(Range)
   | take_off(Range)
+  | send_bundle_back(Rework)
 
 pub Event is Json { tag = :member("type") }
 
@@ -195,6 +197,8 @@ fn apply(edit current: Shift, hours: Hours, entry: Entry) {
     }
     :send_back(fault) =>
       current.send_back(fault.bundle, fault.shirt, find_step(current.line, fault.operation))
+    :send_bundle_back(rework) =>
+      current.send_bundle_back(rework.bundle, find_step(current.line, rework.operation), at)
     :pass(passed) => current.pass_repair(passed.bundle, passed.shirt)
     :move(transfer) => {
       to = if transfer.operation is some(number) {
@@ -270,6 +274,8 @@ pub fn Journal.describe(self, event: Event, local: Zone) -> Text {
     :scan(ticket) => "{@operator_name(ticket.badge)} finished bundle {ticket.bundle} at {@operation_name(ticket.operation)}"
     :send_back(fault) =>
       "Shirt {fault.shirt} of bundle {fault.bundle} sent back to {@operation_name(fault.operation)}"
+    :send_bundle_back(rework) =>
+      "Bundle {rework.bundle} sent back to {@operation_name(rework.operation)}"
     :pass(passed) => "Shirt {passed.shirt} of bundle {passed.bundle} passed after repair"
     :move(Transfer { badge, operation: some(number) }) =>
       "{@operator_name(badge)} moved to {@operation_name(number)}"

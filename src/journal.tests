@@ -107,6 +107,7 @@ type Action =
   | hold(Two)
   | release(Two)
   | take_off(Two)
+  | send_bundle_back(Four, Two)
 
 fn events_for(action: Action) -> List<Event> {
   match action {
@@ -120,6 +121,7 @@ fn events_for(action: Action) -> List<Event> {
     :hold(number) => [:hold(Range { first: number, last: number })]
     :release(number) => [:release(Range { first: number, last: number })]
     :take_off(number) => [:take_off(Range { first: number, last: number })]
+    :send_bundle_back(operation, bundle) => [:send_bundle_back(Rework { bundle, operation })]
   }
 }
 
@@ -158,7 +160,18 @@ test "piles and output match a plain reading of the tickets" (actions: List<(Act
         tickets.retain(ticket => ticket.0 != range.first)
         away.retain(shirt => shirt.0 != range.first)
       }
+      :send_bundle_back(Rework { bundle, operation }) => {
+        expect tickets.has((bundle, operation - 1))
+        expect not held.has(bundle) and not tickets.has((bundle, inspect))
+        for step in [operation - 1, join] { _ = tickets.swap_remove((bundle, step)) }
+      }
       :cut(_) | :move(_) | :expected(_) => {}
+    }
+  }
+
+  for number, bundle in today.shift.bundles {
+    for step in sleeves..=inspect {
+      expect bundle.done_at.has(step) == tickets.has((number, step))
     }
   }
 
@@ -412,4 +425,37 @@ test "a shift that was saved before bundles could be held, expected or sent back
   }
 
   expect Journal.from_json(saved) == today
+}
+
+test "sending a bundle back is described, or refused with a reason" {
+  var today = with_bundles(1)
+  event = Event.send_bundle_back(Rework { bundle: 1, operation: 2 })
+  expect reason(event) == "Bundle 1 has no scan at Bodies."
+  expect reason(:send_bundle_back(Rework { bundle: 1, operation: 5 })) == "There's no operation 5."
+
+  today.add(scan(2, 1, 2), minute(10))
+  today.add(event, minute(20))
+  expect today.describe(event, Zone.new_utc()) == "Bundle 1 sent back to Bodies"
+}
+
+test "a bundle that's sent back at lunch is timed from when work resumes" {
+  var today = with_bundles(1)
+  today.add(scan(2, 1, 2), minute(10))
+  today.add(:send_bundle_back(Rework { bundle: 1, operation: 2 }), minute(250))
+  today.add(scan(2, 1, 2), minute(280))
+  expect today.shift.workers[ben].timings.map(timing => timing.worked / 60) == [10, 10]
+}
+
+test "a bundle from yesterday can be sent back, unless it was through the last operation" {
+  steps = each(3, 4)
+  var tomorrow = next_day(after_actions([(:sew(steps, 1), 30), (:send_back(1, 2), 31)]))
+  event = Event.send_bundle_back(Rework { bundle: 1, operation: 3 })
+  if steps == 4 {
+    expect tomorrow.add(event, minute(1500)) fails Refused {
+      reason: "Bundle 1 is already through Inspect.",
+    }
+  } else {
+    tomorrow.add(event, minute(1500))
+    expect tomorrow.shift.pile(join) == [1] and tomorrow.shift.repairs().size == 1
+  }
 }
