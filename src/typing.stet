@@ -6,18 +6,18 @@ import zone { Zone }
 import ./bundle { BundleNumber }
 import ./hours { Hours }
 import ./journal {
-  Cut, Delivery, Event, Fault, Journal, Passed, Range, Refused, Ticket, max_bundles_at_once,
+  Cut, Delivery, Event, Fault, Journal, Passed, Range, Refused, Rework, Ticket, max_bundles_at_once,
 }
 import ./line { BundleSize, Step, max_bundle_size }
 import ./shift { Shift }
 
-// What the numbers are for. A shirt is sent back to the station that's selected.
+// What the numbers are for. A bundle or a shirt is sent back to the station that's selected.
 pub type Purpose = scan | cut | send_back(Step) | pass | expected | hold | release | take_off
 
 pub table hint(purpose: Purpose) -> Str {
   :scan         => "A ticket is BADGE-BUNDLE-OPERATION, such as 4-101-3."
   :cut          => "Type FIRST-LAST or FIRST-LAST-SHIRTS, such as 101-160, and then b."
-  :send_back(_) => "Select the station, type BUNDLE-SHIRT, such as 101-7, and then r."
+  :send_back(_) => "Select the station, type BUNDLE or BUNDLE-SHIRT, such as 101-7, and then r."
   :pass         => "Type BUNDLE-SHIRT, such as 101-7, and then f."
   :expected     => "Type FIRST-LAST-HHMM or FIRST-LAST-SHIRTS-HHMM, such as 101-160-0930, and then e."
   :hold         => "Type FIRST or FIRST-LAST, such as 101-103, and then h."
@@ -50,6 +50,7 @@ pub fn read(typed: Str, purpose: Purpose, today: Journal, local: Zone) -> Event 
   match (purpose, numbers[..]) {
     (:scan, [badge, bundle, operation]) => :scan(Ticket { badge, bundle, operation })
     (:cut, [_] | [_, _] | [_, _, _]) => :cut(cut(numbers, today.shift))
+    (:send_back(step), [bundle]) => :send_bundle_back(Rework { bundle, operation: step + 1 })
     (:send_back(step), [bundle, shirt]) => :send_back(Fault { bundle, shirt, operation: step + 1 })
     (:pass, [bundle, shirt]) => :pass(Passed { bundle, shirt })
     (:expected, [_, _] | [_, _, _]) if time_digits is some(digits) and digits.size == 4 =>

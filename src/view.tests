@@ -426,10 +426,20 @@ test "a hold leaves a station out of work, and doesn't lower its pace" {
   expect press_at(edit state, "09:15", "1-4-1\r").contains("Amina #1 60/h\n")
 }
 
-// Bundle 1 is scanned everywhere but Inspect, has its shirt 3 sent back, and is held.
-fn held_at_inspection() -> App {
+// Bundle 1 is the only one, and is scanned everywhere but Inspect.
+fn at_inspection(time_of_day: Str = "08:00") -> App {
   var state = example_board()
-  _ = press_at(edit state, "08:00", "1b1-1-1\r2-1-2\r4-1-3\r5-1-4\r6-1-5\r7-1-6\r9-1-7\r10-1-8\r")
+  _ = press_at(
+    edit state,
+    time_of_day,
+    "1b1-1-1\r2-1-2\r4-1-3\r5-1-4\r6-1-5\r7-1-6\r9-1-7\r10-1-8\r",
+  )
+  state
+}
+
+// That bundle has its shirt 3 sent back, and is held.
+fn held_at_inspection() -> App {
+  var state = at_inspection()
   expect press_at(edit state, "08:00", "1-3r1h").contains("In repair 1 Cut 10\n")
   state
 }
@@ -624,4 +634,105 @@ test "the highest bundle number can be expected, added, held, listed and taken o
   screen = press_at(edit state, "08:00", "{top - 1}-{top}-0900e{top}b{top}h{top}g{top}hw")
   expect waiting_list(screen).size == 2
   expect totals(press_at(edit state, "08:00", "\x1b{top - 1}-{top}t")) == "Likely 0 Cut 0"
+}
+
+// The keys that select a station, by its number on the screen.
+fn select(operation: Int) -> Text { "\x1b[H{"\x1b[B".repeat(operation - 1)}" }
+
+test "r sends a whole bundle back, and it goes down the line again by ordinary tickets" {
+  var state = at_inspection()
+  screen = press_at(edit state, "08:00", "{select(5)}1r{select(6)}")
+  expect screen.contains("08:00 Bundle 1 sent back to Attach collar\n")
+  expect screen.contains("Apart bundle 1 not through Attach collar")
+  expect screen.contains("Finished 0 Likely by 16:30 10 In repair 0 Cut 10\n")
+  expect piles(state) == [0, 0, 0, 0, 10, 0, 0, 0, 0]
+  expect refusal(edit state, "11-1-9\r").ends_with("hasn't been scanned at Sew buttons.")
+  expect refusal(edit state, "7-1-6\r").ends_with("hasn't been scanned at Attach collar.")
+  expect refusal(edit state, "2-1-2\r").ends_with("was already scanned at Attach cuffs.")
+
+  _ = press_at(edit state, "08:00", "6-1-5\r")
+  expect piles(state) == [0, 0, 0, 0, 0, 10, 0, 0, 0]
+  expect refusal(edit state, "6-1-5\r").ends_with("was already scanned at Attach collar.")
+  expect press_at(edit state, "08:00", "7-1-6\r9-1-7\r10-1-8\r11-1-9\r").contains("Finished 10 ")
+}
+
+test "both parts of a bundle can be sent back, and are joined once both have been sewn again" {
+  var state = at_inspection()
+  expect press_at(edit state, "08:00", "{select(8)}1r").contains("sent back to Sew buttons")
+  expect refusal(edit state, "1r") == "1: Bundle 1 has no scan at Sew buttons."
+
+  _ = press_at(edit state, "08:00", "{select(1)}1r{select(3)}1r")
+  expect piles(state) == [10, 0, 10, 0, 0, 0, 0, 0, 0]
+  expect state.outlook.stations.all(each => each.unmatched.is_empty())
+
+  _ = press_at(edit state, "08:00", "1-1-1\r2-1-2\r")
+  expect piles(state) == [0, 0, 10, 0, 0, 0, 0, 0, 0]
+  _ = press_at(edit state, "08:00", "4-1-3\r5-1-4\r6-1-5\r")
+  expect piles(state) == [0, 0, 0, 0, 0, 10, 0, 0, 0]
+}
+
+test "the likely output only keeps a bundle that's sent back if there's time to sew it again" {
+  var state = at_inspection("16:00")
+  expect state.outlook.likely == 10
+  expect press_at(edit state, "16:00", "{select(8)}1r").contains("Likely by 16:30 10 ")
+  expect piles(state)[7..] == [10, 0]
+  _ = press_at(edit state, "16:00", "uy")
+  expect piles(state)[7..] == [0, 10]
+  expect press_at(edit state, "16:00", "{select(1)}1r").contains("Likely by 16:30 0 ")
+
+  reopened = App.new(Journal.from_json(state.journal.to_json()), state.local, clock("16:00"))
+  expect reopened.outlook.likely == 0 and piles(reopened)[0] == 10
+}
+
+test "timings stay when a bundle is sent back, and its new tickets are timed like any others" {
+  var state = example_board()
+  _ = press_at(edit state, "08:00", "1-3b")
+  _ = press_at(edit state, "08:08", "1-1-1\r4-1-3\r")
+  expect press_at(edit state, "08:12", "1r").contains("Amina #1 75/h\n")
+  expect piles(state)[..4] == [30, 0, 20, 10]
+  expect press_at(edit state, "08:15", "5-1-4\r{select(4)}").contains("Esra #5 86/h\n")
+
+  _ = press_at(edit state, "08:16", "1-2-1\r")
+  expect press_at(edit state, "08:26", "1-1-1\r{select(1)}").contains("Amina #1 69/h\n")
+}
+
+test "someone whose pile a bundle is sent back from isn't timed on their next one" {
+  var state = example_board()
+  _ = press_at(edit state, "08:00", "1-4b")
+  _ = press_at(edit state, "08:08", "4-1-3\r")
+  expect press_at(edit state, "08:15", "5-1-4\r{select(4)}").contains("Esra #5 86/h\n")
+  _ = press_at(edit state, "08:16", "4-2-3\r")
+  _ = press_at(edit state, "08:24", "4-3-3\r")
+  expect press_at(edit state, "08:26", "{select(3)}2r").contains("2 sent back to Sew plackets")
+
+  screen = press_at(edit state, "08:33", "5-3-4\r{select(4)}")
+  expect screen.contains("Esra finished bundle 3") and screen.contains("Esra #5 86/h\n")
+  expect state.journal.shift.workers[4].timings.size == 1
+}
+
+test "a shirt stays in repair while its bundle is sewn again, and a finished bundle can't go back" {
+  var state = at_inspection()
+  screen = press_at(edit state, "08:00", "1-3r{select(7)}1r")
+  expect screen.contains("Likely by 16:30 9 In repair 1 ") and piles(state)[6] == 10
+  expect press_at(edit state, "08:00", "9-1-7\r10-1-8\r11-1-9\r").contains("Finished 9 ")
+  expect press_at(edit state, "08:00", "1-3f").contains("Finished 10 ")
+  expect refusal(edit state, "1r") == "1: Bundle 1 is already through Inspect."
+}
+
+test "sending a bundle back is refused with the reason, and can't be undone once it's sewn again" {
+  var state = example_board()
+  _ = press_at(edit state, "08:00", "1-2b1-1-1\r1h3-3-1000e")
+  expect refusal(edit state, "1r") == "1: Bundle 1 is on hold."
+  expect refusal(edit state, "2r") == "2: Bundle 2 has no scan at Hem sleeves."
+  expect refusal(edit state, "3r") == "3: Bundle 3 is expected, but hasn't been added with b."
+  expect refusal(edit state, "4r") == "4: There's no bundle 4."
+
+  expect press_at(edit state, "08:00", "1g1r").contains("Bundle 1 sent back to Hem sleeves")
+  expect piles(state)[0] == 20
+  expect press_at(edit state, "08:00", "1-1-1\r").contains("Amina finished bundle 1")
+  expect refusal(edit state, "u\x1b[By").starts_with("A later entry depends")
+}
+
+test "the hint for r gives both forms" {
+  expect screen_after("r").contains("type BUNDLE or BUNDLE-SHIRT, such as 101-7, and then r.")
 }
