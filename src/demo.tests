@@ -97,6 +97,14 @@ test "the factory only sews a bundle once it has come, and never one that's held
   expect finished_at_end(running) == 170
 }
 
+test "the factory sews a bundle again once it's sent back, and only counts it once" {
+  var running = Demo.new(0)
+  screen = press(edit running, "111-160h{"\x1b[B".repeat(2)}108r")
+  expect screen.contains("Bundle 108 sent back to Sew plackets")
+  expect running.state.outlook.stations[2].pile == [108] and running.state.outlook.likely >= 95
+  expect finished_at_end(running) == 100
+}
+
 test "at 80 by 24, every total, station and key shows, even when the shift isn't saved" {
   var running = Demo.new(0)
   running.state.saving = each(:saved, :failed("the disk is full"))

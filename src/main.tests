@@ -257,6 +257,25 @@ test "held and expected bundles go on into the next shift, and are there after a
   })
 }
 
+test "a bundle that was sent back is still to be sewn after a restart, and in the next shift"
+    with scenarios {
+  with_line(() => {
+    board = open_board()
+    press(board, "1b1-1-1\r2-1-2\r3-1-3\r\x1b[B1r", "Bundle 1 sent back to Bodies")
+    power_loss()
+
+    again = open_board()
+    press(again, "3-1-3\r", "Bundle 1 hasn't been scanned at Bodies.")
+    move_clock(48h)
+    press(again, "", "The shift is over")
+    press(again, "n4-1-4\r", "Bundle 1 hasn't been scanned at Join.")
+    press(again, "2-1-2\r3-1-3\r4-1-4\r", "Finished 10 ")
+    expect read_file("a/shift-0002.json") is some(saved) and saved.contains(`"scan"`)
+    again.type_text("q")
+    expect again.wait_for_exit(5s) == 0
+  })
+}
+
 const example: [u8] = embed "../example/line.json"
 
 fn check_before_start(board: HostProcess) {

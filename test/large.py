@@ -36,6 +36,7 @@ scans = sorted((28 * bundle + 50 * step, step, bundle) for bundle in range(1, SE
 entries = [{"at": at(0), "event": {"type": "cut", "first": 1, "last": BUNDLES, "size": 5}}] + [
     {"at": at(seconds), "event": {"type": "scan", "badge": 2 * step + 1 + bundle % 2, "bundle": bundle, "operation": step + 1}}
     for seconds, step, bundle in scans
+    if (bundle, step) != (SEWN, OPERATIONS - 1)  # This one can still be sent back.
 ]
 os.mkdir("line")
 with open("line/shift-0001.json", "w") as file:
@@ -61,6 +62,7 @@ def type_and_wait(keys, expected):
 try:
     type_and_wait("", "Large line")
     type_and_wait(f"1-{SEWN + 1}-1\r", f"P1 finished bundle {SEWN + 1}")
+    type_and_wait(f"{SEWN}r", "sent back to Step 1")
     type_and_wait("c", "Crew for Step 1")
     type_and_wait("y", "moved to Step 1")
     due = (start + datetime.timedelta(hours=5)).strftime("%H%M")
@@ -78,4 +80,4 @@ finally:
     board.kill()
 
 with open("line/shift-0001.json") as file:
-    assert len(json.load(file)["entries"]) == len(entries) + 8
+    assert len(json.load(file)["entries"]) == len(entries) + 9
