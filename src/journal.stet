@@ -141,6 +141,14 @@ pub fn Journal.add(edit self, event: Event, at: Moment) {
     every number, _ in (old @shift).expected { not @shift.bundles.has(number) }
   }
 
+  // Only its own ticket gives a bundle a scan, so nothing else brings back one that it lost.
+  claim every number, bundle in @shift.bundles {
+    every step, _ in bundle.done_at {
+      ((old @shift).bundles.get(number) is some(before) and before.done_at.has(step))
+        or (event is :scan(ticket) and ticket.bundle == number and ticket.operation == step + 1)
+    }
+  }
+
   // One event may cover several bundles, and either all of them are changed or none.
   @shift = with_entry(copy @shift, @hours, Entry { at, event })
   @entries.push(Entry { at, event })

@@ -22,10 +22,15 @@ pub data Operation { name: Text, seconds: StandardSeconds, inputs: List<Step> }
 // `station` is where they begin the shift. `ratings` has the operations that they're trained for.
 pub data Operator { badge: Badge, name: Text, station: Step?, ratings: Map<Step, Rating> }
 
+// An operation comes after its inputs, and each but the last is the input of another.
 pub data Line { layout: Layout, operations: List<Operation>, operators: List<Operator> }
-  where operations.size > 0 and every step in 0..operations.size {
-    every input in operations[step].inputs { input < step }
-  }
+  where operations.size > 0
+    and every step in 0..operations.size {
+      every input in operations[step].inputs { input < step }
+    }
+    and every step in 0..operations.size - 1 {
+      any later in operations { later.inputs.has(step) }
+    }
 
 // The line as line.json describes it, where operations go by their names.
 pub data Layout is Json {
@@ -123,6 +128,11 @@ pub fn Line.changeover_seconds(self) -> Size { 60 * @layout.changeover_minutes }
 
 // Returns the operation that takes this one's parts, or none for the last.
 pub fn Line.next_step(self, step: Step) -> Step? {
+  claim (result is none) == (step >= @operations.size - 1)
+  claim if result is some(next) {
+    step < next < @operations.size and @operations[next].inputs.has(step)
+  }
+
   @operations.find_where(operation => operation.inputs.has(step))
 }
 

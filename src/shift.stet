@@ -579,6 +579,52 @@ pub fn Shift.send_bundle_back(edit self, number: BundleNumber, step: Step, at: S
       and before.done_at.has(step)
       and not before.done_at.has(@line.operations.size - 1))
   claim if fails { identical(self, old self) }
+  claim keeps_others(@bundles, old @bundles, number) and identical(@expected, old @expected)
+  claim output(@bundles, @line) == output(old @bundles, @line)
+  claim to_count(@bundles) == to_count(old @bundles)
+
+  // It loses just the scans from `step` on, and no release stops it from being timed there.
+  spec lost = (old @line).steps_from(step)
+  claim if succeeds and (old @bundles).get(number) is some(before) {
+    @bundles.get(number) is some(after)
+      and after.shirts == before.shirts
+      and after.cut_at == before.cut_at
+      and every other: Step {
+        after.done_at.get(other) == (if lost.has(other) { none } else { before.done_at.get(other) })
+          and after.returned_to.has(other)
+            == (before.returned_to.has(other) and not lost.has(other))
+          and after.sent_back_at.get(other)
+            == if other == step { some(at) } else { before.sent_back_at.get(other) }
+      }
+  }
+
+  // It's in that pile again, nobody is charged for the time before, and its other parts carry on.
+  claim if succeeds and (old @bundles).get(number) is some(before) {
+    @bundles.get(number) is some(after)
+      and after.is_work_for(@line, step)
+      and after.ready_at(@line, step) is some(ready)
+      and ready >= at
+      and every other in 0..@line.operations.size {
+        lost.has(other) or after.is_work_for(@line, other) == before.is_work_for(@line, other)
+      }
+  }
+
+  // No pace changes, and only those whose pile it leaves can lose a timing by it.
+  claim if succeeds
+      and (old @bundles).get(number) is some(was)
+      and @bundles.get(number) is some(now) {
+    every operator, before in old @workers {
+      @workers[operator].timings == before.timings
+        and @workers[operator].station == before.station
+        and @workers[operator].free_since == before.free_since
+        and @workers[operator].unsure_until
+          == if has_in_pile(before, was, @line) and not has_in_pile(before, now, @line) {
+            max(before.unsure_until, at)
+          } else {
+            before.unsure_until
+          }
+    }
+  }
 
   edit bundle = @bundles.get(number) else fail @absence(number)
   if bundle.is_held { fail Refusal.on_hold(number) }
@@ -598,6 +644,19 @@ pub fn Shift.send_bundle_back(edit self, number: BundleNumber, step: Step, at: S
   bundle.done_at.retain((other, _) => not again.has(other))
   bundle.returned_to.retain(other => not again.has(other))
   bundle.sent_back_at[step] = at
+}
+
+// No shirt is finished while its bundle lacks a scan anywhere, such as one that it lost when it was
+// sent back.
+pub proof fn finishing_takes_every_scan(shift: Shift, number: BundleNumber, step: Step) {
+  require step < shift.line.operations.size
+  decreases shift.line.operations.size - step
+
+  claim if shift.bundles.get(number) is some(bundle) and not bundle.done_at.has(step) {
+    not bundle.is_done(shift.line) and bundle.finished_shirts(shift.line) == 0
+  }
+
+  if shift.line.next_step(step) is some(next) { finishing_takes_every_scan(shift, number, next) }
 }
 
 // Records that a repaired shirt has passed inspection.
