@@ -53,6 +53,7 @@ Type `101-160` and `b` to add bundles that have come from the cutting room, or `
 | `FIRST` or `FIRST-LAST` | h | put bundles on hold |
 | `FIRST` or `FIRST-LAST` | g | release held bundles |
 | `FIRST` or `FIRST-LAST` | t | take off expected or held bundles, whose numbers a recut can use again |
+| `BUNDLE` | r | send a whole bundle back to the selected station, to be sewn again |
 | `BUNDLE-SHIRT` | r | send a shirt back to the selected station for repair |
 | `BUNDLE-SHIRT` | f | pass a repaired shirt |
 | | ↑ ↓ | select a station |
@@ -64,6 +65,8 @@ Type `101-160` and `b` to add bundles that have come from the cutting room, or `
 | | Esc | close a dialog, or clear the line and any warning |
 | | q | quit |
 
+A bundle that's sent back whole loses its scan at that station, and at every operation that comes after it. Its other parts carry on. It's in that station's pile again, and goes down the line by ordinary tickets, so the likely output still counts it if there's time. It has to have a scan there, and can't be held or through the last operation.
+
 An entry has only digits and dashes. Once one has been begun, any other character that isn't a key shows on the entry line, where Backspace or Esc removes it. If it's still there when the entry is sent, the whole entry is refused with a warning. In pasted text no letter is a key. Spaces at the end do no harm, and a stray character on an empty line is ignored.
 
 In [line.json](example/line.json):
@@ -73,7 +76,7 @@ In [line.json](example/line.json):
 
 ## Limits
 - The scanner shares the keyboard, so a digit that's left on the line runs into the next ticket. That isn't always refused: a stray `1` makes badge 1's scan badge 11's, if they're trained too.
-- Only a bundle's finish is scanned, so a handover with no move on the board, or a ticket that's entered late, can lower a pace. So can a hold on a bundle that someone is sewing away from their own station.
+- Only a bundle's finish is scanned, so a handover with no move on the board, or a ticket that's entered late, can lower a pace. So can holding or sending back a bundle that someone is sewing away from their own station.
 - A bundle is on the line from the moment that it's added with b. Ones that are added before they arrive can make a first step look slow or stalled, so expect them with e instead. The likely output takes a late bundle to be about to come, however late it is.
 - Sewing in a break with no scan in it can't be seen. Those shirts count toward a pace and their time doesn't, so the operator looks quicker than they are. The same goes for sewing before the shift.
 - Each shift times people from its own entries alone. So a scan after the end of one shift doesn't keep that operator's first bundle of the next from being timed, and it can look quick.
@@ -84,9 +87,10 @@ These hold for any line and any entries. They're about calls that finish, so the
 
 - **Piles.** A bundle is in a station's pile exactly when all of its own parts have arrived, it hasn't been scanned there and it isn't on hold. A scan is accepted exactly when the bundle is in that pile and the operator is trained for it, and it moves on only that part of that bundle. A refused entry leaves the shift as it was.
 - **Expected, held and taken off.** Such a bundle is in no pile, can't be scanned and adds nothing to the finished count. Only b brings in an expected bundle. A bundle can be held exactly when it's on the line, not held and not through the last operation, released exactly when it's held, and taken off exactly when it's expected or held. A release keeps its scans. One that's taken off was never through the last operation, and a recut starts with no scans. The size that it comes in at, reading a due time, the Apart lists and what w shows are only tested.
-- **Pace.** A scan at an operator's own station counts the time since they were free and the bundle was ready, and no other entry changes their timings. It isn't timed if someone was moved away from the station partway through, or if the operator may still have been changing over from a scan elsewhere. The same goes if they could have begun it before a hold took from their pile, and for a released bundle in the piles that it returns to. Nor is a scan outside working hours, which changes nobody's timings, or that operator's next one, if its bundle was ready when work began or resumed. Their pace is the shirts in their last six bundles over that time, or their rating if that's missing, or is both over three times the rating and over 150% of the standard. The waits in between make no difference to it, but only those that the entries show: the limits above have the ones that they can't. No working time passes outside the shift's periods. Placing those periods on the clock, and adding up a crew's paces, are only tested.
+- **Pace.** A scan at an operator's own station counts the time since they were free and the bundle was ready, and no other entry changes their timings. It isn't timed if someone was moved away from the station partway through, or if the operator may still have been changing over from a scan elsewhere. The same goes if they could have begun it before a bundle was held or sent back out of their pile, and for a released bundle in the piles that it returns to, until it's sent back to be sewn there again. Nor is a scan outside working hours, which changes nobody's timings, or that operator's next one, if its bundle was ready when work began or resumed. Their pace is the shirts in their last six bundles over that time, or their rating if that's missing, or is both over three times the rating and over 150% of the standard. The waits in between make no difference to it, but only those that the entries show: the limits above have the ones that they can't. No working time passes outside the shift's periods. Placing those periods on the clock, and adding up a crew's paces, are only tested.
 - **Slow or out of work.** A station whose pile is empty is never given the status slow or stalled. If anyone is at it, it's out of work. With a crew and a pile, it's either stalled, or slow exactly when its Std is under 85%. It's only stalled if a bundle has been in its pile for over twice its standard time, and someone there has been free to sew for that long. That every stall is noticed, and the arithmetic of Std, are only tested.
 - **Repairs.** The finished count is the shirts whose bundle is through the last operation, less those in repair or counted in an earlier shift. Sending a finished shirt back takes off one, passing it adds one, and it can't be passed unless it's in repair.
+- **Sending a bundle back** is accepted exactly when it's on the line, not held, scanned at that station and not through the last operation. It loses the scans there and at every operation after it, and no other scan is lost, from it or any other bundle. Only its own ticket gives a scan back, and none of its shirts is finished while it lacks a scan anywhere. It's in that station's pile again, and no time from before it was sent counts toward sewing it there. Its shirts in repair, Cut, Finished and everyone's timings stay as they were. That r sends it to the selected station is only tested.
 - **The next shift** starts with none finished, and with just the shirts that this one didn't finish still to count. Its bundles keep their scans, shirt numbers, repairs and holds, and any that was ready is ready from the start. The same bundles are expected, at the same sizes, and are due at its start. It has no working time from before it was begun.
 - **The likely output** is at least what's finished, and is exactly that once no working time is left. It's at most the shirts cut or expected, less those in repair, on hold or counted earlier. The forecast only expects a scan after that bundle's own parts have arrived. Where the figure falls between those limits is only tested, and so is when it takes an expected bundle to come.
 - **The tightest step** is the one that the forecast says can let the fewest shirts through, of those with sewing left. An expected bundle is sewing left for every step, and a held one for none. A tie goes to the earlier. How many each can let through is only tested.
@@ -97,7 +101,7 @@ These hold for any line and any entries. They're about calls that finish, so the
 ## What's only tested
 Besides what's named above:
 - The forecast, what each step can let through, Std and stalls are compared with plain versions on made-up lines and days, and with cases worked by hand. On the demo's pretend factory, the forecast has to be within a tenth of what's then made. None of them has been checked against a real line.
-- On a made-up floor where work trickles in and people move about, and bundles are held, released and recut, the board has to find each operator's true pace, and no stall. It has to find the true pace of someone who sews and scans outside working hours, too.
+- On a made-up floor where work trickles in and people move about, and bundles are held, released, recut and sent back, the board has to find each operator's true pace, and no stall. It has to find the true pace of someone who sews and scans outside working hours, too.
 - The Idle column, and the lists of unmatched parts and repairs.
 - Reading line.json and tickets, the screen and the keys, and that each entry is passed to the right rule above, with the right operator, shirt and station.
 - Beginning a shift afresh at a restart, if it has no entries yet.
