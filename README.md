@@ -83,27 +83,93 @@ In [line.json](example/line.json):
 - A letter that works as a key does so even in the middle of a typed ticket, and the ticket goes on around it.
 
 ## What's proved
-These hold for any line and any entries. They're about calls that finish, so they don't rule out a crash.
+These rules hold for any line and any entries. Two things are outside all of them:
+- The proofs don't rule out a crash.
+- It's only tested that what you type reaches the right rule, with the right operator, bundle, shirt, station and time, and that the screen shows the answer.
 
-- **Piles.** A bundle is in a station's pile exactly when all of its own parts have arrived, it hasn't been scanned there and it isn't on hold. A scan is accepted exactly when the bundle is in that pile and the operator is trained for it, and it moves on only that part of that bundle. A refused entry leaves the shift as it was.
-- **Expected, held and taken off.** Such a bundle is in no pile, can't be scanned and adds nothing to the finished count. Only b brings in an expected bundle. A bundle can be held exactly when it's on the line, not held and not through the last operation, released exactly when it's held, and taken off exactly when it's expected or held. A release keeps its scans. One that's taken off was never through the last operation, and a recut starts with no scans. The size that it comes in at, reading a due time, the Apart lists and what w shows are only tested.
-- **Pace.** A scan at an operator's own station counts the time since they were free and the bundle was ready, and no other entry changes their timings. It isn't timed if someone was moved away from the station partway through, or if the operator may still have been changing over from a scan elsewhere. The same goes if they could have begun it before a bundle was held or sent back out of their pile, and for a released bundle in the piles that it returns to, until it's sent back to be sewn there again. Nor is a scan outside working hours, which changes nobody's timings, or that operator's next one, if its bundle was ready when work began or resumed. Their pace is the shirts in their last six bundles over that time, or their rating if that's missing, or is both over three times the rating and over 150% of the standard. The waits in between make no difference to it, but only those that the entries show: the limits above have the ones that they can't. No working time passes outside the shift's periods. Placing those periods on the clock, and adding up a crew's paces, are only tested.
-- **Slow or out of work.** A station whose pile is empty is never given the status slow or stalled. If anyone is at it, it's out of work. With a crew and a pile, it's either stalled, or slow exactly when its Std is under 85%. It's only stalled if a bundle has been in its pile for over twice its standard time, and someone there has been free to sew for that long. That every stall is noticed, and the arithmetic of Std, are only tested.
-- **Repairs.** The finished count is the shirts whose bundle is through the last operation, less those in repair or counted in an earlier shift. Sending a finished shirt back takes off one, passing it adds one, and it can't be passed unless it's in repair.
-- **Sending a bundle back** is accepted exactly when it's on the line, not held, scanned at that station and not through the last operation. It loses the scans there and at every operation after it, and no other scan is lost, from it or any other bundle. Only its own ticket gives a scan back, and none of its shirts is finished while it lacks a scan anywhere. It's in that station's pile again, and no time from before it was sent counts toward sewing it there. Its shirts in repair, Cut, Finished and everyone's timings stay as they were. That r sends it to the selected station is only tested.
-- **The next shift** starts with none finished, and with just the shirts that this one didn't finish still to count. Its bundles keep their scans, shirt numbers, repairs and holds, and any that was ready is ready from the start. The same bundles are expected, at the same sizes, and are due at its start. It has no working time from before it was begun.
-- **The likely output** is at least what's finished, and is exactly that once no working time is left. It's at most the shirts cut or expected, less those in repair, on hold or counted earlier. The forecast only expects a scan after that bundle's own parts have arrived. Where the figure falls between those limits is only tested, and so is when it takes an expected bundle to come.
-- **The tightest step** is the one that the forecast says can let the fewest shirts through, of those with sewing left. An expected bundle is sewing left for every step, and a held one for none. A tie goes to the earlier. How many each can let through is only tested.
-- **A suggested move** takes a trained operator to that step, and never leaves nobody at a station that a bundle has yet to pass, even an expected or held one. Its gain is above zero, and is the difference between the forecasts with and without it. No other such move gains more, and there's a suggestion whenever one of them gains. That accepting it makes the move that was shown, with that gain, is only tested.
-- **Entries.** Once an entry has been begun, each character that's passed to the entry line adds to it, until Enter. An entry is refused if it has anything but digits and dashes, apart from blanks at its end. That every character that isn't a key gets to the line, and that a good entry is read rightly, are only tested.
-- **Restarts.** The shift is always just what its entries give, even after an undo. Replaying them is never refused, and gives the very same shift. By the end of each frame, a change, or the start of the next shift, has either been saved or been marked as not saved. The next shift can't start while this one is unsaved. Writing the JSON, reading it back and finding the latest file are only tested.
+**Piles**
+- A bundle is in a station's pile exactly when all of its own parts have arrived, it has no scan there and it isn't on hold.
+- A scan is accepted exactly when the bundle is in that pile and the operator is trained for it. It moves on only that part of that bundle.
+- A refused entry leaves the shift as it was.
+
+**Expected, held and taken-off bundles**
+- They're in no pile, can't be scanned and add nothing to Finished.
+- Only b brings in an expected bundle.
+- A bundle can be held exactly when it's on the line, not held and not through the last operation. It can be released exactly when it's held, and keeps its scans.
+- It can be taken off exactly when it's expected or held, so never once it's finished. A recut starts with no scans.
+- Only tested: the size that a bundle comes in at, reading a due time, and what w shows.
+
+**Pace**
+- An operator's pace is the shirts in their last six timed bundles at that operation, over the time that those took.
+- Their rating stands in until there's such a pace, and while it's both over three times the rating and over 150% of the standard.
+- A bundle is timed from when the operator was free and the bundle was ready, until its scan. So a wait for work makes no difference, as long as the entries show it. [Limits](#limits) has the waits that they can't show.
+- Someone who is moved counts as free once the changeover is over. A bundle that they scan before then is timed as taking no time, which makes them look quicker than they are.
+- No time counts outside the shift's working periods.
+- Only a scan times anyone, and only at their own station. Even there, a bundle isn't timed if:
+  - they could have begun it before someone was moved away from that station, or before a bundle was held or sent back out of their pile
+  - they may still have been changing over from a scan elsewhere
+  - a release put it back in that pile during this shift, unless it has since been sent back to be sewn there again
+  - it's scanned outside working hours
+  - their last scan was outside working hours, and it was ready when work began or resumed
+- Only tested: placing the working periods on the clock, and adding up a crew's paces.
+
+**Slow or out of work**
+- A station with an empty pile is never slow or stalled. If anyone is at it, it's out of work.
+- A station with a crew and a pile, unless it's stalled, is slow exactly when its Std is under 85%.
+- It's only stalled if a bundle has been in its pile for over twice its standard time, and someone there has been free to sew for that long.
+- Only tested: that every stall is noticed, and the arithmetic of Std.
+
+**Repairs**
+- Finished is the shirts whose bundle is through the last operation, less those in repair or counted in an earlier shift.
+- Sending a finished shirt back takes off one, and passing it adds one. It can't be passed unless it's in repair.
+
+**Sending a bundle back**
+- It's accepted exactly when the bundle is on the line, not held, scanned at that station and not through the last operation.
+- The bundle loses its scans there and at every operation that comes after that one. No other scan is lost, from it or any other bundle.
+- Short of an undo, only its own ticket gives a scan back. None of its shirts is finished while it lacks one.
+- It's in that station's pile again, and no time from before it was sent counts toward sewing it there.
+- Its shirts in repair, Cut, Finished and everyone's timings stay as they were.
+
+**The next shift**
+- It starts with none finished, and can count just the shirts that this shift didn't finish.
+- Its bundles keep their scans, shirt numbers, repairs and holds. Any that was ready is ready from the start.
+- The same bundles are expected, at the same sizes, and are due at its start.
+- It has no working time from before it was begun.
+
+**The likely output**
+- It's at least what's finished, and is exactly that once no working time is left.
+- It's at most the shirts cut or expected, less those in repair, on hold or counted earlier.
+- The forecast only expects a scan after that bundle's own parts have arrived.
+- Only tested: where the figure falls between those limits, and when an expected bundle is taken to come.
+
+**The tightest step**
+- Of the steps with sewing left, it's the one that can let the fewest shirts through. A tie goes to the earlier.
+- An expected bundle is sewing left for every step, and a held one for none.
+- Only tested: how many shirts each step can let through.
+
+**A suggested move**
+- It takes a trained operator to the tightest step.
+- It never takes the last operator from a station that a bundle has yet to pass, even an expected or held one.
+- Of the moves that keep to those two rules, it has the highest projected output. There's a suggestion exactly when that's above the likely output. Moves to other steps, and two moves together, aren't considered.
+- Only tested: working out the output with a move, and so the gain that's shown, and that accepting makes the move that was shown.
+
+**Typing**
+- An entry is refused if it has anything but digits and dashes, apart from blanks at its end.
+- Once an entry has been begun, the entry line keeps each character that reaches it. Keys, such as Esc or n, can still clear the line.
+- Only tested: that every character that isn't a key reaches the line, and that a good entry is read rightly.
+
+**Restarts**
+- The shift is always just what its entries give, even after an undo. Replaying them is never refused, and gives the very same shift.
+- Before the screen shows a change, or the start of the next shift, it has been saved or marked as not saved.
+- The next shift can't start while this one is unsaved.
+- Only tested: writing the file, reading it back, finding the latest one, and keeping a second board out of the folder.
 
 ## What's only tested
 Besides what's named above:
 - The forecast, what each step can let through, Std and stalls are compared with plain versions on made-up lines and days, and with cases worked by hand. On the demo's pretend factory, the forecast has to be within a tenth of what's then made. None of them has been checked against a real line.
 - On a made-up floor where work trickles in and people move about, and bundles are held, released, recut and sent back, the board has to find each operator's true pace, and no stall. It has to find the true pace of someone who sews and scans outside working hours, too.
 - The Idle column, and the lists of unmatched parts and repairs.
-- Reading line.json and tickets, the screen and the keys, and that each entry is passed to the right rule above, with the right operator, shirt and station.
+- Reading line.json.
 - Beginning a shift afresh at a restart, if it has no entries yet.
 - Saving, through kills, power cuts and a full disk.
 
