@@ -736,3 +736,55 @@ test "sending a bundle back is refused with the reason, and can't be undone once
 test "the hint for r gives both forms" {
   expect screen_after("r").contains("type BUNDLE or BUNDLE-SHIRT, such as 101-7, and then r.")
 }
+
+fn restarted(state: App) -> App {
+  App.new(Journal.from_json(state.journal.to_json()), state.local, state.outlook.now)
+}
+
+// Amina sews five bundles at 75/h. The rest of her pile is held at 08:40, until an undo at 09:40.
+fn after_mistaken_hold() -> App {
+  var state = example_board()
+  _ = press_at(edit state, "08:00", "1-60b")
+  for bundle in 1..=5 {
+    _ = press(edit state, "1-{bundle}-1\r", clock("08:00") + 8m * bundle)
+  }
+
+  _ = press_at(edit state, "08:40", "6-60h")
+  _ = press_at(edit state, "09:40", "uy")
+  if each(false, true) { restarted(state) } else { state }
+}
+
+test "the wait for a stall starts again when a hold is undone" {
+  var state = after_mistaken_hold()
+  expect piles(state)[0] == 550 and hem_sleeves(state) == "75/h 96% working"
+  _ = press_at(edit state, "09:55")
+  expect hem_sleeves(state) == "75/h 96% working"
+  _ = press_at(edit state, "09:57")
+  expect hem_sleeves(state) == "75/h 96% stalled"
+}
+
+test "after a hold is undone, timing begins with the next bundle but one" {
+  var state = after_mistaken_hold()
+  _ = press_at(edit state, "09:48", "1-6-1\r")
+  expect hem_sleeves(state) == "75/h 96% working"
+  _ = press_at(edit state, "09:58", "1-7-1\r")
+  expect hem_sleeves(state) == "72/h 93% working"
+}
+
+test "the station that gets a bundle back by an undo isn't charged for the wait" {
+  var state = example_board()
+  _ = press_at(edit state, "08:00", "1b")
+  _ = press_at(edit state, "08:08", "4-1-3\r{select(3)}1r")
+  _ = press_at(edit state, "08:38", "uy")
+  expect piles(state)[3] == 10 and state.outlook.stations[3].status == :working
+  expect press_at(edit state, "08:45", "5-1-4\r{select(4)}").contains("Esra #5 86/h rated")
+}
+
+test "a bundle that a hold kept from being timed stays so when the hold is undone" {
+  var state = example_board()
+  _ = press_at(edit state, "08:00", "1-3b")
+  _ = press_at(edit state, "08:05", "1h")
+  expect press_at(edit state, "08:13", "1-2-1\r").contains("Amina #1 78/h rated")
+  expect press_at(edit state, "08:15", "u\x1b[By").contains("Amina #1 78/h rated")
+  expect piles(state)[0] == 20 and restarted(state).outlook == state.outlook
+}
