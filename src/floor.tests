@@ -2,10 +2,9 @@
 // often sit idle, but everyone sews a bundle in exactly 12 minutes. Whatever else happens, the
 // board must never find another pace.
 import random { Rng }
-import ./journal { Cut, Ticket }
+import ./journal { Cut, Event, Journal, Range, Refused, Rework, Ticket, Transfer }
 import ./line { Step }
-import ./samples { ben, bodies, empty_journal, inspect, join, minute, shift_with }
-import ./shift { Shift }
+import ./samples { ben, bodies, empty_journal, inspect, join, minute }
 import ./station
 
 const sewing_time = 720
@@ -17,7 +16,7 @@ data Job { bundle: Int, step: Step, due: Int }
 // `ready_at` is when each operator is next at their own machine. `half_sewn` has the time that's
 // still needed, by bundle and step, where a hold cut a job short.
 data Floor {
-  shift: Shift,
+  today: Journal,
   jobs: Map<Size, Job> = Map(),
   ready_at: List<Int>,
   scans: Int = 0,
@@ -25,23 +24,38 @@ data Floor {
 }
 
 fn Floor.new() -> Floor {
-  empty = shift_with(0)
-  Floor { shift: empty, ready_at: List.filled(empty.workers.size, 0) }
+  today = empty_journal()
+  Floor { today, ready_at: List.filled(today.shift.workers.size, 0) }
+}
+
+fn Floor.enter(edit self, event: Event, now: Int) { @today.add(event, minute(0) + 1s * now) }
+
+fn Floor.cut(edit self, number: Int, now: Int) {
+  @enter(:cut(Cut { first: number, last: number, size: 10 }), now)
+}
+
+// True if someone has this bundle away from their own station.
+fn Floor.is_with_helper(self, number: Int) -> Bool {
+  @jobs.any((operator, job) => {
+    job.bundle == number and @today.shift.workers[operator].station != some(job.step)
+  })
 }
 
 fn Floor.finish_jobs(edit self, now: Int) {
   for operator, job in copy @jobs {
     if job.due > now { continue }
     _ = @jobs.swap_remove(operator)
-    @shift.scan(operator, job.bundle, job.step, now)
+    @enter(:scan(Ticket { badge: operator + 1, bundle: job.bundle, operation: job.step + 1 }), now)
     @scans += 1
-    if @shift.workers[operator].station != some(job.step) { @ready_at[operator] = now + changeover }
+    if @today.shift.workers[operator].station != some(job.step) {
+      @ready_at[operator] = now + changeover
+    }
   }
 }
 
 fn Floor.start_job(edit self, operator: Size, step: Step, now: Int) {
   if @jobs.has(operator) or @ready_at[operator] > now { return }
-  bundle = @shift.pile(step).first_where(number => {
+  bundle = @today.shift.pile(step).first_where(number => {
     not @jobs.any((_, job) => job.bundle == number and job.step == step)
   }) else return
 
@@ -55,19 +69,20 @@ fn Floor.start_job(edit self, operator: Size, step: Step, now: Int) {
 // A bundle is held, and whoever has it puts it down. Or a held one is released, or recut. The board
 // can't know who is helping at another station, so their bundle is left alone.
 fn Floor.find_fault(edit self, edit rng: Rng, now: Int) {
-  number =
-    rng.choice(@shift.bundles.filter((_, each) => not each.is_done(@shift.line)).keys()) else return
-  if @shift.bundles[number].is_held {
-    if rng.chance(0.7) { return @shift.release(number, now) }
-    @shift.take_off(number)
-    @shift.cut(number, 10, now)
+  number = rng.choice(
+    @today.shift.bundles.filter((_, each) => not each.is_done(@today.shift.line)).keys()
+  ) else return
+  range = Range { first: number, last: number }
+  if @today.shift.bundles[number].is_held {
+    if rng.chance(0.7) { return @enter(:release(range), now) }
+    @enter(:take_off(range), now)
+    @cut(number, now)
     return @half_sewn.retain((key, _) => key.0 != number)
   }
 
-  sewing = @jobs.filter((_, job) => job.bundle == number)
-  if sewing.any((operator, job) => @shift.workers[operator].station != some(job.step)) { return }
-  @shift.hold(number, now)
-  for operator, job in sewing {
+  if @is_with_helper(number) { return }
+  @enter(:hold(range), now)
+  for operator, job in @jobs.filter((_, each) => each.bundle == number) {
     @half_sewn[(number, job.step)] = job.due - now
     _ = @jobs.swap_remove(operator)
   }
@@ -76,55 +91,91 @@ fn Floor.find_fault(edit self, edit rng: Rng, now: Int) {
 // A bundle is sent back to one of the steps that it has passed. Whoever has that part of it puts it
 // down, and it's sewn afresh from there on. As with a hold, a helper's bundle is left alone.
 fn Floor.send_back(edit self, edit rng: Rng, now: Int) {
-  on_line = @shift.bundles.filter((_, each) => not each.is_held and not each.is_done(@shift.line))
+  on_line = @today.shift.bundles.filter(
+    (_, each) => not each.is_held and not each.is_done(@today.shift.line)
+  )
   number = rng.choice(on_line.keys()) else return
-  step = rng.choice(@shift.bundles[number].done_at.keys()) else return
+  step = rng.choice(@today.shift.bundles[number].done_at.keys()) else return
   again = [step, join, inspect]
   sewing = @jobs.filter((_, job) => job.bundle == number and again.has(job.step))
-  if sewing.any((operator, job) => @shift.workers[operator].station != some(job.step)) { return }
-  @shift.send_bundle_back(number, step, now)
+  if sewing.any((operator, job) => @today.shift.workers[operator].station != some(job.step)) {
+    return
+  }
+
+  @enter(:send_bundle_back(Rework { bundle: number, operation: step + 1 }), now)
   for operator, _ in sewing { _ = @jobs.swap_remove(operator) }
   @half_sewn.retain((key, _) => key.0 != number or not again.has(key.1))
+}
+
+// A hold or a sending back turns out to be a mistake. If the bundle leaves a pile by that, whoever
+// has it puts it down. Where it comes back, it's sewn afresh.
+fn Floor.undo(edit self, edit rng: Rng, _now: Int) {
+  var mistakes = List<(Size, Int)>()
+  for index, entry in @today.entries {
+    match entry.event {
+      :hold(range) => mistakes.push((index, range.first))
+      :send_bundle_back(rework) => mistakes.push((index, rework.bundle))
+      else => {}
+    }
+  }
+
+  (index, number) = rng.choice(mistakes.last_items(4)) else return
+  if @is_with_helper(number) { return }
+  @today.remove(index) catch Refused(_) { return }
+  @jobs.retain((_, job) => @today.shift.pile(job.step).has(job.bundle))
+  @half_sewn.retain((key, _) => key.0 != number)
 }
 
 // Someone helps with a bundle at another station, or is moved. If they're moved, they either finish
 // their bundle first or put it down, and whoever takes it starts it afresh.
 fn Floor.disturb(edit self, edit rng: Rng, now: Int) {
-  operator = rng.below(@shift.workers.size)
-  home = copy @shift.workers[operator].station
+  operator = rng.below(@today.shift.workers.size)
+  home = copy @today.shift.workers[operator].station
   if @jobs.get(operator) is some(job) and home != some(job.step) { return }
 
-  step = rng.choice(@shift.line.operators[operator].ratings.keys()) else panic("they're trained")
+  step =
+    rng.choice(@today.shift.line.operators[operator].ratings.keys()) else panic("they're trained")
   if rng.chance(0.3) { return @start_job(operator, step, now) }
 
-  @shift.move(operator, if home == some(step) { none } else { step }, now)
+  operation: Int? = if home == some(step) { none } else { step + 1 }
+  @enter(:move(Transfer { badge: operator + 1, operation }), now)
   if rng.chance(0.5) { _ = @jobs.swap_remove(operator) }
   @ready_at[operator] = now + changeover
 }
 
 fn Floor.check_board(self, now: Int) {
-  for operator, each in @shift.line.operators {
+  for operator, each in @today.shift.line.operators {
     for step, _ in each.ratings {
-      if @shift.timed_pace(operator, step) is some(pace) { expect pace.per_hour() == true_pace }
+      if @today.shift.timed_pace(operator, step) is some(pace) {
+        expect pace.per_hour() == true_pace
+      }
     }
   }
 
-  for step in 0..@shift.line.operations.size {
-    expect station.report(@shift, step, now).status != :stalled
+  for step in 0..@today.shift.line.operations.size {
+    expect station.report(@today.shift, step, now).status != :stalled
   }
 }
 
 // Runs four hours, a minute at a time. `unrest` is the chance of a disturbance in each, `faults`
-// that of a hold or its end, and `rework` that of a bundle being sent back.
-fn run_floor(seed: Int, unrest: F64, faults: F64 = 0.0, rework: F64 = 0.0) -> Floor {
+// that of a hold or its end, `rework` that of a bundle being sent back, and `undos` that of either
+// being undone.
+fn run_floor(
+  seed: Int,
+  unrest: F64,
+  faults: F64 = 0.0,
+  rework: F64 = 0.0,
+  undos: F64 = 0.0,
+) -> Floor {
   var floor = Floor.new(), rng = random.new(seed)
   for now in 0..4 * 3600 by 60 {
-    if rng.chance(0.08) { floor.shift.cut(now + 1, 10, now) }
+    if rng.chance(0.08) { floor.cut(now + 1, now) }
     floor.finish_jobs(now)
     if rng.chance(unrest) { floor.disturb(edit rng, now) }
     if rng.chance(faults) { floor.find_fault(edit rng, now) }
     if rng.chance(rework) { floor.send_back(edit rng, now) }
-    for operator, worker in copy floor.shift.workers {
+    if rng.chance(undos) { floor.undo(edit rng, now) }
+    for operator, worker in copy floor.today.shift.workers {
       if worker.station is some(step) { floor.start_job(operator, step, now) }
     }
 
@@ -147,9 +198,14 @@ test "however bundles are sent back, it finds the true pace too" (seed: u32) {
   _ = run_floor(seed, unrest, faults, rework: each(0.03, 0.2))
 }
 
+test "however holds and sendings back are undone, it finds the true pace too" (seed: u32) {
+  (unrest, faults, rework) = each((0.0, 0.1, 0.0), (0.0, 0.0, 0.1), (0.1, 0.2, 0.2))
+  _ = run_floor(seed, unrest, faults, rework, undos: 0.1)
+}
+
 test "if everyone stays put, every bundle is timed" (seed: u32) {
   floor = run_floor(seed, unrest: 0.0)
-  expect floor.shift.workers.sum(worker => worker.timings.size) == floor.scans
+  expect floor.today.shift.workers.sum(worker => worker.timings.size) == floor.scans
 }
 
 // Ben's day by the wall clock, from an hour before the shift until an hour after it. Outside

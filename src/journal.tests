@@ -1,3 +1,4 @@
+import random
 import zone
 import ./app { App }
 import ./bundle { Seconds, Shirt }
@@ -458,4 +459,55 @@ test "a bundle from yesterday can be sent back, unless it was through the last o
     tomorrow.add(event, minute(1500))
     expect tomorrow.shift.pile(join) == [1] and tomorrow.shift.repairs().size == 1
   }
+}
+
+// Undoes each hold and sending back in turn. The bundles have to be as if it had never been
+// entered, and the operators as they were, but for those whose pile changes.
+fn check_undos(today: Journal, now: Moment) {
+  for index, entry in today.entries {
+    if entry.event is not :hold(_) | :send_bundle_back(_) { continue }
+    others = today.entries[..index] + today.entries[index + 1..]
+    plain = replay(today.shift.line, today.hours, today.carried, others) catch Refused(_) {
+      continue
+    }
+
+    var undone = copy today
+    undone.remove(index)
+    expect undone.shift.bundles == plain.shift.bundles
+    expect Journal.from_json(undone.to_json()) == undone
+
+    for operator, before in today.shift.workers {
+      var after = copy before
+      if before.station is some(step) and today.shift.pile(step) != plain.shift.pile(step) {
+        after.lose_track(today.hours.worked_by(now))
+      }
+
+      expect undone.shift.workers[operator] == after
+    }
+  }
+}
+
+test "undoing a hold or a sending back changes no timing, and interrupts just the piles it changes" (
+  seed: u32,
+) {
+  today = any_day(seed).journal
+  check_undos(today, (today.entries.last()?.at else minute(0)) + 5m)
+}
+
+test "that's so however often the same bundle has been held or sent back" (seed: u32) {
+  var today = with_bundles(3), rng = random.new(seed), now = minute(0)
+  for _ in 0..80 {
+    now += 1m * (rng.below(10) - 2)  // The clock may be set back.
+    (bundle, operation) = (1 + rng.below(3), 1 + rng.below(3))
+    event: Event = match rng.below(8) {
+      0 => :hold(Range { first: bundle, last: bundle + rng.below(2) })
+      1 | 2 => :release(Range { first: bundle, last: bundle })
+      3 | 4 => :send_bundle_back(Rework { bundle, operation })
+      else => scan(operation, bundle, operation)
+    }
+
+    today.add(event, now) catch Refused(_) {}
+  }
+
+  check_undos(today, now + 5m)
 }
