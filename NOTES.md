@@ -5,7 +5,7 @@ None.
 
 ## Rules that must always hold
 1. A joining step has work only when matching parts from the same bundle are ready.
-2. Time spent without work never lowers an operator's pace.
+2. Time spent without work never lowers an operator's pace, even when the hold or sending back that caused it is undone.
 3. A shirt sent back for repair counts as finished only once.
 4. A ticket that's scanned twice, or too early, changes nothing. One whose scan was lost when its bundle was sent back counts once more.
 5. A station that has run out of work is never called slow.
@@ -26,6 +26,7 @@ None.
 - When someone is moved away from a station, those who stay may take over their bundle. So a bundle that they could have begun before the move isn't timed, and the wait for a stall starts again.
 - A hold does the same at each station whose pile it takes from. A released bundle is ready from its release, and isn't timed that shift at the stations whose piles it returns to.
 - Sending a bundle back does the same as a hold at a station whose pile it leaves. The bundle is ready from then at the station that it's sent to. It's timed there and at every operation after it, even where it had been partly sewn, or a release had returned it. Earlier timings stay.
+- Undoing a hold or a sending back does the same as a hold, at the time of the undo, at each station whose pile it changes. It changes nobody's pace, so a bundle that wasn't timed stays so. Undoing any other entry leaves the shift as if it had never been made.
 - Repairs of single shirts aren't timed. Time spent on one while a bundle waits counts toward that bundle.
 - A station is slow below 85% of the standard pace, to the nearest percent. It's stalled once a bundle has waited twice as long as the largest in the pile should take, by the operator's pace or the standard, whichever is slower. In a crew, that has to be so for everyone, or for one of them while there was a bundle each.
 - Idle covers the waits before timed bundles, and the wait that's under way. So one that ends in a move, or in a bundle that isn't timed, drops out of it. Time that went on a bundle that was then held or sent back can count as a wait.
@@ -46,7 +47,7 @@ None.
 - A tab, or any other character that can't be printed, goes on the entry line as a space. Typed, Ctrl-C, Ctrl-L and Ctrl-Z still quit, redraw and suspend.
 - An entry can't be undone while a later one depends on it.
 - A bundle has at most 1,000 shirts, and one entry covers at most 1,000 bundles, to catch a slip in typing. They're accepted or refused together. A standard time is at most an hour, a rating 1,000% and a changeover a day.
-- A shift keeps the line.json that it was begun with. One that has no entries yet is begun afresh at a restart. The next shift reads line.json again, puts operators back at their listed stations and ratings, and takes over unfinished bundles and repairs. The operations' names and order can't change while there are any. Held bundles stay held, and expected ones are due at its start.
+- A shift keeps the line.json that it was begun with. One that has no entries yet is begun afresh at a restart, unless it's under way with bundles on the line, and a hold or a sending back has been undone in it. The next shift reads line.json again, puts operators back at their listed stations and ratings, and takes over unfinished bundles and repairs. The operations' names and order can't change while there are any. Held bundles stay held, and expected ones are due at its start.
 - If the next shift is begun after its listed start, it starts then, for working time and for due times.
 - If a save fails, the board says NOT SAVED, goes on taking scans and keeps trying. If it still can't save when it quits, it prints the shift and exits with 1.
 - Only one board can use a folder at a time.

@@ -23,11 +23,9 @@ pub data Outlook {
 // their order stays put, so the one that's accepted is the one that was chosen.
 pub data MoveMenu { step: Step, options: List<Projection>, chosen: Size }
 
-// The first `count` entries, newest first. Scans that arrive later aren't listed, so that they
+// The positions of the entries, newest first. Scans that arrive later aren't listed, so that they
 // can't push another entry under the selection.
-pub data UndoMenu { count: Size, chosen: Size = 0 }
-
-pub fn UndoMenu.index_of(self, row: Size) -> Size { @count - 1 - row }
+pub data UndoMenu { positions: List<Size>, chosen: Size = 0 }
 
 pub type Saving = saved | due | failed(reason: Text)
 
@@ -144,14 +142,15 @@ pub fn App.accept_move(edit self, now: Moment) {
 }
 
 pub fn App.open_undo(edit self) {
-  if not @journal.entries.is_empty() { @undo_menu = UndoMenu { count: @journal.entries.size } }
+  positions = @journal.standing().reversed()
+  if not positions.is_empty() { @undo_menu = UndoMenu { positions } }
 }
 
 pub fn App.accept_undo(edit self, now: Moment) {
   claim @will_save_changes(old self)
 
   menu = @undo_menu.take() else return
-  @journal.remove(menu.index_of(menu.chosen)) catch Refused(refused) {
+  @journal.undo(menu.positions[menu.chosen], now) catch Refused(refused) {
     @warning = refused.reason
     return
   }

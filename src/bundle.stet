@@ -12,7 +12,8 @@ pub type Shirt = sound | in_repair(Step) | counted_earlier
 
 // `cut_at` is when it came onto the line, or back from a hold. `done_at` has the time of each scan.
 // `returned_to` has the steps whose piles a release has put it back in, during this shift.
-// `sent_back_at` has when it was last sent back whole to each step, also during this shift.
+// `sent_back_at` has when it was last sent back whole to each step, also during this shift, and
+// since it was last sent further back.
 pub data Bundle {
   shirts: List<Shirt>,
   cut_at: Seconds,

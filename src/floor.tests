@@ -109,7 +109,7 @@ fn Floor.send_back(edit self, edit rng: Rng, now: Int) {
 
 // A hold or a sending back turns out to be a mistake. If the bundle leaves a pile by that, whoever
 // has it puts it down. Where it comes back, it's sewn afresh.
-fn Floor.undo(edit self, edit rng: Rng, _now: Int) {
+fn Floor.undo(edit self, edit rng: Rng, now: Int) {
   var mistakes = List<(Size, Int)>()
   for index, entry in @today.entries {
     match entry.event {
@@ -121,7 +121,7 @@ fn Floor.undo(edit self, edit rng: Rng, _now: Int) {
 
   (index, number) = rng.choice(mistakes.last_items(4)) else return
   if @is_with_helper(number) { return }
-  @today.remove(index) catch Refused(_) { return }
+  @today.undo(index, minute(0) + 1s * now) catch Refused(_) { return }
   @jobs.retain((_, job) => @today.shift.pile(job.step).has(job.bundle))
   @half_sewn.retain((key, _) => key.0 != number)
 }

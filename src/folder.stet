@@ -28,7 +28,7 @@ pub fn open_shift(folder: Path, local: Zone, now: Moment) -> (Int, Journal) {
     }
 
     // Until its first entry, a shift can still follow line.json, and move to a later day.
-    if saved.entries.is_empty() { return (number, next_shift(folder, saved, local, now)) }
+    if saved.is_unused(now) { return (number, next_shift(folder, saved, local, now)) }
     return (number, saved)
   }
 

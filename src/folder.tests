@@ -1,5 +1,5 @@
 import system { FakeDisk }
-import ./journal { Cut, Ticket }
+import ./journal { Cut, Range, Ticket }
 import ./samples { cy, empty_journal, join, minute, small_layout }
 
 fn disk_with_line() -> FakeDisk {
@@ -85,4 +85,23 @@ test "a shift with no entries is begun afresh at a restart, with the bundles tha
   (number, monday) = open_shift("a", Zone.new_utc(), minute(three_days - 10))
   expect number == 2 and monday.hours.start() == minute(three_days)
   expect monday.shift.line.layout.name == "Edited line" and monday.shift.cut_shirts() == 20
+}
+
+test "an undone hold only keeps a shift from being begun afresh while it has bundles being sewn" {
+  (is_carried, restart, is_kept) = each((true, 70, true), (false, 70, false), (true, 600, false))
+  var ended = empty_journal()
+  if is_carried {
+    ended.add(:cut(Cut { first: 1, last: 1, size: 10 }), minute(0))
+  }
+
+  var today = ended.next(ended.shift.line, ended.hours)
+  if not is_carried {
+    today.add(:cut(Cut { first: 1, last: 1, size: 10 }), minute(0))
+  }
+
+  today.add(:hold(Range { first: 1, last: 1 }), minute(1))
+  for index in reverse today.standing() { today.undo(index, minute(60)) }
+
+  save_shift("a", 2, today)
+  expect (open_shift("a", Zone.new_utc(), minute(restart)) == (2, today)) == is_kept
 }

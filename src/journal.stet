@@ -33,6 +33,8 @@ pub data Rework { bundle: BundleNumber, operation: Int }
 pub data Passed { bundle: BundleNumber, shirt: Int }
 pub data Transfer { badge: Badge, operation: Int? }
 
+// `undone` isn't entered by anyone. It stands where a hold or a sending back was, and where that
+// was undone, since both changed people's piles.
 pub type Event =
   | cut(Cut)
   | scan(Ticket)
@@ -44,10 +46,13 @@ pub type Event =
   | release(Range)
   | take_off(Range)
   | send_bundle_back(Rework)
+  | undone
 
 pub Event is Json { tag = :member("type") }
 
-pub data Entry { at: Moment, event: Event }
+// A hold or a sending back interrupts the stations whose piles it takes from. Once an undo has
+// changed the piles that it found, they no longer say which those were, so `interrupted` does.
+pub data Entry { at: Moment, event: Event, interrupted: List<Step>? = none }
 
 // What a shift begins with: the bundles on the line, and the sizes of those that are expected.
 data Carried { bundles: Map<BundleNumber, Bundle>, expected: Map<BundleNumber, BundleSize> }
@@ -154,12 +159,49 @@ pub fn Journal.add(edit self, event: Event, at: Moment) {
   @entries.push(Entry { at, event })
 }
 
+// The positions of the entries that someone has made and not undone, oldest first.
+pub fn Journal.standing(self) -> List<Size> {
+  var positions = List<Size>()
+  for index, entry in @entries {
+    if entry.event is not :undone { positions.push(index) }
+  }
+
+  positions
+}
+
+pub fn Journal.latest(self) -> read Entry? {
+  @entries.last_where(entry => entry.event is not :undone)
+}
+
+// True if nothing would be lost by beginning this shift afresh. What an undo has left behind only
+// matters while the shift is under way, with bundles to sew.
+pub fn Journal.is_unused(self, now: Moment) -> Bool {
+  @latest() is none
+    and (@entries.is_empty()
+      or @shift.bundles.is_empty()
+      or @hours.phase(now) is :not_started | :over)
+}
+
 // Takes out an entry that was a mistake, unless a later one depends on it.
-pub fn Journal.remove(edit self, index: Size) {
+//
+// A hold or a sending back kept work from people until `now`, mistake or not. So only what it did
+// to the bundles is taken out, and the undo interrupts each station whose pile it changes.
+pub fn Journal.undo(edit self, index: Size, now: Moment) {
   require index < @entries.size
 
-  claim if succeeds {
+  claim if succeeds and diverted((old @entries)[index].event) is none {
     @entries == (old @entries)[..index] + (old @entries)[index + 1..]
+  }
+
+  claim if succeeds and diverted((old @entries)[index].event) is not none {
+    @entries.size == (old @entries).size + 1
+      and @entries[@entries.size - 1].event is :undone
+      and @entries[@entries.size - 1].at == now
+      and every position, before in old @entries {
+        @entries[position].at == before.at
+          and @entries[position].event
+            == if position == index { Event.undone } else { before.event }
+      }
   }
 
   claim if fails { identical(self, old self) }
@@ -167,14 +209,71 @@ pub fn Journal.remove(edit self, index: Size) {
     replayed(@shift.line, @hours, @carried, @entries[..index] + @entries[index + 1..]) is none
   }
 
-  self = replay(
-    copy @shift.line,
-    copy @hours,
-    copy @carried,
-    @entries[..index] + @entries[index + 1..],
-  ) catch Refused(_) {
+  without = @with_entries(@entries[..index] + @entries[index + 1..]) catch Refused(_) {
     fail Refused { reason: "A later entry depends on that one, so undo it first." }
   }
+
+  bundles = diverted(@entries[index].event) else {
+    self = without
+    return
+  }
+
+  var entries = @settled(index, bundles) catch _ { panic("these entries were accepted") }
+  entries[index].event = :undone
+  entries.push(Entry { at: now, event: :undone, interrupted: changed_piles(@shift, without.shift) })
+  self = @with_entries(entries) catch _ { panic("the bundles are as they are without it") }
+}
+
+fn Journal.with_entries(self, take entries: List<Entry>) -> Journal {
+  replay(copy @shift.line, copy @hours, copy @carried, entries)
+}
+
+// The bundles that a hold or a sending back takes out of their piles.
+fn diverted(event: Event) -> Range? {
+  match event {
+    :hold(range) => range
+    :send_bundle_back(rework) => Range { first: rework.bundle, last: rework.bundle }
+    else => none
+  }
+}
+
+// The entries, with `interrupted` filled in for each from `first` on that diverts any of `bundles`.
+fn Journal.settled(self, first: Size, bundles: Range) -> List<Entry> {
+  claim if succeeds {
+    result.size == @entries.size and every index, entry in @entries {
+      result[index].at == entry.at and result[index].event == entry.event
+    }
+  }
+
+  var current = opening(copy @shift.line, @hours, @carried), entries = copy @entries
+  for index, entry in @entries {
+    if index >= first
+        and entry.interrupted is none
+        and diverted(entry.event) is some(range)
+        and range.first <= bundles.last
+        and bundles.first <= range.last {
+      after = with_entry(copy current, @hours, entry)
+      entries[index].interrupted = piles_left(current, after)
+      current = after
+    } else {
+      current = with_entry(current, @hours, entry)
+    }
+  }
+
+  entries
+}
+
+// The steps whose piles have lost a bundle.
+fn piles_left(before: Shift, after: Shift) -> List<Step> {
+  steps_of(before).filter(step => not Set.of(after.pile(step)).has_all(Set.of(before.pile(step))))
+}
+
+fn changed_piles(before: Shift, after: Shift) -> List<Step> {
+  steps_of(before).filter(step => before.pile(step) != after.pile(step))
+}
+
+fn steps_of(current: Shift) -> List<Step> {
+  List.filled_by(current.line.operations.size, step => step)
 }
 
 fn with_entry(take current: Shift, hours: Hours, entry: Entry) -> Shift {
@@ -196,6 +295,8 @@ fn apply(edit current: Shift, hours: Hours, entry: Entry) {
   }
 
   (at, is_off_hours) = (hours.worked_by(entry.at), hours.is_outside(entry.at))
+  if entry.interrupted is some(steps) { current.interrupt(steps, at) }
+  interrupts = entry.interrupted is none
   match entry.event {
     :cut(cut) => for number in cut.first..=cut.last { current.cut(number, cut.size_of(number), at) }
     :scan(ticket) => {
@@ -205,8 +306,12 @@ fn apply(edit current: Shift, hours: Hours, entry: Entry) {
     }
     :send_back(fault) =>
       current.send_back(fault.bundle, fault.shirt, find_step(current.line, fault.operation))
-    :send_bundle_back(rework) =>
-      current.send_bundle_back(rework.bundle, find_step(current.line, rework.operation), at)
+    :send_bundle_back(rework) => current.send_bundle_back(
+      rework.bundle,
+      find_step(current.line, rework.operation),
+      at,
+      interrupts,
+    )
     :pass(passed) => current.pass_repair(passed.bundle, passed.shirt)
     :move(transfer) => {
       to = if transfer.operation is some(number) {
@@ -227,9 +332,10 @@ fn apply(edit current: Shift, hours: Hours, entry: Entry) {
         current.expect_bundle(number, Expected { size: bundles.size_of(number), due, due_at })
       }
     }
-    :hold(range) => for number in range.first..=range.last { current.hold(number, at) }
+    :hold(range) => for number in range.first..=range.last { current.hold(number, at, interrupts) }
     :release(range) => for number in range.first..=range.last { current.release(number, at) }
     :take_off(range) => for number in range.first..=range.last { current.take_off(number) }
+    :undone => {}
   }
 }
 
@@ -293,6 +399,7 @@ pub fn Journal.describe(self, event: Event, local: Zone) -> Text {
     :hold(range) => "{numbers(range.first, range.last)} put on hold"
     :release(range) => "{numbers(range.first, range.last)} released"
     :take_off(range) => "{numbers(range.first, range.last)} taken off"
+    :undone => "An entry was undone"
   }
 }
 

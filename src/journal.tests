@@ -166,7 +166,7 @@ test "piles and output match a plain reading of the tickets" (actions: List<(Act
         expect not held.has(bundle) and not tickets.has((bundle, inspect))
         for step in [operation - 1, join] { _ = tickets.swap_remove((bundle, step)) }
       }
-      :cut(_) | :move(_) | :expected(_) => {}
+      :cut(_) | :move(_) | :expected(_) | :undone => {}
     }
   }
 
@@ -472,7 +472,7 @@ fn check_undos(today: Journal, now: Moment) {
     }
 
     var undone = copy today
-    undone.remove(index)
+    undone.undo(index, now)
     expect undone.shift.bundles == plain.shift.bundles
     expect Journal.from_json(undone.to_json()) == undone
 
@@ -494,7 +494,9 @@ test "undoing a hold or a sending back changes no timing, and interrupts just th
   check_undos(today, (today.entries.last()?.at else minute(0)) + 5m)
 }
 
-test "that's so however often the same bundle has been held or sent back" (seed: u32) {
+test "that's so however often the same bundle has been held, sent back or brought back" (
+  seed: u32,
+) {
   var today = with_bundles(3), rng = random.new(seed), now = minute(0)
   for _ in 0..80 {
     now += 1m * (rng.below(10) - 2)  // The clock may be set back.
@@ -507,7 +509,36 @@ test "that's so however often the same bundle has been held or sent back" (seed:
     }
 
     today.add(event, now) catch Refused(_) {}
+    if rng.chance(0.1) and rng.choice(today.standing()[1..]) is some(index) {
+      today.undo(index, now) catch Refused(_) {}
+    }
   }
 
   check_undos(today, now + 5m)
+}
+
+// Without the sending back, the hold would have taken from Cy's pile, and not from Ben's.
+test "a later hold still interrupts the same people once a sending back is undone" {
+  var today = with_bundles(2)
+  for event in [scan(1, 1, 1), scan(2, 1, 2), scan(1, 2, 1), scan(2, 2, 2)] {
+    today.add(event, minute(0))
+  }
+
+  today.add(:cut(Cut { first: 3, last: 3, size: 10 }), minute(0))
+  today.add(:send_bundle_back(Rework { bundle: 1, operation: 2 }), minute(0))
+  today.add(:hold(Range { first: 1, last: 1 }), minute(5))
+  for event in [scan(2, 3, 2), scan(3, 2, 3)] { today.add(event, minute(15)) }
+
+  today.undo(6, minute(20))
+  expect today.shift.timed_pace(ben, bodies) is none and today.shift.station_pace(join) == 40.0
+}
+
+test "undoing a sending back changes no timing, even if the clock was set back after it" {
+  var today = with_bundles(1)
+  for step in 1..=3 { today.add(scan(step, 1, step), minute(0)) }
+  today.add(:send_bundle_back(Rework { bundle: 1, operation: 3 }), minute(60))
+  today.add(:send_bundle_back(Rework { bundle: 1, operation: 2 }), minute(10))
+  today.add(scan(2, 1, 2), minute(20))
+  today.add(scan(3, 1, 3), minute(70))
+  check_undos(today, minute(80))
 }

@@ -281,8 +281,29 @@ spec fn had_work_throughout(
       })
 }
 
-// Sets a bundle aside, with all of its parts.
-pub fn Shift.hold(edit self, number: BundleNumber, at: Seconds) {
+// Records that the piles at `steps` changed under those who are there.
+pub fn Shift.interrupt(edit self, steps: [Step], at: Seconds) {
+  claim identical(@bundles, old @bundles) and identical(@expected, old @expected)
+  claim every operator, before in old @workers {
+    @workers[operator].timings == before.timings
+      and @workers[operator].station == before.station
+      and @workers[operator].free_since == before.free_since
+      and @workers[operator].unsure_until
+        == if before.station is some(step) and steps.has(step) {
+          max(before.unsure_until, at)
+        } else {
+          before.unsure_until
+        }
+  }
+
+  for edit worker in @workers {
+    if worker.station is some(step) and steps.has(step) { worker.lose_track(at) }
+  }
+}
+
+// Sets a bundle aside, with all of its parts. Without `interrupts`, the caller says whom that
+// interrupts.
+pub fn Shift.hold(edit self, number: BundleNumber, at: Seconds, interrupts: Bool = true) {
   claim succeeds
     == ((old @bundles).get(number) is some(before)
       and not before.is_held
@@ -303,7 +324,7 @@ pub fn Shift.hold(edit self, number: BundleNumber, at: Seconds) {
         and @workers[operator].station == before.station
         and @workers[operator].free_since == before.free_since
         and @workers[operator].unsure_until
-          == if has_in_pile(before, bundle, @line) {
+          == if interrupts and has_in_pile(before, bundle, @line) {
             max(before.unsure_until, at)
           } else {
             before.unsure_until
@@ -317,7 +338,9 @@ pub fn Shift.hold(edit self, number: BundleNumber, at: Seconds) {
 
   // Any of them may have been partway through it.
   for edit worker in @workers {
-    if worker.station is some(step) and bundle.is_work_for(@line, step) { worker.lose_track(at) }
+    if interrupts and worker.station is some(step) and bundle.is_work_for(@line, step) {
+      worker.lose_track(at)
+    }
   }
 
   bundle.is_held = true
@@ -569,8 +592,15 @@ pub fn Shift.send_back(edit self, number: BundleNumber, shirt: Int, step: Step) 
   }
 }
 
-// Sends a whole bundle back to `step`, to be sewn again from there on.
-pub fn Shift.send_bundle_back(edit self, number: BundleNumber, step: Step, at: Seconds) {
+// Sends a whole bundle back to `step`, to be sewn again from there on. `interrupts` is as for a
+// hold.
+pub fn Shift.send_bundle_back(
+  edit self,
+  number: BundleNumber,
+  step: Step,
+  at: Seconds,
+  interrupts: Bool = true,
+) {
   require step < @line.operations.size
 
   claim succeeds
@@ -594,7 +624,13 @@ pub fn Shift.send_bundle_back(edit self, number: BundleNumber, step: Step, at: S
           and after.returned_to.has(other)
             == (before.returned_to.has(other) and not lost.has(other))
           and after.sent_back_at.get(other)
-            == if other == step { some(at) } else { before.sent_back_at.get(other) }
+            == if other == step {
+              some(at)
+            } else if lost.has(other) {
+              none
+            } else {
+              before.sent_back_at.get(other)
+            }
       }
   }
 
@@ -618,11 +654,13 @@ pub fn Shift.send_bundle_back(edit self, number: BundleNumber, step: Step, at: S
         and @workers[operator].station == before.station
         and @workers[operator].free_since == before.free_since
         and @workers[operator].unsure_until
-          == if has_in_pile(before, was, @line) and not has_in_pile(before, now, @line) {
-            max(before.unsure_until, at)
-          } else {
-            before.unsure_until
-          }
+          == if interrupts
+              and has_in_pile(before, was, @line)
+              and not has_in_pile(before, now, @line) {
+                max(before.unsure_until, at)
+              } else {
+                before.unsure_until
+              }
     }
   }
 
@@ -634,7 +672,8 @@ pub fn Shift.send_bundle_back(edit self, number: BundleNumber, step: Step, at: S
   // Anyone whose pile it leaves may have been partway through it.
   again = @line.steps_from(step)
   for edit worker in @workers {
-    if worker.station is some(station)
+    if interrupts
+        and worker.station is some(station)
         and again.has(station)
         and bundle.is_work_for(@line, station) {
       worker.lose_track(at)
@@ -643,6 +682,7 @@ pub fn Shift.send_bundle_back(edit self, number: BundleNumber, step: Step, at: S
 
   bundle.done_at.retain((other, _) => not again.has(other))
   bundle.returned_to.retain(other => not again.has(other))
+  bundle.sent_back_at.retain((other, _) => not again.has(other))
   bundle.sent_back_at[step] = at
 }
 

@@ -1,7 +1,7 @@
 // How the screen is put together, and what each key does.
 import extra/term_ui as ui
 import extra/tui { Run }
-import ./app { App, UndoMenu }
+import ./app { App }
 import ./board { bad, bold, dim, show_runs }
 import ./details
 import ./journal { Entry }
@@ -64,7 +64,7 @@ fn supervisor_keys(edit state: App, now: Moment) {
   if ui.is_pressed(:char('c'), help: "crew") { state.open_moves(state.selected) }
   if ui.is_pressed(:char('u'), help: "undo") {
     // With nothing to undo it's a stray letter, like any other key that's out of use.
-    if state.journal.entries.is_empty() { state.type_char('u', now) } else { state.open_undo() }
+    if state.journal.latest() is none { state.type_char('u', now) } else { state.open_undo() }
   }
 
   if ui.is_pressed(:escape) { (state.typed, state.warning) = ("", "") }
@@ -73,7 +73,7 @@ fn supervisor_keys(edit state: App, now: Moment) {
 
 // What's being typed, and the latest entry.
 fn entry_line(state: App) {
-  latest = state.journal.entries.last().map(entry => entry_text(state, entry)) else ""
+  latest = state.journal.latest().map(entry => entry_text(state, entry)) else ""
   show_runs([
     Run { text: " Scan › " },
     Run { text: "{state.typed}_".pad_end(15), style: bold },
@@ -90,12 +90,12 @@ fn undo_dialog(edit state: App, now: Moment) {
 
   menu = state.undo_menu else return
   ui.dialog("undo", "Undo an entry", width: :fixed(62), () => {
-    rows = min(menu.count, most_entries_shown)
-    chosen = ui.list("entries", menu.count, menu.chosen, height: :fixed(rows), row => {
-      ui.label(entry_text(state, state.journal.entries[menu.index_of(row)]))
+    rows = min(menu.positions.size, most_entries_shown)
+    chosen = ui.list("entries", menu.positions.size, menu.chosen, height: :fixed(rows), row => {
+      ui.label(entry_text(state, state.journal.entries[menu.positions[row]]))
     })
 
-    state.undo_menu = UndoMenu { ..menu, chosen }
+    if edit state.undo_menu is some(open) { open.chosen = chosen }
 
     if ui.is_pressed(:char('y'), help: "undo it") { state.accept_undo(now) }
     if ui.is_pressed(:escape, help: "cancel") { state.undo_menu = none }

@@ -768,7 +768,7 @@ test "after a hold is undone, timing begins with the next bundle but one" {
   _ = press_at(edit state, "09:48", "1-6-1\r")
   expect hem_sleeves(state) == "75/h 96% working"
   _ = press_at(edit state, "09:58", "1-7-1\r")
-  expect hem_sleeves(state) == "72/h 93% working"
+  expect hem_sleeves(state) == "72/h 92% working"
 }
 
 test "the station that gets a bundle back by an undo isn't charged for the wait" {
@@ -787,4 +787,12 @@ test "a bundle that a hold kept from being timed stays so when the hold is undon
   expect press_at(edit state, "08:13", "1-2-1\r").contains("Amina #1 78/h rated")
   expect press_at(edit state, "08:15", "u\x1b[By").contains("Amina #1 78/h rated")
   expect piles(state)[0] == 20 and restarted(state).outlook == state.outlook
+}
+
+test "an undone hold isn't shown as an entry, and doesn't keep an earlier one from being undone" {
+  var state = example_board()
+  _ = press_at(edit state, "08:00", "1-3b1h")
+  expect press_at(edit state, "08:05", "uy").contains("Scan › _ 08:00 Bundles 1 to 3 added")
+  expect press_at(edit state, "08:05", "uy").contains("Cut 0\n")
+  expect press_at(edit state, "08:05", "1u").contains("Scan › 1u_")
 }
