@@ -1,6 +1,6 @@
 // A Session runs the view with no terminal.
 import zone { Zone }
-import ./journal { Cut, Journal, Ticket }
+import ./journal { Cut, Journal, Ticket, Transfer }
 import ./line { Line }
 import ./samples { clock, empty_journal, fresh_journal, minute }
 
@@ -795,4 +795,28 @@ test "an undone hold isn't shown as an entry, and doesn't keep an earlier one fr
   expect press_at(edit state, "08:05", "uy").contains("Scan › _ 08:00 Bundles 1 to 3 added")
   expect press_at(edit state, "08:05", "uy").contains("Cut 0\n")
   expect press_at(edit state, "08:05", "1u").contains("Scan › 1u_")
+}
+
+// Amina is moved off the line, and Bo to her station.
+fn with_bo_hemming(amina_left: Str, bo_moved: Str) -> App {
+  var state = example_board()
+  _ = press_at(edit state, "08:00", "1-60b")
+  state.enter(:move(Transfer { badge: 1, operation: none }), clock(amina_left))
+  state.enter(:move(Transfer { badge: 2, operation: 1 }), clock(bo_moved))
+  state
+}
+
+test "someone who had begun before their move was entered isn't made to look quick" {
+  var state = with_bo_hemming("09:00", "09:01")
+  expect press_at(edit state, "09:05", "2-1-1\r").contains("Bo #2 70/h rated")
+  expect piles(state)[1] == 10
+  _ = press_at(edit state, "09:20", "2-2-1\r")
+  expect hem_sleeves(state) == "40/h 51% slow" and restarted(state).outlook == state.outlook
+}
+
+test "nor is someone who changes over in a break" {
+  var state = with_bo_hemming("12:10", "12:10")
+  expect press_at(edit state, "12:42", "2-1-1\r").contains("Bo #2 70/h rated")
+  _ = press_at(edit state, "12:54", "2-2-1\r")
+  expect hem_sleeves(state) == "50/h 64% slow"
 }
