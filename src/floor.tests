@@ -127,7 +127,8 @@ fn Floor.undo(edit self, edit rng: Rng, now: Int) {
 }
 
 // Someone helps with a bundle at another station, or is moved. If they're moved, they either finish
-// their bundle first or put it down, and whoever takes it starts it afresh.
+// their bundle first or put it down, and whoever takes it starts it afresh. A changeover takes
+// up to twice the listed time, or is over by the time that the move is entered.
 fn Floor.disturb(edit self, edit rng: Rng, now: Int) {
   operator = rng.below(@today.shift.workers.size)
   home = copy @today.shift.workers[operator].station
@@ -140,10 +141,22 @@ fn Floor.disturb(edit self, edit rng: Rng, now: Int) {
   operation: Int? = if home == some(step) { none } else { step + 1 }
   @enter(:move(Transfer { badge: operator + 1, operation }), now)
   if rng.chance(0.5) { _ = @jobs.swap_remove(operator) }
-  @ready_at[operator] = now + changeover
+  @ready_at[operator] = now + 60 * rng.below(11)
+
+  if operation is not none and not @jobs.has(operator) and rng.chance(0.3) {
+    @ready_at[operator] = now
+    @start_job(operator, step, now)
+    if edit @jobs.get(operator) is some(job) {
+      job.due = min(job.due, now + 60 * (1 + rng.below(12)))
+    }
+  }
 }
 
 fn Floor.check_board(self, now: Int) {
+  for worker in @today.shift.workers {
+    expect worker.timings.all(timing => timing.worked == sewing_time)
+  }
+
   for operator, each in @today.shift.line.operators {
     for step, _ in each.ratings {
       if @today.shift.timed_pace(operator, step) is some(pace) {

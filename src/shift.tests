@@ -352,3 +352,22 @@ test "a bundle that was sent back is ready from the start of the next shift" {
   tomorrow.scan(ben, 1, bodies, at: 900)
   expect tomorrow.station_pace(bodies) == 40.0
 }
+
+// She may finish a bundle at her old station on the way.
+test "whenever someone who was moved first scans, just their next bundle is timed, from that scan" (
+  on_the_way: u8?,
+  first_took: u8,
+  next_took: u16,
+) {
+  var today = shift_with(2), now = 1000
+  today.move(eve, bodies, now)
+  if on_the_way is some(took) {
+    now += took
+    today.scan(eve, 1, sleeves, now)
+  }
+
+  now += 4 * Int(first_took)
+  today.scan(eve, 1, bodies, now)
+  today.scan(eve, 2, bodies, now + next_took)
+  expect today.workers[eve].timings.map(timing => timing.worked) == [Int(next_took)]
+}
