@@ -35,7 +35,7 @@ None.
 - The forecast takes bundles in the order that they become ready. It counts whole bundles, leaves out shirts that are in repair, and expects a stalled station to carry on at once.
 - The forecast takes an expected bundle as ready at its due time, or now if it's late. Ties go to bundles on the line, in the order that they were added, and then to the expected one with the lowest number. An expected bundle is sewing left for every step. The forecast and the tightest step ignore a held one altogether.
 - The tightest step is the one that can let the fewest shirts through by shift end, counting what it has already passed on, and leaving a usual bundle's standard time for each step that follows. A tie goes to the earlier step.
-- A moved operator sews nothing for `changeover_minutes`, which is 5 if it's left out. The board never suggests leaving a station empty while it has bundles to come, even expected or held ones, but the supervisor may.
+- Until a moved operator's first scan at their new station, the forecast and the wait for a stall take them to sew nothing for `changeover_minutes`, which is 5 if it's left out. The board never suggests leaving a station empty while it has bundles to come, even expected or held ones, but the supervisor may.
 - A shirt can be sent back once its bundle has reached the last operation, before or after that scan. One that was finished in an earlier shift can't be.
 - A whole bundle can be sent back, any number of times, to a station where it has a scan, unless it's held or through the last operation. It loses that scan and those at every operation that comes after that one, directly or not. Its shirts in repair stay so until f.
 - A due time is from the shift's start to its end inclusive, and may be past or in a break. A bundle is late from then until b adds it. Expecting one again changes its time, and its size if that's given. One that's on the line, held or not, can't be expected.

@@ -67,6 +67,8 @@ Type `101-160` and `b` to add bundles that have come from the cutting room, or `
 
 A bundle that's sent back whole loses its scan at that station, and at every operation that comes after it. Its other parts carry on. It's in that station's pile again, and goes down the line by ordinary tickets, so the likely output still counts it if there's time. It has to have a scan there, and can't be held or through the last operation.
 
+The board can't know when someone who was moved really began. So the first bundle that they scan at their new station isn't timed, and that scan ends any changeover. It counts as sewn like any other, and their next bundle can be timed from it. Until that scan, the likely output and the wait for a stall allow for the changeover.
+
 An entry has only digits and dashes. Once one has been begun, any other character that isn't a key shows on the entry line, where Backspace or Esc removes it. If it's still there when the entry is sent, the whole entry is refused with a warning. In pasted text no letter is a key. Spaces at the end do no harm, and a stray character on an empty line is ignored.
 
 In [line.json](example/line.json):
@@ -103,9 +105,10 @@ These rules hold for any line and any entries. Two things are outside all of the
 - An operator's pace is the shirts in their last six timed bundles at that operation, over the time that those took.
 - Their rating stands in until there's such a pace, and while it's both over three times the rating and over 150% of the standard.
 - A bundle is timed from when the operator was free and the bundle was ready, until its scan. So a wait for work makes no difference, as long as the entries show it. [Limits](#limits) has the waits that they can't show.
-- Someone who is moved counts as free once the changeover is over. A bundle that they scan before then is timed as taking no time, which makes them look quicker than they are.
+- Someone who is moved counts as free from their first scan at the new station, even if it comes during the changeover.
 - No time counts outside the shift's working periods.
 - Only a scan times anyone, and only at their own station. Even there, a bundle isn't timed if:
+  - it's their first there since they were moved
   - they could have begun it before someone was moved away from that station, or before a bundle was held or sent back out of their pile
   - they may still have been changing over from a scan elsewhere
   - a release put it back in that pile during this shift, unless it has since been sent back to be sewn there again

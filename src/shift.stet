@@ -65,6 +65,7 @@ pub fn Shift.new(take line: Line) -> Shift {
     worker.station == result.line.operators[operator].station
       and worker.free_since == 0
       and worker.off_hours_at is none
+      and not worker.is_changing_over
       and worker.timings.is_empty()
   }
 
@@ -223,8 +224,19 @@ pub fn Shift.scan(
 
   claim if succeeds {
     @workers[operator].station == (old @workers)[operator].station
-      and @workers[operator].free_since == max((old @workers)[operator].free_since, at)
       and @workers[operator].off_hours_at == (if is_off_hours { some(at) } else { none })
+  }
+
+  // The first scan at a new station ends any changeover, so their next bundle can be timed from it.
+  claim if succeeds and (old @workers)[operator].ends_changeover(step) {
+    not @workers[operator].is_changing_over
+      and @workers[operator].free_since == at
+      and @workers[operator].unsure_until <= at
+  }
+
+  claim if succeeds and not (old @workers)[operator].ends_changeover(step) {
+    @workers[operator].is_changing_over == (old @workers)[operator].is_changing_over
+      and @workers[operator].free_since == max((old @workers)[operator].free_since, at)
       and @workers[operator].unsure_until
         == if @workers[operator].station == some(step) {
           (old @workers)[operator].unsure_until
@@ -288,6 +300,7 @@ pub fn Shift.interrupt(edit self, steps: [Step], at: Seconds) {
     @workers[operator].timings == before.timings
       and @workers[operator].station == before.station
       and @workers[operator].free_since == before.free_since
+      and @workers[operator].is_changing_over == before.is_changing_over
       and @workers[operator].unsure_until
         == if before.station is some(step) and steps.has(step) {
           max(before.unsure_until, at)
@@ -323,6 +336,7 @@ pub fn Shift.hold(edit self, number: BundleNumber, at: Seconds, interrupts: Bool
       @workers[operator].timings == before.timings
         and @workers[operator].station == before.station
         and @workers[operator].free_since == before.free_since
+        and @workers[operator].is_changing_over == before.is_changing_over
         and @workers[operator].unsure_until
           == if interrupts and has_in_pile(before, bundle, @line) {
             max(before.unsure_until, at)
@@ -415,6 +429,7 @@ pub fn Shift.move(edit self, operator: Size, to: Step?, at: Seconds) {
       and if to is some(step) { @line.operators[operator].ratings.has(step) })
   claim if succeeds {
     @workers[operator].station == to
+      and @workers[operator].is_changing_over
       and @workers[operator].free_since == at + 60 * @line.layout.changeover_minutes
   }
 
@@ -423,6 +438,7 @@ pub fn Shift.move(edit self, operator: Size, to: Step?, at: Seconds) {
     if succeeds and other != operator {
       @workers[other].station == before.station
         and @workers[other].free_since == before.free_since
+        and @workers[other].is_changing_over == before.is_changing_over
         and @workers[other].unsure_until
           == if before.station is not none and before.station == (old @workers)[operator].station {
             max(before.unsure_until, at)
@@ -653,6 +669,7 @@ pub fn Shift.send_bundle_back(
       @workers[operator].timings == before.timings
         and @workers[operator].station == before.station
         and @workers[operator].free_since == before.free_since
+        and @workers[operator].is_changing_over == before.is_changing_over
         and @workers[operator].unsure_until
           == if interrupts
               and has_in_pile(before, was, @line)

@@ -63,11 +63,13 @@ test "an operator doesn't lose pace while a neighbor has the only bundle" {
   expect today.station_pace(sleeves) == 120.0
 }
 
-test "a moved operator goes by their rating, and is timed from the end of the changeover" {
-  var today = shift_with(1)
+test "a moved operator goes by their rating, and is timed from their first scan there" {
+  var today = shift_with(2)
   today.move(eve, bodies, at: 1000)
   expect today.crew(bodies) == [ben, eve] and today.station_pace(bodies) == 90.0
   today.scan(eve, 1, bodies, at: 1900)
+  expect today.station_pace(bodies) == 90.0
+  today.scan(eve, 2, bodies, at: 2500)
   expect today.station_pace(bodies) == 120.0
 }
 

@@ -25,11 +25,13 @@ pub data Timing { step: Step, shirts: BundleSize, worked: Seconds, waited: Secon
 // `free_since` is the earliest that they could have started on their next bundle. Before
 // `unsure_until`, the scans don't show whether they were sewing it. If their latest scan was
 // outside working hours, `off_hours_at` has its working time, which is also when work resumes.
+// `is_changing_over` lasts from a move until their first scan at the new station.
 pub type Worker {
   pub readonly station: Step?,
   pub readonly free_since: Seconds = 0,
   pub readonly unsure_until: Seconds = 0,
   pub readonly off_hours_at: Seconds? = none,
+  pub readonly is_changing_over: Bool = false,
   pub readonly timings: List<Timing> = [],
 }
 
@@ -37,9 +39,9 @@ pub fn Worker.new(station: Step?) -> Worker { Worker { station } }
 
 // Records a bundle that became ready at `ready` and was finished at `at`.
 //
-// It isn't timed if there's no telling when they began it, as with one from another station.
-// Nor is it if the scans show that some of it may have been sewn while working time stood still, or
-// before a hold, as with one that `is_returned`.
+// It isn't timed if there's no telling when they began it, as with one from another station, or
+// their first since a move. Nor is it if the scans show that some of it may have been sewn while
+// working time stood still, or before a hold, as with one that `is_returned`.
 pub fn Worker.finish(
   edit self,
   step: Step,
@@ -49,8 +51,15 @@ pub fn Worker.finish(
   is_off_hours: Bool = false,
   is_returned: Bool = false,
 ) {
-  claim @station == old @station and @free_since == max(old @free_since, at)
-  claim @unsure_until == old @unsure_until
+  claim @station == old @station
+  claim if (old self).ends_changeover(step) {
+    not @is_changing_over and @free_since == at and @unsure_until == min(old @unsure_until, at)
+  } else {
+    @is_changing_over == old @is_changing_over
+      and @free_since == max(old @free_since, at)
+      and @unsure_until == old @unsure_until
+  }
+
   claim @off_hours_at == if is_off_hours { some(at) } else { none }
   claim if (old self).is_timed(step, ready, is_off_hours) and not is_returned {
     @timings.size == old @timings.size + 1
@@ -65,7 +74,13 @@ pub fn Worker.finish(
 
   start = max(@free_since, ready)
   had_head_start = is_returned or (@off_hours_at is some(resumed) and ready <= resumed)
-  if @station == some(step) and start >= @unsure_until and not is_off_hours and not had_head_start {
+  if @station == some(step) and @is_changing_over {
+    // However long the changeover was expected to take, they're here now.
+    (@is_changing_over, @free_since, @unsure_until) = (false, at, min(@unsure_until, at))
+  } else if @station == some(step)
+      and start >= @unsure_until
+      and not is_off_hours
+      and not had_head_start {
     @timings.push(Timing { step, shirts, worked: max(at - start, 0), waited: start - @free_since })
   }
 
@@ -73,19 +88,25 @@ pub fn Worker.finish(
   @off_hours_at = if is_off_hours { at } else { none }
 }
 
+pub spec fn Worker.ends_changeover(self, step: Step) -> Bool {
+  @is_changing_over and @station == some(step)
+}
+
 // Whether their next scan is timed, if it's of a bundle that became ready at `ready`.
 pub spec fn Worker.is_timed(self, step: Step, ready: Int, is_off_hours: Bool) -> Bool {
   @station == some(step)
+    and not @is_changing_over
     and max(@free_since, ready) >= @unsure_until
     and not is_off_hours
     and if @off_hours_at is some(resumed) { ready > resumed }
 }
 
-// Sends them to a station, or off the line. Their clock starts again at `arrival`.
+// Sends them to a station, or off the line. They're expected to begin at `arrival`.
 pub fn Worker.move_to(edit self, station: Step?, arrival: Seconds) {
   claim @station == station and @free_since == arrival and @timings == old @timings
+  claim @is_changing_over
 
-  (@station, @free_since) = (station, arrival)
+  (@station, @free_since, @is_changing_over) = (station, arrival, true)
 }
 
 // Records that they may not have been sewing before `until`, even with a bundle in their pile.

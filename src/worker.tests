@@ -42,7 +42,7 @@ test "time off the line or at another station isn't counted" {
   sewer.finish(0, 10, ready: 0, at: 600)
   sewer.move_to(none, 600)
   sewer.move_to(1, 9000)
-  sewer.finish(1, 10, ready: 0, at: 9300)
+  for at in [9900, 10_200] { sewer.finish(1, 10, ready: 0, at) }
   expect per_hour(sewer, 0) == 60.0 and per_hour(sewer, 1) == 120.0
 }
 
