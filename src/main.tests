@@ -1,8 +1,8 @@
 // These tests run the real main on a simulated machine, where waiting takes no time.
 import extra/tui
 import server/scenarios {
-  HostProcess, becomes_true, move_clock, power_loss, read_file, run_command, set_disk_fault,
-  start_command, wait, write_file,
+  HostProcess, becomes_true, move_clock, power_loss, read_file, remove_file, run_command,
+  set_disk_fault, start_command, wait, write_file,
 }
 import ./samples { small_layout }
 
@@ -251,7 +251,7 @@ test "held and expected bundles go on into the next shift, and are there after a
     move_clock(14h)
     press(again, "", "Late 36")
     press(again, "4-6b2g", "Bundle 2 released")
-    expect screen(again).contains("Cut 66\n──") and hem_sleeves_pile(again) == "66"
+    expect screen(again).contains("Cut 66\n──") and pile_of(again, "Amina") == "66"
     again.type_text("q")
     expect again.wait_for_exit(5s) == 0
   })
@@ -280,12 +280,76 @@ const example: [u8] = embed "../example/line.json"
 
 fn check_before_start(board: HostProcess) {
   expect screen(board).contains("Cut 30\n Expected 36    On hold 10 ")
-  expect hem_sleeves_pile(board) == "20"
+  expect pile_of(board, "Amina") == "20"
   press(board, "w", "Due at 08:00       bundles 4 to 6")
   board.type_text("\x1b")
   expect becomes_true(5s, () => not screen(board).contains("Due at"))
 }
 
-fn hem_sleeves_pile(board: HostProcess) -> Text {
-  screen(board).cut_text("Amina").1?.words().first() else panic("Amina isn't shown")
+fn pile_of(board: HostProcess, operator: Str) -> Text {
+  screen(board).cut_text(operator).1?.words().first() else panic("{operator} isn't shown")
+}
+
+fn with_example_line(scene: fn()) {
+  with_line(() => {
+    write_file("a/line.json", example.replace("Shirt line A", "Test line"))
+    scene()
+  })
+}
+
+fn quit(board: HostProcess) {
+  board.type_text("q")
+  expect board.wait_for_exit(5s) == 0
+}
+
+fn end_shift(board: HostProcess) {
+  move_clock(24h)
+  press(board, "", "The shift is over")
+}
+
+fn contents(path: Str) -> Text { read_file(path) else panic("there's no {path}") }
+
+test "a backup in the folder is never opened or changed" with scenarios {
+  with_example_line(() => {
+    var board = open_board()
+    press(board, "1-5b1-1-1\r", "Amina finished bundle 1")
+    (backup, copies) =
+      (contents("a/shift-0001.json"), ["a/shift-20270107.json", "a/shift-0107.json"])
+    for path in copies { write_file(path, backup) }
+    press(board, "1-2-1\r4-1-3\r", "Dev finished bundle 1")
+    quit(board)
+
+    board = open_board()
+    expect pile_of(board, "Amina") == "30" and pile_of(board, "Esra") == "10"
+    press(board, "1-3-1\r", "Amina finished bundle 3")
+    quit(board)
+
+    board = open_board()
+    expect pile_of(board, "Amina") == "20"
+    end_shift(board)
+    press(board, "n1-4-1\r", "Amina finished bundle 4")
+    quit(board)
+
+    remove_file("a/shift-0001.json")
+    board = open_board()
+    expect pile_of(board, "Amina") == "10"
+    quit(board)
+    expect copies.all(path => contents(path) == backup)
+  })
+}
+
+test "n is refused while a backup has the next shift's name" with scenarios {
+  with_line(() => {
+    board = open_board()
+    press(board, "1-5b", "Cut 50")
+    backup = contents("a/shift-0001.json")
+    write_file("a/shift-0002.json", backup)
+    end_shift(board)
+    press(board, "n", "shift-0002.json")
+    expect contents("a/shift-0002.json") == backup and screen(board).contains("The shift is over")
+
+    remove_file("a/shift-0002.json")
+    press(board, "n", "of work left")
+    quit(board)
+  })
 }
