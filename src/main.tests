@@ -1,4 +1,5 @@
 // These tests run the real main on a simulated machine, where waiting takes no time.
+import random
 import extra/tui
 import server/scenarios {
   HostProcess, becomes_true, move_clock, power_loss, read_file, remove_file, run_command,
@@ -350,6 +351,53 @@ test "n is refused while a backup has the next shift's name" with scenarios {
 
     remove_file("a/shift-0002.json")
     press(board, "n", "of work left")
+    quit(board)
+  })
+}
+
+fn shift_file(number: Int) -> Text { "a/shift-{number.zero_pad(4)}.json" }
+
+// Copies are made of any shift's file, under any name that's free, even one that was cleared out.
+test "whatever is copied or cleared out, the real shift is opened, and no copy changes"
+    with scenarios {
+  var rng = random.new(each(0..12))
+  with_line(() => {
+    var board = open_board(), real: List<Int> = [1], bundles = 1, copies = Map<Text, Text>()
+    press(board, "1b", "Cut 10\n")
+    for _ in 0..16 {
+      latest = real[real.size - 1]
+      match rng.below(6) {
+        0 | 1 => {
+          path = shift_file(rng.choice([0, 1, latest + 1, latest + 2, 107, 20_270_107]) else 0)
+          if read_file(path) is not none { continue }
+          copies[path] = contents(shift_file(rng.choice(real) else latest))
+          write_file(path, copies[path])
+        }
+        2 => {
+          bundles += 1
+          press(board, "{bundles}b", "Cut {10 * bundles}\n")
+        }
+        3 => {
+          end_shift(board)
+          if copies.has(shift_file(latest + 1)) {
+            press(board, "n", shift_file(latest + 1).trim_prefix("a/"))
+          } else {
+            press(board, "n", "of work left")
+            real.push(latest + 1)
+          }
+        }
+        4 => if real.size > 1 { remove_file(shift_file(real.remove(0))) }
+        else => {
+          quit(board)
+          board = open_board()
+        }
+      }
+
+      expect screen(board).contains("Cut {10 * bundles}\n")
+        and not screen(board).contains("NOT SAVED")
+      expect copies.all((path, text) => contents(path) == text)
+    }
+
     quit(board)
   })
 }
