@@ -18,6 +18,7 @@ None.
 12. Every shirt counts as finished once at most, through holds, recuts and new shifts.
 13. A bundle that's sent back whole isn't finished until it has been scanned again at every operation that it lost.
 14. Sending a bundle back takes away no other scan, from it or from any other bundle.
+15. The board never opens or writes to a copy of a shift that has another name. README.md has the limit for older files.
 
 ## Other rules
 - A pace covers the operator's last six bundles at that operation. Their rating stands in until they've been timed, and while the timed pace is both over three times the rating and over 150% of the standard, before any rounding.

@@ -2,7 +2,7 @@
 import io
 import zone { Zone }
 import ./hours { Hours }
-import ./journal { Journal }
+import ./journal { Journal, Label }
 import ./line { Line }
 
 pub data Unusable { reason: Text }
@@ -21,10 +21,9 @@ pub fn lock(folder: Path) -> io.Lock {
 // Returns the latest shift and its number. If there's none it begins the first, which has no file
 // until something is entered.
 pub fn open_shift(folder: Path, local: Zone, now: Moment) -> (Int, Journal) {
-  names = io.list_names(folder) catch e { fail Unusable { reason: "{e}" } }
-  if names.filter_map(name => shift_number(name)).max() is some(number) {
+  if latest_shift(folder) is some(number) {
     saved = Journal.from_json(read(folder, file_name(number))) catch journal.Refused(e) {
-      fail Unusable { reason: "{file_name(number)} is damaged: {e.reason}" }
+      fail damaged(number, e)
     }
 
     // Until its first entry, a shift can still follow line.json, and move to a later day.
@@ -34,6 +33,77 @@ pub fn open_shift(folder: Path, local: Zone, now: Moment) -> (Int, Journal) {
 
   first = read_line(folder)
   (1, Journal.new(first, Hours.upcoming(first.layout.hours, local, now)))
+}
+
+// A file with the name of shift `named`. It's a copy if its label has another number.
+data ShiftFile { named: Int, label: Label }
+
+fn ShiftFile.is_original(self) -> Bool { @label.number == some(@named) }
+
+// Returns the number of the latest shift that's saved, passing over copies.
+fn latest_shift(folder: Path) -> Int? {
+  names = io.list_names(folder) catch e { fail Unusable { reason: "{e}" } }
+  numbers = names.filter_map(name => shift_number(name)).sorted()
+  var files = List<ShiftFile>()
+  for named in reverse numbers {
+    label = read_label(folder, named) catch e {
+      // A file with no number that carries on the run of names isn't a stray copy of this one.
+      if files.any(file => file.label.number is none and numbers.has(file.named - 1)) { continue }
+      fail e
+    }
+
+    files.push(ShiftFile { named, label })
+    if label.number == some(named) { break }
+  }
+
+  if files.is_empty() { none } else { pick_latest(files).named }
+}
+
+// `files` has the highest name first.
+fn pick_latest(files: [ShiftFile]) -> ShiftFile {
+  require not files.is_empty()
+
+  // It's never a file that says it's another shift's, or one that's behind a copy.
+  claim if succeeds {
+    (result.label.number is none or result.label.number == some(result.named))
+      and every file in files {
+        if file.label.number is some(number) { number <= result.named }
+      }
+  }
+
+  latest = files.first_where(file => file.is_original())
+    else files.first_where(file => file.label.number is none)
+    else fail Unusable { reason: "{file_name(files[0].named)} is a copy of a shift that's missing" }
+  for other in files {
+    if casts_doubt(other, latest) {
+      fail Unusable {
+        reason: "can't tell whether {file_name(other.named)} or {file_name(latest.named)} is the latest shift, so move the other one out of the folder",
+      }
+    }
+  }
+
+  latest
+}
+
+// Where a number is lacking, the hours have to say which of two files is of the later shift.
+fn casts_doubt(other: ShiftFile, latest: ShiftFile) -> Bool {
+  if other.label.number is some(number) and (latest.is_original() or number >= latest.named) {
+    return number > latest.named
+  }
+
+  if latest.is_original() {
+    other.label.hours.start() >= latest.label.hours.end()
+  } else {
+    other.named != latest.named and other.label.hours.end() > latest.label.hours.start()
+  }
+}
+
+// Fails if there's a file with the name that a new shift needs.
+pub fn check_name_is_free(folder: Path, number: Int) {
+  is_taken = io.exists("{folder}/{file_name(number)}") catch e { fail Unusable { reason: "{e}" } }
+  if is_taken {
+    fail Unusable { reason: "{file_name(number)} is in the way, so move it out of the folder." }
+  }
 }
 
 // Begins the shift after `ended`, by line.json as it is now.
@@ -49,13 +119,23 @@ pub fn next_shift(folder: Path, ended: Journal, local: Zone, now: Moment) -> Jou
 pub fn save_shift(folder: Path, number: Int, current: Journal) {
   claim if succeeds { io.save returned _ }
 
-  io.save("{folder}/{file_name(number)}", current.to_json())
+  io.save("{folder}/{file_name(number)}", current.to_json(number))
 }
 
 fn read_line(folder: Path) -> Line {
   Line.from_json(read(folder, "line.json")) catch line.BadLayout(e) {
     fail Unusable { reason: "line.json: {e.reason}" }
   }
+}
+
+fn read_label(folder: Path, number: Int) -> Label {
+  Label.from_json(read(folder, file_name(number))) catch journal.Refused(e) {
+    fail damaged(number, e)
+  }
+}
+
+fn damaged(number: Int, refused: journal.Refused) -> Unusable {
+  Unusable { reason: "{file_name(number)} is damaged: {refused.reason}" }
 }
 
 fn read(folder: Path, name: Str) -> List<u8> {

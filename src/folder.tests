@@ -105,3 +105,59 @@ test "an undone hold only keeps a shift from being begun afresh while it has bun
   save_shift("a", 2, today)
   expect (open_shift("a", Zone.new_utc(), minute(restart)) == (2, today)) == is_kept
 }
+
+// Puts a file in the folder. It has the hours of so many days on, and one entry.
+fn put(name: Str, day: Int, number: Int?) {
+  small = empty_journal().shift.line
+  var saved =
+    Journal.new(small, Hours.upcoming(small.layout.hours, Zone.new_utc(), minute(1440 * day)))
+  saved.add(:cut(Cut { first: 1, last: 1, size: 10 }), saved.hours.start())
+  Fs.files["a/shift-{name}.json"] = copy saved.to_json(number).bytes
+}
+
+// The number of the shift that's opened, or why none is.
+fn opened() -> Text {
+  (number, _) = open_now() catch e { return e.reason }
+  "{number}"
+}
+
+test "shifts that were saved with no number still open, even with earlier ones gone or damaged" {
+  put("0007", day: 7, number: none)
+  expect opened() == "7"
+  put("0003", day: 3, number: none)
+  expect opened() == "7"
+  Fs.files["a/shift-0006.json"] = []
+  expect opened() == "7"
+}
+
+test "a copy with no number is passed over once the real shift has one" {
+  put("0002", day: 2, number: 2)
+  put("20270107", day: each(1, 2), number: none)
+  expect opened() == "2"
+}
+
+test "a real shift with no number is opened beside a copy that has one" {
+  put("0002", day: 2, number: none)
+  (day, number) = each((1, 1), (2, 2))
+  put("20270107", day, number)
+  expect opened() == "2"
+}
+
+test "if it can't tell which is the real shift, it names both files" {
+  (real_number, day, number) =
+    each((none, 1, none), (none, 2, none), (some(2), 3, none), (some(2), 3, some(3)))
+  put("0002", day: 2, number: real_number)
+  put("20270107", day, number)
+  expect opened().starts_with("can't tell")
+    and opened().contains("shift-0002.json")
+    and opened().contains("shift-20270107.json")
+}
+
+test "a copy doesn't stand in for a shift that's missing or damaged" {
+  put("20270107", day: 1, number: 1)
+  expect opened() == "shift-20270107.json is a copy of a shift that's missing"
+
+  put("20270107", day: 1, number: each(some(1), none))
+  Fs.files["a/shift-0001.json"] = []
+  expect opened().starts_with("shift-0001.json is damaged")
+}

@@ -422,6 +422,7 @@ fn Journal.operation_name(self, operation: Int) -> Str { @shift.line.name_of(ope
 
 // A shift keeps its own copy of the layout, so editing line.json doesn't change what was scanned.
 data Saved {
+  number: Int? = none,
   layout: Layout,
   hours: Hours,
   carried: Map<BundleNumber, Bundle> = Map(),
@@ -431,8 +432,18 @@ data Saved {
 
 Saved is Json { is_saved = true }
 
-pub fn Journal.to_json(self) -> Text {
+// The fields of Saved that say which shift it is. Older versions saved no `number`.
+pub data Label { number: Int? = none, hours: Hours }
+
+Label is Json
+
+pub fn Label.from_json(bytes: [u8]) -> Label {
+  json.decode<Label>(bytes) catch e { fail Refused { reason: "{e}" } }
+}
+
+pub fn Journal.to_json(self, number: Int? = none) -> Text {
   json.encode(Saved {
+    number,
     layout: @shift.line.layout,
     hours: @hours,
     carried: @carried.bundles,

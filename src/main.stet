@@ -62,7 +62,7 @@ fn run_line(path: Path) -> ui.Ending {
 
   if open.board.saving is not :saved { open.save(path) }
   if open.board.saving is :failed(reason) {
-    Console.print(open.board.journal.to_json())
+    Console.print(open.board.journal.to_json(open.number))
     fail Unusable { reason: "can't save the shift, so it's printed above: {reason}" }
   }
 
@@ -115,6 +115,7 @@ fn OpenShift.start_next(edit self, path: Path, now: Moment) {
     fail Unusable { reason: "This shift has to be saved first." }
   }
 
+  folder.check_name_is_free(path, @number + 1)
   next = folder.next_shift(path, @board.journal, @board.local, now)
   self = OpenShift { number: @number + 1, board: App.new(next, @board.local, now) }
   @board.saving = :due
