@@ -1,8 +1,9 @@
 // These tests run the real main on a simulated machine, where waiting takes no time.
+import io
 import random
 import extra/tui
 import server/scenarios {
-  HostProcess, becomes_true, move_clock, power_loss, read_file, remove_file, run_command,
+  HostProcess, becomes_true, main_host, move_clock, power_loss, read_file, remove_file, run_command,
   set_disk_fault, start_command, wait, write_file,
 }
 import ./samples { small_layout }
@@ -399,5 +400,50 @@ test "whatever is copied or cleared out, the real shift is opened, and no copy c
     }
 
     quit(board)
+  })
+}
+
+fn move_folder(from: Str, to: Str) {
+  main_host().run_function(() => io.rename("./{from}", "./{to}") catch e { panic("{e}") })
+}
+
+fn copy_folder(from: Str, to: Str) {
+  names = main_host().run_function(() => io.list_names("./{from}") catch e { panic("{e}") })
+  for name in names { write_file("{to}/{name}", contents("{from}/{name}")) }
+}
+
+fn is_turned_away() -> Bool {
+  run_command("a").stderr.contains("another board is using that folder")
+}
+
+test "a board that has saved in a copy of its folder keeps a second one out" with scenarios {
+  with_example_line(() => {
+    board = open_board()
+    press(board, "1-5b", "Cut 50")
+    move_folder("a", "old")
+    press(board, "1-1-1\r", "NOT SAVED")
+    copy_folder("old", "a")
+    expect becomes_true(5s, () => not screen(board).contains("NOT SAVED"))
+    expect is_turned_away()
+    quit(board)
+  })
+}
+
+test "a board doesn't save over one that got to a copy of its folder first" with scenarios {
+  with_example_line(() => {
+    first = open_board()
+    press(first, "1-5b", "Cut 50")
+    move_folder("a", "old")
+    copy_folder("old", "a")
+    second = open_board()
+    press(second, "4-1-3\r", "Dev finished bundle 1")
+    quit(second)
+
+    press(first, "1-1-1\r", "NOT SAVED")
+    first.type_text("q")
+    expect first.wait_for_exit(5s) == 1 and first.terminal_output().contains(`"badge":1,"bundle":1`)
+    again = open_board()
+    expect pile_of(again, "Esra") == "10"
+    quit(again)
   })
 }
