@@ -433,8 +433,7 @@ test "a board doesn't save over one that got to a copy of its folder first" with
   with_example_line(() => {
     first = open_board()
     press(first, "1-5b", "Cut 50")
-    move_folder("a", "old")
-    copy_folder("old", "a")
+    swap_folder()
     second = open_board()
     press(second, "4-1-3\r", "Dev finished bundle 1")
     quit(second)
@@ -445,5 +444,53 @@ test "a board doesn't save over one that got to a copy of its folder first" with
     again = open_board()
     expect pile_of(again, "Esra") == "10"
     quit(again)
+  })
+}
+
+// Moves the folder away, and puts a copy in its place.
+fn swap_folder(to: Str = "old") {
+  move_folder("a", to)
+  copy_folder(to, "a")
+}
+
+// Every entry adds a bundle with a number of its own.
+test "however boards come and go and the folder is swapped, all that was shown as saved is there"
+    with scenarios {
+  var rng = random.new(each(0..16))
+  with_line(() => {
+    var boards: List<HostProcess> = [open_board()], shown_as_saved = List<Int>()
+    for turn in 1..=20 {
+      at = rng.below(max(boards.size, 1))
+      match if boards.is_empty() { 0 } else { rng.below(8) } {
+        0 | 1 => if not is_turned_away() { boards.push(open_board()) }
+        2 | 3 => swap_folder("old{turn}")
+        4 => {
+          board = boards.remove(at)
+          board.signal(:kill)
+          _ = board.wait_for_exit(5s)
+        }
+        5 => {
+          end_shift(boards[at])
+          boards[at].type_text("n")
+          wait(1s)
+        }
+        else => {
+          press(boards[at], "{turn}b", "Bundle {turn} added")
+          if not screen(boards[at]).contains("NOT SAVED") { shown_as_saved.push(turn) }
+        }
+      }
+    }
+
+    for board in boards {
+      board.type_text("q")
+      _ = board.wait_for_exit(5s)
+    }
+
+    last = open_board()
+    for bundle in shown_as_saved {
+      press(last, "{bundle}b", "Bundle {bundle} is already on the line")
+    }
+
+    quit(last)
   })
 }
