@@ -10,7 +10,7 @@ None.
 4. A ticket that's scanned twice, or too early, changes nothing. One whose scan was lost when its bundle was sent back counts once more.
 5. A station that has run out of work is never called slow.
 6. The board only suggests moving a trained operator, to the tightest step, and for a gain that it shows before the move is accepted.
-7. A scan that the board has accepted, or a shift that `n` has begun, is still there after a restart, unless the board said that it wasn't saved.
+7. A scan that a board has accepted, or a shift that `n` has begun, is still there after a restart, unless that board said that it wasn't saved. No board saves over another's entries.
 8. A bundle that's scanned outside working hours counts like any other, and changes nobody's pace.
 9. The board never acts on an entry by dropping a character from the middle of it.
 10. A bundle that's expected, held or taken off is never work for any station, and never counts as finished.
@@ -51,4 +51,4 @@ None.
 - A shift keeps the line.json that it was begun with. One that has no entries yet is begun afresh at a restart, unless it's under way with bundles on the line, and a hold or a sending back has been undone in it. The next shift reads line.json again, puts operators back at their listed stations and ratings, and takes over unfinished bundles and repairs. The operations' names and order can't change while there are any. Held bundles stay held, and expected ones are due at its start.
 - If the next shift is begun after its listed start, it starts then, for working time and for due times.
 - If a save fails, the board says NOT SAVED, goes on taking scans and keeps trying. If it still can't save when it quits, it prints the shift and exits with 1.
-- Only one board can use a folder at a time.
+- Only one board can use a folder at a time. If the folder is replaced, a running board takes over the new one at its next save, unless a second board is using it or has saved in it. It also saves at n or q if the new one lacks some of its entries.

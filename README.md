@@ -45,6 +45,8 @@ For a real line, give it a folder that has a line.json. Each shift is saved ther
 
 A shift's file, such as shift-0001.json, has the shift's number inside it too. So a copy under another name can be kept in the folder, and is never opened or changed. If the next shift needs a copy's name, n is refused. If the board can't tell which file is the latest shift, as when one is damaged or only its copy is left, it doesn't start. Either way it names the file, for you to rename or move out. Earlier shifts can be cleared out at any time.
 
+Only one board can use a folder. If you move the folder away and put a copy in its place, the running board takes that over when it next saves. If a second board has got there first, the first says NOT SAVED, and never saves over the second's entries. It prints its own shift when it quits.
+
 Type `101-160` and `b` to add bundles that have come from the cutting room, or `101-160-0930` and `e` if they're due at 09:30, and add them when they come. Then `4-101-3` and Enter says that badge 4 has finished bundle 101 at operation 3. A scanner that acts as a keyboard can type that at any time, even while a dialog is open.
 
 | Type | Then press | To |
@@ -85,6 +87,7 @@ In [line.json](example/line.json):
 - Sewing in a break with no scan in it can't be seen. Those shirts count toward a pace and their time doesn't, so the operator looks quicker than they are. The same goes for sewing before the shift.
 - Each shift times people from its own entries alone. So a scan after the end of one shift doesn't keep that operator's first bundle of the next from being timed, and it can look quick.
 - A shift that an older version saved has no number inside it, until it's next saved. It's opened if it has the highest name and its hours come after every other file's. So the board can't tell it from its copy. With both there it doesn't start, and with only the copy there it takes that for the shift.
+- A running board only notices that its folder was replaced at its next entry, n or q. So if it's killed before then, the shift is as the copy has it. And it takes a copy whose latest shift is older than the one it started with for another board's work, and says NOT SAVED.
 - A letter that works as a key does so even in the middle of a typed ticket, and the ticket goes on around it.
 
 ## What's proved

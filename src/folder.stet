@@ -7,32 +7,9 @@ import ./line { Line }
 
 pub data Unusable { reason: Text }
 
-// Keeps other boards out of the folder, since each would save over the other's scans.
-pub fn lock(folder: Path) -> io.Lock {
-  io.lock("{folder}/", 0s) catch e {
-    if e.reason is :busy {
-      fail Unusable { reason: "another board is using that folder" }
-    }
-
-    fail Unusable { reason: "{e}" }
-  }
-}
-
-// Returns the latest shift and its number. If there's none it begins the first, which has no file
-// until something is entered.
-pub fn open_shift(folder: Path, local: Zone, now: Moment) -> (Int, Journal) {
-  if latest_shift(folder) is some(number) {
-    saved = Journal.from_json(read(folder, file_name(number))) catch journal.Refused(e) {
-      fail damaged(number, e)
-    }
-
-    // Until its first entry, a shift can still follow line.json, and move to a later day.
-    if saved.is_unused(now) { return (number, next_shift(folder, saved, local, now)) }
-    return (number, saved)
-  }
-
+pub fn first_shift(folder: Path, local: Zone, now: Moment) -> Journal {
   first = read_line(folder)
-  (1, Journal.new(first, Hours.upcoming(first.layout.hours, local, now)))
+  Journal.new(first, Hours.upcoming(first.layout.hours, local, now))
 }
 
 // A file with the name of shift `named`. It's a copy if its label has another number.
@@ -41,7 +18,7 @@ data ShiftFile { named: Int, label: Label }
 fn ShiftFile.is_original(self) -> Bool { @label.number == some(@named) }
 
 // Returns the number of the latest shift that's saved, passing over copies.
-fn latest_shift(folder: Path) -> Int? {
+pub fn latest_shift(folder: Path) -> Int? {
   names = io.list_names(folder) catch e { fail Unusable { reason: "{e}" } }
   numbers = names.filter_map(name => shift_number(name)).sorted()
   var files = List<ShiftFile>()
@@ -116,12 +93,6 @@ pub fn next_shift(folder: Path, ended: Journal, local: Zone, now: Moment) -> Jou
   ended.next(edited, left) catch journal.Refused(e) { fail Unusable { reason: e.reason } }
 }
 
-pub fn save_shift(folder: Path, number: Int, current: Journal) {
-  claim if succeeds { io.save returned _ }
-
-  io.save("{folder}/{file_name(number)}", current.to_json(number))
-}
-
 fn read_line(folder: Path) -> Line {
   Line.from_json(read(folder, "line.json")) catch line.BadLayout(e) {
     fail Unusable { reason: "line.json: {e.reason}" }
@@ -134,15 +105,15 @@ fn read_label(folder: Path, number: Int) -> Label {
   }
 }
 
-fn damaged(number: Int, refused: journal.Refused) -> Unusable {
+pub fn damaged(number: Int, refused: journal.Refused) -> Unusable {
   Unusable { reason: "{file_name(number)} is damaged: {refused.reason}" }
 }
 
-fn read(folder: Path, name: Str) -> List<u8> {
+pub fn read(folder: Path, name: Str) -> List<u8> {
   io.read("{folder}/{name}") catch e { fail Unusable { reason: "{e}" } }
 }
 
-fn file_name(number: Int) -> Text { "shift-{number.zero_pad(4)}.json" }
+pub fn file_name(number: Int) -> Text { "shift-{number.zero_pad(4)}.json" }
 
 fn shift_number(name: Str) -> Int? {
   digits = try (try name.strip_prefix("shift-")).strip_suffix(".json")

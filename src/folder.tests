@@ -1,5 +1,6 @@
 import system { FakeDisk }
 import ./journal { Cut, Range, Ticket }
+import ./keeper { BoardLock, Keeper, LockHolder }
 import ./samples { cy, empty_journal, join, minute, small_layout }
 
 fn disk_with_line() -> FakeDisk {
@@ -9,6 +10,20 @@ fn disk_with_line() -> FakeDisk {
 }
 
 with Fs, Disk, FileInfo, FileControl = disk_with_line()
+
+fn open_shift(path: Path, local: Zone, now: Moment) -> (Int, Journal) {
+  with BoardLock = LockHolder.new() {
+    var files = Keeper.new(path)
+    files.open_shift(local, now)
+  }
+}
+
+fn save_shift(path: Path, number: Int, current: Journal) {
+  with BoardLock = LockHolder.new() {
+    var files = Keeper.new(path)
+    files.save_shift(number, current)
+  }
+}
 
 fn open_now() -> (Int, Journal) { open_shift("a", Zone.new_utc(), minute(30)) }
 
@@ -37,9 +52,9 @@ test "a damaged shift is reported, and never replaced by a new one" {
   expect false
 }
 
-test "one board uses a folder at a time" {
-  _held = lock("a")
-  expect lock("a") fails Unusable { reason: "another board is using that folder" }
+test "one board uses a folder at a time" with BoardLock = LockHolder.new() {
+  _held = Keeper.new("a")
+  expect Keeper.new("a") fails Unusable { reason: "another board is using that folder" }
 }
 
 test "the next shift has line.json's hours as they are now, on the day that it's begun" {

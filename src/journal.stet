@@ -423,6 +423,7 @@ fn Journal.operation_name(self, operation: Int) -> Str { @shift.line.name_of(ope
 // A shift keeps its own copy of the layout, so editing line.json doesn't change what was scanned.
 data Saved {
   number: Int? = none,
+  saved_by: Text? = none,
   layout: Layout,
   hours: Hours,
   carried: Map<BundleNumber, Bundle> = Map(),
@@ -432,8 +433,9 @@ data Saved {
 
 Saved is Json { is_saved = true }
 
-// The fields of Saved that say which shift it is. Older versions saved no `number`.
-pub data Label { number: Int? = none, hours: Hours }
+// The fields of Saved that say which shift it is, and which run of the board saved it. Older
+// versions saved just `hours`.
+pub data Label { number: Int? = none, saved_by: Text? = none, hours: Hours }
 
 Label is Json
 
@@ -441,9 +443,10 @@ pub fn Label.from_json(bytes: [u8]) -> Label {
   json.decode<Label>(bytes) catch e { fail Refused { reason: "{e}" } }
 }
 
-pub fn Journal.to_json(self, number: Int? = none) -> Text {
+pub fn Journal.to_json(self, number: Int? = none, saved_by: Text? = none) -> Text {
   json.encode(Saved {
     number,
+    saved_by,
     layout: @shift.line.layout,
     hours: @hours,
     carried: @carried.bundles,

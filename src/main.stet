@@ -11,6 +11,7 @@ import extra/term_ui as ui
 import ./app { App }
 import ./demo { Demo }
 import ./folder { Unusable }
+import ./keeper { BoardLock, Keeper, LockHolder }
 import ./keys
 import ./view
 
@@ -48,19 +49,19 @@ fn run_demo() -> ui.Ending {
   })
 }
 
-// A board, and the number of the shift's file.
-data OpenShift { number: Int, board: App }
+// A board, the number of the shift's file, and the folder that it's in.
+data OpenShift { number: Int, board: App, files: Keeper }
 
 fn run_line(path: Path) -> ui.Ending {
   local = zone.local(system.time_zone()) catch e { fail Unusable { reason: "{e}" } }
-  _lock = folder.lock(path)
-  (number, current) = folder.open_shift(path, local, Clock.now())
-  var open = OpenShift { number, board: App.new(current, local, Clock.now()) }
+  var files = Keeper.new(path)
+  (number, current) = files.open_shift(local, Clock.now())
+  var open = OpenShift { number, board: App.new(current, local, Clock.now()), files }
   ending = run_on_screen(edit open, (edit draft, edit provider) => with ui.View = edit provider {
-    draft.show(path, Clock.now())
+    draft.show(Clock.now())
   })
 
-  if open.board.saving is not :saved { open.save(path) }
+  if open.board.saving is not :saved or open.is_missing_from_folder() { open.save() }
   if open.board.saving is :failed(reason) {
     Console.print(open.board.journal.to_json(open.number))
     fail Unusable { reason: "can't save the shift, so it's printed above: {reason}" }
@@ -69,11 +70,11 @@ fn run_line(path: Path) -> ui.Ending {
   ending
 }
 
-fn OpenShift.show(edit self, path: Path, now: Moment) {
+fn OpenShift.show(edit self, now: Moment) {
   // No frame is painted with a change that the board hasn't tried to save.
   claim @board.saving is not :due
   claim if @board.saving is :saved {
-    folder.save_shift returned _
+    Keeper.save_shift returned _
       or (old @board.saving is :saved
         and @number == old @number
         and identical(@board.journal, old @board.journal))
@@ -81,32 +82,44 @@ fn OpenShift.show(edit self, path: Path, now: Moment) {
 
   view.show(edit @board, now)
   if view.asks_for_next_shift(@board, now) {
-    @start_next(path, now) catch e { @board.warning = e.reason }
+    if @is_missing_from_folder() { @save() }
+    @start_next(now) catch e { @board.warning = e.reason }
   }
 
   keys.take_strays(edit @board, now)
 
   // This comes before the frame is painted, so an entry is never shown before it's been saved.
   is_time_to_retry = ui.every("retry", retry_interval)
-  if @board.saving is :due or (@board.saving is :failed(_) and is_time_to_retry) { @save(path) }
+  if @board.saving is :due or (@board.saving is :failed(_) and is_time_to_retry) { @save() }
 }
 
 // The line won't wait for a full disk, so scanning goes on after a failure.
-fn OpenShift.save(edit self, path: Path) {
+fn OpenShift.save(edit self) {
   // It's only called saved once this very journal is in this shift's file.
   claim @board.saving is not :due
     and @number == old @number
     and identical(@board.journal, old @board.journal)
-  claim (@board.saving is :saved) == folder.save_shift returned _
-  claim before folder.save_shift(_, number, saved) {
+  claim (@board.saving is :saved) == Keeper.save_shift returned _
+  claim before Keeper.save_shift(_, number, saved) {
     number == old @number and identical(saved, old @board.journal)
   }
 
   @board.saving = :saved
-  folder.save_shift(path, @number, @board.journal) catch e { @board.saving = :failed("{e}") }
+  @files.save_shift(@number, @board.journal) catch e {
+    @board.saving = :failed(match e {
+      Unusable(unusable) => unusable.reason
+      io.Error(error) => "{error}"
+    })
+  }
 }
 
-fn OpenShift.start_next(edit self, path: Path, now: Moment) {
+// A shift isn't left behind until it's in the folder, which may have been replaced by an older
+// copy.
+fn OpenShift.is_missing_from_folder(self) -> Bool {
+  @files.is_missing_entries(@number, @board.journal)
+}
+
+fn OpenShift.start_next(edit self, now: Moment) {
   // A shift is never left behind unsaved, and the next one doesn't take over its file.
   claim if succeeds { old @board.saving is :saved and @number == old @number + 1 }
   claim if fails { identical(self, old self) }
@@ -115,16 +128,16 @@ fn OpenShift.start_next(edit self, path: Path, now: Moment) {
     fail Unusable { reason: "This shift has to be saved first." }
   }
 
-  folder.check_name_is_free(path, @number + 1)
-  next = folder.next_shift(path, @board.journal, @board.local, now)
-  self = OpenShift { number: @number + 1, board: App.new(next, @board.local, now) }
+  folder.check_name_is_free(@files.path, @number + 1)
+  next = folder.next_shift(@files.path, @board.journal, @board.local, now)
+  (@number, @board) = (@number + 1, App.new(next, @board.local, now))
   @board.saving = :due
 }
 
 fn main() -> u8 {
   options = cli.read<Options>("sewing-line") catch e { return cli.report(e) }
   ending = (if options.folder is some(given) {
-    run_line(given.path())
+    with BoardLock = LockHolder.new() { run_line(given.path()) }
   } else {
     run_demo()
   }) catch e {

@@ -1,6 +1,7 @@
 // These tests run the real main on a simulated machine, where waiting takes no time.
 import io
 import random
+import sim
 import extra/tui
 import server/scenarios {
   HostProcess, becomes_true, main_host, move_clock, power_loss, read_file, remove_file, run_command,
@@ -492,5 +493,122 @@ test "however boards come and go and the folder is swapped, all that was shown a
     }
 
     quit(last)
+  })
+}
+
+test "a second board's undo or next shift isn't saved over, or hidden, by the first"
+    with scenarios {
+  ((second_keys, shown), first_keys) =
+    (each(("uy", "Cut 50"), ("n", "of work left")), each("20b", "n20b"))
+  with_line(() => {
+    first = open_board()
+    press(first, "1-5b6-9b", "Cut 90")
+    swap_folder()
+    second = open_board()
+    end_shift(second)
+    press(second, second_keys, shown)
+    quit(second)
+
+    saved = [1, 2].map(number => read_file(shift_file(number)))
+    press(first, first_keys, "NOT SAVED")
+    wait(5s)
+    expect [1, 2].map(number => read_file(shift_file(number))) == saved and not is_turned_away()
+    first.type_text("q")
+    expect first.wait_for_exit(5s) == 1
+  })
+}
+
+test "the first board saves again once a second has left without entering anything" with scenarios {
+  with_line(() => {
+    var first = open_board()
+    press(first, "1-5b", "Cut 50")
+    if each(false, true) {
+      quit(first)
+      first = open_board()
+    }
+
+    swap_folder()
+    second = open_board()
+    press(first, "6b", "NOT SAVED, still trying: another board is using that folder")
+    quit(second)
+    expect becomes_true(5s, () => not screen(first).contains("NOT SAVED")) and is_turned_away()
+    quit(first)
+  })
+}
+
+test "an older copy of the folder is brought up to date at the next entry, n or q" with scenarios {
+  keys = each("10bq", "nq", "q")
+  with_line(() => {
+    board = open_board()
+    press(board, "1-5b", "Cut 50")
+    copy_folder("a", "backup")
+    press(board, "6-9b", "Cut 90")
+    end_shift(board)
+    move_folder("a", "old")
+    move_folder("backup", "a")
+    board.type_text(keys)
+    expect board.wait_for_exit(5s) == 0 and contents(shift_file(1)).contains(`"last":9`)
+  })
+}
+
+test "a board with nothing unsaved quits as usual after its folder is moved or swapped"
+    with scenarios {
+  with_line(() => {
+    first = open_board()
+    press(first, "1-5b", "Cut 50")
+    move_folder("a", "old")
+    if each(false, true) {
+      copy_folder("old", "a")
+      second = open_board()
+      press(second, "6b", "Cut 60")
+      quit(second)
+    }
+
+    quit(first)
+  })
+}
+
+test "a copy that takes the next shift's name before that's saved isn't saved over" with scenarios {
+  with_line(() => {
+    board = open_board()
+    press(board, "1-5b", "Cut 50")
+    end_shift(board)
+    set_disk_fault(:full)
+    press(board, "n", "NOT SAVED")
+    set_disk_fault(:ok)
+    write_file(shift_file(2), contents(shift_file(1)))
+    press(board, "", "shift-0002.json is in the way")
+    remove_file(shift_file(2))
+    quit(board)
+  })
+}
+
+test "a second board's entry is kept even if it comes in the middle of the first's save"
+    with scenarios {
+  with_line(() => {
+    first = open_board()
+    press(first, "1-5b", "Cut 50")
+    operation = each(1..=30)
+    (_, came) = sim.pause_at_file_operation(
+      operation,
+      1m,
+      () => {
+        first.type_text("6b")
+        wait(2m)
+      },
+      _ => {
+        swap_folder()
+        second = open_board()
+        press(second, "7b", "Bundle 7 added")
+        quit(second)
+      },
+    )
+
+    if operation is 1 | 30 { expect (came is none) == (operation == 30) }  // None was left out.
+    saved = contents(shift_file(1))
+    expect came is none or saved.contains(`"last":7`)
+    expect saved.contains(`"last":6`) or screen(first).contains("NOT SAVED")
+    first.type_text("q")
+    _ = first.wait_for_exit(5s)
   })
 }

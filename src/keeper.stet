@@ -1,0 +1,106 @@
+// A board's hold on its line's folder. Every save goes through here, so that no board saves over
+// another's entries, even if the folder is replaced by a copy while it's running.
+import io
+import uuid
+import zone { Zone }
+import ./folder { Unusable, file_name }
+import ./journal { Journal, Label }
+
+// A lock stays with the folder that it was taken on, wherever that's moved to.
+data Locked { _lock: io.Lock, folder: io.Stat }
+
+// The board's lock. It's kept behind a port, since the screen copies the rest of its state.
+pub type LockHolder { held: Locked? = none }
+
+pub shared port BoardLock = LockHolder { keep, is_on }
+
+pub fn LockHolder.new() -> LockHolder { LockHolder {} }
+
+fn LockHolder.keep(edit self, take locked: Locked) { @held = locked }
+
+fn LockHolder.is_on(self, found: io.Stat) -> Bool {
+  @held is some(locked) and locked.folder.is_same_file(found)
+}
+
+fn lock(place: io.Folder) -> Locked {
+  taken = place.lock(0s) catch io.Error { reason: :busy, .. } {
+    fail Unusable { reason: "another board is using that folder" }
+  }
+
+  Locked { _lock: taken, folder: identity(place) }
+}
+
+fn identity(place: io.Folder) -> io.Stat { place.stat() else fail place.error("", :missing) }
+
+// `id` goes in each file that this board saves. `opened` is the number and contents of the file
+// that it began with, and `latest` is the number of the last one that it opened or saved.
+pub type Keeper {
+  pub readonly path: Path,
+  id: Text,
+  opened: (Int, Frozen<List<u8>>)? = none,
+  latest: Int? = none,
+}
+
+// Keeps other boards out of the folder, since each would save over the other's scans.
+pub fn Keeper.new(take path: Path) -> Keeper {
+  BoardLock.keep(lock(io.Folder.open_to_edit(path))) catch io.Error(e) {
+    fail Unusable { reason: "{e}" }
+  }
+
+  Keeper { path, id: "{uuid.v4(Random.bytes(16))}" }
+}
+
+// Returns the latest shift and its number. If there's none it begins the first, which has no file
+// until something is entered.
+pub fn Keeper.open_shift(edit self, local: Zone, now: Moment) -> (Int, Journal) {
+  number = folder.latest_shift(@path) else return (1, folder.first_shift(@path, local, now))
+  contents = folder.read(@path, file_name(number))
+  saved = Journal.from_json(contents) catch journal.Refused(e) { fail folder.damaged(number, e) }
+  (@opened, @latest) = ((number, Frozen.of(contents)), number)
+
+  // Until its first entry, a shift can still follow line.json, and move to a later day.
+  (number, if saved.is_unused(now) { folder.next_shift(@path, saved, local, now) } else { saved })
+}
+
+pub fn Keeper.save_shift(edit self, number: Int, current: Journal) {
+  claim if succeeds { io.Folder.save returned _ }
+
+  // It's saved through the very folder that's found to be locked, whatever is moved meanwhile.
+  place = io.Folder.open_to_edit(@path)
+  if not BoardLock.is_on(identity(place)) { @move_in(place) }
+  if @latest != some(number) and not @is_own(number) { folder.check_name_is_free(@path, number) }
+  place.save(file_name(number), current.to_json(number, @id))
+  @latest = number
+  if not (io.stat(@path) is some(found) and BoardLock.is_on(found)) {
+    fail Unusable { reason: "the folder has been moved" }
+  }
+}
+
+// Takes over a folder that has been put at the path, unless another board has got there first.
+fn Keeper.move_in(edit self, place: io.Folder) {
+  locked = lock(place)
+  found = folder.latest_shift(@path)
+  if found is some(number) and not @is_own(number) {
+    fail Unusable { reason: "another board has saved {file_name(number)}" }
+  }
+
+  BoardLock.keep(locked)
+  @latest = found
+}
+
+// True if a copy has taken the folder's place, and lacks entries of this shift that were saved.
+pub fn Keeper.is_missing_entries(self, number: Int, current: Journal) -> Bool {
+  found = (io.stat(@path) catch _ { return true }) else return false
+  if @latest != some(number) or BoardLock.is_on(found) { return false }
+  there = Journal.from_json(folder.read(@path, file_name(number))) catch _ { return true }
+  there.entries.first_items(current.entries.size) != current.entries
+}
+
+// True if this shift's file is one that this board has opened or saved, and no other has saved
+// since.
+fn Keeper.is_own(self, number: Int) -> Bool {
+  contents = folder.read(@path, file_name(number)) catch _ { return false }
+  if @opened is some(first) and first.0 == number and first.1.value == contents { return true }
+  label = Label.from_json(contents) catch _ { return false }
+  label.number == some(number) and label.saved_by == some(@id)
+}
