@@ -121,3 +121,9 @@ test "at 80 by 24, every total, station and key shows, even when the shift isn't
   keys = "b bundles,e expect,h hold,g release,t take off,r repair,f fixed,w list,c crew,u undo"
   for key in "{keys},q quit,s skip,p pause,{extra_key}".split(',') { expect screen.contains(key) }
 }
+
+test "an entry goes on around n in the demo too" {
+  var running = Demo.new(0)
+  running.run_for(24h)
+  expect press(edit running, "1n61-170b").contains("Bundles 161 to 170 added")
+}

@@ -612,3 +612,17 @@ test "a second board's entry is kept even if it comes in the middle of the first
     _ = first.wait_for_exit(5s)
   })
 }
+
+test "a ticket goes on around n, and counts in the new shift" with scenarios {
+  (keys, name) = each(("1n4-101-3\r", "Noor"), ("4-101n-3\r", "Dev"))
+  with_example_line(() => {
+    noor = `{ "badge": 14, "name": "Noor", "trained": { "Sew plackets": 100 } }, { "badge": 11`
+    write_file("a/line.json", contents("a/line.json").replace(`{ "badge": 11`, noor))
+    board = open_board()
+    press(board, "101-102b", "Cut 20")
+    end_shift(board)
+    press(board, keys, "{name} finished bundle 101 at Sew plackets")
+    expect pile_of(board, "Esra") == "10" and contents(shift_file(2)).contains(`"scan"`)
+    quit(board)
+  })
+}
