@@ -43,6 +43,8 @@ pub fn Demo.run_for(edit self, time: Duration) {
 
 // Skips the night, to the start of the next shift.
 fn Demo.start_next(edit self) {
+  claim @state.typed == old @state.typed
+
   same_line = @state.journal.shift.line
   hours = Hours.upcoming(same_line.layout.hours, @state.local, @floor.now)
   next = @state.journal.next(same_line, hours) catch _ { panic("the line hasn't changed") }

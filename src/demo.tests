@@ -127,3 +127,16 @@ test "an entry goes on around n in the demo too" {
   running.run_for(24h)
   expect press(edit running, "1n61-170b").contains("Bundles 161 to 170 added")
 }
+
+test "only Esc, Backspace or sending the entry removes anything from the entry line" {
+  var before = Demo.new(0)
+  before.run_for(each(0s, 24h))
+  _ = press(edit before, "{each("", "c", "u", "w")}14-1")
+  for code in 0..128 {
+    key = Char(u8(code))
+    var running = copy before
+    _ = press(edit running, "{key}")
+    is_sent = running.state.warning.starts_with("14-1: ")  // Whatever sends it, it's refused.
+    expect running.state.typed.starts_with("14-1") or is_sent or key is '\x1b' | '\x7f'
+  }
+}

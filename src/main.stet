@@ -124,6 +124,9 @@ fn OpenShift.start_next(edit self, now: Moment) {
   claim if succeeds { old @board.saving is :saved and @number == old @number + 1 }
   claim if fails { identical(self, old self) }
 
+  // A scanner may be partway through a ticket.
+  claim @board.typed == old @board.typed
+
   if @board.saving is not :saved {
     fail Unusable { reason: "This shift has to be saved first." }
   }
