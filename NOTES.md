@@ -12,7 +12,7 @@ None.
 6. The board only suggests moving a trained operator, to the tightest step, and for a gain that it shows before the move is accepted.
 7. A scan that a board has accepted, or a shift that `n` has begun, is still there after a restart, unless that board said that it wasn't saved. No board saves over another's entries.
 8. A bundle that's scanned outside working hours counts like any other, and changes nobody's pace.
-9. The board never acts on an entry by dropping a character from the middle of it.
+9. The board never acts on an entry with part of it missing. Only Esc, Backspace or sending the entry removes anything from the entry line, so a ticket goes on around n, and counts in the new shift.
 10. A bundle that's expected, held or taken off is never work for any station, and never counts as finished.
 11. Waiting for a late or held bundle never lowers an operator's pace.
 12. Every shirt counts as finished once at most, through holds, recuts and new shifts.

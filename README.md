@@ -164,8 +164,8 @@ These rules hold for any line and any entries. Two things are outside all of the
 
 **Typing**
 - An entry is refused if it has anything but digits and dashes, apart from blanks at its end.
-- Once an entry has been begun, the entry line keeps each character that reaches it. Keys, such as Esc or n, can still clear the line.
-- Only tested: that every character that isn't a key reaches the line, and that a good entry is read rightly.
+- Once an entry has been begun, the entry line keeps each character that reaches it. Starting the next shift keeps the line as it is.
+- Only tested: that every character that isn't a key reaches the line, that no key but Esc, Backspace or one that sends the entry takes anything off it, and that a good entry is read rightly.
 
 **Restarts**
 - The shift is always just what its entries give, even after an undo. Replaying them is never refused, and gives the very same shift.

@@ -54,6 +54,11 @@ pub fn App.new(take current: Journal, take local: Zone, now: Moment) -> App {
   App { journal: current, local, outlook }
 }
 
+// Goes on to the next shift. The entry line stays, since a scanner may be partway through a ticket.
+pub fn App.start_shift(edit self, take next: Journal, now: Moment) {
+  self = App { ..App.new(next, @local, now), typed: @typed }
+}
+
 pub fn App.refresh(edit self, now: Moment) {
   claim identical(@journal, old @journal) and @saving == old @saving
 

@@ -49,7 +49,7 @@ fn Demo.start_next(edit self) {
   hours = Hours.upcoming(same_line.layout.hours, @state.local, @floor.now)
   next = @state.journal.next(same_line, hours) catch _ { panic("the line hasn't changed") }
   @floor.start_shift(hours.start())
-  @state = App.new(next, @state.local, @floor.now)
+  @state.start_shift(next, @floor.now)
 }
 
 pub fn Demo.show(edit self) {

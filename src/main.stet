@@ -123,8 +123,6 @@ fn OpenShift.start_next(edit self, now: Moment) {
   // A shift is never left behind unsaved, and the next one doesn't take over its file.
   claim if succeeds { old @board.saving is :saved and @number == old @number + 1 }
   claim if fails { identical(self, old self) }
-
-  // A scanner may be partway through a ticket.
   claim @board.typed == old @board.typed
 
   if @board.saving is not :saved {
@@ -133,7 +131,8 @@ fn OpenShift.start_next(edit self, now: Moment) {
 
   folder.check_name_is_free(@files.path, @number + 1)
   next = folder.next_shift(@files.path, @board.journal, @board.local, now)
-  (@number, @board) = (@number + 1, App.new(next, @board.local, now))
+  @number += 1
+  @board.start_shift(next, now)
   @board.saving = :due
 }
 
