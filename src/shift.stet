@@ -663,7 +663,7 @@ pub fn Shift.send_bundle_back(
 
   // No pace changes, and only those whose pile it leaves can lose a timing by it.
   claim if succeeds
-      and (old @bundles).get(number) is some(was)
+      and (old @bundles).get(number) is some(then)
       and @bundles.get(number) is some(now) {
     every operator, before in old @workers {
       @workers[operator].timings == before.timings
@@ -672,7 +672,7 @@ pub fn Shift.send_bundle_back(
         and @workers[operator].is_changing_over == before.is_changing_over
         and @workers[operator].unsure_until
           == if interrupts
-              and has_in_pile(before, was, @line)
+              and has_in_pile(before, then, @line)
               and not has_in_pile(before, now, @line) {
                 max(before.unsure_until, at)
               } else {
@@ -688,6 +688,7 @@ pub fn Shift.send_bundle_back(
 
   // Anyone whose pile it leaves may have been partway through it.
   again = @line.steps_from(step)
+  spec was = bundle
   for edit worker in @workers {
     if interrupts
         and worker.station is some(station)
@@ -701,6 +702,12 @@ pub fn Shift.send_bundle_back(
   bundle.returned_to.retain(other => not again.has(other))
   bundle.sent_back_at.retain((other, _) => not again.has(other))
   bundle.sent_back_at[step] = at
+
+  // It leaves just the piles that it was in from `step` on.
+  prove every station in 0..@line.operations.size {
+    (was.is_work_for(@line, station) and not bundle.is_work_for(@line, station))
+      == (was.is_work_for(@line, station) and again.has(station))
+  }
 }
 
 // No shirt is finished while its bundle lacks a scan anywhere, such as one that it lost when it was
