@@ -79,7 +79,7 @@ fn casts_doubt(other: ShiftFile, latest: ShiftFile) -> Bool {
 pub fn check_name_is_free(folder: Path, number: Int) {
   is_taken = io.exists("{folder}/{file_name(number)}") catch e { fail Unusable { reason: "{e}" } }
   if is_taken {
-    fail Unusable { reason: "{file_name(number)} is in the way, so move it out of the folder." }
+    fail Unusable { reason: "The name {file_name(number)} is needed, but another file has it." }
   }
 }
 

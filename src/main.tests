@@ -577,7 +577,7 @@ test "a copy that takes the next shift's name before that's saved isn't saved ov
     press(board, "n", "NOT SAVED")
     set_disk_fault(:ok)
     write_file(shift_file(2), contents(shift_file(1)))
-    press(board, "", "shift-0002.json is in the way")
+    press(board, "", "The name shift-0002.json is needed")
     remove_file(shift_file(2))
     quit(board)
   })
