@@ -1,6 +1,6 @@
 #!/usr/bin/env python3
 """Runs the built board on a very large line, halfway through its shift, and times its entries."""
-import datetime, fcntl, json, os, pty, select, struct, subprocess, termios, time
+import datetime, fcntl, json, os, pty, select, shutil, struct, subprocess, termios, time
 
 OPERATIONS, BUNDLES, SEWN = 60, 1000, 400
 names = [f"Step {number}" for number in range(1, OPERATIONS + 1)]
@@ -63,6 +63,9 @@ try:
     type_and_wait("", "Large line")
     type_and_wait(f"1-{SEWN + 1}-1\r", f"P1 finished bundle {SEWN + 1}")
     type_and_wait(f"{SEWN}r", "sent back to Step 1")
+    type_and_wait("u", "Undo an entry")
+    type_and_wait("y", f"P1 finished bundle {SEWN + 1}")
+    type_and_wait(f"{SEWN}r", "sent back to Step 1")
     type_and_wait("c", "Crew for Step 1")
     type_and_wait("y", "moved to Step 1")
     due = (start + datetime.timedelta(hours=5)).strftime("%H%M")
@@ -71,6 +74,17 @@ try:
     type_and_wait("1001-2000h", "put on hold")
     type_and_wait("1001-2000g", "released")
     type_and_wait("401-1400h", "put on hold")
+    type_and_wait("u", "Undo an entry")
+    type_and_wait("y", "released")
+
+    # The folder is swapped for a copy that has a backup in it.
+    os.rename("line", "old")
+    shutil.copytree("old", "line")
+    shutil.copy("line/shift-0001.json", "line/shift-20270107.json")
+    type_and_wait("401-1400h", "put on hold")
+    second = subprocess.run([os.environ["PROGRAM"], "line"], capture_output=True, text=True, timeout=30)
+    assert "another board is using that folder" in second.stderr, second.stderr
+
     type_and_wait("w", "bundles 401 to 1400")
     type_and_wait("\x1b", "take off")
     type_and_wait("401-1400t", "taken off")
@@ -80,4 +94,4 @@ finally:
     board.kill()
 
 with open("line/shift-0001.json") as file:
-    assert len(json.load(file)["entries"]) == len(entries) + 9
+    assert len(json.load(file)["entries"]) == len(entries) + 9 + 4  # Each undo leaves two marks.
