@@ -71,6 +71,8 @@ Type `101-160` and `b` to add bundles that have come from the cutting room, or `
 
 A bundle that's sent back whole loses its scan at that station, and at every operation that comes after it. Its other parts carry on. It's in that station's pile again, and goes down the line by ordinary tickets, so the likely output still counts it if there's time. It has to have a scan there, and can't be held or through the last operation.
 
+Undoing a hold or a whole bundle's r changes nobody's pace. At each station whose pile it changes, a bundle that someone could have begun before the undo isn't timed, and the wait for a stall starts again.
+
 The board can't know when someone who was moved really began. So the first bundle that they scan at their new station isn't timed, and that scan ends any changeover. It counts as sewn like any other, and their next bundle can be timed from it. Until that scan, the likely output and the wait for a stall allow for the changeover.
 
 An entry has only digits and dashes. Once one has been begun, any other character that isn't a key shows on the entry line, where Backspace or Esc removes it. If it's still there when the entry is sent, the whole entry is refused with a warning. In pasted text no letter is a key. Spaces at the end do no harm, and a stray character on an empty line is ignored.
@@ -87,7 +89,7 @@ In [line.json](example/line.json):
 - Sewing in a break with no scan in it can't be seen. Those shirts count toward a pace and their time doesn't, so the operator looks quicker than they are. The same goes for sewing before the shift.
 - Each shift times people from its own entries alone. So a scan after the end of one shift doesn't keep that operator's first bundle of the next from being timed, and it can look quick.
 - A shift that an older version saved has no number inside it, until it's next saved. It's opened if it has the highest name and its hours come after every other file's. So the board can't tell it from its copy. With both there it doesn't start, and with only the copy there it takes that for the shift.
-- A running board only notices that its folder was replaced at its next entry, n or q. So if it's killed before then, the shift is as the copy has it. And it takes a copy whose latest shift is older than the one it started with for another board's work, and says NOT SAVED.
+- A running board only notices that its folder was replaced at its next entry, n or q. So if it's killed before then, the shift is as the copy has it. And it can't tell a copy that's older than the file it started with from another board's work, so it says NOT SAVED.
 - A letter that works as a key does so even in the middle of a typed ticket, and the ticket goes on around it.
 
 ## What's proved
@@ -121,6 +123,7 @@ These rules hold for any line and any entries. Two things are outside all of the
   - it's scanned outside working hours
   - their last scan was outside working hours, and it was ready when work began or resumed
 - Only tested: placing the working periods on the clock, and adding up a crew's paces.
+- Only tested: that undoing a hold or a sending back puts the bundles right, changes no pace, and keeps the wait out of later ones.
 
 **Slow or out of work**
 - A station with an empty pile is never slow or stalled. If anyone is at it, it's out of work.
@@ -171,16 +174,16 @@ These rules hold for any line and any entries. Two things are outside all of the
 - The shift is always just what its entries give, even after an undo. Replaying them is never refused, and gives the very same shift.
 - Before the screen shows a change, or the start of the next shift, it has been saved or marked as not saved.
 - The next shift can't start while this one is unsaved.
-- Only tested: writing the file, reading it back, finding the latest one, and keeping a second board out of the folder.
+- Only tested: writing the file, reading it back, telling the latest one from its copies, keeping a second board out of the folder, and never saving over a copy or another board's entries.
 
 ## What's only tested
 Besides what's named above:
 - The forecast, what each step can let through, Std and stalls are compared with plain versions on made-up lines and days, and with cases worked by hand. On the demo's pretend factory, the forecast has to be within a tenth of what's then made. None of them has been checked against a real line.
-- On a made-up floor where work trickles in and people move about, and bundles are held, released, recut and sent back, the board has to find each operator's true pace, and no stall. It has to find the true pace of someone who sews and scans outside working hours, too.
+- On a made-up floor where work trickles in and people move about, changeovers take more or less than the listed time, bundles are held, released, recut and sent back, and holds and sendings back are undone, the board has to find each operator's true pace, and no stall. It has to find the true pace of someone who sews and scans outside working hours, too.
 - The Idle column, and the lists of unmatched parts and repairs.
 - Reading line.json.
 - Beginning a shift afresh at a restart, if it has no entries yet.
-- Saving, through kills, power cuts and a full disk.
+- Saving, through kills, power cuts and a full disk, and with several boards on a folder that's swapped for copies.
 
 ## What's checked as it runs
 - line.json is checked each time that it's read.
