@@ -585,6 +585,7 @@ test "a copy that takes the next shift's name before that's saved isn't saved ov
 
 test "a second board's entry is kept even if it comes in the middle of the first's save"
     with scenarios {
+  set_time_limit(120s)
   with_line(() => {
     first = open_board()
     press(first, "1-5b", "Cut 50")
