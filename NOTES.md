@@ -5,20 +5,17 @@ None.
 
 ## Rules that must always hold
 1. A joining step has work only when matching parts from the same bundle are ready.
-2. Time spent without work never lowers an operator's pace, even when the hold or sending back that caused it is undone.
-3. A shirt sent back for repair counts as finished only once.
+2. Time spent without work never lowers an operator's pace. That includes waiting for a bundle that's late, held or sent back, even if the hold or the sending back is undone.
+3. Every shirt counts as finished once at most, through repairs, holds, recuts and new shifts.
 4. A ticket that's scanned twice, or too early, changes nothing. One whose scan was lost when its bundle was sent back counts once more.
 5. A station that has run out of work is never called slow.
 6. The board only suggests moving a trained operator, to the tightest step, and for a gain that it shows before the move is accepted.
-7. A scan that a board has accepted, or a shift that `n` has begun, is still there after a restart, unless that board said that it wasn't saved. No board saves over another's entries.
-8. A bundle that's scanned outside working hours counts like any other, and changes nobody's pace.
-9. The board never acts on an entry with part of it missing. Only Esc, Backspace or sending the entry removes anything from the entry line, so a ticket goes on around n, and counts in the new shift.
-10. A bundle that's expected, held or taken off is never work for any station, and never counts as finished.
-11. Waiting for a late or held bundle never lowers an operator's pace.
-12. Every shirt counts as finished once at most, through holds, recuts and new shifts.
-13. A bundle that's sent back whole isn't finished until it has been scanned again at every operation that it lost.
-14. Sending a bundle back takes away no other scan, from it or from any other bundle.
-15. The board never opens or writes to a copy of a shift that has another name. README.md has the limit for older files.
+7. A bundle that's scanned outside working hours counts like any other, and changes nobody's pace.
+8. A bundle that's expected, held or taken off is never work for any station, and never counts as finished.
+9. A bundle that's sent back whole isn't finished until it has been scanned again at every operation that it lost. No other scan is taken away, from it or from any other bundle.
+10. The board never acts on an entry with part of it missing. Only Esc, Backspace or sending the entry removes anything from the entry line, so a ticket goes on around n, and counts in the new shift.
+11. A scan that a board has accepted, or a shift that n has begun, is still there after a restart, unless that board said that it wasn't saved.
+12. A board never saves over another's entries, and never opens or writes to a copy of a shift that has another name. README.md has the limit for older files.
 
 ## Other rules
 - A pace covers the operator's last six bundles at that operation. Their rating stands in until they've been timed, and while the timed pace is both over three times the rating and over 150% of the standard, before any rounding.
