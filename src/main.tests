@@ -627,3 +627,36 @@ test "a ticket goes on around n, and counts in the new shift" with scenarios {
     quit(board)
   })
 }
+
+test "an undone hold is saved as two entries, each with the stations that were interrupted"
+    with scenarios {
+  with_example_line(() => {
+    board = open_board()
+    press(board, "1-3b1h", "On hold 10")
+    press(board, "uy", "Cut 30\n──")
+    quit(board)
+
+    entries = contents(shift_file(1)).split_text(`"event":`).list()[1..]
+    expect entries.size == 3 and entries[0].starts_with(`{"type":"cut","first":1,"last":3,`)
+    expect entries[1..].all(entry => entry.starts_with(`{"type":"undone"},"interrupted":[0,2]}`))
+  })
+}
+
+test "a damaged file stops the board if its name is above the latest shift's, and not if it's below"
+    with scenarios {
+  with_example_line(() => {
+    board = open_board()
+    press(board, "1-3b", "Cut 30")
+    quit(board)
+
+    write_file("a/shift-20270107.json", "")
+    stopped = run_command("a")
+    expect stopped.exit_code == 1 and stopped.stderr.contains("shift-20270107.json is damaged")
+
+    remove_file("a/shift-20270107.json")
+    write_file("a/shift-0000.json", "")
+    again = open_board()
+    expect screen(again).contains("Cut 30\n")
+    quit(again)
+  })
+}

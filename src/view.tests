@@ -820,3 +820,83 @@ test "nor is someone who changes over in a break" {
   _ = press_at(edit state, "12:54", "2-2-1\r")
   expect hem_sleeves(state) == "50/h 64% slow"
 }
+
+test "undoing a taking off, and then the hold, brings the bundles back and leaves the pace alone" {
+  var state = example_board()
+  _ = press_at(edit state, "08:00", "1-7b")
+  for bundle in 1..=5 {
+    _ = press(edit state, "1-{bundle}-1\r", clock("08:00") + 8m * bundle)
+  }
+
+  _ = press_at(edit state, "08:40", "6-7h")
+  expect press_at(edit state, "09:00", "6-7t").contains("Cut 50\n")
+  expect press_at(edit state, "09:40", "uy").contains("Cut 70\nOn hold 20 ─")
+  expect hem_sleeves(state) == "75/h 96% out_of_work"
+
+  _ = press_at(edit state, "09:40", "uy")
+  expect piles(state)[0] == 20 and hem_sleeves(state) == "75/h 96% working"
+  expect press_at(edit state, "09:48", "1-6-1\r").contains("Amina #1 75/h\n")
+}
+
+test "undoing a move keeps the scans that followed it, and drops their timings" {
+  var state = example_board()
+  expect press_at(edit state, "08:00", "1-60bcy").contains("Bo moved to Hem sleeves")
+  _ = press_at(edit state, "08:05", "2-1-1\r")
+  expect press_at(edit state, "08:15", "2-2-1\r").contains("Bo #2 60/h\n")
+
+  expect press_at(edit state, "08:15", "u\x1b[B\x1b[By").contains("Crew Amina #1 78/h rated\n")
+  expect piles(state)[..2] == [580, 20]
+  expect press_at(edit state, "08:15", select(2)).contains("Crew Bo #2 72/h rated ")
+}
+
+test "a bundle may have one shirt, and a range that's backward or too large says why it's refused" {
+  var state = example_board()
+  expect press_at(edit state, "08:00", "7-7-1b").contains("Bundle 7 added, of 1 shirt\n")
+  expect refusal(edit state, "9-8b") == "9-8: The first bundle's number comes before the last's."
+  expect refusal(edit state, "1-1001h") == "1-1001: Enter at most 1000 bundles at a time."
+  expect refusal(edit state, "8-9-1001b") == "8-9-1001: A bundle has at most 1000 shirts."
+}
+
+test "sending a shirt back, or passing it, is refused with the reason" {
+  var state = example_board()
+  _ = press_at(edit state, "08:00", "1b")
+  expect refusal(edit state, "1-3r") == "1-3: Bundle 1 hasn't reached Inspect."
+
+  state = at_inspection()
+  expect refusal(edit state, "1-11r") == "1-11: Bundle 1 has no shirt 11."
+  expect press_at(edit state, "08:00", "1-3r").contains("Shirt 3 of bundle 1 sent back")
+  expect refusal(edit state, "1-3r") == "1-3: Shirt 3 of bundle 1 is already in repair."
+  expect press_at(edit state, "08:00", "1-3f").contains("Shirt 3 of bundle 1 passed after repair")
+  expect refusal(edit state, "1-3f") == "1-3: Shirt 3 of bundle 1 isn't in repair."
+}
+
+test "someone who is off the line is suggested, and listed before an equal move from a station" {
+  var state = example_board()
+  expect press_at(edit state, "08:00", "1-3bc\x1b[Fy").contains("Amina left the line")
+  expect press_at(edit state, "08:00").contains("Move Amina onto the line: +30 shirts")
+
+  screen = press_at(edit state, "08:00", "c")
+  below = screen.cut_text("Amina onto the line 78/h rated +30").1 else panic("she isn't listed")
+  expect below.lines()[1].contains("Bo from Attach cuffs 70/h rated +30")
+  expect screen.contains("That allows 5 min to change over.")
+}
+
+test "c warns, and opens no dialog, at a station that nobody is trained for" {
+  var layout = Line.from_json(example).layout
+  layout.operators.retain(operator => operator.name != "Jamal" and operator.name != "Kiran")
+  var state = App.new(fresh_journal(Line.new(layout)), Zone.new_utc(), minute(0))
+  expect press_at(edit state, "08:00", "{select(9)}c").contains("Nobody is trained for Inspect.")
+  expect state.move_menu is none
+}
+
+test "a pile is drawn up to eight bundles, and under 76 columns it goes, with Who and Idle" {
+  var state = example_board(), wide = ui.Session.new((76, 24)), narrow = ui.Session.new((75, 24))
+  _ = press_at(edit state, "08:00", "1-8b")
+  expect render(edit wide, edit state, minute(0)).lines()[4].contains(" 80 ■■■■■■■■ ")
+  _ = press_at(edit state, "08:00", "9b")
+  expect render(edit wide, edit state, minute(0)).lines()[4].contains(" 90 ■■■■■■■+ ")
+
+  screen = render(edit narrow, edit state, minute(0))
+  expect screen.lines()[3].words().list() == ["#", "Operation", "Pile", "Pace", "Std", "Status"]
+  expect not screen.contains("■")
+}
