@@ -542,3 +542,12 @@ test "undoing a sending back changes no timing, even if the clock was set back a
   today.add(scan(3, 1, 3), minute(70))
   check_undos(today, minute(80))
 }
+
+// The board saved this file, so don't edit it. It has carried bundles and every kind of entry.
+const saved_shift: [u8] = embed "../test/saved/shift-0002.json"
+
+test "a file with every kind of entry opens, and is saved again byte for byte" {
+  opened = Journal.from_json(saved_shift)
+  expect [0, 1, 2].map(step => opened.shift.pile(step)) == [[5], [4], [4, 5]]
+  expect "{opened.to_json(2, "an earlier run")}\n".bytes == saved_shift
+}
