@@ -89,7 +89,7 @@ test "the last operator at a station that a held bundle has yet to pass isn't su
   var today = with_slow_bodies()
   today.move(ana, none, at: 1200)
   for number in 1..=99 { today.scan(eve, number, sleeves, at: 1200) }
-  today.hold(100, at: 1200)
+  today.hold(100)
   expect suggest(today, 1200, end) is none
 }
 

@@ -217,11 +217,11 @@ test "on any day, the tightest step is the first of those that let the fewest th
 test "the forecast and the tightest step ignore a held bundle, even where it has been sewn" {
   var today = shift_with(3)
   today.scan(ben, 1, bodies, at: 600)
-  today.hold(1, at: 600)
+  today.hold(1)
   expect likely_output(today, 600, end: 8 * hour) == 20
   expect most_through(today, bodies, hour) == 40.0
 
-  for number in [2, 3] { today.hold(number, at: 600) }
+  for number in [2, 3] { today.hold(number) }
   expect tightest_step(today, 600, end: 8 * hour) is none
 }
 

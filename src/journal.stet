@@ -4,6 +4,7 @@ import json { Json }
 import zone { Zone }
 import ./bundle { Bundle, BundleNumber, Expected }
 import ./hours { Hours }
+import ./interruptions { loses_a_bundle, takes_from }
 import ./line { Badge, BundleSize, Layout, Line, Step }
 import ./shift { Refusal, Shift }
 
@@ -220,7 +221,8 @@ pub fn Journal.undo(edit self, index: Size, now: Moment) {
 
   var entries = @settled(index, bundles) catch _ { panic("these entries were accepted") }
   entries[index].event = :undone
-  entries.push(Entry { at: now, event: :undone, interrupted: changed_piles(@shift, without.shift) })
+  interrupted = interruptions.by_undo(@shift, without.shift)
+  entries.push(Entry { at: now, event: :undone, interrupted })
   self = @with_entries(entries) catch _ { panic("the bundles are as they are without it") }
 }
 
@@ -248,32 +250,16 @@ fn Journal.settled(self, first: Size, bundles: Range) -> List<Entry> {
   var current = opening(copy @shift.line, @hours, @carried), entries = copy @entries
   for index, entry in @entries {
     if index >= first
-        and entry.interrupted is none
         and diverted(entry.event) is some(range)
         and range.first <= bundles.last
         and bundles.first <= range.last {
-      after = with_entry(copy current, @hours, entry)
-      entries[index].interrupted = piles_left(current, after)
-      current = after
-    } else {
-      current = with_entry(current, @hours, entry)
+      entries[index].interrupted = interruptions.by_entry(current, entry)
     }
+
+    current = with_entry(current, @hours, entry)
   }
 
   entries
-}
-
-// The steps whose piles have lost a bundle.
-fn piles_left(before: Shift, after: Shift) -> List<Step> {
-  steps_of(before).filter(step => not Set.of(after.pile(step)).has_all(Set.of(before.pile(step))))
-}
-
-fn changed_piles(before: Shift, after: Shift) -> List<Step> {
-  steps_of(before).filter(step => before.pile(step) != after.pile(step))
-}
-
-fn steps_of(current: Shift) -> List<Step> {
-  List.filled_by(current.line.operations.size, step => step)
 }
 
 fn with_entry(take current: Shift, hours: Hours, entry: Entry) -> Shift {
@@ -294,9 +280,45 @@ fn apply(edit current: Shift, hours: Hours, entry: Entry) {
     }
   }
 
+  // A hold or a sending back interrupts just those whose pile loses a bundle by it.
+  claim if succeeds
+      and entry.event is :hold(_) | :send_bundle_back(_)
+      and entry.interrupted is none {
+    every operator, before in (old current).workers {
+      current.workers[operator].station == before.station
+        and current.workers[operator].free_since == before.free_since
+        and current.workers[operator].is_changing_over == before.is_changing_over
+        and current.workers[operator].unsure_until
+          == if before.station is some(step) and loses_a_bundle(old current, current, step) {
+            max(before.unsure_until, hours.worked_by(entry.at))
+          } else {
+            before.unsure_until
+          }
+    }
+  }
+
+  current.interrupt(interruptions.by_entry(current, entry), hours.worked_by(entry.at))
+  apply_event(edit current, hours, entry)
+}
+
+fn apply_event(edit current: Shift, hours: Hours, entry: Entry) {
+  claim if succeeds and entry.event is :hold(_) | :send_bundle_back(_) {
+    current.workers == old current.workers and every step: Step {
+      loses_a_bundle(old current, current, step) == takes_from(old current, entry.event, step)
+    }
+  }
+
+  // `Journal.add` claims this too, and its proof is slow without it.
+  claim every number, bundle in current.bundles {
+    every step, _ in bundle.done_at {
+      ((old current).bundles.get(number) is some(before) and before.done_at.has(step))
+        or (entry.event is :scan(ticket)
+          and ticket.bundle == number
+          and ticket.operation == step + 1)
+    }
+  }
+
   (at, is_off_hours) = (hours.worked_by(entry.at), hours.is_outside(entry.at))
-  if entry.interrupted is some(steps) { current.interrupt(steps, at) }
-  interrupts = entry.interrupted is none
   match entry.event {
     :cut(cut) => for number in cut.first..=cut.last { current.cut(number, cut.size_of(number), at) }
     :scan(ticket) => {
@@ -306,12 +328,8 @@ fn apply(edit current: Shift, hours: Hours, entry: Entry) {
     }
     :send_back(fault) =>
       current.send_back(fault.bundle, fault.shirt, find_step(current.line, fault.operation))
-    :send_bundle_back(rework) => current.send_bundle_back(
-      rework.bundle,
-      find_step(current.line, rework.operation),
-      at,
-      interrupts,
-    )
+    :send_bundle_back(rework) =>
+      current.send_bundle_back(rework.bundle, find_step(current.line, rework.operation), at)
     :pass(passed) => current.pass_repair(passed.bundle, passed.shirt)
     :move(transfer) => {
       to = if transfer.operation is some(number) {
@@ -332,10 +350,24 @@ fn apply(edit current: Shift, hours: Hours, entry: Entry) {
         current.expect_bundle(number, Expected { size: bundles.size_of(number), due, due_at })
       }
     }
-    :hold(range) => for number in range.first..=range.last { current.hold(number, at, interrupts) }
+    :hold(range) => hold_all(edit current, range)
     :release(range) => for number in range.first..=range.last { current.release(number, at) }
     :take_off(range) => for number in range.first..=range.last { current.take_off(number) }
     :undone => {}
+  }
+}
+
+fn hold_all(edit current: Shift, range: Range) {
+  for number in range.first..=range.last {
+    invariant every other: BundleNumber {
+      if range.first <= other < number {
+        current.bundles.get(other) is some(held) and held.is_held
+      } else {
+        identical(current.bundles.get(other), (old current).bundles.get(other))
+      }
+    }
+
+    current.hold(number)
   }
 }
 
@@ -349,7 +381,7 @@ fn find_operator(line: Line, badge: Badge) -> Size {
     else fail Refused { reason: "Nobody has badge {badge}." }
 }
 
-fn find_step(line: Line, operation: Int) -> Step {
+pub fn find_step(line: Line, operation: Int) -> Step {
   if not 1 <= operation <= line.operations.size {
     fail Refused { reason: "There's no operation {operation}." }
   }

@@ -121,6 +121,8 @@ fn find_step(operations: [Operation], name: Str) -> Step? {
   operations.find_where(operation => operation.name == name)
 }
 
+pub fn Line.steps(self) -> List<Step> { List.filled_by(@operations.size, step => step) }
+
 // The operation that a shirt is finished by.
 pub fn Line.last_step(self) -> Step { @operations.size - 1 }
 

@@ -293,7 +293,9 @@ spec fn had_work_throughout(
       })
 }
 
-// Records that the piles at `steps` changed under those who are there.
+// Records that those at `steps` may have had to start afresh at `at`. So a bundle that they could
+// have begun before then isn't timed, and the wait for a stall starts again. src/interruptions says
+// when that happens.
 pub fn Shift.interrupt(edit self, steps: [Step], at: Seconds) {
   claim identical(@bundles, old @bundles) and identical(@expected, old @expected)
   claim every operator, before in old @workers {
@@ -301,6 +303,7 @@ pub fn Shift.interrupt(edit self, steps: [Step], at: Seconds) {
       and @workers[operator].station == before.station
       and @workers[operator].free_since == before.free_since
       and @workers[operator].is_changing_over == before.is_changing_over
+      and @workers[operator].off_hours_at == before.off_hours_at
       and @workers[operator].unsure_until
         == if before.station is some(step) and steps.has(step) {
           max(before.unsure_until, at)
@@ -309,14 +312,15 @@ pub fn Shift.interrupt(edit self, steps: [Step], at: Seconds) {
         }
   }
 
-  for edit worker in @workers {
-    if worker.station is some(step) and steps.has(step) { worker.lose_track(at) }
+  for step in steps {
+    for edit worker in @workers {
+      if worker.station == some(step) { worker.lose_track(at) }
+    }
   }
 }
 
-// Sets a bundle aside, with all of its parts. Without `interrupts`, the caller says whom that
-// interrupts.
-pub fn Shift.hold(edit self, number: BundleNumber, at: Seconds, interrupts: Bool = true) {
+// Sets a bundle aside, with all of its parts.
+pub fn Shift.hold(edit self, number: BundleNumber) {
   claim succeeds
     == ((old @bundles).get(number) is some(before)
       and not before.is_held
@@ -329,39 +333,12 @@ pub fn Shift.hold(edit self, number: BundleNumber, at: Seconds, interrupts: Bool
 
   claim output(@bundles, @line) == output(old @bundles, @line)
   claim to_count(@bundles) == to_count(old @bundles)
-
-  // No pace changes, and only those whose pile it leaves can lose a timing by it.
-  claim if succeeds and (old @bundles).get(number) is some(bundle) {
-    every operator, before in old @workers {
-      @workers[operator].timings == before.timings
-        and @workers[operator].station == before.station
-        and @workers[operator].free_since == before.free_since
-        and @workers[operator].is_changing_over == before.is_changing_over
-        and @workers[operator].unsure_until
-          == if interrupts and has_in_pile(before, bundle, @line) {
-            max(before.unsure_until, at)
-          } else {
-            before.unsure_until
-          }
-    }
-  }
+  claim @workers == old @workers
 
   edit bundle = @bundles.get(number) else fail @absence(number)
   if bundle.is_held { fail Refusal.on_hold(number) }
   if bundle.is_done(@line) { fail Refusal.already_done(number) }
-
-  // Any of them may have been partway through it.
-  for edit worker in @workers {
-    if interrupts and worker.station is some(step) and bundle.is_work_for(@line, step) {
-      worker.lose_track(at)
-    }
-  }
-
   bundle.is_held = true
-}
-
-spec fn has_in_pile(worker: Worker, bundle: Bundle, line: Line) -> Bool {
-  worker.station is some(step) and step < line.operations.size and bundle.is_work_for(line, step)
 }
 
 // Puts a held bundle back, wherever its parts had got to.
@@ -461,11 +438,7 @@ pub fn Shift.move(edit self, operator: Size, to: Step?, at: Seconds) {
   }
 
   // They may leave a bundle behind, for someone who had nothing to sew until now.
-  from = copy @workers[operator].station
-  for edit worker in @workers {
-    if from is not none and worker.station == from { worker.lose_track(at) }
-  }
-
+  if @workers[operator].station is some(from) { @interrupt([from], at) }
   @workers[operator].move_to(to, at + @line.changeover_seconds())
 }
 
@@ -608,15 +581,8 @@ pub fn Shift.send_back(edit self, number: BundleNumber, shirt: Int, step: Step) 
   }
 }
 
-// Sends a whole bundle back to `step`, to be sewn again from there on. `interrupts` is as for a
-// hold.
-pub fn Shift.send_bundle_back(
-  edit self,
-  number: BundleNumber,
-  step: Step,
-  at: Seconds,
-  interrupts: Bool = true,
-) {
+// Sends a whole bundle back to `step`, to be sewn again from there on.
+pub fn Shift.send_bundle_back(edit self, number: BundleNumber, step: Step, at: Seconds) {
   require step < @line.operations.size
 
   claim succeeds
@@ -626,6 +592,7 @@ pub fn Shift.send_bundle_back(
       and not before.done_at.has(@line.operations.size - 1))
   claim if fails { identical(self, old self) }
   claim keeps_others(@bundles, old @bundles, number) and identical(@expected, old @expected)
+  claim @workers == old @workers
   claim output(@bundles, @line) == output(old @bundles, @line)
   claim to_count(@bundles) == to_count(old @bundles)
 
@@ -661,24 +628,9 @@ pub fn Shift.send_bundle_back(
       }
   }
 
-  // No pace changes, and only those whose pile it leaves can lose a timing by it.
-  claim if succeeds
-      and (old @bundles).get(number) is some(then)
-      and @bundles.get(number) is some(now) {
-    every operator, before in old @workers {
-      @workers[operator].timings == before.timings
-        and @workers[operator].station == before.station
-        and @workers[operator].free_since == before.free_since
-        and @workers[operator].is_changing_over == before.is_changing_over
-        and @workers[operator].unsure_until
-          == if interrupts
-              and has_in_pile(before, then, @line)
-              and not has_in_pile(before, now, @line) {
-                max(before.unsure_until, at)
-              } else {
-                before.unsure_until
-              }
-    }
+  // It's in no other pile from `step` on.
+  claim if succeeds and @bundles.get(number) is some(after) {
+    every other in lost { other == step or not after.is_work_for(@line, other) }
   }
 
   edit bundle = @bundles.get(number) else fail @absence(number)
@@ -686,28 +638,11 @@ pub fn Shift.send_bundle_back(
   if not bundle.done_at.has(step) { fail Refusal.not_scanned(number, step) }
   if bundle.is_done(@line) { fail Refusal.already_done(number) }
 
-  // Anyone whose pile it leaves may have been partway through it.
   again = @line.steps_from(step)
-  spec was = bundle
-  for edit worker in @workers {
-    if interrupts
-        and worker.station is some(station)
-        and again.has(station)
-        and bundle.is_work_for(@line, station) {
-      worker.lose_track(at)
-    }
-  }
-
   bundle.done_at.retain((other, _) => not again.has(other))
   bundle.returned_to.retain(other => not again.has(other))
   bundle.sent_back_at.retain((other, _) => not again.has(other))
   bundle.sent_back_at[step] = at
-
-  // It leaves just the piles that it was in from `step` on.
-  prove every station in 0..@line.operations.size {
-    (was.is_work_for(@line, station) and not bundle.is_work_for(@line, station))
-      == (was.is_work_for(@line, station) and again.has(station))
-  }
 }
 
 // No shirt is finished while its bundle lacks a scan anywhere, such as one that it lost when it was

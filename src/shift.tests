@@ -192,7 +192,7 @@ test "an operator who finishes their bundle before moving isn't charged for the 
 test "a held bundle is in no pile and can't be scanned, and comes back where its parts had got to" {
   var today = shift_with(3)
   today.scan(ana, 2, sleeves, at: 600)
-  today.hold(2, at: 700)
+  today.hold(2)
   expect today.pile(bodies) == [1, 3] and today.cut_shirts() == 30
   expect today.scan(ben, 2, bodies, at: 800) fails :on_hold(2)
   expect today.cut(2, 10, at: 800) fails :bundle_exists(2)
@@ -204,28 +204,17 @@ test "a held bundle is in no pile and can't be scanned, and comes back where its
 test "only an unfinished bundle on the line can be held, and only a held one released" {
   var today = shift_with(3)
   sew(edit today, 1, at: 600)
-  today.hold(2, at: 600)
-  expect today.hold(1, at: 700) fails :already_done(1)
-  expect today.hold(2, at: 700) fails :on_hold(2)
-  expect today.hold(4, at: 700) fails :no_bundle(4)
+  today.hold(2)
+  expect today.hold(1) fails :already_done(1)
+  expect today.hold(2) fails :on_hold(2)
+  expect today.hold(4) fails :no_bundle(4)
   expect today.release(each(1, 3, 4), at: 700) fails :not_on_hold(_)
-}
-
-test "a hold costs a timing only where it takes from the pile, and only of a bundle begun before it" {
-  (held_at, is_timed) = each((0, true), (1, false))
-  var today = shift_with(2)
-  today.scan(ana, 1, sleeves, at: 0)
-  today.hold(1, at: held_at)
-  today.scan(eve, 2, sleeves, at: 900)
-  today.scan(ben, 2, bodies, at: 900)
-  expect today.timed_pace(eve, sleeves) is not none
-  expect (today.timed_pace(ben, bodies) is not none) == is_timed
 }
 
 test "a released bundle isn't timed in the piles that it returns to, but is further on" {
   var today = shift_with(1)
   today.scan(ana, 1, sleeves, at: 600)
-  today.hold(1, at: 600)
+  today.hold(1)
   today.release(1, at: 5000)
   today.scan(ben, 1, bodies, at: each(5000, 5600))
   today.scan(cy, 1, join, at: today.workers[ben].free_since + 900)
@@ -234,7 +223,7 @@ test "a released bundle isn't timed in the piles that it returns to, but is furt
 
 test "a release only stops a bundle from being timed in that shift" {
   var today = shift_with(1), tomorrow = shift_with(0)
-  today.hold(1, at: 0)
+  today.hold(1)
   today.release(1, at: 600)
   for number, bundle in today.leftovers() { tomorrow.carry_in(number, bundle) }
   tomorrow.scan(ben, 1, bodies, at: 900)
@@ -248,7 +237,7 @@ test "an expected bundle is no work until it's cut, and its wait isn't timed" {
   today.scan(ben, 1, bodies, at: 600)
   expect today.pile(bodies) == [] and today.cut_shirts() == 10 and today.expected_shirts() == 10
   expect today.scan(ben, 2, bodies, at: 700) fails :not_arrived(2)
-  expect today.hold(2, at: 700) fails :not_arrived(2)
+  expect today.hold(2) fails :not_arrived(2)
 
   today.cut(2, 10, at: 5000)
   today.scan(ben, 2, bodies, at: 5600)
@@ -258,7 +247,7 @@ test "an expected bundle is no work until it's cut, and its wait isn't timed" {
 test "only an expected or held bundle can be taken off, and the others keep their order" {
   var today = shift_with(4)
   today.expect_bundle(5, due_after(0))
-  today.hold(1, at: 0)
+  today.hold(1)
   expect today.take_off(each(2, 6)) fails :not_expected_or_held(_)
 
   for number in [1, 5] { today.take_off(number) }
@@ -294,7 +283,7 @@ test "only an unfinished bundle on the line can be sent back, and only to where 
   var today = shift_with(3)
   sew(edit today, 1, at: 600)
   for number in [2, 3] { today.scan(ben, number, bodies, at: 600) }
-  today.hold(2, at: 600)
+  today.hold(2)
   today.expect_bundle(4, due_after(0))
   expect today.send_bundle_back(1, each(bodies, inspect), at: 700) fails :already_done(1)
   expect today.send_bundle_back(2, bodies, at: 700) fails :on_hold(2)
@@ -303,34 +292,9 @@ test "only an unfinished bundle on the line can be sent back, and only to where 
   expect today.send_bundle_back(5, bodies, at: 700) fails :no_bundle(5)
 }
 
-test "a bundle is timed from when it was sent back, and its other parts from when they were ready" {
-  var today = shift_with(1)
-  today.scan(ben, 1, bodies, at: 600)
-  today.send_bundle_back(1, bodies, at: 5000)
-  today.scan(ana, 1, sleeves, at: 5100)
-  today.scan(ben, 1, bodies, at: 5700)
-  expect today.workers[ben].timings.map(each => (each.waited, each.worked))
-    == [(0, 600), (4400, 700)]
-  expect today.workers[ana].timings.map(each => each.worked) == [5100]
-}
-
-test "sending a bundle back costs a timing only at a station whose pile it leaves" {
-  (step, is_timed) = each((bodies, false), (join, true))
-  var today = shift_with(2)
-  for number in [1, 2] {
-    today.scan(ana, number, sleeves, at: 0)
-    today.scan(ben, number, bodies, at: 0)
-  }
-
-  if step == join { today.scan(cy, 1, join, at: 0) }
-  today.send_bundle_back(1, step, at: 300)
-  today.scan(cy, 2, join, at: 900)
-  expect (today.timed_pace(cy, join) is not none) == is_timed
-}
-
 test "a released bundle that's sent back is timed where it's sewn again, but not elsewhere" {
   var today = shift_with(1)
-  today.hold(1, at: 0)
+  today.hold(1)
   today.release(1, at: 0)
   today.scan(ben, 1, bodies, at: 100)
   today.send_bundle_back(1, bodies, at: 100)
@@ -338,7 +302,7 @@ test "a released bundle that's sent back is timed where it's sewn again, but not
   today.scan(ana, 1, sleeves, at: 1000)
   expect today.station_pace(bodies) == 40.0 and today.workers[ana].timings == []
 
-  today.hold(1, at: 1000)
+  today.hold(1)
   today.release(1, at: 1000)
   today.send_bundle_back(1, bodies, at: 1000)
   today.scan(ben, 1, bodies, at: 1900)

@@ -164,32 +164,7 @@ test "an operator who has only just taken over a bundle isn't stalled" {
 test "a held bundle isn't listed as apart" {
   var today = shift_with(1)
   today.scan(ana, 1, sleeves, at: 600)
-  today.hold(1, at: 600)
+  today.hold(1)
   expect report(today, join, 9000).unmatched == []
   expect report(today, bodies, 9000).status == :out_of_work
-}
-
-test "the wait for a stall starts again at a hold, and at a release" {
-  var today = shift_with(2)
-  today.hold(1, at: 1100)
-  expect report(today, bodies, 2300).status == :working
-  expect report(today, bodies, 2301).status == :stalled
-
-  today.scan(ben, 2, bodies, at: 2400)
-  today.release(1, at: 9000)
-  expect report(today, bodies, 10_200).status == :working
-  expect report(today, bodies, 10_201).status == :stalled
-}
-
-test "the wait for a stall starts when a bundle is sent back, there and in the pile that it leaves" {
-  var today = shift_with(2)
-  for number in [1, 2] {
-    today.scan(ana, number, sleeves, at: 600 * number)
-    today.scan(ben, number, bodies, at: 600 * number)
-  }
-
-  today.send_bundle_back(1, bodies, at: 9000)
-  step = each(bodies, join)
-  expect report(today, step, 10_200).status == :working
-  expect report(today, step, 10_201).status == :stalled
 }
