@@ -28,14 +28,17 @@ pub data Delivery { bundles: Cut, due: Moment }
 pub data Range { first: BundleNumber, last: BundleNumber }
   where first <= last and last - first < max_bundles_at_once
 
+pub fn Range.overlaps(self, other: Range) -> Bool { @first <= other.last and other.first <= @last }
+
 pub data Ticket { badge: Badge, bundle: BundleNumber, operation: Int }
 pub data Fault { bundle: BundleNumber, shirt: Int, operation: Int }
 pub data Rework { bundle: BundleNumber, operation: Int }
 pub data Passed { bundle: BundleNumber, shirt: Int }
 pub data Transfer { badge: Badge, operation: Int? }
 
-// `undone` isn't entered by anyone. It stands where a hold or a sending back was, and where that
-// was undone, since both changed people's piles.
+// An `interruption` changes no bundle, and only interrupts the stations that its entry lists.
+// Nobody enters one. Undoing a hold or a sending back makes them, and that's the name that they're
+// saved by.
 pub type Event =
   | cut(Cut)
   | scan(Ticket)
@@ -47,13 +50,28 @@ pub type Event =
   | release(Range)
   | take_off(Range)
   | send_bundle_back(Rework)
-  | undone
+  | interruption
 
-pub Event is Json { tag = :member("type") }
+pub Event is Json {
+  tag = :member("type")
+  interruption as "undone"
+}
 
-// A hold or a sending back interrupts the stations whose piles it takes from. Once an undo has
-// changed the piles that it found, they no longer say which those were, so `interrupted` does.
+// The bundles that it pulls out of their piles, if it's a hold or a sending back.
+pub fn Event.pulled_bundles(self) -> Range? {
+  match self {
+    :hold(range) => range
+    :send_bundle_back(rework) => Range { first: rework.bundle, last: rework.bundle }
+    else => none
+  }
+}
+
+// `interrupted` has the stations that it interrupts, if an undo has made it impossible to work
+// those out from the piles.
 pub data Entry { at: Moment, event: Event, interrupted: List<Step>? = none }
+
+// True for an entry that someone made and hasn't undone. Only those are shown.
+pub fn Entry.is_standing(self) -> Bool { @event is not :interruption }
 
 // What a shift begins with: the bundles on the line, and the sizes of those that are expected.
 data Carried { bundles: Map<BundleNumber, Bundle>, expected: Map<BundleNumber, BundleSize> }
@@ -160,48 +178,44 @@ pub fn Journal.add(edit self, event: Event, at: Moment) {
   @entries.push(Entry { at, event })
 }
 
-// The positions of the entries that someone has made and not undone, oldest first.
+// The positions of the entries that are standing, oldest first.
 pub fn Journal.standing(self) -> List<Size> {
   var positions = List<Size>()
   for index, entry in @entries {
-    if entry.event is not :undone { positions.push(index) }
+    if entry.is_standing() { positions.push(index) }
   }
 
   positions
 }
 
-pub fn Journal.latest(self) -> read Entry? {
-  @entries.last_where(entry => entry.event is not :undone)
-}
+pub fn Journal.latest(self) -> read Entry? { @entries.last_where(entry => entry.is_standing()) }
 
-// True if nothing would be lost by beginning this shift afresh. What an undo has left behind only
-// matters while the shift is under way, with bundles to sew.
+// True if nothing would be lost by beginning this shift afresh. An interruption only matters while
+// there are bundles being sewn.
 pub fn Journal.is_unused(self, now: Moment) -> Bool {
-  @latest() is none
-    and (@entries.is_empty()
-      or @shift.bundles.is_empty()
-      or @hours.phase(now) is :not_started | :over)
+  is_sewing = not @shift.bundles.is_empty() and @hours.phase(now) is :working | :on_break
+  if is_sewing { @entries.is_empty() } else { @latest() is none }
 }
 
 // Takes out an entry that was a mistake, unless a later one depends on it.
 //
-// A hold or a sending back kept work from people until `now`, mistake or not. So only what it did
-// to the bundles is taken out, and the undo interrupts each station whose pile it changes.
+// A hold or a sending back kept work from people until `now`, mistake or not. So its entry becomes
+// just the interruption that it caused, and the undo adds another, for the piles that it changes.
 pub fn Journal.undo(edit self, index: Size, now: Moment) {
   require index < @entries.size
 
-  claim if succeeds and diverted((old @entries)[index].event) is none {
+  claim if succeeds and (old @entries)[index].event.pulled_bundles() is none {
     @entries == (old @entries)[..index] + (old @entries)[index + 1..]
   }
 
-  claim if succeeds and diverted((old @entries)[index].event) is not none {
+  claim if succeeds and (old @entries)[index].event.pulled_bundles() is not none {
     @entries.size == (old @entries).size + 1
-      and @entries[@entries.size - 1].event is :undone
+      and @entries[@entries.size - 1].event is :interruption
       and @entries[@entries.size - 1].at == now
       and every position, before in old @entries {
         @entries[position].at == before.at
           and @entries[position].event
-            == if position == index { Event.undone } else { before.event }
+            == if position == index { Event.interruption } else { before.event }
       }
   }
 
@@ -214,15 +228,18 @@ pub fn Journal.undo(edit self, index: Size, now: Moment) {
     fail Refused { reason: "A later entry depends on that one, so undo it first." }
   }
 
-  bundles = diverted(@entries[index].event) else {
+  pulled = @entries[index].event.pulled_bundles() else {
     self = without
     return
   }
 
-  var entries = @settled(index, bundles) catch _ { panic("these entries were accepted") }
-  entries[index].event = :undone
+  var entries = @with_interruptions_recorded(index, pulled) catch _ {
+    panic("these entries were accepted")
+  }
+
+  entries[index].event = :interruption
   interrupted = interruptions.by_undo(@shift, without.shift)
-  entries.push(Entry { at: now, event: :undone, interrupted })
+  entries.push(Entry { at: now, event: :interruption, interrupted })
   self = @with_entries(entries) catch _ { panic("the bundles are as they are without it") }
 }
 
@@ -230,17 +247,10 @@ fn Journal.with_entries(self, take entries: List<Entry>) -> Journal {
   replay(copy @shift.line, copy @hours, copy @carried, entries)
 }
 
-// The bundles that a hold or a sending back takes out of their piles.
-fn diverted(event: Event) -> Range? {
-  match event {
-    :hold(range) => range
-    :send_bundle_back(rework) => Range { first: rework.bundle, last: rework.bundle }
-    else => none
-  }
-}
-
-// The entries, with `interrupted` filled in for each from `first` on that diverts any of `bundles`.
-fn Journal.settled(self, first: Size, bundles: Range) -> List<Entry> {
+// Undoing the entry at `first` changes which piles its `bundles` were in from then on, but not who
+// was interrupted. So this returns the entries with `interrupted` filled in for that one, and for
+// each later one that pulls any of the same bundles.
+fn Journal.with_interruptions_recorded(self, first: Size, bundles: Range) -> List<Entry> {
   claim if succeeds {
     result.size == @entries.size and every index, entry in @entries {
       result[index].at == entry.at and result[index].event == entry.event
@@ -250,9 +260,8 @@ fn Journal.settled(self, first: Size, bundles: Range) -> List<Entry> {
   var current = opening(copy @shift.line, @hours, @carried), entries = copy @entries
   for index, entry in @entries {
     if index >= first
-        and diverted(entry.event) is some(range)
-        and range.first <= bundles.last
-        and bundles.first <= range.last {
+        and entry.event.pulled_bundles() is some(pulled)
+        and pulled.overlaps(bundles) {
       entries[index].interrupted = interruptions.by_entry(current, entry)
     }
 
@@ -353,7 +362,7 @@ fn apply_event(edit current: Shift, hours: Hours, entry: Entry) {
     :hold(range) => hold_all(edit current, range)
     :release(range) => for number in range.first..=range.last { current.release(number, at) }
     :take_off(range) => for number in range.first..=range.last { current.take_off(number) }
-    :undone => {}
+    :interruption => {}
   }
 }
 
@@ -431,7 +440,7 @@ pub fn Journal.describe(self, event: Event, local: Zone) -> Text {
     :hold(range) => "{numbers(range.first, range.last)} put on hold"
     :release(range) => "{numbers(range.first, range.last)} released"
     :take_off(range) => "{numbers(range.first, range.last)} taken off"
-    :undone => "An entry was undone"
+    :interruption => "An entry was undone"
   }
 }
 

@@ -166,7 +166,7 @@ test "piles and output match a plain reading of the tickets" (actions: List<(Act
         expect not held.has(bundle) and not tickets.has((bundle, inspect))
         for step in [operation - 1, join] { _ = tickets.swap_remove((bundle, step)) }
       }
-      :cut(_) | :move(_) | :expected(_) | :undone => {}
+      :cut(_) | :move(_) | :expected(_) | :interruption => {}
     }
   }
 
