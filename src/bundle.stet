@@ -1,4 +1,5 @@
 // A tied bundle of shirts. Its parts go through the line separately, under the same number.
+import json { Json }
 import ./line { BundleSize, Line, Step, max_bundle_size }
 
 // Working time, which starts with the shift and stands still during a break.
@@ -10,18 +11,20 @@ pub type BundleNumber = Int where it >= 1
 // finished in an earlier shift, and is only here because another shirt in its bundle wasn't.
 pub type Shirt = sound | in_repair(Step) | counted_earlier
 
-// `cut_at` is when it came onto the line, or back from a hold. `done_at` has the time of each scan.
-// `returned_to` has the steps whose piles a release has put it back in, during this shift.
-// `sent_back_at` has when it was last sent back whole to each step, also during this shift, and
-// since it was last sent further back.
+// `available_since` is when it came from the cutting room, or was last released from a hold.
+// `done_at` has the time of each scan. `returned_to` has the steps whose piles a release has put it
+// back in, during this shift. `sent_back_at` has when it was last sent back whole to each step,
+// also during this shift, and since it was last sent further back.
 pub data Bundle {
   shirts: List<Shirt>,
-  cut_at: Seconds,
+  available_since: Seconds,
   done_at: Map<Step, Seconds> = Map(),
   is_held: Bool = false,
   returned_to: List<Step> = [],
   sent_back_at: Map<Step, Seconds> = Map(),
 } where 1 <= shirts.size <= max_bundle_size
+
+pub Bundle is Json { available_since as "cut_at" }
 
 // A bundle that has yet to come from the cutting room. `due` is by the clock, and `due_at` is the
 // same in working time, which can't tell one time in a break from another.
@@ -29,8 +32,8 @@ pub data Expected { size: BundleSize, due: Moment, due_at: Seconds }
 
 pub fn Expected.is_late(self, now: Moment) -> Bool { now >= @due }
 
-pub fn Bundle.new(size: BundleSize, cut_at: Seconds) -> Bundle {
-  Bundle { shirts: List.filled(size, Shirt.sound), cut_at }
+pub fn Bundle.new(size: BundleSize, available_since: Seconds) -> Bundle {
+  Bundle { shirts: List.filled(size, Shirt.sound), available_since }
 }
 
 pub fn Bundle.size(self) -> BundleSize { @shirts.size }
@@ -42,7 +45,7 @@ pub fn Bundle.ready_at(self, line: Line, step: Step) -> Seconds? {
 
   claim (result is not none) == every input in line.operations[step].inputs { @done_at.has(input) }
   claim if result is some(ready) {
-    ready >= @cut_at and every input in line.operations[step].inputs {
+    ready >= @available_since and every input in line.operations[step].inputs {
       @done_at.get(input) is some(arrived) and ready >= arrived
     }
   }
@@ -51,12 +54,12 @@ pub fn Bundle.ready_at(self, line: Line, step: Step) -> Seconds? {
 
   // It's no later than it has to be, either.
   claim if result is some(ready) {
-    ready == @cut_at
+    ready == @available_since
       or @sent_back_at.get(step) == some(ready)
       or any input in line.operations[step].inputs { @done_at.get(input) == some(ready) }
   }
 
-  var ready = @cut_at
+  var ready = @available_since
   if @sent_back_at.get(step) is some(sent) { ready = max(ready, sent) }
   for input in line.operations[step].inputs { ready = max(ready, try @done_at.get(input)) }
   ready
@@ -124,7 +127,7 @@ pub fn Bundle.handed_over(self, line: Line) -> Bundle? {
 
   is_done = @is_done(line)
   if is_done and not @shirts.any(shirt => shirt is :in_repair(_)) { return none }
-  var next = Bundle { ..self, cut_at: 0, returned_to: [], sent_back_at: Map() }
+  var next = Bundle { ..self, available_since: 0, returned_to: [], sent_back_at: Map() }
   for _, edit at in next.done_at { at = 0 }
   if is_done {
     next.shirts = @shirts.map(shirt => if shirt is :sound { Shirt.counted_earlier } else { shirt })
@@ -148,7 +151,7 @@ pub fn Bundle.could_be_carried(self, line: Line) -> Bool {
 // numbers. Those that were finished are marked, so that they can't count again. A hold goes on,
 // and a release, or the time that it was sent back, is forgotten.
 pub spec fn carries_on(next: Bundle, before: Bundle, line: Line) -> Bool {
-  next.cut_at == 0
+  next.available_since == 0
     and next.is_held == before.is_held
     and next.returned_to.is_empty()
     and next.sent_back_at.is_empty()

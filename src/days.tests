@@ -6,7 +6,7 @@ import zone { Zone }
 import ./bundle { BundleNumber, Seconds }
 import ./hours { Hours }
 import ./journal {
-  Cut, Delivery, Event, Fault, Journal, Passed, Range, Refused, Rework, Ticket, Transfer,
+  Cut, Delivery, Event, ShirtFault, Journal, Passed, Range, Refused, BundleFault, Ticket, Transfer,
 }
 import ./line { Layout, Line, OperationLayout, OperatorLayout, Rating }
 import ./samples { minute, small_line }
@@ -76,7 +76,7 @@ fn any_event(today: Journal, now: Moment, edit rng: Rng) -> Event {
     4 => :move(Transfer { badge, operation: if rng.chance(0.8) { elsewhere + 1 } else { none } })
     5 | 6 => {
       bundle = rng.choice(shift.bundles.keys()) else number
-      :send_back(Fault { bundle, shirt: 1 + rng.below(3), operation: elsewhere + 1 })
+      :send_shirt_back(ShirtFault { bundle, shirt: 1 + rng.below(3), operation: elsewhere + 1 })
     }
     7 if rng.choice(shift.repairs()) is some(repair) =>
       :pass(Passed { bundle: repair.bundle, shirt: repair.shirt })
@@ -90,7 +90,7 @@ fn any_event(today: Journal, now: Moment, edit rng: Rng) -> Event {
     13 => {
       bundle =
         rng.choice(shift.bundles.filter((_, each) => each.done_at.has(step)).keys()) else number
-      :send_bundle_back(Rework { bundle, operation: step + 1 })
+      :send_bundle_back(BundleFault { bundle, operation: step + 1 })
     }
     else => {
       bundle = rng.choice(shift.pile(step)) else number

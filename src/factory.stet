@@ -2,7 +2,7 @@
 // all that the board gets from them is their scans.
 import random { Rng }
 import ./bundle { BundleNumber, Seconds }
-import ./journal { Event, Fault, Journal, Passed, Refused, Ticket }
+import ./journal { Event, ShirtFault, Journal, Passed, Refused, Ticket }
 import ./line { Badge, Step }
 import ./shift { Shift }
 
@@ -73,7 +73,7 @@ fn Factory.finish_jobs(edit self, worked: Seconds, edit today: Journal) {
 fn Factory.find_fault(edit self, bundle: BundleNumber, worked: Seconds, edit today: Journal) {
   shirt = 1 + @rng.below(size_of(today.shift, bundle))
   operation = 1 + @rng.below(today.shift.line.last_step())
-  @enter(:send_back(Fault { bundle, shirt, operation }), edit today)
+  @enter(:send_shirt_back(ShirtFault { bundle, shirt, operation }), edit today)
   @mending.push(Mending { shirt: Passed { bundle, shirt }, due: worked + 600 + @rng.below(1200) })
 }
 

@@ -2,7 +2,7 @@
 // often sit idle, but everyone sews a bundle in exactly 12 minutes. Whatever else happens, the
 // board must never find another pace.
 import random { Rng }
-import ./journal { Cut, Event, Journal, Range, Refused, Rework, Ticket, Transfer }
+import ./journal { Cut, Event, Journal, Range, Refused, BundleFault, Ticket, Transfer }
 import ./line { Step }
 import ./samples { ben, bodies, empty_journal, inspect, join, minute }
 import ./station
@@ -68,7 +68,7 @@ fn Floor.start_job(edit self, operator: Size, step: Step, now: Int) {
 
 // A bundle is held, and whoever has it puts it down. Or a held one is released, or recut. The board
 // can't know who is helping at another station, so their bundle is left alone.
-fn Floor.find_fault(edit self, edit rng: Rng, now: Int) {
+fn Floor.hold_or_release(edit self, edit rng: Rng, now: Int) {
   number = rng.choice(
     @today.shift.bundles.filter((_, each) => not each.is_done(@today.shift.line)).keys()
   ) else return
@@ -90,7 +90,7 @@ fn Floor.find_fault(edit self, edit rng: Rng, now: Int) {
 
 // A bundle is sent back to one of the steps that it has passed. Whoever has that part of it puts it
 // down, and it's sewn afresh from there on. As with a hold, a helper's bundle is left alone.
-fn Floor.send_back(edit self, edit rng: Rng, now: Int) {
+fn Floor.send_bundle_back(edit self, edit rng: Rng, now: Int) {
   on_line = @today.shift.bundles.filter(
     (_, each) => not each.is_held and not each.is_done(@today.shift.line)
   )
@@ -102,7 +102,7 @@ fn Floor.send_back(edit self, edit rng: Rng, now: Int) {
     return
   }
 
-  @enter(:send_bundle_back(Rework { bundle: number, operation: step + 1 }), now)
+  @enter(:send_bundle_back(BundleFault { bundle: number, operation: step + 1 }), now)
   for operator, _ in sewing { _ = @jobs.swap_remove(operator) }
   @half_sewn.retain((key, _) => key.0 != number or not again.has(key.1))
 }
@@ -114,7 +114,7 @@ fn Floor.undo(edit self, edit rng: Rng, now: Int) {
   for index, entry in @today.entries {
     match entry.event {
       :hold(range) => mistakes.push((index, range.first))
-      :send_bundle_back(rework) => mistakes.push((index, rework.bundle))
+      :send_bundle_back(fault) => mistakes.push((index, fault.bundle))
       else => {}
     }
   }
@@ -170,14 +170,14 @@ fn Floor.check_board(self, now: Int) {
   }
 }
 
-// Runs four hours, a minute at a time. `unrest` is the chance of a disturbance in each, `faults`
-// that of a hold or its end, `rework` that of a bundle being sent back, and `undos` that of either
-// being undone.
+// Runs four hours, a minute at a time. `unrest` is the chance of a disturbance in each, `holds`
+// that of a hold or its end, `sendings_back` that of a bundle being sent back, and `undos` that of
+// either being undone.
 fn run_floor(
   seed: Int,
   unrest: F64,
-  faults: F64 = 0.0,
-  rework: F64 = 0.0,
+  holds: F64 = 0.0,
+  sendings_back: F64 = 0.0,
   undos: F64 = 0.0,
 ) -> Floor {
   var floor = Floor.new(), rng = random.new(seed)
@@ -185,8 +185,8 @@ fn run_floor(
     if rng.chance(0.08) { floor.cut(now + 1, now) }
     floor.finish_jobs(now)
     if rng.chance(unrest) { floor.disturb(edit rng, now) }
-    if rng.chance(faults) { floor.find_fault(edit rng, now) }
-    if rng.chance(rework) { floor.send_back(edit rng, now) }
+    if rng.chance(holds) { floor.hold_or_release(edit rng, now) }
+    if rng.chance(sendings_back) { floor.send_bundle_back(edit rng, now) }
     if rng.chance(undos) { floor.undo(edit rng, now) }
     for operator, worker in copy floor.today.shift.workers {
       if worker.station is some(step) { floor.start_job(operator, step, now) }
@@ -203,17 +203,17 @@ test "however people move about, the board finds their true pace, and no stall" 
 }
 
 test "however bundles are held, released and recut, it finds the true pace too" (seed: u32) {
-  _ = run_floor(seed, unrest: each(0.0, 0.1), faults: each(0.05, 0.3))
+  _ = run_floor(seed, unrest: each(0.0, 0.1), holds: each(0.05, 0.3))
 }
 
 test "however bundles are sent back, it finds the true pace too" (seed: u32) {
-  (unrest, faults) = each((0.0, 0.0), (0.1, 0.1))
-  _ = run_floor(seed, unrest, faults, rework: each(0.03, 0.2))
+  (unrest, holds) = each((0.0, 0.0), (0.1, 0.1))
+  _ = run_floor(seed, unrest, holds, sendings_back: each(0.03, 0.2))
 }
 
 test "however holds and sendings back are undone, it finds the true pace too" (seed: u32) {
-  (unrest, faults, rework) = each((0.0, 0.1, 0.0), (0.0, 0.0, 0.1), (0.1, 0.2, 0.2))
-  _ = run_floor(seed, unrest, faults, rework, undos: 0.1)
+  (unrest, holds, sendings_back) = each((0.0, 0.1, 0.0), (0.0, 0.0, 0.1), (0.1, 0.2, 0.2))
+  _ = run_floor(seed, unrest, holds, sendings_back, undos: 0.1)
 }
 
 test "if everyone stays put, every bundle is timed" (seed: u32) {

@@ -59,7 +59,7 @@ spec fn free_shirts(bundle: Bundle) -> Int {
 // The expected bundles as they'll be when they come, lowest number first. A late one may come now.
 fn arrivals(shift: Shift, now: Seconds) -> List<Bundle> {
   claim result.sum(bundle => bundle.shirts.size) == shift.expected_shirts()
-  claim every bundle in result { bundle.done_at.is_empty() and bundle.cut_at >= now }
+  claim every bundle in result { bundle.done_at.is_empty() and bundle.available_since >= now }
 
   shift.expected.entry_list()
     .sorted_by(entry => entry.key)

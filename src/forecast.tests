@@ -61,7 +61,7 @@ test "a changeover takes time" {
 test "at the end of the shift, the forecast is what was finished" {
   var today = shift_with(5)
   sew(edit today, 1, at: 600)
-  today.send_back(1, 3, join)
+  today.send_shirt_back(1, 3, join)
   expect likely_output(today, 8 * hour, end: 8 * hour) == 9
 }
 
@@ -108,7 +108,7 @@ fn plain_output(today: Journal, now: Int, end: Int) -> Int {
 
     // Nothing changes until the next time that someone is free or a part arrives.
     times = free_at + bundles.flat_map(
-      bundle => bundle.done_at.values() + bundle.sent_back_at.values() + [bundle.cut_at]
+      bundle => bundle.done_at.values() + bundle.sent_back_at.values() + [bundle.available_since]
     )
     clock = times.filter(each => each > time).min()
   }
@@ -123,7 +123,7 @@ const not_coming = 1_000_000_000
 fn waiting_since(bundle: Bundle, step: Step, operation: line.Operation) -> Int {
   if bundle.done_at.has(step) { return not_coming }
   arrivals = operation.inputs.map(input => bundle.done_at.get(input) else not_coming)
-  max(max(bundle.cut_at, bundle.sent_back_at.get(step) else 0), arrivals.max() else 0)
+  max(max(bundle.available_since, bundle.sent_back_at.get(step) else 0), arrivals.max() else 0)
 }
 
 test "on any day, the forecast matches a plain run of the floor" (seed: u32) {

@@ -17,8 +17,8 @@ pub fn by_entry(current: Shift, entry: Entry) -> List<Step> {
   match entry.event {
     :hold(range) =>
       current.line.steps().filter(step => has_any(current, step, range.first, range.last))
-    :send_bundle_back(rework) => current.line.steps_from(find_step(current.line, rework.operation))
-      .filter(step => has_any(current, step, rework.bundle, rework.bundle))
+    :send_bundle_back(fault) => current.line.steps_from(find_step(current.line, fault.operation))
+      .filter(step => has_any(current, step, fault.bundle, fault.bundle))
     else => []
   }
 }
@@ -44,9 +44,9 @@ fn has_any(current: Shift, step: Step, first: BundleNumber, last: BundleNumber) 
 pub spec fn takes_from(current: Shift, event: Event, step: Step) -> Bool {
   match event {
     :hold(range) => any number in range.first..=range.last { is_in_pile(current, number, step) }
-    :send_bundle_back(rework) => rework.operation >= 1
-      and current.line.steps_from(rework.operation - 1).has(step)
-      and is_in_pile(current, rework.bundle, step)
+    :send_bundle_back(fault) => fault.operation >= 1
+      and current.line.steps_from(fault.operation - 1).has(step)
+      and is_in_pile(current, fault.bundle, step)
     else => false
   }
 }

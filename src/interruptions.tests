@@ -1,4 +1,4 @@
-import ./journal { Cut, Event, Journal, Range, Rework, Ticket }
+import ./journal { Cut, Event, Journal, Range, BundleFault, Ticket }
 import ./samples { ana, ben, bodies, cy, empty_journal, eve, join, minute, sleeves }
 import ./station { Status }
 
@@ -32,7 +32,7 @@ test "a hold costs a timing only where it takes from the pile, and only of a bun
 test "a bundle is timed from when it was sent back, and its other parts from when they were ready" {
   var today = with_bundles(1)
   today.add(scan(2, 1, 2), second(600))
-  today.add(:send_bundle_back(Rework { bundle: 1, operation: 2 }), second(5000))
+  today.add(:send_bundle_back(BundleFault { bundle: 1, operation: 2 }), second(5000))
   today.add(scan(1, 1, 1), second(5100))
   today.add(scan(2, 1, 2), second(5700))
   expect today.shift.workers[ben].timings.map(each => (each.waited, each.worked))
@@ -49,7 +49,7 @@ test "sending a bundle back costs a timing only at a station whose pile it leave
   }
 
   if step == join { today.add(scan(3, 1, 3), second(0)) }
-  today.add(:send_bundle_back(Rework { bundle: 1, operation: step + 1 }), second(300))
+  today.add(:send_bundle_back(BundleFault { bundle: 1, operation: step + 1 }), second(300))
   today.add(scan(3, 2, 3), second(900))
   expect (today.shift.timed_pace(cy, join) is not none) == is_timed
 }
@@ -73,7 +73,7 @@ test "the wait for a stall starts when a bundle is sent back, there and in the p
     today.add(scan(2, number, 2), second(600 * number))
   }
 
-  today.add(:send_bundle_back(Rework { bundle: 1, operation: 2 }), second(9000))
+  today.add(:send_bundle_back(BundleFault { bundle: 1, operation: 2 }), second(9000))
   step = each(bodies, join)
   expect status(today, step, 10_200) == :working
   expect status(today, step, 10_201) == :stalled

@@ -31,8 +31,8 @@ pub data Range { first: BundleNumber, last: BundleNumber }
 pub fn Range.overlaps(self, other: Range) -> Bool { @first <= other.last and other.first <= @last }
 
 pub data Ticket { badge: Badge, bundle: BundleNumber, operation: Int }
-pub data Fault { bundle: BundleNumber, shirt: Int, operation: Int }
-pub data Rework { bundle: BundleNumber, operation: Int }
+pub data ShirtFault { bundle: BundleNumber, shirt: Int, operation: Int }
+pub data BundleFault { bundle: BundleNumber, operation: Int }
 pub data Passed { bundle: BundleNumber, shirt: Int }
 pub data Transfer { badge: Badge, operation: Int? }
 
@@ -42,26 +42,27 @@ pub data Transfer { badge: Badge, operation: Int? }
 pub type Event =
   | cut(Cut)
   | scan(Ticket)
-  | send_back(Fault)
+  | send_shirt_back(ShirtFault)
   | pass(Passed)
   | move(Transfer)
   | expected(Delivery)
   | hold(Range)
   | release(Range)
   | take_off(Range)
-  | send_bundle_back(Rework)
+  | send_bundle_back(BundleFault)
   | interruption
 
 pub Event is Json {
   tag = :member("type")
   interruption as "undone"
+  send_shirt_back as "send_back"
 }
 
 // The bundles that it pulls out of their piles, if it's a hold or a sending back.
 pub fn Event.pulled_bundles(self) -> Range? {
   match self {
     :hold(range) => range
-    :send_bundle_back(rework) => Range { first: rework.bundle, last: rework.bundle }
+    :send_bundle_back(fault) => Range { first: fault.bundle, last: fault.bundle }
     else => none
   }
 }
@@ -335,10 +336,10 @@ fn apply_event(edit current: Shift, hours: Hours, entry: Entry) {
       step = find_step(current.line, ticket.operation)
       current.scan(operator, ticket.bundle, step, at, is_off_hours)
     }
-    :send_back(fault) =>
-      current.send_back(fault.bundle, fault.shirt, find_step(current.line, fault.operation))
-    :send_bundle_back(rework) =>
-      current.send_bundle_back(rework.bundle, find_step(current.line, rework.operation), at)
+    :send_shirt_back(fault) =>
+      current.send_shirt_back(fault.bundle, fault.shirt, find_step(current.line, fault.operation))
+    :send_bundle_back(fault) =>
+      current.send_bundle_back(fault.bundle, find_step(current.line, fault.operation), at)
     :pass(passed) => current.pass_repair(passed.bundle, passed.shirt)
     :move(transfer) => {
       to = if transfer.operation is some(number) {
@@ -427,10 +428,10 @@ pub fn Journal.describe(self, event: Event, local: Zone) -> Text {
   match event {
     :cut(cut) => "{numbers(cut.first, cut.last)} added, {sizes(cut)}"
     :scan(ticket) => "{@operator_name(ticket.badge)} finished bundle {ticket.bundle} at {@operation_name(ticket.operation)}"
-    :send_back(fault) =>
+    :send_shirt_back(fault) =>
       "Shirt {fault.shirt} of bundle {fault.bundle} sent back to {@operation_name(fault.operation)}"
-    :send_bundle_back(rework) =>
-      "Bundle {rework.bundle} sent back to {@operation_name(rework.operation)}"
+    :send_bundle_back(fault) =>
+      "Bundle {fault.bundle} sent back to {@operation_name(fault.operation)}"
     :pass(passed) => "Shirt {passed.shirt} of bundle {passed.bundle} passed after repair"
     :move(Transfer { badge, operation: some(number) }) =>
       "{@operator_name(badge)} moved to {@operation_name(number)}"

@@ -101,7 +101,7 @@ type Action =
   | cut(Two)
   | scan(Four, Two)
   | sew(Four, Two)
-  | send_back(Two, Two)
+  | send_shirt_back(Two, Two)
   | pass(Two, Two)
   | move(Four, Four?)
   | expected(Two)
@@ -115,14 +115,16 @@ fn events_for(action: Action) -> List<Event> {
     :cut(number) => [:cut(Cut { first: number, last: number, size: 3 })]
     :scan(operation, number) => [scan(operation, number, operation)]
     :sew(steps, number) => List.filled_by(steps, step => scan(step + 1, number, step + 1))
-    :send_back(bundle, shirt) => [:send_back(Fault { bundle, shirt, operation: 3 })]
+    :send_shirt_back(bundle, shirt) => [
+      :send_shirt_back(ShirtFault { bundle, shirt, operation: 3 }),
+    ]
     :pass(bundle, shirt) => [:pass(Passed { bundle, shirt })]
     :move(badge, operation) => [:move(Transfer { badge, operation })]
     :expected(number) => [expected(number, number, minute(60))]
     :hold(number) => [:hold(Range { first: number, last: number })]
     :release(number) => [:release(Range { first: number, last: number })]
     :take_off(number) => [:take_off(Range { first: number, last: number })]
-    :send_bundle_back(operation, bundle) => [:send_bundle_back(Rework { bundle, operation })]
+    :send_bundle_back(operation, bundle) => [:send_bundle_back(BundleFault { bundle, operation })]
   }
 }
 
@@ -150,7 +152,7 @@ test "piles and output match a plain reading of the tickets" (actions: List<(Act
   for entry in today.entries {
     match entry.event {
       :scan(ticket) => { expect tickets.add((ticket.bundle, ticket.operation - 1)) }
-      :send_back(fault) => _ = away.add((fault.bundle, fault.shirt))
+      :send_shirt_back(fault) => _ = away.add((fault.bundle, fault.shirt))
       :pass(passed) => _ = away.swap_remove((passed.bundle, passed.shirt))
       :hold(range) => {
         expect held.add(range.first) and not tickets.has((range.first, inspect))
@@ -161,7 +163,7 @@ test "piles and output match a plain reading of the tickets" (actions: List<(Act
         tickets.retain(ticket => ticket.0 != range.first)
         away.retain(shirt => shirt.0 != range.first)
       }
-      :send_bundle_back(Rework { bundle, operation }) => {
+      :send_bundle_back(BundleFault { bundle, operation }) => {
         expect tickets.has((bundle, operation - 1))
         expect not held.has(bundle) and not tickets.has((bundle, inspect))
         for step in [operation - 1, join] { _ = tickets.swap_remove((bundle, step)) }
@@ -221,9 +223,9 @@ test "over two shifts, every shirt is finished exactly once" (actions: List<(Act
 }
 
 test "a shirt from yesterday's output can't be sent back and counted again today" {
-  var tomorrow = next_day(after_actions([(:sew(4, 1), 30), (:send_back(1, 2), 31)]))
+  var tomorrow = next_day(after_actions([(:sew(4, 1), 30), (:send_shirt_back(1, 2), 31)]))
   expect tomorrow.add(
-    :send_back(Fault { bundle: 1, shirt: 1, operation: 3 }),
+    :send_shirt_back(ShirtFault { bundle: 1, shirt: 1, operation: 3 }),
     minute(1500),
   ) fails Refused { reason: "Shirt 1 of bundle 1 left in an earlier shift." }
 }
@@ -252,7 +254,7 @@ test "a bundle that was cut in the afternoon is ready first thing next morning" 
 
 test "a repair is handed over under the same shirt's number, at the same station" {
   steps = each(3, 4)
-  tomorrow = next_day(after_actions([(:sew(steps, 1), 30), (:send_back(1, 2), 31)]))
+  tomorrow = next_day(after_actions([(:sew(steps, 1), 30), (:send_shirt_back(1, 2), 31)]))
   expect tomorrow.shift.repairs().map(each => (each.bundle, each.shirt, each.step))
     == [(1, 2, join)]
   expect tomorrow.shift.cut_shirts() == if steps == 4 { 1 } else { 3 }
@@ -298,7 +300,7 @@ test "standard times may change under bundles, but not the operations' names or 
 }
 
 test "a file whose carried bundle couldn't have been left by a shift is refused" {
-  saved = next_day(after_actions([(:sew(4, 1), 30), (:send_back(1, 2), 31)])).to_json()
+  saved = next_day(after_actions([(:sew(4, 1), 30), (:send_shirt_back(1, 2), 31)])).to_json()
   (text, replacement) = each(
     (`"counted_earlier"`, `"sound"`),
     (`"cut_at":0`, `"cut_at":9223372036854775807`),
@@ -318,14 +320,19 @@ test "a file whose hours overlap is refused" {
   }
 }
 
-type Damage = shirt(Shirt) | cut_at(Seconds) | scan(Four, Seconds) | unscan(Four) | span(u8, u8)
+type Damage =
+  | shirt(Shirt)
+  | available_since(Seconds)
+  | scan(Four, Seconds)
+  | unscan(Four)
+  | span(u8, u8)
 
 fn damaged(today: Journal, damage: Damage, at: Size) -> Text {
   var carried = copy today.carried.bundles, hours = copy today.hours
   edit bundle = carried.get(1) else panic("it's carried")
   match damage {
     :shirt(state) => bundle.shirts[at % 3] = state
-    :cut_at(time) => bundle.cut_at = time
+    :available_since(time) => bundle.available_since = time
     :scan(operation, time) => bundle.done_at[operation - 1 + at % 2] = time
     :unscan(operation) => _ = bundle.done_at.swap_remove(operation - 1)
     :span(start, length) => {
@@ -342,7 +349,7 @@ test "a damaged file is either refused, or gives a shift that could have been ha
   damage: Damage,
   at: u8,
 ) {
-  tomorrow = next_day(after_actions([(:sew(steps, 1), 30), (:send_back(1, 2), 31)]))
+  tomorrow = next_day(after_actions([(:sew(steps, 1), 30), (:send_shirt_back(1, 2), 31)]))
   opened = Journal.from_json(damaged(tomorrow, damage, at)) catch Refused(_) { return }
   (shift, hours) = (opened.shift, opened.hours)
 
@@ -350,7 +357,8 @@ test "a damaged file is either refused, or gives a shift that could have been ha
   expect shift.repairs().all(repair => repair.step <= inspect)
   for _, bundle in shift.bundles {
     expect bundle.is_done(shift.line) or bundle.open_shirts() == 3
-    expect bundle.cut_at == 0 and bundle.done_at.all((step, time) => step <= inspect and time == 0)
+    expect bundle.available_since == 0
+      and bundle.done_at.all((step, time) => step <= inspect and time == 0)
   }
 
   for span in hours.spans {
@@ -430,9 +438,10 @@ test "a shift that was saved before bundles could be held, expected or sent back
 
 test "sending a bundle back is described, or refused with a reason" {
   var today = with_bundles(1)
-  event = Event.send_bundle_back(Rework { bundle: 1, operation: 2 })
+  event = Event.send_bundle_back(BundleFault { bundle: 1, operation: 2 })
   expect reason(event) == "Bundle 1 has no scan at Bodies."
-  expect reason(:send_bundle_back(Rework { bundle: 1, operation: 5 })) == "There's no operation 5."
+  expect reason(:send_bundle_back(BundleFault { bundle: 1, operation: 5 }))
+    == "There's no operation 5."
 
   today.add(scan(2, 1, 2), minute(10))
   today.add(event, minute(20))
@@ -442,15 +451,15 @@ test "sending a bundle back is described, or refused with a reason" {
 test "a bundle that's sent back at lunch is timed from when work resumes" {
   var today = with_bundles(1)
   today.add(scan(2, 1, 2), minute(10))
-  today.add(:send_bundle_back(Rework { bundle: 1, operation: 2 }), minute(250))
+  today.add(:send_bundle_back(BundleFault { bundle: 1, operation: 2 }), minute(250))
   today.add(scan(2, 1, 2), minute(280))
   expect today.shift.workers[ben].timings.map(timing => timing.worked / 60) == [10, 10]
 }
 
 test "a bundle from yesterday can be sent back, unless it was through the last operation" {
   steps = each(3, 4)
-  var tomorrow = next_day(after_actions([(:sew(steps, 1), 30), (:send_back(1, 2), 31)]))
-  event = Event.send_bundle_back(Rework { bundle: 1, operation: 3 })
+  var tomorrow = next_day(after_actions([(:sew(steps, 1), 30), (:send_shirt_back(1, 2), 31)]))
+  event = Event.send_bundle_back(BundleFault { bundle: 1, operation: 3 })
   if steps == 4 {
     expect tomorrow.add(event, minute(1500)) fails Refused {
       reason: "Bundle 1 is already through Inspect.",
@@ -504,7 +513,7 @@ test "that's so however often the same bundle has been held, sent back or brough
     event: Event = match rng.below(8) {
       0 => :hold(Range { first: bundle, last: bundle + rng.below(2) })
       1 | 2 => :release(Range { first: bundle, last: bundle })
-      3 | 4 => :send_bundle_back(Rework { bundle, operation })
+      3 | 4 => :send_bundle_back(BundleFault { bundle, operation })
       else => scan(operation, bundle, operation)
     }
 
@@ -525,7 +534,7 @@ test "a later hold still interrupts the same people once a sending back is undon
   }
 
   today.add(:cut(Cut { first: 3, last: 3, size: 10 }), minute(0))
-  today.add(:send_bundle_back(Rework { bundle: 1, operation: 2 }), minute(0))
+  today.add(:send_bundle_back(BundleFault { bundle: 1, operation: 2 }), minute(0))
   today.add(:hold(Range { first: 1, last: 1 }), minute(5))
   for event in [scan(2, 3, 2), scan(3, 2, 3)] { today.add(event, minute(15)) }
 
@@ -536,8 +545,8 @@ test "a later hold still interrupts the same people once a sending back is undon
 test "undoing a sending back changes no timing, even if the clock was set back after it" {
   var today = with_bundles(1)
   for step in 1..=3 { today.add(scan(step, 1, step), minute(0)) }
-  today.add(:send_bundle_back(Rework { bundle: 1, operation: 3 }), minute(60))
-  today.add(:send_bundle_back(Rework { bundle: 1, operation: 2 }), minute(10))
+  today.add(:send_bundle_back(BundleFault { bundle: 1, operation: 3 }), minute(60))
+  today.add(:send_bundle_back(BundleFault { bundle: 1, operation: 2 }), minute(10))
   today.add(scan(2, 1, 2), minute(20))
   today.add(scan(3, 1, 3), minute(70))
   check_undos(today, minute(80))

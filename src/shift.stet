@@ -100,7 +100,7 @@ pub fn Shift.cut(edit self, number: BundleNumber, size: BundleSize, at: Seconds)
 
   claim if succeeds {
     @bundles.get(number) is some(bundle)
-      and bundle.cut_at == at
+      and bundle.available_since == at
       and bundle.done_at.is_empty()
       and not bundle.is_held
       and bundle.returned_to.is_empty()
@@ -190,7 +190,7 @@ pub fn Shift.scan(
   claim if (old @bundles).get(number) is some(before) {
     @bundles.get(number) is some(after)
       and after.shirts == before.shirts
-      and after.cut_at == before.cut_at
+      and after.available_since == before.available_since
       and after.is_held == before.is_held
       and after.returned_to == before.returned_to
       and identical(after.sent_back_at, before.sent_back_at)
@@ -275,8 +275,8 @@ pub fn Shift.scan(
   if worker.station != some(step) { worker.lose_track(at + @line.changeover_seconds()) }
 }
 
-// The time that's counted as work begins after the bundle was cut, or sent back to `step`, and all
-// of its parts had arrived.
+// The time that's counted as work begins after the bundle was cut, released or sent back to
+// `step`, and all of its parts had arrived.
 spec fn had_work_throughout(
   timing: Timing,
   bundle: Bundle,
@@ -286,7 +286,7 @@ spec fn had_work_throughout(
 ) -> Bool {
   start = at - timing.worked
   timing.worked == 0
-    or (start >= bundle.cut_at
+    or (start >= bundle.available_since
       and start >= (bundle.sent_back_at.get(step) else 0)
       and every input in inputs {
         bundle.done_at.get(input) is some(arrived) and start >= arrived
@@ -353,7 +353,7 @@ pub fn Shift.release(edit self, number: BundleNumber, at: Seconds) {
       and not after.is_held
       and after.shirts == before.shirts
       and identical(after.done_at, before.done_at)
-      and after.cut_at == at
+      and after.available_since == at
       and every step in 0..@line.operations.size {
         after.returned_to.has(step) == after.is_work_for(@line, step)
       }
@@ -361,7 +361,7 @@ pub fn Shift.release(edit self, number: BundleNumber, at: Seconds) {
 
   edit bundle = @bundles.get(number) else fail Refusal.not_on_hold(number)
   if not bundle.is_held { fail Refusal.not_on_hold(number) }
-  (bundle.is_held, bundle.cut_at) = (false, at)
+  (bundle.is_held, bundle.available_since) = (false, at)
 
   var piles = List<Step>()
   for step in 0..@line.operations.size {
@@ -547,7 +547,7 @@ pub fn Shift.pile(self, step: Step) -> List<BundleNumber> {
 }
 
 // Sends a shirt back to `step`. That's done at the last operation, before or after its scan.
-pub fn Shift.send_back(edit self, number: BundleNumber, shirt: Int, step: Step) {
+pub fn Shift.send_shirt_back(edit self, number: BundleNumber, shirt: Int, step: Step) {
   require step < @line.operations.size
 
   claim succeeds
@@ -601,7 +601,7 @@ pub fn Shift.send_bundle_back(edit self, number: BundleNumber, step: Step, at: S
   claim if succeeds and (old @bundles).get(number) is some(before) {
     @bundles.get(number) is some(after)
       and after.shirts == before.shirts
-      and after.cut_at == before.cut_at
+      and after.available_since == before.available_since
       and every other: Step {
         after.done_at.get(other) == (if lost.has(other) { none } else { before.done_at.get(other) })
           and after.returned_to.has(other)

@@ -85,8 +85,8 @@ test "a finished shirt that's sent back counts once, however often it goes round
   var today = shift_with(1)
   sew(edit today, 1, at: 600)
   for _ in 0..3 {
-    today.send_back(1, 7, join)
-    expect today.send_back(1, 7, bodies) fails :already_in_repair(1, 7)
+    today.send_shirt_back(1, 7, join)
+    expect today.send_shirt_back(1, 7, bodies) fails :already_in_repair(1, 7)
     expect today.finished_shirts() == 9
     expect today.repairs() == [Repair { bundle: 1, shirt: 7, step: join }]
 
@@ -102,8 +102,8 @@ test "a shirt that's sent back during inspection counts once, whichever comes ba
     today.scan(operator, 1, step, at: 600)
   }
 
-  today.send_back(1, 1, join)
-  today.send_back(1, 10, join)
+  today.send_shirt_back(1, 1, join)
+  today.send_shirt_back(1, 10, join)
   today.pass_repair(1, 1)
   expect today.finished_shirts() == 0
   today.scan(di, 1, inspect, at: 1200)
@@ -115,9 +115,9 @@ test "a shirt that's sent back during inspection counts once, whichever comes ba
 test "only a real shirt that has reached inspection can be sent back" {
   var today = shift_with(2)
   sew(edit today, 1, at: 600)
-  expect today.send_back(1, each(0, 11), join) fails :no_shirt(1, _)
-  expect today.send_back(2, 1, join) fails :not_inspected(2)
-  expect today.send_back(3, 1, join) fails :no_bundle(3)
+  expect today.send_shirt_back(1, each(0, 11), join) fails :no_shirt(1, _)
+  expect today.send_shirt_back(2, 1, join) fails :not_inspected(2)
+  expect today.send_shirt_back(3, 1, join) fails :no_bundle(3)
 }
 
 test "a ticket scanned seconds after its bundle arrived doesn't set the pace by itself" {
@@ -168,8 +168,8 @@ test "each repair is listed at the station that it was sent to" {
   var today = shift_with(2)
   for number in [1, 2] { sew(edit today, number, at: 600) }
   step = each(sleeves, bodies, join, inspect)
-  today.send_back(2, 10, step)
-  today.send_back(1, 1, bodies)
+  today.send_shirt_back(2, 10, step)
+  today.send_shirt_back(1, 1, bodies)
   expect today.repairs()
     == [Repair { bundle: 1, shirt: 1, step: bodies }, Repair { bundle: 2, shirt: 10, step }]
 }

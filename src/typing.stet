@@ -6,7 +6,8 @@ import zone { Zone }
 import ./bundle { BundleNumber }
 import ./hours { Hours }
 import ./journal {
-  Cut, Delivery, Event, Fault, Journal, Passed, Range, Refused, Rework, Ticket, max_bundles_at_once,
+  Cut, Delivery, Event, ShirtFault, Journal, Passed, Range, Refused, BundleFault, Ticket,
+  max_bundles_at_once,
 }
 import ./line { BundleSize, Step, max_bundle_size }
 import ./shift { Shift }
@@ -50,8 +51,9 @@ pub fn read(typed: Str, purpose: Purpose, today: Journal, local: Zone) -> Event 
   match (purpose, numbers[..]) {
     (:scan, [badge, bundle, operation]) => :scan(Ticket { badge, bundle, operation })
     (:cut, [_] | [_, _] | [_, _, _]) => :cut(cut(numbers, today.shift))
-    (:send_back(step), [bundle]) => :send_bundle_back(Rework { bundle, operation: step + 1 })
-    (:send_back(step), [bundle, shirt]) => :send_back(Fault { bundle, shirt, operation: step + 1 })
+    (:send_back(step), [bundle]) => :send_bundle_back(BundleFault { bundle, operation: step + 1 })
+    (:send_back(step), [bundle, shirt]) =>
+      :send_shirt_back(ShirtFault { bundle, shirt, operation: step + 1 })
     (:pass, [bundle, shirt]) => :pass(Passed { bundle, shirt })
     (:expected, [_, _] | [_, _, _]) if time_digits is some(digits) and digits.size == 4 =>
       :expected(Delivery {

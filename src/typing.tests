@@ -10,8 +10,10 @@ test "numbers are read by their purpose" {
   expect read_fresh("7", :cut) == :cut(Cut { first: 7, last: 7, size: 10 })
   expect read_fresh("1-1000", :cut) == :cut(Cut { first: 1, last: 1000, size: 10 })
   expect read_fresh("7-9-12", :cut) == :cut(Cut { first: 7, last: 9, size: 12 })
-  expect read_fresh("7-2", :send_back(0)) == :send_back(Fault { bundle: 7, shirt: 2, operation: 1 })
-  expect read_fresh("7", :send_back(4)) == :send_bundle_back(Rework { bundle: 7, operation: 5 })
+  expect read_fresh("7-2", :send_back(0))
+    == :send_shirt_back(ShirtFault { bundle: 7, shirt: 2, operation: 1 })
+  expect read_fresh("7", :send_back(4))
+    == :send_bundle_back(BundleFault { bundle: 7, operation: 5 })
   expect read_fresh("7-2", :pass) == :pass(Passed { bundle: 7, shirt: 2 })
   expect read_fresh("7", :hold) == :hold(Range { first: 7, last: 7 })
   expect read_fresh("1-1000", :release) == :release(Range { first: 1, last: 1000 })
