@@ -3,8 +3,9 @@
 import unicode
 import zone { Zone }
 import ./advice { Move, Projection }
+import ./events { Event, Refused, Transfer }
 import ./forecast
-import ./journal { Event, Journal, Refused, Transfer }
+import ./journal { Journal }
 import ./line { Step }
 import ./station { Station }
 import ./typing { Purpose }

@@ -1,5 +1,5 @@
 import ./days { any_day }
-import ./journal { Ticket }
+import ./events { Ticket }
 
 // In the last two hours of a made-up day, so after lunch and with little time to spare.
 fn late_in_the_day(seed: Int) -> App {

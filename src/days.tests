@@ -4,10 +4,11 @@
 import random { Rng }
 import zone { Zone }
 import ./bundle { BundleNumber, Seconds }
-import ./hours { Hours }
-import ./journal {
-  Cut, Delivery, Event, ShirtFault, Journal, Passed, Range, Refused, BundleFault, Ticket, Transfer,
+import ./events {
+  BundleFault, Cut, Delivery, Event, Passed, Range, Refused, ShirtFault, Ticket, Transfer,
 }
+import ./hours { Hours }
+import ./journal { Journal }
 import ./line { Layout, Line, OperationLayout, OperatorLayout, Rating }
 import ./samples { minute, small_line }
 

@@ -2,9 +2,10 @@
 import zone { Zone }
 import extra/term_ui as ui
 import ./app { App }
+import ./events { Cut }
 import ./factory { Factory }
 import ./hours { Hours }
-import ./journal { Cut, Journal }
+import ./journal { Journal }
 import ./keys
 import ./line { Layout, Line }
 import ./view

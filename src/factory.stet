@@ -2,7 +2,8 @@
 // all that the board gets from them is their scans.
 import random { Rng }
 import ./bundle { BundleNumber, Seconds }
-import ./journal { Event, ShirtFault, Journal, Passed, Refused, Ticket }
+import ./events { Event, Passed, Refused, ShirtFault, Ticket }
+import ./journal { Journal }
 import ./line { Badge, Step }
 import ./shift { Shift }
 

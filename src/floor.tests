@@ -2,7 +2,8 @@
 // often sit idle, but everyone sews a bundle in exactly 12 minutes. Whatever else happens, the
 // board must never find another pace.
 import random { Rng }
-import ./journal { Cut, Event, Journal, Range, Refused, BundleFault, Ticket, Transfer }
+import ./events { BundleFault, Cut, Event, Range, Refused, Ticket, Transfer }
+import ./journal { Journal }
 import ./line { Step }
 import ./samples { ben, bodies, empty_journal, inspect, join, minute }
 import ./station

@@ -1,6 +1,7 @@
 // A line's folder. It has line.json, which people write, and a numbered file for each shift.
 import io
 import zone { Zone }
+import ./events { Refused }
 import ./hours { Hours }
 import ./journal { Journal, Label }
 import ./line { Line }
@@ -90,7 +91,7 @@ pub fn next_shift(folder: Path, ended: Journal, local: Zone, now: Moment) -> Jou
 
   edited = read_line(folder)
   left = Hours.upcoming(edited.layout.hours, local, now).left_at(now)
-  ended.next(edited, left) catch journal.Refused(e) { fail Unusable { reason: e.reason } }
+  ended.next(edited, left) catch Refused(e) { fail Unusable { reason: e.reason } }
 }
 
 fn read_line(folder: Path) -> Line {
@@ -100,12 +101,10 @@ fn read_line(folder: Path) -> Line {
 }
 
 fn read_label(folder: Path, number: Int) -> Label {
-  Label.from_json(read(folder, file_name(number))) catch journal.Refused(e) {
-    fail damaged(number, e)
-  }
+  Label.from_json(read(folder, file_name(number))) catch Refused(e) { fail damaged(number, e) }
 }
 
-pub fn damaged(number: Int, refused: journal.Refused) -> Unusable {
+pub fn damaged(number: Int, refused: Refused) -> Unusable {
   Unusable { reason: "{file_name(number)} is damaged: {refused.reason}" }
 }
 

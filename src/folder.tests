@@ -1,5 +1,5 @@
 import system { FakeDisk }
-import ./journal { Cut, Range, Ticket }
+import ./events { Cut, Range, Ticket }
 import ./keeper { BoardLock, Keeper, LockHolder }
 import ./samples { cy, empty_journal, join, minute, small_layout }
 

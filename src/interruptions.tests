@@ -1,4 +1,5 @@
-import ./journal { Cut, Event, Journal, Range, BundleFault, Ticket }
+import ./events { BundleFault, Cut, Range, Ticket }
+import ./journal { Journal }
 import ./samples { ana, ben, bodies, cy, empty_journal, eve, join, minute, sleeves }
 import ./station { Status }
 

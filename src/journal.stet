@@ -1,78 +1,13 @@
 // Everything that has been entered during a shift. This is what's saved, and the Shift is rebuilt
 // from it by the same rules that accepted each entry.
 import json { Json }
-import zone { Zone }
 import ./bundle { Bundle, BundleNumber, Expected }
+import ./events { Delivery, Entry, Event, Range, Refused }
 import ./hours { Hours }
 import ./interruptions { loses_a_bundle, takes_from }
 import ./line { Badge, BundleSize, Layout, Line, Step }
 import ./shift { Refusal, Shift }
-
-// A slip of a finger shouldn't be able to cut millions of bundles.
-pub const max_bundles_at_once = 1000
-
-// Events use the numbers that are printed on tickets, so operations count from 1.
-//
-// `other_sizes` has any bundles that aren't of `size`, since they were expected at another.
-pub data Cut {
-  first: BundleNumber,
-  last: BundleNumber,
-  size: BundleSize,
-  other_sizes: Map<BundleNumber, BundleSize> = Map(),
-} where first <= last and last - first < max_bundles_at_once
-
-pub fn Cut.size_of(self, number: BundleNumber) -> BundleSize { @other_sizes.get(number) else @size }
-
-pub data Delivery { bundles: Cut, due: Moment }
-
-pub data Range { first: BundleNumber, last: BundleNumber }
-  where first <= last and last - first < max_bundles_at_once
-
-pub fn Range.overlaps(self, other: Range) -> Bool { @first <= other.last and other.first <= @last }
-
-pub data Ticket { badge: Badge, bundle: BundleNumber, operation: Int }
-pub data ShirtFault { bundle: BundleNumber, shirt: Int, operation: Int }
-pub data BundleFault { bundle: BundleNumber, operation: Int }
-pub data Passed { bundle: BundleNumber, shirt: Int }
-pub data Transfer { badge: Badge, operation: Int? }
-
-// An `interruption` changes no bundle, and only interrupts the stations that its entry lists.
-// Nobody enters one. Undoing a hold or a sending back makes them, and that's the name that they're
-// saved by.
-pub type Event =
-  | cut(Cut)
-  | scan(Ticket)
-  | send_shirt_back(ShirtFault)
-  | pass(Passed)
-  | move(Transfer)
-  | expected(Delivery)
-  | hold(Range)
-  | release(Range)
-  | take_off(Range)
-  | send_bundle_back(BundleFault)
-  | interruption
-
-pub Event is Json {
-  tag = :member("type")
-  interruption as "undone"
-  send_shirt_back as "send_back"
-}
-
-// The bundles that it pulls out of their piles, if it's a hold or a sending back.
-pub fn Event.pulled_bundles(self) -> Range? {
-  match self {
-    :hold(range) => range
-    :send_bundle_back(fault) => Range { first: fault.bundle, last: fault.bundle }
-    else => none
-  }
-}
-
-// `interrupted` has the stations that it interrupts, if an undo has made it impossible to work
-// those out from the piles.
-pub data Entry { at: Moment, event: Event, interrupted: List<Step>? = none }
-
-// True for an entry that someone made and hasn't undone. Only those are shown.
-pub fn Entry.is_standing(self) -> Bool { @event is not :interruption }
+import ./wording
 
 // What a shift begins with: the bundles on the line, and the sizes of those that are expected.
 data Carried { bundles: Map<BundleNumber, Bundle>, expected: Map<BundleNumber, BundleSize> }
@@ -90,8 +25,6 @@ pub type Journal {
       and @hours == old @hours
       and identical(@carried, old @carried)
   }
-
-pub data Refused { reason: Text }
 
 pub fn Journal.new(take line: Line, take hours: Hours) -> Journal {
   carried = Carried { bundles: Map(), expected: Map() }
@@ -276,7 +209,7 @@ fn with_entry(take current: Shift, hours: Hours, entry: Entry) -> Shift {
   claim if succeeds { identical(result.line, (old current).line) }
 
   apply(edit current, hours, entry) catch Refusal(refusal) {
-    fail Refused { reason: explain(refusal, current.line) }
+    fail Refused { reason: wording.explain(refusal, current.line) }
   }
 
   current
@@ -399,69 +332,6 @@ pub fn find_step(line: Line, operation: Int) -> Step {
   operation - 1
 }
 
-fn explain(refusal: Refusal, line: Line) -> Text {
-  match refusal {
-    :bundle_exists(number) => "Bundle {number} is already on the line."
-    :no_bundle(number) => "There's no bundle {number}."
-    :already_scanned(number, step) => "Bundle {number} was already scanned at {line.name_of(step)}."
-    :not_scanned(number, step) => "Bundle {number} has no scan at {line.name_of(step)}."
-    :not_ready(number, missing) =>
-      "Bundle {number} hasn't been scanned at {line.names_of(missing)}."
-    :not_trained(who, step) => "{line.operators[who].name} isn't trained for {line.name_of(step)}."
-    :already_there(who) => "{line.operators[who].name} is already there."
-    :no_shirt(number, shirt) => "Bundle {number} has no shirt {shirt}."
-    :not_inspected(number) => "Bundle {number} hasn't reached {line.name_of(line.last_step())}."
-    :already_in_repair(number, shirt) => "Shirt {shirt} of bundle {number} is already in repair."
-    :not_in_repair(number, shirt) => "Shirt {shirt} of bundle {number} isn't in repair."
-    :counted_earlier(number, shirt) => "Shirt {shirt} of bundle {number} left in an earlier shift."
-    :out_of_order(number) => "Bundle {number} has skipped an operation."
-    :not_arrived(number) => "Bundle {number} is expected, but hasn't been added with b."
-    :not_expected_or_held(number) => "Bundle {number} isn't expected or on hold."
-    :on_hold(number) => "Bundle {number} is on hold."
-    :not_on_hold(number) => "Bundle {number} isn't on hold."
-    :already_done(number) => "Bundle {number} is already through {line.name_of(line.last_step())}."
-  }
-}
-
-// Says what an event that was accepted did.
-pub fn Journal.describe(self, event: Event, local: Zone) -> Text {
-  match event {
-    :cut(cut) => "{numbers(cut.first, cut.last)} added, {sizes(cut)}"
-    :scan(ticket) => "{@operator_name(ticket.badge)} finished bundle {ticket.bundle} at {@operation_name(ticket.operation)}"
-    :send_shirt_back(fault) =>
-      "Shirt {fault.shirt} of bundle {fault.bundle} sent back to {@operation_name(fault.operation)}"
-    :send_bundle_back(fault) =>
-      "Bundle {fault.bundle} sent back to {@operation_name(fault.operation)}"
-    :pass(passed) => "Shirt {passed.shirt} of bundle {passed.bundle} passed after repair"
-    :move(Transfer { badge, operation: some(number) }) =>
-      "{@operator_name(badge)} moved to {@operation_name(number)}"
-    :move(transfer) => "{@operator_name(transfer.badge)} left the line"
-    :expected(Delivery { bundles, due }) =>
-      "{numbers(bundles.first, bundles.last)} due at {local.format("%H:%M", due)}, {sizes(bundles)}"
-    :hold(range) => "{numbers(range.first, range.last)} put on hold"
-    :release(range) => "{numbers(range.first, range.last)} released"
-    :take_off(range) => "{numbers(range.first, range.last)} taken off"
-    :interruption => "An entry was undone"
-  }
-}
-
-fn numbers(first: BundleNumber, last: BundleNumber) -> Text {
-  if first == last { "Bundle {first}" } else { "Bundles {first} to {last}" }
-}
-
-fn sizes(cut: Cut) -> Text {
-  if not cut.other_sizes.is_empty() { return "of mixed sizes" }
-  "of {cut.size.with_noun("shirt", "shirts")}{if cut.first == cut.last { "" } else { " each" }}"
-}
-
-fn Journal.operator_name(self, badge: Badge) -> Text {
-  operator =
-    @shift.line.operators.first_where(each => each.badge == badge) else panic("no such badge")
-  operator.name
-}
-
-fn Journal.operation_name(self, operation: Int) -> Str { @shift.line.name_of(operation - 1) }
-
 // A shift keeps its own copy of the layout, so editing line.json doesn't change what was scanned.
 data Saved {
   number: Int? = none,
@@ -571,13 +441,13 @@ fn opening(take line: Line, hours: Hours, carried: Carried) -> Shift {
     )
 
     current.carry_in(number, bundle) catch refusal {
-      fail Refused { reason: explain(refusal, current.line) }
+      fail Refused { reason: wording.explain(refusal, current.line) }
     }
   }
 
   for number, size in carried.expected {
     current.expect_bundle(number, due_at_start(size, hours)) catch refusal {
-      fail Refused { reason: explain(refusal, current.line) }
+      fail Refused { reason: wording.explain(refusal, current.line) }
     }
   }
 

@@ -1,8 +1,9 @@
 import random
-import zone
+import zone { Zone }
 import ./app { App }
 import ./bundle { Seconds, Shirt }
 import ./days { any_day }
+import ./events { BundleFault, Cut, Passed, ShirtFault, Ticket, Transfer }
 import ./forecast
 import ./hours { Span }
 import ./samples {
@@ -22,7 +23,7 @@ fn scan(badge: Int, bundle: Int, operation: Int) -> Event {
 fn reason(event: Event) -> Text {
   var today = with_bundles(2)
   today.add(event, minute(10)) catch e { return e.reason }
-  today.describe(event, Zone.new_utc())
+  wording.describe(event, today.shift.line, Zone.new_utc())
 }
 
 test "an event is described, or refused with a reason" {
@@ -201,7 +202,7 @@ fn latest_cut(today: Journal, number: Int) -> Int {
 
 fn next_day(today: Journal) -> Journal {
   small = today.shift.line
-  today.next(small, Hours.upcoming(small.layout.hours, zone.Zone.new_utc(), today.hours.end()))
+  today.next(small, Hours.upcoming(small.layout.hours, Zone.new_utc(), today.hours.end()))
 }
 
 test "over two shifts, every shirt is finished exactly once" (actions: List<(Action, u8)>) {
@@ -366,7 +367,7 @@ test "a damaged file is either refused, or gives a shift that could have been ha
     expect hours.start() <= span.from and span.to <= hours.end()
   }
 
-  _ = App.new(opened, zone.Zone.new_utc(), hours.end())
+  _ = App.new(opened, Zone.new_utc(), hours.end())
 }
 
 test "if one bundle of several can't be held or released, none is" {
@@ -445,7 +446,7 @@ test "sending a bundle back is described, or refused with a reason" {
 
   today.add(scan(2, 1, 2), minute(10))
   today.add(event, minute(20))
-  expect today.describe(event, Zone.new_utc()) == "Bundle 1 sent back to Bodies"
+  expect wording.describe(event, today.shift.line, Zone.new_utc()) == "Bundle 1 sent back to Bodies"
 }
 
 test "a bundle that's sent back at lunch is timed from when work resumes" {

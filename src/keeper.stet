@@ -3,6 +3,7 @@
 import io
 import uuid
 import zone { Zone }
+import ./events { Refused }
 import ./folder { Unusable, file_name }
 import ./journal { Journal, Label }
 
@@ -55,7 +56,7 @@ pub fn Keeper.new(take path: Path) -> Keeper {
 pub fn Keeper.open_shift(edit self, local: Zone, now: Moment) -> (Int, Journal) {
   number = folder.latest_shift(@path) else return (1, folder.first_shift(@path, local, now))
   contents = folder.read(@path, file_name(number))
-  saved = Journal.from_json(contents) catch journal.Refused(e) { fail folder.damaged(number, e) }
+  saved = Journal.from_json(contents) catch Refused(e) { fail folder.damaged(number, e) }
   (@opened, @latest) = ((number, Frozen.of(contents)), number)
 
   // Until its first entry, a shift can still follow line.json, and move to a later day.

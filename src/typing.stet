@@ -4,11 +4,12 @@
 import time { TimeOfDay }
 import zone { Zone }
 import ./bundle { BundleNumber }
-import ./hours { Hours }
-import ./journal {
-  Cut, Delivery, Event, ShirtFault, Journal, Passed, Range, Refused, BundleFault, Ticket,
+import ./events {
+  BundleFault, Cut, Delivery, Event, Passed, Range, Refused, ShirtFault, Ticket,
   max_bundles_at_once,
 }
+import ./hours { Hours }
+import ./journal { Journal }
 import ./line { BundleSize, Step, max_bundle_size }
 import ./shift { Shift }
 

@@ -4,10 +4,11 @@ import extra/tui { Run }
 import ./app { App }
 import ./board { bad, bold, dim, show_runs }
 import ./details
-import ./journal { Entry }
+import ./events { Entry }
 import ./keys
 import ./moves
 import ./waiting
+import ./wording
 
 const warning_time = 20s
 const most_entries_shown = 10
@@ -82,7 +83,8 @@ fn entry_line(state: App) {
 }
 
 fn entry_text(state: App, entry: Entry) -> Text {
-  "{board.clock(state, entry.at)} {state.journal.describe(entry.event, state.local)}"
+  what = wording.describe(entry.event, state.journal.shift.line, state.local)
+  "{board.clock(state, entry.at)} {what}"
 }
 
 fn undo_dialog(edit state: App, now: Moment) {

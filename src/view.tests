@@ -1,6 +1,7 @@
 // A Session runs the view with no terminal.
 import zone { Zone }
-import ./journal { Cut, Journal, Ticket, Transfer }
+import ./events { Cut, Ticket, Transfer }
+import ./journal { Journal }
 import ./line { Line }
 import ./samples { clock, empty_journal, fresh_journal, minute }
 
