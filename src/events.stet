@@ -2,7 +2,7 @@
 // operations count from 1.
 import json { Json }
 import ./bundle { BundleNumber }
-import ./line { Badge, BundleSize, Step }
+import ./line { Badge, BundleSize, Line, Step }
 
 // A slip of a finger shouldn't be able to cut millions of bundles.
 pub const max_bundles_at_once = 1000
@@ -70,3 +70,22 @@ pub fn Entry.is_standing(self) -> Bool { @event is not :interruption }
 
 // Why an entry, or a file of them, isn't accepted.
 pub data Refused { reason: Text }
+
+// The position of the operator who has this badge.
+pub fn find_operator(line: Line, badge: Badge) -> Size {
+  claim succeeds == any operator in line.operators { operator.badge == badge }
+  claim if succeeds {
+    result < line.operators.size and line.operators[result].badge == badge
+  }
+
+  line.operators.find_where(operator => operator.badge == badge)
+    else fail Refused { reason: "Nobody has badge {badge}." }
+}
+
+pub fn find_step(line: Line, operation: Int) -> Step {
+  if not 1 <= operation <= line.operations.size {
+    fail Refused { reason: "There's no operation {operation}." }
+  }
+
+  operation - 1
+}

@@ -3,8 +3,7 @@
 // `Shift.interrupt` says what that does to them. `Shift.move` also interrupts the station that
 // someone leaves.
 import ./bundle { BundleNumber }
-import ./events { Entry, Event }
-import ./journal { find_step }
+import ./events { Entry, Event, find_step }
 import ./line { Step }
 import ./shift { Shift }
 

@@ -1,16 +1,13 @@
-// Everything that has been entered during a shift. This is what's saved, and the Shift is rebuilt
-// from it by the same rules that accepted each entry.
+// Everything that has been entered during a shift. This is what's saved, and the Shift is always
+// what replaying it gives.
 import json { Json }
-import ./bundle { Bundle, BundleNumber, Expected }
-import ./events { Delivery, Entry, Event, Range, Refused }
+import ./bundle { Bundle, BundleNumber }
+import ./events { Entry, Event, Range, Refused }
 import ./hours { Hours }
-import ./interruptions { loses_a_bundle, takes_from }
-import ./line { Badge, BundleSize, Layout, Line, Step }
-import ./shift { Refusal, Shift }
-import ./wording
-
-// What a shift begins with: the bundles on the line, and the sizes of those that are expected.
-data Carried { bundles: Map<BundleNumber, Bundle>, expected: Map<BundleNumber, BundleSize> }
+import ./interruptions
+import ./line { BundleSize, Layout, Line }
+import ./replay { Carried, due_at_start, opening, replayed, with_entry }
+import ./shift { Shift }
 
 pub type Journal {
   pub readonly hours: Hours,
@@ -28,7 +25,7 @@ pub type Journal {
 
 pub fn Journal.new(take line: Line, take hours: Hours) -> Journal {
   carried = Carried { bundles: Map(), expected: Map() }
-  replay(line, hours, carried, []) catch _ { panic("an empty shift has nothing to refuse") }
+  Journal.replay(line, hours, carried, []) catch _ { panic("an empty shift has nothing to refuse") }
 }
 
 // Begins the following shift, with whatever this one left on the line or still expected.
@@ -66,7 +63,7 @@ pub fn Journal.next(self, take line: Line, take hours: Hours) -> Journal {
     carried.expected.get(number) == @shift.expected.get(number)?.size
   }
 
-  replay(line, hours, carried, [])
+  Journal.replay(line, hours, carried, [])
 }
 
 pub fn Journal.add(edit self, event: Event, at: Moment) {
@@ -178,7 +175,7 @@ pub fn Journal.undo(edit self, index: Size, now: Moment) {
 }
 
 fn Journal.with_entries(self, take entries: List<Entry>) -> Journal {
-  replay(copy @shift.line, copy @hours, copy @carried, entries)
+  Journal.replay(copy @shift.line, copy @hours, copy @carried, entries)
 }
 
 // Undoing the entry at `first` changes which piles its `bundles` were in from then on, but not who
@@ -203,133 +200,6 @@ fn Journal.with_interruptions_recorded(self, first: Size, bundles: Range) -> Lis
   }
 
   entries
-}
-
-fn with_entry(take current: Shift, hours: Hours, entry: Entry) -> Shift {
-  claim if succeeds { identical(result.line, (old current).line) }
-
-  apply(edit current, hours, entry) catch Refusal(refusal) {
-    fail Refused { reason: wording.explain(refusal, current.line) }
-  }
-
-  current
-}
-
-fn apply(edit current: Shift, hours: Hours, entry: Entry) {
-  claim identical(current.line, old current.line)
-  claim if entry.event is not :scan(_) or hours.is_outside(entry.at) {
-    every operator, worker in current.workers {
-      worker.timings == (old current).workers[operator].timings
-    }
-  }
-
-  // A hold or a sending back interrupts just those whose pile loses a bundle by it.
-  claim if succeeds
-      and entry.event is :hold(_) | :send_bundle_back(_)
-      and entry.interrupted is none {
-    every operator, before in (old current).workers {
-      current.workers[operator].station == before.station
-        and current.workers[operator].free_since == before.free_since
-        and current.workers[operator].is_changing_over == before.is_changing_over
-        and current.workers[operator].unsure_until
-          == if before.station is some(step) and loses_a_bundle(old current, current, step) {
-            max(before.unsure_until, hours.worked_by(entry.at))
-          } else {
-            before.unsure_until
-          }
-    }
-  }
-
-  current.interrupt(interruptions.by_entry(current, entry), hours.worked_by(entry.at))
-  apply_event(edit current, hours, entry)
-}
-
-fn apply_event(edit current: Shift, hours: Hours, entry: Entry) {
-  claim if succeeds and entry.event is :hold(_) | :send_bundle_back(_) {
-    current.workers == old current.workers and every step: Step {
-      loses_a_bundle(old current, current, step) == takes_from(old current, entry.event, step)
-    }
-  }
-
-  // `Journal.add` claims this too, and its proof is slow without it.
-  claim every number, bundle in current.bundles {
-    every step, _ in bundle.done_at {
-      ((old current).bundles.get(number) is some(before) and before.done_at.has(step))
-        or (entry.event is :scan(ticket)
-          and ticket.bundle == number
-          and ticket.operation == step + 1)
-    }
-  }
-
-  (at, is_off_hours) = (hours.worked_by(entry.at), hours.is_outside(entry.at))
-  match entry.event {
-    :cut(cut) => for number in cut.first..=cut.last { current.cut(number, cut.size_of(number), at) }
-    :scan(ticket) => {
-      operator = find_operator(current.line, ticket.badge)
-      step = find_step(current.line, ticket.operation)
-      current.scan(operator, ticket.bundle, step, at, is_off_hours)
-    }
-    :send_shirt_back(fault) =>
-      current.send_shirt_back(fault.bundle, fault.shirt, find_step(current.line, fault.operation))
-    :send_bundle_back(fault) =>
-      current.send_bundle_back(fault.bundle, find_step(current.line, fault.operation), at)
-    :pass(passed) => current.pass_repair(passed.bundle, passed.shirt)
-    :move(transfer) => {
-      to = if transfer.operation is some(number) {
-        some(find_step(current.line, number))
-      } else {
-        none
-      }
-
-      current.move(find_operator(current.line, transfer.badge), to, at)
-    }
-    :expected(Delivery { bundles, due }) => {
-      if not hours.start() <= due <= hours.end() {
-        fail Refused { reason: "Bundles have to be due within the shift." }
-      }
-
-      due_at = hours.worked_by(due)
-      for number in bundles.first..=bundles.last {
-        current.expect_bundle(number, Expected { size: bundles.size_of(number), due, due_at })
-      }
-    }
-    :hold(range) => hold_all(edit current, range)
-    :release(range) => for number in range.first..=range.last { current.release(number, at) }
-    :take_off(range) => for number in range.first..=range.last { current.take_off(number) }
-    :interruption => {}
-  }
-}
-
-fn hold_all(edit current: Shift, range: Range) {
-  for number in range.first..=range.last {
-    invariant every other: BundleNumber {
-      if range.first <= other < number {
-        current.bundles.get(other) is some(held) and held.is_held
-      } else {
-        identical(current.bundles.get(other), (old current).bundles.get(other))
-      }
-    }
-
-    current.hold(number)
-  }
-}
-
-fn find_operator(line: Line, badge: Badge) -> Size {
-  claim succeeds == any operator in line.operators { operator.badge == badge }
-  claim if succeeds {
-    result < line.operators.size and line.operators[result].badge == badge
-  }
-
-  line.operators.find_where(operator => operator.badge == badge)
-    else fail Refused { reason: "Nobody has badge {badge}." }
-}
-
-pub fn find_step(line: Line, operation: Int) -> Step {
-  if not 1 <= operation <= line.operations.size {
-    fail Refused { reason: "There's no operation {operation}." }
-  }
-
-  operation - 1
 }
 
 // A shift keeps its own copy of the layout, so editing line.json doesn't change what was scanned.
@@ -373,7 +243,7 @@ pub fn Journal.from_json(bytes: [u8]) -> Journal {
   if not saved.hours.are_in_order() { fail Refused { reason: "Its hours are out of order." } }
 
   carried = Carried { bundles: saved.carried, expected: saved.expected }
-  opened = replay(saved_line, saved.hours, carried, saved.entries)
+  opened = Journal.replay(saved_line, saved.hours, carried, saved.entries)
   for number, bundle in opened.carried.bundles {
     if not bundle.could_be_carried(opened.shift.line) {
       fail Refused { reason: "Bundle {number} isn't as a shift could have left it." }
@@ -383,7 +253,8 @@ pub fn Journal.from_json(bytes: [u8]) -> Journal {
   opened
 }
 
-fn replay(
+// Goes through the entries from the start, and fails if any is refused.
+pub fn Journal.replay(
   take line: Line,
   take hours: Hours,
   take carried: Carried,
@@ -405,96 +276,18 @@ fn replay(
     invariant identical(current.line, old line)
     invariant identical(replayed(old line, hours, carried, entries[..done]), some(current))
 
-    proof refusal_is_final(old line, hours, carried, entries, done + 1)
+    proof replay.refusal_is_final(old line, hours, carried, entries, done + 1)
     current = with_entry(current, hours, entry)
   }
 
   Journal { hours, carried, entries, shift: current }
 }
 
-// The shift before its first entry.
-fn opening(take line: Line, hours: Hours, carried: Carried) -> Shift {
-  claim if succeeds {
-    identical(result.line, old line)
-      and identical(result.bundles.entry_list(), carried.bundles.entry_list())
-  }
-
-  claim if succeeds {
-    every number: BundleNumber {
-      if carried.expected.get(number) is some(size) {
-        result.expected.get(number) == some(due_at_start(size, hours))
-      } else {
-        not result.expected.has(number)
-      }
-    }
-  }
-
-  claim if carried.bundles.is_empty() and carried.expected.is_empty() {
-    succeeds and identical(result, Shift.new(old line))
-  }
-
-  var current = Shift.new(line)
-  for number, bundle in carried.bundles {
-    invariant identical(
-      current.bundles.entry_list() + _rest.entry_list(),
-      carried.bundles.entry_list(),
-    )
-
-    current.carry_in(number, bundle) catch refusal {
-      fail Refused { reason: wording.explain(refusal, current.line) }
-    }
-  }
-
-  for number, size in carried.expected {
-    current.expect_bundle(number, due_at_start(size, hours)) catch refusal {
-      fail Refused { reason: wording.explain(refusal, current.line) }
-    }
-  }
-
-  current
-}
-
-fn due_at_start(size: BundleSize, hours: Hours) -> Expected {
-  Expected { size, due: hours.start(), due_at: 0 }
-}
-
-// What a line's shift is after these entries, or none if one of them is refused.
-spec fn replayed(line: Line, hours: Hours, carried: Carried, entries: [Entry]) -> Shift? {
-  last = entries.last() else return try_opening(line, hours, carried)
-  try_entry(try replayed(line, hours, carried, entries[..entries.size - 1]), hours, last)
-}
-
-fn try_opening(line: Line, hours: Hours, carried: Carried) -> Shift? {
-  opening(line, hours, carried) catch _ { return none }
-}
-
-fn try_entry(current: Shift, hours: Hours, entry: Entry) -> Shift? {
-  with_entry(current, hours, entry) catch _ { return none }
-}
-
 // Replaying what's saved of a journal is never refused, and gives the very same journal.
 pub proof fn restart_changes_nothing(saved: Journal) {
   spec line = saved.shift.line
-  claim if replay(line, saved.hours, saved.carried, saved.entries) fails _ { false }
-  claim if replay(line, saved.hours, saved.carried, saved.entries) returns again {
+  claim if Journal.replay(line, saved.hours, saved.carried, saved.entries) fails _ { false }
+  claim if Journal.replay(line, saved.hours, saved.carried, saved.entries) returns again {
     identical(again, saved)
-  }
-}
-
-proof fn refusal_is_final(
-  line: Line,
-  hours: Hours,
-  carried: Carried,
-  entries: [Entry],
-  count: Int,
-) {
-  require 0 <= count <= entries.size
-
-  claim if replayed(line, hours, carried, entries[..count]) is none {
-    replayed(line, hours, carried, entries) is none
-  }
-
-  if count < entries.size {
-    refusal_is_final(line, hours, carried, entries[..entries.size - 1], count)
   }
 }

@@ -1,14 +1,15 @@
 import random
 import zone { Zone }
 import ./app { App }
-import ./bundle { Seconds, Shirt }
+import ./bundle { Expected, Seconds, Shirt }
 import ./days { any_day }
-import ./events { BundleFault, Cut, Passed, ShirtFault, Ticket, Transfer }
+import ./events { BundleFault, Cut, Delivery, Passed, ShirtFault, Ticket, Transfer }
 import ./forecast
 import ./hours { Span }
 import ./samples {
   ana, ben, bodies, empty_journal, eve, inspect, join, minute, sleeves, small_layout,
 }
+import ./wording
 
 fn with_bundles(count: Int) -> Journal {
   var today = empty_journal()
@@ -477,7 +478,7 @@ fn check_undos(today: Journal, now: Moment) {
   for index, entry in today.entries {
     if entry.event is not :hold(_) | :send_bundle_back(_) { continue }
     others = today.entries[..index] + today.entries[index + 1..]
-    plain = replay(today.shift.line, today.hours, today.carried, others) catch Refused(_) {
+    plain = Journal.replay(today.shift.line, today.hours, today.carried, others) catch Refused(_) {
       continue
     }
 
