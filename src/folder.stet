@@ -3,8 +3,9 @@ import io
 import zone { Zone }
 import ./events { Refused }
 import ./hours { Hours }
-import ./journal { Journal, Label }
+import ./journal { Journal }
 import ./line { Line }
+import ./shift_file { Label }
 
 pub data Unusable { reason: Text }
 

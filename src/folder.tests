@@ -127,7 +127,7 @@ fn put(name: Str, day: Int, number: Int?) {
   var saved =
     Journal.new(small, Hours.upcoming(small.layout.hours, Zone.new_utc(), minute(1440 * day)))
   saved.add(:cut(Cut { first: 1, last: 1, size: 10 }), saved.hours.start())
-  Fs.files["a/shift-{name}.json"] = copy saved.to_json(number).bytes
+  Fs.files["a/shift-{name}.json"] = copy shift_file.encode(saved, number).bytes
 }
 
 // The number of the shift that's opened, or why none is.

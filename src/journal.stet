@@ -1,17 +1,16 @@
 // Everything that has been entered during a shift. This is what's saved, and the Shift is always
 // what replaying it gives.
-import json { Json }
-import ./bundle { Bundle, BundleNumber }
+import ./bundle { BundleNumber }
 import ./events { Entry, Event, Range, Refused }
 import ./hours { Hours }
 import ./interruptions
-import ./line { BundleSize, Layout, Line }
+import ./line { Line }
 import ./replay { Carried, due_at_start, opening, replayed, with_entry }
 import ./shift { Shift }
 
 pub type Journal {
   pub readonly hours: Hours,
-  carried: Carried,
+  pub readonly carried: Carried,
   pub readonly entries: List<Entry>,
   pub readonly shift: Shift,
 }
@@ -26,6 +25,36 @@ pub type Journal {
 pub fn Journal.new(take line: Line, take hours: Hours) -> Journal {
   carried = Carried { bundles: Map(), expected: Map() }
   Journal.replay(line, hours, carried, []) catch _ { panic("an empty shift has nothing to refuse") }
+}
+
+// Goes through the entries from the start, and fails if any is refused.
+pub fn Journal.replay(
+  take line: Line,
+  take hours: Hours,
+  take carried: Carried,
+  take entries: List<Entry>,
+) -> Journal {
+  claim if succeeds {
+    identical(result.shift.line, old line)
+      and result.hours == old hours
+      and identical(result.carried, old carried)
+      and identical(result.entries, old entries)
+  }
+
+  claim if fails {
+    replayed(old line, old hours, old carried, old entries) is none
+  }
+
+  var current = opening(line, hours, carried)
+  for done, entry in entries {
+    invariant identical(current.line, old line)
+    invariant identical(replayed(old line, hours, carried, entries[..done]), some(current))
+
+    proof replay.refusal_is_final(old line, hours, carried, entries, done + 1)
+    current = with_entry(current, hours, entry)
+  }
+
+  Journal { hours, carried, entries, shift: current }
 }
 
 // Begins the following shift, with whatever this one left on the line or still expected.
@@ -200,87 +229,6 @@ fn Journal.with_interruptions_recorded(self, first: Size, bundles: Range) -> Lis
   }
 
   entries
-}
-
-// A shift keeps its own copy of the layout, so editing line.json doesn't change what was scanned.
-data Saved {
-  number: Int? = none,
-  saved_by: Text? = none,
-  layout: Layout,
-  hours: Hours,
-  carried: Map<BundleNumber, Bundle> = Map(),
-  expected: Map<BundleNumber, BundleSize> = Map(),
-  entries: List<Entry>,
-}
-
-Saved is Json { is_saved = true }
-
-// The fields of Saved that say which shift it is, and which run of the board saved it. Older
-// versions saved just `hours`.
-pub data Label { number: Int? = none, saved_by: Text? = none, hours: Hours }
-
-Label is Json
-
-pub fn Label.from_json(bytes: [u8]) -> Label {
-  json.decode<Label>(bytes) catch e { fail Refused { reason: "{e}" } }
-}
-
-pub fn Journal.to_json(self, number: Int? = none, saved_by: Text? = none) -> Text {
-  json.encode(Saved {
-    number,
-    saved_by,
-    layout: @shift.line.layout,
-    hours: @hours,
-    carried: @carried.bundles,
-    expected: @carried.expected,
-    entries: @entries,
-  })
-}
-
-pub fn Journal.from_json(bytes: [u8]) -> Journal {
-  saved = json.decode_strict<Saved>(bytes) catch e { fail Refused { reason: "{e}" } }
-  saved_line = Line.new(saved.layout) catch e { fail Refused { reason: e.reason } }
-  if not saved.hours.are_in_order() { fail Refused { reason: "Its hours are out of order." } }
-
-  carried = Carried { bundles: saved.carried, expected: saved.expected }
-  opened = Journal.replay(saved_line, saved.hours, carried, saved.entries)
-  for number, bundle in opened.carried.bundles {
-    if not bundle.could_be_carried(opened.shift.line) {
-      fail Refused { reason: "Bundle {number} isn't as a shift could have left it." }
-    }
-  }
-
-  opened
-}
-
-// Goes through the entries from the start, and fails if any is refused.
-pub fn Journal.replay(
-  take line: Line,
-  take hours: Hours,
-  take carried: Carried,
-  take entries: List<Entry>,
-) -> Journal {
-  claim if succeeds {
-    identical(result.shift.line, old line)
-      and result.hours == old hours
-      and identical(result.carried, old carried)
-      and identical(result.entries, old entries)
-  }
-
-  claim if fails {
-    replayed(old line, old hours, old carried, old entries) is none
-  }
-
-  var current = opening(line, hours, carried)
-  for done, entry in entries {
-    invariant identical(current.line, old line)
-    invariant identical(replayed(old line, hours, carried, entries[..done]), some(current))
-
-    proof replay.refusal_is_final(old line, hours, carried, entries, done + 1)
-    current = with_entry(current, hours, entry)
-  }
-
-  Journal { hours, carried, entries, shift: current }
 }
 
 // Replaying what's saved of a journal is never refused, and gives the very same journal.

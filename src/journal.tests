@@ -1,23 +1,22 @@
 import random
 import zone { Zone }
-import ./app { App }
-import ./bundle { Expected, Seconds, Shirt }
+import ./bundle { Expected }
 import ./days { any_day }
 import ./events { BundleFault, Cut, Delivery, Passed, ShirtFault, Ticket, Transfer }
 import ./forecast
-import ./hours { Span }
 import ./samples {
   ana, ben, bodies, empty_journal, eve, inspect, join, minute, sleeves, small_layout,
 }
+import ./shift_file
 import ./wording
 
-fn with_bundles(count: Int) -> Journal {
+pub fn with_bundles(count: Int) -> Journal {
   var today = empty_journal()
   today.add(:cut(Cut { first: 1, last: count, size: 10 }), minute(0))
   today
 }
 
-fn scan(badge: Int, bundle: Int, operation: Int) -> Event {
+pub fn scan(badge: Int, bundle: Int, operation: Int) -> Event {
   :scan(Ticket { badge, bundle, operation })
 }
 
@@ -84,22 +83,12 @@ test "a scan at lunch costs just one more timing, and none of anyone else's" {
   expect today.shift.workers[eve].timings.map(timing => timing.worked / 60) == [245]
 }
 
-test "a file whose entries break the rules is refused" {
-  var today = with_bundles(1)
-  today.add(scan(1, 1, 1), minute(10))
-  expect Journal.from_json(today.to_json().replace(`"bundle":1`, `"bundle":2`)) fails Refused {
-    reason: "There's no bundle 2.",
-  }
-
-  expect Journal.from_json("shopping list") fails Refused { .. }
-}
-
-type Two = Int where 1 <= it <= 2
-type Four = Int where 1 <= it <= 4
+pub type Two = Int where 1 <= it <= 2
+pub type Four = Int where 1 <= it <= 4
 
 // Few bundles and shirts, so that the same ones come up again. `sew` scans at the first so many
 // steps.
-type Action =
+pub type Action =
   | cut(Two)
   | scan(Four, Two)
   | sew(Four, Two)
@@ -131,7 +120,7 @@ fn events_for(action: Action) -> List<Event> {
 }
 
 // The times are in any order, as if the computer's clock were being changed.
-fn after_actions(actions: [(Action, u8)]) -> Journal {
+pub fn after_actions(actions: [(Action, u8)]) -> Journal {
   var today = empty_journal()
   today.add(:cut(Cut { first: 1, last: 1, size: 3 }), minute(0))
   for (action, at) in actions {
@@ -141,11 +130,6 @@ fn after_actions(actions: [(Action, u8)]) -> Journal {
   }
 
   today
-}
-
-test "a saved shift reads back the same" (actions: List<(Action, u8)>) {
-  today = after_actions(actions)
-  expect Journal.from_json(today.to_json()) == today
 }
 
 test "piles and output match a plain reading of the tickets" (actions: List<(Action, u8)>) {
@@ -201,7 +185,7 @@ fn latest_cut(today: Journal, number: Int) -> Int {
     else panic("it has been cut")
 }
 
-fn next_day(today: Journal) -> Journal {
+pub fn next_day(today: Journal) -> Journal {
   small = today.shift.line
   today.next(small, Hours.upcoming(small.layout.hours, Zone.new_utc(), today.hours.end()))
 }
@@ -220,7 +204,7 @@ test "over two shifts, every shirt is finished exactly once" (actions: List<(Act
 
   expect today.shift.finished_shirts() + tomorrow.shift.finished_shirts()
     == 3 * today.shift.bundles.size
-  expect Journal.from_json(tomorrow.to_json()) == tomorrow
+  expect shift_file.decode(shift_file.encode(tomorrow)) == tomorrow
   expect next_day(tomorrow).shift.bundles.is_empty()
 }
 
@@ -236,13 +220,6 @@ test "a bundle that waited overnight is timed from the start of the new shift" {
   var tomorrow = next_day(after_actions([(:sew(2, 1), 100)]))
   tomorrow.add(scan(3, 1, 3), minute(24 * 60 + 3))
   expect tomorrow.shift.station_pace(join) == 60.0
-}
-
-test "a file whose carried bundle has skipped an operation is refused" {
-  saved = next_day(after_actions([(:sew(3, 1), 100)])).to_json()
-  expect Journal.from_json(saved.replace("[1,0],", "")) fails Refused {
-    reason: "Bundle 1 has skipped an operation.",
-  }
 }
 
 test "a bundle that was cut in the afternoon is ready first thing next morning" {
@@ -271,14 +248,6 @@ test "bundles are handed over in the order that they were cut" {
   expect next_day(today).shift.pile(sleeves) == [7, 3, 5]
 }
 
-test "any day's shift reads back the same, and so does the one after it" (seed: u32) {
-  today = any_day(seed).journal
-  for saved in [today, next_day(today)] {
-    again = Journal.from_json(saved.to_json())
-    expect again == saved and again.shift.bundles.keys() == saved.shift.bundles.keys()
-  }
-}
-
 test "standard times may change under bundles, but not the operations' names or order" {
   (text, replacement, keeps_flow) = each(
     (`"seconds": 60`, `"seconds": 45`, true),
@@ -299,76 +268,6 @@ test "standard times may change under bundles, but not the operations' names or 
   } else {
     expect busy.next(edited, busy.hours) fails Refused { .. }
   }
-}
-
-test "a file whose carried bundle couldn't have been left by a shift is refused" {
-  saved = next_day(after_actions([(:sew(4, 1), 30), (:send_shirt_back(1, 2), 31)])).to_json()
-  (text, replacement) = each(
-    (`"counted_earlier"`, `"sound"`),
-    (`"cut_at":0`, `"cut_at":9223372036854775807`),
-    (`"in_repair":2`, `"in_repair":99`),
-    (`"is_held":false`, `"is_held":true`),
-    (`"returned_to":[]`, `"returned_to":[0]`),
-    (`"sent_back_at":[]`, `"sent_back_at":[[0,60]]`),
-  )
-
-  expect saved.contains(text)
-  expect Journal.from_json(saved.replace(text, replacement)) fails Refused { .. }
-}
-
-test "a file whose hours overlap is refused" {
-  expect Journal.from_json(empty_journal().to_json().replace("T12:30", "T08:30")) fails Refused {
-    ..,
-  }
-}
-
-type Damage =
-  | shirt(Shirt)
-  | available_since(Seconds)
-  | scan(Four, Seconds)
-  | unscan(Four)
-  | span(u8, u8)
-
-fn damaged(today: Journal, damage: Damage, at: Size) -> Text {
-  var carried = copy today.carried.bundles, hours = copy today.hours
-  edit bundle = carried.get(1) else panic("it's carried")
-  match damage {
-    :shirt(state) => bundle.shirts[at % 3] = state
-    :available_since(time) => bundle.available_since = time
-    :scan(operation, time) => bundle.done_at[operation - 1 + at % 2] = time
-    :unscan(operation) => _ = bundle.done_at.swap_remove(operation - 1)
-    :span(start, length) => {
-      from = hours.start() + 3m * Int(start)
-      hours.spans[at % 2] = Span { from, to: from + 3m * Int(length) }
-    }
-  }
-
-  json.encode(Saved { layout: today.shift.line.layout, hours, carried, entries: [] })
-}
-
-test "a damaged file is either refused, or gives a shift that could have been handed over" (
-  steps: Four,
-  damage: Damage,
-  at: u8,
-) {
-  tomorrow = next_day(after_actions([(:sew(steps, 1), 30), (:send_shirt_back(1, 2), 31)]))
-  opened = Journal.from_json(damaged(tomorrow, damage, at)) catch Refused(_) { return }
-  (shift, hours) = (opened.shift, opened.hours)
-
-  expect shift.finished_shirts() == 0
-  expect shift.repairs().all(repair => repair.step <= inspect)
-  for _, bundle in shift.bundles {
-    expect bundle.is_done(shift.line) or bundle.open_shirts() == 3
-    expect bundle.available_since == 0
-      and bundle.done_at.all((step, time) => step <= inspect and time == 0)
-  }
-
-  for span in hours.spans {
-    expect hours.worked_by(span.to) - hours.worked_by(span.from) == (span.to - span.from).seconds()
-    expect hours.start() <= span.from and span.to <= hours.end()
-  }
-
-  _ = App.new(opened, Zone.new_utc(), hours.end())
 }
 
 test "if one bundle of several can't be held or released, none is" {
@@ -413,29 +312,6 @@ test "expected bundles are due at the next shift's start, even if its operations
   edited = Line.from_json(small_layout.replace("Join", "Set"))
   tomorrow = today.next(edited, next_day(today).hours)
   expect tomorrow.shift.expected.get(1) == Expected { size: 12, due: minute(24 * 60), due_at: 0 }
-}
-
-test "a file that carries a bundle both on the line and as expected is refused" {
-  saved = next_day(with_bundles(1)).to_json().replace(`"expected":[]`, `"expected":[[1,10]]`)
-  expect Journal.from_json(saved) fails Refused { reason: "Bundle 1 is already on the line." }
-}
-
-test "a shift that was saved before bundles could be held, expected or sent back still opens" {
-  var today = next_day(after_actions([(:sew(2, 1), 100)]))
-  today.add(:cut(Cut { first: 2, last: 3, size: 7 }), minute(24 * 60))
-  var saved = today.to_json()
-  for added in [
-    `,"is_held":false`,
-    `,"returned_to":[]`,
-    `,"sent_back_at":[]`,
-    `,"expected":[]`,
-    `,"other_sizes":[]`,
-  ] {
-    expect saved.contains(added)
-    saved = saved.replace(added, "")
-  }
-
-  expect Journal.from_json(saved) == today
 }
 
 test "sending a bundle back is described, or refused with a reason" {
@@ -485,7 +361,7 @@ fn check_undos(today: Journal, now: Moment) {
     var undone = copy today
     undone.undo(index, now)
     expect undone.shift.bundles == plain.shift.bundles
-    expect Journal.from_json(undone.to_json()) == undone
+    expect shift_file.decode(shift_file.encode(undone)) == undone
 
     for operator, before in today.shift.workers {
       var after = copy before
@@ -552,13 +428,4 @@ test "undoing a sending back changes no timing, even if the clock was set back a
   today.add(scan(2, 1, 2), minute(20))
   today.add(scan(3, 1, 3), minute(70))
   check_undos(today, minute(80))
-}
-
-// The board saved this file, so don't edit it. It has carried bundles and every kind of entry.
-const saved_shift: [u8] = embed "../test/saved/shift-0002.json"
-
-test "a file with every kind of entry opens, and is saved again byte for byte" {
-  opened = Journal.from_json(saved_shift)
-  expect [0, 1, 2].map(step => opened.shift.pile(step)) == [[5], [4], [4, 5]]
-  expect "{opened.to_json(2, "an earlier run")}\n".bytes == saved_shift
 }

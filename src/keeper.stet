@@ -5,7 +5,8 @@ import uuid
 import zone { Zone }
 import ./events { Refused }
 import ./folder { Unusable, file_name }
-import ./journal { Journal, Label }
+import ./journal { Journal }
+import ./shift_file { Label }
 
 // A lock stays with the folder that it was taken on, wherever that's moved to.
 data Locked { _lock: io.Lock, folder: io.Stat }
@@ -56,7 +57,7 @@ pub fn Keeper.new(take path: Path) -> Keeper {
 pub fn Keeper.open_shift(edit self, local: Zone, now: Moment) -> (Int, Journal) {
   number = folder.latest_shift(@path) else return (1, folder.first_shift(@path, local, now))
   contents = folder.read(@path, file_name(number))
-  saved = Journal.from_json(contents) catch Refused(e) { fail folder.damaged(number, e) }
+  saved = shift_file.decode(contents) catch Refused(e) { fail folder.damaged(number, e) }
   (@opened, @latest) = ((number, Frozen.of(contents)), number)
 
   // Until its first entry, a shift can still follow line.json, and move to a later day.
@@ -70,7 +71,7 @@ pub fn Keeper.save_shift(edit self, number: Int, current: Journal) {
   place = io.Folder.open_to_edit(@path)
   if not BoardLock.is_on(identity(place)) { @move_in(place) }
   if @latest != some(number) and not @is_own(number) { folder.check_name_is_free(@path, number) }
-  place.save(file_name(number), current.to_json(number, @id))
+  place.save(file_name(number), shift_file.encode(current, number, @id))
   @latest = number
   if not (io.stat(@path) is some(found) and BoardLock.is_on(found)) {
     fail Unusable { reason: "the folder has been moved" }
@@ -93,7 +94,7 @@ fn Keeper.move_in(edit self, place: io.Folder) {
 pub fn Keeper.is_missing_entries(self, number: Int, current: Journal) -> Bool {
   found = (io.stat(@path) catch _ { return true }) else return false
   if @latest != some(number) or BoardLock.is_on(found) { return false }
-  there = Journal.from_json(folder.read(@path, file_name(number))) catch _ { return true }
+  there = shift_file.decode(folder.read(@path, file_name(number))) catch _ { return true }
   there.entries.first_items(current.entries.size) != current.entries
 }
 

@@ -13,6 +13,7 @@ import ./demo { Demo }
 import ./folder { Unusable }
 import ./keeper { BoardLock, Keeper, LockHolder }
 import ./keys
+import ./shift_file
 import ./view
 
 // Shows the balance board for a sewing line. FOLDER has its line.json, and its shifts are saved
@@ -63,7 +64,7 @@ fn run_line(path: Path) -> ui.Ending {
 
   if open.board.saving is not :saved or open.is_missing_from_folder() { open.save() }
   if open.board.saving is :failed(reason) {
-    Console.print(open.board.journal.to_json(open.number))
+    Console.print(shift_file.encode(open.board.journal, open.number))
     fail Unusable { reason: "can't save the shift, so it's printed above: {reason}" }
   }
 

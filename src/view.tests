@@ -1,9 +1,9 @@
 // A Session runs the view with no terminal.
 import zone { Zone }
 import ./events { Cut, Ticket, Transfer }
-import ./journal { Journal }
 import ./line { Line }
 import ./samples { clock, empty_journal, fresh_journal, minute }
+import ./shift_file
 
 // At 08:50, with 100 bundles cut. Ben takes 20 minutes over a bundle, and everyone else 10.
 fn with_slow_bodies() -> App {
@@ -225,7 +225,8 @@ test "a slow operator who sews through lunch is still slow, even after a restart
   }
 
   expect piles(state)[..2] == [500, 100]
-  reopened = App.new(Journal.from_json(state.journal.to_json()), state.local, clock("12:45"))
+  reopened =
+    App.new(shift_file.decode(shift_file.encode(state.journal)), state.local, clock("12:45"))
   expect reopened.outlook == state.outlook
 }
 
@@ -681,7 +682,8 @@ test "the likely output only keeps a bundle that's sent back if there's time to 
   expect piles(state)[7..] == [0, 10]
   expect press_at(edit state, "16:00", "{select(1)}1r").contains("Likely by 16:30 0 ")
 
-  reopened = App.new(Journal.from_json(state.journal.to_json()), state.local, clock("16:00"))
+  reopened =
+    App.new(shift_file.decode(shift_file.encode(state.journal)), state.local, clock("16:00"))
   expect reopened.outlook.likely == 0 and piles(reopened)[0] == 10
 }
 
@@ -739,7 +741,7 @@ test "the hint for r gives both forms" {
 }
 
 fn restarted(state: App) -> App {
-  App.new(Journal.from_json(state.journal.to_json()), state.local, state.outlook.now)
+  App.new(shift_file.decode(shift_file.encode(state.journal)), state.local, state.outlook.now)
 }
 
 // Amina sews five bundles at 75/h. The rest of her pile is held at 08:40, until an undo at 09:40.
