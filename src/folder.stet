@@ -1,4 +1,5 @@
-// A line's folder. It has line.json, which people write, and a numbered file for each shift.
+// Reads a line's folder. It has line.json, which people write, and a numbered file for each shift,
+// which only src/keeper writes.
 import io
 import zone { Zone }
 import ./events { Refused }
@@ -74,14 +75,6 @@ fn casts_doubt(other: ShiftFile, latest: ShiftFile) -> Bool {
     other.label.hours.start() >= latest.label.hours.end()
   } else {
     other.named != latest.named and other.label.hours.end() > latest.label.hours.start()
-  }
-}
-
-// Fails if there's a file with the name that a new shift needs.
-pub fn check_name_is_free(folder: Path, number: Int) {
-  is_taken = io.exists("{folder}/{file_name(number)}") catch e { fail Unusable { reason: "{e}" } }
-  if is_taken {
-    fail Unusable { reason: "The name {file_name(number)} is needed, but another file has it." }
   }
 }
 

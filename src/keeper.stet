@@ -1,5 +1,5 @@
-// A board's hold on its line's folder. Every save goes through here, so that no board saves over
-// another's entries, even if the folder is replaced by a copy while it's running.
+// A board's hold on its line's folder. A board only reaches the folder through here, so that it
+// never saves over another's entries, even if the folder is replaced by a copy while it's running.
 import io
 import uuid
 import zone { Zone }
@@ -34,14 +34,12 @@ fn lock(place: io.Folder) -> Locked {
 
 fn identity(place: io.Folder) -> io.Stat { place.stat() else fail place.error("", :missing) }
 
-// `id` goes in each file that this board saves. `opened` is the number and contents of the file
-// that it began with, and `latest` is the number of the last one that it opened or saved.
-pub type Keeper {
-  pub readonly path: Path,
-  id: Text,
-  opened: (Int, Frozen<List<u8>>)? = none,
-  latest: Int? = none,
-}
+// The file that a board began with, as it found it.
+data OpenedFile { number: Int, contents: Frozen<List<u8>> }
+
+// `id` goes in each file that this board saves. `opened` lets it know the one that an earlier run
+// saved, which has another id. `latest` is the number of the last file that it opened or saved.
+pub type Keeper { path: Path, id: Text, opened: OpenedFile? = none, latest: Int? = none }
 
 // Keeps other boards out of the folder, since each would save over the other's scans.
 pub fn Keeper.new(take path: Path) -> Keeper {
@@ -58,10 +56,18 @@ pub fn Keeper.open_shift(edit self, local: Zone, now: Moment) -> (Int, Journal) 
   number = folder.latest_shift(@path) else return (1, folder.first_shift(@path, local, now))
   contents = folder.read(@path, file_name(number))
   saved = shift_file.decode(contents) catch Refused(e) { fail folder.damaged(number, e) }
-  (@opened, @latest) = ((number, Frozen.of(contents)), number)
+  @opened = OpenedFile { number, contents: Frozen.of(contents) }
+  @latest = number
 
   // Until its first entry, a shift can still follow line.json, and move to a later day.
   (number, if saved.is_unused(now) { folder.next_shift(@path, saved, local, now) } else { saved })
+}
+
+// Returns shift `number`, which follows `ended` and has yet to be saved.
+pub fn Keeper.begin_shift(self, number: Int, ended: Journal, local: Zone, now: Moment) -> Journal {
+  // Refusing now keeps the board on a shift that it can save.
+  @check_name_is_free(number)
+  folder.next_shift(@path, ended, local, now)
 }
 
 pub fn Keeper.save_shift(edit self, number: Int, current: Journal) {
@@ -70,11 +76,22 @@ pub fn Keeper.save_shift(edit self, number: Int, current: Journal) {
   // It's saved through the very folder that's found to be locked, whatever is moved meanwhile.
   place = io.Folder.open_to_edit(@path)
   if not BoardLock.is_on(identity(place)) { @move_in(place) }
-  if @latest != some(number) and not @is_own(number) { folder.check_name_is_free(@path, number) }
+
+  // A copy may have taken a new shift's name since it was begun. But the file may be this board's
+  // own, from a save that was reported as failed.
+  if @latest != some(number) and not @is_own(number) { @check_name_is_free(number) }
   place.save(file_name(number), shift_file.encode(current, number, @id))
   @latest = number
   if not (io.stat(@path) is some(found) and BoardLock.is_on(found)) {
     fail Unusable { reason: "the folder has been moved" }
+  }
+}
+
+// Fails if a file has the name that a new shift needs, since saving the shift would replace it.
+fn Keeper.check_name_is_free(self, number: Int) {
+  is_taken = io.exists("{@path}/{file_name(number)}") catch e { fail Unusable { reason: "{e}" } }
+  if is_taken {
+    fail Unusable { reason: "The name {file_name(number)} is needed, but another file has it." }
   }
 }
 
@@ -102,7 +119,10 @@ pub fn Keeper.is_missing_entries(self, number: Int, current: Journal) -> Bool {
 // since.
 fn Keeper.is_own(self, number: Int) -> Bool {
   contents = folder.read(@path, file_name(number)) catch _ { return false }
-  if @opened is some(first) and first.0 == number and first.1.value == contents { return true }
+  if @opened is some(first) and first.number == number and first.contents.value == contents {
+    return true
+  }
+
   label = Label.from_json(contents) catch _ { return false }
   label.number == some(number) and label.saved_by == some(@id)
 }
