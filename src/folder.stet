@@ -7,36 +7,37 @@ import ./hours { Hours }
 import ./journal { Journal }
 import ./line { Line }
 import ./shift_file { Label }
+import ./unnumbered
 
 pub data Unusable { reason: Text }
 
-pub fn first_shift(folder: Path, local: Zone, now: Moment) -> Journal {
-  first = read_line(folder)
-  Journal.new(first, Hours.upcoming(first.layout.hours, local, now))
-}
-
 // A file with the name of shift `named`. It's a copy if its label has another number.
-data ShiftFile { named: Int, label: Label }
+pub data ShiftFile { named: Int, label: Label }
 
-fn ShiftFile.is_original(self) -> Bool { @label.number == some(@named) }
+pub fn ShiftFile.is_original(self) -> Bool { @label.number == some(@named) }
 
-// Returns the number of the latest shift that's saved, passing over copies.
+// Returns the number of the latest shift that's saved, passing over copies. That's the original
+// with the highest name. src/unnumbered has the exceptions for files that older versions saved.
 pub fn latest_shift(folder: Path) -> Int? {
   names = io.list_names(folder) catch e { fail Unusable { reason: "{e}" } }
-  numbers = names.filter_map(name => shift_number(name)).sorted()
-  var files = List<ShiftFile>()
-  for named in reverse numbers {
-    label = read_label(folder, named) catch e {
-      // A file with no number that carries on the run of names isn't a stray copy of this one.
-      if files.any(file => file.label.number is none and numbers.has(file.named - 1)) { continue }
-      fail e
-    }
+  files = read_to_original(folder, names.filter_map(name => shift_number(name)).sorted().reversed())
+  if files.is_empty() { none } else { pick_latest(files).named }
+}
 
-    files.push(ShiftFile { named, label })
-    if label.number == some(named) { break }
+// Reads the files, highest name first, as far as an original. It fails if one of those is damaged,
+// since that may be the latest shift.
+fn read_to_original(folder: Path, numbers: [Int]) -> List<ShiftFile> {
+  var files = List<ShiftFile>()
+  for at, named in numbers {
+    file = read_shift_file(folder, named)
+    files.push(file)
+    if file.is_original() { break }
+    if unnumbered.seems_original(file, numbers) {
+      return files + unnumbered.read_earlier(folder, numbers[at + 1..])
+    }
   }
 
-  if files.is_empty() { none } else { pick_latest(files).named }
+  files
 }
 
 // `files` has the highest name first.
@@ -52,10 +53,10 @@ fn pick_latest(files: [ShiftFile]) -> ShiftFile {
   }
 
   latest = files.first_where(file => file.is_original())
-    else files.first_where(file => file.label.number is none)
+    else unnumbered.highest(files)
     else fail Unusable { reason: "{file_name(files[0].named)} is a copy of a shift that's missing" }
   for other in files {
-    if casts_doubt(other, latest) {
+    if may_be_later(other, latest) {
       fail Unusable {
         reason: "can't tell whether {file_name(other.named)} or {file_name(latest.named)} is the latest shift, so move the other one out of the folder",
       }
@@ -65,17 +66,17 @@ fn pick_latest(files: [ShiftFile]) -> ShiftFile {
   latest
 }
 
-// Where a number is lacking, the hours have to say which of two files is of the later shift.
-fn casts_doubt(other: ShiftFile, latest: ShiftFile) -> Bool {
-  if other.label.number is some(number) and (latest.is_original() or number >= latest.named) {
-    return number > latest.named
+// True if `other` may be of a shift that came after `latest`, as a copy of one that's missing is.
+fn may_be_later(other: ShiftFile, latest: ShiftFile) -> Bool {
+  match (other.label.number, latest.label.number) {
+    (some(its_number), some(latest_number)) => its_number > latest_number
+    else => unnumbered.may_be_later(other, latest)
   }
+}
 
-  if latest.is_original() {
-    other.label.hours.start() >= latest.label.hours.end()
-  } else {
-    other.named != latest.named and other.label.hours.end() > latest.label.hours.start()
-  }
+pub fn first_shift(folder: Path, local: Zone, now: Moment) -> Journal {
+  first = read_line(folder)
+  Journal.new(first, Hours.upcoming(first.layout.hours, local, now))
 }
 
 // Begins the shift after `ended`, by line.json as it is now.
@@ -94,8 +95,12 @@ fn read_line(folder: Path) -> Line {
   }
 }
 
-fn read_label(folder: Path, number: Int) -> Label {
-  Label.from_json(read(folder, file_name(number))) catch Refused(e) { fail damaged(number, e) }
+pub fn read_shift_file(folder: Path, named: Int) -> ShiftFile {
+  label = Label.from_json(read(folder, file_name(named))) catch Refused(e) {
+    fail damaged(named, e)
+  }
+
+  ShiftFile { named, label }
 }
 
 pub fn damaged(number: Int, refused: Refused) -> Unusable {
