@@ -1,5 +1,5 @@
 import ./days { any_day }
-import ./events { Ticket }
+import ./events { scan }
 
 // In the last two hours of a made-up day, so after lunch and with little time to spare.
 fn late_in_the_day(seed: Int) -> App {
@@ -14,7 +14,7 @@ fn scan_any(edit state: App, now: Moment) {
     step = worker.station else continue
     bundle = shift.pile(step).first() else continue
     badge = shift.line.operators[operator].badge
-    return state.enter(:scan(Ticket { badge, bundle, operation: step + 1 }), now)
+    return state.enter(scan(badge, bundle, step + 1), now)
   }
 }
 

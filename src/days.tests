@@ -5,7 +5,8 @@ import random { Rng }
 import zone { Zone }
 import ./bundle { BundleNumber, Seconds }
 import ./events {
-  BundleFault, Cut, Delivery, Event, Passed, Range, Refused, ShirtFault, Ticket, Transfer,
+  Event, Refused, cut, expect_bundles, hold, move, pass, release, scan, send_bundle_back,
+  send_shirt_back, take_off,
 }
 import ./hours { Hours }
 import ./journal { Journal }
@@ -73,34 +74,32 @@ fn any_event(today: Journal, now: Moment, edit rng: Rng) -> Event {
   number = 1 + rng.below(40)
   held = shift.bundles.filter((_, bundle) => bundle.is_held).keys()
   match rng.below(26) {
-    0..=3 => :cut(Cut { first: number, last: number + rng.below(3), size: 1 + rng.below(12) })
-    4 => :move(Transfer { badge, operation: if rng.chance(0.8) { elsewhere + 1 } else { none } })
+    0..=3 => cut(number, to: number + rng.below(3), size: 1 + rng.below(12))
+    4 => move(badge, if rng.chance(0.8) { elsewhere + 1 } else { none })
     5 | 6 => {
       bundle = rng.choice(shift.bundles.keys()) else number
-      :send_shirt_back(ShirtFault { bundle, shirt: 1 + rng.below(3), operation: elsewhere + 1 })
+      send_shirt_back(bundle, 1 + rng.below(3), elsewhere + 1)
     }
-    7 if rng.choice(shift.repairs()) is some(repair) =>
-      :pass(Passed { bundle: repair.bundle, shirt: repair.shirt })
-    8 | 9 => :hold(one_of(shift.bundles.keys(), edit rng))
-    10 => :release(one_of(held, edit rng))
-    11 => :expected(Delivery {
-      bundles: Cut { first: number, last: number + rng.below(3), size: 1 + rng.below(12) },
+    7 if rng.choice(shift.repairs()) is some(repair) => pass(repair.bundle, repair.shirt)
+    8 | 9 => hold(one_of(shift.bundles.keys(), edit rng))
+    10 => release(one_of(held, edit rng))
+    11 => expect_bundles(
+      number,
+      number + rng.below(3),
+      size: 1 + rng.below(12),
       due: now + 30m * (rng.below(8) - 1),
-    })
-    12 => :take_off(one_of(held + shift.expected.keys(), edit rng))
+    )
+    12 => take_off(one_of(held + shift.expected.keys(), edit rng))
     13 => {
       bundle =
         rng.choice(shift.bundles.filter((_, each) => each.done_at.has(step)).keys()) else number
-      :send_bundle_back(BundleFault { bundle, operation: step + 1 })
+      send_bundle_back(bundle, step + 1)
     }
     else => {
       bundle = rng.choice(shift.pile(step)) else number
-      :scan(Ticket { badge, bundle, operation: step + 1 })
+      scan(badge, bundle, step + 1)
     }
   }
 }
 
-fn one_of(numbers: [BundleNumber], edit rng: Rng) -> Range {
-  number = rng.choice(numbers) else 1
-  Range { first: number, last: number }
-}
+fn one_of(numbers: [BundleNumber], edit rng: Rng) -> BundleNumber { rng.choice(numbers) else 1 }

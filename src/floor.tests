@@ -2,7 +2,7 @@
 // often sit idle, but everyone sews a bundle in exactly 12 minutes. Whatever else happens, the
 // board must never find another pace.
 import random { Rng }
-import ./events { BundleFault, Cut, Event, Range, Refused, Ticket, Transfer }
+import ./events { Event, Refused, cut, hold, move, release, scan, send_bundle_back, take_off }
 import ./journal { Journal }
 import ./line { Step }
 import ./samples { ben, bodies, empty_journal, inspect, join, minute }
@@ -31,10 +31,6 @@ fn Floor.new() -> Floor {
 
 fn Floor.enter(edit self, event: Event, now: Int) { @today.add(event, minute(0) + 1s * now) }
 
-fn Floor.cut(edit self, number: Int, now: Int) {
-  @enter(:cut(Cut { first: number, last: number, size: 10 }), now)
-}
-
 // True if someone has this bundle away from their own station.
 fn Floor.is_with_helper(self, number: Int) -> Bool {
   @jobs.any((operator, job) => {
@@ -46,7 +42,7 @@ fn Floor.finish_jobs(edit self, now: Int) {
   for operator, job in copy @jobs {
     if job.due > now { continue }
     _ = @jobs.swap_remove(operator)
-    @enter(:scan(Ticket { badge: operator + 1, bundle: job.bundle, operation: job.step + 1 }), now)
+    @enter(scan(operator + 1, job.bundle, job.step + 1), now)
     @scans += 1
     if @today.shift.workers[operator].station != some(job.step) {
       @ready_at[operator] = now + changeover
@@ -73,16 +69,15 @@ fn Floor.hold_or_release(edit self, edit rng: Rng, now: Int) {
   number = rng.choice(
     @today.shift.bundles.filter((_, each) => not each.is_done(@today.shift.line)).keys()
   ) else return
-  range = Range { first: number, last: number }
   if @today.shift.bundles[number].is_held {
-    if rng.chance(0.7) { return @enter(:release(range), now) }
-    @enter(:take_off(range), now)
-    @cut(number, now)
+    if rng.chance(0.7) { return @enter(release(number), now) }
+    @enter(take_off(number), now)
+    @enter(cut(number), now)
     return @half_sewn.retain((key, _) => key.0 != number)
   }
 
   if @is_with_helper(number) { return }
-  @enter(:hold(range), now)
+  @enter(hold(number), now)
   for operator, job in @jobs.filter((_, each) => each.bundle == number) {
     @half_sewn[(number, job.step)] = job.due - now
     _ = @jobs.swap_remove(operator)
@@ -103,7 +98,7 @@ fn Floor.send_bundle_back(edit self, edit rng: Rng, now: Int) {
     return
   }
 
-  @enter(:send_bundle_back(BundleFault { bundle: number, operation: step + 1 }), now)
+  @enter(send_bundle_back(number, step + 1), now)
   for operator, _ in sewing { _ = @jobs.swap_remove(operator) }
   @half_sewn.retain((key, _) => key.0 != number or not again.has(key.1))
 }
@@ -140,7 +135,7 @@ fn Floor.disturb(edit self, edit rng: Rng, now: Int) {
   if rng.chance(0.3) { return @start_job(operator, step, now) }
 
   operation: Int? = if home == some(step) { none } else { step + 1 }
-  @enter(:move(Transfer { badge: operator + 1, operation }), now)
+  @enter(move(operator + 1, operation), now)
   if rng.chance(0.5) { _ = @jobs.swap_remove(operator) }
   @ready_at[operator] = now + 60 * rng.below(11)
 
@@ -183,7 +178,7 @@ fn run_floor(
 ) -> Floor {
   var floor = Floor.new(), rng = random.new(seed)
   for now in 0..4 * 3600 by 60 {
-    if rng.chance(0.08) { floor.cut(now + 1, now) }
+    if rng.chance(0.08) { floor.enter(cut(now + 1), now) }
     floor.finish_jobs(now)
     if rng.chance(unrest) { floor.disturb(edit rng, now) }
     if rng.chance(holds) { floor.hold_or_release(edit rng, now) }
@@ -228,12 +223,10 @@ test "if someone sews outside working hours, the board still finds their true pa
   var today = empty_journal(), rng = random.new(seed), to_sew = sewing_time, has_scanned = false
   for minutes in -60..570 {
     now = minute(minutes)
-    if rng.chance(0.08) {
-      today.add(:cut(Cut { first: 100 + minutes, last: 100 + minutes, size: 10 }), now)
-    }
+    if rng.chance(0.08) { today.add(cut(100 + minutes), now) }
 
     if to_sew == 0 and today.shift.pile(bodies).first() is some(bundle) {
-      today.add(:scan(Ticket { badge: ben + 1, bundle, operation: bodies + 1 }), now)
+      today.add(scan(ben + 1, bundle, bodies + 1), now)
       (to_sew, has_scanned) = (sewing_time, true)
       if today.shift.timed_pace(ben, bodies) is some(pace) { expect pace.per_hour() == true_pace }
     }

@@ -1,7 +1,7 @@
 import system { FakeDisk }
-import ./events { Cut, Range, Ticket }
+import ./events { cut, hold, scan }
 import ./keeper { BoardLock, Keeper, LockHolder }
-import ./samples { cy, empty_journal, join, minute, small_layout }
+import ./samples { cy, empty_journal, join, minute, small_layout, with_bundles }
 
 fn disk_with_line() -> FakeDisk {
   var disk = FakeDisk.new()
@@ -35,7 +35,7 @@ test "a folder with no shifts begins the first, and doesn't write it yet" {
 test "the latest shift is resumed, with the layout that it began with" {
   var today = empty_journal()
   save_shift("a", 9999, today)
-  today.add(:cut(Cut { first: 1, last: 2, size: 10 }), minute(1))
+  today.add(cut(1, to: 2), minute(1))
   save_shift("a", 10_000, today)
   Fs.files["a/line.json"] = []
   Fs.files["a/shift-99999.json.bak"] = []
@@ -66,14 +66,11 @@ test "the next shift has line.json's hours as they are now, on the day that it's
 
 // Nobody presses n until 09:00 the next day, so the first hour's scans go into yesterday's shift.
 test "a shift that's begun late doesn't charge anyone for the time before it" {
-  var ended = empty_journal()
-  ended.add(:cut(Cut { first: 1, last: 1, size: 10 }), minute(0))
-  for part in [1, 2] {
-    ended.add(:scan(Ticket { badge: part, bundle: 1, operation: part }), minute(24 * 60 + 60))
-  }
+  var ended = with_bundles(1)
+  for part in [1, 2] { ended.add(scan(part, 1, part), minute(24 * 60 + 60)) }
 
   var next = next_shift("a", ended, Zone.new_utc(), minute(24 * 60 + 60))
-  next.add(:scan(Ticket { badge: 3, bundle: 1, operation: 3 }), minute(24 * 60 + 70))
+  next.add(scan(3, 1, 3), minute(24 * 60 + 70))
   expect next.shift.pace(cy, join).per_hour() == 60.0
 }
 
@@ -92,7 +89,7 @@ test "whenever the next shift is begun, its working time is just what's left of 
 
 test "a shift with no entries is begun afresh at a restart, with the bundles that it carries" {
   var friday = empty_journal()
-  friday.add(:cut(Cut { first: 1, last: 2, size: 10 }), minute(1))
+  friday.add(cut(1, to: 2), minute(1))
   save_shift("a", 2, next_shift("a", friday, Zone.new_utc(), minute(520)))
   Fs.files["a/line.json"] = copy small_layout.replace("Test line", "Edited line").bytes
 
@@ -105,16 +102,12 @@ test "a shift with no entries is begun afresh at a restart, with the bundles tha
 test "an undone hold only keeps a shift from being begun afresh while it has bundles being sewn" {
   (is_carried, restart, is_kept) = each((true, 70, true), (false, 70, false), (true, 600, false))
   var ended = empty_journal()
-  if is_carried {
-    ended.add(:cut(Cut { first: 1, last: 1, size: 10 }), minute(0))
-  }
+  if is_carried { ended.add(cut(1), minute(0)) }
 
   var today = ended.next(ended.shift.line, ended.hours)
-  if not is_carried {
-    today.add(:cut(Cut { first: 1, last: 1, size: 10 }), minute(0))
-  }
+  if not is_carried { today.add(cut(1), minute(0)) }
 
-  today.add(:hold(Range { first: 1, last: 1 }), minute(1))
+  today.add(hold(1), minute(1))
   for index in reverse today.standing() { today.undo(index, minute(60)) }
 
   save_shift("a", 2, today)
@@ -126,7 +119,7 @@ fn put(name: Str, day: Int, number: Int?) {
   small = empty_journal().shift.line
   var saved =
     Journal.new(small, Hours.upcoming(small.layout.hours, Zone.new_utc(), minute(1440 * day)))
-  saved.add(:cut(Cut { first: 1, last: 1, size: 10 }), saved.hours.start())
+  saved.add(cut(1), saved.hours.start())
   Fs.files["a/shift-{name}.json"] = copy shift_file.encode(saved, number).bytes
 }
 

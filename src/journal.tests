@@ -1,22 +1,15 @@
 import zone { Zone }
 import ./bundle { Expected }
-import ./events { BundleFault, Cut, Delivery, Passed, ShirtFault, Ticket, Transfer }
+import ./events {
+  BundleFault, cut, expect_bundles, hold, move, pass, release, scan, send_bundle_back,
+  send_shirt_back, take_off,
+}
 import ./forecast
 import ./samples {
-  ana, ben, bodies, empty_journal, eve, inspect, join, minute, sleeves, small_layout,
+  ana, ben, bodies, empty_journal, eve, inspect, join, minute, sleeves, small_layout, with_bundles,
 }
 import ./shift_file
 import ./wording
-
-pub fn with_bundles(count: Int) -> Journal {
-  var today = empty_journal()
-  today.add(:cut(Cut { first: 1, last: count, size: 10 }), minute(0))
-  today
-}
-
-pub fn scan(badge: Int, bundle: Int, operation: Int) -> Event {
-  :scan(Ticket { badge, bundle, operation })
-}
 
 fn reason(event: Event) -> Text {
   var today = with_bundles(2)
@@ -31,20 +24,20 @@ test "an event is described, or refused with a reason" {
   expect reason(scan(2, 1, 0)) == "There's no operation 0."
   expect reason(scan(2, 1, 1)) == "Ben isn't trained for Sleeves."
   expect reason(scan(3, 1, 3)) == "Bundle 1 hasn't been scanned at Sleeves and Bodies."
-  expect reason(:move(Transfer { badge: 5, operation: 2 })) == "Eve moved to Bodies"
-  expect reason(:move(Transfer { badge: 5, operation: none })) == "Eve left the line"
+  expect reason(move(5, 2)) == "Eve moved to Bodies"
+  expect reason(move(5, none)) == "Eve left the line"
 }
 
 test "if one bundle of several is refused, none is cut" {
   var today = empty_journal()
-  today.add(:cut(Cut { first: 5, last: 5, size: 10 }), minute(0))
-  expect today.add(:cut(Cut { first: 1, last: 9, size: 10 }), minute(1)) fails Refused { .. }
+  today.add(cut(5), minute(0))
+  expect today.add(cut(1, to: 9), minute(1)) fails Refused { .. }
   expect today.shift.bundles.keys() == [5] and today.entries.size == 1
 }
 
 test "lunch doesn't lower a pace" {
   var today = empty_journal()
-  today.add(:cut(Cut { first: 1, last: 1, size: 10 }), minute(235))
+  today.add(cut(1), minute(235))
   today.add(scan(2, 1, 2), minute(275))
   expect today.shift.station_pace(bodies) == 60.0
 }
@@ -66,7 +59,7 @@ test "after a scan at lunch, the next bundle is only timed if it arrived after w
   (arrival, is_timed) = each((230, false), (260, false), (270, false), (271, true))
   var today = with_bundles(1)
   today.add(scan(2, 1, 2), minute(245))
-  today.add(:cut(Cut { first: 2, last: 2, size: 10 }), minute(arrival))
+  today.add(cut(2), minute(arrival))
   today.add(scan(2, 2, 2), minute(285))
   expect (today.shift.timed_pace(ben, bodies) is not none) == is_timed
 }
@@ -101,26 +94,24 @@ pub type Action =
 
 fn events_for(action: Action) -> List<Event> {
   match action {
-    :cut(number) => [:cut(Cut { first: number, last: number, size: 3 })]
+    :cut(number) => [cut(number, size: 3)]
     :scan(operation, number) => [scan(operation, number, operation)]
     :sew(steps, number) => List.filled_by(steps, step => scan(step + 1, number, step + 1))
-    :send_shirt_back(bundle, shirt) => [
-      :send_shirt_back(ShirtFault { bundle, shirt, operation: 3 }),
-    ]
-    :pass(bundle, shirt) => [:pass(Passed { bundle, shirt })]
-    :move(badge, operation) => [:move(Transfer { badge, operation })]
-    :expected(number) => [expected(number, number, minute(60))]
-    :hold(number) => [:hold(Range { first: number, last: number })]
-    :release(number) => [:release(Range { first: number, last: number })]
-    :take_off(number) => [:take_off(Range { first: number, last: number })]
-    :send_bundle_back(operation, bundle) => [:send_bundle_back(BundleFault { bundle, operation })]
+    :send_shirt_back(bundle, shirt) => [send_shirt_back(bundle, shirt, 3)]
+    :pass(bundle, shirt) => [pass(bundle, shirt)]
+    :move(badge, operation) => [move(badge, operation)]
+    :expected(number) => [expect_bundles(number, number, size: 12, due: minute(60))]
+    :hold(number) => [hold(number)]
+    :release(number) => [release(number)]
+    :take_off(number) => [take_off(number)]
+    :send_bundle_back(operation, bundle) => [send_bundle_back(bundle, operation)]
   }
 }
 
 // The times are in any order, as if the computer's clock were being changed.
 pub fn after_actions(actions: [(Action, u8)]) -> Journal {
   var today = empty_journal()
-  today.add(:cut(Cut { first: 1, last: 1, size: 3 }), minute(0))
+  today.add(cut(1, size: 3), minute(0))
   for (action, at) in actions {
     for event in events_for(action) {
       today.add(event, minute(3 * Int(at) - 60)) catch Refused(_) {}
@@ -195,7 +186,7 @@ test "over two shifts, every shirt is finished exactly once" (actions: List<(Act
   for number in tomorrow.shift.bundles.keys() {
     for event in events_for(:release(Two(number)))
         + events_for(:sew(4, Two(number)))
-        + List.filled_by(3, index => Event.pass(Passed { bundle: number, shirt: index + 1 })) {
+        + List.filled_by(3, index => pass(number, index + 1)) {
       tomorrow.add(event, minute(1500)) catch Refused(_) {}
     }
   }
@@ -208,10 +199,9 @@ test "over two shifts, every shirt is finished exactly once" (actions: List<(Act
 
 test "a shirt from yesterday's output can't be sent back and counted again today" {
   var tomorrow = next_day(after_actions([(:sew(4, 1), 30), (:send_shirt_back(1, 2), 31)]))
-  expect tomorrow.add(
-    :send_shirt_back(ShirtFault { bundle: 1, shirt: 1, operation: 3 }),
-    minute(1500),
-  ) fails Refused { reason: "Shirt 1 of bundle 1 left in an earlier shift." }
+  expect tomorrow.add(send_shirt_back(1, 1, 3), minute(1500)) fails Refused {
+    reason: "Shirt 1 of bundle 1 left in an earlier shift.",
+  }
 }
 
 test "a bundle that waited overnight is timed from the start of the new shift" {
@@ -222,7 +212,7 @@ test "a bundle that waited overnight is timed from the start of the new shift" {
 
 test "a bundle that was cut in the afternoon is ready first thing next morning" {
   var today = empty_journal()
-  today.add(:cut(Cut { first: 1, last: 1, size: 10 }), minute(420))
+  today.add(cut(1), minute(420))
   var tomorrow = next_day(today)
   expect forecast.likely_output(tomorrow.shift, 0, end: 1800) == 10
   tomorrow.add(scan(2, 1, 2), minute(24 * 60 + 20))
@@ -239,9 +229,7 @@ test "a repair is handed over under the same shirt's number, at the same station
 
 test "bundles are handed over in the order that they were cut" {
   var today = empty_journal()
-  for number in [7, 3, 5] {
-    today.add(:cut(Cut { first: number, last: number, size: 10 }), minute(0))
-  }
+  for number in [7, 3, 5] { today.add(cut(number), minute(0)) }
 
   expect next_day(today).shift.pile(sleeves) == [7, 3, 5]
 }
@@ -270,43 +258,38 @@ test "standard times may change under bundles, but not the operations' names or 
 
 test "if one bundle of several can't be held or released, none is" {
   var today = with_bundles(3)
-  today.add(:hold(Range { first: 2, last: 2 }), minute(1))
+  today.add(hold(2), minute(1))
   before = copy today
-  expect today.add(:hold(Range { first: 1, last: 3 }), minute(2)) fails Refused {
-    reason: "Bundle 2 is on hold.",
-  }
+  expect today.add(hold(1, to: 3), minute(2)) fails Refused { reason: "Bundle 2 is on hold." }
 
-  expect today.add(:release(Range { first: 2, last: 3 }), minute(2)) fails Refused {
-    reason: "Bundle 3 isn't on hold.",
-  }
+  expect today.add(release(2, to: 3), minute(2)) fails Refused { reason: "Bundle 3 isn't on hold." }
 
   expect today == before
 }
 
 test "a bundle stays held in the next shift, and isn't timed there when it's released" {
   var today = with_bundles(2)
-  today.add(:hold(Range { first: 1, last: 1 }), minute(1))
+  today.add(hold(1), minute(1))
   var tomorrow = next_day(today)
   expect tomorrow.shift.pile(bodies) == [2] and tomorrow.shift.cut_shirts() == 20
 
-  tomorrow.add(:release(Range { first: 1, last: 1 }), minute(24 * 60))
+  tomorrow.add(release(1), minute(24 * 60))
   tomorrow.add(scan(2, 1, 2), minute(24 * 60 + 20))
   expect tomorrow.shift.timed_pace(ben, bodies) is none
 }
 
-fn expected(first: Int, last: Int, due: Moment) -> Event {
-  :expected(Delivery { bundles: Cut { first, last, size: 12 }, due })
-}
-
 test "bundles are only expected within the shift, and if none of them is on the line" {
-  expect reason(expected(3, 4, minute(60))) == "Bundles 3 to 4 due at 09:00, of 12 shirts each"
-  expect reason(expected(2, 4, minute(60))) == "Bundle 2 is already on the line."
-  expect reason(expected(3, 4, minute(each(-1, 511)))) == "Bundles have to be due within the shift."
+  expect reason(expect_bundles(3, 4, size: 12, due: minute(60)))
+    == "Bundles 3 to 4 due at 09:00, of 12 shirts each"
+  expect reason(expect_bundles(2, 4, size: 12, due: minute(60)))
+    == "Bundle 2 is already on the line."
+  expect reason(expect_bundles(3, 4, size: 12, due: minute(each(-1, 511))))
+    == "Bundles have to be due within the shift."
 }
 
 test "expected bundles are due at the next shift's start, even if its operations have changed" {
   var today = empty_journal()
-  today.add(expected(1, 1, minute(400)), minute(0))
+  today.add(expect_bundles(1, 1, size: 12, due: minute(400)), minute(0))
   edited = Line.from_json(small_layout.replace("Join", "Set"))
   tomorrow = today.next(edited, next_day(today).hours)
   expect tomorrow.shift.expected.get(1) == Expected { size: 12, due: minute(24 * 60), due_at: 0 }
@@ -314,10 +297,9 @@ test "expected bundles are due at the next shift's start, even if its operations
 
 test "sending a bundle back is described, or refused with a reason" {
   var today = with_bundles(1)
-  event = Event.send_bundle_back(BundleFault { bundle: 1, operation: 2 })
+  event = send_bundle_back(1, 2)
   expect reason(event) == "Bundle 1 has no scan at Bodies."
-  expect reason(:send_bundle_back(BundleFault { bundle: 1, operation: 5 }))
-    == "There's no operation 5."
+  expect reason(send_bundle_back(1, 5)) == "There's no operation 5."
 
   today.add(scan(2, 1, 2), minute(10))
   today.add(event, minute(20))
@@ -327,7 +309,7 @@ test "sending a bundle back is described, or refused with a reason" {
 test "a bundle that's sent back at lunch is timed from when work resumes" {
   var today = with_bundles(1)
   today.add(scan(2, 1, 2), minute(10))
-  today.add(:send_bundle_back(BundleFault { bundle: 1, operation: 2 }), minute(250))
+  today.add(send_bundle_back(1, 2), minute(250))
   today.add(scan(2, 1, 2), minute(280))
   expect today.shift.workers[ben].timings.map(timing => timing.worked / 60) == [10, 10]
 }
@@ -335,7 +317,7 @@ test "a bundle that's sent back at lunch is timed from when work resumes" {
 test "a bundle from yesterday can be sent back, unless it was through the last operation" {
   steps = each(3, 4)
   var tomorrow = next_day(after_actions([(:sew(steps, 1), 30), (:send_shirt_back(1, 2), 31)]))
-  event = Event.send_bundle_back(BundleFault { bundle: 1, operation: 3 })
+  event = send_bundle_back(1, 3)
   if steps == 4 {
     expect tomorrow.add(event, minute(1500)) fails Refused {
       reason: "Bundle 1 is already through Inspect.",

@@ -1,6 +1,4 @@
-import ./samples { bodies, eve, inspect, join, sleeves, small_layout, small_line }
-
-const example: [u8] = embed "../example/line.json"
+import ./samples { bodies, eve, example_layout, inspect, join, sleeves, small_layout, small_line }
 
 // Returns why the small line is refused once `text` has been replaced.
 fn refusal(text: Str, replacement: Str) -> Text {
@@ -16,13 +14,13 @@ test "names become steps" {
 }
 
 test "the steps from one on leave out those of the other parts" {
-  shirt_line = Line.from_json(example)
+  shirt_line = Line.from_json(example_layout)
   expect shirt_line.steps_from(0) == [0, 1, 5, 6, 7, 8]
   expect shirt_line.steps_from(3) == [3, 4, 5, 6, 7, 8]
   expect shirt_line.steps_from(8) == [8]
 }
 
-test "the example is a valid line" { expect Line.from_json(example).operations.size == 9 }
+test "the example is a valid line" { expect Line.from_json(example_layout).operations.size == 9 }
 
 test "an operator may begin the shift off the line" {
   spare = Line.from_json(small_layout.replace(`"Eve", "station": "Sleeves",`, `"Eve",`))

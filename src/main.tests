@@ -7,7 +7,7 @@ import server/scenarios {
   HostProcess, becomes_true, main_host, move_clock, power_loss, read_file, remove_file, run_command,
   set_disk_fault, start_command, wait, write_file,
 }
-import ./samples { small_layout }
+import ./samples { example_layout, small_layout }
 
 fn with_line(scene: fn()) {
   scenarios.run(main, autostart: false, files: [("a/line.json", small_layout)], scene)
@@ -240,7 +240,7 @@ test "a ticket with a letter in it is refused, and isn't saved" with scenarios {
 test "held and expected bundles go on into the next shift, and are there after a restart"
     with scenarios {
   with_line(() => {
-    write_file("a/line.json", example.replace("Shirt line A", "Test line"))
+    write_file("a/line.json", example_layout.replace("Shirt line A", "Test line"))
     board = open_board()
     press(board, "1-3b2h4-6-12-1500e", "Expected 36")
     move_clock(10h)
@@ -279,8 +279,6 @@ test "a bundle that was sent back is still to be sewn after a restart, and in th
   })
 }
 
-const example: [u8] = embed "../example/line.json"
-
 fn check_before_start(board: HostProcess) {
   expect screen(board).contains("Cut 30\n Expected 36    On hold 10 ")
   expect pile_of(board, "Amina") == "20"
@@ -295,7 +293,7 @@ fn pile_of(board: HostProcess, operator: Str) -> Text {
 
 fn with_example_line(scene: fn()) {
   with_line(() => {
-    write_file("a/line.json", example.replace("Shirt line A", "Test line"))
+    write_file("a/line.json", example_layout.replace("Shirt line A", "Test line"))
     scene()
   })
 }

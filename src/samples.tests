@@ -3,6 +3,7 @@
 import time
 import zone { Zone }
 import ./bundle { Expected }
+import ./events { cut }
 import ./hours { Hours }
 import ./journal { Journal }
 import ./line { Line }
@@ -35,6 +36,9 @@ pub const small_layout = """
     \{"badge": 4, "name": "Di", "station": "Inspect", "trained": \{"Inspect": 100}},
     \{"badge": 5, "name": "Eve", "station": "Sleeves", "trained": \{"Sleeves": 100, "Bodies": 50}}]}
   """
+
+// The line that comes with the program, whose break is from 12:00 to 12:30.
+pub const example_layout: [u8] = embed "../example/line.json"
 
 pub fn small_line() -> Line {
   Line.from_json(small_layout) catch e { panic("{e.reason}") }
@@ -74,3 +78,10 @@ pub fn fresh_journal(line: Line) -> Journal {
 }
 
 pub fn empty_journal() -> Journal { fresh_journal(small_line()) }
+
+// The small line, with bundles 1 to `count` of ten shirts each added at the start of the shift.
+pub fn with_bundles(count: Int) -> Journal {
+  var today = empty_journal()
+  today.add(cut(1, to: count), minute(0)) catch e { panic("{e.reason}") }
+  today
+}

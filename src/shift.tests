@@ -2,6 +2,16 @@ import ./samples {
   ana, ben, bodies, cy, di, due_after, eve, inspect, join, sew, shift_with, sleeves, small_layout,
 }
 
+// The only bundle has been scanned everywhere but at inspection.
+fn at_inspection() -> Shift {
+  var today = shift_with(1)
+  for (operator, step) in [(ana, sleeves), (ben, bodies), (cy, join)] {
+    today.scan(operator, 1, step, at: 600)
+  }
+
+  today
+}
+
 test "a cut bundle is work for the first step of each part" {
   today = shift_with(2)
   expect today.pile(sleeves) == [1, 2] and today.pile(bodies) == [1, 2]
@@ -97,11 +107,7 @@ test "a finished shirt that's sent back counts once, however often it goes round
 }
 
 test "a shirt that's sent back during inspection counts once, whichever comes back first" {
-  var today = shift_with(1)
-  for (operator, step) in [(ana, sleeves), (ben, bodies), (cy, join)] {
-    today.scan(operator, 1, step, at: 600)
-  }
-
+  var today = at_inspection()
   today.send_shirt_back(1, 1, join)
   today.send_shirt_back(1, 10, join)
   today.pass_repair(1, 1)
@@ -252,16 +258,6 @@ test "only an expected or held bundle can be taken off, and the others keep thei
 
   for number in [1, 5] { today.take_off(number) }
   expect today.pile(bodies) == [2, 3, 4] and today.cut_shirts() == 30 and today.expected.is_empty()
-}
-
-// The only bundle has been scanned everywhere but at inspection.
-fn at_inspection() -> Shift {
-  var today = shift_with(1)
-  for (operator, step) in [(ana, sleeves), (ben, bodies), (cy, join)] {
-    today.scan(operator, 1, step, at: 600)
-  }
-
-  today
 }
 
 test "a bundle that's sent back has to be sewn again from there, as often as it's sent" {

@@ -2,10 +2,10 @@ import zone { Zone }
 import ./app { App }
 import ./bundle { Seconds, Shirt }
 import ./days { any_day }
-import ./events { Cut }
+import ./events { cut, scan }
 import ./hours { Span }
-import ./journal { Action, Four, after_actions, next_day, scan, with_bundles }
-import ./samples { empty_journal, inspect, minute }
+import ./journal { Action, Four, after_actions, next_day }
+import ./samples { empty_journal, inspect, minute, with_bundles }
 
 test "a saved shift reads back the same" (actions: List<(Action, u8)>) {
   today = after_actions(actions)
@@ -31,7 +31,7 @@ test "a file with every kind of entry opens, and is saved again byte for byte" {
 
 test "a shift that was saved before bundles could be held, expected or sent back still opens" {
   var today = next_day(after_actions([(:sew(2, 1), 100)]))
-  today.add(:cut(Cut { first: 2, last: 3, size: 7 }), minute(24 * 60))
+  today.add(cut(2, to: 3, size: 7), minute(24 * 60))
   var saved = encode(today)
   for added in [
     `,"is_held":false`,

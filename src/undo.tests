@@ -1,8 +1,8 @@
 import random
 import ./days { any_day }
-import ./events { BundleFault, Cut, Event, Range, Refused }
-import ./journal { Journal, scan, with_bundles }
-import ./samples { ben, bodies, join, minute }
+import ./events { Event, Refused, cut, hold, release, scan, send_bundle_back }
+import ./journal { Journal }
+import ./samples { ben, bodies, join, minute, with_bundles }
 import ./shift_file
 
 // Undoes each hold and sending back in turn. The bundles have to be as if it had never been
@@ -46,9 +46,9 @@ test "that's so however often the same bundle has been held, sent back or brough
     now += 1m * (rng.below(10) - 2)  // The clock may be set back.
     (bundle, operation) = (1 + rng.below(3), 1 + rng.below(3))
     event: Event = match rng.below(8) {
-      0 => :hold(Range { first: bundle, last: bundle + rng.below(2) })
-      1 | 2 => :release(Range { first: bundle, last: bundle })
-      3 | 4 => :send_bundle_back(BundleFault { bundle, operation })
+      0 => hold(bundle, to: bundle + rng.below(2))
+      1 | 2 => release(bundle)
+      3 | 4 => send_bundle_back(bundle, operation)
       else => scan(operation, bundle, operation)
     }
 
@@ -68,9 +68,9 @@ test "a later hold still interrupts the same people once a sending back is undon
     today.add(event, minute(0))
   }
 
-  today.add(:cut(Cut { first: 3, last: 3, size: 10 }), minute(0))
-  today.add(:send_bundle_back(BundleFault { bundle: 1, operation: 2 }), minute(0))
-  today.add(:hold(Range { first: 1, last: 1 }), minute(5))
+  today.add(cut(3), minute(0))
+  today.add(send_bundle_back(1, 2), minute(0))
+  today.add(hold(1), minute(5))
   for event in [scan(2, 3, 2), scan(3, 2, 3)] { today.add(event, minute(15)) }
 
   today.undo(6, minute(20))
@@ -80,8 +80,8 @@ test "a later hold still interrupts the same people once a sending back is undon
 test "undoing a sending back changes no timing, even if the clock was set back after it" {
   var today = with_bundles(1)
   for step in 1..=3 { today.add(scan(step, 1, step), minute(0)) }
-  today.add(:send_bundle_back(BundleFault { bundle: 1, operation: 3 }), minute(60))
-  today.add(:send_bundle_back(BundleFault { bundle: 1, operation: 2 }), minute(10))
+  today.add(send_bundle_back(1, 3), minute(60))
+  today.add(send_bundle_back(1, 2), minute(10))
   today.add(scan(2, 1, 2), minute(20))
   today.add(scan(3, 1, 3), minute(70))
   check_undos(today, minute(80))

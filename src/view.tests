@@ -1,14 +1,13 @@
 // A Session runs the view with no terminal.
 import zone { Zone }
-import ./events { Cut, Ticket, Transfer }
+import ./events { cut, move, scan }
 import ./line { Line }
-import ./samples { clock, empty_journal, fresh_journal, minute }
+import ./samples { clock, empty_journal, example_layout, fresh_journal, minute, with_bundles }
 import ./shift_file
 
 // At 08:50, with 100 bundles cut. Ben takes 20 minutes over a bundle, and everyone else 10.
 fn with_slow_bodies() -> App {
-  var today = empty_journal()
-  today.add(:cut(Cut { first: 1, last: 100, size: 10 }), minute(0))
+  var today = with_bundles(100)
   for (minutes, badge, bundle, operation) in [
     (10, 1, 1, 1),
     (10, 5, 2, 1),
@@ -24,7 +23,7 @@ fn with_slow_bodies() -> App {
     (40, 5, 8, 1),
     (50, 3, 2, 3),
   ] {
-    today.add(:scan(Ticket { badge, bundle, operation }), minute(minutes))
+    today.add(scan(badge, bundle, operation), minute(minutes))
   }
 
   App.new(today, Zone.new_utc(), minute(50))
@@ -123,7 +122,7 @@ test "a station's details list its pile and its repairs" {
 
 test "a pace that's too quick to believe is marked as only the rating" {
   var today = empty_journal()
-  today.add(:cut(Cut { first: 1, last: 1, size: 10 }), minute(49))
+  today.add(cut(1), minute(49))
   var state = App.new(today, Zone.new_utc(), minute(50))
   expect press(edit state, "1-1-1\r").contains("Ana #1 60/h rated")
 }
@@ -200,11 +199,9 @@ test "a small screen still shows every station's status" {
   expect ["Bodies ◆", "SLOW", "Inspect", "OUT OF WORK"].all(text => screen.contains(text))
 }
 
-const example: [u8] = embed "../example/line.json"
-
 // A fresh shift on the example line, whose break is from 12:00 to 12:30.
 fn example_board(amina_rating: Int = 100) -> App {
-  layout = example.replace(`"Hem sleeves": 100`, "\"Hem sleeves\": {amina_rating}")
+  layout = example_layout.replace(`"Hem sleeves": 100`, "\"Hem sleeves\": {amina_rating}")
   App.new(fresh_journal(Line.from_json(layout)), Zone.new_utc(), minute(0))
 }
 
@@ -494,7 +491,7 @@ test "an expected bundle keeps its size unless e or b gives one, even if its e i
 }
 
 test "the board suggests a move for bundles that are only expected" {
-  layout = example.replace(`"Attach collar": 100`, `"Attach collar": 60`)
+  layout = example_layout.replace(`"Attach collar": 100`, `"Attach collar": 60`)
   var state = App.new(fresh_journal(Line.from_json(layout)), Zone.new_utc(), minute(0))
   _ = press_at(edit state, "08:00", "1-10b")
   expect state.outlook.likely == 100 and state.outlook.suggestion is none
@@ -804,8 +801,8 @@ test "an undone hold isn't shown as an entry, and doesn't keep an earlier one fr
 fn with_bo_hemming(amina_left: Str, bo_moved: Str) -> App {
   var state = example_board()
   _ = press_at(edit state, "08:00", "1-60b")
-  state.enter(:move(Transfer { badge: 1, operation: none }), clock(amina_left))
-  state.enter(:move(Transfer { badge: 2, operation: 1 }), clock(bo_moved))
+  state.enter(move(1, none), clock(amina_left))
+  state.enter(move(2, 1), clock(bo_moved))
   state
 }
 
@@ -885,7 +882,7 @@ test "someone who is off the line is suggested, and listed before an equal move 
 }
 
 test "c warns, and opens no dialog, at a station that nobody is trained for" {
-  var layout = Line.from_json(example).layout
+  var layout = Line.from_json(example_layout).layout
   layout.operators.retain(operator => operator.name != "Jamal" and operator.name != "Kiran")
   var state = App.new(fresh_journal(Line.new(layout)), Zone.new_utc(), minute(0))
   expect press_at(edit state, "08:00", "{select(9)}c").contains("Nobody is trained for Inspect.")
