@@ -13,10 +13,21 @@ fn with_line(scene: fn()) {
   scenarios.run(main, autostart: false, files: [("a/line.json", small_layout)], scene)
 }
 
+fn with_example_line(scene: fn()) {
+  with_line(() => {
+    write_file("a/line.json", example_layout.replace("Shirt line A", "Test line"))
+    scene()
+  })
+}
+
 fn screen(board: HostProcess) -> Text {
   var pane = tui.Pane.new(80, 24, 0)
   _ = pane.push(board.terminal_output().bytes)
   pane.frame(0).text()
+}
+
+fn pile_of(board: HostProcess, operator: Str) -> Text {
+  screen(board).cut_text(operator).1?.words().first() else panic("{operator} isn't shown")
 }
 
 // Types the keys, and waits for the screen to show the text.
@@ -29,6 +40,39 @@ fn open_board() -> HostProcess {
   board = start_command("a", has_terminal: true)
   press(board, "", "Test line")
   board
+}
+
+fn quit(board: HostProcess, exit_code: Int = 0) {
+  board.type_text("q")
+  expect board.wait_for_exit(5s) == exit_code
+}
+
+fn end_shift(board: HostProcess, after: Duration = 24h) {
+  move_clock(after)
+  press(board, "", "The shift is over")
+}
+
+fn is_turned_away() -> Bool {
+  run_command("a").stderr.contains("another board is using that folder")
+}
+
+fn shift_file(number: Int) -> Text { "a/shift-{number.zero_pad(4)}.json" }
+
+fn contents(path: Str) -> Text { read_file(path) else panic("there's no {path}") }
+
+fn move_folder(from: Str, to: Str) {
+  main_host().run_function(() => io.rename("./{from}", "./{to}") catch e { panic("{e}") })
+}
+
+fn copy_folder(from: Str, to: Str) {
+  names = main_host().run_function(() => io.list_names("./{from}") catch e { panic("{e}") })
+  for name in names { write_file("{to}/{name}", contents("{from}/{name}")) }
+}
+
+// Moves the folder away, and puts a copy in its place.
+fn swap_folder(to: Str = "old") {
+  move_folder("a", to)
+  copy_folder(to, "a")
 }
 
 test "q quits, and Ctrl-C isn't a success" with scenarios {
@@ -45,8 +89,7 @@ test "a second board on the same folder is turned away" with scenarios {
     first = open_board()
     second = run_command("a")
     expect second.exit_code == 1 and second.stderr.contains("another board is using that folder")
-    first.type_text("q")
-    expect first.wait_for_exit(5s) == 0
+    quit(first)
   })
 }
 
@@ -73,8 +116,7 @@ test "a scan that was shown survives a kill, a signal or a power cut" with scena
     _ = board.wait_for_exit(10s)
     again = open_board()
     press(again, "2-1-2\r", "Bundle 1 was already scanned")
-    again.type_text("q")
-    expect again.wait_for_exit(5s) == 0
+    quit(again)
   })
 }
 
@@ -85,9 +127,8 @@ test "on a full disk, the board says so and saves when it can" with scenarios {
     press(board, "1-5b", "NOT SAVED")
     set_disk_fault(:ok)
     expect becomes_true(5s, () => not screen(board).contains("NOT SAVED"))
-    expect read_file("a/shift-0001.json") is some(saved) and saved.contains(`"last":5`)
-    board.type_text("q")
-    expect board.wait_for_exit(5s) == 0
+    expect contents(shift_file(1)).contains(`"last":5`)
+    quit(board)
   })
 }
 
@@ -96,8 +137,8 @@ test "a shift that can't be saved is printed at the end" with scenarios {
     board = open_board()
     set_disk_fault(:full)
     press(board, "1-5b", "NOT SAVED")
-    board.type_text("q")
-    expect board.wait_for_exit(5s) == 1 and board.terminal_output().contains(`"last":5`)
+    quit(board, exit_code: 1)
+    expect board.terminal_output().contains(`"last":5`)
   })
 }
 
@@ -106,8 +147,7 @@ test "with no folder, the demo runs a minute a second" with scenarios {
     board = start_command("", has_terminal: true)
     press(board, "", "10:02 · 5h 58m of work left")
     press(board, "my", "moved to Attach collar")
-    board.type_text("q")
-    expect board.wait_for_exit(5s) == 0
+    quit(board)
   })
 }
 
@@ -116,8 +156,7 @@ test "n starts the next shift once this one is over, with the bundles that were 
   with_line(() => {
     board = open_board()
     press(board, "1-5b1-1-1\r2-1-2\r3-1-3\r4-1-4\r2-2-2\rn", "Finished 10 ")
-    move_clock(48h)
-    press(board, "", "The shift is over")
+    end_shift(board, after: 48h)
 
     write_file("a/line.json", small_layout.replace("Join", "Set"))
     press(board, "n", "The operations can't change")
@@ -125,10 +164,9 @@ test "n starts the next shift once this one is over, with the bundles that were 
     press(board, "n", "Edited line")
     press(board, "1-2-1\r3-2-3\r", "Cy finished bundle 2")
     expect screen(board).contains("Finished 0 ") and screen(board).contains("Cut 40")
-    expect read_file("a/shift-0001.json") is some(first) and first.contains("Test line")
-    expect read_file("a/shift-0002.json") is not none
-    board.type_text("q")
-    expect board.wait_for_exit(5s) == 0
+    expect contents(shift_file(1)).contains("Test line")
+    expect read_file(shift_file(2)) is not none
+    quit(board)
   })
 }
 
@@ -137,9 +175,8 @@ test "an undo is saved" with scenarios {
     board = open_board()
     press(board, "1-5b6-9b", "Cut 90")
     press(board, "uy", "Cut 50")
-    expect read_file("a/shift-0001.json") is some(saved) and not saved.contains(`"last":9`)
-    board.type_text("q")
-    expect board.wait_for_exit(5s) == 0
+    expect not contents(shift_file(1)).contains(`"last":9`)
+    quit(board)
   })
 }
 
@@ -157,8 +194,7 @@ test "whatever fails, the shift can be opened again with every entry that was sh
     power_loss()
     again = open_board()
     expect screen(again).contains("Cut 90") or (not was_saved and screen(again).contains("Cut 50"))
-    again.type_text("q")
-    expect again.wait_for_exit(5s) == 0
+    quit(again)
   })
 }
 
@@ -167,8 +203,7 @@ test "a restart in the second shift finds its scans, and doesn't count yesterday
   with_line(() => {
     board = open_board()
     press(board, "1-2b1-1-1\r2-1-2\r3-1-3\r4-1-4\r1-7r", "Finished 9 ")
-    move_clock(48h)
-    press(board, "", "The shift is over")
+    end_shift(board, after: 48h)
     press(board, "n", "Cut 11")
     press(board, "1-7f2-2-2\r", "Ben finished bundle 2")
     power_loss()
@@ -177,8 +212,7 @@ test "a restart in the second shift finds its scans, and doesn't count yesterday
     expect screen(again).contains("Finished 1 ") and screen(again).contains("Cut 11")
     press(again, "2-2-2\r", "Bundle 2 was already scanned")
     press(again, "1-6r", "left in an earlier shift")
-    again.type_text("q")
-    expect again.wait_for_exit(5s) == 0
+    quit(again)
   })
 }
 
@@ -187,13 +221,11 @@ test "the next shift waits until this one is saved" with scenarios {
     board = open_board()
     set_disk_fault(:full)
     press(board, "1-5b", "NOT SAVED")
-    move_clock(48h)
-    press(board, "", "The shift is over")
+    end_shift(board, after: 48h)
     press(board, "n", "This shift has to be saved first.")
     set_disk_fault(:ok)
-    board.type_text("q")
-    expect board.wait_for_exit(5s) == 0
-    expect read_file("a/shift-0001.json") is some(saved) and saved.contains(`"last":5`)
+    quit(board)
+    expect contents(shift_file(1)).contains(`"last":5`)
   })
 }
 
@@ -204,9 +236,8 @@ test "n does nothing during a break" with scenarios {
     move_clock(3h + 10m)
     press(board, "", "on a break")
     press(board, "n2-2-2\r", "Ben finished bundle 2")
-    expect screen(board).contains("Finished 10 ") and read_file("a/shift-0002.json") is none
-    board.type_text("q")
-    expect board.wait_for_exit(5s) == 0
+    expect screen(board).contains("Finished 10 ") and read_file(shift_file(2)) is none
+    quit(board)
   })
 }
 
@@ -214,16 +245,14 @@ test "the shift that n began is the one that's found after a restart" with scena
   with_line(() => {
     board = open_board()
     press(board, "1-5b1-1-1\r2-1-2\r3-1-3\r4-1-4\r", "Finished 10 ")
-    move_clock(48h)
-    press(board, "", "The shift is over")
+    end_shift(board, after: 48h)
     press(board, "n", "Cut 40")
     power_loss()
 
     again = open_board()
     press(again, "1-2-1\r2-2-2\r3-2-3\r4-2-4\r", "Di finished bundle 2")
     expect screen(again).contains("Finished 10 ") and screen(again).contains("Cut 40")
-    again.type_text("q")
-    expect again.wait_for_exit(5s) == 0
+    quit(again)
   })
 }
 
@@ -231,20 +260,25 @@ test "a ticket with a letter in it is refused, and isn't saved" with scenarios {
   with_line(() => {
     board = open_board()
     press(board, "1-120b1-1O1-1\r", "1-1O1-1: ")
-    expect read_file("a/shift-0001.json") is some(saved) and not saved.contains(`"scan"`)
-    board.type_text("q")
-    expect board.wait_for_exit(5s) == 0
+    expect not contents(shift_file(1)).contains(`"scan"`)
+    quit(board)
   })
+}
+
+fn check_before_start(board: HostProcess) {
+  expect screen(board).contains("Cut 30\n Expected 36    On hold 10 ")
+  expect pile_of(board, "Amina") == "20"
+  press(board, "w", "Due at 08:00       bundles 4 to 6")
+  board.type_text("\x1b")
+  expect becomes_true(5s, () => not screen(board).contains("Due at"))
 }
 
 test "held and expected bundles go on into the next shift, and are there after a restart"
     with scenarios {
-  with_line(() => {
-    write_file("a/line.json", example_layout.replace("Shirt line A", "Test line"))
+  with_example_line(() => {
     board = open_board()
     press(board, "1-3b2h4-6-12-1500e", "Expected 36")
-    move_clock(10h)
-    press(board, "", "The shift is over")
+    end_shift(board, after: 10h)
     press(board, "n", "shift starts")
     check_before_start(board)
     power_loss()
@@ -255,8 +289,7 @@ test "held and expected bundles go on into the next shift, and are there after a
     press(again, "", "Late 36")
     press(again, "4-6b2g", "Bundle 2 released")
     expect screen(again).contains("Cut 66\n──") and pile_of(again, "Amina") == "66"
-    again.type_text("q")
-    expect again.wait_for_exit(5s) == 0
+    quit(again)
   })
 }
 
@@ -269,53 +302,19 @@ test "a bundle that was sent back is still to be sewn after a restart, and in th
 
     again = open_board()
     press(again, "3-1-3\r", "Bundle 1 hasn't been scanned at Bodies.")
-    move_clock(48h)
-    press(again, "", "The shift is over")
+    end_shift(again, after: 48h)
     press(again, "n4-1-4\r", "Bundle 1 hasn't been scanned at Join.")
     press(again, "2-1-2\r3-1-3\r4-1-4\r", "Finished 10 ")
-    expect read_file("a/shift-0002.json") is some(saved) and saved.contains(`"scan"`)
-    again.type_text("q")
-    expect again.wait_for_exit(5s) == 0
+    expect contents(shift_file(2)).contains(`"scan"`)
+    quit(again)
   })
 }
-
-fn check_before_start(board: HostProcess) {
-  expect screen(board).contains("Cut 30\n Expected 36    On hold 10 ")
-  expect pile_of(board, "Amina") == "20"
-  press(board, "w", "Due at 08:00       bundles 4 to 6")
-  board.type_text("\x1b")
-  expect becomes_true(5s, () => not screen(board).contains("Due at"))
-}
-
-fn pile_of(board: HostProcess, operator: Str) -> Text {
-  screen(board).cut_text(operator).1?.words().first() else panic("{operator} isn't shown")
-}
-
-fn with_example_line(scene: fn()) {
-  with_line(() => {
-    write_file("a/line.json", example_layout.replace("Shirt line A", "Test line"))
-    scene()
-  })
-}
-
-fn quit(board: HostProcess) {
-  board.type_text("q")
-  expect board.wait_for_exit(5s) == 0
-}
-
-fn end_shift(board: HostProcess) {
-  move_clock(24h)
-  press(board, "", "The shift is over")
-}
-
-fn contents(path: Str) -> Text { read_file(path) else panic("there's no {path}") }
 
 test "a backup in the folder is never opened or changed" with scenarios {
   with_example_line(() => {
     var board = open_board()
     press(board, "1-5b1-1-1\r", "Amina finished bundle 1")
-    (backup, copies) =
-      (contents("a/shift-0001.json"), ["a/shift-20270107.json", "a/shift-0107.json"])
+    (backup, copies) = (contents(shift_file(1)), [shift_file(20_270_107), shift_file(107)])
     for path in copies { write_file(path, backup) }
     press(board, "1-2-1\r4-1-3\r", "Dev finished bundle 1")
     quit(board)
@@ -331,7 +330,7 @@ test "a backup in the folder is never opened or changed" with scenarios {
     press(board, "n1-4-1\r", "Amina finished bundle 4")
     quit(board)
 
-    remove_file("a/shift-0001.json")
+    remove_file(shift_file(1))
     board = open_board()
     expect pile_of(board, "Amina") == "10"
     quit(board)
@@ -343,19 +342,17 @@ test "n is refused while a backup has the next shift's name" with scenarios {
   with_line(() => {
     board = open_board()
     press(board, "1-5b", "Cut 50")
-    backup = contents("a/shift-0001.json")
-    write_file("a/shift-0002.json", backup)
+    backup = contents(shift_file(1))
+    write_file(shift_file(2), backup)
     end_shift(board)
     press(board, "n", "shift-0002.json")
-    expect contents("a/shift-0002.json") == backup and screen(board).contains("The shift is over")
+    expect contents(shift_file(2)) == backup and screen(board).contains("The shift is over")
 
-    remove_file("a/shift-0002.json")
+    remove_file(shift_file(2))
     press(board, "n", "of work left")
     quit(board)
   })
 }
-
-fn shift_file(number: Int) -> Text { "a/shift-{number.zero_pad(4)}.json" }
 
 // Copies are made of any shift's file, under any name that's free, even one that was cleared out.
 test "whatever is copied or cleared out, the real shift is opened, and no copy changes"
@@ -402,19 +399,6 @@ test "whatever is copied or cleared out, the real shift is opened, and no copy c
   })
 }
 
-fn move_folder(from: Str, to: Str) {
-  main_host().run_function(() => io.rename("./{from}", "./{to}") catch e { panic("{e}") })
-}
-
-fn copy_folder(from: Str, to: Str) {
-  names = main_host().run_function(() => io.list_names("./{from}") catch e { panic("{e}") })
-  for name in names { write_file("{to}/{name}", contents("{from}/{name}")) }
-}
-
-fn is_turned_away() -> Bool {
-  run_command("a").stderr.contains("another board is using that folder")
-}
-
 test "a board that has saved in a copy of its folder keeps a second one out" with scenarios {
   with_example_line(() => {
     board = open_board()
@@ -438,18 +422,12 @@ test "a board doesn't save over one that got to a copy of its folder first" with
     quit(second)
 
     press(first, "1-1-1\r", "NOT SAVED")
-    first.type_text("q")
-    expect first.wait_for_exit(5s) == 1 and first.terminal_output().contains(`"badge":1,"bundle":1`)
+    quit(first, exit_code: 1)
+    expect first.terminal_output().contains(`"badge":1,"bundle":1`)
     again = open_board()
     expect pile_of(again, "Esra") == "10"
     quit(again)
   })
-}
-
-// Moves the folder away, and puts a copy in its place.
-fn swap_folder(to: Str = "old") {
-  move_folder("a", to)
-  copy_folder(to, "a")
 }
 
 // Every entry adds a bundle with a number of its own.
@@ -511,8 +489,7 @@ test "a second board's undo or next shift isn't saved over, or hidden, by the fi
     press(first, first_keys, "NOT SAVED")
     wait(5s)
     expect [1, 2].map(number => read_file(shift_file(number))) == saved and not is_turned_away()
-    first.type_text("q")
-    expect first.wait_for_exit(5s) == 1
+    quit(first, exit_code: 1)
   })
 }
 
@@ -647,12 +624,12 @@ test "a damaged file stops the board if its name is above the latest shift's, an
     press(board, "1-3b", "Cut 30")
     quit(board)
 
-    write_file("a/shift-20270107.json", "")
+    write_file(shift_file(20_270_107), "")
     stopped = run_command("a")
     expect stopped.exit_code == 1 and stopped.stderr.contains("shift-20270107.json is damaged")
 
-    remove_file("a/shift-20270107.json")
-    write_file("a/shift-0000.json", "")
+    remove_file(shift_file(20_270_107))
+    write_file(shift_file(0), "")
     again = open_board()
     expect screen(again).contains("Cut 30\n")
     quit(again)
