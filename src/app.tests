@@ -1,5 +1,6 @@
 import ./days { any_day }
 import ./events { scan }
+import ./samples { minute, with_bundles }
 
 // In the last two hours of a made-up day, so after lunch and with little time to spare.
 fn late_in_the_day(seed: Int) -> App {
@@ -55,4 +56,10 @@ test "reviewing a suggestion opens on that very move" {
   }
 
   expect behind_another > 0
+}
+
+test "an entry brings the figures up to the time that it's made" {
+  var state = App.new(with_bundles(2), Zone.new_utc(), minute(0))
+  state.enter(scan(1, 1, 1), minute(10))
+  expect state.outlook == App.new(state.journal, state.local, minute(10)).outlook
 }

@@ -1,53 +1,10 @@
-// A Session runs the view with no terminal.
 import zone { Zone }
 import ./events { cut, move, scan }
 import ./line { Line }
 import ./samples { clock, empty_journal, example_layout, fresh_journal, minute, with_bundles }
-import ./shift_file
-
-// At 08:50, with 100 bundles cut. Ben takes 20 minutes over a bundle, and everyone else 10.
-fn with_slow_bodies() -> App {
-  var today = with_bundles(100)
-  for (minutes, badge, bundle, operation) in [
-    (10, 1, 1, 1),
-    (10, 5, 2, 1),
-    (20, 2, 1, 2),
-    (20, 1, 3, 1),
-    (20, 5, 4, 1),
-    (30, 3, 1, 3),
-    (30, 1, 5, 1),
-    (30, 5, 6, 1),
-    (40, 2, 2, 2),
-    (40, 4, 1, 4),
-    (40, 1, 7, 1),
-    (40, 5, 8, 1),
-    (50, 3, 2, 3),
-  ] {
-    today.add(scan(badge, bundle, operation), minute(minutes))
-  }
-
-  App.new(today, Zone.new_utc(), minute(50))
-}
-
-fn render(edit session: ui.Session, edit state: App, now: Moment) -> Text {
-  frame = session.render((edit provider) => with ui.View = edit provider {
-    show(edit state, now)
-    keys.take_strays(edit state, now)
-  })
-
-  frame.text()
-}
-
-// Types the keys, by default at 08:50, and returns the screen with single spaces between its words.
-fn press(edit state: App, keys: Str, now: Moment = minute(50)) -> Text {
-  var session = ui.Session.new((80, 24))
-  session.send_keys(keys, uses_alt: false)
-  render(edit session, edit state, now).lines().map(row => row.words().list().join(" ")).join("\n")
-}
-
-fn screen_after(keys: Str) -> Text {
-  var state = with_slow_bodies()
-  press(edit state, keys)
+import ./screens/helpers {
+  at_inspection, down, end, escape, example_board, fresh_board, hem_sleeves, piles, press, refusal,
+  render, restarted, screen_after, select, totals, with_slow_bodies,
 }
 
 test "the board shows the totals, and each station's pile, pace and status" {
@@ -83,7 +40,7 @@ test "a refused ticket stays in view, and doesn't spoil the next" {
 }
 
 test "a warning goes away after a while, or at Esc" {
-  expect not screen_after("3-9-3\r\x1b").contains("3-9-3")
+  expect not screen_after("3-9-3\r{escape}").contains("3-9-3")
 
   var state = with_slow_bodies(), session = ui.Session.new((80, 24))
   session.send_keys("b")
@@ -93,7 +50,7 @@ test "a warning goes away after a while, or at Esc" {
 }
 
 test "a ticket can be corrected, ended by LF or pasted" {
-  keys = each("2-4\x7f3-2\r", "99\x1b2-3-2\r", "2-3-2\n", "\x1b[200~1-9-1\n2-3-2\n\x1b[201~")
+  keys = each("2-4\x7f3-2\r", "99{escape}2-3-2\r", "2-3-2\n", "\x1b[200~1-9-1\n2-3-2\n\x1b[201~")
   expect screen_after(keys).contains("Ben finished bundle 3 at Bodies")
 }
 
@@ -103,21 +60,21 @@ test "b adds bundles" {
 
 test "r sends a shirt back to the selected station, and f passes it" {
   var state = with_slow_bodies()
-  screen = press(edit state, "\x1b[B1-7r")
+  screen = press(edit state, "{select(2)}1-7r")
   expect screen.contains("Shirt 7 of bundle 1 sent back to Bodies")
   expect screen.contains("Finished 9 Likely by 16:30 229 In repair 1")
   expect press(edit state, "1-7f1-7f").contains("Finished 10 Likely by 16:30 230 In repair 0")
 }
 
 test "a joining step's details say which parts it's waiting for" {
-  screen = screen_after("\x1b[B\x1b[B")
+  screen = screen_after(select(3))
   expect screen.contains("Crew Cy #3 60/h\nReady nothing, waiting for Bodies\n")
   expect screen.contains("Apart bundles 3 to 8 not through Bodies")
 }
 
 test "a station's details list its pile and its repairs" {
   expect screen_after("1-7r").contains("Ready bundles 9 to 100\nRepair 1-7\n")
-  expect not screen_after("1-7r\x1b[B").contains("Repair 1-7")
+  expect not screen_after("1-7r{select(2)}").contains("Repair 1-7")
 }
 
 test "a pace that's too quick to believe is marked as only the rating" {
@@ -137,7 +94,7 @@ test "the suggested move shows its gain, and happens only at y" {
   var state = with_slow_bodies()
   expect press(edit state, "").contains("Move Eve from Sleeves: +190 shirts")
   expect press(edit state, "m\r").contains("Likely by 16:30: 230 now, 420 with this move")
-  expect press(edit state, "\x1b").contains("Likely by 16:30 230")
+  expect press(edit state, escape).contains("Likely by 16:30 230")
 
   screen = press(edit state, "my")
   expect screen.contains("Eve moved to Bodies") and screen.contains("Likely by 16:30 420")
@@ -155,10 +112,10 @@ test "operators go on scanning while the supervisor thinks over a move" {
 
 test "c offers other moves, and shows what they would lose" {
   var state = with_slow_bodies()
-  screen = press(edit state, "\x1b[Bc\x1b[B")
+  screen = press(edit state, "{select(2)}c{down}")
   expect screen.contains("Cy from Join 60/h rated -210")
   expect screen.contains("This leaves nobody at Join.")
-  expect press(edit state, "\x1b[By").contains("Ben left the line")
+  expect press(edit state, "{down}y").contains("Ben left the line")
 }
 
 test "with no suggestion, the board says why" {
@@ -189,7 +146,7 @@ test "u takes out a mistake, and not a scan that arrives meanwhile" {
 
 test "an entry that later ones depend on can't be undone" {
   var state = with_slow_bodies()
-  expect press(edit state, "u\x1b[Fy").contains("A later entry depends on that one")
+  expect press(edit state, "u{end}y").contains("A later entry depends on that one")
   expect state.journal == with_slow_bodies().journal
 }
 
@@ -198,20 +155,6 @@ test "a small screen still shows every station's status" {
   screen = render(edit session, edit state, minute(50))
   expect ["Bodies ◆", "SLOW", "Inspect", "OUT OF WORK"].all(text => screen.contains(text))
 }
-
-// A fresh shift on the example line, whose break is from 12:00 to 12:30.
-fn example_board(amina_rating: Int = 100) -> App {
-  layout = example_layout.replace(`"Hem sleeves": 100`, "\"Hem sleeves\": {amina_rating}")
-  App.new(fresh_journal(Line.from_json(layout)), Zone.new_utc(), minute(0))
-}
-
-// What the board shows for Hem sleeves: its pace to the nearest shirt an hour, Std and status.
-fn hem_sleeves(state: App) -> Text {
-  shown = state.outlook.stations[0]
-  "{shown.per_hour.to_fixed(0)}/h {shown.efficiency else panic("nobody is there")}% {shown.status}"
-}
-
-fn piles(state: App) -> List<Size> { state.outlook.stations.map(each => each.pile_shirts) }
 
 test "a slow operator who sews through lunch is still slow, even after a restart" {
   var state = example_board()
@@ -222,9 +165,7 @@ test "a slow operator who sews through lunch is still slow, even after a restart
   }
 
   expect piles(state)[..2] == [500, 100]
-  reopened =
-    App.new(shift_file.decode(shift_file.encode(state.journal)), state.local, clock("12:45"))
-  expect reopened.outlook == state.outlook
+  expect restarted(state).outlook == state.outlook
 }
 
 test "someone who scans nothing during lunch is timed across it" {
@@ -249,7 +190,7 @@ test "a bundle that's scanned after the end is finished, and isn't timed" {
   var state = example_board()
   _ = press(edit state, "1b1-1-1\r2-1-2\r4-1-3\r5-1-4\r6-1-5\r7-1-6\r9-1-7\r", clock("16:10"))
   _ = press(edit state, "10-1-8\r", clock("16:20"))
-  screen = press(edit state, "11-1-9\r\x1b[F", clock("16:35"))
+  screen = press(edit state, "11-1-9\r{select(9)}", clock("16:35"))
   expect screen.contains("Finished 10 ") and screen.contains("Kiran #11 100/h rated")
 }
 
@@ -263,7 +204,7 @@ test "after a scan before the shift, timing begins with the next bundle but one"
 
 test "a trainee who has learned the job is shown at their timed pace" {
   var state = example_board(amina_rating: 30)
-  _ = press(edit state, "1-60b", clock("08:00"))
+  _ = press(edit state, "1-60b")
   for bundle in 1..=12 {
     _ = press(edit state, "1-{bundle}-1\r", clock("08:00") + 8m * bundle)
     expect hem_sleeves(state) == "75/h 96% working"
@@ -279,7 +220,7 @@ test "a pace gives way to the rating only above both three times that and 150% o
   )
 
   var state = example_board(rating)
-  _ = press(edit state, "1-60b", clock("08:00"))
+  _ = press(edit state, "1-60b")
   expect press(edit state, "1-1-1\r", clock("08:00") + took).contains("Amina #1 {shown}\n")
 }
 
@@ -315,7 +256,7 @@ test "a stray character shows on the entry line, until Backspace or Esc removes 
   var state = with_120_bundles()
   expect press(edit state, "1-1O").contains("Scan › 1-1O_")
   expect press(edit state, "\x7f01-1\r").contains("Amina finished bundle 101 at")
-  expect press(edit state, "1-é\x1b1-7-1\r").contains("Amina finished bundle 7 at")
+  expect press(edit state, "1-é{escape}1-7-1\r").contains("Amina finished bundle 7 at")
 }
 
 test "a stray character before an entry does no harm, and nor do blanks after it" {
@@ -389,57 +330,32 @@ test "a control character outside ASCII, or a byte that isn't UTF-8, isn't dropp
 }
 
 test "an arrow, or an escape sequence that the board doesn't know, isn't part of a ticket" {
-  sequence = each("\x1b[B", "\x1b[C", "\x1b[99;99X", "\x1b[I")
+  sequence = each(down, "\x1b[C", "\x1b[99;99X", "\x1b[I")
   expect screen_after("2-3{sequence}1-2\r").contains("Ben finished bundle 31 at Bodies")
-}
-
-// Lets the clock reach a time such as "09:00", and then types the keys.
-fn press_at(edit state: App, time_of_day: Str, keys: Str = "") -> Text {
-  state.refresh(clock(time_of_day))
-  press(edit state, keys, clock(time_of_day))
-}
-
-// Returns why the entry was refused, and checks that it changed nothing.
-fn refusal(edit state: App, keys: Str) -> Text {
-  before = copy state.journal
-  _ = press(edit state, "\x1b{keys}", state.outlook.now)
-  expect state.journal == before
-  replace(edit state.warning, "")
 }
 
 test "a hold leaves a station out of work, and doesn't lower its pace" {
   var state = example_board()
-  _ = press_at(edit state, "08:00", "1-3b")
-  _ = press_at(edit state, "08:08", "1-1-1\r")
-  expect press_at(edit state, "08:14", "2h").contains("Bundle 2 put on hold")
-  _ = press_at(edit state, "08:22", "1-3-1\r")
-  screen = press_at(edit state, "09:00")
+  _ = press(edit state, "1-3b")
+  _ = press(edit state, "1-1-1\r", clock("08:08"))
+  expect press(edit state, "2h", clock("08:14")).contains("Bundle 2 put on hold")
+  _ = press(edit state, "1-3-1\r", clock("08:22"))
+  screen = press(edit state, "", clock("09:00"))
   expect screen.contains("Likely by 16:30 20 In repair 0 Cut 30\nOn hold 10 ─")
   expect hem_sleeves(state) == "75/h 96% out_of_work" and piles(state)[2] == 20
   expect refusal(edit state, "1-2-1\r") == "1-2-1: Bundle 2 is on hold."
 
-  expect press_at(edit state, "09:00", "2g").contains("Bundle 2 released")
+  expect press(edit state, "2g").contains("Bundle 2 released")
   expect state.outlook.likely == 30 and hem_sleeves(state) == "75/h 96% working"
-  _ = press_at(edit state, "09:03", "1-2-1\r4b")
+  _ = press(edit state, "1-2-1\r4b", clock("09:03"))
   expect hem_sleeves(state) == "75/h 96% working"
-  expect press_at(edit state, "09:15", "1-4-1\r").contains("Amina #1 60/h\n")
+  expect press(edit state, "1-4-1\r", clock("09:15")).contains("Amina #1 60/h\n")
 }
 
-// Bundle 1 is the only one, and is scanned everywhere but Inspect.
-fn at_inspection(time_of_day: Str = "08:00") -> App {
-  var state = example_board()
-  _ = press_at(
-    edit state,
-    time_of_day,
-    "1b1-1-1\r2-1-2\r4-1-3\r5-1-4\r6-1-5\r7-1-6\r9-1-7\r10-1-8\r",
-  )
-  state
-}
-
-// That bundle has its shirt 3 sent back, and is held.
+// Bundle 1 has reached Inspect, has its shirt 3 sent back, and is held.
 fn held_at_inspection() -> App {
   var state = at_inspection()
-  expect press_at(edit state, "08:00", "1-3r1h").contains("In repair 1 Cut 10\n")
+  expect press(edit state, "1-3r1h").contains("In repair 1 Cut 10\n")
   state
 }
 
@@ -447,38 +363,38 @@ test "a held bundle's repair can pass, but it's only finished once it's released
   var state = held_at_inspection()
   expect refusal(edit state, "1-4r") == "1-4: Bundle 1 is on hold."
   expect refusal(edit state, "11-1-9\r") == "11-1-9: Bundle 1 is on hold."
-  expect press_at(edit state, "08:00", "1-3f").contains("Finished 0 Likely by 16:30 0 In repair 0")
-  expect press_at(edit state, "08:00", "1g11-1-9\r").contains("Finished 10 ")
+  expect press(edit state, "1-3f").contains("Finished 0 Likely by 16:30 0 In repair 0")
+  expect press(edit state, "1g11-1-9\r").contains("Finished 10 ")
   expect refusal(edit state, "1h") == "1: Bundle 1 is already through Inspect."
   expect refusal(edit state, "1t") == "1: Bundle 1 isn't expected or on hold."
 }
 
 test "a bundle that's taken off takes its repairs with it" {
   var state = held_at_inspection()
-  screen = press_at(edit state, "08:00", "1t")
+  screen = press(edit state, "1t")
   expect screen.contains("Bundle 1 taken off") and screen.contains("In repair 0 Cut 0\n")
 }
 
 test "a recut starts with no scans, and the pace from the first one stays" {
   var state = example_board()
-  _ = press_at(edit state, "08:00", "1b")
-  _ = press_at(edit state, "08:08", "1-1-1\r")
-  screen = press_at(edit state, "08:16", "2-1-2\r{"\x1b[B".repeat(5)}")
+  _ = press(edit state, "1b")
+  _ = press(edit state, "1-1-1\r", clock("08:08"))
+  screen = press(edit state, "2-1-2\r{select(6)}", clock("08:16"))
   expect screen.contains("Apart bundle 1 not through Attach collar") and piles(state)[2] == 10
-  expect not press_at(edit state, "08:20", "1h").contains("Apart") and piles(state)[2] == 0
-  expect press_at(edit state, "08:20", "1t").contains("Cut 0\n")
-  expect press_at(edit state, "08:20", "1b").contains("Cut 10\n")
+  expect not press(edit state, "1h", clock("08:20")).contains("Apart") and piles(state)[2] == 0
+  expect press(edit state, "1t").contains("Cut 0\n")
+  expect press(edit state, "1b").contains("Cut 10\n")
   expect hem_sleeves(state) == "75/h 96% working"
 
-  _ = press_at(edit state, "08:20", "4-1-3\r5-1-4\r6-1-5\r")
+  _ = press(edit state, "4-1-3\r5-1-4\r6-1-5\r")
   expect state.warning == "" and piles(state)[5] == 0 and piles(state)[0] == 10
   expect state.journal.entries[4].event is :take_off(_)
-  expect refusal(edit state, "u{"\x1b[B".repeat(4)}y").starts_with("A later entry depends")
+  expect refusal(edit state, "u{down.repeat(4)}y").starts_with("A later entry depends")
 }
 
 test "a station doesn't say that it's waiting for a step that only a held bundle is at" {
   var state = example_board()
-  expect press(edit state, "1b\x1b[B").contains("waiting for Hem sleeves")
+  expect press(edit state, "1b{select(2)}").contains("waiting for Hem sleeves")
   expect press(edit state, "1h").contains("waiting for the cutting room")
 }
 
@@ -487,27 +403,19 @@ test "an expected bundle keeps its size unless e or b gives one, even if its e i
   expect press(edit state, "6-8-12-1000e8-9-1100e").contains("8 to 9 due at 11:00, of mixed sizes")
   expect press(edit state, "6b").contains("Bundle 6 added, of 12 shirts\n")
   expect press(edit state, "7-7-9-1100e7-9b").contains("Cut 43\n")
-  expect press(edit state, "u\x1b[Fy").contains("Cut 43\n") and state.journal.entries.size == 4
+  expect press(edit state, "u{end}y").contains("Cut 43\n") and state.journal.entries.size == 4
 }
 
 test "the board suggests a move for bundles that are only expected" {
   layout = example_layout.replace(`"Attach collar": 100`, `"Attach collar": 60`)
-  var state = App.new(fresh_journal(Line.from_json(layout)), Zone.new_utc(), minute(0))
-  _ = press_at(edit state, "08:00", "1-10b")
+  var state = fresh_board(Line.from_json(layout))
+  _ = press(edit state, "1-10b")
   expect state.outlook.likely == 100 and state.outlook.suggestion is none
 
-  screen = press_at(edit state, "08:00", "11-70-0900e")
+  screen = press(edit state, "11-70-0900e")
   expect state.outlook.likely == 320 and screen.contains("Tightest step: Attach collar")
   expect screen.contains("Move Carmen from Attach cuffs: +200 shirts")
-  expect press_at(edit state, "08:00", "my").contains("Likely by 16:30 520 ")
-}
-
-// The likely output, Cut, and whichever of Expected, Late and On hold are shown.
-fn totals(screen: Str) -> Text {
-  rows = screen.lines()
-  likely = rows[1].words().get(5) else panic("the totals are cut short")
-  cut = rows[1].cut_text("Cut ").1 else panic("the totals are cut short")
-  "Likely {likely} Cut {cut} {rows[2].replace("─", "")}".trim()
+  expect press(edit state, "my").contains("Likely by 16:30 520 ")
 }
 
 test "the likely output takes in expected bundles, by their due time, until they're taken off" {
@@ -519,32 +427,32 @@ test "the likely output takes in expected bundles, by their due time, until they
     ("16-60t", "Likely 150 Cut 150"),
     ("uy", "Likely 380 Cut 150 Expected 450"),
   ] {
-    expect totals(press_at(edit state, "08:00", keys)) == shown and piles(state)[0] == 150
+    expect totals(press(edit state, keys)) == shown and piles(state)[0] == 150
   }
 
   // Working time has stood still since 12:00, but being late goes by the clock.
-  expect not press_at(edit state, "12:14").contains("Late")
-  expect press_at(edit state, "12:15").contains("Expected 450 Late 450 ")
+  expect not press(edit state, "", clock("12:14")).contains("Late")
+  expect press(edit state, "", clock("12:15")).contains("Expected 450 Late 450 ")
 }
 
 test "someone who waits for late bundles is out of work, and not slow" {
   var state = example_board()
-  _ = press_at(edit state, "08:00", "1-2b3-60-0830e")
-  _ = press_at(edit state, "08:08", "1-1-1\r")
-  _ = press_at(edit state, "08:16", "1-2-1\r")
-  expect not press_at(edit state, "08:29").contains("Late")
-  expect totals(press_at(edit state, "08:50")) == "Likely 480 Cut 20 Expected 580 Late 580"
+  _ = press(edit state, "1-2b3-60-0830e")
+  _ = press(edit state, "1-1-1\r", clock("08:08"))
+  _ = press(edit state, "1-2-1\r", clock("08:16"))
+  expect not press(edit state, "", clock("08:29")).contains("Late")
+  expect totals(press(edit state, "", clock("08:50"))) == "Likely 480 Cut 20 Expected 580 Late 580"
   expect hem_sleeves(state) == "75/h 96% out_of_work"
   expect refusal(edit state, "1-3-1\r").starts_with("1-3-1: Bundle 3 is expected")
 
-  expect totals(press_at(edit state, "09:00", "3-60b")).ends_with(" Cut 600")
-  _ = press_at(edit state, "09:08", "1-3-1\r")
+  expect totals(press(edit state, "3-60b", clock("09:00"))).ends_with(" Cut 600")
+  _ = press(edit state, "1-3-1\r", clock("09:08"))
   expect hem_sleeves(state) == "75/h 96% working"
 }
 
 test "a range is accepted or refused whole, with the reason" {
   var state = example_board()
-  expect totals(press_at(edit state, "08:00", "1-5b6-8-12-1000e5h"))
+  expect totals(press(edit state, "1-5b6-8-12-1000e5h"))
     == "Likely 76 Cut 50 Expected 36 On hold 10"
   for (keys, reason) in [
     ("5-9-1000e", "Bundle 5 is already on the line."),
@@ -561,14 +469,14 @@ test "a range is accepted or refused whole, with the reason" {
     expect refusal(edit state, keys).contains(reason)
   }
 
-  expect totals(press_at(edit state, "08:00", "8-9b")).ends_with("Cut 72 Expected 24 On hold 10")
-  expect totals(press_at(edit state, "08:00", "7-7-9b")).ends_with("Cut 81 Expected 12 On hold 10")
-  expect totals(press_at(edit state, "08:00", "5-6t")).ends_with("Cut 71")
+  expect totals(press(edit state, "8-9b")).ends_with("Cut 72 Expected 24 On hold 10")
+  expect totals(press(edit state, "7-7-9b")).ends_with("Cut 81 Expected 12 On hold 10")
+  expect totals(press(edit state, "5-6t")).ends_with("Cut 71")
 }
 
 test "Late stands out from the other totals" {
   var state = example_board(), session = ui.Session.new((80, 24))
-  _ = press_at(edit state, "08:00", "1b1h2-2-0800e")
+  _ = press(edit state, "1b1h2-2-0800e")
   frame =
     session.render((edit provider) => with ui.View = edit provider { show(edit state, minute(0)) })
 
@@ -584,7 +492,7 @@ test "the board only says that every bundle should be finished if none is held o
   )
 
   var state = example_board()
-  expect press_at(edit state, "08:00", "1-3b{keys}").contains(advice)
+  expect press(edit state, "1-3b{keys}").contains(advice)
 }
 
 // The rows that w shows.
@@ -598,12 +506,12 @@ fn waiting_list(screen: Str) -> List<Text> {
 
 test "w lists expected bundles by due time, marking the late ones, and then held ones" {
   var state = example_board()
-  expect press_at(edit state, "08:00", "w").contains("No bundles are expected or on hold.")
-  expect waiting_list(press_at(edit state, "08:00", "\x1b1-15b16-60-0900ew"))
+  expect press(edit state, "w").contains("No bundles are expected or on hold.")
+  expect waiting_list(press(edit state, "{escape}1-15b16-60-0900ew"))
     == ["Due at 09:00 bundles 16 to 60 450 shirts"]
 
-  _ = press_at(edit state, "08:00", "\x1b7h3-4h61-62-5-0830e20-20-1215e")
-  expect waiting_list(press_at(edit state, "08:30", "w")) == [
+  _ = press(edit state, "{escape}7h3-4h61-62-5-0830e20-20-1215e")
+  expect waiting_list(press(edit state, "w", clock("08:30"))) == [
     "Due at 08:30 LATE bundles 61 to 62 10 shirts",
     "Due at 09:00 bundles 16 to 19 40 shirts",
     "Due at 09:00 bundles 21 to 60 400 shirts",
@@ -615,32 +523,27 @@ test "w lists expected bundles by due time, marking the late ones, and then held
 
 test "the list scrolls, takes scans while it's open, and closes at Esc" {
   var state = example_board()
-  for number in 1..=30 {
-    _ = press_at(edit state, "08:00", "{2 * number}-{2 * number}-0900e")
-  }
+  for number in 1..=30 { _ = press(edit state, "{2 * number}-{2 * number}-0900e") }
 
-  var screen = press_at(edit state, "08:00", "1bw")
+  var screen = press(edit state, "1bw")
   expect screen.contains("bundle 2 10 shirts") and not screen.contains("bundle 60 10 shirts")
 
-  screen = press_at(edit state, "08:08", "\x1b[F1-1-1\r")
+  screen = press(edit state, "{end}1-1-1\r", clock("08:08"))
   expect screen.contains("bundle 60 10 shirts") and screen.contains("Amina finished bundle 1")
-  expect waiting_list(press_at(edit state, "08:08", "\x1b")) == []
+  expect waiting_list(press(edit state, escape)) == []
 }
 
 test "the highest bundle number can be expected, added, held, listed and taken off" {
   top = Int.max_value()
   var state = example_board()
-  screen = press_at(edit state, "08:00", "{top - 1}-{top}-0900e{top}b{top}h{top}g{top}hw")
+  screen = press(edit state, "{top - 1}-{top}-0900e{top}b{top}h{top}g{top}hw")
   expect waiting_list(screen).size == 2
-  expect totals(press_at(edit state, "08:00", "\x1b{top - 1}-{top}t")) == "Likely 0 Cut 0"
+  expect totals(press(edit state, "{escape}{top - 1}-{top}t")) == "Likely 0 Cut 0"
 }
-
-// The keys that select a station, by its number on the screen.
-fn select(operation: Int) -> Text { "\x1b[H{"\x1b[B".repeat(operation - 1)}" }
 
 test "r sends a whole bundle back, and it goes down the line again by ordinary tickets" {
   var state = at_inspection()
-  screen = press_at(edit state, "08:00", "{select(5)}1r{select(6)}")
+  screen = press(edit state, "{select(5)}1r{select(6)}")
   expect screen.contains("08:00 Bundle 1 sent back to Attach collar\n")
   expect screen.contains("Apart bundle 1 not through Attach collar")
   expect screen.contains("Finished 0 Likely by 16:30 10 In repair 0 Cut 10\n")
@@ -649,158 +552,153 @@ test "r sends a whole bundle back, and it goes down the line again by ordinary t
   expect refusal(edit state, "7-1-6\r").ends_with("hasn't been scanned at Attach collar.")
   expect refusal(edit state, "2-1-2\r").ends_with("was already scanned at Attach cuffs.")
 
-  _ = press_at(edit state, "08:00", "6-1-5\r")
+  _ = press(edit state, "6-1-5\r")
   expect piles(state) == [0, 0, 0, 0, 0, 10, 0, 0, 0]
   expect refusal(edit state, "6-1-5\r").ends_with("was already scanned at Attach collar.")
-  expect press_at(edit state, "08:00", "7-1-6\r9-1-7\r10-1-8\r11-1-9\r").contains("Finished 10 ")
+  expect press(edit state, "7-1-6\r9-1-7\r10-1-8\r11-1-9\r").contains("Finished 10 ")
 }
 
 test "both parts of a bundle can be sent back, and are joined once both have been sewn again" {
   var state = at_inspection()
-  expect press_at(edit state, "08:00", "{select(8)}1r").contains("sent back to Sew buttons")
+  expect press(edit state, "{select(8)}1r").contains("sent back to Sew buttons")
   expect refusal(edit state, "1r") == "1: Bundle 1 has no scan at Sew buttons."
 
-  _ = press_at(edit state, "08:00", "{select(1)}1r{select(3)}1r")
+  _ = press(edit state, "{select(1)}1r{select(3)}1r")
   expect piles(state) == [10, 0, 10, 0, 0, 0, 0, 0, 0]
   expect state.outlook.stations.all(each => each.unmatched.is_empty())
 
-  _ = press_at(edit state, "08:00", "1-1-1\r2-1-2\r")
+  _ = press(edit state, "1-1-1\r2-1-2\r")
   expect piles(state) == [0, 0, 10, 0, 0, 0, 0, 0, 0]
-  _ = press_at(edit state, "08:00", "4-1-3\r5-1-4\r6-1-5\r")
+  _ = press(edit state, "4-1-3\r5-1-4\r6-1-5\r")
   expect piles(state) == [0, 0, 0, 0, 0, 10, 0, 0, 0]
 }
 
 test "the likely output only keeps a bundle that's sent back if there's time to sew it again" {
-  var state = at_inspection("16:00")
+  var state = at_inspection(clock("16:00"))
   expect state.outlook.likely == 10
-  expect press_at(edit state, "16:00", "{select(8)}1r").contains("Likely by 16:30 10 ")
+  expect press(edit state, "{select(8)}1r").contains("Likely by 16:30 10 ")
   expect piles(state)[7..] == [10, 0]
-  _ = press_at(edit state, "16:00", "uy")
+  _ = press(edit state, "uy")
   expect piles(state)[7..] == [0, 10]
-  expect press_at(edit state, "16:00", "{select(1)}1r").contains("Likely by 16:30 0 ")
+  expect press(edit state, "{select(1)}1r").contains("Likely by 16:30 0 ")
 
-  reopened =
-    App.new(shift_file.decode(shift_file.encode(state.journal)), state.local, clock("16:00"))
+  reopened = restarted(state)
   expect reopened.outlook.likely == 0 and piles(reopened)[0] == 10
 }
 
 test "timings stay when a bundle is sent back, and its new tickets are timed like any others" {
   var state = example_board()
-  _ = press_at(edit state, "08:00", "1-3b")
-  _ = press_at(edit state, "08:08", "1-1-1\r4-1-3\r")
-  expect press_at(edit state, "08:12", "1r").contains("Amina #1 75/h\n")
+  _ = press(edit state, "1-3b")
+  _ = press(edit state, "1-1-1\r4-1-3\r", clock("08:08"))
+  expect press(edit state, "1r", clock("08:12")).contains("Amina #1 75/h\n")
   expect piles(state)[..4] == [30, 0, 20, 10]
-  expect press_at(edit state, "08:15", "5-1-4\r{select(4)}").contains("Esra #5 86/h\n")
+  expect press(edit state, "5-1-4\r{select(4)}", clock("08:15")).contains("Esra #5 86/h\n")
 
-  _ = press_at(edit state, "08:16", "1-2-1\r")
-  expect press_at(edit state, "08:26", "1-1-1\r{select(1)}").contains("Amina #1 69/h\n")
+  _ = press(edit state, "1-2-1\r", clock("08:16"))
+  expect press(edit state, "1-1-1\r{select(1)}", clock("08:26")).contains("Amina #1 69/h\n")
 }
 
 test "someone whose pile a bundle is sent back from isn't timed on their next one" {
   var state = example_board()
-  _ = press_at(edit state, "08:00", "1-4b")
-  _ = press_at(edit state, "08:08", "4-1-3\r")
-  expect press_at(edit state, "08:15", "5-1-4\r{select(4)}").contains("Esra #5 86/h\n")
-  _ = press_at(edit state, "08:16", "4-2-3\r")
-  _ = press_at(edit state, "08:24", "4-3-3\r")
-  expect press_at(edit state, "08:26", "{select(3)}2r").contains("2 sent back to Sew plackets")
+  _ = press(edit state, "1-4b")
+  _ = press(edit state, "4-1-3\r", clock("08:08"))
+  expect press(edit state, "5-1-4\r{select(4)}", clock("08:15")).contains("Esra #5 86/h\n")
+  _ = press(edit state, "4-2-3\r", clock("08:16"))
+  _ = press(edit state, "4-3-3\r", clock("08:24"))
+  expect press(edit state, "{select(3)}2r", clock("08:26")).contains("2 sent back to Sew plackets")
 
-  screen = press_at(edit state, "08:33", "5-3-4\r{select(4)}")
+  screen = press(edit state, "5-3-4\r{select(4)}", clock("08:33"))
   expect screen.contains("Esra finished bundle 3") and screen.contains("Esra #5 86/h\n")
   expect state.journal.shift.workers[4].timings.size == 1
 }
 
 test "a shirt stays in repair while its bundle is sewn again, and a finished bundle can't go back" {
   var state = at_inspection()
-  screen = press_at(edit state, "08:00", "1-3r{select(7)}1r")
+  screen = press(edit state, "1-3r{select(7)}1r")
   expect screen.contains("Likely by 16:30 9 In repair 1 ") and piles(state)[6] == 10
-  expect press_at(edit state, "08:00", "9-1-7\r10-1-8\r11-1-9\r").contains("Finished 9 ")
-  expect press_at(edit state, "08:00", "1-3f").contains("Finished 10 ")
+  expect press(edit state, "9-1-7\r10-1-8\r11-1-9\r").contains("Finished 9 ")
+  expect press(edit state, "1-3f").contains("Finished 10 ")
   expect refusal(edit state, "1r") == "1: Bundle 1 is already through Inspect."
 }
 
 test "sending a bundle back is refused with the reason, and can't be undone once it's sewn again" {
   var state = example_board()
-  _ = press_at(edit state, "08:00", "1-2b1-1-1\r1h3-3-1000e")
+  _ = press(edit state, "1-2b1-1-1\r1h3-3-1000e")
   expect refusal(edit state, "1r") == "1: Bundle 1 is on hold."
   expect refusal(edit state, "2r") == "2: Bundle 2 has no scan at Hem sleeves."
   expect refusal(edit state, "3r") == "3: Bundle 3 is expected, but hasn't been added with b."
   expect refusal(edit state, "4r") == "4: There's no bundle 4."
 
-  expect press_at(edit state, "08:00", "1g1r").contains("Bundle 1 sent back to Hem sleeves")
+  expect press(edit state, "1g1r").contains("Bundle 1 sent back to Hem sleeves")
   expect piles(state)[0] == 20
-  expect press_at(edit state, "08:00", "1-1-1\r").contains("Amina finished bundle 1")
-  expect refusal(edit state, "u\x1b[By").starts_with("A later entry depends")
+  expect press(edit state, "1-1-1\r").contains("Amina finished bundle 1")
+  expect refusal(edit state, "u{down}y").starts_with("A later entry depends")
 }
 
 test "the hint for r gives both forms" {
   expect screen_after("r").contains("type BUNDLE or BUNDLE-SHIRT, such as 101-7, and then r.")
 }
 
-fn restarted(state: App) -> App {
-  App.new(shift_file.decode(shift_file.encode(state.journal)), state.local, state.outlook.now)
-}
-
 // Amina sews five bundles at 75/h. The rest of her pile is held at 08:40, until an undo at 09:40.
 fn after_mistaken_hold() -> App {
   var state = example_board()
-  _ = press_at(edit state, "08:00", "1-60b")
+  _ = press(edit state, "1-60b")
   for bundle in 1..=5 {
     _ = press(edit state, "1-{bundle}-1\r", clock("08:00") + 8m * bundle)
   }
 
-  _ = press_at(edit state, "08:40", "6-60h")
-  _ = press_at(edit state, "09:40", "uy")
+  _ = press(edit state, "6-60h", clock("08:40"))
+  _ = press(edit state, "uy", clock("09:40"))
   if each(false, true) { restarted(state) } else { state }
 }
 
 test "the wait for a stall starts again when a hold is undone" {
   var state = after_mistaken_hold()
   expect piles(state)[0] == 550 and hem_sleeves(state) == "75/h 96% working"
-  _ = press_at(edit state, "09:55")
+  _ = press(edit state, "", clock("09:55"))
   expect hem_sleeves(state) == "75/h 96% working"
-  _ = press_at(edit state, "09:57")
+  _ = press(edit state, "", clock("09:57"))
   expect hem_sleeves(state) == "75/h 96% stalled"
 }
 
 test "after a hold is undone, timing begins with the next bundle but one" {
   var state = after_mistaken_hold()
-  _ = press_at(edit state, "09:48", "1-6-1\r")
+  _ = press(edit state, "1-6-1\r", clock("09:48"))
   expect hem_sleeves(state) == "75/h 96% working"
-  _ = press_at(edit state, "09:58", "1-7-1\r")
+  _ = press(edit state, "1-7-1\r", clock("09:58"))
   expect hem_sleeves(state) == "72/h 92% working"
 }
 
 test "the station that gets a bundle back by an undo isn't charged for the wait" {
   var state = example_board()
-  _ = press_at(edit state, "08:00", "1b")
-  _ = press_at(edit state, "08:08", "4-1-3\r{select(3)}1r")
-  _ = press_at(edit state, "08:38", "uy")
+  _ = press(edit state, "1b")
+  _ = press(edit state, "4-1-3\r{select(3)}1r", clock("08:08"))
+  _ = press(edit state, "uy", clock("08:38"))
   expect piles(state)[3] == 10 and state.outlook.stations[3].status == :working
-  expect press_at(edit state, "08:45", "5-1-4\r{select(4)}").contains("Esra #5 86/h rated")
+  expect press(edit state, "5-1-4\r{select(4)}", clock("08:45")).contains("Esra #5 86/h rated")
 }
 
 test "a bundle that a hold kept from being timed stays so when the hold is undone" {
   var state = example_board()
-  _ = press_at(edit state, "08:00", "1-3b")
-  _ = press_at(edit state, "08:05", "1h")
-  expect press_at(edit state, "08:13", "1-2-1\r").contains("Amina #1 78/h rated")
-  expect press_at(edit state, "08:15", "u\x1b[By").contains("Amina #1 78/h rated")
+  _ = press(edit state, "1-3b")
+  _ = press(edit state, "1h", clock("08:05"))
+  expect press(edit state, "1-2-1\r", clock("08:13")).contains("Amina #1 78/h rated")
+  expect press(edit state, "u{down}y", clock("08:15")).contains("Amina #1 78/h rated")
   expect piles(state)[0] == 20 and restarted(state).outlook == state.outlook
 }
 
 test "an undone hold isn't shown as an entry, and doesn't keep an earlier one from being undone" {
   var state = example_board()
-  _ = press_at(edit state, "08:00", "1-3b1h")
-  expect press_at(edit state, "08:05", "uy").contains("Scan › _ 08:00 Bundles 1 to 3 added")
-  expect press_at(edit state, "08:05", "uy").contains("Cut 0\n")
-  expect press_at(edit state, "08:05", "1u").contains("Scan › 1u_")
+  _ = press(edit state, "1-3b1h")
+  expect press(edit state, "uy", clock("08:05")).contains("Scan › _ 08:00 Bundles 1 to 3 added")
+  expect press(edit state, "uy").contains("Cut 0\n")
+  expect press(edit state, "1u").contains("Scan › 1u_")
 }
 
 // Amina is moved off the line, and Bo to her station.
 fn with_bo_hemming(amina_left: Str, bo_moved: Str) -> App {
   var state = example_board()
-  _ = press_at(edit state, "08:00", "1-60b")
+  _ = press(edit state, "1-60b")
   state.enter(move(1, none), clock(amina_left))
   state.enter(move(2, 1), clock(bo_moved))
   state
@@ -808,50 +706,50 @@ fn with_bo_hemming(amina_left: Str, bo_moved: Str) -> App {
 
 test "someone who had begun before their move was entered isn't made to look quick" {
   var state = with_bo_hemming("09:00", "09:01")
-  expect press_at(edit state, "09:05", "2-1-1\r").contains("Bo #2 70/h rated")
+  expect press(edit state, "2-1-1\r", clock("09:05")).contains("Bo #2 70/h rated")
   expect piles(state)[1] == 10
-  _ = press_at(edit state, "09:20", "2-2-1\r")
+  _ = press(edit state, "2-2-1\r", clock("09:20"))
   expect hem_sleeves(state) == "40/h 51% slow" and restarted(state).outlook == state.outlook
 }
 
 test "nor is someone who changes over in a break" {
   var state = with_bo_hemming("12:10", "12:10")
-  expect press_at(edit state, "12:42", "2-1-1\r").contains("Bo #2 70/h rated")
-  _ = press_at(edit state, "12:54", "2-2-1\r")
+  expect press(edit state, "2-1-1\r", clock("12:42")).contains("Bo #2 70/h rated")
+  _ = press(edit state, "2-2-1\r", clock("12:54"))
   expect hem_sleeves(state) == "50/h 64% slow"
 }
 
 test "undoing a taking off, and then the hold, brings the bundles back and leaves the pace alone" {
   var state = example_board()
-  _ = press_at(edit state, "08:00", "1-7b")
+  _ = press(edit state, "1-7b")
   for bundle in 1..=5 {
     _ = press(edit state, "1-{bundle}-1\r", clock("08:00") + 8m * bundle)
   }
 
-  _ = press_at(edit state, "08:40", "6-7h")
-  expect press_at(edit state, "09:00", "6-7t").contains("Cut 50\n")
-  expect press_at(edit state, "09:40", "uy").contains("Cut 70\nOn hold 20 ─")
+  _ = press(edit state, "6-7h", clock("08:40"))
+  expect press(edit state, "6-7t", clock("09:00")).contains("Cut 50\n")
+  expect press(edit state, "uy", clock("09:40")).contains("Cut 70\nOn hold 20 ─")
   expect hem_sleeves(state) == "75/h 96% out_of_work"
 
-  _ = press_at(edit state, "09:40", "uy")
+  _ = press(edit state, "uy")
   expect piles(state)[0] == 20 and hem_sleeves(state) == "75/h 96% working"
-  expect press_at(edit state, "09:48", "1-6-1\r").contains("Amina #1 75/h\n")
+  expect press(edit state, "1-6-1\r", clock("09:48")).contains("Amina #1 75/h\n")
 }
 
 test "undoing a move keeps the scans that followed it, and drops their timings" {
   var state = example_board()
-  expect press_at(edit state, "08:00", "1-60bcy").contains("Bo moved to Hem sleeves")
-  _ = press_at(edit state, "08:05", "2-1-1\r")
-  expect press_at(edit state, "08:15", "2-2-1\r").contains("Bo #2 60/h\n")
+  expect press(edit state, "1-60bcy").contains("Bo moved to Hem sleeves")
+  _ = press(edit state, "2-1-1\r", clock("08:05"))
+  expect press(edit state, "2-2-1\r", clock("08:15")).contains("Bo #2 60/h\n")
 
-  expect press_at(edit state, "08:15", "u\x1b[B\x1b[By").contains("Crew Amina #1 78/h rated\n")
+  expect press(edit state, "u{down}{down}y").contains("Crew Amina #1 78/h rated\n")
   expect piles(state)[..2] == [580, 20]
-  expect press_at(edit state, "08:15", select(2)).contains("Crew Bo #2 72/h rated ")
+  expect press(edit state, select(2)).contains("Crew Bo #2 72/h rated ")
 }
 
 test "a bundle may have one shirt, and a range that's backward or too large says why it's refused" {
   var state = example_board()
-  expect press_at(edit state, "08:00", "7-7-1b").contains("Bundle 7 added, of 1 shirt\n")
+  expect press(edit state, "7-7-1b").contains("Bundle 7 added, of 1 shirt\n")
   expect refusal(edit state, "9-8b") == "9-8: The first bundle's number comes before the last's."
   expect refusal(edit state, "1-1001h") == "1-1001: Enter at most 1000 bundles at a time."
   expect refusal(edit state, "8-9-1001b") == "8-9-1001: A bundle has at most 1000 shirts."
@@ -859,23 +757,23 @@ test "a bundle may have one shirt, and a range that's backward or too large says
 
 test "sending a shirt back, or passing it, is refused with the reason" {
   var state = example_board()
-  _ = press_at(edit state, "08:00", "1b")
+  _ = press(edit state, "1b")
   expect refusal(edit state, "1-3r") == "1-3: Bundle 1 hasn't reached Inspect."
 
   state = at_inspection()
   expect refusal(edit state, "1-11r") == "1-11: Bundle 1 has no shirt 11."
-  expect press_at(edit state, "08:00", "1-3r").contains("Shirt 3 of bundle 1 sent back")
+  expect press(edit state, "1-3r").contains("Shirt 3 of bundle 1 sent back")
   expect refusal(edit state, "1-3r") == "1-3: Shirt 3 of bundle 1 is already in repair."
-  expect press_at(edit state, "08:00", "1-3f").contains("Shirt 3 of bundle 1 passed after repair")
+  expect press(edit state, "1-3f").contains("Shirt 3 of bundle 1 passed after repair")
   expect refusal(edit state, "1-3f") == "1-3: Shirt 3 of bundle 1 isn't in repair."
 }
 
 test "someone who is off the line is suggested, and listed before an equal move from a station" {
   var state = example_board()
-  expect press_at(edit state, "08:00", "1-3bc\x1b[Fy").contains("Amina left the line")
-  expect press_at(edit state, "08:00").contains("Move Amina onto the line: +30 shirts")
+  expect press(edit state, "1-3bc{end}y").contains("Amina left the line")
+  expect press(edit state, "").contains("Move Amina onto the line: +30 shirts")
 
-  screen = press_at(edit state, "08:00", "c")
+  screen = press(edit state, "c")
   below = screen.cut_text("Amina onto the line 78/h rated +30").1 else panic("she isn't listed")
   expect below.lines()[1].contains("Bo from Attach cuffs 70/h rated +30")
   expect screen.contains("That allows 5 min to change over.")
@@ -884,16 +782,16 @@ test "someone who is off the line is suggested, and listed before an equal move 
 test "c warns, and opens no dialog, at a station that nobody is trained for" {
   var layout = Line.from_json(example_layout).layout
   layout.operators.retain(operator => operator.name != "Jamal" and operator.name != "Kiran")
-  var state = App.new(fresh_journal(Line.new(layout)), Zone.new_utc(), minute(0))
-  expect press_at(edit state, "08:00", "{select(9)}c").contains("Nobody is trained for Inspect.")
+  var state = fresh_board(Line.new(layout))
+  expect press(edit state, "{select(9)}c").contains("Nobody is trained for Inspect.")
   expect state.move_menu is none
 }
 
 test "a pile is drawn up to eight bundles, and under 76 columns it goes, with Who and Idle" {
   var state = example_board(), wide = ui.Session.new((76, 24)), narrow = ui.Session.new((75, 24))
-  _ = press_at(edit state, "08:00", "1-8b")
+  _ = press(edit state, "1-8b")
   expect render(edit wide, edit state, minute(0)).lines()[4].contains(" 80 ■■■■■■■■ ")
-  _ = press_at(edit state, "08:00", "9b")
+  _ = press(edit state, "9b")
   expect render(edit wide, edit state, minute(0)).lines()[4].contains(" 90 ■■■■■■■+ ")
 
   screen = render(edit narrow, edit state, minute(0))
