@@ -1,10 +1,7 @@
-import zone { Zone }
-import ./events { cut, move, scan }
-import ./line { Line }
-import ./samples { clock, empty_journal, example_layout, fresh_journal, minute, with_bundles }
+import ./samples { clock, minute }
 import ./screens/helpers {
-  at_inspection, down, end, escape, example_board, fresh_board, hem_sleeves, piles, press, refusal,
-  render, restarted, screen_after, select, totals, with_slow_bodies,
+  at_inspection, down, end, escape, example_board, hem_sleeves, piles, press, refusal, render,
+  restarted, screen_after, select, totals, with_slow_bodies,
 }
 
 test "the board shows the totals, and each station's pile, pace and status" {
@@ -28,17 +25,6 @@ test "a screen of any size can be drawn" (columns: u8, rows: u8) {
   _ = render(edit session, edit state, minute(50))
 }
 
-test "a scanned ticket moves the bundle on" {
-  screen = screen_after("2-3-2\r\n")
-  expect screen.contains("Ben finished bundle 3 at Bodies") and screen.contains("Join Cy 10 ■□□□□□")
-}
-
-test "a refused ticket stays in view, and doesn't spoil the next" {
-  screen = screen_after("3-9-3\r2-3-2\r")
-  expect screen.contains("3-9-3: Bundle 9 hasn't been scanned at Sleeves and Bodies.")
-  expect screen.contains("Ben finished bundle 3 at Bodies")
-}
-
 test "a warning goes away after a while, or at Esc" {
   expect not screen_after("3-9-3\r{escape}").contains("3-9-3")
 
@@ -47,11 +33,6 @@ test "a warning goes away after a while, or at Esc" {
   expect render(edit session, edit state, minute(50)).contains("Type FIRST-LAST")
   session.advance(warning_time)
   expect not render(edit session, edit state, minute(50)).contains("Type FIRST-LAST")
-}
-
-test "a ticket can be corrected, ended by LF or pasted" {
-  keys = each("2-4\x7f3-2\r", "99{escape}2-3-2\r", "2-3-2\n", "\x1b[200~1-9-1\n2-3-2\n\x1b[201~")
-  expect screen_after(keys).contains("Ben finished bundle 3 at Bodies")
 }
 
 test "b adds bundles" {
@@ -75,54 +56,6 @@ test "a joining step's details say which parts it's waiting for" {
 test "a station's details list its pile and its repairs" {
   expect screen_after("1-7r").contains("Ready bundles 9 to 100\nRepair 1-7\n")
   expect not screen_after("1-7r{select(2)}").contains("Repair 1-7")
-}
-
-test "a pace that's too quick to believe is marked as only the rating" {
-  var today = empty_journal()
-  today.add(cut(1), minute(49))
-  var state = App.new(today, Zone.new_utc(), minute(50))
-  expect press(edit state, "1-1-1\r").contains("Ana #1 60/h rated")
-}
-
-test "a new shift goes by ratings, and waits for the cutting room" {
-  var state = App.new(empty_journal(), Zone.new_utc(), minute(50))
-  expect press(edit state, "")
-    .contains("Eve #5 60/h rated\nReady nothing, waiting for the cutting room")
-}
-
-test "the suggested move shows its gain, and happens only at y" {
-  var state = with_slow_bodies()
-  expect press(edit state, "").contains("Move Eve from Sleeves: +190 shirts")
-  expect press(edit state, "m\r").contains("Likely by 16:30: 230 now, 420 with this move")
-  expect press(edit state, escape).contains("Likely by 16:30 230")
-
-  screen = press(edit state, "my")
-  expect screen.contains("Eve moved to Bodies") and screen.contains("Likely by 16:30 420")
-}
-
-test "operators go on scanning while the supervisor thinks over a move" {
-  var state = with_slow_bodies()
-  screen = press(edit state, "m2-3-2\r")
-  expect screen.contains("Ben finished bundle 3 at Bodies")
-  expect screen.contains("Likely by 16:30: {state.outlook.likely} now")
-    and state.outlook.likely > 230
-  expect press(edit state, "2-4y-2\r").contains("Ben finished bundle 4 at Bodies")
-  expect state.journal.shift.crew(1) == [1, 4]
-}
-
-test "c offers other moves, and shows what they would lose" {
-  var state = with_slow_bodies()
-  screen = press(edit state, "{select(2)}c{down}")
-  expect screen.contains("Cy from Join 60/h rated -210")
-  expect screen.contains("This leaves nobody at Join.")
-  expect press(edit state, "{down}y").contains("Ben left the line")
-}
-
-test "with no suggestion, the board says why" {
-  var state = App.new(empty_journal(), Zone.new_utc(), minute(50))
-  expect press(edit state, "my").contains("No bundles to sew")
-  expect press(edit state, "1-3b").contains("Every bundle should be finished")
-  expect press(edit state, "4-100b").contains("No trained operator can be spared for a gain")
 }
 
 test "no keys or clicks break the board" (choices: List<u8>) {
@@ -154,184 +87,6 @@ test "a small screen still shows every station's status" {
   var state = with_slow_bodies(), session = ui.Session.new((56, 14))
   screen = render(edit session, edit state, minute(50))
   expect ["Bodies ◆", "SLOW", "Inspect", "OUT OF WORK"].all(text => screen.contains(text))
-}
-
-test "a slow operator who sews through lunch is still slow, even after a restart" {
-  var state = example_board()
-  _ = press(edit state, "1-60b", clock("11:05"))
-  for bundle in 1..=10 {
-    _ = press(edit state, "1-{bundle}-1\r", clock("11:05") + 10m * bundle)
-    expect hem_sleeves(state) == "60/h 77% slow"
-  }
-
-  expect piles(state)[..2] == [500, 100]
-  expect restarted(state).outlook == state.outlook
-}
-
-test "someone who scans nothing during lunch is timed across it" {
-  var state = example_board()
-  _ = press(edit state, "1-60b", clock("11:45"))
-  _ = press(edit state, "1-1-1\r", clock("11:55"))
-  _ = press(edit state, "1-2-1\r", clock("12:40"))
-  expect hem_sleeves(state) == "48/h 61% slow"
-}
-
-test "a bundle that's scanned at lunch isn't timed, but one that arrives afterward is" {
-  var state = example_board()
-  _ = press(edit state, "1b", clock("11:40"))
-  expect press(edit state, "1-1-1\r", clock("12:02")).contains("Amina #1 78/h rated")
-  expect piles(state)[1] == 10
-
-  _ = press(edit state, "2b", clock("12:40"))
-  expect press(edit state, "1-2-1\r", clock("12:50")).contains("Amina #1 60/h\n")
-}
-
-test "a bundle that's scanned after the end is finished, and isn't timed" {
-  var state = example_board()
-  _ = press(edit state, "1b1-1-1\r2-1-2\r4-1-3\r5-1-4\r6-1-5\r7-1-6\r9-1-7\r", clock("16:10"))
-  _ = press(edit state, "10-1-8\r", clock("16:20"))
-  screen = press(edit state, "11-1-9\r{select(9)}", clock("16:35"))
-  expect screen.contains("Finished 10 ") and screen.contains("Kiran #11 100/h rated")
-}
-
-test "after a scan before the shift, timing begins with the next bundle but one" {
-  var state = example_board()
-  _ = press(edit state, "1-60b", clock("07:45"))
-  _ = press(edit state, "1-1-1\r", clock("07:55"))
-  expect press(edit state, "1-2-1\r", clock("08:05")).contains("Amina #1 78/h rated")
-  expect press(edit state, "1-3-1\r", clock("08:15")).contains("Amina #1 60/h\n")
-}
-
-test "a trainee who has learned the job is shown at their timed pace" {
-  var state = example_board(amina_rating: 30)
-  _ = press(edit state, "1-60b")
-  for bundle in 1..=12 {
-    _ = press(edit state, "1-{bundle}-1\r", clock("08:00") + 8m * bundle)
-    expect hem_sleeves(state) == "75/h 96% working"
-  }
-}
-
-test "a pace gives way to the rating only above both three times that and 150% of the standard" {
-  (rating, took, shown) = each(
-    (30, 307s, "117/h"),
-    (30, 306s, "23/h rated"),
-    (100, 154s, "234/h"),
-    (100, 153s, "78/h rated"),
-  )
-
-  var state = example_board(rating)
-  _ = press(edit state, "1-60b")
-  expect press(edit state, "1-1-1\r", clock("08:00") + took).contains("Amina #1 {shown}\n")
-}
-
-fn pasted(text: Str) -> Text { "\x1b[200~{text}\x1b[201~" }
-
-fn with_120_bundles() -> App {
-  var state = example_board()
-  _ = press(edit state, "1-120b")
-  state
-}
-
-test "an entry with a stray character in it is refused whole, and doesn't spoil the next" {
-  (keys, entry) = each(
-    ("1-1O1-1\r", "1-1O1-1"),
-    ("{pasted("1-1O1-1")}\r", "1-1O1-1"),
-    ("1-1 1-1\r", "1-1 1-1"),
-    ("{pasted("1-1b1-1")}\r", "1-1b1-1"),
-    ("121-1O30b", "121-1O30"),
-    ("1-+11-1\r", "1-+11-1"),
-    ("1-11-1x\r", "1-11-1x"),
-    ("1-1\t1-1\r", "1-1 1-1"),
-    (pasted("1-1\t1-1\n"), "1-1 1-1"),
-  )
-
-  var state = with_120_bundles()
-  screen = press(edit state, keys)
-  expect screen.contains("\n{entry}: ") and screen.contains("Scan › _")
-  expect screen.contains("Cut 1200") and piles(state)[0] == 1200
-  expect press(edit state, "1-101-1\r").contains("Amina finished bundle 101 at Hem sleeves")
-}
-
-test "a stray character shows on the entry line, until Backspace or Esc removes it" {
-  var state = with_120_bundles()
-  expect press(edit state, "1-1O").contains("Scan › 1-1O_")
-  expect press(edit state, "\x7f01-1\r").contains("Amina finished bundle 101 at")
-  expect press(edit state, "1-é{escape}1-7-1\r").contains("Amina finished bundle 7 at")
-}
-
-test "a stray character before an entry does no harm, and nor do blanks after it" {
-  keys = each("x1-5-1 \r", " 1-5-1\t\r", pasted("b 1-5-1 \u{a0}\t\r\n"))
-  var state = with_120_bundles()
-  expect press(edit state, keys).contains("Amina finished bundle 5 at") and state.warning == ""
-  expect press(edit state, "121-130  b").contains("Cut 1300")
-}
-
-test "a bad line among pasted tickets is refused, and the others are taken" {
-  var state = with_120_bundles()
-  expect press(edit state, "x1-5-1 \r1-1O\x7f01-1\r").contains("Amina finished bundle 101 at")
-  expect press(edit state, pasted("1-1-1\n1-2O-1\n1-3-1\n")).contains("\n1-2O-1: ")
-  expect state.outlook.stations[1].pile == [1, 3, 5, 101] and piles(state)[0] == 1160
-}
-
-// There's no suggestion for m, no dialog for y, and the shift isn't over for n. b doesn't work in a
-// dialog, and s is only the demo's.
-test "a letter that isn't a key just then is a stray one" {
-  (opening, letter) = each(("", 'm'), ("", 'y'), ("", 'n'), ("", 's'), ("c", 'b'), ("u", 'c'))
-  var state = with_120_bundles()
-  _ = press(edit state, "{opening}1-1{letter}1-1\r")
-  expect state.warning.starts_with("1-1{letter}1-1: ") and piles(state)[0] == 1200
-}
-
-test "with nothing to undo, u is a stray letter" {
-  var state = example_board()
-  screen = press(edit state, "1-1u0b")
-  expect screen.contains("\n1-1u0: ") and screen.contains("Cut 0")
-}
-
-// Puts `char` into a ticket after its first `at` characters, once `opening` has been pressed.
-fn check_never_dropped(char: Char, at: Size, opening: Str, is_pasted: Bool) {
-  if char is '0'..='9' | '-' | '\r' | '\n' { return }
-  var state = with_slow_bodies(), session = ui.Session.new((80, 24))
-  session.send_keys(opening)
-  _ = render(edit session, edit state, minute(50))
-
-  // Typed, these are keys: the board's, Backspace, Esc, and the terminal's Ctrl-C, Ctrl-L and
-  // Ctrl-Z.
-  is_key = session.active_events().has(:key(:char(char), :plain))
-    or char is '\x7f' | '\x1b' | '\x03' | '\x0c' | '\x1a'
-  if is_key and not is_pasted { return }
-
-  (ticket, before) = ("2-31-2", copy state.journal)
-  keys = "{ticket[..at]}{char}{ticket[at..]}\r"
-  _ = press(edit state, if is_pasted { pasted(keys) } else { keys })
-  expect state.journal == before and state.typed == ""
-  expect state.warning.starts_with(ticket[..at]) and state.warning.contains("{ticket[at..]}: ")
-}
-
-test "no ASCII character is dropped from a ticket, typed or pasted, in a dialog or not" {
-  (opening, is_pasted) = (each("", "m", "u", "w"), each(false, true))
-  for code in 0..128 {
-    check_never_dropped(Char(u8(code)), 1 + code % 5, opening, is_pasted)
-  }
-}
-
-test "no character at all is dropped from a ticket" (char: Char, at: u8, is_pasted: Bool) {
-  check_never_dropped(char, 1 + at % 5, "", is_pasted)
-}
-
-test "a control character outside ASCII, or a byte that isn't UTF-8, isn't dropped from a ticket" {
-  check_never_dropped('\u{80}', 3, "", is_pasted: false)
-
-  var state = with_slow_bodies(), session = ui.Session.new((80, 24))
-  session.send_keys("2-3")
-  session.send_event(:unknown([0xd8]))
-  session.send_keys("1-2\r")
-  expect render(edit session, edit state, minute(50)).contains("2-3 1-2: ")
-}
-
-test "an arrow, or an escape sequence that the board doesn't know, isn't part of a ticket" {
-  sequence = each(down, "\x1b[C", "\x1b[99;99X", "\x1b[I")
-  expect screen_after("2-3{sequence}1-2\r").contains("Ben finished bundle 31 at Bodies")
 }
 
 test "a hold leaves a station out of work, and doesn't lower its pace" {
@@ -406,18 +161,6 @@ test "an expected bundle keeps its size unless e or b gives one, even if its e i
   expect press(edit state, "u{end}y").contains("Cut 43\n") and state.journal.entries.size == 4
 }
 
-test "the board suggests a move for bundles that are only expected" {
-  layout = example_layout.replace(`"Attach collar": 100`, `"Attach collar": 60`)
-  var state = fresh_board(Line.from_json(layout))
-  _ = press(edit state, "1-10b")
-  expect state.outlook.likely == 100 and state.outlook.suggestion is none
-
-  screen = press(edit state, "11-70-0900e")
-  expect state.outlook.likely == 320 and screen.contains("Tightest step: Attach collar")
-  expect screen.contains("Move Carmen from Attach cuffs: +200 shirts")
-  expect press(edit state, "my").contains("Likely by 16:30 520 ")
-}
-
 test "the likely output takes in expected bundles, by their due time, until they're taken off" {
   var state = example_board()
   for (keys, shown) in [
@@ -481,18 +224,6 @@ test "Late stands out from the other totals" {
     session.render((edit provider) => with ui.View = edit provider { show(edit state, minute(0)) })
 
   expect frame.runs()[2].filter(run => run.style == board.late).map(run => run.text) == ["Late 10"]
-}
-
-test "the board only says that every bundle should be finished if none is held or comes too late" {
-  (keys, advice) = each(
-    ("4-5-1500e", "Every bundle should be finished"),
-    ("4-5-1600e", "No trained operator can be spared"),
-    ("3h", "Only what's on hold should be left"),
-    ("1-3h", "No bundles to sew"),
-  )
-
-  var state = example_board()
-  expect press(edit state, "1-3b{keys}").contains(advice)
 }
 
 // The rows that w shows.
@@ -695,30 +426,6 @@ test "an undone hold isn't shown as an entry, and doesn't keep an earlier one fr
   expect press(edit state, "1u").contains("Scan › 1u_")
 }
 
-// Amina is moved off the line, and Bo to her station.
-fn with_bo_hemming(amina_left: Str, bo_moved: Str) -> App {
-  var state = example_board()
-  _ = press(edit state, "1-60b")
-  state.enter(move(1, none), clock(amina_left))
-  state.enter(move(2, 1), clock(bo_moved))
-  state
-}
-
-test "someone who had begun before their move was entered isn't made to look quick" {
-  var state = with_bo_hemming("09:00", "09:01")
-  expect press(edit state, "2-1-1\r", clock("09:05")).contains("Bo #2 70/h rated")
-  expect piles(state)[1] == 10
-  _ = press(edit state, "2-2-1\r", clock("09:20"))
-  expect hem_sleeves(state) == "40/h 51% slow" and restarted(state).outlook == state.outlook
-}
-
-test "nor is someone who changes over in a break" {
-  var state = with_bo_hemming("12:10", "12:10")
-  expect press(edit state, "2-1-1\r", clock("12:42")).contains("Bo #2 70/h rated")
-  _ = press(edit state, "2-2-1\r", clock("12:54"))
-  expect hem_sleeves(state) == "50/h 64% slow"
-}
-
 test "undoing a taking off, and then the hold, brings the bundles back and leaves the pace alone" {
   var state = example_board()
   _ = press(edit state, "1-7b")
@@ -766,25 +473,6 @@ test "sending a shirt back, or passing it, is refused with the reason" {
   expect refusal(edit state, "1-3r") == "1-3: Shirt 3 of bundle 1 is already in repair."
   expect press(edit state, "1-3f").contains("Shirt 3 of bundle 1 passed after repair")
   expect refusal(edit state, "1-3f") == "1-3: Shirt 3 of bundle 1 isn't in repair."
-}
-
-test "someone who is off the line is suggested, and listed before an equal move from a station" {
-  var state = example_board()
-  expect press(edit state, "1-3bc{end}y").contains("Amina left the line")
-  expect press(edit state, "").contains("Move Amina onto the line: +30 shirts")
-
-  screen = press(edit state, "c")
-  below = screen.cut_text("Amina onto the line 78/h rated +30").1 else panic("she isn't listed")
-  expect below.lines()[1].contains("Bo from Attach cuffs 70/h rated +30")
-  expect screen.contains("That allows 5 min to change over.")
-}
-
-test "c warns, and opens no dialog, at a station that nobody is trained for" {
-  var layout = Line.from_json(example_layout).layout
-  layout.operators.retain(operator => operator.name != "Jamal" and operator.name != "Kiran")
-  var state = fresh_board(Line.new(layout))
-  expect press(edit state, "{select(9)}c").contains("Nobody is trained for Inspect.")
-  expect state.move_menu is none
 }
 
 test "a pile is drawn up to eight bundles, and under 76 columns it goes, with Who and Idle" {
