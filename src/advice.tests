@@ -26,7 +26,7 @@ test "an operator who's off the line can be suggested" {
   expect suggest(today, 1200, end)?.move == Move { operator: eve, to: bodies }
 }
 
-test "no station is left without an operator" {
+test "no suggestion leaves a station without an operator" {
   var today = with_slow_bodies()
   today.move(ana, none, at: 1200)
   expect empties_station(today, Move { operator: eve, to: bodies })
@@ -39,7 +39,7 @@ test "nothing is suggested if it wouldn't gain a shirt" {
   expect suggest(with_slow_bodies(), end - 600, end) is none
 }
 
-test "a move that would lose output is projected to" {
+test "a move that would lose output is projected as a loss" {
   expect output_after(with_slow_bodies(), Move { operator: cy, to: bodies }, 1200, end) == 0
 }
 
@@ -93,7 +93,7 @@ test "the last operator at a station that a held bundle has yet to pass isn't su
   expect suggest(today, 1200, end) is none
 }
 
-test "nor is the last operator at a station that an expected bundle has yet to pass" {
+test "the last operator at a station that an expected bundle has yet to pass isn't suggested" {
   var today = with_slow_bodies()
   today.move(ana, none, at: 1200)
   for number in 1..=100 { today.scan(eve, number, sleeves, at: 1200) }

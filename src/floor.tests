@@ -198,16 +198,16 @@ test "however people move about, the board finds their true pace, and no stall" 
   _ = run_floor(seed, unrest: 0.1)
 }
 
-test "however bundles are held, released and recut, it finds the true pace too" (seed: u32) {
+test "however bundles are held, released and recut, the board finds the true pace" (seed: u32) {
   _ = run_floor(seed, unrest: each(0.0, 0.1), holds: each(0.05, 0.3))
 }
 
-test "however bundles are sent back, it finds the true pace too" (seed: u32) {
+test "however bundles are sent back, the board finds the true pace" (seed: u32) {
   (unrest, holds) = each((0.0, 0.0), (0.1, 0.1))
   _ = run_floor(seed, unrest, holds, sendings_back: each(0.03, 0.2))
 }
 
-test "however holds and sendings back are undone, it finds the true pace too" (seed: u32) {
+test "however holds and sendings back are undone, the board finds the true pace" (seed: u32) {
   (unrest, holds, sendings_back) = each((0.0, 0.1, 0.0), (0.0, 0.0, 0.1), (0.1, 0.2, 0.2))
   _ = run_floor(seed, unrest, holds, sendings_back, undos: 0.1)
 }

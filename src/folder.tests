@@ -151,7 +151,7 @@ test "a real shift with no number is opened beside a copy that has one" {
   expect opened() == "2"
 }
 
-test "if it can't tell which is the real shift, it names both files" {
+test "if the board can't tell which file is the real shift, it names both" {
   (real_number, day, number) =
     each((none, 1, none), (none, 2, none), (some(2), 3, none), (some(2), 3, some(3)))
   put("0002", day: 2, number: real_number)

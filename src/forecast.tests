@@ -14,7 +14,7 @@ test "a bundle takes half an hour to get through, and then one comes every ten m
   expect likely_output(today, 0, end: 8 * hour) == 460
 }
 
-test "only bundles that have been cut are counted" {
+test "with none expected, the forecast only counts bundles that have been cut" {
   expect likely_output(shift_with(0), 0, end: 8 * hour) == 0
   expect likely_output(shift_with(3), 0, end: 8 * hour) == 30
 }
@@ -49,7 +49,7 @@ test "nothing gets past a station with no operator" {
   expect tightest_step(today, 600, end: 8 * hour) == join
 }
 
-test "a changeover takes time" {
+test "the forecast allows for a changeover" {
   var today = shift_with(100)
   today.move(cy, bodies, at: 0)
   today.move(eve, none, at: 0)
@@ -160,7 +160,7 @@ test "near the end, the quickest step can be the tightest, since it has to stop 
 }
 
 // As floats, three paces at 84 seconds add up to a shade less than one at 28.
-test "a tie goes to the earlier step, however its crew's paces round" {
+test "a tie for the tightest step goes to the earlier, however its crew's paces round" {
   var layout = small_line().layout
   (layout.operations[sleeves].seconds, layout.operations[bodies].seconds) = (28, 84)
   (layout.operations[join].seconds, layout.operations[inspect].seconds) = (10, 10)
@@ -235,7 +235,7 @@ test "an expected bundle is taken to be ready when it's due, or now if it's late
 }
 
 // There's only time for the bundle that goes first, and its size says which that was.
-test "a tie goes to a bundle on the line, and then to the lowest number" {
+test "in the forecast, a tie goes to a bundle on the line, and then to the lowest number" {
   var today = shift_with(0)
   today.expect_bundle(2, due_after(0, size: 9))
   today.expect_bundle(1, due_after(0, size: 8))

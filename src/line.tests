@@ -6,7 +6,7 @@ fn refusal(text: Str, replacement: Str) -> Text {
   "accepted"
 }
 
-test "names become steps" {
+test "the names of operations in line.json become steps" {
   small = small_line()
   expect small.operations.map(operation => operation.inputs) == [[], [], [sleeves, bodies], [join]]
   expect small.next_step(bodies) == join and small.next_step(inspect) is none

@@ -93,7 +93,7 @@ test "a second board on the same folder is turned away" with scenarios {
   })
 }
 
-test "it says why it can't start" with scenarios {
+test "a board that can't start says why" with scenarios {
   with_line(() => {
     expect run_command("a").stderr.contains("can't use the terminal")
     write_file("a/line.json", small_layout.replace(`"badge": 2`, `"badge": 1`))

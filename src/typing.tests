@@ -19,7 +19,7 @@ test "numbers are read by their purpose" {
   expect read_fresh("1-1000", :release) == :release(Range { first: 1, last: 1000 })
 }
 
-test "anything else is refused" {
+test "numbers that don't fit their purpose are refused" {
   expect read_fresh(
     each("", "1-2", "1--3", "0-1-1", "1-2-3-4", "1-99999999999999999999-1"),
     :scan,
@@ -33,7 +33,7 @@ test "anything else is refused" {
   ) fails Refused { .. }
 }
 
-test "no numbers cause a panic" (numbers: List<Int>, purpose: Purpose) {
+test "reading an entry never panics, whatever its numbers" (numbers: List<Int>, purpose: Purpose) {
   _ = read_fresh(numbers.map(number => "{number}").join("-"), purpose) catch _ { return }
 }
 
@@ -44,7 +44,7 @@ test "a due time comes last, and is from the shift's start to its end" {
     == :expected(Delivery { bundles: Cut { first: 7, last: 9, size }, due: clock(due) })
 }
 
-test "any other due time is refused, and so are bundles that couldn't be added" {
+test "e refuses a time that isn't HHMM within the shift, and bundles that couldn't be added" {
   digits = each("", "930", "00930", "0960", "2400", "0000", "0759", "1631")
   expect read_fresh("7-9-{digits}", :expected) fails Refused { .. }
 

@@ -38,7 +38,7 @@ test "undoing a hold or a sending back changes no timing, and interrupts just th
   check_undos(today, (today.entries.last()?.at else minute(0)) + 5m)
 }
 
-test "that's so however often the same bundle has been held, sent back or brought back" (
+test "undoing a hold or a sending back changes no timing, however often its bundle had both" (
   seed: u32,
 ) {
   var today = with_bundles(3), rng = random.new(seed), now = minute(0)

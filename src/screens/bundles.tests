@@ -106,7 +106,7 @@ test "w lists expected bundles by due time, marking the late ones, and then held
   ]
 }
 
-test "the list scrolls, takes scans while it's open, and closes at Esc" {
+test "w's list scrolls, takes scans while it's open, and closes at Esc" {
   var state = example_board()
   for number in 1..=30 { _ = press(edit state, "{2 * number}-{2 * number}-0900e") }
 

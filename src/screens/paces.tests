@@ -103,7 +103,7 @@ test "someone who had begun before their move was entered isn't made to look qui
   expect hem_sleeves(state) == "40/h 51% slow" and restarted(state).outlook == state.outlook
 }
 
-test "nor is someone who changes over in a break" {
+test "someone who changes over in a break isn't made to look quick" {
   var state = with_bo_hemming("12:10", "12:10")
   expect press(edit state, "2-1-1\r", clock("12:42")).contains("Bo #2 70/h rated")
   _ = press(edit state, "2-2-1\r", clock("12:54"))

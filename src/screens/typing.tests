@@ -113,7 +113,7 @@ test "no ASCII character is dropped from a ticket, typed or pasted, in a dialog 
   }
 }
 
-test "no character at all is dropped from a ticket" (char: Char, at: u8, is_pasted: Bool) {
+test "no Unicode character is dropped from a ticket" (char: Char, at: u8, is_pasted: Bool) {
   check_never_dropped(char, 1 + at % 5, "", is_pasted)
 }
 
