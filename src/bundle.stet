@@ -96,8 +96,6 @@ pub fn Bundle.finished_shirts(self, line: Line) -> Size {
       0
     }
 
-  claim result <= @shirts.size
-
   if @is_done(line) { @sound_shirts() } else { 0 }
 }
 

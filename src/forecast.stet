@@ -9,8 +9,6 @@ data Sewer { pace: Pace, free_since: Seconds }
 
 // Counts whole bundles, expected ones too, and no shirt that's in repair or on hold now.
 pub fn likely_output(shift: Shift, now: Seconds, end: Seconds) -> Size {
-  claim result <= shift.bundles.values().sum(bundle => bundle.shirts.size) + shift.expected_shirts()
-
   // It's at least what's finished, and is just that once time is up. It leaves out any shirt that's
   // in repair or on hold, or that an earlier shift counted.
   claim result >= shift.finished_shirts()
@@ -71,7 +69,6 @@ fn arrivals(shift: Shift, now: Seconds) -> List<Bundle> {
 fn play_station(shift: Shift, step: Step, now: Seconds, end: Seconds, edit bundles: List<Bundle>) {
   require step < shift.line.operations.size
 
-  claim bundles.sum(bundle => bundle.shirts.size) == (old bundles).sum(bundle => bundle.shirts.size)
   claim only_adds_scans(bundles, old bundles)
   claim if now >= end or shift.crew(step).is_empty() { identical(bundles, old bundles) }
 

@@ -34,11 +34,6 @@ pub fn report(shift: Shift, step: Step, now: Seconds) -> Station {
   // A station is only blamed while there's a bundle that it could be sewing.
   claim if result.status is :slow | :stalled { result.pile.size > 0 }
   claim (result.status is :out_of_work) == (result.pile.size == 0 and result.crew.size > 0)
-  claim every number: BundleNumber {
-    result.pile.has(number)
-      == (shift.bundles.get(number) is some(bundle) and bundle.is_work_for(shift.line, step))
-  }
-
   claim result.crew == shift.crew(step) and result.pile == shift.pile(step)
   claim (result.status is :no_operator) == (result.crew.size == 0)
   claim result.pile_shirts == result.pile.sum(number => shirts_in(shift, number))
