@@ -104,7 +104,13 @@ fn apply_event(edit current: Shift, hours: Hours, entry: Entry) {
     }
   }
 
-  // `Journal.add` claims this too, and its proof is slow without it.
+  // `apply` and `Journal.add` claim these two as well, and their proofs are slow without them.
+  claim if entry.event is not :scan(_) or hours.is_outside(entry.at) {
+    every operator, worker in current.workers {
+      worker.timings == (old current).workers[operator].timings
+    }
+  }
+
   claim every number, bundle in current.bundles {
     every step, _ in bundle.done_at {
       ((old current).bundles.get(number) is some(before) and before.done_at.has(step))
