@@ -1,6 +1,6 @@
 // How entries make a Shift. The same rules accept a new entry, and go through the saved ones again
 // after a restart or an undo.
-import ./bundle { Bundle, BundleNumber, Expected }
+import ./bundle { Bundle, BundleNumber, Expected, Seconds }
 import ./events { Delivery, Entry, Range, Refused, find_operator, find_step }
 import ./hours { Hours }
 import ./interruptions { loses_a_bundle, takes_from }
@@ -93,11 +93,13 @@ fn apply(edit current: Shift, hours: Hours, entry: Entry) {
     }
   }
 
-  current.interrupt(interruptions.by_entry(current, entry), hours.worked_by(entry.at))
-  apply_event(edit current, hours, entry)
+  at = hours.worked_by(entry.at)
+  current.interrupt(interruptions.by_entry(current, entry), at)
+  apply_event(edit current, hours, entry, at)
 }
 
-fn apply_event(edit current: Shift, hours: Hours, entry: Entry) {
+// `at` is the entry's time, in working time.
+fn apply_event(edit current: Shift, hours: Hours, entry: Entry, at: Seconds) {
   claim if succeeds and entry.event is :hold(_) | :send_bundle_back(_) {
     current.workers == old current.workers and every step: Step {
       loses_a_bundle(old current, current, step) == takes_from(old current, entry.event, step)
@@ -120,13 +122,12 @@ fn apply_event(edit current: Shift, hours: Hours, entry: Entry) {
     }
   }
 
-  (at, is_off_hours) = (hours.worked_by(entry.at), hours.is_outside(entry.at))
   match entry.event {
     :cut(cut) => for number in cut.first..=cut.last { current.cut(number, cut.size_of(number), at) }
     :scan(ticket) => {
       operator = find_operator(current.line, ticket.badge)
       step = find_step(current.line, ticket.operation)
-      current.scan(operator, ticket.bundle, step, at, is_off_hours)
+      current.scan(operator, ticket.bundle, step, at, hours.is_outside(entry.at))
     }
     :send_shirt_back(fault) =>
       current.send_shirt_back(fault.bundle, fault.shirt, find_step(current.line, fault.operation))
