@@ -75,6 +75,28 @@ fn swap_folder(to: Str = "old") {
   copy_folder(to, "a")
 }
 
+test "the example in README.md runs as it says, before, during or after the shift" with scenarios {
+  with_example_line(() => {
+    board = open_board()
+    move_clock(each(-2h, 0h, 12h))
+    press(board, "101-103b", "Cut 30")
+    expect pile_of(board, "Amina") == "30" and pile_of(board, "Dev") == "30"
+    press(board, "1-101-1\r", "Amina finished bundle 101 at Hem sleeves")
+
+    press(board, "2-101-2\r", "Bo finished")
+    joining = screen(board).lines().first_where(row => row.contains("Grace")) else panic("no row")
+    expect joining.contains(" 0 □ ") and joining.contains("OUT OF WORK")
+    press(board, "4-101-3\r5-101-4\r6-101-5\r", "Farid finished")
+    expect pile_of(board, "Hoa") == "10"
+
+    press(board, "7-101-6\r9-101-7\r10-101-8\r11-101-9\r", "Finished 10 ")
+    quit(board)
+    again = open_board()
+    expect screen(again).contains("Finished 10 ")
+    quit(again)
+  })
+}
+
 test "q quits, and Ctrl-C isn't a success" with scenarios {
   (key, code) = each(("q", 0), ("\x03", 130))
   with_line(() => {
